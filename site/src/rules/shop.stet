@@ -1,0 +1,4 @@
+// What staff tell the page about their store.
+import ./measures { Dimensions, Price, Thickness, Weight }
+
+pub data Product { sku: Text, name: Text, size: Dimensions, weight: Weight, padding: Thickness }
