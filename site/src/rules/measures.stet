@@ -17,6 +17,10 @@ pub type Weight = Int where 0 <= it <= 10_000_000
 // In cents.
 pub type Price = Int where 0 <= it <= 10_000_000
 
+// The cubic inches that a carrier bills as a pound, or the cubic centimeters that it bills as a
+// kilogram.
+pub type Divisor = Int where 1 <= it <= 100_000, "Enter a whole number from 1 to 100,000."
+
 pub data Dimensions { length: Int, width: Int, height: Int }
 
 pub fn Dimensions.new(length: Int, width: Int, height: Int) -> Dimensions {

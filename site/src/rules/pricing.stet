@@ -1,0 +1,88 @@
+// What it costs to send some items in a box, and how much of that pays for empty space.
+import ./measures { Dimensions, length_scale, volume_scale, weight_scale }
+import ./shop { Carton, Product, Rate, Tariff }
+
+// In cents. `postage` is what the carrier would charge if the parcel had no empty space, and
+// `air_postage` is what it charges on top of that.
+pub data Cost {
+  boxes: Int = 0,
+  postage: Int = 0,
+  air_postage: Int = 0,
+  filler: Int = 0,
+  oversize: Int = 0,
+}
+
+pub fn Cost.empty_space(self) -> Int { @air_postage + @filler }
+pub fn Cost.total(self) -> Int { @boxes + @postage + @empty_space() + @oversize }
+
+// The items' weight, and the room that they take with their padding.
+pub data Load { weight: Int, volume: Int }
+
+pub fn load_of(items: [Product]) -> Load {
+  Load {
+    weight: items.sum(item => Int(item.weight)),
+    volume: items.sum(item => item.padded().volume()),
+  }
+}
+
+// `weight` is what the parcel weighs, and `bulk_weight` is what its size counts as at this rate.
+pub data Quote { rate: Rate, weight: Int, bulk_weight: Int, cost: Cost }
+
+// Returns none if the parcel is too heavy or too bulky for every rate.
+pub fn quote(load: Load, carton: Carton, tariff: Tariff) -> Quote? {
+  require load.volume <= carton.inside.volume()
+
+  // Empty space is never a saving.
+  claim if result is some(found) { found.cost.air_postage >= 0 and found.cost.filler >= 0 }
+
+  // Splitting the postage in two loses none of it.
+  claim if result is some(found) {
+    found.cost.total() == carton.price + found.rate.price + found.cost.filler
+  }
+
+  weight = load.weight + carton.weight
+  volume = measured_by_carrier(carton.inside.grown_by(tariff.wall)).volume()
+  empty = carton.inside.volume() - load.volume
+  rate = tariff.rates[try cheapest_rate(tariff.rates, weight, volume)]
+  snug = cheapest_rate(tariff.rates, weight, volume - empty)
+    else panic("a rate that takes a parcel takes a smaller one")
+  postage = tariff.rates[snug].price
+  filler = filler_cost(empty, tariff)
+  cost = Cost { boxes: carton.price, postage, air_postage: rate.price - postage, filler }
+  Quote { rate, weight, bulk_weight: volume.ceil_div(bulk_per_weight(rate)), cost }
+}
+
+// Carriers round each side up to a whole inch or centimeter.
+fn measured_by_carrier(outside: Dimensions) -> Dimensions {
+  Dimensions(rounded_up(outside.length), rounded_up(outside.width), rounded_up(outside.height))
+}
+
+fn rounded_up(length: Int) -> Int { length.ceil_div(length_scale) * length_scale }
+
+fn filler_cost(empty: Size, tariff: Tariff) -> Int {
+  Int((i128(empty) * tariff.filler_price + tariff.filler_volume / 2) / tariff.filler_volume)
+}
+
+fn bulk_per_weight(rate: Rate) -> Int { rate.divisor * (volume_scale / weight_scale) }
+
+// A parcel has to be within a rate's limit both by its weight and by its bulk.
+fn carries(rate: Rate, weight: Int, volume: Int) -> Bool {
+  weight <= rate.up_to and volume <= rate.up_to * bulk_per_weight(rate)
+}
+
+fn cheapest_rate(rates: [Rate], weight: Int, volume: Int) -> Size? {
+  claim (result is none) == every rate in rates { not carries(rate, weight, volume) }
+  claim if result is some(best) {
+    best < rates.size and carries(rates[best], weight, volume) and every rate in rates {
+      if carries(rate, weight, volume) { rates[best].price <= rate.price }
+    }
+  }
+
+  var cheapest: Size? = none
+  for i, rate in rates {
+    if cheapest is some(best) and rates[best].price <= rate.price { continue }
+    if carries(rate, weight, volume) { cheapest = i }
+  }
+
+  cheapest
+}
