@@ -1,5 +1,6 @@
 import ./measures { Dimensions, Price, Thickness, Weight }
-import ./shop { Carton, Product, Rate, Tariff }
+import ./shop { Carton, Order, Product, Rate, Tariff }
+import ./study { Study }
 
 pub type Side = Int where 1 <= it <= 9
 
@@ -27,4 +28,16 @@ pub fn simple_tariff() -> Tariff {
   })
 
   Tariff { rates, wall: 0, filler_price: 1, filler_volume: inches(10, 1, 1).volume() }
+}
+
+// Each order is a list of cubes that weigh a pound, and each box is a cube that costs $1.
+pub fn cube_study(boxes: [Int], orders: [List<Int>], oversize_charge: Int = 3000) -> Study {
+  var study = Study(boxes.map(side => cube_box(side)), simple_tariff(), oversize_charge)
+  for number, sides in orders {
+    var order = Order { id: "{number}" }
+    for side in sides { order.add(item(inches(side, side, side)), 1) }
+    study.add(order)
+  }
+
+  study
 }

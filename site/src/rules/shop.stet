@@ -21,3 +21,28 @@ pub data Rate { service: Text, up_to: Weight, divisor: Divisor, price: Price }
 // cardboard's thickness, and `filler_price` buys `filler_volume` of paper or air pillows.
 pub data Tariff { rates: List<Rate>, wall: Thickness, filler_price: Price, filler_volume: Int }
   where filler_volume > 0
+
+pub data Line { product: Product, quantity: Size }
+pub data Order { id: Text, lines: List<Line> = [] }
+
+// Keeps one line for each product, with the bulkiest first. That's the order to pack them in, and
+// it makes orders for the same things equal.
+pub fn Order.add(edit self, product: Product, quantity: Size) {
+  if @lines.find_where(line => line.product.sku == product.sku) is some(at) {
+    @lines[at].quantity += quantity
+  } else {
+    @lines.push(Line { product, quantity })
+    @lines.sort_by(line => (-line.product.padded().volume(), line.product.sku[..]))
+  }
+}
+
+// A line for three mugs is three items.
+pub spec fn each_item(lines: [Line]) -> [Product] {
+  lines.flat_map(line => List.filled(line.quantity, line.product))
+}
+
+pub fn items_of(lines: [Line]) -> List<Product> {
+  claim result == each_item(lines)
+
+  lines.flat_map(line => List.filled(line.quantity, line.product))
+}

@@ -1,0 +1,84 @@
+// Tries one combination of items in every box of the catalog.
+import ./arrangement { Placement, is_arrangement, is_packed }
+import ./measures { Dimensions }
+import ./packer
+import ./pricing { Cost }
+import ./shop { Carton, Line, Product, Tariff, each_item }
+
+// The packer's time grows steeply with the number of items, so a larger order is left oversize.
+pub const max_items = 120
+
+// `layout` is a place in the basket's `layouts`, since one arrangement serves for many boxes.
+pub data Fit { layout: Size, cost: Cost }
+
+// `fits` has an entry for each box of the catalog.
+pub data Basket {
+  lines: List<Line>,
+  layouts: List<List<Placement>>,
+  fits: List<Fit?>,
+  oversize_cost: Int,
+}
+
+// Every fit has an arrangement of all the items in that box.
+pub spec fn Basket.shows_its_fits(self, cartons: [Carton]) -> Bool {
+  @fits.size == cartons.size and every box in 0..cartons.size {
+    if @fits[box] is some(fit) {
+      fit.layout < @layouts.size
+        and is_packed(each_item(@lines), @layouts[fit.layout], cartons[box].inside)
+    }
+  }
+}
+
+// Going oversize is never free, and never cheaper than a box. If it were, the search would favor
+// lineups that leave the costly orders out.
+pub spec fn Basket.charges_for_oversize(self) -> Bool {
+  @oversize_cost > 0 and every box in 0..@fits.size {
+    if @fits[box] is some(fit) { fit.cost.total() <= @oversize_cost }
+  }
+}
+
+pub type Charge = Int where it > 0
+
+pub fn Basket.new(
+  lines: [Line],
+  cartons: [Carton],
+  tariff: Tariff,
+  oversize_charge: Charge,
+) -> Basket {
+  claim result.lines == lines and result.shows_its_fits(cartons)
+  claim result.charges_for_oversize() and result.oversize_cost >= oversize_charge
+
+  var layouts = List<List<Placement>>()
+  var fits: List<Fit?> = List.filled(cartons.size, none)
+  var oversize_cost: Int = oversize_charge
+  if is_too_many(lines) { return Basket { lines, layouts, fits, oversize_cost } }
+
+  items = shop.items_of(lines)
+  load = pricing.load_of(items)
+  for box, carton in cartons {
+    if load.volume > carton.inside.volume() { continue }
+    layout = find_layout(edit layouts, items, carton.inside) else continue
+    quote = pricing.quote(load, carton, tariff) else continue
+    fits[box] = Fit { layout, cost: quote.cost }
+    oversize_cost = max(oversize_cost, quote.cost.total())
+  }
+
+  Basket { lines, layouts, fits, oversize_cost }
+}
+
+pub fn is_too_many(lines: [Line]) -> Bool { lines.sum(line => Int(line.quantity)) > max_items }
+
+// Reusing an arrangement saves a search. And as the catalog runs from small to large, it means that
+// what fits one box fits any that is no smaller on each side.
+fn find_layout(edit layouts: List<List<Placement>>, items: [Product], inside: Dimensions) -> Size? {
+  claim if result is some(at) { at < layouts.size and is_packed(items, layouts[at], inside) }
+  claim layouts.size >= old layouts.size
+  claim every at in 0..old layouts.size { identical(layouts[at], (old layouts)[at]) }
+
+  for at, layout in layouts {
+    if is_arrangement(items, layout, inside) { return at }
+  }
+
+  layouts.push(try packer.pack(items, inside))
+  layouts.size - 1
+}

@@ -1,0 +1,53 @@
+// Every past order, tried in every box. This is the slow part, and it doesn't depend on the lineup.
+import ./basket { Basket, Charge }
+import ./shop { Carton, Line, Order, Tariff }
+
+// Orders for the same things share a basket.
+pub data TriedOrder { id: Text, basket: Size }
+
+pub type Study {
+  pub readonly cartons: List<Carton>,
+  pub readonly tariff: Tariff,
+  pub readonly oversize_charge: Charge,
+  pub readonly baskets: List<Basket> = [],
+  pub readonly orders: List<TriedOrder> = [],
+  known: Map<List<Line>, Size> = Map(),
+}
+  claim every basket in @baskets { basket.shows_its_fits(@cartons) }
+  claim every basket in @baskets {
+    basket.charges_for_oversize() and basket.oversize_cost >= @oversize_charge
+  }
+  claim every order in @orders { order.basket < @baskets.size }
+  claim every lines, at in @known { at < @baskets.size and @baskets[at].lines == lines }
+
+// From here on, a box is known by its place in `cartons`, which runs from small to large.
+pub fn Study.new(catalog: [Carton], tariff: Tariff, oversize_charge: Charge) -> Study {
+  Study { cartons: catalog.sorted_by(carton => carton.inside.volume()), tariff, oversize_charge }
+}
+
+pub fn Study.add(edit self, order: Order) {
+  claim @orders.size == old @orders.size + 1 and @orders[..old @orders.size] == old @orders
+  claim @orders.last() is some(added)
+    and added.id == order.id
+    and @baskets[added.basket].lines == order.lines
+  claim every at in 0..old @baskets.size { @baskets[at].lines == (old @baskets)[at].lines }
+
+  basket = @known.get(order.lines) else @baskets.size
+  if basket == @baskets.size {
+    @baskets.push(Basket(order.lines, @cartons, @tariff, @oversize_charge))
+    @known[order.lines] = basket
+  }
+
+  @orders.push(TriedOrder { id: order.id, basket })
+}
+
+// How many orders each basket has.
+pub fn Study.order_counts(self) -> List<Int> {
+  var counts = List.filled(@baskets.size, 0)
+  for order in @orders { counts[order.basket] += 1 }
+  counts
+}
+
+pub fn Study.box_named(self, name: Str) -> Size? {
+  @cartons.find_where(carton => carton.name == name)
+}

@@ -1,0 +1,23 @@
+import ./fixtures { cube_study }
+
+test "orders for the same things share a basket, however they're listed" {
+  study = cube_study([10], [[2, 3, 2], [3], [2, 2, 3], [2, 3]])
+  expect study.orders.map(order => order.basket) == [0, 1, 0, 2]
+  expect study.order_counts() == [2, 1, 1]
+}
+
+test "a basket is priced in each box that holds it and that a carrier takes" {
+  study = cube_study([13, 5, 10, 4], [[5]])
+  expect study.baskets[0].fits.map(fit => fit?.cost.total()) == [none, 300, 1188, none]
+}
+
+test "a low oversize charge is raised to the cost of the dearest box" {
+  expect cube_study([5, 10], [[5]], oversize_charge: 1).baskets[0].oversize_cost == 1188
+  expect cube_study([5, 10], [[5]], oversize_charge: 2000).baskets[0].oversize_cost == 2000
+}
+
+test "an order of too many items is kept, with no fits" {
+  study = cube_study([10], [List.filled(120, 1), List.filled(121, 1)])
+  expect study.baskets.map(basket => basket.layouts.size) == [1, 0]
+  expect study.baskets[1].fits == [none]
+}
