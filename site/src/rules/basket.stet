@@ -33,7 +33,7 @@ pub spec fn Basket.shows_its_fits(self, cartons: [Carton]) -> Bool {
 // lineups that leave the costly orders out.
 pub spec fn Basket.charges_for_oversize(self) -> Bool {
   @oversize_cost > 0 and every box in 0..@fits.size {
-    if @fits[box] is some(fit) { fit.cost.total() <= @oversize_cost }
+    if @fits[box] is some(fit) { fit.cost.in_all() <= @oversize_cost }
   }
 }
 

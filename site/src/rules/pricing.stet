@@ -15,6 +15,19 @@ pub data Cost {
 pub fn Cost.empty_space(self) -> Int { @air_postage + @filler }
 pub fn Cost.total(self) -> Int { @boxes + @postage + @empty_space() + @oversize }
 
+// The total as claims see it, which can't overflow.
+pub spec fn Cost.in_all(self) -> Int { @boxes + @postage + @air_postage + @filler + @oversize }
+
+pub fn Cost.plus(self, other: Cost) -> Cost {
+  Cost {
+    boxes: @boxes + other.boxes,
+    postage: @postage + other.postage,
+    air_postage: @air_postage + other.air_postage,
+    filler: @filler + other.filler,
+    oversize: @oversize + other.oversize,
+  }
+}
+
 // The items' weight, and the room that they take with their padding.
 pub data Load { weight: Int, volume: Int }
 
@@ -37,7 +50,7 @@ pub fn quote(load: Load, carton: Carton, tariff: Tariff) -> Quote? {
 
   // Splitting the postage in two loses none of it.
   claim if result is some(found) {
-    found.cost.total() == carton.price + found.rate.price + found.cost.filler
+    found.cost.in_all() == carton.price + found.rate.price + found.cost.filler
   }
 
   weight = load.weight + carton.weight

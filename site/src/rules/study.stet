@@ -41,6 +41,8 @@ pub fn Study.add(edit self, order: Order) {
   @orders.push(TriedOrder { id: order.id, basket })
 }
 
+pub fn Study.basket_of(self, order: Int) -> read Basket { @baskets[@orders[order].basket] }
+
 // How many orders each basket has.
 pub fn Study.order_counts(self) -> List<Int> {
   var counts = List.filled(@baskets.size, 0)

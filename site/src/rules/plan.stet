@@ -1,0 +1,96 @@
+// Sends each order to a box of a lineup, or lists it as oversize, and adds up the cost.
+import ./basket { Basket }
+import ./pricing { Cost }
+import ./study { Study }
+
+// The orders that go in one box, by their places in the study. `box` is none for the oversize ones.
+pub data Group { box: Size?, orders: List<Size> = [], cost: Cost = Cost {} }
+
+// There's a group for each box of the lineup, and a last one for the oversize orders.
+pub data Plan { groups: List<Group>, cost: Cost }
+
+pub fn Plan.new(study: Study, lineup: [Size]) -> Plan {
+  require every box in lineup { box < study.cartons.size }
+  claim result.groups.size == lineup.size + 1
+  claim every slot in 0..=lineup.size { result.groups[slot].box == lineup.get(slot) }
+
+  // Each order is listed once, in the group that `slot_for` picks, and nothing else is listed.
+  claim every slot in 0..=lineup.size {
+    every order in 0..study.orders.size {
+      result.groups[slot].orders.has(order) == (slot == slot_for(study.basket_of(order), lineup))
+    }
+  }
+
+  claim result.groups.sum(group => group.orders.size) == study.orders.size
+
+  // Every order counts toward the cost, whether it's in a box or not.
+  claim result.cost.in_all()
+    == study.orders.sum(order => cost_in(study.baskets[order.basket], lineup).in_all())
+  claim result.cost.in_all() == result.groups.sum(group => group.cost.in_all())
+
+  var groups = List.filled_by(lineup.size + 1, slot => Group { box: lineup.get(slot) })
+  var total = Cost {}
+  for at, order in study.orders {
+    invariant every slot in 0..=lineup.size {
+      every other in 0..study.orders.size {
+        groups[slot].orders.has(other)
+          == (other < at and slot == slot_for(study.basket_of(other), lineup))
+      }
+    }
+
+    invariant total.in_all()
+      == study.orders[..at].sum(done => cost_in(study.baskets[done.basket], lineup).in_all())
+    invariant total.in_all() == groups.sum(group => group.cost.in_all())
+
+    basket = study.baskets[order.basket]
+    (slot, cost) = (slot_for(basket, lineup), cost_in(basket, lineup))
+    groups[slot].orders.push(at)
+    groups[slot].cost = groups[slot].cost.plus(cost)
+    total = total.plus(cost)
+  }
+
+  Plan { groups, cost: total }
+}
+
+// Returns the place in the lineup of the cheapest box that fits, or `lineup.size` for oversize.
+fn slot_for(basket: Basket, lineup: [Size]) -> Size {
+  require every box in lineup { box < basket.fits.size }
+  claim result <= lineup.size
+  claim (result == lineup.size) == every box in lineup { basket.fits[box] is none }
+  claim if result < lineup.size {
+    basket.fits[lineup[result]] is some(chosen) and every box in lineup {
+      if basket.fits[box] is some(other) { chosen.cost.in_all() <= other.cost.in_all() }
+    }
+  }
+
+  var best = lineup.size, lowest = 0
+  for slot, box in lineup {
+    invariant best == lineup.size or basket.fits[lineup[best]]?.cost.in_all() == lowest
+
+    fit = basket.fits[box] else continue
+    if best == lineup.size or fit.cost.total() < lowest {
+      (best, lowest) = (slot, fit.cost.total())
+    }
+  }
+
+  best
+}
+
+pub fn cost_in(basket: Basket, lineup: [Size]) -> Cost {
+  require every box in lineup { box < basket.fits.size }
+
+  box = lineup.get(slot_for(basket, lineup)) else return Cost { oversize: basket.oversize_cost }
+  basket.fits[box]?.cost else panic("only a box that fits is picked")
+}
+
+// A lineup never looks cheaper than another for leaving an order out.
+pub proof fn oversize_never_pays(study: Study, at: Size, leaves_out: [Size], other: [Size]) {
+  require at < study.baskets.size and every box in other { box < study.cartons.size }
+  require every box in leaves_out {
+    box < study.cartons.size and study.baskets[at].fits[box] is none
+  }
+
+  claim cost_in(study.baskets[at], leaves_out).in_all() >= study.oversize_charge
+  claim cost_in(study.baskets[at], leaves_out).in_all()
+    >= cost_in(study.baskets[at], other).in_all()
+}
