@@ -1,0 +1,65 @@
+// Finds a cheap lineup that respects the staff's choices.
+import ./choices { Choices, Slots }
+import ./optimizer { CostTable }
+import ./plan { Plan, cost_in }
+import ./study { Study }
+
+// Returns the boxes from small to large. A slot is left empty if no box would save anything there.
+pub fn find_lineup(study: Study, choices: Choices) -> List<Size> {
+  claim result.size <= choices.slots
+  claim every name in choices.pinned {
+    if study.box_named(name) is some(box) { result.has(box) }
+  }
+
+  claim every box in result { is_allowed(box, study, choices) }
+
+  var lineup = choices.pinned.filter_map(name => study.box_named(name))
+  var candidates = List<Size>()
+  for box, carton in study.cartons {
+    invariant every other in candidates { is_allowed(other, study, choices) }
+
+    if not lineup.has(box) and not choices.banned.has(carton.name) { candidates.push(box) }
+  }
+
+  picked = cost_table(study, lineup, candidates).pick(choices.slots - lineup.size)
+  for column in picked {
+    invariant every box in lineup { is_allowed(box, study, choices) }
+
+    if lineup.size < choices.slots { lineup.push(candidates[column]) }
+  }
+
+  lineup.sorted()
+}
+
+spec fn is_allowed(box: Size, study: Study, choices: Choices) -> Bool {
+  box < study.cartons.size and not choices.banned.has(study.cartons[box].name)
+}
+
+// There's a row for each basket and a column for each candidate.
+fn cost_table(study: Study, pinned: [Size], candidates: [Size]) -> CostTable {
+  counts = study.order_counts()
+  CostTable {
+    columns: candidates.map(box => basket_costs(study, counts, [box])),
+    fallback: basket_costs(study, counts, pinned),
+  }
+}
+
+fn basket_costs(study: Study, counts: [Int], lineup: [Size]) -> List<Int> {
+  List.filled_by(counts.size, at => counts[at] * cost_in(study.baskets[at], lineup).total())
+}
+
+// What the past orders would cost, in cents, with room for this many sizes.
+pub data ShelfOption { key slots: Slots, cost: Int }
+
+// Searches again for a few smaller shelves and a few larger ones.
+pub fn shelf_options(study: Study, choices: Choices) -> List<ShelfOption> {
+  var options = List<ShelfOption>()
+  for count in choices.slots - 3..=choices.slots + 3 {
+    slots = Slots.of(count) else continue
+    var resized = copy choices
+    if not resized.set_slots(slots) { continue }
+    options.push(ShelfOption { slots, cost: Plan(study, find_lineup(study, resized)).cost.total() })
+  }
+
+  options
+}
