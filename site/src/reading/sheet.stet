@@ -1,0 +1,112 @@
+// Splits pasted text into rows, and finds its columns by their headings.
+import csv
+import ./units { Cell }
+
+pub data Problem { line: Size, message: Text }
+
+// `name` is the usual heading, and `aliases` are others that exports use, the likeliest first.
+pub data Column { name: Text, aliases: List<Text> = [], is_required: Bool = true }
+
+// `cells` has those that aren't blank, by their columns' names.
+pub data Row { line: Size, cells: Map<Text, Cell> }
+
+// What could be read, and what was wrong with the rest.
+pub data Sheet<T> { rows: List<T> = [], problems: List<Problem> = [] }
+
+type Heading { name: Text, unit: Text }
+type FoundColumn { name: Text, position: Size, unit: Text = "" }
+type Header { columns: List<FoundColumn>, width: Size }
+
+// Text with no headings has its columns in the order of `columns`.
+pub fn split(text: Str, columns: [Column]) -> Sheet<Row> {
+  lines = split_lines(text) catch error {
+    return refused(error.line, "This can't be split into cells: {error.kind.message()}.")
+  }
+
+  (first_line, first_cells) = lines.first() else return Sheet {}
+  named = header_in(first_cells, columns)
+  header = named else header_in_order(columns)
+  if columns.first_where(column => column.is_required and not header.has(column)) is some(missing) {
+    return refused(first_line, "No column is headed “{missing.name}”.")
+  }
+
+  var sheet = Sheet<Row> {}
+  for (line, cells) in lines[if named is none { 0 } else { 1 }..] {
+    if cells.size > header.width {
+      sheet.problems.push(Problem { line, message: "This has more cells than there are columns." })
+    } else {
+      sheet.rows.push(header.row(line, cells))
+    }
+  }
+
+  sheet
+}
+
+fn refused(line: Size, message: Str) -> Sheet<Row> {
+  Sheet { problems: [Problem { line, message }] }
+}
+
+// Leaves out blank lines, and the blank cells that spreadsheets put at the end of a line.
+fn split_lines(text: Str) -> List<(Size, List<Text>)> {
+  separator = csv.guess_separator(text)
+  repaired =
+    csv.repair(text, separator, csv.Leniency { quotes: :allow_bare, trim_around_quotes: true })
+  var reader = csv.reader(repaired, separator)
+  var lines = List<(Size, List<Text>)>()
+  while reader.next() {
+    cells: List<Text> = reader.row.map(cell => cell.trim())
+    last = cells.find_last_where(cell => cell != "") else continue
+    lines.push((reader.line, cells[..last + 1]))
+  }
+
+  lines
+}
+
+// One known word could be a product's name, so it takes two to make a line of headings.
+fn header_in(cells: [Text], columns: [Column]) -> Header? {
+  headings = cells.map(cell => heading_of(cell))
+  found = columns.filter_map(column => find_column(headings, column))
+  if found.size < 2 { none } else { Header { columns: found, width: cells.size } }
+}
+
+fn header_in_order(columns: [Column]) -> Header {
+  found =
+    List.filled_by(columns.size, position => FoundColumn { name: columns[position].name, position })
+  Header { columns: found, width: columns.size }
+}
+
+fn find_column(headings: [Heading], column: Column) -> FoundColumn? {
+  for name in [column.name] + column.aliases {
+    position = headings.find_where(heading => heading.name == name) else continue
+    return FoundColumn { name: column.name, position, unit: headings[position].unit }
+  }
+
+  none
+}
+
+// Reads "Weight (oz)" and "weight_oz" alike.
+fn heading_of(cell: Str) -> Heading {
+  plain = cell.lower_ascii().replace("_", " ").replace(")", "")
+  if plain.cut('(') is (name, some(unit)) {
+    return Heading { name: name.trim(), unit: unit.trim() }
+  }
+
+  if plain.cut_last(' ') is (name, some(unit)) and units.is_unit(unit) {
+    return Heading { name, unit }
+  }
+
+  Heading { name: plain, unit: "" }
+}
+
+fn Header.has(self, column: Column) -> Bool { @columns.any(found => found.name == column.name) }
+
+fn Header.row(self, line: Size, texts: [Text]) -> Row {
+  var cells = Map<Text, Cell>()
+  for column in @columns {
+    if texts.get(column.position) is some(text) and text != "" {
+      cells[column.name] = Cell { text, unit: column.unit }
+    }
+  }
+
+  Row { line, cells }
+}

@@ -1,0 +1,39 @@
+const columns: List<Column> = [
+  Column { name: "sku", aliases: ["code"] },
+  Column { name: "weight" },
+  Column { name: "name", is_required: false },
+]
+
+fn cells_of(text: Str, name: Str) -> List<Cell> {
+  split(text, columns).rows.filter_map(row => row.cells.get(name))
+}
+
+test "text is read with any separator, and with headings in any order or with none" {
+  text = each(
+    "MUG, 2",
+    "MUG\t2\t\t\t\r\n",
+    "Weight;Color;Code\n\n2;red;MUG\n;;",
+    "\u{feff}sku,weight\nMUG,2",
+  )
+  expect cells_of(text, "sku") == [Cell { text: "MUG" }]
+  expect cells_of(text, "weight") == [Cell { text: "2" }]
+}
+
+test "a heading gives its unit to its cells" {
+  heading = each("Weight (oz)", "weight_oz")
+  expect cells_of("sku,{heading}\nMUG,2", "weight") == [Cell { text: "2", unit: "oz" }]
+}
+
+test "a name may have an inch mark, or a comma if it's quoted" {
+  names = cells_of("A,1,9\" plate\nB,1, \"Mug, tall\"", "name")
+  expect names.map(cell => cell.text) == ["9\" plate", "Mug, tall"]
+}
+
+test "a problem has the number of its line, counting blank ones" {
+  expect split("\nsku,name\nA,B", columns).problems
+    == [Problem { line: 2, message: "No column is headed “weight”." }]
+  expect split("A,1\n\nB,1,Mug, tall", columns).problems.map(problem => problem.line) == [3]
+  expect split("A,1\nB,1,\"Mug", columns).problems.map(problem => problem.line) == [2]
+}
+
+test "no text makes it panic" (text: Text) { _ = split(text, columns) }

@@ -1,0 +1,31 @@
+fn inches(text: Str, rounding: Rounding = :up) -> Int? {
+  try Units.imperial.length(Cell { text }, rounding)
+}
+
+test "a length can be a decimal or a fraction, with or without its unit" {
+  expect inches(each("6.25", "6,25", "6 1/4", "6-1/4\"", "25/4", "6.25 IN", "158.75mm")) == 625
+  expect inches(".5") == 50
+}
+
+test "what isn't plainly a length is refused" {
+  expect inches(each("", "big", "-3", "0", "1,250", "1/0", "3 kg", "1e2", "4x4", "1001", "4½"))
+    is none
+}
+
+test "an eighth of an inch is rounded to the safe side" {
+  expect inches("6 1/8", rounding: :up) == 613 and inches("6 1/8", rounding: :down) == 612
+}
+
+test "a length with two decimals is read exactly" (length: Length, rounding: Rounding) {
+  expect inches("{length / 100}.{(length % 100).zero_pad(2)}", rounding: rounding) == length
+}
+
+test "a cell's own unit comes before its column's" {
+  expect Units.imperial.weight(Cell { text: "8", unit: "oz" }, :up) == 500
+  expect Units.metric.weight(Cell { text: "340 g", unit: "oz" }, :up) == 340
+}
+
+test "a price may have a currency sign" {
+  expect price(each("$1.15", "1,15 €", "1.145", "1.154")) == 115
+  expect price(each("", "free", "-1", "1,150")) is none
+}
