@@ -1,0 +1,151 @@
+// Reads the four tables that staff paste in.
+import unicode
+import ../rules/measures { Divisor, Thickness }
+import ../rules/shop { Carton, Order, Product, Rate }
+import ./cells { BadRow }
+import ./sheet { Column, Problem, Row, Sheet }
+import ./units { Units }
+
+const size_columns: List<Column> = [
+  Column { name: "length", aliases: ["l", "inside length"] },
+  Column { name: "width", aliases: ["w", "inside width"] },
+  Column { name: "height", aliases: ["h", "inside height", "depth"] },
+]
+
+pub const product_columns: List<Column> = [
+  Column { name: "sku", aliases: ["code", "id", "product", "item"] },
+]
+  + size_columns
+  + [
+    Column { name: "weight" },
+    Column { name: "padding", is_required: false },
+    Column { name: "name", aliases: ["title", "description", "product"], is_required: false },
+  ]
+
+pub const order_columns: List<Column> = [
+  Column { name: "order", aliases: ["order id", "order number", "order #", "name", "id"] },
+  Column { name: "sku", aliases: ["lineitem sku", "code", "product", "item"] },
+  Column {
+    name: "quantity",
+    aliases: ["qty", "lineitem quantity", "count", "units"],
+    is_required: false,
+  },
+]
+
+pub const box_columns: List<Column> = [
+  Column { name: "box", aliases: ["name", "sku", "code", "id"] },
+]
+  + size_columns
+  + [
+    Column { name: "price", aliases: ["cost", "unit price", "unit cost"] },
+    Column { name: "weight", is_required: false },
+    Column { name: "stocked", aliases: ["current"], is_required: false },
+  ]
+
+pub const rate_columns: List<Column> = [
+  Column { name: "weight", aliases: ["up to", "max weight"] },
+  Column { name: "price", aliases: ["rate", "cost"] },
+  Column { name: "service", aliases: ["carrier"], is_required: false },
+  Column { name: "divisor", aliases: ["dim divisor", "dim factor"], is_required: false },
+]
+
+pub fn products(text: Str, units: Units, usual_padding: Thickness) -> Sheet<Product> {
+  var seen = Set<Text>()
+  read_rows(text, product_columns, row => {
+    sku = unique_name(row, "sku", edit seen)
+    Product {
+      sku,
+      name: row.cells.get("name")?.text else sku,
+      size: cells.dimensions(row, units, :up),
+      weight: cells.weight(row, "weight", units, :up),
+      padding: if row.cells.has("padding") {
+        cells.thickness(row, "padding", units)
+      } else {
+        usual_padding
+      },
+    }
+  })
+}
+
+// An order's lines needn't be next to each other.
+pub fn orders(text: Str, known: [Product]) -> Sheet<Order> {
+  by_sku = Map.of(known, product => (unicode.lower(product.sku), product))
+  var by_id = Map<Text, Order>()
+  lines = read_rows(text, order_columns, row => {
+    (id, sku) = (cells.text(row, "order"), cells.text(row, "sku"))
+    product = by_sku.get(unicode.lower(sku))
+      else fail BadRow { message: "“{sku}” isn't among the products." }
+    quantity = if row.cells.has("quantity") { cells.count(row, "quantity", 1_000_000) } else { 1 }
+    by_id.get_or_insert(id, Order { id }).add(product, quantity)
+    row.line
+  })
+
+  Sheet { rows: by_id.values(), problems: lines.problems }
+}
+
+pub fn boxes(text: Str, units: Units) -> Sheet<Carton> {
+  var seen = Set<Text>()
+  read_rows(text, box_columns, row => Carton {
+    name: unique_name(row, "box", edit seen),
+    inside: cells.dimensions(row, units, :down),
+    price: cells.price(row),
+    weight: if row.cells.has("weight") { cells.weight(row, "weight", units, :up) } else { 0 },
+    is_stocked_today: is_stocked(row),
+  })
+}
+
+fn is_stocked(row: Row) -> Bool {
+  answer = row.cells.get("stocked")?.text else return false
+  match answer.lower_ascii() {
+    "yes" | "y" | "x" | "true" | "1" => true
+    "no" | "n" | "false" | "0" => false
+    else => fail BadRow { message: "Under “stocked”, write yes or no in place of “{answer}”." }
+  }
+}
+
+pub fn rates(text: Str, units: Units, usual_divisor: Divisor) -> Sheet<Rate> {
+  read_rows(text, rate_columns, row => Rate {
+    service: row.cells.get("service")?.text else "Standard",
+    up_to: cells.weight(row, "weight", units, :down),
+    price: cells.price(row),
+    divisor: if row.cells.has("divisor") { divisor(row, units) } else { usual_divisor },
+  })
+}
+
+// Carriers' divisors are in the hundreds for inches and in the thousands for centimeters. One
+// that's for the other units would make every bulk 36 times too large or too small.
+fn divisor(row: Row, units: Units) -> Divisor {
+  number = cells.count(row, "divisor", 100_000)
+  if (number >= 1000) != (units == :metric) {
+    fail BadRow { message: "The divisor {number} isn't one for {units.label.lower_ascii()}." }
+  }
+
+  number
+}
+
+fn unique_name(row: Row, column: Str, edit seen: Set<Text>) -> Text {
+  name = cells.text(row, column)
+  if seen.has(unicode.lower(name)) { fail BadRow { message: "“{name}” is listed twice." } }
+  seen.add(unicode.lower(name))
+  name
+}
+
+fn read_rows<T: Owned>(
+  text: Str,
+  columns: [Column],
+  read_row: fn(Row) -> T fails BadRow,
+) -> Sheet<T> {
+  split = sheet.split(text, columns)
+  var found = Sheet<T> { problems: split.problems }
+  for row in split.rows {
+    record = read_row(row) catch bad {
+      found.problems.push(Problem { line: row.line, message: bad.message })
+      continue
+    }
+
+    found.rows.push(record)
+  }
+
+  found.problems.sort_by(problem => problem.line)
+  found
+}
