@@ -1,0 +1,118 @@
+// Everything that staff have entered, and what it says once it's read.
+import json { Json }
+import ../rules/measures { Divisor, volume_scale }
+import ../rules/shop { Carton, Order, Product, Rate, Tariff }
+import ../rules/study { Study }
+import ../rules/yearly { Days }
+import ./sheet { Problem, Sheet }
+import ./tables
+import ./units { Units }
+
+type Hundredths = Decimal(2)
+pub type Layer = Hundredths where 0 <= it <= 100, "Enter a thickness from 0 to 100."
+pub type FillerPrice = Hundredths where 0 <= it <= 100_000, "Enter a price from 0 to 100,000."
+pub type OversizeCharge = Hundredths where 0 < it <= 100_000, "Enter a price from 0.01 to 100,000."
+
+pub table Currency | sign: Str {
+  dollar           | "$"
+  euro             | "€"
+  pound            | "£"
+}
+
+pub Currency is Json
+
+pub data Settings {
+  units: Units = :imperial,
+  currency: Currency = :dollar,
+  days: Days = 30,
+  padding: Layer = 0.25,
+  wall: Layer = 0.13,
+  divisor: Divisor = 139,
+  filler_price: FillerPrice = 0.90,
+  oversize_charge: OversizeCharge = 45.00,
+}
+
+pub Settings is Json
+
+// The settings that are measured in the old units go back to what's usual in the new ones.
+pub fn Settings.in_units(self, units: Units) -> Settings {
+  usual = match units {
+    :imperial => Settings {}
+    :metric => Settings { units, padding: 0.60, wall: 0.30, divisor: 5000, filler_price: 0.32 }
+  }
+
+  Settings { ..usual, currency: @currency, days: @days, oversize_charge: @oversize_charge }
+}
+
+pub type Source = products | orders | boxes | rates
+
+pub data Inputs {
+  products: Text = "",
+  orders: Text = "",
+  boxes: Text = "",
+  rates: Text = "",
+  settings: Settings = Settings {},
+}
+
+pub Inputs is Json
+
+pub fn Inputs.text_of(self, source: Source) -> edit Text {
+  match source {
+    :products => @products
+    :orders => @orders
+    :boxes => @boxes
+    :rates => @rates
+  }
+}
+
+pub data Reading {
+  products: Sheet<Product>,
+  orders: Sheet<Order>,
+  boxes: Sheet<Carton>,
+  rates: Sheet<Rate>,
+}
+
+// The orders wait for the products, or one bad product would be reported at each of its orders.
+pub fn Reading.new(inputs: Inputs) -> Reading {
+  settings = inputs.settings
+  products = tables.products(inputs.products, settings.units, settings.padding.units)
+  can_read_orders = products.problems.is_empty() and not products.rows.is_empty()
+  Reading {
+    orders: if can_read_orders { tables.orders(inputs.orders, products.rows) } else { Sheet {} },
+    products,
+    boxes: tables.boxes(inputs.boxes, settings.units),
+    rates: tables.rates(inputs.rates, settings.units, settings.divisor),
+  }
+}
+
+pub data Status { count: Size, problems: List<Problem> }
+
+pub fn Status.is_ready(self) -> Bool { @count > 0 and @problems.is_empty() }
+
+pub fn Reading.status(self, source: Source) -> Status {
+  match source {
+    :products => status_of(@products)
+    :orders => status_of(@orders)
+    :boxes => status_of(@boxes)
+    :rates => status_of(@rates)
+  }
+}
+
+fn status_of<T: Owned>(sheet: Sheet<T>) -> Status {
+  Status { count: sheet.rows.size, problems: sheet.problems }
+}
+
+// A line that can't be read stops the search, since skipping it would lose an order or an item.
+pub fn Reading.is_ready(self) -> Bool { Source.all.all(source => @status(source).is_ready()) }
+
+// The study has no orders yet.
+pub fn Reading.begin_study(self, settings: Settings) -> Study {
+  tariff = Tariff {
+    rates: @rates.rows,
+    wall: settings.wall.units,
+    filler_price: settings.filler_price.units,
+    filler_volume: settings.units.bulk_size * volume_scale,
+  }
+
+  Study(@boxes.rows, tariff, settings.oversize_charge.units)
+}
