@@ -1,0 +1,73 @@
+// The store's settings, and how measures and money are written in its units.
+import json { Json }
+import ../rules/measures { Dimensions, Divisor }
+import ../rules/yearly { Days }
+import ./units { Units }
+
+type Hundredths = Decimal(2)
+pub type Layer = Hundredths where 0 <= it <= 100, "Enter a thickness from 0 to 100."
+pub type FillerPrice = Hundredths where 0 <= it <= 100_000, "Enter a price from 0 to 100,000."
+pub type OversizeCharge = Hundredths where 0 < it <= 100_000, "Enter a price from 0.01 to 100,000."
+
+pub table Currency | sign: Str {
+  dollar           | "$"
+  euro             | "€"
+  pound            | "£"
+}
+
+pub Currency is Json
+
+pub data Settings {
+  units: Units = :imperial,
+  currency: Currency = :dollar,
+  days: Days = 30,
+  padding: Layer = 0.25,
+  wall: Layer = 0.13,
+  divisor: Divisor = 139,
+  filler_price: FillerPrice = 0.90,
+  oversize_charge: OversizeCharge = 45.00,
+}
+
+pub Settings is Json
+
+// The settings that are measured in the old units go back to what's usual in the new ones.
+pub fn Settings.in_units(self, units: Units) -> Settings {
+  usual = match units {
+    :imperial => Settings {}
+    :metric => Settings { units, padding: 0.60, wall: 0.30, divisor: 5000, filler_price: 0.32 }
+  }
+
+  Settings { ..usual, currency: @currency, days: @days, oversize_charge: @oversize_charge }
+}
+
+pub fn Settings.money(self, dollars: Int) -> Text { "{@currency.sign}{dollars.with_commas()}" }
+
+pub fn Settings.price(self, cents: Int) -> Text {
+  "{@money(cents / 100)}.{(cents % 100).zero_pad(2)}"
+}
+
+pub fn Settings.difference(self, dollars: Int) -> Text {
+  if dollars == 0 { return "Same" }
+  (if dollars > 0 { "+" } else { "−" }) + @money(dollars.abs())
+}
+
+pub fn Settings.size(self, size: Dimensions) -> Text {
+  sides = [size.length, size.width, size.height].map(side => decimal(side))
+  "{sides.join(" × ")} {@units.length_unit}"
+}
+
+// Rounds up, so that a parcel that's just over a rate's limit doesn't seem to be on it.
+pub fn Settings.weight(self, thousandths: Int) -> Text {
+  "{decimal(thousandths.ceil_div(10))} {@units.weight_unit}"
+}
+
+fn decimal(hundredths: Int) -> Text {
+  (whole, rest) = (hundredths / 100, hundredths % 100)
+  if rest == 0 { return "{whole}" }
+  if rest % 10 == 0 { "{whole}.{rest / 10}" } else { "{whole}.{rest.zero_pad(2)}" }
+}
+
+expect Settings {}.size(Dimensions(1200, 450, 5)) == "12 × 4.5 × 0.05 in"
+expect Settings { currency: :euro }.price(123_405) == "€1,234.05"
+expect Settings {}.difference(-1200) == "−$1,200"
+expect Settings { units: :metric }.weight(2001) == "2.01 kg"

@@ -1,0 +1,77 @@
+// A finished search, and the figures that the page shows about it.
+import ../reading/settings { Settings }
+import ../rules/choices { Choices }
+import ../rules/plan { Group, Plan }
+import ../rules/pricing { Cost }
+import ../rules/search { ShelfOption }
+import ../rules/shop { Carton, Line }
+import ../rules/study { Study }
+import ../rules/yearly
+
+pub data Findings { choices: Choices, lineup: List<Size>, plan: Plan, options: List<ShelfOption> }
+
+pub fn Findings.new(study: Study, choices: Choices) -> Findings {
+  lineup = search.find_lineup(study, choices)
+  Findings {
+    choices,
+    plan: Plan(study, lineup),
+    lineup,
+    options: search.shelf_options(study, choices),
+  }
+}
+
+// `settings` are those that the study was made with, which staff may have changed since.
+pub data Report { settings: Settings, study: Frozen<Study>, findings: Findings }
+
+pub fn Report.yearly(self, cents: Int) -> Int { yearly.dollars(cents, @settings.days) }
+pub fn Report.yearly_total(self) -> Int { @yearly(@findings.plan.cost.total()) }
+
+pub fn Report.cost_of(self, lineup: [Size]) -> Cost { Plan(@study, lineup).cost }
+
+pub fn Report.stocked_today(self) -> List<Size> {
+  boxes: List<Size> = List.filled_by(@study.cartons.size, box => box)
+  boxes.filter(box => @study.cartons[box].is_stocked_today)
+}
+
+// Returns none if the catalog doesn't say which boxes are stocked today.
+pub fn Report.yearly_saving(self) -> Int? {
+  today = @stocked_today()
+  if today.is_empty() { none } else { @yearly(@cost_of(today).total()) - @yearly_total() }
+}
+
+// One place on the shelf. The last has no carton, and is for the oversize orders.
+pub data Slot {
+  key place: Size,
+  carton: Carton?,
+  orders: Size,
+  percent_full: Int,
+  yearly_cost: Int,
+}
+
+pub fn Slot.name(self) -> Text { @carton?.name else "Oversize" }
+
+pub fn Report.slots(self) -> List<Slot> {
+  groups = @findings.plan.groups
+  costs = yearly.dollars_of_each(groups.map(group => group.cost.total()), @settings.days)
+  List.filled_by(groups.size, place => Slot {
+    place,
+    carton: groups[place].box.map(box => @study.cartons[box]),
+    orders: groups[place].orders.size,
+    percent_full: @percent_full(groups[place]),
+    yearly_cost: costs[place],
+  })
+}
+
+fn Report.percent_full(self, group: Group) -> Int {
+  box = group.box else return 0
+  filled = group.orders.sum(order => padded_volume(@study.basket_of(order).lines))
+  percent(filled, @study.cartons[box].inside.volume() * group.orders.size)
+}
+
+pub fn padded_volume(lines: [Line]) -> Int {
+  lines.sum(line => line.product.padded().volume() * line.quantity)
+}
+
+pub fn percent(part: Int, whole: Int) -> Int {
+  if whole == 0 { 0 } else { Int((i128(part) * 100 + whole / 2) / whole) }
+}

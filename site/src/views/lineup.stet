@@ -1,0 +1,38 @@
+// The first screen: the lineup that was found, and what it would cost.
+import ../report/report { Report }
+import ../rules/yearly
+import ./shelf { Shelf }
+
+pub view Lineup(report: Report) {
+  live slots = report.slots()
+
+  <Headline report={report}/>
+  <Shelf slots={@slots} settings={report.settings}/>
+}
+
+view Headline(report: Report) {
+  live saving = report.yearly_saving()
+  settings = report.settings
+  orders = report.study.orders.size
+
+  <hgroup class="headline">
+    <h1>
+      "With {report.findings.lineup.size.with_noun("box size", "box sizes")}, shipping costs "
+      <em>"{settings.money(report.yearly_total())} a year"</em>
+    </h1>
+    <p>
+      match @saving {
+        some(0) => <strong>"The same as the boxes you stock today. "</strong>
+        some(less) if less > 0 => <strong class="success">
+          "{settings.money(less)} less than the boxes you stock today. "
+        </strong>
+        some(less) => <strong class="danger">
+          "{settings.money(-less)} more than the boxes you stock today. "
+        </strong>
+        none => {}
+      }
+      "Based on {orders.with_noun("order", "orders")} in {settings.days.with_noun("day", "days")}, "
+      "or {yearly.per_year(orders, settings.days).with_commas()} a year."
+    </p>
+  </hgroup>
+}

@@ -1,0 +1,42 @@
+// The lineup, drawn to scale on a shelf.
+import icons { Icon }
+import ../drawing/camera
+import ../reading/settings { Settings }
+import ../report/report { Slot }
+import ./pictures { ClosedBox }
+
+pub view Shelf(slots: [Slot], settings: Settings) {
+  largest =
+    slots.filter_map(slot => slot.carton.map(carton => camera.diagonal(carton.inside))).max()
+  scale = 165.0 / (largest else 1.0)
+
+  <ul class="shelf" aria-label="The lineup">
+    for slot in slots {
+      <li class="slot series-{slot.place % 8}" class.oversize={slot.carton is none}>
+        <div class="stand">
+          if slot.carton is some(carton) {
+            <ClosedBox size={carton.inside} scale={scale} key={carton.name}/>
+          } else {
+            <Icon name={icons.package_x}/>
+          }
+        </div>
+        <Label slot={slot} settings={settings}/>
+      </li>
+    }
+  </ul>
+}
+
+view Label(slot: Slot, settings: Settings) {
+  <span class="shelf-label">
+    <strong class="slot-name">{slot.name()}</strong>
+    <span class="slot-size">
+      if slot.carton is some(carton) { {settings.size(carton.inside)} } else { "In none of these" }
+    </span>
+    <span class="gauge"><span style.width="{slot.percent_full}%"></span></span>
+    <span class="slot-use">
+      {slot.orders.with_noun("order", "orders")}
+      if slot.carton is not none and slot.orders > 0 { ", {slot.percent_full}% full" }
+    </span>
+    <span class="slot-cost">"{settings.money(slot.yearly_cost)} a year"</span>
+  </span>
+}
