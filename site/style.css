@@ -52,3 +52,28 @@ h2 { font-size: 1.35rem }
   gap: 1.5rem;
   padding-block: 1.75rem 7rem;
 }
+
+.screen-header {
+  display: flex;
+  flex-wrap: wrap;
+  align-items: end;
+  justify-content: space-between;
+  gap: 0.75rem 2rem;
+}
+
+.screen-header h1 { font-size: 2rem }
+.screen-header p { max-width: 48rem }
+
+.panel {
+  display: grid;
+  grid-template-columns: minmax(0, 1fr);
+  align-content: start;
+  gap: 1rem;
+  padding: clamp(0.9rem, 2vw, 1.4rem);
+  border: 1px solid var(--border);
+  border-radius: 0.9rem;
+  background: var(--card);
+}
+
+/* Toasts stay clear of the bar that runs the search. */
+.toasts { --toasts-inset: auto 1rem 6rem auto }

@@ -1,19 +1,46 @@
 import icons { Icon }
 import site
+import widgets/tabs
+import widgets/toasts
+import ./state/screens { Screen }
 import ./state/session
+import ./views/inputs_screen { InputsScreen }
 import ./views/lineup { Lineup }
+import ./views/run_bar { RunBar }
 
 const config = site.Config { base: "./" }
 
 task first_search { session.run() }
 
 view Page() {
-  <div class="app">
+  <div>
     <header class="masthead">
       <span class="wordmark"><Icon name={icons.boxes}/>"Shipping Box Lineup"</span>
+      <tabs.Tabs
+        id="screens"
+        aria-label="Screens"
+        items={Screen.all}
+        selected={screens.current}
+        on.select={screens.show(value)}
+      >
+        view label(screen) { {screen.label} }
+      </tabs.Tabs>
     </header>
-    <main class="screen">
-      if session.latest is some(report) { <Lineup report={report}/> }
-    </main>
+    <main><tabs.Panel id="screens" class="screen"><CurrentScreen/></tabs.Panel></main>
+    <RunBar/>
+    <toasts.ToastList/>
   </div>
+}
+
+view CurrentScreen() {
+  if screens.current == :inputs {
+    <InputsScreen/>
+  } else if session.latest is some(report) {
+    match screens.current {
+      :lineup => <Lineup report={report}/>
+      :inputs => {}
+    }
+  } else {
+    <p class="empty">"The results will show here when a search has finished."</p>
+  }
 }

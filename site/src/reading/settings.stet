@@ -4,7 +4,7 @@ import ../rules/measures { Dimensions, Divisor }
 import ../rules/yearly { Days }
 import ./units { Units }
 
-type Hundredths = Decimal(2)
+pub type Hundredths = Decimal(2)
 pub type Layer = Hundredths where 0 <= it <= 100, "Enter a thickness from 0 to 100."
 pub type FillerPrice = Hundredths where 0 <= it <= 100_000, "Enter a price from 0 to 100,000."
 pub type OversizeCharge = Hundredths where 0 < it <= 100_000, "Enter a price from 0.01 to 100,000."

@@ -1,12 +1,14 @@
 // Runs searches off the page's thread, and keeps the latest report.
 import worker
+import widgets/toasts
 import ../reading/inputs { Inputs, Reading }
 import ../reading/settings { Settings }
 import ../report/report { Findings, Report }
 import ../rules/choices { Choices }
 import ../rules/shop { Order }
 import ../rules/study { Study }
-import ../sample/sample
+import ./entries
+import ./screens
 
 // The progress bar moves once for each batch.
 const orders_per_batch = 250
@@ -15,14 +17,38 @@ pub var choices = Choices()
 pub var latest: Report? = none
 pub var percent_done = 0
 
-pub action run() {
-  restart if running
+// What the latest report was made from.
+var searched: Inputs? = none
 
-  inputs = sample.store()
-  asked = @choices
-  study = await pack_orders(Reading(inputs), inputs.settings) else return
-  findings = await worker.run(() => Findings(study, asked)) else return
-  @latest = Report { settings: inputs.settings, study, findings }
+live has_new_data = @searched != entries.current
+pub live is_stale = @has_new_data
+
+pub action run() {
+  skip if running
+
+  if not entries.reading.is_ready() { return screens.show(:inputs) }
+  if screens.current == :inputs { screens.show(:lineup) }
+  inputs = entries.current
+  report = await make_report(inputs.settings, @choices) else return toasts.show(
+    "The search couldn't start. Reload the page and try again.",
+    kind: :error,
+  )
+  @latest = report
+  @searched = inputs
+}
+
+pub fn cancel() { run.stop() }
+
+// Returns none if a worker's script couldn't be loaded.
+fn make_report(take settings: Settings, take asked: Choices) -> Report? {
+  study = if @latest is some(report) and not @has_new_data {
+    copy report.study
+  } else {
+    try await pack_orders(entries.reading, settings)
+  }
+
+  findings = try await worker.run(() => Findings(study, asked))
+  Report { settings, study, findings }
 }
 
 fn pack_orders(reading: Reading, settings: Settings) -> Frozen<Study>? {

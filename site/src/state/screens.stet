@@ -1,0 +1,11 @@
+pub table Screen | label: Str {
+  lineup         | "Lineup"
+  inputs         | "Your data"
+}
+
+pub var current = Screen.lineup
+
+pub fn show(screen: Screen) {
+  @current = screen
+  Window.scroll("html", 0, 0)
+}

@@ -1,0 +1,117 @@
+import test_tabs { css, open_tab, wait }
+import ../tiny_store { open_tiny_store, search, set }
+
+with test_tabs
+
+test "what's pasted is counted, and is still there after a reload" {
+  set_time_limit(120s)
+  tab = open_tab("/")
+  wait(1s)
+  tab.click("Your data")
+  tab.type("Past orders", tiny_store.orders)
+  tab.type("Products", tiny_store.products)
+  tab.type("Box catalog", tiny_store.boxes)
+  tab.type("Carrier rates", tiny_store.rates)
+  set(tab, "Days of orders", "73")
+  set(tab, "Filler ($ per cubic foot)", "17.28")
+  set(tab, "Oversize charge ($)", "30")
+  set(tab, "Bulk divisor", "100")
+  set(tab, "Cardboard (in)", "0")
+  search(tab)
+  tab.reload()
+  wait(1s)
+  expect tab.texts(css("h1 em")) == ["$303 a year"]
+  tab.click("Your data")
+  expect tab.texts(css(".source .badge")) == ["3 products", "6 orders", "4 boxes", "4 rates"]
+}
+
+test "an order for an unknown product stops the search until it's mended" {
+  tab = open_tiny_store()
+  tab.click("Your data")
+  tab.type("Past orders", "A1,MUG\nA2,JUG")
+  expect tab.texts(css(".problems li")) == ["Line 2: “JUG” isn't among the products."]
+  expect not tab.is_visible("Run the search")
+  tab.reload()
+  wait(1s)
+  tab.type("Past orders", "A1,MUG\nA2,MUG")
+  search(tab)
+  expect tab.texts(css("h1")) == ["With 1 box size, shipping costs $45 a year"]
+}
+
+test "clearing the tables can be undone, even after a second press" {
+  tab = open_tiny_store()
+  tab.click("Your data")
+  tab.click("Clear the tables")
+  tab.click("Clear the tables")
+  expect tab.value("Products") == ""
+  expect tab.is_visible("A search needs all four tables, with no problems.")
+  tab.click("Undo")
+  expect tab.value("Products") == tiny_store.products
+  expect tab.count(css(".run-bar")) == 0
+}
+
+test "a dropped file replaces its table, unless it isn't text" {
+  tab = open_tiny_store()
+  tab.click("Your data")
+  tab.add_file("orders.csv", "text/csv", "Z9,BOOK".bytes)
+  tab.add_file("orders.xlsx", "text/csv", [0xff, 0xfe, 0x00])
+  for name in ["orders.csv", "orders.xlsx"] {
+    tab.drop_files(css(".source-orders"), [name])
+    wait(1s)
+    expect tab.value("Past orders") == "Z9,BOOK"
+  }
+
+  expect tab.has_text(css(".toast"), "isn't plain text")
+}
+
+test "oversize orders can't be made free" {
+  tab = open_tiny_store()
+  tab.click("Your data")
+  set(tab, "Oversize charge ($)", "0")
+  tab.reload()
+  wait(1s)
+  expect tab.texts(css("h1 em")) == ["$303 a year"]
+}
+
+test "results keep their own settings until the next search" {
+  tab = open_tiny_store()
+  tab.click("Your data")
+  set(tab, "Days of orders", "365")
+  tab.type("Currency", "€")
+  tab.click("Lineup")
+  expect tab.texts(css("h1 em")) == ["$303 a year"]
+  search(tab)
+  expect tab.texts(css("h1 em")) == ["€61 a year"]
+}
+
+test "data that can't be saved can still be searched" {
+  tab = open_tiny_store()
+  tab.set_storage_full(true)
+  tab.click("Your data")
+  tab.type("Past orders", "B1,BOOK")
+  expect tab.has_text(css(".alert"), "a reload will lose it")
+  search(tab)
+  expect tab.texts(css("h1 em")) == ["$27 a year"]
+}
+
+test "two tabs that edit different tables keep each other's work" {
+  first = open_tiny_store()
+  second = open_tab("/")
+  first.click("Your data")
+  second.click("Your data")
+  first.type("Past orders", "B1,BOOK")
+  second.type("Carrier rates", "10,1")
+  wait(1s)
+  expect (first.value("Carrier rates"), second.value("Past orders")) == ("10,1", "B1,BOOK")
+}
+
+test "a search that's stopped, or that the data changes under, is offered again" {
+  tab = open_tab("/")
+  tab.click("Stop")
+  tab.click("Run the search")
+  tab.click("Your data")
+  tab.type("Past orders", "1,TEA")
+  wait(1s)
+  search(tab)
+  expect tab.count(css(".closed-box")) == 1
+}

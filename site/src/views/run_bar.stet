@@ -1,0 +1,32 @@
+// Stays in sight whenever the figures on the page don't answer what staff are now asking.
+import ../state/entries
+import ../state/screens
+import ../state/session
+
+pub view RunBar() {
+  if session.run.running {
+    <aside class="run-bar" aria-label="Search">
+      <p role="status">
+        if session.percent_done < 100 {
+          "Trying the orders in each box…"
+        } else {
+          "Comparing lineups…"
+        }
+      </p>
+      <progress aria-label="Progress" max="100" value={session.percent_done}></progress>
+      <button on.click={session.cancel()}>"Stop"</button>
+    </aside>
+  } else if not entries.reading.is_ready() {
+    <aside class="run-bar" aria-label="Search">
+      <p role="status">"A search needs all four tables, with no problems."</p>
+      if screens.current != :inputs {
+        <button on.click={screens.show(:inputs)}>"Go to the tables"</button>
+      }
+    </aside>
+  } else if session.is_stale {
+    <aside class="run-bar" aria-label="Search">
+      <p role="status">"This data hasn't been searched yet."</p>
+      <button class="primary" on.click={session.run()}>"Run the search"</button>
+    </aside>
+  }
+}
