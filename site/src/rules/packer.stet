@@ -47,6 +47,7 @@ fn Attempt.place_rest(edit self, free: [Block]) -> Bool {
   if not spaces.has_room_for_each(free, @sizes[next..]) { return false }
 
   choices = turns(@sizes[next], @favorite_turn)
+  thinnest_left = @sizes[next + 1..].map(size => size.height).min()
   for space in free {
     for size in choices {
       if not size.is_within(space.size) { continue }
@@ -54,7 +55,8 @@ fn Attempt.place_rest(edit self, free: [Block]) -> Bool {
       @steps_left -= 1
       block = Block { ..space, size }
       @placed.push(block)
-      if @place_rest(spaces.without(free, block)) { return true }
+      limit = thinnest_left else return true
+      if @place_rest(spaces.without(free, block, limit)) { return true }
       @placed.truncate(next)
     }
   }

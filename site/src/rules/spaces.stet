@@ -26,35 +26,39 @@ pub fn has_room_for_each(free: [Block], sizes: [Dimensions]) -> Bool {
   sizes.all(size => rooms.any(room => size.is_within(room)))
 }
 
-// The spaces that remain once `taken` is filled. The lowest come first, so a box fills from its
-// floor.
-pub fn without(free: [Block], taken: Block) -> List<Block> {
-  var pieces = List<Block>()
+// The spaces that remain once `taken` is filled, without any new ones that are under `thinnest` across. The lowest come first, so a box fills from its floor.
+pub fn without(free: [Block], taken: Block, thinnest: Int) -> List<Block> {
+  var largest = free.filter(space => not space.overlaps(taken))
   for space in free {
-    if space.overlaps(taken) { pieces.append(around(taken, space)) } else { pieces.push(space) }
+    if not space.overlaps(taken) { continue }
+    for side in 0..6 {
+      piece = beside(taken, side, space)
+      if min(piece.size.length, min(piece.size.width, piece.size.height)) < thinnest { continue }
+      if largest.any(other => other.encloses(piece)) { continue }
+      largest.retain(other => not piece.encloses(other))
+      largest.push(piece)
+    }
   }
 
-  var largest = List<Block>()
-  for piece in pieces {
-    if largest.any(other => other.encloses(piece)) { continue }
-    largest.retain(other => not piece.encloses(other))
-    largest.push(piece)
-  }
-
-  largest.sort_by(space => (space.z, space.y, space.x))
+  largest.sort_with((a, b) => a.is_lower(b))
   largest
 }
 
-// The parts of `space` on each of the six sides of `taken`.
-fn around(taken: Block, space: Block) -> List<Block> {
-  (x, y, z) = (taken.end_x(), taken.end_y(), taken.end_z())
-  sides = [
-    Block { ..space, size: Dimensions { ..space.size, length: taken.x - space.x } },
-    Block { ..space, size: Dimensions { ..space.size, width: taken.y - space.y } },
-    Block { ..space, size: Dimensions { ..space.size, height: taken.z - space.z } },
-    Block { ..space, x, size: Dimensions { ..space.size, length: space.end_x() - x } },
-    Block { ..space, y, size: Dimensions { ..space.size, width: space.end_y() - y } },
-    Block { ..space, z, size: Dimensions { ..space.size, height: space.end_z() - z } },
-  ]
-  sides.filter(side => side.size.length > 0 and side.size.width > 0 and side.size.height > 0)
+fn Block.is_lower(self, other: Block) -> Bool {
+  if @z != other.z { @z < other.z } else if @y != other.y { @y < other.y } else { @x < other.x }
+}
+
+// The part of `space` that's on one of the six sides of `taken`.
+fn beside(taken: Block, side: Int, space: Block) -> Block {
+  var piece = space
+  match side {
+    0 => piece.size.length = taken.x - space.x
+    1 => piece.size.width = taken.y - space.y
+    2 => piece.size.height = taken.z - space.z
+    3 => (piece.x, piece.size.length) = (taken.end_x(), space.end_x() - taken.end_x())
+    4 => (piece.y, piece.size.width) = (taken.end_y(), space.end_y() - taken.end_y())
+    else => (piece.z, piece.size.height) = (taken.end_z(), space.end_z() - taken.end_z())
+  }
+
+  piece
 }

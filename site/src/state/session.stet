@@ -52,12 +52,13 @@ fn make_report(take settings: Settings, take asked: Choices) -> Report? {
 }
 
 fn pack_orders(reading: Reading, settings: Settings) -> Frozen<Study>? {
+  @percent_done = 0
   empty = reading.begin_study(settings)
   var kept = await worker.keep(() => empty) else return none
   orders = reading.orders.rows
   for start in 0..orders.size by orders_per_batch {
     @percent_done = start * 100 / orders.size
-    batch: List<Order> = orders[start..min(start + orders_per_batch, orders.size)]
+    batch: List<Order> = copy orders[start..min(start + orders_per_batch, orders.size)]
     await kept.run((edit study) => {
       for order in batch { study.add(order) }
     })
