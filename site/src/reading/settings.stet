@@ -51,6 +51,10 @@ pub fn Settings.difference(self, dollars: Int) -> Text {
   (if dollars > 0 { "+" } else { "−" }) + @money(dollars.abs())
 }
 
+pub fn Settings.length(self, hundredths: Int) -> Text {
+  "{decimal(hundredths)} {@units.length_unit}"
+}
+
 pub fn Settings.size(self, size: Dimensions) -> Text {
   sides = [size.length, size.width, size.height].map(side => decimal(side))
   "{sides.join(" × ")} {@units.length_unit}"

@@ -26,7 +26,8 @@ pub fn has_room_for_each(free: [Block], sizes: [Dimensions]) -> Bool {
   sizes.all(size => rooms.any(room => size.is_within(room)))
 }
 
-// The spaces that remain once `taken` is filled, without any new ones that are under `thinnest` across. The lowest come first, so a box fills from its floor.
+// The spaces that remain once `taken` is filled, without any new ones that are under `thinnest`
+// across. The lowest come first, so a box fills from its floor.
 pub fn without(free: [Block], taken: Block, thinnest: Int) -> List<Block> {
   var largest = free.filter(space => not space.overlaps(taken))
   for space in free {

@@ -16,6 +16,7 @@ const orders_per_batch = 250
 pub var choices = Choices()
 pub var latest: Report? = none
 pub var percent_done = 0
+pub var searches_done = 0
 
 // What the latest report was made from.
 var searched: Inputs? = none
@@ -35,6 +36,7 @@ pub action run() {
   )
   @latest = report
   @searched = inputs
+  @searches_done += 1
 }
 
 pub fn cancel() { run.stop() }

@@ -1,13 +1,26 @@
 // The first screen: the lineup that was found, and what it would cost.
 import ../report/report { Report }
 import ../rules/yearly
+import ../state/session
 import ./shelf { Shelf }
+import ./slot_panel { SlotPanel }
 
 pub view Lineup(report: Report) {
+  var picked_name = ""
   live slots = report.slots()
 
+  // A box from the middle of the shelf has more to show than the smallest does.
+  live selected =
+    @slots.find_where(slot => slot.name() == @picked_name) else ((@slots.size - 1) / 2)
+
   <Headline report={report}/>
-  <Shelf slots={@slots} settings={report.settings}/>
+  <Shelf
+    slots={@slots}
+    settings={report.settings}
+    selected={@selected}
+    on.select={@picked_name = value}
+  />
+  <SlotPanel report={report} slot={@slots[@selected]} key={(session.searches_done, @selected)}/>
 }
 
 view Headline(report: Report) {

@@ -24,3 +24,9 @@ svg { display: block; width: 100% }
 @keyframes set-down {
   from { opacity: 0; translate: 0 -14px }
 }
+
+.lining { --paint: light-dark(#e3c193, #a9855a) }
+.item { --paint: var(--series) }
+.padding polygon, .rim polygon { stroke-linejoin: round; vector-effect: non-scaling-stroke }
+.padding polygon { fill: rgb(255 255 255 / 0.14); stroke: rgb(255 255 255 / 0.75); stroke-width: 0.75 }
+.rim polygon { fill: none; stroke: light-dark(#7a572c, #e3c193); stroke-opacity: 0.35 }

@@ -48,3 +48,8 @@
 .gauge { height: 5px; margin-block: 0.3rem; border-radius: 3px; background: var(--accent); overflow: hidden }
 .gauge span { display: block; height: 100%; background: var(--series) }
 .oversize .gauge { visibility: hidden }
+
+.pick { display: block; width: 100%; padding: 0; border-radius: 0; background: none }
+.pick :global(svg) { transition: translate 0.15s }
+.pick:hover :global(svg) { translate: 0 -3px }
+.pick[aria-pressed="true"] .shelf-label { border-color: var(--primary-text); background: var(--selected) }

@@ -1,26 +1,34 @@
 // The lineup, drawn to scale on a shelf.
 import icons { Icon }
 import ../drawing/camera
+import ../drawing/pieces { color_count }
 import ../reading/settings { Settings }
 import ../report/report { Slot }
 import ./pictures { ClosedBox }
 
-pub view Shelf(slots: [Slot], settings: Settings) {
+pub view Shelf(slots: [Slot], settings: Settings, selected: Size, on.select: Text) {
   largest =
     slots.filter_map(slot => slot.carton.map(carton => camera.diagonal(carton.inside))).max()
   scale = 165.0 / (largest else 1.0)
 
   <ul class="shelf" aria-label="The lineup">
     for slot in slots {
-      <li class="slot series-{slot.place % 8}" class.oversize={slot.carton is none}>
-        <div class="stand">
-          if slot.carton is some(carton) {
-            <ClosedBox size={carton.inside} scale={scale} key={carton.name}/>
-          } else {
-            <Icon name={icons.package_x}/>
-          }
-        </div>
-        <Label slot={slot} settings={settings}/>
+      <li class="slot series-{slot.place % color_count}" class.oversize={slot.carton is none}>
+        <button
+          class="plain pick"
+          aria-label="Show {slot.name()}"
+          aria-pressed={slot.place == selected}
+          on.click={on.select(slot.name())}
+        >
+          <span class="stand">
+            if slot.carton is some(carton) {
+              <ClosedBox size={carton.inside} scale={scale} key={carton.name}/>
+            } else {
+              <Icon name={icons.package_x}/>
+            }
+          </span>
+          <Label slot={slot} settings={settings}/>
+        </button>
       </li>
     }
   </ul>

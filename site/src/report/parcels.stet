@@ -1,0 +1,68 @@
+// How a single order would ship.
+import ../rules/arrangement { Placement }
+import ../rules/basket { Basket }
+import ../rules/pricing { Quote }
+import ../rules/shop { Carton, Line, Product }
+import ./report { Report }
+
+// The orders that are for the same things.
+pub data Batch { key basket: Size, order_ids: List<Text> = [] }
+
+// The most common come first.
+pub fn batches_at(report: Report, place: Size) -> List<Batch> {
+  var batches = Map<Size, Batch>()
+  for at in report.findings.plan.groups[place].orders {
+    order = report.study.orders[at]
+    batches.get_or_insert(order.basket, Batch { basket: order.basket }).order_ids.push(order.id)
+  }
+
+  batches.values().sorted_by(batch => -batch.order_ids.size)
+}
+
+pub data Packing { carton: Carton, items: List<Product>, layout: List<Placement>, quote: Quote }
+
+pub type Reason = needs_box(Text) | no_rate | too_many_items | no_arrangement
+pub type Fate = boxed(Packing) | oversize(Reason)
+
+// `cost` is in cents.
+pub data Parcel { lines: List<Line>, fate: Fate, cost: Int }
+
+pub fn Parcel.new(report: Report, place: Size, basket_number: Size) -> Parcel {
+  basket = report.study.baskets[basket_number]
+  box = report.findings.plan.groups[place].box else {
+    reason = why_oversize(basket, report.study.cartons)
+    return Parcel { lines: basket.lines, fate: :oversize(reason), cost: basket.oversize_cost }
+  }
+
+  fit = basket.fits[box] else panic("an order is only assigned to a box that it fits")
+  carton = report.study.cartons[box]
+  items = shop.items_of(basket.lines)
+  quote = pricing.quote(pricing.load_of(items), carton, report.study.tariff)
+    else panic("a fit has a price")
+  packing = Packing { carton, items, layout: basket.layouts[fit.layout], quote }
+  Parcel { lines: basket.lines, fate: :boxed(packing), cost: fit.cost.total() }
+}
+
+fn why_oversize(tried: Basket, cartons: [Carton]) -> Reason {
+  if tried.fits.find_where(fit => fit is not none) is some(box) {
+    return :needs_box(cartons[box].name)
+  }
+
+  if not tried.layouts.is_empty() { return :no_rate }
+  if basket.is_too_many(tried.lines) { :too_many_items } else { :no_arrangement }
+}
+
+pub fn Reason.sentence(self) -> Text {
+  match self {
+    :needs_box(name) => "The smallest box that it fits is {name}, which isn't in this lineup."
+    :no_rate => "It fits a box in the catalog, but is then too heavy or too bulky for every rate."
+    :too_many_items => "It has more than the {basket.max_items} items that this page will arrange."
+    :no_arrangement => "No arrangement was found in any box of the catalog."
+  }
+}
+
+pub fn contents(lines: [Line]) -> Text { lines.map(line => counted(line)).join(", ") }
+
+pub fn counted(line: Line) -> Text {
+  if line.quantity == 1 { line.product.name } else { "{line.quantity} × {line.product.name}" }
+}

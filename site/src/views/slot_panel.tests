@@ -1,0 +1,71 @@
+import test_tabs { css }
+import ../reading/inputs { Inputs }
+import ../tiny_store { open_store, open_tiny_store, tiny_inputs }
+
+with test_tabs
+
+test "a box lists its orders, and prices the air in each" {
+  tab = open_tiny_store()
+  tab.click("Show Cube")
+  expect tab.texts(css(".order-ids")) == ["Orders A1, A2, A3"]
+  tab.click("Show Big")
+  expect tab.texts(css(".order-ids")) == ["Order C1"]
+  expect tab.texts(css(".contents strong")) == ["2 × Mug", "Book"]
+  expect tab.texts(css(".contents small")) == ["4 × 4 × 4 in, padded 0.5 in", "10 × 8 × 1 in"]
+  expect tab.texts(css(".receipt dd")) == ["$1.00", "$6.00", "$2.00", "$2.70", "$11.70"]
+  expect tab.texts(css(".billing"))
+    == ["It weighs 4 lb, and its bulk counts as 6 lb. It goes at the Standard rate for 6 lb."]
+}
+
+test "a mug is drawn at four fifths of its box's size, and its padding reaches the walls" {
+  tab = open_tiny_store()
+  tab.click("Show Cube")
+
+  // The lid's corners are 57.7 from the middle each way, turned by 32° and tilted by 26°.
+  lid = "-18.4,-86.8 79.6,-59.9 18.4,-17.0 -79.6,-43.8"
+  expect tab.attribute(css(".stage .rim .face-level"), "points") == lid
+  expect tab.attribute(css(".stage .padding.near .face-level"), "points") == lid
+  expect tab.attribute(css(".stage .item .face-level"), "points")
+    == "-14.7,-69.4 63.6,-48.0 14.7,-13.6 -63.6,-35.1"
+}
+
+test "the samples are the most common first, and each is packed a step at a time" {
+  tab = open_store(Inputs { ..tiny_inputs(), boxes: "Big,10,10,6,1" })
+  expect tab.texts(css(".sample strong")) == ["3 orders", "1 order", "1 order"]
+  expect tab.texts(css(".sample small")) == ["Mug", "Book", "2 × Mug, Book"]
+  tab.click(css(".sample:last-child"))
+  expect (tab.count(css(".stage .item")), tab.texts(css("output"))) == (3, ["Step 3 of 3: Book"])
+  tab.type("Packing step", "2")
+  expect (tab.count(css(".stage .item")), tab.texts(css("output"))) == (2, ["Step 2 of 3: Mug"])
+  tab.click(css(".sample:first-child"))
+  expect tab.count(css(".stage .item")) == 1
+  expect tab.texts(css(".receipt .total dd")) == ["$13.75"]
+}
+
+test "the box turns while it's dragged, and stops when it's let go" {
+  tab = open_tiny_store()
+  (stage, lid) = (css(".stage"), css(".stage .rim .face-level"))
+  before = tab.attribute(lid, "points")
+  tab.point_at(stage, 50, 50)
+  tab.pointer_down()
+  tab.point_at(stage, 80, 50)
+  tab.pointer_up()
+  tab.point_at(stage, 150, 90)
+  expect tab.attribute(lid, "points") != before
+  tab.press_in(stage, "left")
+  expect tab.attribute(lid, "points") == before
+}
+
+test "an oversize order says why, and what it's charged" {
+  (orders, reason) = each(
+    ("1,OAR", "No arrangement was found in any box of the catalog."),
+    (
+      "1,BOOK,6",
+      "It fits a box in the catalog, but is then too heavy or too bulky for every rate.",
+    ),
+    ("1,MUG,1000000", "It has more than the 120 items that this page will arrange."),
+  )
+  tab = open_store(Inputs { ..tiny_inputs(), orders })
+  expect tab.texts(css(".no-fit p")) == [reason]
+  expect tab.texts(css(".receipt dd")) == ["$30.00"]
+}
