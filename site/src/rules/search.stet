@@ -44,8 +44,14 @@ fn cost_table(study: Study, pinned: [Size], candidates: [Size]) -> CostTable {
   }
 }
 
+// A box can cost exactly what going oversize would. The costs are spread out to leave room for a
+// tie-break, so that the box wins.
 fn basket_costs(study: Study, counts: [Int], lineup: [Size]) -> List<Int> {
-  List.filled_by(counts.size, at => counts[at] * cost_in(study.baskets[at], lineup).total())
+  spread = counts.size + 1
+  List.filled_by(counts.size, at => {
+    cost = cost_in(study.baskets[at], lineup)
+    counts[at] * cost.total() * spread + (if cost.oversize > 0 { 1 } else { 0 })
+  })
 }
 
 // What the past orders would cost, in cents, with room for this many sizes.

@@ -31,6 +31,10 @@ test "a tiny oversize charge doesn't tempt the search to leave orders out" {
   expect find_lineup(study, with_slots(1)) == [1]
 }
 
+test "a box that costs just what going oversize would is still stocked" {
+  expect find_lineup(cube_study([10], [[5]], oversize_charge: 1), Choices()) == [0]
+}
+
 test "shelves that are too small for the pins aren't offered" {
   var choices = with_slots(2)
   expect choices.pin("Cube 1") and choices.pin("Cube 10") and not choices.pin("Cube 5")

@@ -7,13 +7,13 @@ import ../report/report { Findings, Report }
 import ../rules/choices { Choices }
 import ../rules/shop { Order }
 import ../rules/study { Study }
+import ./choosing
 import ./entries
 import ./screens
 
 // The progress bar moves once for each batch.
 const orders_per_batch = 250
 
-pub var choices = Choices()
 pub var latest: Report? = none
 pub var percent_done = 0
 pub var searches_done = 0
@@ -21,16 +21,16 @@ pub var searches_done = 0
 // What the latest report was made from.
 var searched: Inputs? = none
 
-live has_new_data = @searched != entries.current
-pub live is_stale = @has_new_data
+pub live has_new_data = @searched != entries.current
 
 pub action run() {
   skip if running
 
   if not entries.reading.is_ready() { return screens.show(:inputs) }
   if screens.current == :inputs { screens.show(:lineup) }
+  choosing.keep_only(entries.reading.boxes.rows.map(carton => carton.name))
   inputs = entries.current
-  report = await make_report(inputs.settings, @choices) else return toasts.show(
+  report = await make_report(inputs.settings, choosing.current) else return toasts.show(
     "The search couldn't start. Reload the page and try again.",
     kind: :error,
   )

@@ -2,6 +2,7 @@
 import ../report/report { Report }
 import ../rules/yearly
 import ../state/session
+import ./choice_controls { ChoiceChips, ShelfRoom }
 import ./shelf { Shelf }
 import ./slot_panel { SlotPanel }
 
@@ -13,7 +14,8 @@ pub view Lineup(report: Report) {
   live selected =
     @slots.find_where(slot => slot.name() == @picked_name) else ((@slots.size - 1) / 2)
 
-  <Headline report={report}/>
+  <header class="screen-header"><Headline report={report}/><ShelfRoom/></header>
+  <ChoiceChips/>
   <Shelf
     slots={@slots}
     settings={report.settings}

@@ -1,4 +1,5 @@
 // Stays in sight whenever the figures on the page don't answer what staff are now asking.
+import ../state/choosing
 import ../state/entries
 import ../state/screens
 import ../state/session
@@ -23,9 +24,18 @@ pub view RunBar() {
         <button on.click={screens.show(:inputs)}>"Go to the tables"</button>
       }
     </aside>
-  } else if session.is_stale {
+  } else if session.has_new_data {
     <aside class="run-bar" aria-label="Search">
       <p role="status">"This data hasn't been searched yet."</p>
+      <button class="primary" on.click={session.run()}>"Run the search"</button>
+    </aside>
+  } else if session.latest is some(report)
+      and not report.findings.choices.is_same_as(choosing.current) {
+    <aside class="run-bar" aria-label="Search">
+      <p role="status">"See what your changes would cost."</p>
+      <button class="ghost" on.click={choosing.go_back_to(report.findings.choices)}>
+        "Discard"
+      </button>
       <button class="primary" on.click={session.run()}>"Run the search"</button>
     </aside>
   }

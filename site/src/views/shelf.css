@@ -53,3 +53,6 @@
 .pick :global(svg) { transition: translate 0.15s }
 .pick:hover :global(svg) { translate: 0 -3px }
 .pick[aria-pressed="true"] .shelf-label { border-color: var(--primary-text); background: var(--selected) }
+
+.banned .stand :global(svg) { filter: grayscale(1); opacity: 0.5 }
+.banned .slot-name { text-decoration: line-through }

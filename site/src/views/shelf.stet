@@ -4,6 +4,8 @@ import ../drawing/camera
 import ../drawing/pieces { color_count }
 import ../reading/settings { Settings }
 import ../report/report { Slot }
+import ../state/choosing
+import ./choice_controls { PinAndBan }
 import ./pictures { ClosedBox }
 
 pub view Shelf(slots: [Slot], settings: Settings, selected: Size, on.select: Text) {
@@ -13,7 +15,11 @@ pub view Shelf(slots: [Slot], settings: Settings, selected: Size, on.select: Tex
 
   <ul class="shelf" aria-label="The lineup">
     for slot in slots {
-      <li class="slot series-{slot.place % color_count}" class.oversize={slot.carton is none}>
+      <li
+        class="slot series-{slot.place % color_count}"
+        class.oversize={slot.carton is none}
+        class.banned={choosing.current.banned.has(slot.name())}
+      >
         <button
           class="plain pick"
           aria-label="Show {slot.name()}"
@@ -29,6 +35,7 @@ pub view Shelf(slots: [Slot], settings: Settings, selected: Size, on.select: Tex
           </span>
           <Label slot={slot} settings={settings}/>
         </button>
+        if slot.carton is some(carton) { <PinAndBan name={carton.name}/> }
       </li>
     }
   </ul>

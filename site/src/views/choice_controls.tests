@@ -1,0 +1,66 @@
+import test_tabs { css, wait }
+import ../reading/inputs { Inputs }
+import ../tiny_store { open_store, open_tiny_store, search, tiny_inputs }
+
+with test_tabs
+
+test "a pinned box is stocked and a banned one isn't, even after a reload" {
+  tab = open_tiny_store()
+  tab.click("Pin Flat")
+  for _ in 0..4 { tab.click("One size fewer") }
+  search(tab)
+  expect tab.texts(css(".slot-name")) == ["Cube", "Flat", "Oversize"]
+  tab.click("Ban Cube")
+  search(tab)
+  tab.reload()
+  wait(1s)
+  expect tab.texts(css(".slot-name")) == ["Flat", "Big", "Oversize"]
+  expect tab.texts(css("h1 em")) == ["$442 a year"]
+  expect tab.texts(css(".chips button")) == ["Pinned: Flat", "Banned: Cube"]
+  tab.click("Allow Cube")
+  tab.click("Unpin Flat")
+  search(tab)
+  expect tab.texts(css(".slot-name")) == ["Cube", "Big", "Oversize"]
+}
+
+test "banning a pinned box unpins it, and the changes can be discarded" {
+  tab = open_tiny_store()
+  tab.click("Pin Cube")
+  tab.click("Ban Cube")
+  expect tab.texts(css(".chips button")) == ["Banned: Cube"]
+  tab.click("Discard")
+  expect (tab.count(css(".chips")), tab.count(css(".run-bar"))) == (0, 0)
+}
+
+test "the pins can't outnumber the places on the shelf" {
+  tab = open_tiny_store()
+  tab.click("Pin Cube")
+  tab.click("Pin Flat")
+  for _ in 0..5 { tab.click("One size fewer") }
+  tab.click("Pin Big")
+  expect tab.is_visible("Room for 2 sizes") and tab.count(css(".toast")) == 2
+  expect tab.texts(css(".chips button")) == ["Pinned: Cube", "Pinned: Flat"]
+}
+
+test "banning the only box saves nothing, however low the oversize charge is" {
+  var inputs = Inputs { ..tiny_inputs(), orders: "1,MUG", boxes: "Big,10,10,6,1" }
+  inputs.settings.oversize_charge = 0.01
+  tab = open_store(inputs)
+  expect tab.texts(css("h1 em")) == ["$69 a year"]
+  tab.click("Ban Big")
+  search(tab)
+  expect tab.texts(css("h1")) == ["With 0 box sizes, shipping costs $69 a year"]
+  expect tab.is_visible("The smallest box that it fits is Big, which isn't in this lineup.")
+  expect tab.texts(css(".receipt dd")) == ["$13.75"]
+  expect tab.has_text(css(".billing"), "the dearest box")
+}
+
+test "a pin is forgotten once its box has left the catalog" {
+  tab = open_tiny_store()
+  tab.click("Pin Cube")
+  tab.click("Your data")
+  tab.type("Box catalog", "Big,10,10,6,1")
+  search(tab)
+  expect tab.texts(css(".slot-name")) == ["Big", "Oversize"]
+  expect (tab.count(css(".chips")), tab.count(css(".run-bar"))) == (0, 0)
+}
