@@ -3,6 +3,7 @@ import ../report/report { Report }
 import ../rules/yearly
 import ../state/session
 import ./choice_controls { ChoiceChips, ShelfRoom }
+import ./cost_panels { CostPanels }
 import ./shelf { Shelf }
 import ./slot_panel { SlotPanel }
 
@@ -23,6 +24,7 @@ pub view Lineup(report: Report) {
     on.select={@picked_name = value}
   />
   <SlotPanel report={report} slot={@slots[@selected]} key={(session.searches_done, @selected)}/>
+  <CostPanels report={report}/>
 }
 
 view Headline(report: Report) {
