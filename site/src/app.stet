@@ -4,6 +4,7 @@ import widgets/tabs
 import widgets/toasts
 import ./state/screens { Screen }
 import ./state/session
+import ./views/compare_screen { CompareScreen }
 import ./views/inputs_screen { InputsScreen }
 import ./views/lineup { Lineup }
 import ./views/run_bar { RunBar }
@@ -38,6 +39,7 @@ view CurrentScreen() {
   } else if session.latest is some(report) {
     match screens.current {
       :lineup => <Lineup report={report}/>
+      :compare => <CompareScreen report={report} key={session.searches_done}/>
       :inputs => {}
     }
   } else {

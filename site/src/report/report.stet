@@ -28,9 +28,12 @@ pub fn Report.yearly_total(self) -> Int { @yearly(@findings.plan.cost.total()) }
 
 pub fn Report.cost_of(self, lineup: [Size]) -> Cost { Plan(@study, lineup).cost }
 
+fn Report.all_boxes(self) -> List<Size> { List.filled_by(@study.cartons.size, box => box) }
+
+pub fn Report.yearly_floor(self) -> Int { @yearly(@cost_of(@all_boxes()).total()) }
+
 pub fn Report.stocked_today(self) -> List<Size> {
-  boxes: List<Size> = List.filled_by(@study.cartons.size, box => box)
-  boxes.filter(box => @study.cartons[box].is_stocked_today)
+  @all_boxes().filter(box => @study.cartons[box].is_stocked_today)
 }
 
 // Returns none if the catalog doesn't say which boxes are stocked today.

@@ -1,5 +1,6 @@
 pub table Screen | label: Str {
   lineup         | "Lineup"
+  compare        | "Compare"
   inputs         | "Your data"
 }
 

@@ -1,9 +1,11 @@
 // Runs searches off the page's thread, and keeps the latest report.
+import storage
 import worker
 import widgets/toasts
 import ../reading/inputs { Inputs, Reading }
 import ../reading/settings { Settings }
 import ../report/report { Findings, Report }
+import ../report/runs { Run }
 import ../rules/choices { Choices }
 import ../rules/shop { Order }
 import ../rules/study { Study }
@@ -14,6 +16,9 @@ import ./screens
 // The progress bar moves once for each batch.
 const orders_per_batch = 250
 
+live saved_runs = storage.slot("runs", List<Run>(), shows_notice: false)
+
+pub var history: List<Run> = @saved_runs.value
 pub var latest: Report? = none
 pub var percent_done = 0
 pub var searches_done = 0
@@ -37,6 +42,13 @@ pub action run() {
   @latest = report
   @searched = inputs
   @searches_done += 1
+  @history = runs.with_latest(@history, report)
+  @saved_runs.set(@history)
+}
+
+pub fn run_again(choices: Choices) {
+  choosing.go_back_to(choices)
+  run()
 }
 
 pub fn cancel() { run.stop() }

@@ -1,6 +1,7 @@
 // The first screen: the lineup that was found, and what it would cost.
 import ../report/report { Report }
 import ../rules/yearly
+import ../state/screens
 import ../state/session
 import ./choice_controls { ChoiceChips, ShelfRoom }
 import ./cost_panels { CostPanels }
@@ -16,7 +17,7 @@ pub view Lineup(report: Report) {
     @slots.find_where(slot => slot.name() == @picked_name) else ((@slots.size - 1) / 2)
 
   <header class="screen-header"><Headline report={report}/><ShelfRoom/></header>
-  <ChoiceChips/>
+  <div class="row context"><ChoiceChips/><SinceLastRun report={report}/></div>
   <Shelf
     slots={@slots}
     settings={report.settings}
@@ -52,4 +53,28 @@ view Headline(report: Report) {
       "or {yearly.per_year(orders, settings.days).with_commas()} a year."
     </p>
   </hgroup>
+}
+
+view SinceLastRun(report: Report) {
+  count = session.history.size
+
+  if count < 2 { return }
+
+  (previous, latest) = (session.history[count - 2], session.history[count - 1])
+  before = previous.yearly_total(report) else return
+  change = report.yearly_total() - before
+  amount = report.settings.money(change.abs())
+
+  <span class="since-last">
+    "Run {latest.number} costs "
+    if change == 0 {
+      "the same as"
+    } else if change > 0 {
+      "{amount} more than"
+    } else {
+      "{amount} less than"
+    }
+    " run {previous.number}."
+  </span>
+  <button class="link" on.click={screens.show(:compare)}>"Compare the runs"</button>
 }
