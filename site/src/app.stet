@@ -7,6 +7,7 @@ import ./state/session
 import ./views/compare_screen { CompareScreen }
 import ./views/inputs_screen { InputsScreen }
 import ./views/lineup { Lineup }
+import ./views/orders_screen { OrdersScreen }
 import ./views/run_bar { RunBar }
 
 const config = site.Config { base: "./" }
@@ -39,6 +40,7 @@ view CurrentScreen() {
   } else if session.latest is some(report) {
     match screens.current {
       :lineup => <Lineup report={report}/>
+      :orders => <OrdersScreen report={report} key={session.searches_done}/>
       :compare => <CompareScreen report={report} key={session.searches_done}/>
       :inputs => {}
     }

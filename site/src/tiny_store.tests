@@ -7,7 +7,7 @@
 //   C1: 2 mugs, a book                              1 + 8 + 2.70    1.5 + 12 + 6.70
 //   D1: an oar, which fits nothing and is charged 30
 import json
-import test_tabs { BrowserTab, open_blank_tab, wait }
+import test_tabs { BrowserTab, css, open_blank_tab, wait }
 import ./reading/inputs { Inputs }
 import ./reading/settings { Settings }
 
@@ -39,4 +39,9 @@ pub fn set(tab: BrowserTab, label: Str, text: Str) {
 pub fn search(tab: BrowserTab) {
   tab.click("Run the search")
   wait(1s)
+}
+
+// The cells of a table's column, which counts from 1.
+pub fn column(tab: BrowserTab, number: Int) -> List<Text> {
+  tab.texts(css("tbody tr > :nth-child({number})"))
 }

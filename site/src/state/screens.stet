@@ -1,5 +1,6 @@
 pub table Screen | label: Str {
   lineup         | "Lineup"
+  orders         | "Orders"
   compare        | "Compare"
   inputs         | "Your data"
 }

@@ -1,0 +1,33 @@
+import test_tabs { css }
+import ../tiny_store { column, open_tiny_store }
+
+with test_tabs
+
+test "every order is listed once, with its box and its cost, and opens to its packing" {
+  tab = open_tiny_store()
+  tab.click("Orders")
+  expect column(tab, 1) == ["B1", "A1", "C1", "A2", "A3", "D1"]
+  expect column(tab, 3) == ["Flat", "Cube", "Big", "Cube", "Cube", "Oversize"]
+  expect column(tab, 4) == ["50%", "100%", "55%", "100%", "100%", ""]
+  expect column(tab, 5) == ["$0.80", "$0.00", "$4.70", "$0.00", "$0.00", ""]
+  expect column(tab, 6) == ["$5.40", "$4.50", "$11.70", "$4.50", "$4.50", "$30.00"]
+  tab.click("Open order A2")
+  expect tab.texts(css("dialog .contents strong")) == ["Mug"]
+  expect tab.texts(css("dialog .total dd")) == ["$4.50"]
+  tab.press("escape")
+  expect tab.count(css("dialog")) == 0
+}
+
+test "the download has every order" {
+  tab = open_tiny_store()
+  tab.click("Orders")
+  tab.click("Download all as CSV")
+  expect tab.downloads()[0].text().lines()[1..] == [
+    "B1,Book,Flat,0.80,5.40",
+    "A1,Mug,Cube,0.00,4.50",
+    "C1,\"2 × Mug, Book\",Big,4.70,11.70",
+    "A2,Mug,Cube,0.00,4.50",
+    "A3,Mug,Cube,0.00,4.50",
+    "D1,Oar,Oversize,,30.00",
+  ]
+}
