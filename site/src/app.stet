@@ -4,6 +4,7 @@ import widgets/tabs
 import widgets/toasts
 import ./state/screens { Screen }
 import ./state/session
+import ./views/catalog_screen { CatalogScreen }
 import ./views/compare_screen { CompareScreen }
 import ./views/inputs_screen { InputsScreen }
 import ./views/lineup { Lineup }
@@ -41,6 +42,7 @@ view CurrentScreen() {
     match screens.current {
       :lineup => <Lineup report={report}/>
       :orders => <OrdersScreen report={report} key={session.searches_done}/>
+      :catalog => <CatalogScreen report={report}/>
       :compare => <CompareScreen report={report} key={session.searches_done}/>
       :inputs => {}
     }

@@ -1,6 +1,7 @@
 pub table Screen | label: Str {
   lineup         | "Lineup"
   orders         | "Orders"
+  catalog        | "Catalog"
   compare        | "Compare"
   inputs         | "Your data"
 }
