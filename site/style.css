@@ -5,13 +5,14 @@
 /* A view's own styles are beside it. These are the ones that several share. */
 :root {
   --font-heading: "Iowan Old Style", Charter, "Bitstream Charter", Georgia, serif;
-  --paper: light-dark(#faf6ee, #171513);
+  --paper: light-dark(#faf6ee, #110f0d);
   --cardboard: #d9ae78;
   --air: light-dark(#c2500f, #f5934e);
 }
 
+html { scroll-padding-bottom: 7rem }
 html, body { background: var(--paper) }
-h2 { font-size: 1.35rem }
+h2 { margin: 0; font-family: var(--font-heading); font-size: 1.4rem }
 
 .series-0 { --series: #2f8f8b }
 .series-1 { --series: #d9604c }
@@ -74,6 +75,9 @@ h2 { font-size: 1.35rem }
   border-radius: 0.9rem;
   background: var(--card);
 }
+
+.panel tr:not(:hover) { --row-background: var(--card) }
+.panel thead th { background: var(--card) }
 
 /* Toasts stay clear of the bar that runs the search. */
 .toasts { --toasts-inset: auto 1rem 6rem auto }

@@ -2,6 +2,7 @@ import icons { Icon }
 import site
 import widgets/tabs
 import widgets/toasts
+import widgets/tooltips
 import ./state/screens { Screen }
 import ./state/session
 import ./views/catalog_screen { CatalogScreen }
@@ -32,6 +33,7 @@ view Page() {
     <main><tabs.Panel id="screens" class="screen"><CurrentScreen/></tabs.Panel></main>
     <RunBar/>
     <toasts.ToastList/>
+    <tooltips.Tooltips/>
   </div>
 }
 

@@ -5,7 +5,7 @@ import ../rules/yearly { Days }
 pub table Part | label: Str {
   boxes        | "Boxes"
   postage      | "Postage on goods"
-  air_postage  | "Postage on air"
+  air_postage  | "Postage on empty space"
   filler       | "Filler"
   oversize     | "Oversize orders"
 }

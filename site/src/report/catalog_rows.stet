@@ -6,7 +6,7 @@ import ./report { Report }
 // `swap_cost` is the change in the yearly cost. It's none for a box that's already in the lineup,
 // or if every place is pinned. `replaces` is none if the shelf has a free place.
 pub data CatalogRow {
-  box: Int,
+  box: Size,
   name: Text,
   volume: Int,
   price: Int,

@@ -67,6 +67,7 @@ pub view CompareScreen(report: Report) {
       for part in Part.all { <Key part={part}/> }
     </div>
     <p class="floor">
+      "The shaded boxes aren't in the current lineup. "
       "Stocking the whole catalog would cost {settings.money(report.yearly_floor())} a year, and no lineup can beat that."
     </p>
   </section>
@@ -79,7 +80,6 @@ view Description(contender: Contender, report: Report) {
     <div class="row">
       <strong>{contender.title}</strong>
       if contender.choices is some(choices) {
-        <small class="asked">{summary(choices)}</small>
         if choices.is_same_as(report.findings.choices) {
           <span class="badge primary">"Current"</span>
         } else {
@@ -92,6 +92,7 @@ view Description(contender: Contender, report: Report) {
             "Go back to it"
           </button>
         }
+        <small class="asked">{summary(choices)}</small>
       }
     </div>
     <div class="row boxes">

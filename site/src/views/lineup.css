@@ -4,3 +4,5 @@
 
 .context { margin-block: -0.5rem }
 .context:empty { display: none }
+
+.welcome { margin: -0.5rem 0 -0.25rem; padding: 0.5rem 0.85rem; border-radius: 0.5rem; background: var(--warning-soft) }

@@ -1,6 +1,7 @@
 // The first screen: the lineup that was found, and what it would cost.
 import ../report/report { Report }
 import ../rules/yearly
+import ../state/entries
 import ../state/screens
 import ../state/session
 import ./choice_controls { ChoiceChips, ShelfRoom }
@@ -16,6 +17,12 @@ pub view Lineup(report: Report) {
   live selected =
     @slots.find_where(slot => slot.name() == @picked_name) else ((@slots.size - 1) / 2)
 
+  if entries.is_sample {
+    <p class="welcome">
+      "This is a made-up kitchen store. Its orders were packed into each box of a catalog, to find the few worth stocking. "
+      <button class="link" on.click={screens.show(:inputs)}>"Paste in your own"</button>
+    </p>
+  }
   <header class="screen-header"><Headline report={report}/><ShelfRoom/></header>
   <div class="row context"><ChoiceChips/><SinceLastRun report={report}/></div>
   <Shelf

@@ -88,7 +88,9 @@ view Receipt(quote: Quote, settings: Settings) {
   <dl class="receipt">
     <div><dt>"Box"</dt><dd>{settings.price(cost.boxes)}</dd></div>
     <div><dt>"Postage on goods"</dt><dd>{settings.price(cost.postage)}</dd></div>
-    <div class="air"><dt>"Postage on air"</dt><dd>{settings.price(cost.air_postage)}</dd></div>
+    <div class="air">
+      <dt>"Postage on empty space"</dt><dd>{settings.price(cost.air_postage)}</dd>
+    </div>
     <div class="air"><dt>"Filler"</dt><dd>{settings.price(cost.filler)}</dd></div>
     <div class="total"><dt>"Each order"</dt><dd>{settings.price(cost.total())}</dd></div>
   </dl>

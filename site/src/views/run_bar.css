@@ -18,3 +18,7 @@
 
 p { margin: 0; font-weight: 500 }
 progress { width: 9rem }
+
+@media (width < 32rem) {
+  p { flex-basis: 100%; text-align: center }
+}

@@ -17,7 +17,7 @@
   display: flex;
   align-items: end;
   justify-content: center;
-  height: 10rem;
+  height: 9rem;
   padding-bottom: 16px;
   background: linear-gradient(to top, var(--plank-edge) 10px, var(--plank-top) 10px 52px, transparent 52px);
 }
@@ -56,3 +56,9 @@
 
 .banned .stand :global(svg) { filter: grayscale(1); opacity: 0.5 }
 .banned .slot-name { text-decoration: line-through }
+
+/* On a narrow screen the shelf slides sideways, so that the chosen box's packings stay just below. */
+@media (width < 72rem) {
+  .shelf { display: flex; overflow-x: auto }
+  .slot { flex: 1 0 9.25rem }
+}

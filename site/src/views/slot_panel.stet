@@ -15,7 +15,12 @@ pub view SlotPanel(report: Report, slot: Slot) {
   live batches = parcels.batches_at(report, slot.place)
   live page_count = @batches.size.ceil_div(samples_per_page)
 
-  <section class="panel slot-panel" id="slot-panel">
+  fn choose(at: Int) {
+    @chosen = at
+    Window.scroll_into_view("chosen-parcel")
+  }
+
+  <section class="panel slot-panel">
     <h2>
       if slot.carton is none {
         "Orders that fit none of these"
@@ -26,7 +31,7 @@ pub view SlotPanel(report: Report, slot: Slot) {
     if @batches.get(@chosen) is some(batch) {
       first = (@page_number - 1) * samples_per_page
       <div class="workbench">
-        <div class="chosen">
+        <div class="chosen" id="chosen-parcel">
           <ParcelView
             parcel={Parcel(report, slot.place, batch.basket)}
             settings={report.settings}
@@ -41,7 +46,7 @@ pub view SlotPanel(report: Report, slot: Slot) {
                 parcel={Parcel(report, slot.place, @batches[at].basket)}
                 orders={@batches[at].order_ids.size}
                 aria-pressed={at == @chosen}
-                on.click={@chosen = at}
+                on.click={choose(at)}
               />
             }
           </div>
