@@ -27,3 +27,16 @@ test "every screen fits a phone" {
     expect not tab.overflows_horizontally(css("html"))
   }
 }
+
+test "a double click starts a search and doesn't stop it" {
+  tab = open_tiny_store()
+  tab.click("Ban Flat")
+  tab.double_click("Run the search")
+  wait(1s)
+  expect tab.texts(css("h1 em")) == ["$347 a year"]
+}
+
+test "random use never breaks the page" {
+  set_time_limit(240s)
+  open_tiny_store().run_random_steps(120)
+}

@@ -10,6 +10,13 @@ fn cell(row: Row, column: Str) -> Cell {
 }
 
 fn unreadable(row: Row, column: Str, wanted: Str) -> BadRow {
+  unit = cell(row, column).unit
+  if unit != "" and not units.is_unit(unit) {
+    return BadRow {
+      message: "The {column} “{text(row, column)}” can't be read as “{unit}”, which its heading gives as the unit.",
+    }
+  }
+
   BadRow { message: "The {column} “{cell(row, column).text}” isn't {wanted}." }
 }
 

@@ -86,12 +86,21 @@ pub fn orders(text: Str, known: [Product]) -> Sheet<Order> {
 pub fn boxes(text: Str, units: Units) -> Sheet<Carton> {
   var seen = Set<Text>()
   read_rows(text, box_columns, row => Carton {
-    name: unique_name(row, "box", edit seen),
+    name: box_name(row, edit seen),
     inside: cells.dimensions(row, units, :down),
     price: cells.price(row),
     weight: if row.cells.has("weight") { cells.weight(row, "weight", units, :up) } else { 0 },
     is_stocked_today: is_stocked(row),
   })
+}
+
+fn box_name(row: Row, edit seen: Set<Text>) -> Text {
+  name = unique_name(row, "box", edit seen)
+  if name.lower_ascii() == "oversize" {
+    fail BadRow { message: "“{name}” is for orders that fit no box. Give this box another name." }
+  }
+
+  name
 }
 
 fn is_stocked(row: Row) -> Bool {

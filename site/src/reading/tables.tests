@@ -51,3 +51,9 @@ test "a rate's own divisor has to suit the units" {
   ]
   expect complaints(found.problems) == ["3: The divisor 5000 isn't one for inches and pounds."]
 }
+
+test "a heading's unknown unit is named, and no box can be called Oversize" {
+  found = boxes("box,l (cubits),w,h,price\nArk,300,50,30,1\nOversize,1,1,1,1", :imperial)
+  expect found.problems[0].message.contains("“cubits”")
+  expect found.problems[1].message.contains("another name")
+}

@@ -67,14 +67,14 @@ pub fn Report.slots(self) -> List<Slot> {
 
 fn Report.percent_full(self, group: Group) -> Int {
   box = group.box else return 0
-  filled = group.orders.sum(order => padded_volume(@study.basket_of(order).lines))
-  percent(filled, @study.cartons[box].inside.volume() * group.orders.size)
+  filled = group.orders.sum(order => i128(padded_volume(@study.basket_of(order).lines)))
+  percent(filled, i128(@study.cartons[box].inside.volume()) * group.orders.size)
 }
 
 pub fn padded_volume(lines: [Line]) -> Int {
   lines.sum(line => line.product.padded().volume() * line.quantity)
 }
 
-pub fn percent(part: Int, whole: Int) -> Int {
-  if whole == 0 { 0 } else { Int((i128(part) * 100 + whole / 2) / whole) }
+pub fn percent(part: i128, whole: i128) -> Int {
+  if whole == 0 { 0 } else { Int((part * 100 + whole / 2) / whole) }
 }

@@ -8,7 +8,7 @@ pub fn per_year(count: Int, days: Days) -> Int { (count * 730 + days).floor_div(
 pub fn dollars(cents: Int, days: Days) -> Int {
   claim (result * 100 * days - cents * 365).abs() <= 50 * days
 
-  (cents * 365 + 50 * days).floor_div(100 * days)
+  Int((i128(cents) * 365 + 50 * days).floor_div(100 * days))
 }
 
 // Rounds the running total and not each part, so that the parts still add up to the whole.

@@ -68,5 +68,5 @@ view ShelfWorth(report: Report) {
 
 // A percentage, to a tenth.
 fn share(part: Int, whole: Int) -> F64 {
-  if whole == 0 { 0.0 } else { F64(part * 1000 / whole) / 10.0 }
+  if whole == 0 { 0.0 } else { (F64(part) * 1000.0 / F64(whole)).floor() / 10.0 }
 }

@@ -115,3 +115,17 @@ test "a search that's stopped, or that the data changes under, is offered again"
   search(tab)
   expect tab.count(css(".closed-box")) == 1
 }
+
+test "a metric store is measured and priced in its own units" {
+  set_time_limit(120s)
+  tab = open_tiny_store()
+  tab.click("Your data")
+  tab.type("Units", "Centimeters and kilograms")
+  tab.type("Past orders", "1,BOOK")
+  tab.type("Box catalog", "Crate,49.4,39.4,194 mm,1")
+  search(tab)
+
+  // Outside, it's 50 × 40 × 20 cm, or 8 kg of bulk. Inside, 37.68 liters are empty.
+  expect tab.texts(css(".slot-size"))[0] == "49.4 × 39.4 × 19.4 cm"
+  expect tab.texts(css(".receipt dd")) == ["$1.00", "$4.00", "$8.00", "$1.21", "$14.21"]
+}

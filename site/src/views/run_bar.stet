@@ -15,7 +15,11 @@ pub view RunBar() {
         }
       </p>
       <progress aria-label="Progress" max="100" value={session.percent_done}></progress>
-      <button on.click={session.cancel()}>"Stop"</button>
+      // This takes the place of the button that starts a search, so it gets the end of a double
+      // click.
+      <button on.click={if event.click_count < 2 { session.cancel() }}>
+        "Stop"
+      </button>
     </aside>
   } else if not entries.reading.is_ready() {
     <aside class="run-bar" aria-label="Search">

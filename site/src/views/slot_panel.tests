@@ -69,3 +69,12 @@ test "an oversize order says why, and what it's charged" {
   expect tab.texts(css(".no-fit p")) == [reason]
   expect tab.texts(css(".receipt dd")) == ["$30.00"]
 }
+
+test "the tenth combination of items is on a second page" {
+  orders = List.filled_by(10, i => "{i},PEG,{i + 1}").join("\n")
+  tab = open_store(Inputs { ..tiny_inputs(), products: "PEG,1,1,1,0.1", orders })
+  expect tab.count(css(".sample")) == 9
+  tab.click(css(".gallery nav button", text: "2"))
+  tab.click(css(".sample"))
+  expect tab.texts(css(".contents strong")) == ["10 × PEG"]
+}
