@@ -78,6 +78,10 @@ fn slot_for(basket: Basket, lineup: [Size]) -> Size {
 
 pub fn cost_in(basket: Basket, lineup: [Size]) -> Cost {
   require every box in lineup { box < basket.fits.size }
+  claim match lineup.get(slot_for(basket, lineup)) {
+    some(picked) => basket.fits[picked]?.cost == result
+    none => result == Cost { oversize: basket.oversize_cost }
+  }
 
   box = lineup.get(slot_for(basket, lineup)) else return Cost { oversize: basket.oversize_cost }
   basket.fits[box]?.cost else panic("only a box that fits is picked")
