@@ -1,6 +1,27 @@
 import ../reading/inputs { Inputs, Reading }
+import ../rules/arrangement { is_arrangement }
+import ../sample/sample
 import ./catalog_rows
 import ./order_rows
+import ./parcels
+
+fn report_for(inputs: Inputs) -> Report {
+  reading = Reading(inputs)
+  var study = reading.begin_study(inputs.settings)
+  for order in reading.orders.rows { study.add(order) }
+  findings = Findings(study, Choices())
+  Report { settings: inputs.settings, study: Frozen.of(study), findings }
+}
+
+test "each packing that's shown for the sample store fits the box that it's shown in" {
+  report = report_for(sample.store())
+  for place, box in report.findings.lineup {
+    for batch in parcels.batches_at(report, place) {
+      :boxed(packing) = parcels.Parcel(report, place, batch.basket).fate else panic("it has a box")
+      expect is_arrangement(packing.items, packing.layout, report.study.cartons[box].inside)
+    }
+  }
+}
 
 test "the largest numbers that can be entered don't overflow" {
   inputs = Inputs {
@@ -11,11 +32,7 @@ test "the largest numbers that can be entered don't overflow" {
     settings: Settings { days: 1, wall: 0, divisor: 100_000, filler_price: 100_000 },
   }
 
-  reading = Reading(inputs)
-  var study = reading.begin_study(inputs.settings)
-  for order in reading.orders.rows { study.add(order) }
-  findings = Findings(study, Choices())
-  report = Report { settings: inputs.settings, study: Frozen.of(study), findings }
+  report = report_for(inputs)
   expect report.slots().map(slot => (slot.orders, slot.percent_full)) == [(10_000, 50), (1, 0)]
   expect (catalog_rows.all(report).size, order_rows.all(report).size) == (1, 10_001)
 }
