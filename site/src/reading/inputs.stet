@@ -48,7 +48,7 @@ pub fn Reading.new(inputs: Inputs) -> Reading {
   }
 }
 
-pub data Status { count: Size, problems: List<Problem> }
+pub data Status { count: Size, problems: List<Problem>, unused: List<Text> }
 
 pub fn Status.is_ready(self) -> Bool { @count > 0 and @problems.is_empty() }
 
@@ -62,7 +62,7 @@ pub fn Reading.status(self, source: Source) -> Status {
 }
 
 fn status_of<T: Owned>(sheet: Sheet<T>) -> Status {
-  Status { count: sheet.rows.size, problems: sheet.problems }
+  Status { count: sheet.rows.size, problems: sheet.problems, unused: sheet.unused }
 }
 
 // A line that can't be read stops the search, since skipping it would lose an order or an item.

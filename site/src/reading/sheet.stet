@@ -10,12 +10,13 @@ pub data Column { name: Text, aliases: List<Text> = [], is_required: Bool = true
 // `cells` has those that aren't blank, by their columns' names.
 pub data Row { line: Size, cells: Map<Text, Cell> }
 
-// What could be read, and what was wrong with the rest.
-pub data Sheet<T> { rows: List<T> = [], problems: List<Problem> = [] }
+// What could be read, and what was wrong with the rest. `unused` has the headings that weren't
+// known.
+pub data Sheet<T> { rows: List<T> = [], problems: List<Problem> = [], unused: List<Text> = [] }
 
 type Heading { name: Text, unit: Text }
 type FoundColumn { name: Text, position: Size, unit: Text = "" }
-type Header { columns: List<FoundColumn>, width: Size }
+type Header { columns: List<FoundColumn>, width: Size, unused: List<Text> = [] }
 
 // Text with no headings has its columns in the order of `columns`.
 pub fn split(text: Str, columns: [Column]) -> Sheet<Row> {
@@ -30,7 +31,7 @@ pub fn split(text: Str, columns: [Column]) -> Sheet<Row> {
     return refused(first_line, "No column is headed “{missing.name}”.")
   }
 
-  var sheet = Sheet<Row> {}
+  var sheet = Sheet<Row> { unused: header.unused }
   for (line, cells) in lines[if named is none { 0 } else { 1 }..] {
     if cells.size > header.width {
       sheet.problems.push(Problem { line, message: "This has more cells than there are columns." })
@@ -66,7 +67,13 @@ fn split_lines(text: Str) -> List<(Size, List<Text>)> {
 fn header_in(cells: [Text], columns: [Column]) -> Header? {
   headings = cells.map(cell => heading_of(cell))
   found = columns.filter_map(column => find_column(headings, column))
-  if found.size < 2 { none } else { Header { columns: found, width: cells.size } }
+  if found.size < 2 { return none }
+  var unused = List<Text>()
+  for position, cell in cells {
+    if cell != "" and not found.any(column => column.position == position) { unused.push(cell) }
+  }
+
+  Header { columns: found, width: cells.size, unused }
 }
 
 fn header_in_order(columns: [Column]) -> Header {

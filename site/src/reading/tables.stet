@@ -12,7 +12,7 @@ const size_columns: List<Column> = [
   Column { name: "height", aliases: ["h", "inside height", "depth"] },
 ]
 
-pub const product_columns: List<Column> = [
+const product_columns: List<Column> = [
   Column { name: "sku", aliases: ["code", "id", "product", "item"] },
 ]
   + size_columns
@@ -22,7 +22,7 @@ pub const product_columns: List<Column> = [
     Column { name: "name", aliases: ["title", "description", "product"], is_required: false },
   ]
 
-pub const order_columns: List<Column> = [
+const order_columns: List<Column> = [
   Column { name: "order", aliases: ["order id", "order number", "order #", "name", "id"] },
   Column { name: "sku", aliases: ["lineitem sku", "code", "product", "item"] },
   Column {
@@ -32,9 +32,7 @@ pub const order_columns: List<Column> = [
   },
 ]
 
-pub const box_columns: List<Column> = [
-  Column { name: "box", aliases: ["name", "sku", "code", "id"] },
-]
+const box_columns: List<Column> = [Column { name: "box", aliases: ["name", "sku", "code", "id"] }]
   + size_columns
   + [
     Column { name: "price", aliases: ["cost", "unit price", "unit cost"] },
@@ -42,7 +40,7 @@ pub const box_columns: List<Column> = [
     Column { name: "stocked", aliases: ["current"], is_required: false },
   ]
 
-pub const rate_columns: List<Column> = [
+const rate_columns: List<Column> = [
   Column { name: "weight", aliases: ["up to", "max weight"] },
   Column { name: "price", aliases: ["rate", "cost"] },
   Column { name: "service", aliases: ["carrier"], is_required: false },
@@ -80,7 +78,7 @@ pub fn orders(text: Str, known: [Product]) -> Sheet<Order> {
     row.line
   })
 
-  Sheet { rows: by_id.values(), problems: lines.problems }
+  Sheet { rows: by_id.values(), problems: lines.problems, unused: lines.unused }
 }
 
 pub fn boxes(text: Str, units: Units) -> Sheet<Carton> {
@@ -145,7 +143,7 @@ fn read_rows<T: Owned>(
   read_row: fn(Row) -> T fails BadRow,
 ) -> Sheet<T> {
   split = sheet.split(text, columns)
-  var found = Sheet<T> { problems: split.problems }
+  var found = Sheet<T> { problems: split.problems, unused: split.unused }
   for row in split.rows {
     record = read_row(row) catch bad {
       found.problems.push(Problem { line: row.line, message: bad.message })

@@ -23,7 +23,7 @@ fn wording(source: Source) -> Wording {
       title: "Past orders",
       one: "order",
       many: "orders",
-      hint: "order, sku, and if you like, quantity. Each product of an order has a line.",
+      hint: "order, sku, and if you like, quantity. Set the days they cover below.",
     }
     :boxes => Wording {
       title: "Box catalog",
@@ -105,6 +105,9 @@ view SourceCard(source: Source) {
       marks={marks(@text, @status.problems)}
       on.input={entries.set_text(source, @text)}
     />
+    if not @status.unused.is_empty() {
+      <small class="warning">"Columns that aren't used: {@status.unused.join(", ")}"</small>
+    }
     if not @status.problems.is_empty() { <Problems problems={@status.problems}/> }
   </uploads.DropZone>
 }

@@ -129,3 +129,10 @@ test "a metric store is measured and priced in its own units" {
   expect tab.texts(css(".slot-size"))[0] == "49.4 × 39.4 × 19.4 cm"
   expect tab.texts(css(".receipt dd")) == ["$1.00", "$4.00", "$8.00", "$1.21", "$14.21"]
 }
+
+test "a column that isn't understood is pointed out" {
+  tab = open_tiny_store()
+  tab.click("Your data")
+  tab.type("Past orders", "order,sku,How many\n1,MUG,4")
+  expect tab.is_visible("Columns that aren't used: How many")
+}
