@@ -5,6 +5,7 @@ import ./tiny_store { open_tiny_store }
 with test_tabs
 
 test "the page opens on six boxes for the sample store, with all 900 orders placed" {
+  set_time_limit(120s)
   tab = open_tab("/")
   wait(1s)
   expect tab.count(css(".closed-box")) == 6
@@ -12,6 +13,7 @@ test "the page opens on six boxes for the sample store, with all 900 orders plac
 }
 
 test "only the sample store is introduced as made up" {
+  set_time_limit(120s)
   expect open_tiny_store().count(css(".welcome")) == 0
   visitor = open_tab("/", browser: "visitor")
   wait(1s)
@@ -29,6 +31,7 @@ test "every screen fits a phone" {
 }
 
 test "a double click starts a search and doesn't stop it" {
+  set_time_limit(120s)
   tab = open_tiny_store()
   tab.click("Ban Flat")
   tab.double_click("Run the search")

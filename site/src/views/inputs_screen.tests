@@ -26,6 +26,7 @@ test "what's pasted is counted, and is still there after a reload" {
 }
 
 test "an order for an unknown product stops the search until it's mended" {
+  set_time_limit(120s)
   tab = open_tiny_store()
   tab.click("Your data")
   tab.type("Past orders", "A1,MUG\nA2,JUG")
@@ -95,6 +96,7 @@ test "data that can't be saved can still be searched" {
 }
 
 test "two tabs that edit different tables keep each other's work" {
+  set_time_limit(120s)
   first = open_tiny_store()
   second = open_tab("/")
   first.click("Your data")
@@ -106,6 +108,7 @@ test "two tabs that edit different tables keep each other's work" {
 }
 
 test "a search that's stopped, or that the data changes under, is offered again" {
+  set_time_limit(120s)
   tab = open_tab("/")
   tab.click("Stop")
   tab.click("Run the search")

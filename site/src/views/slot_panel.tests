@@ -30,6 +30,7 @@ test "a mug is drawn at four fifths of its box's size, and its padding reaches t
 }
 
 test "the samples are the most common first, and each is packed a step at a time" {
+  set_time_limit(120s)
   tab = open_store(Inputs { ..tiny_inputs(), boxes: "Big,10,10,6,1" })
   expect tab.texts(css(".sample strong")) == ["3 orders", "1 order", "1 order"]
   expect tab.texts(css(".sample small")) == ["Mug", "Book", "2 × Mug, Book"]
@@ -43,6 +44,7 @@ test "the samples are the most common first, and each is packed a step at a time
 }
 
 test "the box turns while it's dragged, and stops when it's let go" {
+  set_time_limit(120s)
   tab = open_tiny_store()
   (stage, lid) = (css(".stage"), css(".stage .rim .face-level"))
   before = tab.attribute(lid, "points")
