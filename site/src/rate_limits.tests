@@ -1,9 +1,10 @@
-// Follows weights from the pasted text to the price, for parcels that are on or near a rate's
-// limit.
+// Follows weights from the pasted text to the price, for parcels on or near a rate's limit.
 import test_tabs { css }
-import ./reading/inputs { Inputs }
+import ./reading/inputs { Inputs, Reading }
 import ./reading/settings { Settings }
 import ./reading/units { Units }
+import ./rules/pricing { Cost, Quote }
+import ./rules/shop
 import ./tiny_store { open_store }
 
 const ounce_rates = "up to (oz),price\n4,4.00\n5,4.50\n8,5.00\n12,6.00\n16,7.00\n32,9.00"
@@ -47,4 +48,148 @@ test "the weights beside a packing agree with the rate that's charged" with test
   expect open_store(one_order("7 oz", box_weight: "1 oz")).texts(css(".billing")) == [
     "It weighs 0.5 lb, and its bulk counts as 0.12 lb. It goes at the Standard rate for 0.5 lb.",
   ]
+}
+
+table Unit | nanograms: Int {
+  lb       | 453_592_370_000
+  oz       | 28_349_523_125
+  g        | 1_000_000_000
+  kg       | 1_000_000_000_000
+}
+
+// Exactly `nanograms / parts`.
+data Exact { nanograms: i128, parts: Int }
+
+// README.md says that weights this far apart are told apart.
+fn Exact.less_a_milligram(self) -> Exact {
+  Exact { ..self, nanograms: @nanograms - 1_000_000 * @parts }
+}
+
+// One of the ways that staff can write a table's weights.
+data Style { unit: Unit, is_in_heading: Bool }
+
+fn Style.heading(self) -> Text {
+  if @is_in_heading { "weight ({@unit.name})" } else { "weight" }
+}
+
+fn Style.cell(self, weight: Exact) -> Text {
+  number = written(weight.nanograms, i128(weight.parts) * @unit.nanograms)
+  if @is_in_heading { number } else { "{number} {@unit.name}" }
+}
+
+// Writes a decimal, or a fraction if the decimal wouldn't end.
+fn written(above: i128, below: i128) -> Text {
+  var text = "{above / below}.", rest = above % below
+  for _ in 0..30 {
+    text.add("{rest * 10 / below}")
+    rest = rest * 10 % below
+    if rest == 0 { return text }
+  }
+
+  "{above}/{below}"
+}
+
+data Styles { products: Style, boxes: Style, rates: Style }
+
+// One order, for a quantity of each of some cubes, and a free box that's `box_length` × 1 × 1. The
+// rates are $1 up to the first limit, $2 up to the second, and so on.
+fn Styles.store(
+  self,
+  lines: [(Exact, Int)],
+  box: Exact,
+  limits: [Exact],
+  settings: Settings,
+  cube_side: Str = "0.01",
+  box_length: Int = 1,
+) -> Inputs {
+  var store = Inputs {
+    products: "sku,l,w,h,{@products.heading()}",
+    boxes: "box,l,w,h,price,{@boxes.heading()}\nTube,{box_length},1,1,0,{@boxes.cell(box)}",
+    rates: "{@rates.heading()},price",
+    settings,
+  }
+
+  for i, (weight, quantity) in lines {
+    store.products.add("\nP{i},{cube_side},{cube_side},{cube_side},{@products.cell(weight)}")
+    store.orders.add("1,P{i},{quantity}\n")
+  }
+
+  for i, limit in limits { store.rates.add("\n{@rates.cell(limit)},{i + 1}") }
+  store
+}
+
+fn quote_for(store: Inputs) -> Quote? {
+  reading = Reading(store)
+  load = pricing.load_of(shop.items_of(reading.orders.rows[0].lines))
+  pricing.quote(load, reading.boxes.rows[0], reading.begin_study(store.settings).tariff)
+}
+
+type Count = Int where 1 <= it <= 60
+
+// What a store's scales divide a unit into.
+table Step  | parts: Int {
+  whole     | 1
+  third     | 3
+  sixteenth | 16
+  hundredth | 100
+}
+
+data Weighing { steps: Count, unit: Unit }
+data Weighed { step: Step, first: (Weighing, Count), second: (Weighing, Count), box: Weighing }
+
+fn Weighed.exact(self, weighing: Weighing) -> Exact {
+  Exact { nanograms: i128(weighing.steps) * weighing.unit.nanograms, parts: @step.parts }
+}
+
+// The parcel is just over the $1 rate's limit and on the $2 rate's, and its bulk is slight.
+fn Weighed.store(self, styles: Styles, units: Units) -> Inputs {
+  lines = [@first, @second].map(((weighing, quantity)) => (@exact(weighing), Int(quantity)))
+  box = @exact(@box)
+  items = lines.sum(((weight, quantity)) => weight.nanograms * quantity)
+  total = Exact { ..box, nanograms: items + box.nanograms }
+  settings = Settings { ..bare_settings(units), divisor: 100_000 }
+  styles.store(lines, box, [total.less_a_milligram(), total], settings)
+}
+
+test "any parcel goes at a rate for just its weight, and not at one for less" (
+  parcel: Weighed,
+  styles: Styles,
+  units: Units,
+) {
+  expect quote_for(parcel.store(styles, units))?.cost == Cost { postage: 200 }
+}
+
+test "the search gets the same data, whichever units the weights are written in" (
+  parcel: Weighed,
+  styles: Styles,
+  others: Styles,
+  units: Units,
+) {
+  expect Reading(parcel.store(styles, units)) == Reading(parcel.store(others, units))
+}
+
+type UsualDivisor = Int where 100 <= it <= 6000
+
+test "any bulk goes at a rate for just that much, with its empty space and without it" (
+  items: Count,
+  spare: Count,
+  divisor: UsualDivisor,
+  styles: Styles,
+  units: Units,
+) {
+  billed = if units == :imperial { Unit.lb } else { Unit.kg }
+  snug = Exact { nanograms: i128(items) * billed.nanograms, parts: divisor }
+  whole = Exact { nanograms: i128(items + spare) * billed.nanograms, parts: divisor }
+  nothing = Exact { nanograms: 0, parts: 1 }
+  limits = [snug.less_a_milligram(), snug, whole.less_a_milligram(), whole]
+  settings = Settings { ..bare_settings(units), divisor }
+  store = styles.store(
+    [(nothing, items)],
+    nothing,
+    limits,
+    settings,
+    cube_side: "1",
+    box_length: items + spare,
+  )
+  expect quote_for(store)?.cost == Cost { postage: 200, air_postage: 200 }
 }
