@@ -40,8 +40,8 @@ pub fn thickness(row: Row, column: Str, system: Units) -> Thickness {
     else fail unreadable(row, column, "from 0 to 100 {system.length_unit}")
 }
 
-pub fn weight(row: Row, column: Str, system: Units, rounding: Rounding) -> Weight {
-  system.weight(cell(row, column), rounding)
+pub fn weight(row: Row, column: Str, system: Units) -> Weight {
+  system.weight(cell(row, column))
     else fail unreadable(row, column, "from 0 to 10,000 {system.weight_unit}")
 }
 

@@ -72,6 +72,7 @@ pub fn Reading.is_ready(self) -> Bool { Source.all.all(source => @status(source)
 pub fn Reading.begin_study(self, settings: Settings) -> Study {
   tariff = Tariff {
     rates: @rates.rows,
+    unit_weight: settings.units.unit_weight,
     wall: settings.wall.units,
     filler_price: settings.filler_price.units,
     filler_volume: settings.units.bulk_size * volume_scale,

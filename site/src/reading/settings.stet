@@ -61,8 +61,8 @@ pub fn Settings.size(self, size: Dimensions) -> Text {
 }
 
 // Rounds up, so that a parcel that's just over a rate's limit doesn't seem to be on it.
-pub fn Settings.weight(self, thousandths: Int) -> Text {
-  "{decimal(thousandths.ceil_div(10))} {@units.weight_unit}"
+pub fn Settings.weight(self, micrograms: Int) -> Text {
+  "{decimal((micrograms * 100).ceil_div(@units.unit_weight))} {@units.weight_unit}"
 }
 
 fn decimal(hundredths: Int) -> Text {
@@ -74,4 +74,4 @@ fn decimal(hundredths: Int) -> Text {
 expect Settings {}.size(Dimensions(1200, 450, 5)) == "12 × 4.5 × 0.05 in"
 expect Settings { currency: :euro }.price(123_405) == "€1,234.05"
 expect Settings {}.difference(-1200) == "−$1,200"
-expect Settings { units: :metric }.weight(2001) == "2.01 kg"
+expect Settings { units: :metric }.weight(2_001_000_000) == "2.01 kg"

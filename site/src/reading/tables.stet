@@ -55,7 +55,7 @@ pub fn products(text: Str, units: Units, usual_padding: Thickness) -> Sheet<Prod
       sku,
       name: row.cells.get("name")?.text else sku,
       size: cells.dimensions(row, units, :up),
-      weight: cells.weight(row, "weight", units, :up),
+      weight: cells.weight(row, "weight", units),
       padding: if row.cells.has("padding") {
         cells.thickness(row, "padding", units)
       } else {
@@ -87,7 +87,7 @@ pub fn boxes(text: Str, units: Units) -> Sheet<Carton> {
     name: box_name(row, edit seen),
     inside: cells.dimensions(row, units, :down),
     price: cells.price(row),
-    weight: if row.cells.has("weight") { cells.weight(row, "weight", units, :up) } else { 0 },
+    weight: if row.cells.has("weight") { cells.weight(row, "weight", units) } else { 0 },
     is_stocked_today: is_stocked(row),
   })
 }
@@ -113,7 +113,7 @@ fn is_stocked(row: Row) -> Bool {
 pub fn rates(text: Str, units: Units, usual_divisor: Divisor) -> Sheet<Rate> {
   read_rows(text, rate_columns, row => Rate {
     service: row.cells.get("service")?.text else "Standard",
-    up_to: cells.weight(row, "weight", units, :down),
+    up_to: cells.weight(row, "weight", units),
     price: cells.price(row),
     divisor: if row.cells.has("divisor") { divisor(row, units) } else { usual_divisor },
   })

@@ -1,4 +1,5 @@
 import ../rules/fixtures { inches }
+import ../rules/measures { pound }
 
 fn complaints(problems: [Problem]) -> List<Text> {
   problems.map(problem => "{problem.line}: {problem.message}")
@@ -6,8 +7,14 @@ fn complaints(problems: [Problem]) -> List<Text> {
 
 test "a product has the usual padding unless it gives its own" {
   found = products("MUG,3,5,4,1.5,0,Tall mug\nTEA,1,1,1,0.1", :imperial, 25).rows
-  expect found[0]
-    == Product { sku: "MUG", name: "Tall mug", size: inches(5, 4, 3), weight: 1500, padding: 0 }
+  expect found[0] == Product {
+    sku: "MUG",
+    name: "Tall mug",
+    size: inches(5, 4, 3),
+    weight: 3 * pound / 2,
+    padding: 0,
+  }
+
   expect (found[1].name, found[1].padding) == ("TEA", 25)
 }
 
@@ -37,7 +44,13 @@ test "an order's lines are gathered wherever they are" {
 test "a box may say what it weighs and that it's stocked today" {
   found = boxes("S,4,6,5,$0.40,0.2,Yes\nM,8,8,8,1\nL,9,9,9,1,,soon", :imperial)
   expect found.rows == [
-    Carton { name: "S", inside: inches(6, 5, 4), price: 40, weight: 200, is_stocked_today: true },
+    Carton {
+      name: "S",
+      inside: inches(6, 5, 4),
+      price: 40,
+      weight: pound / 5,
+      is_stocked_today: true,
+    },
     Carton { name: "M", inside: inches(8, 8, 8), price: 100 },
   ]
   expect found.problems.map(problem => problem.line) == [3]
@@ -46,8 +59,8 @@ test "a box may say what it weighs and that it's stocked today" {
 test "a rate's own divisor has to suit the units" {
   found = rates("1,5.00\n2,6.00,Air,166\n3,7.00,Air,5000", :imperial, 139)
   expect found.rows == [
-    Rate { service: "Standard", up_to: 1000, divisor: 139, price: 500 },
-    Rate { service: "Air", up_to: 2000, divisor: 166, price: 600 },
+    Rate { service: "Standard", up_to: pound, divisor: 139, price: 500 },
+    Rate { service: "Air", up_to: 2 * pound, divisor: 166, price: 600 },
   ]
   expect complaints(found.problems) == ["3: The divisor 5000 isn't one for inches and pounds."]
 }

@@ -1,12 +1,13 @@
 // Reads numbers as people write them, such as `6 1/8"`, `340 g` and `$1.20`.
 import json { Json }
-import ../rules/measures { Length, Price, Thickness, Weight, length_scale, weight_scale }
+import ../rules/measures { Length, Price, Thickness, Weight, kilogram, length_scale, pound }
+import ./fraction { Fraction }
 
 // Filler is sold by the `bulk_unit`, which is `bulk_size` cubic inches or centimeters.
-pub table Units | label: Str | length_unit: Str | weight_unit: Str | bulk_unit: Str
-    | bulk_size: Int {
-  imperial | "Inches and pounds"         | "in" | "lb" | "cubic foot" | 1728
-  metric   | "Centimeters and kilograms" | "cm" | "kg" | "10 liters"  | 10_000
+pub table Units | label: Str | length_unit: Str | weight_unit: Str | unit_weight: Weight
+    | bulk_unit: Str | bulk_size: Int {
+  imperial | "Inches and pounds"         | "in" | "lb" | pound    | "cubic foot" | 1728
+  metric   | "Centimeters and kilograms" | "cm" | "kg" | kilogram | "10 liters"  | 10_000
 }
 
 pub Units is Json
@@ -20,16 +21,16 @@ table millimeters_in(unit: Str) -> F64? {
   else                               => none
 }
 
-table grams_in(unit: Str) -> F64? {
-  "lb" or "lbs" or "pounds" => 453.59237
-  "oz" or "ounces"          => 28.349523125
-  "g" or "grams"            => 1.0
-  "kg"                      => 1000.0
+table micrograms_in(unit: Str) -> Fraction? {
+  "lb" or "lbs" or "pounds" => Fraction(pound)
+  "oz" or "ounces"          => Fraction(pound, below: 16)
+  "g" or "grams"            => Fraction(kilogram, below: 1000)
+  "kg"                      => Fraction(kilogram)
   else                      => none
 }
 
 pub fn is_unit(word: Str) -> Bool {
-  millimeters_in(word) is not none or grams_in(word) is not none
+  millimeters_in(word) is not none or micrograms_in(word) is not none
 }
 
 // `unit` is the one in the column's heading, or is empty.
@@ -39,19 +40,19 @@ pub data Cell { text: Text, unit: Text = "" }
 pub type Rounding = up | down
 
 pub fn Units.length(self, cell: Cell, rounding: Rounding) -> Length? {
-  Length.of(
-    try whole((try measure(cell, @length_unit, millimeters_in)) * F64(length_scale), rounding)
-  )
+  Length.of(try whole((try length_in(cell, @length_unit)) * F64(length_scale), rounding))
 }
 
 pub fn Units.thickness(self, cell: Cell) -> Thickness? {
-  Thickness.of(
-    try whole((try measure(cell, @length_unit, millimeters_in)) * F64(length_scale), :up)
-  )
+  Thickness.of(try whole((try length_in(cell, @length_unit)) * F64(length_scale), :up))
 }
 
-pub fn Units.weight(self, cell: Cell, rounding: Rounding) -> Weight? {
-  Weight.of(try whole((try measure(cell, @weight_unit, grams_in)) * F64(weight_scale), rounding))
+// This uses no floats, so that a weight comes out the same in whichever unit it's written.
+pub fn Units.weight(self, cell: Cell) -> Weight? {
+  (number, unit) = try measure(cell, @weight_unit)
+  micrograms = try (try number.exact()).times(try micrograms_in(unit)).floor()
+  if micrograms > 10_000 * @unit_weight { return none }
+  Weight.of(micrograms)
 }
 
 // A fraction of a cent is rounded to the nearest.
@@ -60,29 +61,58 @@ pub fn price(text: Str) -> Price? {
   Price.of(try whole(amount * 100.0 + 0.5, :down))
 }
 
-// Converts to the `wanted` unit from the cell's own, or else from its column's.
-fn measure(cell: Cell, wanted: Str, size_of: fn(Str) -> F64?) -> F64? {
+fn length_in(cell: Cell, wanted: Str) -> F64? {
+  (number, unit) = try measure(cell, wanted)
+  (try number.float()) * (try millimeters_in(unit)) / (try millimeters_in(wanted))
+}
+
+// The unit is the cell's own, or else its column's, or else the `usual` one.
+fn measure(cell: Cell, usual: Str) -> (Number, Text)? {
   end = (try cell.text.bytes.find_last_where(byte => byte.is_digit())) + 1
   suffix = cell.text[end..].trim().lower_ascii()
-  unit: Str = if suffix != "" { suffix } else if cell.unit != "" { cell.unit } else { wanted }
-  (try number(cell.text[..end])) * (try size_of(unit)) / (try size_of(wanted))
+  unit: Str = if suffix != "" { suffix } else if cell.unit != "" { cell.unit } else { usual }
+  (Number.split(cell.text[..end]), unit)
 }
 
-// Reads a decimal, a fraction, or a whole number and a fraction.
-fn number(text: Str) -> F64? {
-  (start, some(below)) = text.cut('/') else return decimal(text)
-  denominator = try decimal(below)
-  if denominator == 0.0 { return none }
+// A decimal, or a fraction that may have a whole number before it.
+type Number = plain(Str) | mixed(ones: Str, above: Str, below: Str)
+
+fn Number.split(text: Str) -> Number {
+  (start, some(below)) = text.cut('/') else return :plain(text)
   (ones, some(above)) =
-    start.cut(if start.has('-') { '-' } else { ' ' }) else return (try decimal(start)) / denominator
-  (try decimal(ones)) + (try decimal(above)) / denominator
+    start.cut(if start.has('-') { '-' } else { ' ' }) else return :mixed("0", start, below)
+  :mixed(ones, above, below)
 }
+
+fn Number.float(self) -> F64? {
+  match self {
+    :plain(text) => decimal(text)
+    :mixed(ones, above, below) => {
+      denominator = try decimal(below)
+      if denominator == 0.0 { return none }
+      (try decimal(ones)) + (try decimal(above)) / denominator
+    }
+  }
+}
+
+fn Number.exact(self) -> Fraction? {
+  match self {
+    :plain(text) => exact_decimal(text)
+    :mixed(ones, above, below) => {
+      part = (try exact_decimal(above)).over(try exact_decimal(below))
+      part.plus(try exact_decimal(ones))
+    }
+  }
+}
+
+fn decimal(text: Str) -> F64? { (try with_point(text)).to_float() }
+fn exact_decimal(text: Str) -> Fraction? { Fraction.read(try with_point(text)) }
 
 // A comma can be the decimal mark, except in a number such as 1,250, which could mean two things.
-fn decimal(text: Str) -> F64? {
+fn with_point(text: Str) -> Text? {
   if not text.bytes.all(byte => byte is '0'..='9' | '.' | ',') { return none }
   if text.cut(',') is (before, some(after)) and after.size == 3 and before != "0" { return none }
-  text.replace(",", ".").to_float()
+  text.replace(",", ".")
 }
 
 // The slack keeps a float's error, as in 1.1 * 100, from being rounded to the next number.

@@ -21,8 +21,35 @@ test "a length with two decimals is read exactly" (length: Length, rounding: Rou
 }
 
 test "a cell's own unit comes before its column's" {
-  expect Units.imperial.weight(Cell { text: "8", unit: "oz" }, :up) == 500
-  expect Units.metric.weight(Cell { text: "340 g", unit: "oz" }, :up) == 340
+  expect Units.imperial.weight(Cell { text: "8", unit: "oz" }) == 226_796_185
+  expect Units.metric.weight(Cell { text: "340 g", unit: "oz" }) == 340_000_000
+}
+
+test "a weight can be a decimal of any length, or a fraction" {
+  text =
+    each("1.5", "1,5", "1 1/2", "1-1/2 LBS", "3/2", ".75/.5", "24 oz", "1.50000000000000000000006")
+  expect Units.imperial.weight(Cell { text }) == 680_388_555
+}
+
+test "what isn't plainly a weight is refused" {
+  text = each(
+    "",
+    "-3",
+    "1,250 g",
+    "1.2.3",
+    "1/0",
+    "1 0/0",
+    "./2",
+    "3 cm",
+    "1e2",
+    "9999999999999999999999",
+  )
+  expect Units.imperial.weight(Cell { text }) is none
+}
+
+test "a weight can be up to 10,000 of the store's own unit" (units: Units) {
+  expect units.weight(Cell { text: "10000" }) is not none
+  expect units.weight(Cell { text: "10000.001" }) is none
 }
 
 test "a price may have a currency sign" {

@@ -1,4 +1,4 @@
-import ./measures { Dimensions, Price, Thickness, Weight }
+import ./measures { Dimensions, Price, Thickness, Weight, pound }
 import ./shop { Carton, Order, Product, Rate, Tariff }
 import ./study { Study }
 
@@ -8,7 +8,7 @@ pub fn inches(length: Int, width: Int, height: Int) -> Dimensions {
   Dimensions(length * 100, width * 100, height * 100)
 }
 
-pub fn item(size: Dimensions, padding: Thickness = 0, weight: Weight = 1000) -> Product {
+pub fn item(size: Dimensions, padding: Thickness = 0, weight: Weight = pound) -> Product {
   sku = "{size.length}x{size.width}x{size.height}"
   Product { sku, name: sku, size, weight, padding }
 }
@@ -22,12 +22,18 @@ pub fn cube_box(side: Int, price: Price = 100) -> Carton {
 pub fn simple_tariff() -> Tariff {
   rates = List.filled_by(20, i => Rate {
     service: "Post",
-    up_to: (i + 1) * 1000,
+    up_to: (i + 1) * pound,
     divisor: 100,
     price: (i + 1) * 100,
   })
 
-  Tariff { rates, wall: 0, filler_price: 1, filler_volume: inches(10, 1, 1).volume() }
+  Tariff {
+    rates,
+    unit_weight: pound,
+    wall: 0,
+    filler_price: 1,
+    filler_volume: inches(10, 1, 1).volume(),
+  }
 }
 
 // Each order is a list of cubes that weigh a pound, and each box is a cube that costs $1.

@@ -2,7 +2,6 @@
 // limits are far beyond any parcel's, and keep the arithmetic within an Int.
 
 pub const length_scale = 100
-pub const weight_scale = 1000
 
 // How many of a volume's units make a cubic inch, or a cubic centimeter.
 pub const volume_scale = length_scale * length_scale * length_scale
@@ -11,8 +10,13 @@ pub const volume_scale = length_scale * length_scale * length_scale
 pub type Length = Int where 1 <= it <= 100_000
 pub type Thickness = Int where 0 <= it <= 10_000
 
-// In thousandths of a pound, or of a kilogram.
-pub type Weight = Int where 0 <= it <= 10_000_000
+// In micrograms, whichever units the store uses. Every weight is rounded down from its exact value,
+// so parts that add up to a limit never come to more than it. All of a parcel's parts together lose
+// less than a milligram.
+pub type Weight = Int where 0 <= it <= 10_000 * kilogram
+
+pub const pound = 453_592_370
+pub const kilogram = 1_000_000_000
 
 // In cents.
 pub type Price = Int where 0 <= it <= 10_000_000

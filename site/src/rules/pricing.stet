@@ -1,5 +1,5 @@
 // What it costs to send some items in a box, and how much of that pays for empty space.
-import ./measures { Dimensions, length_scale, volume_scale, weight_scale }
+import ./measures { Dimensions, length_scale, volume_scale }
 import ./shop { Carton, Product, Rate, Tariff }
 
 // In cents. `postage` is what the carrier would charge if the parcel had no empty space, and
@@ -53,16 +53,24 @@ pub fn quote(load: Load, carton: Carton, tariff: Tariff) -> Quote? {
     found.cost.in_all() == carton.price + found.rate.price + found.cost.filler
   }
 
+  // The weight and the bulk that staff are shown are within the rate that they're charged.
+  claim if result is some(found) {
+    found.weight == load.weight + carton.weight
+      and found.weight <= found.rate.up_to
+      and found.bulk_weight <= found.rate.up_to
+  }
+
   weight = load.weight + carton.weight
   volume = measured_by_carrier(carton.inside.grown_by(tariff.wall)).volume()
   empty = carton.inside.volume() - load.volume
-  rate = tariff.rates[try cheapest_rate(tariff.rates, weight, volume)]
-  snug = cheapest_rate(tariff.rates, weight, volume - empty)
+  bulk = bulk_of(volume, tariff)
+  rate = tariff.rates[try cheapest_rate(tariff.rates, weight, bulk)]
+  snug = cheapest_rate(tariff.rates, weight, bulk_of(volume - empty, tariff))
     else panic("a rate that takes a parcel takes a smaller one")
   postage = tariff.rates[snug].price
   filler = filler_cost(empty, tariff)
   cost = Cost { boxes: carton.price, postage, air_postage: rate.price - postage, filler }
-  Quote { rate, weight, bulk_weight: volume.ceil_div(bulk_per_weight(rate)), cost }
+  Quote { rate, weight, bulk_weight: bulk / rate.divisor, cost }
 }
 
 // Carriers round each side up to a whole inch or centimeter.
@@ -76,25 +84,28 @@ fn filler_cost(empty: Size, tariff: Tariff) -> Int {
   Int((i128(empty) * tariff.filler_price + tariff.filler_volume / 2) / tariff.filler_volume)
 }
 
-fn bulk_per_weight(rate: Rate) -> Int { rate.divisor * (volume_scale / weight_scale) }
-
-// A parcel has to be within a rate's limit both by its weight and by its bulk.
-fn carries(rate: Rate, weight: Int, volume: Int) -> Bool {
-  weight <= rate.up_to and volume <= rate.up_to * bulk_per_weight(rate)
+// The weight that a volume counts as, before it's divided by a rate's divisor.
+fn bulk_of(volume: Int, tariff: Tariff) -> Int {
+  Int(i128(volume) * tariff.unit_weight / volume_scale)
 }
 
-fn cheapest_rate(rates: [Rate], weight: Int, volume: Int) -> Size? {
-  claim (result is none) == every rate in rates { not carries(rate, weight, volume) }
+// A parcel has to be within a rate's limit both by its weight and by its bulk.
+fn carries(rate: Rate, weight: Int, bulk: Int) -> Bool {
+  weight <= rate.up_to and bulk / rate.divisor <= rate.up_to
+}
+
+fn cheapest_rate(rates: [Rate], weight: Int, bulk: Int) -> Size? {
+  claim (result is none) == every rate in rates { not carries(rate, weight, bulk) }
   claim if result is some(best) {
-    best < rates.size and carries(rates[best], weight, volume) and every rate in rates {
-      if carries(rate, weight, volume) { rates[best].price <= rate.price }
+    best < rates.size and carries(rates[best], weight, bulk) and every rate in rates {
+      if carries(rate, weight, bulk) { rates[best].price <= rate.price }
     }
   }
 
   var cheapest: Size? = none
   for i, rate in rates {
     if cheapest is some(best) and rates[best].price <= rate.price { continue }
-    if carries(rate, weight, volume) { cheapest = i }
+    if carries(rate, weight, bulk) { cheapest = i }
   }
 
   cheapest

@@ -17,10 +17,16 @@ pub data Carton {
 // One line of a carrier's rate card.
 pub data Rate { service: Text, up_to: Weight, divisor: Divisor, price: Price }
 
-// All that a parcel's cost depends on, other than its box and its contents. `wall` is the
-// cardboard's thickness, and `filler_price` buys `filler_volume` of paper or air pillows.
-pub data Tariff { rates: List<Rate>, wall: Thickness, filler_price: Price, filler_volume: Int }
-  where filler_volume > 0
+// All that a parcel's cost depends on, other than its box and its contents. `unit_weight` is the
+// pound or the kilogram that the rates' divisors are for, `wall` is the cardboard's thickness, and
+// `filler_price` buys `filler_volume` of paper or air pillows.
+pub data Tariff {
+  rates: List<Rate>,
+  unit_weight: Weight,
+  wall: Thickness,
+  filler_price: Price,
+  filler_volume: Int,
+} where filler_volume > 0
 
 pub data Line { product: Product, quantity: Size }
 pub data Order { id: Text, lines: List<Line> = [] }
