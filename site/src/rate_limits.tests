@@ -45,8 +45,15 @@ test "a parcel on a rate's limit goes at that rate, and one over it doesn't" wit
 }
 
 test "the weights beside a packing agree with the rate that's charged" with test_tabs {
-  expect open_store(one_order("7 oz", box_weight: "1 oz")).texts(css(".billing")) == [
-    "It weighs 0.5 lb, and its bulk counts as 0.12 lb. It goes at the Standard rate for 0.5 lb.",
+  set_time_limit(120s)
+  (store, weight, limit) = each(
+    (one_order("7 oz", box_weight: "1 oz"), "0.5", "0.5"),
+    (one_order("7.01 oz", box_weight: "1 oz"), "0.51", "0.75"),
+    (one_order("5 oz"), "0.3125", "0.3125"),
+    (one_order("5.01 oz"), "0.32", "0.5"),
+  )
+  expect open_store(store).texts(css(".billing")) == [
+    "It weighs {weight} lb, and its bulk counts as 0.12 lb. It goes at the Standard rate for {limit} lb.",
   ]
 }
 
