@@ -3,6 +3,7 @@ import test_tabs { css }
 import ./reading/inputs { Inputs, Reading }
 import ./reading/settings { Settings }
 import ./reading/units { Units }
+import ./report/parcels
 import ./rules/pricing { Cost, Quote }
 import ./rules/shop
 import ./tiny_store { open_store }
@@ -64,8 +65,14 @@ table Unit | nanograms: Int {
   kg       | 1_000_000_000_000
 }
 
+fn billed_unit(units: Units) -> Unit {
+  if units == :imperial { :lb } else { :kg }
+}
+
 // Exactly `nanograms / parts`.
-data Exact { nanograms: i128, parts: Int }
+data Exact { nanograms: i128, parts: Int = 1 }
+
+const nothing = Exact { nanograms: 0 }
 
 // README.md says that weights this far apart are told apart.
 fn Exact.less_a_milligram(self) -> Exact {
@@ -184,10 +191,9 @@ test "any bulk goes at a rate for just that much, with its empty space and witho
   styles: Styles,
   units: Units,
 ) {
-  billed = if units == :imperial { Unit.lb } else { Unit.kg }
+  billed = billed_unit(units)
   snug = Exact { nanograms: i128(items) * billed.nanograms, parts: divisor }
   whole = Exact { nanograms: i128(items + spare) * billed.nanograms, parts: divisor }
-  nothing = Exact { nanograms: 0, parts: 1 }
   limits = [snug.less_a_milligram(), snug, whole.less_a_milligram(), whole]
   settings = Settings { ..bare_settings(units), divisor }
   store = styles.store(
@@ -199,4 +205,39 @@ test "any bulk goes at a rate for just that much, with its empty space and witho
     box_length: items + spare,
   )
   expect quote_for(store)?.cost == Cost { postage: 200, air_postage: 200 }
+}
+
+test "any packing shows its rate's true limit, and a weight and a bulk that are within it" (
+  item: Weighing,
+  box_length: Count,
+  styles: Styles,
+  units: Units,
+) {
+  settings = bare_settings(units)
+  unit = billed_unit(units).nanograms
+  weight = item.steps * item.unit.nanograms
+  bulk = (box_length * unit).ceil_div(settings.divisor)
+  limit = max(weight, bulk) + each(0, Unit.g.nanograms)
+  store = styles.store(
+    [(Exact { nanograms: weight }, 1)],
+    nothing,
+    [Exact { nanograms: limit }],
+    settings,
+    box_length: box_length,
+  )
+  sentence = parcels.billing(quote_for(store) else panic("the rate takes it"), settings)
+  [shown_weight, shown_bulk, shown_limit] = sentence.split(' ')
+      .list()
+      .filter_map(word => word.to_float())
+    else panic("it has three figures")
+  expect shown_weight <= shown_limit and shown_bulk <= shown_limit
+  expect grams_over(shown_limit, limit, units).abs() <= 0.01
+
+  // Neither seems light enough for a lower limit.
+  expect grams_over(shown_weight, weight, units) > -0.001
+  expect grams_over(shown_bulk, bulk, units) > -0.001
+}
+
+fn grams_over(shown: F64, nanograms: Int, units: Units) -> F64 {
+  (shown * F64(billed_unit(units).nanograms) - F64(nanograms)) / F64(Unit.g.nanograms)
 }

@@ -1,4 +1,5 @@
 // How a single order would ship.
+import ../reading/settings { Settings }
 import ../rules/arrangement { Placement }
 import ../rules/basket { Basket }
 import ../rules/pricing { Quote }
@@ -59,6 +60,13 @@ pub fn Reason.sentence(self) -> Text {
     :too_many_items => "It has more than the {basket.max_items} items that this page will arrange."
     :no_arrangement => "No arrangement was found in any box of the catalog."
   }
+}
+
+pub fn billing(quote: Quote, settings: Settings) -> Text {
+  weight = settings.weight(quote.weight)
+  bulk = settings.weight(quote.bulk_weight)
+  "It weighs {weight}, and its bulk counts as {bulk}. "
+    + "It goes at the {quote.rate.service} rate for {settings.weight(quote.rate.up_to)}."
 }
 
 pub fn contents(lines: [Line]) -> Text { lines.map(line => counted(line)).join(", ") }

@@ -94,10 +94,7 @@ view Receipt(quote: Quote, settings: Settings) {
     <div class="air"><dt>"Filler"</dt><dd>{settings.price(cost.filler)}</dd></div>
     <div class="total"><dt>"Each order"</dt><dd>{settings.price(cost.total())}</dd></div>
   </dl>
-  <p class="billing">
-    "It weighs {settings.weight(quote.weight)}, and its bulk counts as {settings.weight(quote.bulk_weight)}. "
-    "It goes at the {quote.rate.service} rate for {settings.weight(quote.rate.up_to)}."
-  </p>
+  <p class="billing">{parcels.billing(quote, settings)}</p>
 }
 
 view OversizeReceipt(cost: Int, settings: Settings) {
