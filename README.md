@@ -41,7 +41,7 @@ The proofs are about `site/src/rules`, and say nothing of a call that panics.
 | Oversize orders count toward the cost | A lineup's cost is the sum over all its orders. An oversize order costs at least the oversize charge, and never less than it would in any other lineup. Scaling to a year is right to the nearest dollar. | That each screen shows those figures. |
 | Pins and bans are kept | A lineup has each pinned box that's in the catalog, no banned box, and no more boxes than there's room for. | That it's cheap. No single swap improves it, and on 20 small stores it equals the best of all lineups. It may not on yours. |
 | A parcel is priced fairly | The rate is the cheapest that takes a given weight and volume, and empty space never has a negative price. | Working out that weight and volume, and the filler. |
-| A parcel that's exactly on a rate's limit can go at that rate, and one that's over it can't | A parcel's weight and bulk, as the page works them out, are at or under its rate's limit. | That they're what staff wrote, and that a parcel on a limit gets that rate, with or without its empty space. |
+| A parcel that's exactly on a rate's limit can go at that rate, and one that's over it can't | A parcel's weight and bulk, as the page works them out, are at or under its rate's limit. | That they're what staff wrote, and that a parcel on a limit gets that rate, with or without its empty space. That the figures beside a packing agree with its rate. |
 | Writing a weight in another unit never changes a cost or a lineup | Nothing. | The tables read the same in pounds, ounces, grams and kilograms, in any mix. |
 
 The page tests read back the figures, lists and drawings for a store that's worked out by hand, in
@@ -59,6 +59,8 @@ The page tests read back the figures, lists and drawings for a store that's work
   and boxes round down. Carriers measure the outside, with each side rounded up to a whole unit.
 - **Weights are told apart to a thousandth of a gram.** Each is read exactly, and rounded down to a
   millionth of a gram. So a parcel that's over a limit by less than a thousandth may count as on it.
+- **Beside a packing,** the rate's limit is rounded up to five decimals, so 5 oz is 0.3125 lb. The
+  weight and the bulk are rounded up to two, or to five where two would put them over that limit.
 - **Rates have no zones,** so paste those of a typical one.
 - **A pinned box still costs its price.** To count it as paid for, set that to 0 in the catalog.
 - **A place on the shelf stays empty** if no box would help there.

@@ -60,18 +60,32 @@ pub fn Settings.size(self, size: Dimensions) -> Text {
   "{sides.join(" × ")} {@units.length_unit}"
 }
 
-// Rounds up, so that a parcel that's just over a rate's limit doesn't seem to be on it.
+// Five decimals are right to a hundredth of a gram, and show any whole number of ounces exactly.
 pub fn Settings.weight(self, micrograms: Int) -> Text {
-  "{decimal((micrograms * 100).ceil_div(@units.unit_weight))} {@units.weight_unit}"
+  "{decimal(@rounded_up(micrograms, 5), places: 5)} {@units.weight_unit}"
 }
 
-fn decimal(hundredths: Int) -> Text {
-  (whole, rest) = (hundredths / 100, hundredths % 100)
-  if rest == 0 { return "{whole}" }
-  if rest % 10 == 0 { "{whole}.{rest / 10}" } else { "{whole}.{rest.zero_pad(2)}" }
+// Has just two decimals, unless the weight would then seem to be over the limit.
+pub fn Settings.weight_within(self, micrograms: Int, limit: Int) -> Text {
+  hundredths = @rounded_up(micrograms, 2)
+  if hundredths * 1000 > @rounded_up(limit, 5) { return @weight(micrograms) }
+  "{decimal(hundredths)} {@units.weight_unit}"
+}
+
+// Rounds up, so that a parcel that's just over a rate's limit doesn't seem to be on it.
+fn Settings.rounded_up(self, micrograms: Int, places: Size) -> Int {
+  (micrograms * 10.pow(places)).ceil_div(@units.unit_weight)
+}
+
+// Puts a point before the last `places` digits, and leaves out the zeros at the end.
+fn decimal(digits: Int, places: Size = 2) -> Text {
+  if places == 0 { return "{digits}" }
+  if digits % 10 == 0 { return decimal(digits / 10, places: places - 1) }
+  "{digits / 10.pow(places)}.{(digits % 10.pow(places)).zero_pad(places)}"
 }
 
 expect Settings {}.size(Dimensions(1200, 450, 5)) == "12 × 4.5 × 0.05 in"
 expect Settings { currency: :euro }.price(123_405) == "€1,234.05"
 expect Settings {}.difference(-1200) == "−$1,200"
-expect Settings { units: :metric }.weight(2_001_000_000) == "2.01 kg"
+expect Settings { units: :metric }.weight_within(2_001_000_000, 3_000_000_000) == "2.01 kg"
+expect Settings { units: :metric }.weight_within(2_001_000_000, 2_005_000_000) == "2.001 kg"

@@ -63,10 +63,11 @@ pub fn Reason.sentence(self) -> Text {
 }
 
 pub fn billing(quote: Quote, settings: Settings) -> Text {
-  weight = settings.weight(quote.weight)
-  bulk = settings.weight(quote.bulk_weight)
+  limit = quote.rate.up_to
+  weight = settings.weight_within(quote.weight, limit)
+  bulk = settings.weight_within(quote.bulk_weight, limit)
   "It weighs {weight}, and its bulk counts as {bulk}. "
-    + "It goes at the {quote.rate.service} rate for {settings.weight(quote.rate.up_to)}."
+    + "It goes at the {quote.rate.service} rate for {settings.weight(limit)}."
 }
 
 pub fn contents(lines: [Line]) -> Text { lines.map(line => counted(line)).join(", ") }
