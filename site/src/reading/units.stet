@@ -25,7 +25,7 @@ table micrograms_in(unit: Str) -> Fraction? {
   "lb" or "lbs" or "pounds" => Fraction(pound)
   "oz" or "ounces"          => Fraction(pound, below: 16)
   "g" or "grams"            => Fraction(kilogram, below: 1000)
-  "kg"                      => Fraction(kilogram)
+  "kg" or "kilograms"       => Fraction(kilogram)
   else                      => none
 }
 

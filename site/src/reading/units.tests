@@ -31,6 +31,15 @@ test "a weight can be a decimal of any length, or a fraction" {
   expect Units.imperial.weight(Cell { text }) == 680_388_555
 }
 
+test "each unit of weight can be spelled out" {
+  weights = ["pounds", "ounces", "grams", "kilograms"].map(unit => Units.metric.weight(Cell {
+    text: "8",
+    unit,
+  }))
+
+  expect weights == [3_628_738_960, 226_796_185, 8_000_000, 8_000_000_000]
+}
+
 test "what isn't plainly a weight is refused" {
   text = each(
     "",
