@@ -138,6 +138,26 @@ fn quote_for(store: Inputs) -> Quote? {
   pricing.quote(load, reading.boxes.rows[0], reading.begin_study(store.settings).tariff)
 }
 
+test "the least, the most and the most awkward weights add up to their limits" (units: Units) {
+  (weight, quantity, under, limit) = each(
+    ("1/3 lb", 3, "453.591 g", "1 lb"),
+    ("1/16 g", 120, "7.499 g", "7.5 g"),
+    ("1.000000999 g", 120, "119.99911988 g", "120.00011988 g"),
+    ("0.43750000000000006 lb", 2, "13.9999 oz", "14 oz"),
+    ("250/3", 120, "9999.99999", "10000"),
+  )
+  var store = one_order(weight, quantity: quantity, rates: "{under},1\n{limit},2", units: units)
+  store.boxes = "Large,6,5,4,0.50"
+  store.settings.divisor = 100_000
+  expect quote_for(store)?.cost == Cost { boxes: 50, postage: 200 }
+}
+
+test "a bulk of 5 oz goes at the rate for 5 oz" {
+  var store = Inputs { ..one_order("1 oz"), boxes: "Tall,5,4,2,0.50" }
+  store.settings.divisor = 128
+  expect quote_for(store)?.cost == Cost { boxes: 50, postage: 400, air_postage: 50 }
+}
+
 type Count = Int where 1 <= it <= 60
 
 // What a store's scales divide a unit into.

@@ -89,3 +89,4 @@ expect Settings { currency: :euro }.price(123_405) == "€1,234.05"
 expect Settings {}.difference(-1200) == "−$1,200"
 expect Settings { units: :metric }.weight_within(2_001_000_000, 3_000_000_000) == "2.01 kg"
 expect Settings { units: :metric }.weight_within(2_001_000_000, 2_005_000_000) == "2.001 kg"
+expect Settings { units: :metric }.weight(10_000_000_000_000) == "10000 kg"
