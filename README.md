@@ -40,7 +40,7 @@ The proofs are about `site/src/rules`, and say nothing of a call that panics.
 | Every order is assigned once, or listed as oversize | Each order that's tried is listed just once: under the lineup's cheapest box that it fits, or as oversize if there's none. | Reading the pasted orders, and handing each over to be tried. |
 | Oversize orders count toward the cost | A lineup's cost is the sum over all its orders. An oversize order costs at least the oversize charge, and never less than it would in any other lineup. Scaling to a year is right to the nearest dollar. | That each screen shows those figures. |
 | Pins and bans are kept | A lineup has each pinned box that's in the catalog, no banned box, and no more boxes than there's room for. | That it's cheap. No single swap improves it, and on 20 small stores it equals the best of all lineups. It may not on yours. |
-| A parcel is priced fairly | The rate is the cheapest that takes a given weight and volume, and empty space never has a negative price. | Working out that weight and volume, and the filler. |
+| A parcel is priced fairly | The rate is the cheapest that takes a given weight and bulk, and empty space never has a negative price. | Working out that weight and bulk, and the filler. |
 | A parcel that's exactly on a rate's limit can go at that rate, and one that's over it can't | A parcel's weight and bulk, as the page works them out, are at or under its rate's limit. | That they're what staff wrote, and that a parcel on a limit gets that rate, with or without its empty space. That the figures beside a packing agree with its rate. |
 | Writing a weight in another unit never changes a cost or a lineup | Nothing. | The tables read the same in pounds, ounces, grams and kilograms, in any mix. |
 
