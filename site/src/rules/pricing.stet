@@ -1,4 +1,5 @@
 // What it costs to send some items in a box, and how much of that pays for empty space.
+import ./fair_price { Goods, bulk_weight, goods, has_rate, is_cost_of, outer_volume }
 import ./measures { Dimensions, length_scale, volume_scale }
 import ./shop { Carton, Product, Rate, Tariff }
 
@@ -31,7 +32,11 @@ pub fn Cost.plus(self, other: Cost) -> Cost {
 // The items' weight, and the room that they take with their padding.
 pub data Load { weight: Int, volume: Int }
 
+pub spec fn Load.goods(self) -> Goods { Goods { weight: @weight, volume: @volume } }
+
 pub fn load_of(items: [Product]) -> Load {
+  claim result.goods() == goods(items)
+
   Load {
     weight: items.sum(item => Int(item.weight)),
     volume: items.sum(item => item.padded().volume()),
@@ -44,6 +49,15 @@ pub data Quote { rate: Rate, weight: Int, bulk_weight: Int, cost: Cost }
 // Returns none if the parcel is too heavy or too bulky for every rate.
 pub fn quote(load: Load, carton: Carton, tariff: Tariff) -> Quote? {
   require load.volume <= carton.inside.volume()
+
+  claim (result is not none) == has_rate(load.goods(), carton, tariff)
+  claim if result is some(found) { is_cost_of(found.cost, load.goods(), carton, tariff) }
+
+  // The rate that staff are shown is on the card, and the bulk is that of the box's outside.
+  claim if result is some(found) {
+    tariff.rates.has(found.rate)
+      and found.bulk_weight == bulk_weight(outer_volume(carton, tariff), found.rate, tariff)
+  }
 
   // Empty space is never a saving.
   claim if result is some(found) { found.cost.air_postage >= 0 and found.cost.filler >= 0 }
@@ -65,6 +79,12 @@ pub fn quote(load: Load, carton: Carton, tariff: Tariff) -> Quote? {
   empty = carton.inside.volume() - load.volume
   bulk = bulk_of(volume, tariff)
   rate = tariff.rates[try cheapest_rate(tariff.rates, weight, bulk)]
+  proof fair_price.less_never_costs_more(
+    rate,
+    Goods { weight, volume: volume - empty },
+    Goods { weight, volume },
+    tariff,
+  )
   snug = cheapest_rate(tariff.rates, weight, bulk_of(volume - empty, tariff))
     else panic("a rate that takes a parcel takes a smaller one")
   postage = tariff.rates[snug].price

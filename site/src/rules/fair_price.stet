@@ -1,0 +1,90 @@
+// What a parcel ought to cost, as README.md gives it. Only claims use this. It calls none of the
+// code that prices a parcel, so that a slip there can't change the rule too.
+import ./pricing { Cost }
+import ./shop { Carton, Product, Rate, Tariff }
+
+// What's in a parcel, with no limit on the sums.
+pub spec data Goods { weight: Int, volume: Int }
+
+pub spec fn goods(items: [Product]) -> Goods {
+  Goods { weight: items.sum(item => Int(item.weight)), volume: items.sum(item => room_for(item)) }
+}
+
+pub spec fn room_for(item: Product) -> Int {
+  (size, padding) = (item.size, 2 * item.padding)
+  (size.length + padding) * (size.width + padding) * (size.height + padding)
+}
+
+pub spec fn room_in(carton: Carton) -> Int {
+  carton.inside.length * carton.inside.width * carton.inside.height
+}
+
+// A carrier measures across both walls, and rounds up to a whole inch or centimeter.
+pub spec fn outer_side(inside: Int, wall: Int) -> Int {
+  claim result % 100 == 0 and result - 100 < inside + 2 * wall <= result
+
+  (inside + 2 * wall).ceil_div(100) * 100
+}
+
+pub spec fn outer_volume(carton: Carton, tariff: Tariff) -> Int {
+  outer_side(carton.inside.length, tariff.wall) * outer_side(carton.inside.width, tariff.wall)
+    * outer_side(carton.inside.height, tariff.wall)
+}
+
+// `divisor` cubic inches count as a pound, or that many cubic centimeters as a kilogram.
+pub spec fn bulk_weight(volume: Int, rate: Rate, tariff: Tariff) -> Int {
+  volume * tariff.unit_weight / 1_000_000 / rate.divisor
+}
+
+pub spec fn takes(rate: Rate, weight: Int, volume: Int, tariff: Tariff) -> Bool {
+  weight <= rate.up_to and bulk_weight(volume, rate, tariff) <= rate.up_to
+}
+
+pub spec fn has_rate(contents: Goods, carton: Carton, tariff: Tariff) -> Bool {
+  any rate in tariff.rates {
+    takes(rate, contents.weight + carton.weight, outer_volume(carton, tariff), tariff)
+  }
+}
+
+pub spec fn is_least_postage(postage: Int, weight: Int, volume: Int, tariff: Tariff) -> Bool {
+  (any rate in tariff.rates {
+    takes(rate, weight, volume, tariff) and rate.price == postage
+  })
+    and every rate in tariff.rates {
+      if takes(rate, weight, volume, tariff) { postage <= rate.price }
+    }
+}
+
+// The filler is rounded to the nearest cent.
+pub spec fn is_cost_of(cost: Cost, contents: Goods, carton: Carton, tariff: Tariff) -> Bool {
+  weight = contents.weight + carton.weight
+  volume = outer_volume(carton, tariff)
+  empty = room_in(carton) - contents.volume
+  cost.boxes == carton.price
+    and is_least_postage(cost.postage + cost.air_postage, weight, volume, tariff)
+    and is_least_postage(cost.postage, weight, volume - empty, tariff)
+    and cost.filler
+      == (empty * tariff.filler_price + tariff.filler_volume / 2) / tariff.filler_volume
+    and cost.oversize == 0
+}
+
+// The rule leaves no part of a cost open.
+pub proof fn has_one_cost(a: Cost, b: Cost, contents: Goods, carton: Carton, tariff: Tariff) {
+  require is_cost_of(a, contents, carton, tariff) and is_cost_of(b, contents, carton, tariff)
+  claim a == b
+}
+
+// This is the harm that staff would see. Making a parcel lighter or smaller never loses it a rate,
+// so it never raises the postage.
+pub proof fn less_never_costs_more(rate: Rate, less: Goods, more: Goods, tariff: Tariff) {
+  require less.weight <= more.weight and less.volume <= more.volume
+  require takes(rate, more.weight, more.volume, tariff)
+  claim takes(rate, less.weight, less.volume, tariff)
+}
+
+// Rounding never puts a bulk that's on a limit over it, and never hides a whole microgram.
+pub proof fn limits_are_exact(rate: Rate, volume: Int, tariff: Tariff) {
+  require volume >= 0
+  claim takes(rate, rate.up_to, volume, tariff)
+    == (volume * tariff.unit_weight < (rate.up_to + 1) * rate.divisor * 1_000_000)
+}
