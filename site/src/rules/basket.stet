@@ -1,5 +1,6 @@
 // Tries one combination of items in every box of the catalog.
 import ./arrangement { Placement, is_arrangement, is_packed }
+import ./fair_price { goods, is_cost_of }
 import ./measures { Dimensions }
 import ./packer
 import ./pricing { Cost }
@@ -29,12 +30,30 @@ pub spec fn Basket.shows_its_fits(self, cartons: [Carton]) -> Bool {
   }
 }
 
+// Every fit costs what those items do in that box.
+pub spec fn Basket.prices_its_fits(self, cartons: [Carton], tariff: Tariff) -> Bool {
+  @fits.size == cartons.size and every box in 0..cartons.size {
+    if @fits[box] is some(fit) {
+      is_cost_of(fit.cost, goods(each_item(@lines)), cartons[box], tariff)
+    }
+  }
+}
+
 // Going oversize is never free, and never cheaper than a box. If it were, the search would favor
 // lineups that leave the costly orders out.
 pub spec fn Basket.charges_for_oversize(self) -> Bool {
   @oversize_cost > 0 and every box in 0..@fits.size {
     if @fits[box] is some(fit) { fit.cost.in_all() <= @oversize_cost }
   }
+}
+
+// Going oversize costs the flat charge, or what the dearest box would if that's more.
+pub spec fn Basket.has_oversize_cost_for(self, charge: Int) -> Bool {
+  @charges_for_oversize()
+    and @oversize_cost >= charge
+    and (@oversize_cost == charge or any box in 0..@fits.size {
+      @fits[box] is some(fit) and fit.cost.in_all() == @oversize_cost
+    })
 }
 
 pub type Charge = Int where it > 0
@@ -46,7 +65,8 @@ pub fn Basket.new(
   oversize_charge: Charge,
 ) -> Basket {
   claim result.lines == lines and result.shows_its_fits(cartons)
-  claim result.charges_for_oversize() and result.oversize_cost >= oversize_charge
+  claim result.prices_its_fits(cartons, tariff)
+  claim result.has_oversize_cost_for(oversize_charge)
 
   var layouts = List<List<Placement>>()
   var fits: List<Fit?> = List.filled(cartons.size, none)

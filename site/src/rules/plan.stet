@@ -1,6 +1,8 @@
 // Sends each order to a box of a lineup, or lists it as oversize, and adds up the cost.
 import ./basket { Basket }
+import ./fair_price { goods, is_cost_of }
 import ./pricing { Cost }
+import ./shop { each_item }
 import ./study { Study }
 
 // The orders that go in one box, by their places in the study. `box` is none for the oversize ones.
@@ -28,6 +30,11 @@ pub fn Plan.new(study: Study, lineup: [Size]) -> Plan {
     == study.orders.sum(order => cost_in(study.baskets[order.basket], lineup).in_all())
   claim result.cost.in_all() == result.groups.sum(group => group.cost.in_all())
 
+  // A box's cost is that of the orders that are listed under it, and so is its empty space's.
+  claim every group in result.groups { group.adds_up(study) }
+  claim result.cost.air_postage + result.cost.filler
+    == result.groups.sum(group => group.cost.air_postage + group.cost.filler)
+
   var groups = List.filled_by(lineup.size + 1, slot => Group { box: lineup.get(slot) })
   var total = Cost {}
   for at, order in study.orders {
@@ -41,6 +48,9 @@ pub fn Plan.new(study: Study, lineup: [Size]) -> Plan {
     invariant total.in_all()
       == study.orders[..at].sum(done => cost_in(study.baskets[done.basket], lineup).in_all())
     invariant total.in_all() == groups.sum(group => group.cost.in_all())
+    invariant every group in groups { group.adds_up(study) }
+    invariant total.air_postage + total.filler
+      == groups.sum(group => group.cost.air_postage + group.cost.filler)
 
     basket = study.baskets[order.basket]
     (slot, cost) = (slot_for(basket, lineup), cost_in(basket, lineup))
@@ -50,6 +60,21 @@ pub fn Plan.new(study: Study, lineup: [Size]) -> Plan {
   }
 
   Plan { groups, cost: total }
+}
+
+spec fn Group.adds_up(self, study: Study) -> Bool {
+  @cost.in_all() == @orders.sum(order => recorded_cost(study, order, @box).in_all())
+    and @cost.air_postage == @orders.sum(order => recorded_cost(study, order, @box).air_postage)
+    and @cost.filler == @orders.sum(order => recorded_cost(study, order, @box).filler)
+}
+
+// What the study has for an order in a box, or for going oversize if `box` is none. It's nothing
+// for an order that a plan would never list there.
+spec fn recorded_cost(study: Study, order: Size, box: Size?) -> Cost {
+  if order >= study.orders.size { return Cost {} }
+  basket = study.baskets[study.orders[order].basket]
+  at = box else return Cost { oversize: basket.oversize_cost }
+  if at < basket.fits.size and basket.fits[at] is some(fit) { fit.cost } else { Cost {} }
 }
 
 // Returns the place in the lineup of the cheapest box that fits, or `lineup.size` for oversize.
@@ -85,6 +110,21 @@ pub fn cost_in(basket: Basket, lineup: [Size]) -> Cost {
 
   box = lineup.get(slot_for(basket, lineup)) else return Cost { oversize: basket.oversize_cost }
   basket.fits[box]?.cost else panic("only a box that fits is picked")
+}
+
+// What a plan adds up for an order in a box is the price of that order's items in that box.
+pub proof fn order_pays_for_its_own_parcel(study: Study, order: Size, lineup: [Size]) {
+  require order < study.orders.size and every box in lineup { box < study.cartons.size }
+
+  spec basket = study.basket_of(order)
+  claim if lineup.get(slot_for(basket, lineup)) is some(box) {
+    is_cost_of(
+      cost_in(basket, lineup),
+      goods(each_item(basket.lines)),
+      study.cartons[box],
+      study.tariff,
+    )
+  }
 }
 
 // A lineup never looks cheaper than another for leaving an order out.

@@ -14,14 +14,16 @@ pub type Study {
   known: Map<List<Line>, Size> = Map(),
 }
   claim every basket in @baskets { basket.shows_its_fits(@cartons) }
-  claim every basket in @baskets {
-    basket.charges_for_oversize() and basket.oversize_cost >= @oversize_charge
-  }
+  claim every basket in @baskets { basket.prices_its_fits(@cartons, @tariff) }
+  claim every basket in @baskets { basket.has_oversize_cost_for(@oversize_charge) }
   claim every order in @orders { order.basket < @baskets.size }
   claim every lines, at in @known { at < @baskets.size and @baskets[at].lines == lines }
 
 // From here on, a box is known by its place in `cartons`, which runs from small to large.
 pub fn Study.new(catalog: [Carton], tariff: Tariff, oversize_charge: Charge) -> Study {
+  claim is_permutation(result.cartons, catalog) and result.orders.is_empty()
+  claim result.tariff == tariff and result.oversize_charge == oversize_charge
+
   Study { cartons: catalog.sorted_by(carton => carton.inside.volume()), tariff, oversize_charge }
 }
 
@@ -31,6 +33,8 @@ pub fn Study.add(edit self, order: Order) {
     and added.id == order.id
     and @baskets[added.basket].lines == order.lines
   claim every at in 0..old @baskets.size { @baskets[at].lines == (old @baskets)[at].lines }
+  claim @cartons == old @cartons and @tariff == old @tariff
+  claim @oversize_charge == old @oversize_charge
 
   basket = @known.get(order.lines) else @baskets.size
   if basket == @baskets.size {
