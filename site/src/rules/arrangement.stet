@@ -1,4 +1,5 @@
 // What it means for items to fit in a box. The packer proposes arrangements, and this file decides.
+import ./fair_price { room_for }
 import ./measures { Dimensions }
 import ./shop { Product }
 
@@ -81,4 +82,44 @@ pub proof fn nothing_pokes_out_or_overlaps(
   require takes_up(layout[i], items[i].padding, x, y, z)
   claim 0 <= x < inside.length and 0 <= y < inside.width and 0 <= z < inside.height
   claim every j in 0..items.size { j == i or not takes_up(layout[j], items[j].padding, x, y, z) }
+}
+
+pub spec fn goes_in_some_way(a: Int, b: Int, c: Int, room: Dimensions) -> Bool {
+  (x, y, z) = (room.length, room.width, room.height)
+  (a <= x and ((b <= y and c <= z) or (c <= y and b <= z)))
+    or (b <= x and ((a <= y and c <= z) or (c <= y and a <= z)))
+    or (c <= x and ((a <= y and b <= z) or (b <= y and a <= z)))
+}
+
+pub spec fn fits_alone(item: Product, inside: Dimensions) -> Bool {
+  (size, padding) = (item.size, 2 * item.padding)
+  goes_in_some_way(size.length + padding, size.width + padding, size.height + padding, inside)
+}
+
+// `fits_alone` turns down no item that has an arrangement.
+pub proof fn no_other_way_in(items: [Product], layout: [Placement], inside: Dimensions) {
+  require items.size == 1 and is_packed(items, layout, inside)
+  claim fits_alone(items[0], inside)
+}
+
+// So ruling a box out by its volume loses no such item.
+pub proof fn has_the_volume(item: Product, inside: Dimensions) {
+  claim if fits_alone(item, inside) {
+    room_for(item) <= inside.length * inside.width * inside.height
+  }
+
+  spec (size, padding) = (item.size, 2 * item.padding)
+  spec (a, b, c) = (size.length + padding, size.width + padding, size.height + padding)
+  is_no_larger(a, b, c, inside)
+  is_no_larger(a, c, b, inside)
+  is_no_larger(b, a, c, inside)
+  is_no_larger(b, c, a, inside)
+  is_no_larger(c, a, b, inside)
+  is_no_larger(c, b, a, inside)
+}
+
+proof fn is_no_larger(a: Int, b: Int, c: Int, room: Dimensions) {
+  claim if 0 < a <= room.length and 0 < b <= room.width and 0 < c <= room.height {
+    a * b * c <= room.length * room.width * room.height
+  }
 }

@@ -1,6 +1,6 @@
 // Tries one combination of items in every box of the catalog.
-import ./arrangement { Placement, is_arrangement, is_packed }
-import ./fair_price { goods, is_cost_of }
+import ./arrangement { Placement, fits_alone, is_arrangement, is_packed }
+import ./fair_price { goods, has_rate, is_cost_of }
 import ./measures { Dimensions }
 import ./packer
 import ./pricing { Cost }
@@ -39,6 +39,21 @@ pub spec fn Basket.prices_its_fits(self, cartons: [Carton], tariff: Tariff) -> B
   }
 }
 
+// An order of one item fits just the boxes that could hold it and that a rate then takes.
+pub spec fn Basket.is_exact_for_one_item(self, cartons: [Carton], tariff: Tariff) -> Bool {
+  items = each_item(@lines)
+  @fits.size == cartons.size
+    and if items.size == 1 {
+      every box in 0..cartons.size {
+        (@fits[box] is not none) == ships_alone(items, cartons[box], tariff)
+      }
+    }
+}
+
+pub spec fn ships_alone(items: [Product], carton: Carton, tariff: Tariff) -> Bool {
+  items.size == 1 and fits_alone(items[0], carton.inside) and has_rate(goods(items), carton, tariff)
+}
+
 // Going oversize is never free, and never cheaper than a box. If it were, the search would favor
 // lineups that leave the costly orders out.
 pub spec fn Basket.charges_for_oversize(self) -> Bool {
@@ -66,6 +81,7 @@ pub fn Basket.new(
 ) -> Basket {
   claim result.lines == lines and result.shows_its_fits(cartons)
   claim result.prices_its_fits(cartons, tariff)
+  claim result.is_exact_for_one_item(cartons, tariff)
   claim result.has_oversize_cost_for(oversize_charge)
 
   var layouts = List<List<Placement>>()
@@ -76,6 +92,16 @@ pub fn Basket.new(
   items = shop.items_of(lines)
   load = pricing.load_of(items)
   for box, carton in cartons {
+    invariant if items.size == 1 {
+      every other in 0..cartons.size {
+        (fits[other] is not none) == (other < box and ships_alone(items, cartons[other], tariff))
+      }
+    }
+
+    if items.size == 1 {
+      proof arrangement.has_the_volume(items[0], carton.inside)
+    }
+
     if load.volume > carton.inside.volume() { continue }
     layout = find_layout(edit layouts, items, carton.inside) else continue
     quote = pricing.quote(load, carton, tariff) else continue
@@ -86,12 +112,18 @@ pub fn Basket.new(
   Basket { lines, layouts, fits, oversize_cost }
 }
 
-pub fn is_too_many(lines: [Line]) -> Bool { lines.sum(line => Int(line.quantity)) > max_items }
+pub fn is_too_many(lines: [Line]) -> Bool {
+  claim result == (each_item(lines).size > 120)
+
+  proof shop.count_of_items(lines)
+  lines.sum(line => Int(line.quantity)) > max_items
+}
 
 // Reusing an arrangement saves a search. And as the catalog runs from small to large, it means that
 // what fits one box fits any that is no smaller on each side.
 fn find_layout(edit layouts: List<List<Placement>>, items: [Product], inside: Dimensions) -> Size? {
   claim if result is some(at) { at < layouts.size and is_packed(items, layouts[at], inside) }
+  claim if items.size == 1 { (result is not none) == fits_alone(items[0], inside) }
   claim layouts.size >= old layouts.size
   claim every at in 0..old layouts.size { identical(layouts[at], (old layouts)[at]) }
 

@@ -1,6 +1,6 @@
 // Looks for a way to arrange items in a box. It's a heuristic, so it may miss a tight arrangement,
 // but whatever it returns has passed `is_arrangement`.
-import ./arrangement { Placement, is_arrangement, is_packed }
+import ./arrangement { Placement, fits_alone, goes_in_some_way, is_arrangement, is_packed }
 import ./measures { Dimensions }
 import ./shop { Product }
 import ./spaces { Block }
@@ -8,8 +8,12 @@ import ./spaces { Block }
 // How many placements each attempt may take back before it gives up.
 const retries = 12
 
+// One of the six ways that a block can lie.
+type Turn = Int where 0 <= it < 6
+
 pub fn pack(items: [Product], inside: Dimensions) -> List<Placement>? {
   claim if result is some(layout) { is_packed(items, layout, inside) }
+  claim if items.size == 1 { (result is not none) == fits_alone(items[0], inside) }
 
   layout = try propose(items, inside)
   if not is_arrangement(items, layout, inside) { panic("the packer proposed a bad arrangement") }
@@ -17,6 +21,12 @@ pub fn pack(items: [Product], inside: Dimensions) -> List<Placement>? {
 }
 
 fn propose(items: [Product], inside: Dimensions) -> List<Placement>? {
+  claim if items.size == 1 and fits_alone(items[0], inside) { result is not none }
+
+  if items.size == 1 {
+    proof arrangement.has_the_volume(items[0], inside)
+  }
+
   if items.sum(item => item.padded().volume()) > inside.volume() { return none }
   if not items.all(item => item.padded().laid_flat().is_within(inside.laid_flat())) { return none }
 
@@ -38,18 +48,44 @@ fn unwrapped(block: Block, padding: Int) -> Placement {
 }
 
 // `sizes` include the padding. They're placed in order, which works best with the bulkiest first.
-type Attempt { sizes: [Dimensions], favorite_turn: Int, steps_left: Int, placed: List<Block> = [] }
+type Attempt { sizes: [Dimensions], favorite_turn: Turn, steps_left: Int, placed: List<Block> = [] }
 
 // Tries the next item in the corner of each free space, and backs up if the rest won't follow.
 fn Attempt.place_rest(edit self, free: [Block]) -> Bool {
+  // An only item, which comes laid flat, is placed if there's any way to.
+  claim if old @sizes.size == 1
+      and old @placed.is_empty()
+      and old @steps_left > 0
+      and free.size == 1 {
+    only = (old @sizes)[0]
+    if only.length >= only.width >= only.height
+        and goes_in_some_way(only.length, only.width, only.height, free[0].size) {
+      result
+    }
+  }
+
   next = @placed.size
   if next == @sizes.size { return true }
   if not spaces.has_room_for_each(free, @sizes[next..]) { return false }
 
   choices = turns(@sizes[next], @favorite_turn)
   thinnest_left = @sizes[next + 1..].map(size => size.height).min()
-  for space in free {
-    for size in choices {
+  prove choices.has(turned(@sizes[next], 0)) and choices.has(turned(@sizes[next], 1))
+  prove choices.has(turned(@sizes[next], 2)) and choices.has(turned(@sizes[next], 3))
+  prove choices.has(turned(@sizes[next], 4)) and choices.has(turned(@sizes[next], 5))
+  for passed, space in free {
+    invariant if old @sizes.size == 1 {
+      identical(self, old self) and every other in free[..passed] {
+        every size in choices { not size.is_within(other.size) }
+      }
+    }
+
+    for tried, size in choices {
+      invariant if old @sizes.size == 1 {
+        identical(self, old self)
+          and every other in choices[..tried] { not other.is_within(space.size) }
+      }
+
       if not size.is_within(space.size) { continue }
       if @steps_left == 0 { return false }
       @steps_left -= 1
@@ -65,9 +101,15 @@ fn Attempt.place_rest(edit self, free: [Block]) -> Bool {
 }
 
 // The different ways that a block can lie, starting with the favorite.
-fn turns(size: Dimensions, favorite: Int) -> List<Dimensions> {
+fn turns(size: Dimensions, favorite: Turn) -> List<Dimensions> {
+  claim every turn in 0..6 { result.has(turned(size, turn)) }
+
   var found = List<Dimensions>()
   for step in 0..6 {
+    invariant every done in 0..6 {
+      if (done + 6 - favorite) % 6 < step { found.has(turned(size, done)) }
+    }
+
     turn = turned(size, (favorite + step) % 6)
     if not found.has(turn) { found.push(turn) }
   }

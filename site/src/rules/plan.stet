@@ -1,5 +1,5 @@
 // Sends each order to a box of a lineup, or lists it as oversize, and adds up the cost.
-import ./basket { Basket }
+import ./basket { Basket, ships_alone }
 import ./fair_price { goods, is_cost_of }
 import ./pricing { Cost }
 import ./shop { each_item }
@@ -124,6 +124,17 @@ pub proof fn order_pays_for_its_own_parcel(study: Study, order: Size, lineup: [S
       study.cartons[box],
       study.tariff,
     )
+  }
+}
+
+// An order of one item is oversize only if no box of the lineup could ship it.
+pub proof fn one_item_is_never_wrongly_oversize(study: Study, order: Size, lineup: [Size]) {
+  require order < study.orders.size and every box in lineup { box < study.cartons.size }
+
+  spec items = each_item(study.basket_of(order).lines)
+  claim if items.size == 1 {
+    (slot_for(study.basket_of(order), lineup) < lineup.size)
+      == any box in lineup { ships_alone(items, study.cartons[box], study.tariff) }
   }
 }
 

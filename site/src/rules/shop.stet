@@ -2,6 +2,7 @@
 import ./measures { Dimensions, Divisor, Price, Thickness, Weight }
 
 pub data Product { sku: Text, name: Text, size: Dimensions, weight: Weight, padding: Thickness }
+  where size.length > 0 and size.width > 0 and size.height > 0
 
 pub fn Product.padded(self) -> Dimensions { @size.grown_by(@padding) }
 
@@ -44,11 +45,25 @@ pub fn Order.add(edit self, product: Product, quantity: Size) {
 
 // A line for three mugs is three items.
 pub spec fn each_item(lines: [Line]) -> [Product] {
-  lines.flat_map(line => List.filled(line.quantity, line.product))
+  lines.flat_map(line => range_list(0, line.quantity).map(_ => line.product))
+}
+
+pub proof fn count_of_items(lines: [Line]) {
+  claim each_item(lines).size == lines.sum(line => Int(line.quantity))
+
+  if lines.size > 0 { count_of_items(lines[..lines.size - 1]) }
 }
 
 pub fn items_of(lines: [Line]) -> List<Product> {
   claim result == each_item(lines)
 
-  lines.flat_map(line => List.filled(line.quantity, line.product))
+  items = lines.flat_map(line => List.filled(line.quantity, line.product))
+  prove every line in lines {
+    identical(
+      List.filled(line.quantity, line.product),
+      range_list(0, line.quantity).map(_ => line.product),
+    )
+  }
+
+  items
 }

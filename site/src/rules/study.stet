@@ -15,6 +15,7 @@ pub type Study {
 }
   claim every basket in @baskets { basket.shows_its_fits(@cartons) }
   claim every basket in @baskets { basket.prices_its_fits(@cartons, @tariff) }
+  claim every basket in @baskets { basket.is_exact_for_one_item(@cartons, @tariff) }
   claim every basket in @baskets { basket.has_oversize_cost_for(@oversize_charge) }
   claim every order in @orders { order.basket < @baskets.size }
   claim every lines, at in @known { at < @baskets.size and @baskets[at].lines == lines }

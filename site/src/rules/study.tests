@@ -1,4 +1,5 @@
-import ./fixtures { cube_study }
+import ./fixtures { Side, cube_study }
+import ./packer
 
 test "orders for the same things share a basket, however they're listed" {
   study = cube_study([10], [[2, 3, 2], [3], [2, 2, 3], [2, 3]])
@@ -20,4 +21,15 @@ test "an order of too many items is kept, with no fits" {
   study = cube_study([10], [List.filled(120, 1), List.filled(121, 1)])
   expect study.baskets.map(basket => basket.layouts.size) == [1, 0]
   expect study.baskets[1].fits == [none]
+}
+
+type SomeCubes = List<Side> where 1 <= it.size <= 20
+
+// The rates take 20 of these cubes in any of these boxes.
+test "an order of many items fits each box that the packer can fill with it" (cubes: SomeCubes) {
+  study = cube_study([2, 4, 6, 8, 10, 12], [cubes.map(side => side.ceil_div(2))])
+  items = shop.items_of(study.baskets[0].lines)
+  for box, carton in study.cartons {
+    expect study.baskets[0].fits[box] is not none or packer.pack(items, carton.inside) is none
+  }
 }
