@@ -13,15 +13,29 @@ pub type Choices {
   claim @pinned.size <= @slots
   // allow(slow-guard): there are at most 12 pins.
   claim every name in @pinned { not @banned.has(name) }
+  // A box that was pinned twice would be stocked twice.
+  // allow(slow-guard): there are at most 12 pins.
+  claim every later in 0..@pinned.size {
+    every earlier in 0..later { @pinned[earlier] != @pinned[later] }
+  }
 
 pub Choices is Json
 
 pub fn Choices.new() -> Choices { Choices {} }
 
+pub spec fn Choices.differs_only_in(self, name: Str, before: Choices) -> Bool {
+  @slots == before.slots and every other: Text {
+    other == name
+      or (@pinned.has(other) == before.pinned.has(other)
+        and @banned.has(other) == before.banned.has(other))
+  }
+}
+
 // Returns false if every slot is already pinned.
 pub fn Choices.pin(edit self, name: Str) -> Bool {
   claim result == (old @pinned.has(name) or old @pinned.size < @slots)
   claim if result { @pinned.has(name) } else { identical(self, old self) }
+  claim @differs_only_in(name, old self)
 
   if @pinned.has(name) { return true }
   if @pinned.size == @slots { return false }
@@ -31,19 +45,24 @@ pub fn Choices.pin(edit self, name: Str) -> Bool {
 }
 
 pub fn Choices.ban(edit self, name: Str) {
-  claim @banned.has(name)
+  claim @banned.has(name) and @differs_only_in(name, old self)
 
   @release(name)
   @banned.push(name)
 }
 
 pub fn Choices.release(edit self, name: Str) {
+  claim not @pinned.has(name) and not @banned.has(name) and @differs_only_in(name, old self)
+
   @pinned.retain(other => other != name)
   @banned.retain(other => other != name)
 }
 
 // Returns false if the pinned boxes wouldn't have room.
 pub fn Choices.set_slots(edit self, slots: Slots) -> Bool {
+  claim result == (slots >= old @pinned.size)
+  claim identical(self, Choices { ..old self, slots: if result { slots } else { old @slots } })
+
   if slots < @pinned.size { return false }
   @slots = slots
   true
@@ -51,12 +70,25 @@ pub fn Choices.set_slots(edit self, slots: Slots) -> Bool {
 
 // Forgets the boxes that aren't among `names`.
 pub fn Choices.keep_only(edit self, names: [Text]) {
+  claim @slots == old @slots
+  claim every name: Text {
+    @pinned.has(name) == (names.has(name) and (old @pinned).has(name))
+      and @banned.has(name) == (names.has(name) and (old @banned).has(name))
+  }
+
   @pinned.retain(name => names.has(name))
   @banned.retain(name => names.has(name))
 }
 
 // The order in which boxes were pinned or banned makes no difference.
 pub fn Choices.is_same_as(self, other: Choices) -> Bool {
+  // Otherwise a change wouldn't be offered a new search, and its run would replace another.
+  claim if result {
+    @slots == other.slots and every name: Text {
+      @pinned.has(name) == other.pinned.has(name) and @banned.has(name) == other.banned.has(name)
+    }
+  }
+
   @slots == other.slots
     and @pinned.sorted() == other.pinned.sorted()
     and @banned.sorted() == other.banned.sorted()

@@ -9,9 +9,12 @@ const random_starts = 6
 pub data CostTable { columns: List<List<Int>>, fallback: List<Int> }
 
 type Pick { columns: List<Size>, total: Int }
+  claim @columns.all_distinct(column => column)
 
 // Returns up to `count` columns, each of which saves something.
 pub fn CostTable.pick(self, count: Size) -> List<Size> {
+  claim result.all_distinct(column => column)
+
   // The seed is fixed, so that the same question always gets the same answer.
   var rng = random.new(1)
   all: List<Size> = List.filled_by(@columns.size, column => column)
@@ -25,6 +28,8 @@ pub fn CostTable.pick(self, count: Size) -> List<Size> {
 }
 
 fn CostTable.greedy(self, count: Size) -> List<Size> {
+  claim result.all_distinct(column => column)
+
   var picked = List<Size>()
   while picked.size < count and @best_addition(picked) is some(more) { picked = more.columns }
   picked
@@ -32,6 +37,8 @@ fn CostTable.greedy(self, count: Size) -> List<Size> {
 
 // Swaps the oldest column for its best replacement, until a whole round of swaps gains nothing.
 fn CostTable.improved(self, start: [Size]) -> Pick {
+  proved require start.all_distinct(column => column)
+
   var best = Pick { columns: start, total: @row_costs(start).sum() }
   var fruitless = 0
   while fruitless < start.size and @best_addition(best.columns[1..]) is some(swapped) {
@@ -43,6 +50,8 @@ fn CostTable.improved(self, start: [Size]) -> Pick {
 }
 
 fn CostTable.best_addition(self, picked: [Size]) -> Pick? {
+  proved require picked.all_distinct(column => column)
+
   costs = @row_costs(picked)
   var best: Pick? = none
   for column, entries in @columns {

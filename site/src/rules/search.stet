@@ -6,7 +6,7 @@ import ./study { Study }
 
 // Returns the boxes from small to large. A slot is left empty if no box would save anything there.
 pub fn find_lineup(study: Study, choices: Choices) -> List<Size> {
-  claim result.size <= choices.slots
+  claim result.size <= choices.slots and result.all_distinct(box => box)
   claim every name in choices.pinned {
     if study.box_named(name) is some(box) { result.has(box) }
   }
@@ -14,15 +14,23 @@ pub fn find_lineup(study: Study, choices: Choices) -> List<Size> {
   claim every box in result { is_allowed(box, study, choices) }
 
   var lineup = choices.pinned.filter_map(name => study.box_named(name))
+  prove lineup.all_distinct(box => box)
   var candidates = List<Size>()
   for box, carton in study.cartons {
     invariant every other in candidates { is_allowed(other, study, choices) }
+    invariant every other in candidates { other < box and not lineup.has(other) }
+    invariant candidates.all_distinct(other => other)
 
     if not lineup.has(box) and not choices.banned.has(carton.name) { candidates.push(box) }
   }
 
   picked = cost_table(study, lineup, candidates).pick(choices.slots - lineup.size)
-  for column in picked {
+  for at, column in picked {
+    invariant lineup.all_distinct(box => box)
+    invariant every later in at..picked.size {
+      if picked[later] < candidates.size { not lineup.has(candidates[picked[later]]) }
+    }
+
     invariant every box in lineup { is_allowed(box, study, choices) }
 
     if lineup.size < choices.slots { lineup.push(candidates[column]) }

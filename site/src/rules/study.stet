@@ -56,5 +56,8 @@ pub fn Study.order_counts(self) -> List<Int> {
 }
 
 pub fn Study.box_named(self, name: Str) -> Size? {
+  claim (result is none) == every carton in @cartons { carton.name != name }
+  claim if result is some(box) { box < @cartons.size and @cartons[box].name == name }
+
   @cartons.find_where(carton => carton.name == name)
 }

@@ -64,3 +64,18 @@ test "a pin is forgotten once its box has left the catalog" {
   expect tab.texts(css(".slot-name")) == ["Big", "Oversize"]
   expect (tab.count(css(".chips")), tab.count(css(".run-bar"))) == (0, 0)
 }
+
+test "undoing one pin or one ban keeps the others, even after a reload" {
+  set_time_limit(120s)
+  tab = open_tiny_store()
+  tab.click("Catalog")
+  for label in ["Pin Cube", "Ban Big", "Pin Huge", "Ban Flat"] { tab.click(label) }
+  (undone, kept) = each(
+    ("Pin Cube", "Pinned: Huge, Banned: Big, Banned: Flat"),
+    ("Ban Big", "Pinned: Cube, Pinned: Huge, Banned: Flat"),
+  )
+  tab.click(undone)
+  tab.reload()
+  wait(1s)
+  expect tab.texts(css(".chips button")).join(", ") == kept
+}
