@@ -1,0 +1,88 @@
+#!/usr/bin/env node
+// Repeats the run of 10,000 orders and 100 boxes that README.md gives times for, on the built site,
+// and checks every order in the download.
+import assert from "node:assert/strict";
+import { until, withPage } from "./helpers/browser.mjs";
+import * as store from "./helpers/store.mjs";
+
+// A step may take this many times as long as README.md says, since a machine may be slow or busy.
+const leeway = 10;
+
+await withPage(300, async (page) => {
+  await until(() => isSettled(page));
+  await page.click("Your data");
+  for (const [label, text] of Object.entries(store.tables)) await page.fill(label, text);
+  await timed("A key", 1, () => page.fill("Past orders", store.tables["Past orders"] + "\n"));
+
+  await timed("The search", 12, () => search(page));
+  const first = await checkedLineup(page);
+
+  const [banned, pinned] = [first[2], first[4]];
+  await page.click(`Ban ${banned.name}`);
+  await page.click(`Pin ${pinned.name}`);
+  await timed("A rerun", 5, () => search(page));
+  const second = await checkedLineup(page);
+  assert(second.includes(pinned) && !second.includes(banned));
+});
+
+async function timed(name, usualSeconds, step) {
+  const start = performance.now();
+  await step();
+  const seconds = (performance.now() - start) / 1000;
+  console.log(`${name} took ${seconds.toFixed(1)} s, and README.md says about ${usualSeconds}.`);
+  assert(seconds <= usualSeconds * leeway, `${name} is too slow.`);
+}
+
+async function isSettled(page) {
+  return (await page.texts("h1 em")).length === 1 && (await page.texts(".run-bar")).length === 0;
+}
+
+async function search(page) {
+  await page.click("Run the search");
+  await until(() => isSettled(page));
+}
+
+async function checkedLineup(page) {
+  const names = (await page.texts(".slot-name")).filter((name) => name !== "Oversize");
+  const lineup = store.boxes.filter((box) => names.includes(box.name));
+  assert.deepEqual([names.length, lineup.length], [6, 6]);
+
+  await page.click("Orders");
+  await page.click("Download all as CSV");
+  const download = await page.takeDownload("orders-by-box.csv");
+  const rows = download.trim().split(/\r?\n/).slice(1).map(readRow);
+  assert.deepEqual(rows.map((row) => row.id), store.orders.map((order) => order.id));
+  rows.forEach((row, i) => checkRow(row, store.itemsOf(store.orders[i]), lineup));
+  assert(rows.some((row) => row.box === "Oversize"));
+
+  await page.click("Lineup");
+  const dollars = Math.round((store.sum(rows.map((row) => row.cents)) * 365) / (30 * 100));
+  assert.deepEqual(await page.texts("h1 em"), [`$${dollars.toLocaleString("en-US")} a year`]);
+  return lineup;
+}
+
+// Reads a line such as: N7,"2 × P1, P5",B3,0.80,5.40
+function readRow(line) {
+  const [, id, contents, box, cost] = line.match(/^(\w+),"?(.+?)"?,(\w+),[\d.]*,([\d.]+)$/);
+  const skus = contents.split(", ").flatMap((part) => {
+    const [sku, count = 1] = part.split(" × ").reverse();
+    return Array(Number(count)).fill(sku);
+  });
+  return { line, id, skus, box, cents: Math.round(cost * 100) };
+}
+
+function checkRow(row, items, lineup) {
+  assert.deepEqual(row.skus.toSorted(), items.map((item) => item.sku).toSorted(), row.line);
+  const possible = lineup.filter((box) => store.mightFit(items, box));
+  if (row.box === "Oversize") {
+    const [least, most] = store.oversizeRange(items);
+    assert(least <= row.cents && row.cents <= most, row.line);
+    assert(items.length > 1 || possible.length === 0, row.line);
+    return;
+  }
+
+  const box = possible.find((it) => it.name === row.box);
+  assert(box && row.cents === store.costIn(items, box), row.line);
+  const isCheapest = possible.every((it) => row.cents <= store.costIn(items, it));
+  assert(items.length > 1 || isCheapest, row.line);
+}
