@@ -20,6 +20,15 @@ type Header { columns: List<FoundColumn>, width: Size, unused: List<Text> = [] }
 
 // Text with no headings has its columns in the order of `columns`.
 pub fn split(text: Str, columns: [Column]) -> Sheet<Row> {
+  // Unless a problem is reported, each line gives one row, except a first line of headings.
+  claim if result.problems.is_empty() {
+    split_lines(text) returns all and {
+      headings = all.size - result.rows.size
+      0 <= headings <= 1
+        and every i in 0..result.rows.size { result.rows[i].line == all[headings + i].0 }
+    }
+  }
+
   lines = split_lines(text) catch error {
     return refused(error.line, "This can't be split into cells: {error.kind.message()}.")
   }
@@ -32,7 +41,12 @@ pub fn split(text: Str, columns: [Column]) -> Sheet<Row> {
   }
 
   var sheet = Sheet<Row> { unused: header.unused }
-  for (line, cells) in lines[if named is none { 0 } else { 1 }..] {
+  start = if named is none { 0 } else { 1 }
+  for at, (line, cells) in lines[start..] {
+    invariant if sheet.problems.is_empty() {
+      sheet.rows.size == at and every i in 0..at { sheet.rows[i].line == lines[start + i].0 }
+    }
+
     if cells.size > header.width {
       sheet.problems.push(Problem { line, message: "This has more cells than there are columns." })
     } else {

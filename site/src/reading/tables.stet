@@ -1,5 +1,6 @@
 // Reads the four tables that staff paste in.
 import unicode
+import ../rules/gathering { PastedLine, gather, is_gathered }
 import ../rules/measures { Divisor, Thickness }
 import ../rules/shop { Carton, Order, Product, Rate }
 import ./cells { BadRow }
@@ -49,7 +50,7 @@ const rate_columns: List<Column> = [
 
 pub fn products(text: Str, units: Units, usual_padding: Thickness) -> Sheet<Product> {
   var seen = Set<Text>()
-  read_rows(text, product_columns, row => {
+  read_rows(sheet.split(text, product_columns), row => {
     sku = unique_name(row, "sku", edit seen)
     Product {
       sku,
@@ -65,25 +66,48 @@ pub fn products(text: Str, units: Units, usual_padding: Thickness) -> Sheet<Prod
   })
 }
 
-// An order's lines needn't be next to each other.
 pub fn orders(text: Str, known: [Product]) -> Sheet<Order> {
+  claim if order_lines(sheet.split(text, order_columns), known) returns pasted {
+    is_gathered(result.rows, pasted.rows) and result.problems == pasted.problems
+  }
+
+  lines = order_lines(sheet.split(text, order_columns), known)
+  Sheet { rows: gather(lines.rows), problems: lines.problems, unused: lines.unused }
+}
+
+spec fn is_read_from(line: PastedLine, row: Row, known: [Product]) -> Bool {
+  row.cells.get("order")?.text == line.order
+    and known.has(line.product)
+    and (row.cells.get("sku") is some(sku)
+      and unicode.lower(sku.text) == unicode.lower(line.product.sku))
+    and if row.cells.get("quantity") is some(cell) {
+      cell.text.to_int() == Int(line.quantity)
+    } else {
+      line.quantity == 1
+    }
+}
+
+fn order_lines(split: Sheet<Row>, known: [Product]) -> Sheet<PastedLine> {
+  // Unless a problem is reported, each row gives one line, which says what the row does.
+  claim if result.problems.is_empty() {
+    split.problems.is_empty()
+      and result.rows.size == split.rows.size
+      and every i in 0..split.rows.size { is_read_from(result.rows[i], split.rows[i], known) }
+  }
+
   by_sku = Map.of(known, product => (unicode.lower(product.sku), product))
-  var by_id = Map<Text, Order>()
-  lines = read_rows(text, order_columns, row => {
+  read_rows(split, row => {
     (id, sku) = (cells.text(row, "order"), cells.text(row, "sku"))
     product = by_sku.get(unicode.lower(sku))
       else fail BadRow { message: "“{sku}” isn't among the products." }
     quantity = if row.cells.has("quantity") { cells.count(row, "quantity", 1_000_000) } else { 1 }
-    by_id.get_or_insert(id, Order { id }).add(product, quantity)
-    row.line
+    PastedLine { order: id, product, quantity }
   })
-
-  Sheet { rows: by_id.values(), problems: lines.problems, unused: lines.unused }
 }
 
 pub fn boxes(text: Str, units: Units) -> Sheet<Carton> {
   var seen = Set<Text>()
-  read_rows(text, box_columns, row => Carton {
+  read_rows(sheet.split(text, box_columns), row => Carton {
     name: box_name(row, edit seen),
     inside: cells.dimensions(row, units, :down),
     price: cells.price(row),
@@ -111,7 +135,7 @@ fn is_stocked(row: Row) -> Bool {
 }
 
 pub fn rates(text: Str, units: Units, usual_divisor: Divisor) -> Sheet<Rate> {
-  read_rows(text, rate_columns, row => Rate {
+  read_rows(sheet.split(text, rate_columns), row => Rate {
     service: row.cells.get("service")?.text else "Standard",
     up_to: cells.weight(row, "weight", units),
     price: cells.price(row),
@@ -137,14 +161,24 @@ fn unique_name(row: Row, column: Str, edit seen: Set<Text>) -> Text {
   name
 }
 
-fn read_rows<T: Owned>(
-  text: Str,
-  columns: [Column],
-  read_row: fn(Row) -> T fails BadRow,
-) -> Sheet<T> {
-  split = sheet.split(text, columns)
+fn read_rows<T: Owned>(split: Sheet<Row>, read_row: fn(Row) -> T fails BadRow) -> Sheet<T> {
+  // No row is skipped without a word.
+  claim result.rows.size + result.problems.size == split.rows.size + split.problems.size
+  claim if result.problems.is_empty() {
+    result.rows.size == split.rows.size and every i in 0..split.rows.size {
+      if read_row(split.rows[i]) returns record { identical(record, result.rows[i]) }
+    }
+  }
+
   var found = Sheet<T> { problems: split.problems, unused: split.unused }
-  for row in split.rows {
+  for at, row in split.rows {
+    invariant found.rows.size + found.problems.size == at + split.problems.size
+    invariant if found.problems.is_empty() {
+      found.rows.size == at and every i in 0..at {
+        if read_row(split.rows[i]) returns earlier { identical(earlier, found.rows[i]) }
+      }
+    }
+
     record = read_row(row) catch bad {
       found.problems.push(Problem { line: row.line, message: bad.message })
       continue

@@ -32,9 +32,24 @@ pub data Tariff {
 pub data Line { product: Product, quantity: Size }
 pub data Order { id: Text, lines: List<Line> = [] }
 
+pub spec fn Order.quantity_of(self, sku: Text) -> Int {
+  @lines.sum(line => if line.product.sku == sku { Int(line.quantity) } else { 0 })
+}
+
 // Keeps one line for each product, with the bulkiest first. That's the order to pack them in, and
 // it makes orders for the same things equal.
 pub fn Order.add(edit self, product: Product, quantity: Size) {
+  claim @id == old @id
+  claim every sku: Text {
+    @quantity_of(sku)
+      == (old self).quantity_of(sku) + (if sku == product.sku { quantity } else { 0 })
+  }
+
+  // No product's size or weight is changed on the way.
+  claim every line in @lines {
+    line.product == product or any before in old @lines { before.product == line.product }
+  }
+
   if @lines.find_where(line => line.product.sku == product.sku) is some(at) {
     @lines[at].quantity += quantity
   } else {
