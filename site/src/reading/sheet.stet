@@ -1,5 +1,5 @@
 // Splits pasted text into rows, and finds its columns by their headings.
-import csv
+import csv { Separator }
 import ./units { Cell }
 
 pub data Problem { line: Size, message: Text }
@@ -18,18 +18,40 @@ type Heading { name: Text, unit: Text }
 type FoundColumn { name: Text, position: Size, unit: Text = "" }
 type Header { columns: List<FoundColumn>, width: Size, unused: List<Text> = [] }
 
+const separators: List<Separator> = ['\t', ';', ',']
+
+// A cell such as `7,1` can make the wrong separator look likelier. So if the guess leads to
+// problems, the others on the first line are tried, and the one that lets the most be read wins.
+pub fn read_with<T: Owned>(
+  text: Str,
+  columns: [Column],
+  read_table: fn(Sheet<Row>) -> Sheet<T>,
+) -> Sheet<T> {
+  guess = csv.guess_separator(text)
+  var best = read_table(split(text, guess, columns))
+  (first_line, _) = text.trim().cut('\n')
+  for separator in separators {
+    if best.problems.is_empty() { break }
+    if separator == guess or not first_line.bytes.has(separator) { continue }
+    other = read_table(split(text, separator, columns))
+    if other.rows.size > best.rows.size { best = other }
+  }
+
+  best
+}
+
 // Text with no headings has its columns in the order of `columns`.
-pub fn split(text: Str, columns: [Column]) -> Sheet<Row> {
+fn split(text: Str, separator: Separator, columns: [Column]) -> Sheet<Row> {
   // Unless a problem is reported, each line gives one row, except a first line of headings.
   claim if result.problems.is_empty() {
-    split_lines(text) returns all and {
+    split_lines(text, separator) returns all and {
       headings = all.size - result.rows.size
       0 <= headings <= 1
         and every i in 0..result.rows.size { result.rows[i].line == all[headings + i].0 }
     }
   }
 
-  lines = split_lines(text) catch error {
+  lines = split_lines(text, separator) catch error {
     return refused(error.line, "This can't be split into cells: {error.kind.message()}.")
   }
 
@@ -62,8 +84,7 @@ fn refused(line: Size, message: Str) -> Sheet<Row> {
 }
 
 // Leaves out blank lines, and the blank cells that spreadsheets put at the end of a line.
-fn split_lines(text: Str) -> List<(Size, List<Text>)> {
-  separator = csv.guess_separator(text)
+fn split_lines(text: Str, separator: Separator) -> List<(Size, List<Text>)> {
   repaired =
     csv.repair(text, separator, csv.Leniency { quotes: :allow_bare, trim_around_quotes: true })
   var reader = csv.reader(repaired, separator)

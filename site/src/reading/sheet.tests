@@ -4,8 +4,10 @@ const columns: List<Column> = [
   Column { name: "name", is_required: false },
 ]
 
+fn sheet_of(text: Str) -> Sheet<Row> { read_with(text, columns, rows => rows) }
+
 fn cells_of(text: Str, name: Str) -> List<Cell> {
-  split(text, columns).rows.filter_map(row => row.cells.get(name))
+  sheet_of(text).rows.filter_map(row => row.cells.get(name))
 }
 
 test "text is read with any separator, and with headings in any order or with none" {
@@ -30,10 +32,10 @@ test "a name may have an inch mark, or a comma if it's quoted" {
 }
 
 test "a problem has the number of its line, counting blank ones" {
-  expect split("\nsku,name\nA,B", columns).problems
+  expect sheet_of("\nsku,name\nA,B").problems
     == [Problem { line: 2, message: "No column is headed “weight”." }]
-  expect split("A,1\n\nB,1,Mug, tall", columns).problems.map(problem => problem.line) == [3]
-  expect split("A,1\nB,1,\"Mug", columns).problems.map(problem => problem.line) == [2]
+  expect sheet_of("A,1\n\nB,1,Mug, tall").problems.map(problem => problem.line) == [3]
+  expect sheet_of("A,1\nB,1,\"Mug").problems.map(problem => problem.line) == [2]
 }
 
-test "no text makes it panic" (text: Text) { _ = split(text, columns) }
+test "no text makes it panic" (text: Text) { _ = sheet_of(text) }

@@ -49,8 +49,12 @@ const rate_columns: List<Column> = [
 ]
 
 pub fn products(text: Str, units: Units, usual_padding: Thickness) -> Sheet<Product> {
+  sheet.read_with(text, product_columns, split => products_in(split, units, usual_padding))
+}
+
+fn products_in(split: Sheet<Row>, units: Units, usual_padding: Thickness) -> Sheet<Product> {
   var seen = Set<Text>()
-  read_rows(sheet.split(text, product_columns), row => {
+  read_rows(split, row => {
     sku = unique_name(row, "sku", edit seen)
     Product {
       sku,
@@ -67,11 +71,15 @@ pub fn products(text: Str, units: Units, usual_padding: Thickness) -> Sheet<Prod
 }
 
 pub fn orders(text: Str, known: [Product]) -> Sheet<Order> {
-  claim if order_lines(sheet.split(text, order_columns), known) returns pasted {
+  sheet.read_with(text, order_columns, split => orders_in(split, known))
+}
+
+fn orders_in(split: Sheet<Row>, known: [Product]) -> Sheet<Order> {
+  claim if order_lines(split, known) returns pasted {
     is_gathered(result.rows, pasted.rows) and result.problems == pasted.problems
   }
 
-  lines = order_lines(sheet.split(text, order_columns), known)
+  lines = order_lines(split, known)
   Sheet { rows: gather(lines.rows), problems: lines.problems, unused: lines.unused }
 }
 
@@ -106,8 +114,12 @@ fn order_lines(split: Sheet<Row>, known: [Product]) -> Sheet<PastedLine> {
 }
 
 pub fn boxes(text: Str, units: Units) -> Sheet<Carton> {
+  sheet.read_with(text, box_columns, split => boxes_in(split, units))
+}
+
+fn boxes_in(split: Sheet<Row>, units: Units) -> Sheet<Carton> {
   var seen = Set<Text>()
-  read_rows(sheet.split(text, box_columns), row => Carton {
+  read_rows(split, row => Carton {
     name: box_name(row, edit seen),
     inside: cells.dimensions(row, units, :down),
     price: cells.price(row),
@@ -135,7 +147,11 @@ fn is_stocked(row: Row) -> Bool {
 }
 
 pub fn rates(text: Str, units: Units, usual_divisor: Divisor) -> Sheet<Rate> {
-  read_rows(sheet.split(text, rate_columns), row => Rate {
+  sheet.read_with(text, rate_columns, split => rates_in(split, units, usual_divisor))
+}
+
+fn rates_in(split: Sheet<Row>, units: Units, usual_divisor: Divisor) -> Sheet<Rate> {
+  read_rows(split, row => Rate {
     service: row.cells.get("service")?.text else "Standard",
     up_to: cells.weight(row, "weight", units),
     price: cells.price(row),

@@ -70,3 +70,118 @@ test "a heading's unknown unit is named, and no box can be called Oversize" {
   expect found.problems[0].message.contains("“cubits”")
   expect found.problems[1].message.contains("another name")
 }
+
+// These are different orders, however alike they look.
+table OrderId    | cell: Str {
+  plain          | "7"
+  padded         | "07"
+  marked         | "#7"
+  lower          | "a 7"
+  upper          | "A 7"
+  with_comma     | "7,1"
+  with_semicolon | "7;1"
+}
+
+table Spelling | cell: Str | sku: Str {
+  mug          | "MUG"     | "MUG"
+  lower_mug    | "mug"     | "MUG"
+  mugs         | "Mug-2"   | "MUG-2"
+  tea          | "TEA"     | "TEA"
+}
+
+table Separator | sign: Str {
+  comma         | ","
+  semicolon     | ";"
+  tab           | "\t"
+}
+
+type Quantity = Int where 1 <= it <= 1_000_000
+type Headings = absent | usual | exported
+
+data Sale { order: OrderId, product: Spelling, quantity: Quantity?, is_after_a_gap: Bool }
+data Paste { separator: Separator, headings: Headings, is_from_windows: Bool }
+
+fn Paste.line(self, row: [Text]) -> Text {
+  sign = @separator.sign
+  quoted = row.map(cell => if cell.contains(sign) { "\"{cell}\"" } else { cell })
+  quoted.join(sign) + (if @is_from_windows { "\r\n" } else { "\n" })
+}
+
+fn Paste.text(self, sales: [Sale]) -> Text {
+  var text: Text = match @headings {
+    :absent => ""
+    :usual => @line(["order", "sku", "quantity"])
+    :exported => @line(["Qty", "Note", "Lineitem sku", "Order #"])
+  }
+
+  for sale in sales {
+    (id, sku) = (sale.order.cell, sale.product.cell)
+    quantity = sale.quantity.map(count => "{count}") else ""
+    if sale.is_after_a_gap { text.add(@line([])) }
+    text.add(match @headings {
+      :exported => @line([quantity, "Gift, no invoice", sku, id])
+      :absent if quantity == "" => @line([id, sku])
+      else => @line([id, sku, quantity])
+    })
+  }
+
+  text
+}
+
+// They're all one size, so only their skus tell them apart.
+fn lookalikes() -> List<Product> {
+  products("MUG,1,1,1,1,0,Thing\nMUG-2,1,1,1,1,0,Thing\nTEA,1,1,1,1,0,Thing", :imperial, 0).rows
+}
+
+test "any pasted line ends up in one order, with its full quantity" (
+  sales: List<Sale>,
+  paste: Paste,
+) {
+  var expected = Map<Text, Map<Text, Int>>()
+  for sale in sales {
+    edit counts = expected.get_or_insert(sale.order.cell, Map())
+    counts.get_or_insert(sale.product.sku, 0) += sale.quantity else 1
+  }
+
+  found = orders(paste.text(sales), lookalikes())
+  expect complaints(found.problems) == []
+  expect found.rows.map(order => order.id) == expected.keys()
+  for order in found.rows {
+    expect order.lines.size == expected[order.id].size
+    expect Map.of(order.lines, line => (line.product.sku, Int(line.quantity))) == expected[order.id]
+  }
+}
+
+test "a bad line is reported wherever it is" (
+  before: List<Sale>,
+  after: List<Sale>,
+  separator: Separator,
+) {
+  paste = Paste { separator, headings: :absent, is_from_windows: false }
+  (id, sku, quantity) = each(
+    ("7", "JUG", "1"),
+    ("", "MUG", "1"),
+    ("7", "", "1"),
+    ("7", "MUG", "1.5"),
+    ("7", "MUG", "-1"),
+    ("7", "MUG", "1000001"),
+  )
+  found =
+    orders(paste.text(before) + paste.line([id, sku, quantity]) + paste.text(after), lookalikes())
+  expect found.problems.map(problem => problem.line)
+    == [before.size + before.count(sale => sale.is_after_a_gap) + 1]
+}
+
+test "a comma or a semicolon in every line isn't taken for the separator" {
+  found = orders(each("7,1\tTEA\n7,1\tMUG\t2", "7;1,TEA\n7;1,MUG,2"), lookalikes())
+  expect complaints(found.problems) == []
+  expect found.rows.map(order => order.lines.map(line => line.quantity)) == [[2, 1]]
+
+  catalog = boxes("Small, flat\t6\t4\t2\t1\nLarge, flat\t12\t9\t2\t2\t0.5", :imperial)
+  expect catalog.rows.map(carton => carton.name) == ["Small, flat", "Large, flat"]
+}
+
+test "a bad line doesn't make a good one with a semicolon seem bad" {
+  found = orders("7;1,TEA\n7,JUG,1", lookalikes())
+  expect complaints(found.problems) == ["2: “JUG” isn't among the products."]
+}
