@@ -66,7 +66,16 @@ fn status_of<T: Owned>(sheet: Sheet<T>) -> Status {
 }
 
 // A line that can't be read stops the search, since skipping it would lose an order or an item.
-pub fn Reading.is_ready(self) -> Bool { Source.all.all(source => @status(source).is_ready()) }
+pub fn Reading.is_ready(self) -> Bool {
+  claim result
+    == (is_clean(@products) and is_clean(@orders) and is_clean(@boxes) and is_clean(@rates))
+
+  Source.all.all(source => @status(source).is_ready())
+}
+
+spec fn is_clean<T: Owned>(sheet: Sheet<T>) -> Bool {
+  sheet.rows.size > 0 and sheet.problems.size == 0
+}
 
 // The study has no orders yet.
 pub fn Reading.begin_study(self, settings: Settings) -> Study {

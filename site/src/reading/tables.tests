@@ -56,6 +56,11 @@ test "a box may say what it weighs and that it's stocked today" {
   expect found.problems.map(problem => problem.line) == [3]
 }
 
+test "no two boxes share a name, which is all that a pin or a ban goes by" {
+  found = boxes("Small,4,4,4,1\nLarge,9,9,9,2\nsmall,5,5,5,1", :imperial)
+  expect complaints(found.problems) == ["3: “small” is listed twice."]
+}
+
 test "a rate's own divisor has to suit the units" {
   found = rates("1,5.00\n2,6.00,Air,166\n3,7.00,Air,5000", :imperial, 139)
   expect found.rows == [

@@ -12,7 +12,9 @@ pub spec fn quantity_pasted(lines: [PastedLine], order: Text, sku: Text) -> Int 
 }
 
 spec fn has_only_products_of(order: Order, lines: [PastedLine]) -> Bool {
-  every kept in order.lines { any line in lines { line.product == kept.product } }
+  every kept in order.lines {
+    any line in lines { line.product == kept.product }
+  }
 }
 
 // There's just one order for each id that was pasted, and it has as many of each product as its

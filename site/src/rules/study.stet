@@ -46,10 +46,40 @@ pub fn Study.add(edit self, order: Order) {
   @orders.push(TriedOrder { id: order.id, basket })
 }
 
+pub fn Study.add_all(edit self, batch: [Order]) {
+  claim @has_added(batch, old self)
+
+  for at, order in batch {
+    invariant @has_added(batch[..at], old self)
+
+    @add(order)
+  }
+}
+
+// Each order of the batch has been tried once, with its own lines, and nothing else has changed.
+pub spec fn Study.has_added(self, batch: [Order], before: Study) -> Bool {
+  start = before.orders.size
+  @orders.size == start + batch.size
+    and (every i in 0..start {
+      @has_order(i, before.orders[i].id, before.baskets[before.orders[i].basket].lines)
+    })
+    and (every i in 0..batch.size { @has_order(start + i, batch[i].id, batch[i].lines) })
+    and @cartons == before.cartons
+    and @tariff == before.tariff
+    and @oversize_charge == before.oversize_charge
+}
+
+spec fn Study.has_order(self, at: Int, id: Text, lines: [Line]) -> Bool {
+  0 <= at < @orders.size and @orders[at].id == id and @baskets[@orders[at].basket].lines == lines
+}
+
 pub fn Study.basket_of(self, order: Int) -> read Basket { @baskets[@orders[order].basket] }
 
 // How many orders each basket has.
 pub fn Study.order_counts(self) -> List<Int> {
+  claim result.size == @baskets.size
+  claim every at in 0..@baskets.size { result[at] == @orders.count(order => order.basket == at) }
+
   var counts = List.filled(@baskets.size, 0)
   for order in @orders { counts[order.basket] += 1 }
   counts

@@ -73,9 +73,7 @@ fn pack_orders(reading: Reading, settings: Settings) -> Frozen<Study>? {
   for start in 0..orders.size by orders_per_batch {
     @percent_done = start * 100 / orders.size
     batch: List<Order> = copy orders[start..min(start + orders_per_batch, orders.size)]
-    await kept.run((edit study) => {
-      for order in batch { study.add(order) }
-    })
+    await kept.run((edit study) => study.add_all(batch))
   }
 
   @percent_done = 100

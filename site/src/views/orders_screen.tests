@@ -1,5 +1,6 @@
 import test_tabs { css }
-import ../tiny_store { column, open_tiny_store }
+import ../reading/inputs { Inputs }
+import ../tiny_store { column, open_store, open_tiny_store, tiny_inputs }
 
 with test_tabs
 
@@ -30,4 +31,20 @@ test "the download has every order" {
     "A3,Mug,Cube,0.00,4.50",
     "D1,Oar,Oversize,,30.00",
   ]
+}
+
+// The page tries them 250 at a time.
+test "no order is lost or repeated at the edge of a batch" {
+  set_time_limit(120s)
+  count = each(249, 250, 251, 500, 501)
+  pasted = List.filled_by(count, i => if i % 3 == 0 { "{i},BOOK" } else { "{i},MUG" })
+  tab = open_store(Inputs { ..tiny_inputs(), orders: pasted.join("\n") })
+  tab.click("Orders")
+  tab.click("Download all as CSV")
+  expect tab.downloads()[0].text().lines()[1..].join("\n")
+    == List
+      .filled_by(count, i => {
+        if i % 3 == 0 { "{i},Book,Flat,0.80,5.40" } else { "{i},Mug,Cube,0.00,4.50" }
+      })
+      .join("\n")
 }
