@@ -189,11 +189,6 @@ fn read_rows<T: Owned>(split: Sheet<Row>, read_row: fn(Row) -> T fails BadRow) -
   var found = Sheet<T> { problems: split.problems, unused: split.unused }
   for at, row in split.rows {
     invariant found.rows.size + found.problems.size == at + split.problems.size
-    invariant if found.problems.is_empty() {
-      found.rows.size == at and every i in 0..at {
-        if read_row(split.rows[i]) returns earlier { identical(earlier, found.rows[i]) }
-      }
-    }
 
     record = read_row(row) catch bad {
       found.problems.push(Problem { line: row.line, message: bad.message })

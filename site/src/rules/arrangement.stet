@@ -110,8 +110,10 @@ pub proof fn has_the_volume(item: Product, inside: Dimensions) {
 
   spec (size, padding) = (item.size, 2 * item.padding)
   spec (a, b, c) = (size.length + padding, size.width + padding, size.height + padding)
-  is_no_larger(a, b, c, inside)
+
+  // The item has the same volume in each of its six turns.
   is_no_larger(a, c, b, inside)
+  is_no_larger(a, b, c, inside)
   is_no_larger(b, a, c, inside)
   is_no_larger(b, c, a, inside)
   is_no_larger(c, a, b, inside)

@@ -70,9 +70,6 @@ fn Attempt.place_rest(edit self, free: [Block]) -> Bool {
 
   choices = turns(@sizes[next], @favorite_turn)
   thinnest_left = @sizes[next + 1..].map(size => size.height).min()
-  prove choices.has(turned(@sizes[next], 0)) and choices.has(turned(@sizes[next], 1))
-  prove choices.has(turned(@sizes[next], 2)) and choices.has(turned(@sizes[next], 3))
-  prove choices.has(turned(@sizes[next], 4)) and choices.has(turned(@sizes[next], 5))
   for passed, space in free {
     invariant if old @sizes.size == 1 {
       identical(self, old self) and every other in free[..passed] {

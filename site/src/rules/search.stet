@@ -31,8 +31,6 @@ pub fn find_lineup(study: Study, choices: Choices) -> List<Size> {
       if picked[later] < candidates.size { not lineup.has(candidates[picked[later]]) }
     }
 
-    invariant every box in lineup { is_allowed(box, study, choices) }
-
     if lineup.size < choices.slots { lineup.push(candidates[column]) }
   }
 

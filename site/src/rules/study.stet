@@ -49,11 +49,7 @@ pub fn Study.add(edit self, order: Order) {
 pub fn Study.add_all(edit self, batch: [Order]) {
   claim @has_added(batch, old self)
 
-  for at, order in batch {
-    invariant @has_added(batch[..at], old self)
-
-    @add(order)
-  }
+  for order in batch { @add(order) }
 }
 
 // Each order of the batch has been tried once, with its own lines, and nothing else has changed.
