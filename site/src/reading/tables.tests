@@ -1,5 +1,5 @@
 import ../rules/fixtures { inches }
-import ../rules/measures { pound }
+import ../rules/measures { Dimensions, pound }
 
 fn complaints(problems: [Problem]) -> List<Text> {
   problems.map(problem => "{problem.line}: {problem.message}")
@@ -16,6 +16,12 @@ test "a product has the usual padding unless it gives its own" {
   }
 
   expect (found[1].name, found[1].padding) == ("TEA", 25)
+}
+
+test "every side and the padding are rounded toward not fitting" {
+  product = products("A,6.121,4.121,2.121,1,0.121", :imperial, 0).rows[0]
+  expect (product.size, product.padding) == (Dimensions(613, 413, 213), 13)
+  expect boxes("B,6.129,4.129,2.129,1", :imperial).rows[0].inside == Dimensions(612, 412, 212)
 }
 
 test "each bad product line is reported" {

@@ -1,9 +1,11 @@
 import ../reading/inputs { Inputs, Reading }
 import ../rules/arrangement { is_arrangement }
 import ../sample/sample
+import ../tiny_store { tiny_inputs }
 import ./catalog_rows
 import ./order_rows
 import ./parcels
+import ./runs { Run }
 
 fn report_for(inputs: Inputs) -> Report {
   reading = Reading(inputs)
@@ -21,6 +23,30 @@ test "each packing that's shown for the sample store fits the box that it's show
       expect is_arrangement(packing.items, packing.layout, report.study.cartons[box].inside)
     }
   }
+}
+
+// The catalog adds up its own costs, which no claim covers.
+test "each swap in the sample's catalog costs what a plan for that lineup does" {
+  set_time_limit(120s)
+  report = report_for(sample.store())
+  swaps = catalog_rows.all(report).filter(row => not report.findings.lineup.has(row.box))
+  expect swaps.size == 40
+  for row in swaps {
+    kept = report.findings.lineup.filter(box => row.replaces != report.study.cartons[box].name)
+    cost = report.yearly(report.cost_of(kept + [row.box]).total())
+    expect kept.size == 5 and row.swap_cost == cost - report.yearly_total()
+  }
+}
+
+test "a 21st run pushes out the oldest" {
+  earlier = List.filled_by(20, i => {
+    var choices = Choices()
+    choices.ban("Box {i}")
+    Run { number: i + 1, choices, boxes: ["Cube"] }
+  })
+
+  kept = runs.with_latest(earlier, report_for(tiny_inputs()))
+  expect kept.map(run => run.number) == List.filled_by(20, i => i + 2)
 }
 
 test "the largest numbers that can be entered don't overflow" {
