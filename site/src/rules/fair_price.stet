@@ -88,3 +88,11 @@ pub proof fn limits_are_exact(rate: Rate, volume: Int, tariff: Tariff) {
   claim takes(rate, rate.up_to, volume, tariff)
     == (volume * tariff.unit_weight < (rate.up_to + 1) * rate.divisor * 1_000_000)
 }
+
+// The filler is never off by more than half a cent.
+pub proof fn filler_is_close(cost: Cost, contents: Goods, carton: Carton, tariff: Tariff) {
+  require is_cost_of(cost, contents, carton, tariff) and contents.volume <= room_in(carton)
+
+  spec exact = (room_in(carton) - contents.volume) * tariff.filler_price
+  claim 2 * (cost.filler * tariff.filler_volume - exact).abs() <= tariff.filler_volume
+}

@@ -14,7 +14,12 @@ pub data Cost {
 }
 
 pub fn Cost.empty_space(self) -> Int { @air_postage + @filler }
-pub fn Cost.total(self) -> Int { @boxes + @postage + @empty_space() + @oversize }
+
+pub fn Cost.total(self) -> Int {
+  claim result == @in_all()
+
+  @boxes + @postage + @empty_space() + @oversize
+}
 
 // The total as claims see it, which can't overflow.
 pub spec fn Cost.in_all(self) -> Int { @boxes + @postage + @air_postage + @filler + @oversize }
