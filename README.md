@@ -8,6 +8,7 @@ It's written in Stet, whose pages are experimental, and it has only been tried i
     stet run --watch    # serves it at http://127.0.0.1:8080
     stet prove          # proves the claims
     stet test           # runs the tests, some of them in Chromium
+    stet test --scripts # also runs a large store through the built site
     stet release        # writes the site to site/dist
 
 ## Using it
@@ -32,17 +33,24 @@ or a heading can name its unit, as in `340 g` or `weight (oz)`.
 
 ## The rules, and how they're checked
 
-The proofs are about `site/src/rules`, and say nothing of a call that panics.
+The proofs are about `site/src/rules`, and the part of `site/src/reading` that turns rows into orders.
+They say nothing of a call that panics. They take the sizes, weights, prices and settings as they
+were read, and stop short of the screens, so reading those and showing the results are only tested.
 
 | Rule | Proved | Only tested |
 |-|-|-|
-| An order fits a box only if there's an arrangement | Each recorded fit has a place for every item, at its true size, with no item or padding overlapping another or a wall. That holds because the packer's answer is checked on every call. | That the packer finds arrangements. It's a heuristic, and can miss a tight one. |
-| Every order is assigned once, or listed as oversize | Each order that's tried is listed just once: under the lineup's cheapest box that it fits, or as oversize if there's none. | Reading the pasted orders, and handing each over to be tried. |
-| Oversize orders count toward the cost | A lineup's cost is the sum over all its orders. An oversize order costs at least the oversize charge, and never less than it would in any other lineup. Scaling to a year is right to the nearest dollar. | That each screen shows those figures. |
-| Pins and bans are kept | A lineup has each pinned box that's in the catalog, no banned box, and no more boxes than there's room for. | That it's cheap. No single swap improves it, and on 20 small stores it equals the best of all lineups. It may not on yours. |
-| A parcel is priced fairly | The rate is the cheapest that takes a given weight and bulk, and empty space never has a negative price. | Working out that weight and bulk, and the filler. |
-| A parcel that's exactly on a rate's limit can go at that rate, and one that's over it can't | A parcel's weight and bulk, as the page works them out, are at or under its rate's limit. | That they're what staff wrote, and that a parcel on a limit gets that rate, with or without its empty space. That the figures beside a packing agree with its rate. |
+| An order fits a box only if there's an arrangement | Each recorded fit has a place for every item, at its true size, with no item or padding overlapping another or a wall. That holds because the packer's answer is checked on every call. | That lengths are rounded toward not fitting. |
+| An order isn't called oversize for no reason | An order of one item is oversize just when no box of the lineup both holds it, on some face, and has a rate that takes it. | Orders of more items. No way to pack two was missed, but the packer is a heuristic, and can miss a tight arrangement of three or more. |
+| Every pasted line ends up in one order, in full | Once the text is split into rows of cells, either a problem is reported and the data doesn't count as ready, or there's just one order for each id, with as many of each product as its rows add up to. | Finding the separator, the headings and the cells, on drawn pastes. That the page waits until the data is ready. |
+| Every order is assigned once, or listed as oversize | Each order of a batch is tried once, with its own items. Each that's tried is listed just once: under the lineup's cheapest box that it fits, or as oversize if there's none. | Cutting the orders into batches of 250, and handing those to the worker. |
+| A parcel is priced fairly | An order in a box costs the box's price, the filler for its empty space to the nearest cent, and the cheapest rate that takes it. Its weight is its items' and its box's, and its bulk is from the box's outside. It lacks a price only if no rate takes it. The postage on empty space is what the parcel would save without that space, and is never negative. | That the settings reach the prices. |
+| Oversize orders count toward the cost | A lineup's cost is the sum over all its orders, and each box's is the sum over its own. An oversize order costs exactly the oversize charge, or its cost in the dearest catalog box that it fits if that's more, so never less than it would in another lineup. Scaling to a year is right to the nearest dollar. | That each screen shows those figures, and that the catalog's swap costs agree with them. |
+| Pins and bans are kept | A lineup has each pinned box that's in the catalog, no banned box, no box twice, and no more boxes than there's room for. Pinning, banning or releasing a box keeps every other pin and ban, and so does changing the room. | That the buttons and a reload keep them, and that no two boxes share a name. |
+| The lineup is cheap | Nothing. | No single swap improves it, and on 20 small stores it equals the best of all lineups. It may not on yours. |
+| A parcel that's exactly on a rate's limit can go at that rate, and one that's over it can't | Both hold to the microgram, by weight and by bulk, with or without the empty space. | That the weights and limits are what staff wrote. That the figures beside a packing agree with its rate. |
 | Writing a weight in another unit never changes a cost or a lineup | Nothing. | The tables read the same in pounds, ounces, grams and kilograms, in any mix. |
+
+`site/src/rules/fair_price.stet` has the rule for a parcel's price, apart from the code that it checks.
 
 The page tests read back the figures, lists and drawings for a store that's worked out by hand, in
 `site/src/tiny_store.tests`.
@@ -52,6 +60,8 @@ The page tests read back the figures, lists and drawings for a store that's work
 - **An oversize order** costs a flat charge that staff set. If a catalog box would cost more for that
   order, it's charged that instead. Otherwise a low charge would reward a lineup that fits nothing.
 - **A line that can't be read** stops the search, since skipping it would lose an order or an item.
+- **The separator is guessed.** If the guess leads to problems, the page tries the others on the first
+  line, and keeps the one that lets it read the most.
 - **Items are rigid blocks** that may lie on any face. Each has its own padding on all six faces, and
   neighbors don't share it. Filler is assumed to hold them in place, and to weigh nothing.
 - **An order ships in one box.** One with over 120 items, or that no rate takes, is oversize.
@@ -69,6 +79,8 @@ The page tests read back the figures, lists and drawings for a store that's work
 
 The sample takes under a second. On a four-core machine, 10,000 varied orders and 100 boxes took
 about 12 seconds, and 5 for a rerun. At that size, each key typed in a table takes about a second.
+`test/large_store.mjs` repeats that run in Chromium. It prints the three times, and fails if one is
+ten times as long. It also checks each order's items, each boxed order's cost and the yearly total.
 
 ## The code
 
