@@ -69,6 +69,7 @@ The page tests read back the figures, lists and drawings for a store that's work
   and boxes round down. Carriers measure the outside, with each side rounded up to a whole unit.
 - **Weights are told apart to a thousandth of a gram.** Each is read exactly, and rounded down to a
   millionth of a gram. So a parcel that's over a limit by less than a thousandth may count as on it.
+- **A weight or a rate's limit over 10,000** of the store's own unit, pounds or kilograms, is refused.
 - **Beside a packing,** the rate's limit is rounded up to five decimals, so 5 oz is 0.3125 lb. The
   weight and the bulk are rounded up to two, or to five where two would put them over that limit.
 - **Rates have no zones,** so paste those of a typical one.

@@ -175,14 +175,50 @@ fn Weighed.exact(self, weighing: Weighing) -> Exact {
   Exact { nanograms: i128(weighing.steps) * weighing.unit.nanograms, parts: @step.parts }
 }
 
+fn Weighed.lines(self) -> List<(Exact, Int)> {
+  [@first, @second].map(((weighing, quantity)) => (@exact(weighing), Int(quantity)))
+}
+
+fn Weighed.total(self) -> Exact {
+  box = @exact(@box)
+  items = @lines().sum(((weight, quantity)) => weight.nanograms * quantity)
+  Exact { ..box, nanograms: items + box.nanograms }
+}
+
 // The parcel is just over the $1 rate's limit and on the $2 rate's, and its bulk is slight.
 fn Weighed.store(self, styles: Styles, units: Units) -> Inputs {
-  lines = [@first, @second].map(((weighing, quantity)) => (@exact(weighing), Int(quantity)))
-  box = @exact(@box)
-  items = lines.sum(((weight, quantity)) => weight.nanograms * quantity)
-  total = Exact { ..box, nanograms: items + box.nanograms }
   settings = Settings { ..bare_settings(units), divisor: 100_000 }
-  styles.store(lines, box, [total.less_a_milligram(), total], settings)
+  styles.store(@lines(), @exact(@box), [@total().less_a_milligram(), @total()], settings)
+}
+
+fn Exact.is_too_heavy_to_enter(self, units: Units) -> Bool {
+  @nanograms / @parts / 1000 > 10_000 * billed_unit(units).nanograms / 1000
+}
+
+// A refusal quotes the limit as it was written, so just that quotation is left out.
+fn unquoted_reading(store: Inputs) -> Reading {
+  var reading = Reading(store)
+  for edit problem in reading.rates.problems {
+    if problem.message.cut_text("”") is (_, some(reason)) { problem.message = reason }
+  }
+
+  reading
+}
+
+test "a limit of over 10,000 pounds is refused in any unit" (style: Style) {
+  heavy = Weighing { steps: 56, unit: :kg }
+  parcel = Weighed {
+    step: :whole,
+    first: (heavy, 21),
+    second: (heavy, 60),
+    box: Weighing { steps: 1, unit: :oz },
+  }
+
+  reading = unquoted_reading(
+    parcel.store(Styles { products: style, boxes: style, rates: style }, :imperial)
+  )
+  expect reading.rates.problems.map(problem => "{problem.line}{problem.message}")
+    == ["2 isn't from 0 to 10,000 lb.", "3 isn't from 0 to 10,000 lb."]
 }
 
 test "any parcel goes at a rate for just its weight, and not at one for less" (
@@ -190,7 +226,10 @@ test "any parcel goes at a rate for just its weight, and not at one for less" (
   styles: Styles,
   units: Units,
 ) {
-  expect quote_for(parcel.store(styles, units))?.cost == Cost { postage: 200 }
+  store = parcel.store(styles, units)
+  is_refused = Reading(store).rates.problems.any(problem => problem.line == 3)
+  expect is_refused == parcel.total().is_too_heavy_to_enter(units)
+  expect quote_for(store)?.cost == if is_refused { none } else { some(Cost { postage: 200 }) }
 }
 
 test "the search gets the same data, whichever units the weights are written in" (
@@ -199,7 +238,8 @@ test "the search gets the same data, whichever units the weights are written in"
   others: Styles,
   units: Units,
 ) {
-  expect Reading(parcel.store(styles, units)) == Reading(parcel.store(others, units))
+  expect unquoted_reading(parcel.store(styles, units))
+    == unquoted_reading(parcel.store(others, units))
 }
 
 type UsualDivisor = Int where 100 <= it <= 6000
