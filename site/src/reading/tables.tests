@@ -196,3 +196,19 @@ test "a bad line doesn't make a good one with a semicolon seem bad" {
   found = orders("7;1,TEA\n7,JUG,1", lookalikes())
   expect complaints(found.problems) == ["2: “JUG” isn't among the products."]
 }
+
+test "a box is measured inside, even if the catalog gives its outside too" {
+  found = boxes(
+    "box,length,width,height,inside length,inside width,inside height,price\nA,7,6,5,6,5,4,1",
+    :imperial,
+  )
+  expect found.rows.map(carton => carton.inside) == [inches(6, 5, 4)]
+}
+
+test "a customer's name doesn't make one order of all of theirs" {
+  found = orders("ID,Name,SKU\n1,Ann,MUG\n2,Ann,TEA", lookalikes())
+  expect found.rows.map(order => order.id) == ["1", "2"]
+
+  unknown = orders("Invoice,Name,SKU,Qty\n1,Ann,MUG,1\n2,Ann,TEA,1", lookalikes())
+  expect complaints(unknown.problems) == ["1: No column is headed “order”."]
+}
