@@ -212,3 +212,71 @@ test "a customer's name doesn't make one order of all of theirs" {
   unknown = orders("Invoice,Name,SKU,Qty\n1,Ann,MUG,1\n2,Ann,TEA,1", lookalikes())
   expect complaints(unknown.problems) == ["1: No column is headed “order”."]
 }
+
+// A heading, and the one cell that's under it.
+type Entry = (Text, Text)
+
+fn one_row(entries: [Entry]) -> Text {
+  "{entries.map(entry => entry.0).join(",")}\n{entries.map(entry => entry.1).join(",")}"
+}
+
+// Puts some of the `others` among the `wanted` columns. A pick says which one, and where.
+fn mixed(wanted: [Entry], others: [Entry], picks: [(u8, u8)]) -> Text {
+  var all: List<Entry> = copy wanted
+  for (which, place) in picks {
+    other = others[Int(which) % others.size]
+    if not all.has(other) { all.insert(Int(place) % (all.size + 1), other) }
+  }
+
+  one_row(all)
+}
+
+test "an export's other columns never change a box" (picks: List<(u8, u8)>) {
+  wanted: List<Entry> = [
+    ("Box", "A"),
+    ("Inside length", "6"),
+    ("Width (inside)", "5 in"),
+    ("Inside height (cm)", "10.16"),
+    ("Unit price", "0.50"),
+    ("Weight", "1"),
+  ]
+  others: List<Entry> = [
+    ("Length", "7"),
+    ("Width (outside)", "6 in"),
+    ("H", "5"),
+    ("Price", "12.50"),
+    ("Weight (max)", "65 lb"),
+    ("SKU", "S-4040"),
+  ]
+  expect boxes(mixed(wanted, others, picks), :imperial).rows
+    == [Carton { name: "A", inside: inches(6, 5, 4), price: 50, weight: pound }]
+}
+
+test "an export's other columns never change a product" (picks: List<(u8, u8)>) {
+  wanted: List<Entry> = [
+    ("SKU", "TIN"), ("L", "6"), ("W", "5"), ("Depth", "4"), ("Weight (oz)", "16"),
+  ]
+  others: List<Entry> = [("Inside height", "3"), ("Weight (net)", "9 oz"), ("ID", "77")]
+  expect products(mixed(wanted, others, picks), :imperial, 0).rows
+    == [Product { sku: "TIN", name: "TIN", size: inches(6, 5, 4), weight: pound, padding: 0 }]
+}
+
+test "an export's other columns never change an order" (picks: List<(u8, u8)>) {
+  wanted: List<Entry> = [(each("Order", "Order #", "ID"), "7"), ("SKU", "MUG"), ("Qty", "2")]
+  others: List<Entry> = [
+    ("Name", "Ann"),
+    ("Order (date)", "May 1"),
+    ("Quantity (refunded)", "1"),
+    ("Item", "TEA"),
+  ]
+  found = orders(mixed(wanted, others, picks), lookalikes()).rows
+  expect found.map(order => (order.id, order.lines.map(line => (line.product.sku, line.quantity))))
+    == [("7", [("MUG", 2)])]
+}
+
+test "an export's other columns never change a rate" (picks: List<(u8, u8)>) {
+  wanted: List<Entry> = [(each("Up to", "Max weight"), "2"), ("Price", "6")]
+  others: List<Entry> = [("Weight", "1"), ("Price (per lb)", "3"), ("Zone", "4")]
+  expect rates(mixed(wanted, others, picks), :imperial, 139).rows
+    == [Rate { service: "Standard", up_to: 2 * pound, divisor: 139, price: 600 }]
+}
