@@ -62,6 +62,8 @@ The page tests read back the figures, lists and drawings for a store that's work
 - **A line that can't be read** stops the search, since skipping it would lose an order or an item.
 - **The separator is guessed.** If the guess leads to problems, the page tries the others on the first
   line, and keeps the one that lets it read the most.
+- **Of two headings for one column,** "inside length" beats "length", "unit price" beats "price", and
+  a rate's "up to" beats "weight". "Name" is an order's number only in an export from Shopify.
 - **Items are rigid blocks** that may lie on any face. Each has its own padding on all six faces, and
   neighbors don't share it. Filler is assumed to hold them in place, and to weigh nothing.
 - **An order ships in one box.** One with over 120 items, or that no rate takes, is oversize.

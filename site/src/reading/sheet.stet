@@ -4,8 +4,14 @@ import ./units { Cell }
 
 pub data Problem { line: Size, message: Text }
 
-// `name` is the usual heading, and `aliases` are others that exports use, the likeliest first.
-pub data Column { name: Text, aliases: List<Text> = [], is_required: Bool = true }
+// `name` is the usual heading, and `aliases` are others that exports use, the likeliest first. The
+// `preferred` ones say more than `name` does, as "inside length" does beside "length".
+pub data Column {
+  name: Text,
+  preferred: List<Text> = [],
+  aliases: List<Text> = [],
+  is_required: Bool = true,
+}
 
 // `cells` has those that aren't blank, by their columns' names.
 pub data Row { line: Size, cells: Map<Text, Cell> }
@@ -29,16 +35,17 @@ pub fn read_with<T: Owned>(
 ) -> Sheet<T> {
   guess = csv.guess_separator(text)
   var best = read_table(split(text, guess, columns))
-  (first_line, _) = text.trim().cut('\n')
   for separator in separators {
     if best.problems.is_empty() { break }
-    if separator == guess or not first_line.bytes.has(separator) { continue }
+    if separator == guess or not first_line(text).bytes.has(separator) { continue }
     other = read_table(split(text, separator, columns))
     if other.rows.size > best.rows.size { best = other }
   }
 
   best
 }
+
+pub fn first_line(text: Str) -> Str { text.trim().cut('\n').0 }
 
 // Text with no headings has its columns in the order of `columns`.
 fn split(text: Str, separator: Separator, columns: [Column]) -> Sheet<Row> {
@@ -55,11 +62,11 @@ fn split(text: Str, separator: Separator, columns: [Column]) -> Sheet<Row> {
     return refused(error.line, "This can't be split into cells: {error.kind.message()}.")
   }
 
-  (first_line, first_cells) = lines.first() else return Sheet {}
+  (top, first_cells) = lines.first() else return Sheet {}
   named = header_in(first_cells, columns)
   header = named else header_in_order(columns)
   if columns.first_where(column => column.is_required and not header.has(column)) is some(missing) {
-    return refused(first_line, "No column is headed “{missing.name}”.")
+    return refused(top, "No column is headed “{missing.name}”.")
   }
 
   var sheet = Sheet<Row> { unused: header.unused }
@@ -117,19 +124,28 @@ fn header_in_order(columns: [Column]) -> Header {
   Header { columns: found, width: columns.size }
 }
 
+// A heading with a remark, such as "order (date)", is likelier to be about something else.
 fn find_column(headings: [Heading], column: Column) -> FoundColumn? {
-  for name in [column.name] + column.aliases {
-    position = headings.find_where(heading => heading.name == name) else continue
-    return FoundColumn { name: column.name, position, unit: headings[position].unit }
+  names = column.preferred + [column.name] + column.aliases
+  var matches = List<(Size, Size)>()
+  for position, heading in headings {
+    if names.find(heading.name) is some(rank) { matches.push((position, rank)) }
   }
 
-  none
+  (best, _) = try matches.min_by(((position, rank)) => {
+    (rank >= column.preferred.size, headings[position].has_remark(), rank)
+  })
+
+  FoundColumn { name: column.name, position: best, unit: headings[best].unit }
 }
 
-// Reads "Weight (oz)" and "weight_oz" alike.
+fn Heading.has_remark(self) -> Bool { @unit != "" and not units.is_unit(@unit) }
+
+// Reads "Weight (oz)" and "weight_oz" alike, and so too "Length (inside)" and "inside length".
 fn heading_of(cell: Str) -> Heading {
   plain = cell.lower_ascii().replace("_", " ").replace(")", "")
   if plain.cut('(') is (name, some(unit)) {
+    if unit.trim() == "inside" { return Heading { name: "inside {name.trim()}", unit: "" } }
     return Heading { name: name.trim(), unit: unit.trim() }
   }
 

@@ -7,42 +7,42 @@ import ./cells { BadRow }
 import ./sheet { Column, Problem, Row, Sheet }
 import ./units { Units }
 
-const size_columns: List<Column> = [
-  Column { name: "length", aliases: ["l", "inside length"] },
-  Column { name: "width", aliases: ["w", "inside width"] },
-  Column { name: "height", aliases: ["h", "inside height", "depth"] },
-]
-
 const product_columns: List<Column> = [
   Column { name: "sku", aliases: ["code", "id", "product", "item"] },
-]
-  + size_columns
-  + [
-    Column { name: "weight" },
-    Column { name: "padding", is_required: false },
-    Column { name: "name", aliases: ["title", "description", "product"], is_required: false },
-  ]
-
-const order_columns: List<Column> = [
-  Column { name: "order", aliases: ["order id", "order number", "order #", "name", "id"] },
-  Column { name: "sku", aliases: ["lineitem sku", "code", "product", "item"] },
-  Column {
-    name: "quantity",
-    aliases: ["qty", "lineitem quantity", "count", "units"],
-    is_required: false,
-  },
+  Column { name: "length", aliases: ["l"] },
+  Column { name: "width", aliases: ["w"] },
+  Column { name: "height", aliases: ["h", "depth"] },
+  Column { name: "weight" },
+  Column { name: "padding", is_required: false },
+  Column { name: "name", aliases: ["title", "description", "product"], is_required: false },
 ]
 
-const box_columns: List<Column> = [Column { name: "box", aliases: ["name", "sku", "code", "id"] }]
-  + size_columns
-  + [
-    Column { name: "price", aliases: ["cost", "unit price", "unit cost"] },
-    Column { name: "weight", is_required: false },
-    Column { name: "stocked", aliases: ["current"], is_required: false },
+// Shopify heads an order's number "Name". In other exports, that's the customer or the product.
+fn order_columns(is_from_shopify: Bool) -> List<Column> {
+  last_resorts: List<Text> = if is_from_shopify { ["name", "id"] } else { ["id"] }
+  [
+    Column { name: "order", aliases: ["order id", "order number", "order #"] + last_resorts },
+    Column { name: "sku", aliases: ["lineitem sku", "code", "product", "item"] },
+    Column {
+      name: "quantity",
+      aliases: ["qty", "lineitem quantity", "count", "units"],
+      is_required: false,
+    },
   ]
+}
+
+const box_columns: List<Column> = [
+  Column { name: "box", aliases: ["name", "sku", "code", "id"] },
+  Column { name: "length", preferred: ["inside length"], aliases: ["l"] },
+  Column { name: "width", preferred: ["inside width"], aliases: ["w"] },
+  Column { name: "height", preferred: ["inside height", "inside depth"], aliases: ["h", "depth"] },
+  Column { name: "price", preferred: ["unit price", "unit cost"], aliases: ["cost"] },
+  Column { name: "weight", is_required: false },
+  Column { name: "stocked", aliases: ["current"], is_required: false },
+]
 
 const rate_columns: List<Column> = [
-  Column { name: "weight", aliases: ["up to", "max weight"] },
+  Column { name: "weight", preferred: ["up to", "max weight"] },
   Column { name: "price", aliases: ["rate", "cost"] },
   Column { name: "service", aliases: ["carrier"], is_required: false },
   Column { name: "divisor", aliases: ["dim divisor", "dim factor"], is_required: false },
@@ -71,7 +71,8 @@ fn products_in(split: Sheet<Row>, units: Units, usual_padding: Thickness) -> She
 }
 
 pub fn orders(text: Str, known: [Product]) -> Sheet<Order> {
-  sheet.read_with(text, order_columns, split => orders_in(split, known))
+  columns = order_columns(sheet.first_line(text).lower_ascii().contains("lineitem"))
+  sheet.read_with(text, columns, split => orders_in(split, known))
 }
 
 fn orders_in(split: Sheet<Row>, known: [Product]) -> Sheet<Order> {
