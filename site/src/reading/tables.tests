@@ -280,3 +280,9 @@ test "an export's other columns never change a rate" (picks: List<(u8, u8)>) {
   expect rates(mixed(wanted, others, picks), :imperial, 139).rows
     == [Rate { service: "Standard", up_to: 2 * pound, divisor: 139, price: 600 }]
 }
+
+test "a bundle's price isn't taken for one box's" {
+  found = boxes("box,length,width,height,price (per 25)\nA,4,4,4,12.50", :imperial)
+  expect complaints(found.problems)
+    == ["2: The price “12.50” can't be read as “per 25”, which its heading gives as the unit."]
+}
