@@ -286,3 +286,35 @@ test "a bundle's price isn't taken for one box's" {
   expect complaints(found.problems)
     == ["2: The price “12.50” can't be read as “per 25”, which its heading gives as the unit."]
 }
+
+// A good table of each kind, and the places of its numbers.
+table Example | headings: Str                            | cells: Str        | first_number: Int {
+  product     | "sku,length,width,height,weight,padding" | "A,4in,4,4,1lb,0" | 1
+  order       | "order,sku,quantity"                     | "7,MUG,2"         | 2
+  box         | "box,length,width,height,price,weight"   | "A,4,4in,4,$1,1"  | 1
+  rate        | "up to,price,divisor"                    | "1 lb,5,139"      | 0
+}
+
+fn Example.problems_in(self, text: Str) -> List<Problem> {
+  match self {
+    :product => products(text, :imperial, 0).problems
+    :order => orders(text, lookalikes()).problems
+    :box => boxes(text, :imperial).problems
+    :rate => rates(text, :imperial, 139).problems
+  }
+}
+
+test "no number is read while a remark in its heading isn't understood" (
+  example: Example,
+  pick: u8,
+  amount: u8,
+) {
+  expect example.problems_in("{example.headings}\n{example.cells}") == []
+
+  var headings: List<Text> = example.headings.split(',').list().map(heading => "{heading}")
+  at = example.first_number + Int(pick) % (headings.size - example.first_number)
+  remark = each("per {amount}", "x{amount}", "cents", "dozens", "outside", "per lb")
+  headings[at].add(" ({remark})")
+  expect example.problems_in("{headings.join(",")}\n{example.cells}") is [problem]
+    and problem.message.contains("“{remark}”")
+}
