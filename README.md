@@ -29,7 +29,8 @@ It opens on a made-up kitchen store.
 | Carrier rates | up to (a weight), price | service, divisor |
 
 Cells can be split by commas, semicolons or tabs. With headings, columns can be in any order. A cell
-or a heading can name its unit, as in `340 g` or `weight (oz)`.
+or a heading can name its unit, as in `340 g` or `weight (oz)`. A price's heading can name a common
+currency. Any other remark over a column of numbers, as in `price (per 25)`, is refused.
 
 ## The rules, and how they're checked
 

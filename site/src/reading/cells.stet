@@ -9,15 +9,27 @@ fn cell(row: Row, column: Str) -> Cell {
   row.cells.get(column) else fail BadRow { message: "The {column} is missing." }
 }
 
-fn unreadable(row: Row, column: Str, wanted: Str) -> BadRow {
-  unit = cell(row, column).unit
-  if unit != "" and not units.is_unit(unit) {
-    return BadRow {
-      message: "The {column} “{text(row, column)}” can't be read as “{unit}”, which its heading gives as the unit.",
-    }
-  }
+// The heading of a length or a weight may name its unit, and say nothing else.
+fn measured(row: Row, column: Str) -> Cell {
+  if sheet.is_remark(cell(row, column).unit) { fail wrong_unit(row, column) }
+  cell(row, column)
+}
 
-  BadRow { message: "The {column} “{cell(row, column).text}” isn't {wanted}." }
+// A price or a count has no unit, so "per 25" or "dozens" in its heading would change its meaning.
+fn plain_number(row: Row, column: Str) -> Text {
+  if cell(row, column).unit != "" { fail wrong_unit(row, column) }
+  text(row, column)
+}
+
+fn wrong_unit(row: Row, column: Str) -> BadRow {
+  found = cell(row, column)
+  BadRow {
+    message: "The {column} “{found.text}” can't be read as “{found.unit}”, which its heading gives as the unit.",
+  }
+}
+
+fn unreadable(row: Row, column: Str, wanted: Str) -> BadRow {
+  BadRow { message: "The {column} “{text(row, column)}” isn't {wanted}." }
 }
 
 pub fn text(row: Row, column: Str) -> Text { cell(row, column).text }
@@ -31,25 +43,26 @@ pub fn dimensions(row: Row, system: Units, rounding: Rounding) -> Dimensions {
 }
 
 fn side(row: Row, column: Str, system: Units, rounding: Rounding) -> Length {
-  system.length(cell(row, column), rounding)
+  system.length(measured(row, column), rounding)
     else fail unreadable(row, column, "from 0.01 to 1,000 {system.length_unit}")
 }
 
 pub fn thickness(row: Row, column: Str, system: Units) -> Thickness {
-  system.thickness(cell(row, column))
+  system.thickness(measured(row, column))
     else fail unreadable(row, column, "from 0 to 100 {system.length_unit}")
 }
 
 pub fn weight(row: Row, column: Str, system: Units) -> Weight {
-  system.weight(cell(row, column))
+  system.weight(measured(row, column))
     else fail unreadable(row, column, "from 0 to 10,000 {system.weight_unit}")
 }
 
 pub fn price(row: Row) -> Price {
-  units.price(text(row, "price")) else fail unreadable(row, "price", "an amount such as 1.25")
+  units.price(plain_number(row, "price"))
+    else fail unreadable(row, "price", "an amount such as 1.25")
 }
 
 pub fn count(row: Row, column: Str, most: Int) -> Int {
-  if text(row, column).to_int() is some(number) and 1 <= number <= most { return number }
+  if plain_number(row, column).to_int() is some(number) and 1 <= number <= most { return number }
   fail unreadable(row, column, "a whole number from 1 to {most.with_commas()}")
 }

@@ -6,10 +6,12 @@ pub data Problem { line: Size, message: Text }
 
 // `name` is the usual heading, and `aliases` are others that exports use, the likeliest first. The
 // `preferred` ones say more than `name` does, as "inside length" does beside "length".
+// `harmless` has the remarks in brackets that don't change what its cells mean.
 pub data Column {
   name: Text,
   preferred: List<Text> = [],
   aliases: List<Text> = [],
+  harmless: List<Text> = [],
   is_required: Bool = true,
 }
 
@@ -127,19 +129,18 @@ fn header_in_order(columns: [Column]) -> Header {
 // A heading with a remark, such as "order (date)", is likelier to be about something else.
 fn find_column(headings: [Heading], column: Column) -> FoundColumn? {
   names = column.preferred + [column.name] + column.aliases
-  var matches = List<(Size, Size)>()
+  var matches = List<(Size, FoundColumn)>()
   for position, heading in headings {
-    if names.find(heading.name) is some(rank) { matches.push((position, rank)) }
+    rank = names.find(heading.name) else continue
+    unit: Text = if column.harmless.has(heading.unit) { "" } else { heading.unit }
+    matches.push((rank, FoundColumn { name: column.name, position, unit }))
   }
 
-  (best, _) = try matches.min_by(((position, rank)) => {
-    (rank >= column.preferred.size, headings[position].has_remark(), rank)
-  })
-
-  FoundColumn { name: column.name, position: best, unit: headings[best].unit }
+  matches.min_by(((rank, found)) => (rank >= column.preferred.size, is_remark(found.unit), rank))?.1
 }
 
-fn Heading.has_remark(self) -> Bool { @unit != "" and not units.is_unit(@unit) }
+// Whether the brackets of a heading hold something other than a unit of length or weight.
+pub fn is_remark(unit: Str) -> Bool { unit != "" and not units.is_unit(unit) }
 
 // Reads "Weight (oz)" and "weight_oz" alike, and so too "Length (inside)" and "inside length".
 fn heading_of(cell: Str) -> Heading {

@@ -7,6 +7,8 @@ import ./cells { BadRow }
 import ./sheet { Column, Problem, Row, Sheet }
 import ./units { Units }
 
+const currencies: List<Text> = ["$", "€", "£", "usd", "eur", "gbp", "cad", "aud", "nzd"]
+
 const product_columns: List<Column> = [
   Column { name: "sku", aliases: ["code", "id", "product", "item"] },
   Column { name: "length", aliases: ["l"] },
@@ -26,6 +28,7 @@ fn order_columns(is_from_shopify: Bool) -> List<Column> {
     Column {
       name: "quantity",
       aliases: ["qty", "lineitem quantity", "count", "units"],
+      harmless: ["pcs", "units", "each"],
       is_required: false,
     },
   ]
@@ -36,14 +39,19 @@ const box_columns: List<Column> = [
   Column { name: "length", preferred: ["inside length"], aliases: ["l"] },
   Column { name: "width", preferred: ["inside width"], aliases: ["w"] },
   Column { name: "height", preferred: ["inside height", "inside depth"], aliases: ["h", "depth"] },
-  Column { name: "price", preferred: ["unit price", "unit cost"], aliases: ["cost"] },
+  Column {
+    name: "price",
+    preferred: ["unit price", "unit cost"],
+    aliases: ["cost"],
+    harmless: currencies + ["each", "ea", "per box"],
+  },
   Column { name: "weight", is_required: false },
   Column { name: "stocked", aliases: ["current"], is_required: false },
 ]
 
 const rate_columns: List<Column> = [
   Column { name: "weight", preferred: ["up to", "max weight"] },
-  Column { name: "price", aliases: ["rate", "cost"] },
+  Column { name: "price", aliases: ["rate", "cost"], harmless: currencies },
   Column { name: "service", aliases: ["carrier"], is_required: false },
   Column { name: "divisor", aliases: ["dim divisor", "dim factor"], is_required: false },
 ]

@@ -318,3 +318,9 @@ test "no number is read while a remark in its heading isn't understood" (
   expect example.problems_in("{headings.join(",")}\n{example.cells}") is [problem]
     and problem.message.contains("“{remark}”")
 }
+
+test "a price's heading may name its currency, or say that it's for one box" {
+  heading = each("price ($)", "Cost (EUR)", "price (each)")
+  found = boxes("box,l,w,h,price (bundle),{heading}\nA,4,4,4,12.50,0.50", :imperial)
+  expect found.rows.map(carton => carton.price) == [50]
+}
