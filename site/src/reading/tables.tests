@@ -324,3 +324,9 @@ test "a price's heading may name its currency, or say that it's for one box" {
   found = boxes("box,l,w,h,price (bundle),{heading}\nA,4,4,4,12.50,0.50", :imperial)
   expect found.rows.map(carton => carton.price) == [50]
 }
+
+test "a space that can't be seen doesn't split an order in two" {
+  space = each("\u{a0}", "\u{feff}", "\u{3000}")
+  found = orders("7,MUG\n{space}7,TEA\n7{space},MUG-2", lookalikes())
+  expect found.rows.map(order => (order.id, order.lines.size)) == [("7", 3)]
+}
