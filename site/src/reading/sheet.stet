@@ -1,5 +1,6 @@
 // Splits pasted text into rows, and finds its columns by their headings.
 import csv { Separator }
+import unicode
 import ./units { Cell }
 
 pub data Problem { line: Size, message: Text }
@@ -99,7 +100,7 @@ fn split_lines(text: Str, separator: Separator) -> List<(Size, List<Text>)> {
   var reader = csv.reader(repaired, separator)
   var lines = List<(Size, List<Text>)>()
   while reader.next() {
-    cells: List<Text> = reader.row.map(cell => cell.trim())
+    cells: List<Text> = reader.row.map(cell => unicode.trim(cell))
     last = cells.find_last_where(cell => cell != "") else continue
     lines.push((reader.line, cells[..last + 1]))
   }
