@@ -330,3 +330,8 @@ test "a space that can't be seen doesn't split an order in two" {
   found = orders("7,MUG\n{space}7,TEA\n7{space},MUG-2", lookalikes())
   expect found.rows.map(order => (order.id, order.lines.size)) == [("7", 3)]
 }
+
+test "order numbers that a spreadsheet has rounded aren't taken for one order" {
+  found = orders("5.12346E+12\tMUG\n5.12346E+12\tTEA", lookalikes())
+  expect found.problems.map(problem => problem.line) == [1, 2]
+}
