@@ -335,3 +335,18 @@ test "order numbers that a spreadsheet has rounded aren't taken for one order" {
   found = orders("5.12346E+12\tMUG\n5.12346E+12\tTEA", lookalikes())
   expect found.problems.map(problem => problem.line) == [1, 2]
 }
+
+type LongNumber = Int where 100_000_000_000 <= it <= 999_999_999_999_999
+
+test "two long order numbers give two orders, or a problem if they were rounded" (
+  number: LongNumber,
+  digits_kept: u8,
+) {
+  ids = ["{number}", "{number + 1}"]
+  expect orders("{ids[0]}\tMUG\n{ids[1]}\tTEA", lookalikes()).rows.map(order => order.id) == ids
+
+  decimals = ids[0][1..1 + Int(digits_kept) % 6]
+  point = if decimals == "" { "" } else { each(".", ",") }
+  rounded = "{ids[0][..1]}{point}{decimals}{each("E", "e")}+{ids[0].size - 1}"
+  expect orders("{rounded}\tMUG\n{rounded}\tTEA", lookalikes()).problems.size == 2
+}
