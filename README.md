@@ -60,7 +60,8 @@ The page tests read back the figures, lists and drawings for a store that's work
 
 - **An oversize order** costs a flat charge that staff set. If a catalog box would cost more for that
   order, it's charged that instead. Otherwise a low charge would reward a lineup that fits nothing.
-- **A line that can't be read** stops the search, since skipping it would lose an order or an item.
+- **A line that can't be read** stops the search, since skipping it would lose an order or an item. So
+  does an order number that a spreadsheet has rounded, such as 5.12346E+12.
 - **The separator is guessed.** If the guess leads to problems, the page tries the others on the first
   line, and keeps the one that lets it read the most.
 - **Of two headings for one column,** "inside length" beats "length", "unit price" beats "price", and

@@ -114,12 +114,26 @@ fn order_lines(split: Sheet<Row>, known: [Product]) -> Sheet<PastedLine> {
 
   by_sku = Map.of(known, product => (unicode.lower(product.sku), product))
   read_rows(split, row => {
-    (id, sku) = (cells.text(row, "order"), cells.text(row, "sku"))
+    (id, sku) = (order_id(row), cells.text(row, "sku"))
     product = by_sku.get(unicode.lower(sku))
       else fail BadRow { message: "“{sku}” isn't among the products." }
     quantity = if row.cells.has("quantity") { cells.count(row, "quantity", 1_000_000) } else { 1 }
     PastedLine { order: id, product, quantity }
   })
+}
+
+// A spreadsheet copies a long number as it shows it, such as 5.12346E+12, which many orders share.
+fn order_id(row: Row) -> Text {
+  id = cells.text(row, "order")
+  if id.lower_ascii().cut_text("e+") is (start, some(power))
+      and start.replace(",", ".").to_float() is not none
+      and power.to_int() is not none {
+    fail BadRow {
+      message: "A spreadsheet has rounded the order “{id}”. Show all its digits there, and paste it again.",
+    }
+  }
+
+  id
 }
 
 pub fn boxes(text: Str, units: Units) -> Sheet<Carton> {
