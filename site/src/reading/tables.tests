@@ -350,3 +350,19 @@ test "two long order numbers give two orders, or a problem if they were rounded"
   rounded = "{ids[0][..1]}{point}{decimals}{each("E", "e")}+{ids[0].size - 1}"
   expect orders("{rounded}\tMUG\n{rounded}\tTEA", lookalikes()).problems.size == 2
 }
+
+test "a stray quote doesn't swallow the orders below it" {
+  found = orders(
+    "order\tsku\tnote\n1\tMUG\t\"Happy birthday\n2\tTEA\n3\tTEA\tthe 9\"\n4\tMUG",
+    lookalikes(),
+  )
+  expect found.problems.map(problem => problem.line) == [3, 4]
+
+  dittos = rates("1,5,Ground\n2,6,\"\n3,7,\"\n4,8,Air", :imperial, 139)
+  expect dittos.problems.map(problem => problem.line) == [3]
+}
+
+test "a name may begin with a word in quotes" {
+  found = products("MUG\t4\t4\t4\t1\t0\t\"Best Dad\" mug", :imperial, 0)
+  expect found.rows.map(product => product.name) == ["\"Best Dad\" mug"]
+}
