@@ -366,3 +366,27 @@ test "a name may begin with a word in quotes" {
   found = products("MUG\t4\t4\t4\t1\t0\t\"Best Dad\" mug", :imperial, 0)
   expect found.rows.map(product => product.name) == ["\"Best Dad\" mug"]
 }
+
+table Note  | cell: Str                  | is_well_formed: Bool {
+  blank     | ""                         | true
+  inch_mark | "the 9\""                  | true
+  quoted    | "\"Rush\" please"          | true
+  two_lines | "\"Dear Ann,\nlove, Bob\"" | true
+  left_open | "\"Happy birthday"         | false
+  ditto     | "\""                       | false
+}
+
+test "whatever quotes the notes have, every order is read or a problem is reported" (
+  notes: List<Note>,
+  separator: Separator,
+) {
+  sign = separator.sign
+  var text = "order{sign}sku{sign}note\n"
+  for number, note in notes { text.add("{number}{sign}MUG{sign}{note.cell}\n") }
+
+  found = orders(text, lookalikes())
+  if found.problems.is_empty() or notes.all(note => note.is_well_formed) {
+    expect complaints(found.problems) == []
+    expect found.rows.map(order => order.id) == List.filled_by(notes.size, number => "{number}")
+  }
+}
