@@ -64,6 +64,8 @@ The page tests read back the figures, lists and drawings for a store that's work
   does an order number that a spreadsheet has rounded, such as 5.12346E+12.
 - **The separator is guessed.** If the guess leads to problems, the page tries the others on the first
   line, and keeps the one that lets it read the most.
+- **A cell in quotes** can run over several lines, unless one of them would make a good row. That's
+  reported, since a stray quote would otherwise swallow it.
 - **Of two headings for one column,** "inside length" beats "length", "unit price" beats "price", and
   a rate's "up to" beats "weight". "Name" is an order's number only in an export from Shopify.
 - **Items are rigid blocks** that may lie on any face. Each has its own padding on all six faces, and

@@ -1,5 +1,5 @@
 // Splits pasted text into rows, and finds its columns by their headings.
-import csv { Separator }
+import csv { QuoteMode, Separator }
 import unicode
 import ./units { Cell }
 
@@ -37,31 +37,54 @@ pub fn read_with<T: Owned>(
   read_table: fn(Sheet<Row>) -> Sheet<T>,
 ) -> Sheet<T> {
   guess = csv.guess_separator(text)
-  var best = read_table(split(text, guess, columns))
+  var best = read_split_at(text, guess, columns, read_table)
   for separator in separators {
     if best.problems.is_empty() { break }
     if separator == guess or not first_line(text).bytes.has(separator) { continue }
-    other = read_table(split(text, separator, columns))
+    other = read_split_at(text, separator, columns, read_table)
     if other.rows.size > best.rows.size { best = other }
   }
 
   best
 }
 
+// A quoted cell may run over several lines, but so does one that a stray quote has opened. It's a
+// problem if one of the lines inside it would make a good row.
+fn read_split_at<T: Owned>(
+  text: Str,
+  separator: Separator,
+  columns: [Column],
+  read_table: fn(Sheet<Row>) -> Sheet<T>,
+) -> Sheet<T> {
+  cut = split(text, separator, :allow_stray, columns)
+  var found = read_table(cut)
+  if not found.problems.is_empty() or not text.has('"') { return found }
+
+  starts = Set.of(cut.rows.map(row => row.line))
+  quoted = split(text, separator, :off, columns).rows.filter(row => not starts.has(row.line))
+  unreadable = Set.of(read_table(Sheet { rows: quoted }).problems.map(problem => problem.line))
+  message = "A quote on a line above makes this part of that line's cell. Take that quote out."
+  for row in quoted {
+    if not unreadable.has(row.line) { found.problems.push(Problem { line: row.line, message }) }
+  }
+
+  found
+}
+
 pub fn first_line(text: Str) -> Str { text.trim().cut('\n').0 }
 
 // Text with no headings has its columns in the order of `columns`.
-fn split(text: Str, separator: Separator, columns: [Column]) -> Sheet<Row> {
+fn split(text: Str, separator: Separator, quotes: QuoteMode, columns: [Column]) -> Sheet<Row> {
   // Unless a problem is reported, each line gives one row, except a first line of headings.
   claim if result.problems.is_empty() {
-    split_lines(text, separator) returns all and {
+    split_lines(text, separator, quotes) returns all and {
       headings = all.size - result.rows.size
       0 <= headings <= 1
         and every i in 0..result.rows.size { result.rows[i].line == all[headings + i].0 }
     }
   }
 
-  lines = split_lines(text, separator) catch error {
+  lines = split_lines(text, separator, quotes) catch error {
     return refused(error.line, "This can't be split into cells: {error.kind.message()}.")
   }
 
@@ -94,9 +117,8 @@ fn refused(line: Size, message: Str) -> Sheet<Row> {
 }
 
 // Leaves out blank lines, and the blank cells that spreadsheets put at the end of a line.
-fn split_lines(text: Str, separator: Separator) -> List<(Size, List<Text>)> {
-  repaired =
-    csv.repair(text, separator, csv.Leniency { quotes: :allow_bare, trim_around_quotes: true })
+fn split_lines(text: Str, separator: Separator, quotes: QuoteMode) -> List<(Size, List<Text>)> {
+  repaired = csv.repair(text, separator, csv.Leniency { quotes, trim_around_quotes: true })
   var reader = csv.reader(repaired, separator)
   var lines = List<(Size, List<Text>)>()
   while reader.next() {
