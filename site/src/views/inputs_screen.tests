@@ -139,3 +139,12 @@ test "a column that isn't understood is pointed out" {
   tab.type("Past orders", "order,sku,How many\n1,MUG,4")
   expect tab.is_visible("Columns that aren't used: How many")
 }
+
+test "a bulk divisor that's for the other units is pointed out" {
+  tab = open_tiny_store()
+  tab.click("Your data")
+  set(tab, "Bulk divisor", "5000")
+  expect tab.texts(css(".odd-divisor")) == [
+    "5000 isn't a usual divisor for inches and pounds. Check that it isn't for the other units.",
+  ]
+}
