@@ -148,3 +148,15 @@ test "a bulk divisor that's for the other units is pointed out" {
     "5000 isn't a usual divisor for inches and pounds. Check that it isn't for the other units.",
   ]
 }
+
+test "Settings warns of just the divisors that a rate's own line refuses" {
+  set_time_limit(120s)
+  tab = open_tiny_store()
+  tab.click("Your data")
+  tab.type("Units", each("Inches and pounds", "Centimeters and kilograms"))
+  for divisor in ["1", "139", "999", "1000", "5000", "100000"] {
+    tab.type("Carrier rates", "10,5,Post,{divisor}")
+    set(tab, "Bulk divisor", divisor)
+    expect tab.count(css(".odd-divisor")) == tab.count(css(".problems li"))
+  }
+}
