@@ -78,6 +78,8 @@ The page tests read back the figures, lists and drawings for a store that's work
 - **A weight or a rate's limit over 10,000** of the store's own unit, pounds or kilograms, is refused.
 - **Beside a packing,** the rate's limit is rounded up to five decimals, so 5 oz is 0.3125 lb. The
   weight and the bulk are rounded up to two, or to five where two would put them over that limit.
+- **A divisor** is under 1,000 for inches, and at least that for centimeters. Any other is refused in
+  a rate's line. Settings only warns of it, so that a very large one can turn off billing by bulk.
 - **Rates have no zones,** so paste those of a typical one.
 - **A pinned box still costs its price.** To count it as paid for, set that to 0 in the catalog.
 - **A place on the shelf stays empty** if no box would help there.

@@ -182,11 +182,9 @@ fn rates_in(split: Sheet<Row>, units: Units, usual_divisor: Divisor) -> Sheet<Ra
   })
 }
 
-// Carriers' divisors are in the hundreds for inches and in the thousands for centimeters. One
-// that's for the other units would make every bulk 36 times too large or too small.
 fn divisor(row: Row, units: Units) -> Divisor {
   number = cells.count(row, "divisor", 100_000)
-  if (number >= 1000) != (units == :metric) {
+  if not units.suits_divisor(number) {
     fail BadRow { message: "The divisor {number} isn't one for {units.label.lower_ascii()}." }
   }
 

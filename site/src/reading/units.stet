@@ -12,6 +12,10 @@ pub table Units | label: Str | length_unit: Str | weight_unit: Str | unit_weight
 
 pub Units is Json
 
+// Carriers' divisors are in the hundreds for inches and in the thousands for centimeters. One
+// that's for the other units would make every bulk 36 times too large or too small.
+pub fn Units.suits_divisor(self, divisor: Int) -> Bool { (divisor >= 1000) == (self == :metric) }
+
 table millimeters_in(unit: Str) -> F64? {
   "in" or "inch" or "inches" or "\"" => 25.4
   "ft"                               => 304.8

@@ -14,6 +14,7 @@ pub view SettingsForm() {
   fn save() { entries.set_settings(@draft) }
 
   (units, sign) = (@draft.units, @draft.currency.sign)
+  saved = entries.current.settings
 
   <section class="panel">
     <h2>"Settings"</h2>
@@ -65,6 +66,12 @@ pub view SettingsForm() {
         </select>
       </Setting>
     </div>
+    // It isn't refused, since a very large one is how to say that bulk isn't billed.
+    if not saved.units.suits_divisor(saved.divisor) {
+      <p class="alert warning odd-divisor" role="status">
+        "{saved.divisor} isn't a usual divisor for {saved.units.label.lower_ascii()}. Check that it isn't for the other units."
+      </p>
+    }
   </section>
 }
 
