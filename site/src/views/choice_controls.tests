@@ -79,3 +79,19 @@ test "undoing one pin or one ban keeps the others, even after a reload" {
   wait(1s)
   expect tab.texts(css(".chips button")).join(", ") == kept
 }
+
+test "a ban and the runs outlast a search of a catalog that lacks their boxes" {
+  set_time_limit(120s)
+  tab = open_tiny_store()
+  tab.click("Ban Big")
+  search(tab)
+  for catalog in ["Crate,20,10,5,1", tiny_store.boxes] {
+    tab.click("Your data")
+    tab.type("Box catalog", catalog)
+    search(tab)
+  }
+
+  expect tab.texts(css(".slot-name")) == ["Cube", "Flat", "Huge", "Oversize"]
+  tab.click("Compare")
+  expect tab.texts(css(".description strong")) == ["Stocked today", "Run 1", "Run 2"]
+}
