@@ -62,3 +62,16 @@ test "the largest numbers that can be entered don't overflow" {
   expect report.slots().map(slot => (slot.orders, slot.percent_full)) == [(10_000, 50), (1, 0)]
   expect (catalog_rows.all(report).size, order_rows.all(report).size) == (1, 10_001)
 }
+
+type FewRuns = List<List<Text>> where it.size < 20
+
+test "a search forgets no run with other choices, whatever boxes it has" (lineups: FewRuns) {
+  earlier = List.filled_by(lineups.size, i => {
+    var choices = Choices()
+    choices.ban("Box {i}")
+    Run { number: i + 1, choices, boxes: lineups[i] }
+  })
+
+  kept = runs.with_latest(earlier, report_for(tiny_inputs()))
+  expect kept.size == earlier.size + 1 and kept[..earlier.size] == earlier
+}

@@ -95,3 +95,22 @@ test "a ban and the runs outlast a search of a catalog that lacks their boxes" {
   tab.click("Compare")
   expect tab.texts(css(".description strong")) == ["Stocked today", "Run 1", "Run 2"]
 }
+
+test "no change of the data lifts a pin or a ban" {
+  set_time_limit(240s)
+  tab = open_tiny_store()
+  tab.click("Pin Flat")
+  tab.click("Ban Big")
+  tab.click("Your data")
+  match each("the sample", "another catalog", "capitals") {
+    "the sample" => tab.click("Load the sample store")
+    "another catalog" => tab.type("Box catalog", "Crate,20,10,5,1")
+    else => tab.type("Box catalog", tiny_store.boxes.upper_ascii())
+  }
+
+  search(tab)
+  tab.reload()
+  wait(1s)
+  expect tab.texts(css(".chips button"))
+    == ["Pinned: Flat (not in the catalog)", "Banned: Big (not in the catalog)"]
+}
