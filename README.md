@@ -83,7 +83,9 @@ The page tests read back the figures, lists and drawings for a store that's work
 - **Rates have no zones,** so paste those of a typical one.
 - **A pinned box still costs its price.** To count it as paid for, set that to 0 in the catalog.
 - **A place on the shelf stays empty** if no box would help there.
-- **Earlier runs are priced again** when the data changes, and dropped if one of their boxes is gone.
+- **A pin or a ban goes by the box's exact name.** If the catalog lacks that name, it's marked and waits.
+- **Earlier runs are priced again** when the data changes, and hidden while one of their boxes is gone.
+  A search takes the place of an earlier run with the same pins, bans and room.
 - **Tabs share the pasted data.** Each keeps its own pins and runs, and a reload gets the last saved.
 
 The sample takes under a second. On a four-core machine, 10,000 varied orders and 100 boxes took

@@ -12,9 +12,10 @@ pub data Run { number: Int, choices: Choices, boxes: List<Text> }
 pub Run is Json
 
 // Puts the report's run last. It takes the place, and the number, of one with the same choices.
+// A run is kept even if its boxes have left the catalog, since they may come back.
 pub fn with_latest(earlier: [Run], report: Report) -> List<Run> {
   choices = report.findings.choices
-  var runs = earlier.filter(run => run.lineup(report) is not none)
+  var runs: List<Run> = copy earlier
   repeated = runs.first_where(run => run.choices.is_same_as(choices))?.number
   number = repeated else ((runs.map(run => run.number).max() else 0) + 1)
   runs.retain(run => run.number != number)
@@ -27,6 +28,8 @@ fn Run.lineup(self, report: Report) -> List<Size>? {
   lineup = @boxes.filter_map(name => report.study.box_named(name))
   if lineup.size == @boxes.size { lineup } else { none }
 }
+
+pub fn Run.can_be_priced(self, report: Report) -> Bool { @lineup(report) is not none }
 
 pub fn Run.yearly_total(self, report: Report) -> Int? {
   report.yearly(report.cost_of(try @lineup(report)).total())

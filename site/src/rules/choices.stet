@@ -68,18 +68,6 @@ pub fn Choices.set_slots(edit self, slots: Slots) -> Bool {
   true
 }
 
-// Forgets the boxes that aren't among `names`.
-pub fn Choices.keep_only(edit self, names: [Text]) {
-  claim @slots == old @slots
-  claim every name: Text {
-    @pinned.has(name) == (names.has(name) and (old @pinned).has(name))
-      and @banned.has(name) == (names.has(name) and (old @banned).has(name))
-  }
-
-  @pinned.retain(name => names.has(name))
-  @banned.retain(name => names.has(name))
-}
-
 // The order in which boxes were pinned or banned makes no difference.
 pub fn Choices.is_same_as(self, other: Choices) -> Bool {
   // Otherwise a change wouldn't be offered a new search, and its run would replace another.

@@ -30,11 +30,6 @@ pub fn set_slots(slots: Slots) {
   @saved.set(@current)
 }
 
-pub fn keep_only(names: [Text]) {
-  @current.keep_only(names)
-  @saved.set(@current)
-}
-
 pub fn go_back_to(choices: Choices) {
   @current = choices
   @saved.set(@current)

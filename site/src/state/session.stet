@@ -33,7 +33,6 @@ pub action run() {
 
   if not entries.reading.is_ready() { return screens.show(:inputs) }
   if screens.current == :inputs { screens.show(:lineup) }
-  choosing.keep_only(entries.reading.boxes.rows.map(carton => carton.name))
   inputs = entries.current
   report = await make_report(inputs.settings, choosing.current) else return toasts.show(
     "The search couldn't start. Reload the page and try again.",

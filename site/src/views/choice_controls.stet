@@ -1,6 +1,7 @@
 // The controls that pin and ban boxes, and that set the shelf room.
 import icons { Icon }
 import ../rules/choices { max_slots }
+import ../rules/study { Study }
 import ../state/choosing
 
 pub view PinAndBan(name: Str) {
@@ -54,7 +55,7 @@ pub view ShelfRoom() {
 }
 
 // A banned box leaves the shelf, so this is where its ban can be lifted.
-pub view ChoiceChips() {
+pub view ChoiceChips(study: Study) {
   choices = choosing.current
 
   if choices.pinned.is_empty() and choices.banned.is_empty() { return }
@@ -62,13 +63,17 @@ pub view ChoiceChips() {
   <div class="row chips">
     for name in choices.pinned {
       <button class="small pin" aria-label="Unpin {name}" on.click={choosing.toggle_pin(name)}>
-        "Pinned: {name}"<Icon name={icons.x}/>
+        "Pinned: {chip_text(name, study)}"<Icon name={icons.x}/>
       </button>
     }
     for name in choices.banned {
       <button class="small ban" aria-label="Allow {name}" on.click={choosing.toggle_ban(name)}>
-        "Banned: {name}"<Icon name={icons.x}/>
+        "Banned: {chip_text(name, study)}"<Icon name={icons.x}/>
       </button>
     }
   </div>
+}
+
+fn chip_text(name: Str, study: Study) -> Text {
+  if study.box_named(name) is none { "{name} (not in the catalog)" } else { name }
 }

@@ -55,14 +55,17 @@ test "banning the only box saves nothing, however low the oversize charge is" {
   expect tab.has_text(css(".billing"), "the dearest box")
 }
 
-test "a pin is forgotten once its box has left the catalog" {
+test "a pin takes no place in the lineup once its box has left the catalog" {
   tab = open_tiny_store()
   tab.click("Pin Cube")
   tab.click("Your data")
   tab.type("Box catalog", "Big,10,10,6,1")
   search(tab)
   expect tab.texts(css(".slot-name")) == ["Big", "Oversize"]
-  expect (tab.count(css(".chips")), tab.count(css(".run-bar"))) == (0, 0)
+  expect tab.texts(css(".chips button")) == ["Pinned: Cube (not in the catalog)"]
+  expect tab.count(css(".run-bar")) == 0
+  tab.click("Unpin Cube")
+  expect tab.count(css(".chips")) == 0
 }
 
 test "undoing one pin or one ban keeps the others, even after a reload" {

@@ -39,13 +39,15 @@ test "going back to a run restores its choices, and doesn't list it twice" {
   expect tab.texts(css(".chips button")) == ["Banned: Big"]
 }
 
-test "earlier runs are priced again on new data, or dropped if their boxes are gone" {
+test "earlier runs are priced again on new data, or left out if their boxes are gone" {
   set_time_limit(120s)
   tab = after_banning_big_and_huge()
   tab.click("Your data")
   tab.type("Box catalog", tiny_store.boxes.replace("Huge,10,10,10,1.50,0,yes", ""))
   set(tab, "Oversize charge ($)", "50")
   search(tab)
+  expect tab.texts(css(".since-last")) == ["Run 3 costs $192 more than run 1."]
   tab.click("Compare")
-  expect tab.texts(css(".total")) == ["$403", "$595", "$595"]
+  expect tab.texts(css(".description strong")) == ["Run 1", "Run 3"]
+  expect tab.texts(css(".total")) == ["$403", "$595"]
 }

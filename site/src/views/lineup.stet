@@ -24,7 +24,7 @@ pub view Lineup(report: Report) {
     </p>
   }
   <header class="screen-header"><Headline report={report}/><ShelfRoom/></header>
-  <div class="row context"><ChoiceChips/><SinceLastRun report={report}/></div>
+  <div class="row context"><ChoiceChips study={report.study}/><SinceLastRun report={report}/></div>
   <Shelf
     slots={@slots}
     settings={report.settings}
@@ -63,11 +63,7 @@ view Headline(report: Report) {
 }
 
 view SinceLastRun(report: Report) {
-  count = session.history.size
-
-  if count < 2 { return }
-
-  (previous, latest) = (session.history[count - 2], session.history[count - 1])
+  [.., previous, latest] = session.history.filter(run => run.can_be_priced(report)) else return
   before = previous.yearly_total(report) else return
   change = report.yearly_total() - before
   amount = report.settings.money(change.abs())
