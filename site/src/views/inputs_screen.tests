@@ -160,3 +160,31 @@ test "Settings warns of just the divisors that a rate's own line refuses" {
     expect tab.count(css(".odd-divisor")) == tab.count(css(".problems li"))
   }
 }
+
+test "a file that's dropped on the wrong table can be taken back" {
+  tab = open_tiny_store()
+  tab.click("Your data")
+  tab.add_file("orders.csv", "text/csv", "Z9,BOOK".bytes)
+  tab.drop_files(css(".source-products"), ["orders.csv"])
+  wait(1s)
+  tab.click("Undo")
+  expect tab.value("Products") == tiny_store.products
+}
+
+test "the settings that a change of units resets can be had back" {
+  tab = open_tiny_store()
+  tab.click("Your data")
+  tab.type("Units", "Centimeters and kilograms")
+  tab.click("Undo")
+  expect tab.value("Filler ($ per cubic foot)") == "17.28"
+}
+
+test "Undo doesn't lose what was pasted since" {
+  tab = open_tiny_store()
+  tab.click("Your data")
+  tab.click("Clear the tables")
+  tab.type("Products", "JUG,1,1,1,1")
+  tab.click("Undo")
+  tab.click("Redo")
+  expect tab.value("Products") == "JUG,1,1,1,1"
+}
