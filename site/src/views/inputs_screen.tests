@@ -1,4 +1,6 @@
-import test_tabs { css, open_tab, wait }
+import json
+import test_tabs { BrowserTab, css, open_tab, wait }
+import ../reading/inputs { Inputs }
 import ../tiny_store { open_tiny_store, search, set }
 
 with test_tabs
@@ -187,4 +189,41 @@ test "Undo doesn't lose what was pasted since" {
   tab.click("Undo")
   tab.click("Redo")
   expect tab.value("Products") == "JUG,1,1,1,1"
+}
+
+// Each way in which the page writes over what staff entered.
+type Overwrite = clear | sample | file | units
+
+fn Overwrite.carry_out(self, tab: BrowserTab) {
+  match self {
+    :clear => tab.click("Clear the tables")
+    :sample => tab.click("Load the sample store")
+    :units => tab.type("Units", "Centimeters and kilograms")
+    :file => {
+      tab.add_file("orders.csv", "text/csv", "Z9,BOOK".bytes)
+      tab.drop_files(css(".source-orders"), ["orders.csv"])
+    }
+  }
+
+  wait(1s)
+}
+
+fn saved_in(tab: BrowserTab) -> Inputs { json.decode<Inputs>(tab.stored(:local, "inputs") else "") }
+
+test "whatever the page overwrites can be had back, and so can another tab's work since" {
+  set_time_limit(240s)
+  overwrite = each(Overwrite.all)
+  tab = open_tiny_store()
+  other = open_tab("/")
+  for it in [tab, other] { it.click("Your data") }
+  overwrite.carry_out(tab)
+  other.type("Carrier rates", "10,1")
+  wait(1s)
+  edited = saved_in(tab)
+
+  tab.click("Undo")
+  rates = if overwrite is :clear | :sample { tiny_store.rates } else { "10,1" }
+  expect saved_in(tab) == Inputs { ..tiny_store.tiny_inputs(), rates }
+  tab.click("Redo")
+  expect saved_in(tab) == edited
 }
