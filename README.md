@@ -86,6 +86,8 @@ The page tests read back the figures, lists and drawings for a store that's work
 - **A pin or a ban goes by the box's exact name.** If the catalog lacks that name, it's marked and waits.
 - **Earlier runs are priced again** when the data changes, and hidden while one of their boxes is gone.
   A search takes the place of an earlier run with the same pins, bans and room.
+- **Undo is offered for ten seconds** after clearing the tables, loading the sample, opening a file or
+  changing the units, which resets four settings. It puts back just what was replaced, and has a Redo.
 - **Tabs share the pasted data.** Each keeps its own pins and runs, and a reload gets the last saved.
 
 The sample takes under a second. On a four-core machine, 10,000 varied orders and 100 boxes took

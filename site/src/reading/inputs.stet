@@ -28,6 +28,19 @@ pub fn Inputs.text_of(self, source: Source) -> edit Text {
   }
 }
 
+// Puts back the parts that differ between `before` and `after`, and leaves the rest as they now are.
+pub fn Inputs.without_change(self, before: Inputs, after: Inputs) -> Inputs {
+  var restored = self
+  for source in Source.all {
+    if before.text_of(source) != after.text_of(source) {
+      restored.text_of(source) = before.text_of(source)
+    }
+  }
+
+  if before.settings != after.settings { restored.settings = before.settings }
+  restored
+}
+
 pub data Reading {
   products: Sheet<Product>,
   orders: Sheet<Order>,

@@ -3,6 +3,7 @@ import storage
 import widgets/toasts
 import ../reading/inputs { Inputs, Reading, Source }
 import ../reading/settings { Settings }
+import ../reading/units { Units }
 import ../sample/sample
 
 live sample_store = sample.store()
@@ -35,15 +36,26 @@ pub fn clear() {
 
 pub fn load_sample() { replace_all(@sample_store, "The sample store is loaded.") }
 
-action replace_all(inputs: Inputs, news: Text) {
+pub fn set_units(units: Units) {
+  replace_all(
+    Inputs { ..@current, settings: @current.settings.in_units(units) },
+    "The padding, filler, divisor and cardboard are reset for these units.",
+  )
+}
+
+// An Undo can overwrite what was entered since, so it can be taken back too.
+action replace_all(inputs: Inputs, news: Text, is_undoing: Bool = false) {
   overlap if running
 
   if inputs == @current { return }
   before = replace(edit @current, inputs)
   @saved.set(@current)
-  if await toasts.show_with_button(news, "Undo") {
-    @current = before
-    @saved.set(@current)
+  if await toasts.show_with_button(news, if is_undoing { "Redo" } else { "Undo" }) {
+    replace_all(
+      @current.without_change(before, inputs),
+      if is_undoing { "That's redone." } else { "That's undone." },
+      is_undoing: not is_undoing,
+    )
   }
 }
 
@@ -51,7 +63,9 @@ pub action open_file(source: Source, file: File) {
   queue if running
 
   if await Files.read_text(file) is some(text) {
-    set_text(source, text)
+    var opened = copy @current
+    opened.text_of(source) = text
+    replace_all(opened, "The file has replaced that table.")
   } else {
     toasts.show(
       "That file isn't plain text. Save it as CSV UTF-8, or paste its cells.",

@@ -56,7 +56,7 @@ pub view SettingsForm() {
         <input inputmode="decimal" value={edit @draft.wall} on.change={save()}/>
       </Setting>
       <Setting label="Units" hint="A cell or a heading can name its own, as in “weight (oz)”.">
-        <select value={units} on.change={entries.set_settings(@draft.in_units(value))}>
+        <select value={units} on.change={entries.set_units(value)}>
           for choice in Units.all { <option value={choice.name}>{choice.label}</option> }
         </select>
       </Setting>
