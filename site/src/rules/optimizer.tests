@@ -16,3 +16,13 @@ test "a tie between two columns doesn't hide a better swap" {
   costs = CostTable { columns, fallback: List.filled(9, 2) }
   expect not costs.has_better_swap(costs.pick(3))
 }
+
+// The search keeps the best of several climbs, which would hide most slips in one.
+test "each climb ends where no swap helps, however many costs tie" (seed: u64) {
+  var rng = random.new(seed)
+  for _ in 0..20 {
+    columns = List.filled_by(12, _ => List.filled_by(9, _ => if rng.chance(0.25) { 1 } else { 2 }))
+    costs = CostTable { columns, fallback: List.filled(9, 2) }
+    expect not costs.has_better_swap(costs.improved([0, 1, 2]).columns)
+  }
+}
