@@ -35,15 +35,20 @@ fn CostTable.greedy(self, count: Size) -> List<Size> {
   picked
 }
 
-// Swaps the oldest column for its best replacement, until a whole round of swaps gains nothing.
+// Swaps the oldest column for its best replacement, until a whole round of swaps gains nothing. In
+// a tie the old column stays, or the swaps that had been tried would have to be tried again.
 fn CostTable.improved(self, start: [Size]) -> Pick {
   proved require start.all_distinct(column => column)
 
   var best = Pick { columns: start, total: @row_costs(start).sum() }
   var fruitless = 0
   while fruitless < start.size and @best_addition(best.columns[1..]) is some(swapped) {
-    fruitless = if swapped.total < best.total { 1 } else { fruitless + 1 }
-    best = swapped
+    if swapped.total < best.total {
+      (best, fruitless) = (swapped, 1)
+    } else {
+      best = Pick { ..best, columns: best.columns[1..] + [best.columns[0]] }
+      fruitless += 1
+    }
   }
 
   best
