@@ -15,6 +15,11 @@ pub fn dollars(cents: Int, days: Days) -> Int {
 pub fn dollars_of_each(parts: [Int], days: Days) -> List<Int> {
   claim result.size == parts.size and result.sum() == dollars(parts.sum(), days)
 
+  // No part's cost is moved to another, beyond the dollar that rounding takes.
+  claim every at in 0..parts.size {
+    (result[at] * 100 * days - parts[at] * 365).abs() <= 100 * days
+  }
+
   var rounded = List<Int>(), so_far = 0
   for part in parts {
     rounded.push(dollars(so_far + part, days) - dollars(so_far, days))
