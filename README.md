@@ -11,6 +11,28 @@ It's written in Stet, whose pages are experimental, and it has only been tried i
     stet test --scripts # also runs a large store through the built site
     stet release        # writes the site to site/dist
 
+## Open questions for the owner
+
+The brief doesn't settle these. Each says what the page does today, and then what it could do.
+
+1. **Should a box that you'd never buy set the oversize cost?** Such an order pays for the dearest
+   catalog box that it fits, even a banned one. A banned $200 crate took one test store from $395 a
+   year to $1,338. It could always pay the flat charge, but a low one would reward leaving orders out.
+2. **Is an order of over 120 items oversize?** 200 stickers pay the oversize charge, though 100 fill 2%
+   of a box. A higher limit is slower: an order of 120 different items takes half a second.
+3. **Is it enough that the packer misses some tight fits?** Of boxes that were cut exactly into 4, 6
+   and 12 items, it failed to refill 0.5%, 4% and 29%. With each side a tenth longer, it missed under
+   0.5%. Such an order gets a larger box, or goes oversize. Trying harder would be slower.
+4. **Should tabs share their pins and runs?** The last tab to save replaces the other's at a reload.
+   And a tab that couldn't save its tables stops following the others, and overwrites their edits when
+   it next can. They could be merged, or a second tab could be refused.
+5. **Should a run be kept when new data is searched with the same choices?** It's replaced, so last
+   month's lineup can't be compared with this month's. "Go back to it" searches afresh too.
+6. **Should an unused column stop the search?** It only gets a warning. So rates with a `zone` column
+   all go at the cheapest zone, and of `weight (lb)` and `weight (oz)` just the first is read.
+7. **Is `1.250 g` a gram and a quarter?** It's read that way, though much of Europe means 1,250 grams.
+   It could be refused, as `1,250` is, but so then would `1.250 kg` be.
+
 ## Using it
 
 It opens on a made-up kitchen store.
@@ -81,6 +103,7 @@ The page tests read back the figures, lists and drawings for a store that's work
 - **A divisor** is under 1,000 for inches, and at least that for centimeters. Any other is refused in
   a rate's line. Settings only warns of it, so that a very large one can turn off billing by bulk.
 - **Rates have no zones,** so paste those of a typical one.
+- **A price** is rounded to the nearest cent.
 - **A pinned box still costs its price.** To count it as paid for, set that to 0 in the catalog.
 - **A place on the shelf stays empty** if no box would help there.
 - **A pin or a ban goes by the box's exact name.** If the catalog lacks that name, it's marked and waits.

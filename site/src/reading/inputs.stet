@@ -28,7 +28,8 @@ pub fn Inputs.text_of(self, source: Source) -> edit Text {
   }
 }
 
-// Puts back the parts that differ between `before` and `after`, and leaves the rest as they now are.
+// Puts back the parts that differ between `before` and `after`, and leaves the rest as they now
+// are.
 pub fn Inputs.without_change(self, before: Inputs, after: Inputs) -> Inputs {
   var restored = self
   for source in Source.all {
