@@ -64,11 +64,11 @@ were read, and stop short of the screens, so reading those and showing the resul
 |-|-|-|
 | An order fits a box only if there's an arrangement | Each recorded fit has a place for every item, at its true size, with no item or padding overlapping another or a wall. That holds because the packer's answer is checked on every call. | That lengths are rounded toward not fitting. |
 | An order isn't called oversize for no reason | An order of one item is oversize just when no box of the lineup both holds it, on some face, and has a rate that takes it. | Orders of more items. No way to pack two was missed, but the packer is a heuristic, and can miss a tight arrangement of three or more. |
-| Every pasted line ends up in one order, in full | Once the text is split into rows of cells, either a problem is reported and the data doesn't count as ready, or there's just one order for each id, with as many of each product as its rows add up to. | Finding the separator, the headings and the cells, on drawn pastes. That the page waits until the data is ready. |
+| Every pasted line ends up in one order, in full | Once the text is split into rows of cells, either a problem is reported and the data doesn't count as ready, or there's just one order for each id, with as many of each product as its rows add up to. | Finding the separator, the headings and the cells, and that a stray quote hides no line, on drawn pastes. That the page waits until the data is ready. |
 | Every order is assigned once, or listed as oversize | Each order of a batch is tried once, with its own items. Each that's tried is listed just once: under the lineup's cheapest box that it fits, or as oversize if there's none. | Cutting the orders into batches of 250, and handing those to the worker. |
 | A parcel is priced fairly | An order in a box costs the box's price, the filler for its empty space to the nearest cent, and the cheapest rate that takes it. Its weight is its items' and its box's, and its bulk is from the box's outside. It lacks a price only if no rate takes it. The postage on empty space is what the parcel would save without that space, and is never negative. | That the settings reach the prices. |
 | Oversize orders count toward the cost | A lineup's cost is the sum over all its orders, and each box's is the sum over its own. An oversize order costs exactly the oversize charge, or its cost in the dearest catalog box that it fits if that's more, so never less than it would in another lineup. The yearly total is right to the nearest dollar, and each box's share to within one. | That each screen shows those figures, and that the catalog's swap costs agree with them. |
-| Pins and bans are kept | A lineup has each pinned box that's in the catalog, no banned box, no box twice, and no more boxes than there's room for. Pinning, banning or releasing a box keeps every other pin and ban, and so does changing the room. | That the buttons and a reload keep them, and that no two boxes share a name. |
+| Pins and bans are kept | A lineup has each pinned box that's in the catalog, no banned box, no box twice, and no more boxes than there's room for. Pinning, banning or releasing a box keeps every other pin and ban, and so does changing the room. | That the buttons, new data and a reload keep them, and that no two boxes share a name. |
 | The lineup is cheap | Nothing. | No single swap improves it, and on 20 small stores it equals the best of all lineups. It may not on yours. |
 | A parcel that's exactly on a rate's limit can go at that rate, and one that's over it can't | Both hold to the microgram, by weight and by bulk, with or without the empty space. | That the weights and limits are what staff wrote. That the figures beside a packing agree with its rate. |
 | Writing a weight in another unit never changes a cost or a lineup | Nothing. | The tables read the same in pounds, ounces, grams and kilograms, in any mix. |

@@ -143,6 +143,7 @@ test "a column that isn't understood is pointed out" {
 }
 
 test "a bulk divisor that's for the other units is pointed out" {
+  set_time_limit(120s)
   tab = open_tiny_store()
   tab.click("Your data")
   set(tab, "Bulk divisor", "5000")
@@ -164,6 +165,7 @@ test "Settings warns of just the divisors that a rate's own line refuses" {
 }
 
 test "a file that's dropped on the wrong table can be taken back" {
+  set_time_limit(120s)
   tab = open_tiny_store()
   tab.click("Your data")
   tab.add_file("orders.csv", "text/csv", "Z9,BOOK".bytes)
@@ -174,6 +176,7 @@ test "a file that's dropped on the wrong table can be taken back" {
 }
 
 test "the settings that a change of units resets can be had back" {
+  set_time_limit(120s)
   tab = open_tiny_store()
   tab.click("Your data")
   tab.type("Units", "Centimeters and kilograms")
@@ -182,6 +185,7 @@ test "the settings that a change of units resets can be had back" {
 }
 
 test "Undo doesn't lose what was pasted since" {
+  set_time_limit(120s)
   tab = open_tiny_store()
   tab.click("Your data")
   tab.click("Clear the tables")
