@@ -11,28 +11,6 @@ It's written in Stet, whose pages are experimental, and it has only been tried i
     stet test --scripts # also runs a large store through the built site
     stet release        # writes the site to site/dist
 
-## Open questions for the owner
-
-The brief doesn't settle these. Each says what the page does today, and then what it could do.
-
-1. **Should a box that you'd never buy set the oversize cost?** Such an order pays for the dearest
-   catalog box that it fits, even a banned one. A banned $200 crate took one test store from $395 a
-   year to $1,338. It could always pay the flat charge, but a low one would reward leaving orders out.
-2. **Is an order of over 120 items oversize?** 200 stickers pay the oversize charge, though 100 fill 2%
-   of a box. A higher limit is slower: an order of 120 different items takes half a second.
-3. **Is it enough that the packer misses some tight fits?** Of boxes that were cut exactly into 4, 6
-   and 12 items, it failed to refill 0.5%, 4% and 29%. With each side a tenth longer, it missed under
-   0.5%. Such an order gets a larger box, or goes oversize. Trying harder would be slower.
-4. **Should tabs share their pins and runs?** The last tab to save replaces the other's at a reload.
-   And a tab that couldn't save its tables stops following the others, and overwrites their edits when
-   it next can. They could be merged, or a second tab could be refused.
-5. **Should a run be kept when new data is searched with the same choices?** It's replaced, so last
-   month's lineup can't be compared with this month's. "Go back to it" searches afresh too.
-6. **Should an unused column stop the search?** It only gets a warning. So rates with a `zone` column
-   all go at the cheapest zone, and of `weight (lb)` and `weight (oz)` just the first is read.
-7. **Is `1.250 g` a gram and a quarter?** It's read that way, though much of Europe means 1,250 grams.
-   It could be refused, as `1,250` is, but so then would `1.250 kg` be.
-
 ## Using it
 
 It opens on a made-up kitchen store.
@@ -81,7 +59,7 @@ The page tests read back the figures, lists and drawings for a store that's work
 ## What was decided where the brief is silent
 
 - **An oversize order** costs a flat charge that staff set. If a catalog box would cost more for that
-  order, it's charged that instead. Otherwise a low charge would reward a lineup that fits nothing.
+  order, it's charged that instead, even if that box is banned. Otherwise a ban could pass for a saving.
 - **A line that can't be read** stops the search, since skipping it would lose an order or an item. So
   does an order number that a spreadsheet has rounded, such as 5.12346E+12.
 - **The separator is guessed.** If the guess leads to problems, the page tries the others on the first
@@ -92,23 +70,30 @@ The page tests read back the figures, lists and drawings for a store that's work
   a rate's "up to" beats "weight". "Name" is an order's number only in an export from Shopify.
 - **Items are rigid blocks** that may lie on any face. Each has its own padding on all six faces, and
   neighbors don't share it. Filler is assumed to hold them in place, and to weigh nothing.
-- **An order ships in one box.** One with over 120 items, or that no rate takes, is oversize.
+- **An order ships in one box.** One that no rate takes is oversize. So is one of over 120 items, even
+  200 stickers, since an order of 120 different items already takes half a second to pack.
+- **The packer may miss a tight fit,** and the order then gets a larger box, or goes oversize. Of boxes
+  that were cut exactly into 4, 6 and 12 items, it failed to refill 0.5%, 4% and 29%. With each side a
+  tenth longer, it missed under 0.5%.
 - **Lengths round toward not fitting.** Products round up to a hundredth of an inch or a centimeter,
   and boxes round down. Carriers measure the outside, with each side rounded up to a whole unit.
 - **Weights are told apart to a thousandth of a gram.** Each is read exactly, and rounded down to a
   millionth of a gram. So a parcel that's over a limit by less than a thousandth may count as on it.
+- **A point is always a decimal point,** so `1.250 g` is a gram and a quarter. `1,250` is refused.
 - **A weight or a rate's limit over 10,000** of the store's own unit, pounds or kilograms, is refused.
 - **Beside a packing,** the rate's limit is rounded up to five decimals, so 5 oz is 0.3125 lb. The
   weight and the bulk are rounded up to two, or to five where two would put them over that limit.
 - **A divisor** is under 1,000 for inches, and at least that for centimeters. Any other is refused in
   a rate's line. Settings only warns of it, so that a very large one can turn off billing by bulk.
-- **Rates have no zones,** so paste those of a typical one.
+- **An unused column only warns,** a zone's included. Rates with a `zone` column all go at the
+  cheapest zone, so paste those of a typical one.
 - **A price** is rounded to the nearest cent.
 - **A pinned box still costs its price.** To count it as paid for, set that to 0 in the catalog.
 - **A place on the shelf stays empty** if no box would help there.
 - **A pin or a ban goes by the box's exact name.** If the catalog lacks that name, it's marked and waits.
+  Saved choices that pin a box twice are refused.
 - **Earlier runs are priced again** when the data changes, and hidden while one of their boxes is gone.
-  A search takes the place of an earlier run with the same pins, bans and room.
+  A search takes the place of an earlier run with the same pins, bans and room, even on new data.
 - **Undo is offered for ten seconds** after clearing the tables, loading the sample, opening a file or
   changing the units, which resets four settings. It puts back just what was replaced, and has a Redo.
 - **Tabs share the pasted data.** Each keeps its own pins and runs, and a reload gets the last saved.
