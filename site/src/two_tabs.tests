@@ -1,3 +1,4 @@
+import random
 import test_tabs { BrowserTab, css, open_tab, role, wait }
 import ./mug_and_oar
 import ./tiny_store { open_store, search }
@@ -39,4 +40,110 @@ test "a ban and its run outlast a pin in another tab" {
     expect tab.texts(css(".asked"))
       == ["Room for 6", "Room for 6 · banned Cube", "Room for 6 · pinned Tube · banned Cube"]
   }
+}
+
+// What's saved, by name, and what each of two tabs has changed but couldn't save.
+type Model { saved: Map<Text, Text>, unsaved: List<Map<Text, Text>> = [Map(), Map()] }
+
+fn Model.shown_in(self, tab: Int) -> Map<Text, Text> {
+  var shown = @saved
+  for name, value in @unsaved[tab] { shown[name] = value }
+  shown
+}
+
+fn Model.change(edit self, tab: Int, name: Str, value: Str, is_full: Bool) {
+  @unsaved[tab][name] = value
+  saved = copy @saved
+  @unsaved[tab].retain((other, it) => saved.get(other) != it)
+  if not is_full {
+    @saved = @shown_in(tab)
+    @unsaved[tab].clear()
+  }
+}
+
+const boxes: List<Text> = ["Cube", "Tube", "Crate"]
+
+fn choices_in(tab: BrowserTab) -> Map<Text, Text> {
+  var found: Map<Text, Text> = Map.of(boxes, box => (box, ""))
+  for box in boxes {
+    for verb in ["Pin", "Ban"] {
+      if tab.attribute("{verb} {box}", "aria-pressed") == "true" { found[box] = verb }
+    }
+  }
+
+  found["room"] = tab.texts(css(".shelf-room span")).join("")
+  found
+}
+
+// Compare lists the pins and the bans in the order that they were made, so this sorts them.
+fn run_for(choices: Map<Text, Text>) -> Text {
+  lists = ["Pin", "Ban"].map(verb => boxes.filter(box => choices[box] == verb).join(" "))
+  "{choices["room"].cut_last(' ').0}: {lists.join(" / ")}"
+}
+
+fn runs_in(tab: BrowserTab) -> List<Text> {
+  tab.click(role(:tab, "Compare"))
+  titles = tab.texts(css(".description strong"))
+  expect Set.of(titles).size == titles.size
+  runs = tab.texts(css(".asked")).map(asked => {
+    parts = asked.split_text(" · ").list()
+    lists = ["pinned", "banned"].map(word => {
+      names = parts.first_where(part => part.starts_with(word)) else ""
+      boxes.filter(box => names.contains(box)).join(" ")
+    })
+
+    "{parts[0]}: {lists.join(" / ")}"
+  })
+
+  tab.click(role(:tab, "Catalog"))
+  runs.sorted()
+}
+
+test "whatever two tabs choose and search, even with no room to save, neither undoes the other" (
+  seed: u64,
+) {
+  set_time_limit(240s)
+  var draw = random.new(seed)
+  (first, second) = two_tabs()
+  tabs = [first, second]
+  for tab in tabs { tab.click(role(:tab, "Catalog")) }
+  var choices = Model { saved: Map.of(boxes, box => (box, "")) }
+  choices.saved["room"] = "Room for 6 sizes"
+  var runs = Model { saved: Map.of([run_for(choices.saved)], run => (run, "kept")) }
+
+  for _ in 0..12 {
+    (at, is_full) = (draw.below(2), draw.below(3) == 0)
+    (tab, shown) = (tabs[at], choices.shown_in(at))
+    tab.set_storage_full(is_full)
+    match draw.below(6) {
+      0 => {
+        reload(tab)
+        tab.click(role(:tab, "Catalog"))
+        choices.unsaved[at].clear()
+        runs.unsaved[at].clear()
+        runs.change(at, run_for(choices.saved), "kept", is_full)
+      }
+      1 => {
+        room = if shown["room"] == "Room for 6 sizes" { 7 } else { 6 }
+        tab.click(if room == 7 { "One size more" } else { "One size fewer" })
+        choices.change(at, "room", "Room for {room} sizes", is_full)
+      }
+      else => {
+        (verb, box) = (["Pin", "Ban"][draw.below(2)], boxes[draw.below(3)])
+        tab.click("{verb} {box}")
+        choices.change(at, box, if shown[box] == verb { "" } else { verb }, is_full)
+      }
+    }
+
+    if draw.below(2) == 0 and tab.is_visible("Run the search") {
+      search(tab)
+      runs.change(at, run_for(choices.shown_in(at)), "kept", is_full)
+    }
+
+    tab.set_storage_full(false)
+    wait(1s)
+    for i, it in tabs { expect choices_in(it) == choices.shown_in(i) }
+  }
+
+  for i, tab in tabs { expect runs_in(tab) == runs.shown_in(i).keys().sorted() }
 }
