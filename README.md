@@ -96,7 +96,12 @@ The page tests read back the figures, lists and drawings for a store that's work
   A search takes the place of an earlier run with the same pins, bans and room, even on new data.
 - **Undo is offered for ten seconds** after clearing the tables, loading the sample, opening a file or
   changing the units, which resets four settings. It puts back just what was replaced, and has a Redo.
-- **Tabs share the pasted data.** Each keeps its own pins and runs, and a reload gets the last saved.
+- **Tabs share the tables, pins, bans, shelf room and runs.** A tab shows what another has changed,
+  keeps its own results, and offers the search again. No two runs share a number.
+- **Discard takes back only its own tab's changes.** "Go back to it" sets all the choices to that run's.
+- **A pin, a ban or a run that can't be saved** stays in its tab, and is saved with the next. If another
+  tab takes that run's number meanwhile, it gets a new one. If two tabs' pins need more room than there
+  is, the room grows to hold them. Past the largest, of 12, the pin that wasn't saved is left out.
 
 The sample takes under a second. On a four-core machine, 10,000 varied orders and 100 boxes took
 about 12 seconds, and 5 for a rerun. At that size, each key typed in a table takes about a second.

@@ -42,6 +42,80 @@ test "a ban and its run outlast a pin in another tab" {
   }
 }
 
+test "a tab's results are told apart from the runs that another tab has made since" {
+  set_time_limit(120s)
+  (first, second) = two_tabs()
+  first.click("Ban Cube")
+  search(first)
+  expect first.texts(css(".since-last")) == ["Run 2 costs $215 more than run 1."]
+  expect second.texts(css(".since-last")) == ["Run 1 costs $215 less than run 2."]
+  second.click(role(:tab, "Compare"))
+  expect second.texts(css(".description :is(.badge, button)")) == ["Current", "Go back to it"]
+
+  // With only order A, run 1 is replaced by one that has just Cube.
+  first.click("Allow Cube")
+  first.click("Your data")
+  first.type("Past orders", "A,MUG")
+  search(first)
+  expect second.texts(css(".total")) == ["$225", "$228"]
+  expect second.count(css(".description .badge")) == 0
+  second.click(role(:tab, "Lineup"))
+  expect (yearly_cost(second), second.count(css(".since-last"))) == ("$13 a year", 0)
+}
+
+test "Discard takes back a tab's own changes, and not another's" {
+  set_time_limit(120s)
+  (first, second) = two_tabs()
+  first.click("Ban Cube")
+  wait(1s)
+  expect first.is_visible("Discard") and not second.is_visible("Discard")
+  second.click("Pin Tube")
+  second.click("One size fewer")
+  second.click("Discard")
+  wait(1s)
+  for tab in [first, second] {
+    expect chips(tab) == ["Banned: Cube"] and tab.is_visible("Room for 6 sizes")
+  }
+
+  second.click("Pin Cube")
+  wait(1s)
+  expect chips(first) == ["Pinned: Cube"] and not first.is_visible("Discard")
+}
+
+test "a tab that has missed another's news still keeps its ban and its run" {
+  set_time_limit(120s)
+  tab = open_store(mug_and_oar.store())
+  banned = `{"slots":6,"pinned":[],"banned":["Cube"]}`
+  tab.store(:local, "choices", banned, is_heard: false)
+  runs = "[\{\"number\":2,\"choices\":{banned},\"boxes\":[\"Tube\",\"Crate\"]}]"
+  tab.store(:local, "runs", runs, is_heard: false)
+  tab.click("Pin Tube")
+  search(tab)
+  tab.click(role(:tab, "Compare"))
+  expect tab.texts(css(".description strong")) == ["Run 2", "Run 3"]
+  expect tab.texts(css(".asked"))
+    == ["Room for 6 · banned Cube", "Room for 6 · pinned Tube · banned Cube"]
+}
+
+test "a pin and a run that couldn't be saved make way for another tab's, and none is lost" {
+  set_time_limit(120s)
+  (first, second) = two_tabs()
+  for _ in 0..5 { first.click("One size fewer") }
+  first.set_storage_full(true)
+  first.click("Pin Cube")
+  search(first)
+  first.set_storage_full(false)
+  second.click("Pin Tube")
+  search(second)
+  expect chips(first) == ["Pinned: Tube", "Pinned: Cube"] and first.is_visible("Room for 2 sizes")
+
+  search(first)
+  second.click(role(:tab, "Compare"))
+  expect second.texts(css(".description strong")) == ["Run 1", "Run 2", "Run 3", "Run 4"]
+  expect second.texts(css(".asked"))[1..]
+    == ["Room for 1 · pinned Tube", "Room for 1 · pinned Cube", "Room for 2 · pinned Tube, Cube"]
+}
+
 // What's saved, by name, and what each of two tabs has changed but couldn't save.
 type Model { saved: Map<Text, Text>, unsaved: List<Map<Text, Text>> = [Map(), Map()] }
 
@@ -99,11 +173,9 @@ fn runs_in(tab: BrowserTab) -> List<Text> {
   runs.sorted()
 }
 
-test "whatever two tabs choose and search, even with no room to save, neither undoes the other" (
-  seed: u64,
-) {
+test "whatever two tabs choose and search, even with no room to save, neither undoes the other" {
   set_time_limit(240s)
-  var draw = random.new(seed)
+  var draw = random.new(u64(each(0..8)))
   (first, second) = two_tabs()
   tabs = [first, second]
   for tab in tabs { tab.click(role(:tab, "Catalog")) }

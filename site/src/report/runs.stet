@@ -11,16 +11,38 @@ const runs_kept = 20
 pub data Run { number: Int, choices: Choices, boxes: List<Text> }
 pub Run is Json
 
-// Puts the report's run last. It takes the place, and the number, of one with the same choices.
-// A run is kept even if its boxes have left the catalog, since they may come back.
 pub fn with_latest(earlier: [Run], report: Report) -> List<Run> {
-  choices = report.findings.choices
+  with_run(earlier, report.findings.choices, names(report, report.findings.lineup))
+}
+
+// Adds the runs that a tab made between `before` and `after`. They're numbered afresh, since
+// another tab may have taken their numbers.
+pub fn with_change(newest: List<Run>, before: List<Run>, after: List<Run>) -> List<Run> {
+  var runs = newest
+  for run in after {
+    if not before.has(run) { runs = with_run(runs, run.choices, run.boxes) }
+  }
+
+  runs
+}
+
+// Puts a run last. It takes the place, and the number, of one with the same choices.
+// A run is kept even if its boxes have left the catalog, since they may come back.
+fn with_run(earlier: [Run], choices: Choices, boxes: [Text]) -> List<Run> {
+  claim if earlier.all_distinct(run => run.number) { result.all_distinct(run => run.number) }
+
   var runs: List<Run> = copy earlier
   repeated = runs.first_where(run => run.choices.is_same_as(choices))?.number
   number = repeated else ((runs.map(run => run.number).max() else 0) + 1)
   runs.retain(run => run.number != number)
-  runs.push(Run { number, choices, boxes: names(report, report.findings.lineup) })
+  runs.push(Run { number, choices, boxes })
   runs[max(0, runs.size - runs_kept)..]
+}
+
+// Another tab may have searched since, even with the same choices on other data.
+pub fn Run.is_shown_by(self, report: Report) -> Bool {
+  @choices.is_same_as(report.findings.choices)
+    and @boxes.sorted() == names(report, report.findings.lineup).sorted()
 }
 
 // Returns none if one of its boxes has left the catalog.
@@ -43,6 +65,7 @@ fn names(report: Report, lineup: [Size]) -> List<Text> {
 pub data Contender {
   title: Text,
   choices: Choices?,
+  is_current: Bool = false,
   boxes: List<Text>,
   oversize: Size,
   costs: Breakdown,
@@ -54,7 +77,8 @@ pub fn contenders(runs: [Run], report: Report) -> List<Contender> {
   if not today.is_empty() { all.push(contender(report, "Stocked today", today)) }
   for run in runs.sorted_by(it => it.number) {
     lineup = run.lineup(report) else continue
-    all.push(Contender { ..contender(report, "Run {run.number}", lineup), choices: run.choices })
+    priced = contender(report, "Run {run.number}", lineup)
+    all.push(Contender { ..priced, choices: run.choices, is_current: run.is_shown_by(report) })
   }
 
   all

@@ -81,3 +81,58 @@ pub fn Choices.is_same_as(self, other: Choices) -> Bool {
     and @pinned.sorted() == other.pinned.sorted()
     and @banned.sorted() == other.banned.sorted()
 }
+
+// One of the things that staff choose: the shelf room, or whether a box is pinned or banned.
+pub type Choice = room | box(Text)
+
+spec fn Choices.agrees_on(self, name: Text, other: Choices) -> Bool {
+  @pinned.has(name) == other.pinned.has(name) and @banned.has(name) == other.banned.has(name)
+}
+
+pub fn Choices.differences(self, other: Choices) -> List<Choice> {
+  claim result.has(:room) == (@slots != other.slots)
+  claim every name: Text { result.has(:box(name)) == not @agrees_on(name, other) }
+
+  names = only_in_one(@pinned, other.pinned) + only_in_one(@banned, other.banned)
+  var found = names.map(name => Choice.box(name))
+  if @slots != other.slots { found.push(:room) }
+  found
+}
+
+fn only_in_one(these: [Text], those: [Text]) -> List<Text> {
+  these.filter(name => not those.has(name)) + those.filter(name => not these.has(name))
+}
+
+// Has what `other` does for each of `which`. The room grows if the pins need it, and a pin of
+// `other`'s is only left out if the largest shelf is full.
+pub fn Choices.adopting(self, which: [Choice], other: Choices) -> Choices {
+  claim every name: Text {
+    if which.has(:box(name)) {
+      result.banned.has(name) == other.banned.has(name)
+        and (result.pinned.has(name) == other.pinned.has(name)
+          or (other.pinned.has(name) and result.pinned.size == max_slots))
+    } else {
+      result.agrees_on(name, self)
+    }
+  }
+
+  claim result.slots == max(if which.has(:room) { other.slots } else { @slots }, result.pinned.size)
+
+  var pinned = @pinned.filter(name => not which.has(:box(name)))
+    + other.pinned.filter(name => which.has(:box(name)))
+  pinned.truncate(max_slots)
+  banned = @banned.filter(name => not which.has(:box(name)))
+    + other.banned.filter(name => which.has(:box(name)))
+  slots = if which.has(:room) { other.slots } else { @slots }
+  Choices { slots: max(slots, pinned.size), pinned, banned }
+}
+
+// Makes the change from `before` to `after`, which another tab may have made to other choices.
+pub fn Choices.with_change(self, before: Choices, after: Choices) -> Choices {
+  // No pin or ban is lifted, or added, for a box that the change didn't touch.
+  claim every name: Text {
+    if before.agrees_on(name, after) { result.agrees_on(name, self) }
+  }
+
+  @adopting(before.differences(after), after)
+}

@@ -12,13 +12,15 @@ import ../rules/study { Study }
 import ./choosing
 import ./entries
 import ./screens
+import ./sharing
 
 // The progress bar moves once for each batch.
 const orders_per_batch = 250
 
-live saved_runs = storage.slot("runs", List<Run>(), shows_notice: false)
+live saved_runs = storage.slot("runs", List<Run>())
+live shared_runs = sharing.shared("runs", @saved_runs, runs.with_change)
 
-pub var history: List<Run> = @saved_runs.value
+pub live history: List<Run> = @shared_runs.value
 pub var latest: Report? = none
 pub var percent_done = 0
 pub var searches_done = 0
@@ -41,12 +43,11 @@ pub action run() {
   @latest = report
   @searched = inputs
   @searches_done += 1
-  @history = runs.with_latest(@history, report)
-  @saved_runs.set(@history)
+  @shared_runs.set(runs.with_latest(@history, report))
 }
 
 pub fn run_again(choices: Choices) {
-  choosing.go_back_to(choices)
+  choosing.set(choices)
   run()
 }
 

@@ -80,7 +80,7 @@ view Description(contender: Contender, report: Report) {
     <div class="row">
       <strong>{contender.title}</strong>
       if contender.choices is some(choices) {
-        if choices.is_same_as(report.findings.choices) {
+        if contender.is_current {
           <span class="badge primary">"Current"</span>
         } else {
           <button

@@ -63,13 +63,15 @@ view Headline(report: Report) {
 }
 
 view SinceLastRun(report: Report) {
-  [.., previous, latest] = session.history.filter(run => run.can_be_priced(report)) else return
+  shown = session.history.first_where(run => run.is_shown_by(report)) else return
+  previous =
+    session.history.last_where(run => run != shown and run.can_be_priced(report)) else return
   before = previous.yearly_total(report) else return
   change = report.yearly_total() - before
   amount = report.settings.money(change.abs())
 
   <span class="since-last">
-    "Run {latest.number} costs "
+    "Run {shown.number} costs "
     if change == 0 {
       "the same as"
     } else if change > 0 {

@@ -37,9 +37,10 @@ pub view RunBar() {
       and not report.findings.choices.is_same_as(choosing.current) {
     <aside class="run-bar" aria-label="Search">
       <p role="status">"See what your changes would cost."</p>
-      <button class="ghost" on.click={choosing.go_back_to(report.findings.choices)}>
-        "Discard"
-      </button>
+      discarded = choosing.without_own_changes(report.findings.choices)
+      if not discarded.is_same_as(choosing.current) {
+        <button class="ghost" on.click={choosing.set(discarded)}>"Discard"</button>
+      }
       <button class="primary" on.click={session.run()}>"Run the search"</button>
     </aside>
   }
