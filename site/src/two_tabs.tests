@@ -116,6 +116,29 @@ test "a pin and a run that couldn't be saved make way for another tab's, and non
     == ["Room for 1 · pinned Tube", "Room for 1 · pinned Cube", "Room for 2 · pinned Tube, Cube"]
 }
 
+test "a tab that once couldn't save keeps its own table, and follows another tab's" {
+  set_time_limit(120s)
+  (first, second) = two_tabs()
+  for tab in [first, second] { tab.click("Your data") }
+  first.set_storage_full(true)
+  first.type("Past orders", "A,MUG")
+  first.set_storage_full(false)
+  second.type("Carrier rates", "30,5")
+  wait(1s)
+  expect (first.value("Carrier rates"), first.value("Past orders")) == ("30,5", "A,MUG")
+  expect first.has_text(css(".alert"), "a reload will lose it")
+
+  first.type("Past orders", "A,MUG,2")
+  wait(1s)
+  for tab in [first, second] {
+    expect (tab.value("Carrier rates"), tab.value("Past orders")) == ("30,5", "A,MUG,2")
+    expect tab.count(css(".alert")) == 0
+    reload(tab)
+    tab.click("Your data")
+    expect (tab.value("Carrier rates"), tab.value("Past orders")) == ("30,5", "A,MUG,2")
+  }
+}
+
 // What's saved, by name, and what each of two tabs has changed but couldn't save.
 type Model { saved: Map<Text, Text>, unsaved: List<Map<Text, Text>> = [Map(), Map()] }
 
