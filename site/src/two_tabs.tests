@@ -1,7 +1,7 @@
 import random
 import test_tabs { BrowserTab, css, open_tab, role, wait }
 import ./mug_and_oar
-import ./tiny_store { open_store, search }
+import ./tiny_store { open_store, search, set }
 
 with test_tabs
 
@@ -241,4 +241,41 @@ test "whatever two tabs choose and search, even with no room to save, neither un
   }
 
   for i, tab in tabs { expect runs_in(tab) == runs.shown_in(i).keys().sorted() }
+}
+
+// The last stands for the settings.
+const fields: List<Text> = [
+  "Products", "Past orders", "Box catalog", "Carrier rates", "Days of orders",
+]
+
+fn entries_in(tab: BrowserTab) -> Map<Text, Text> {
+  Map.of(fields, field => (field, tab.value(field)))
+}
+
+test "whatever two tabs enter, even with no room to save, each saves only what it changed" {
+  set_time_limit(240s)
+  var draw = random.new(u64(each(0..4)))
+  (first, second) = two_tabs()
+  tabs = [first, second]
+  for tab in tabs { tab.click("Your data") }
+  var model = Model { saved: entries_in(first) }
+
+  for step in 1..=16 {
+    (at, is_full, field) = (draw.below(2), draw.below(2) == 0, fields[draw.below(fields.size)])
+
+    // Some steps put back what's saved, which leaves that table to follow the other tab again.
+    saved = copy model.saved[field]
+    text: Text = if model.shown_in(at)[field] != saved and step % 2 == 0 { saved } else { "{step}" }
+
+    tabs[at].set_storage_full(is_full)
+    if field == "Days of orders" { set(tabs[at], field, text) } else { tabs[at].type(field, text) }
+    model.change(at, field, text, is_full)
+    tabs[at].set_storage_full(false)
+    wait(1s)
+    for i, tab in tabs { expect entries_in(tab) == model.shown_in(i) }
+  }
+
+  reload(first)
+  first.click("Your data")
+  expect entries_in(first) == model.saved
 }
