@@ -98,6 +98,10 @@ The page tests read back the figures, lists and drawings for a store that's work
   changing the units, which resets four settings. It puts back just what was replaced, and has a Redo.
 - **Tabs share the tables, pins, bans, shelf room and runs.** A tab shows what another has changed,
   keeps its own results, and offers the search again. No two runs share a number.
+- **A tab saves only what was changed in it.** It keeps a table that it can't save, and follows the
+  other tabs for the rest. The settings count as one table. If two tabs changed the same table, or the
+  same box's pin or ban, the later save wins. A browser has no lock on its storage, so of two saves
+  within a few milliseconds, one may be lost.
 - **Discard takes back only its own tab's changes.** "Go back to it" sets all the choices to that run's.
 - **A pin, a ban or a run that can't be saved** stays in its tab, and is saved with the next. If another
   tab takes that run's number meanwhile, it gets a new one. If two tabs' pins need more room than there

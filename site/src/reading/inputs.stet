@@ -28,18 +28,25 @@ pub fn Inputs.text_of(self, source: Source) -> edit Text {
   }
 }
 
-// Puts back the parts that differ between `before` and `after`, and leaves the rest as they now
-// are.
-pub fn Inputs.without_change(self, before: Inputs, after: Inputs) -> Inputs {
-  var restored = self
+// Takes the tables that were changed between `before` and `after`, and leaves the rest as they now
+// are. The settings count as one table.
+pub fn Inputs.with_change(self, before: Inputs, after: Inputs) -> Inputs {
+  claim every source: Source {
+    result.text_of(source)
+      == (if before.text_of(source) == after.text_of(source) { self } else { after }).text_of(source)
+  }
+
+  claim result.settings == if before.settings == after.settings { @settings } else { after.settings }
+
+  var changed = self
   for source in Source.all {
     if before.text_of(source) != after.text_of(source) {
-      restored.text_of(source) = before.text_of(source)
+      changed.text_of(source) = after.text_of(source)
     }
   }
 
-  if before.settings != after.settings { restored.settings = before.settings }
-  restored
+  if before.settings != after.settings { changed.settings = after.settings }
+  changed
 }
 
 pub data Reading {

@@ -5,30 +5,31 @@ import ../reading/inputs { Inputs, Reading, Source }
 import ../reading/settings { Settings }
 import ../reading/units { Units }
 import ../sample/sample
+import ./sharing
 
 live sample_store = sample.store()
 
-live saved =
-  storage.slot("inputs", @sample_store, shows_notice: false, on.outside_change: follow_other_tab())
+live saved = storage.slot("inputs", @sample_store)
+live shared = sharing.shared("inputs", @saved, Inputs.with_change)
 
-// The page works from its own copy, so that a paste that's too large to save can still be searched.
-pub var current: Inputs = @saved.value
+// This has any paste that's too large to save, so that it can still be searched.
+pub live current: Inputs = @shared.value
 
 pub live reading = Reading(@current)
-pub live is_unsaved = @saved.has_failed
+pub live is_unsaved = @current != @saved.value
 pub live is_sample = @current.orders == @sample_store.orders
 
-fn follow_other_tab() { @current = @saved.value }
-
 pub fn set_text(source: Source, text: Str) {
-  @current.text_of(source) = text
-  @saved.set(@current)
+  @shared.set(with_text(source, text))
 }
 
-pub fn set_settings(settings: Settings) {
-  @current.settings = settings
-  @saved.set(@current)
+fn with_text(source: Source, text: Str) -> Inputs {
+  var inputs = @current
+  inputs.text_of(source) = text
+  inputs
 }
+
+pub fn set_settings(settings: Settings) { @shared.set(Inputs { ..@current, settings }) }
 
 pub fn clear() {
   replace_all(Inputs { settings: @current.settings }, "The tables are cleared.")
@@ -48,11 +49,11 @@ action replace_all(inputs: Inputs, news: Text, is_undoing: Bool = false) {
   overlap if running
 
   if inputs == @current { return }
-  before = replace(edit @current, inputs)
-  @saved.set(@current)
+  before = copy @current
+  @shared.set(inputs)
   if await toasts.show_with_button(news, if is_undoing { "Redo" } else { "Undo" }) {
     replace_all(
-      @current.without_change(before, inputs),
+      @current.with_change(inputs, before),
       if is_undoing { "That's redone." } else { "That's undone." },
       is_undoing: not is_undoing,
     )
@@ -63,9 +64,7 @@ pub action open_file(source: Source, file: File) {
   queue if running
 
   if await Files.read_text(file) is some(text) {
-    var opened = copy @current
-    opened.text_of(source) = text
-    replace_all(opened, "The file has replaced that table.")
+    replace_all(with_text(source, text), "The file has replaced that table.")
   } else {
     toasts.show(
       "That file isn't plain text. Save it as CSV UTF-8, or paste its cells.",
