@@ -1,7 +1,8 @@
 import json
 import test_tabs { BrowserTab, css, open_tab, wait }
+import ../mug_and_oar
 import ../reading/inputs { Inputs }
-import ../tiny_store { open_tiny_store, search, set }
+import ../tiny_store { open_store, open_tiny_store, search, set }
 
 with test_tabs
 
@@ -230,4 +231,21 @@ test "whatever the page overwrites can be had back, and so can another tab's wor
   expect saved_in(tab) == Inputs { ..tiny_store.tiny_inputs(), rates }
   tab.click("Redo")
   expect saved_in(tab) == edited
+}
+
+test "a quantity under an unknown heading stops the search, unless another column has it" {
+  set_time_limit(120s)
+  tab = open_store(mug_and_oar.store())
+  tab.click("Your data")
+  for heading in ["qty_ordered", "quantity-purchased", "Item Quantity"] {
+    tab.type("Past orders", "order,sku,{heading}\nA,MUG,8")
+    expect tab.texts(css(".problems li"))
+      == ["Line 1: “{heading}” isn't read as the quantity. Head the right column “quantity”."]
+    expect not tab.is_visible("Run the search")
+  }
+
+  tab.type("Past orders", "order,sku,quantity,qty_refunded\nA,MUG,1,0")
+  expect tab.is_visible("Columns that aren't used: qty_refunded")
+  search(tab)
+  expect tab.texts(css(".receipt .total dd")) == ["$4.50"]
 }
