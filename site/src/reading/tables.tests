@@ -390,3 +390,52 @@ test "whatever quotes the notes have, every order is read or a problem is report
     expect found.rows.map(order => order.id) == List.filled_by(notes.size, number => "{number}")
   }
 }
+
+table Affix  | before: Str | after: Str {
+  bare       | ""          | ""
+  item       | "Item "     | ""
+  line       | "line_"     | ""
+  joined     | "Total"     | "Sold"
+  ordered    | ""          | "_ordered"
+  purchased  | ""          | "-purchased"
+  dotted     | ""          | "."
+  remarked   | ""          | " (ordered)"
+  punctuated | ""          | ", net; all"
+}
+
+// Puts in capitals each letter whose bit is set.
+fn in_capitals(word: Str, bits: u16) -> Text {
+  List
+    .filled_by(word.size, at => {
+      letter = word[at..at + 1]
+      if (bits >> (at % 16)) & 1 == 1 { letter.upper_ascii() } else { letter.lower_ascii() }
+    })
+    .join("")
+}
+
+test "however a quantity is headed, it's read in full or a problem is reported" (
+  affix: Affix,
+  bits: u16,
+  place: u8,
+  paste: Paste,
+  has_blank_refunds: Bool,
+) {
+  heading = in_capitals("{affix.before}{each("qty", "quantity")}{affix.after}", bits)
+  var entries: List<Entry> = [("order", "7"), ("sku", "MUG"), ("note", "gift")]
+  if has_blank_refunds { entries.insert(2, ("Quantity (refunded)", "")) }
+  entries.insert(Int(place) % (entries.size + 1), (heading, "8"))
+  text = paste.line(entries.map(entry => entry.0)) + paste.line(entries.map(entry => entry.1))
+  found = orders(text, lookalikes())
+  if found.problems.is_empty() {
+    expect found.rows.map(order => order.lines.map(line => line.quantity)) == [[8]]
+  } else if affix != :remarked {
+    expect found.problems.any(problem => problem.message.contains("“{heading}”"))
+  }
+}
+
+test "beside a quantity that's read, any other is just unused" (affix: Affix, bits: u16) {
+  heading = in_capitals("{affix.before}qty{affix.after} refunded", bits)
+  found = orders("order\tsku\t{heading}\t{each("quantity", "Units")}\n7\tMUG\t1\t8", lookalikes())
+  expect (complaints(found.problems), found.unused) == ([], [heading])
+  expect found.rows.map(order => order.lines.map(line => line.quantity)) == [[8]]
+}
