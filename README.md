@@ -85,8 +85,10 @@ The page tests read back the figures, lists and drawings for a store that's work
   weight and the bulk are rounded up to two, or to five where two would put them over that limit.
 - **A divisor** is under 1,000 for inches, and at least that for centimeters. Any other is refused in
   a rate's line. Settings only warns of it, so that a very large one can turn off billing by bulk.
-- **An unused column only warns,** a zone's included. Rates with a `zone` column all go at the
-  cheapest zone, so paste those of a typical one.
+- **Orders with no quantity column** stop the search if an unused heading contains "quantity" or "qty",
+  as `qty_ordered` does. A column such as `quantity (refunded)` doesn't count as the quantity.
+- **Any other unused column only warns,** a zone's included. Rates with a `zone` column all go
+  at the cheapest zone, so paste those of a typical one.
 - **A price** is rounded to the nearest cent.
 - **A pinned box still costs its price.** To count it as paid for, set that to 0 in the catalog.
 - **A place on the shelf stays empty** if no box would help there.

@@ -7,12 +7,14 @@ pub data Problem { line: Size, message: Text }
 
 // `name` is the usual heading, and `aliases` are others that exports use, the likeliest first. The
 // `preferred` ones say more than `name` does, as "inside length" does beside "length".
-// `harmless` has the remarks in brackets that don't change what its cells mean.
+// `harmless` has the remarks in brackets that don't change what its cells mean. A heading that
+// has one of the `telltales` in it was probably meant for this column.
 pub data Column {
   name: Text,
   preferred: List<Text> = [],
   aliases: List<Text> = [],
   harmless: List<Text> = [],
+  telltales: List<Text> = [],
   is_required: Bool = true,
 }
 
@@ -95,7 +97,8 @@ fn split(text: Str, separator: Separator, quotes: QuoteMode, columns: [Column]) 
     return refused(top, "No column is headed “{missing.name}”.")
   }
 
-  var sheet = Sheet<Row> { unused: header.unused }
+  problems = missed_columns(header, columns).map(message => Problem { line: top, message })
+  var sheet = Sheet<Row> { problems, unused: header.unused }
   start = if named is none { 0 } else { 1 }
   for at, (line, cells) in lines[start..] {
     invariant if sheet.problems.is_empty() {
@@ -141,6 +144,24 @@ fn header_in(cells: [Text], columns: [Column]) -> Header? {
   }
 
   Header { columns: found, width: cells.size, unused }
+}
+
+// Without an optional column, each row would get its default, whatever the paste says. One with a
+// remark, such as "quantity (refunded)", doesn't count as found.
+fn missed_columns(header: Header, columns: [Column]) -> List<Text> {
+  var messages = List<Text>()
+  for column in columns {
+    if header.columns.any(found => found.name == column.name and found.unit == "") { continue }
+    for heading in header.unused {
+      if column.telltales.any(word => heading.lower_ascii().contains(word)) {
+        messages.push(
+          "“{heading}” isn't read as the {column.name}. Head the right column “{column.name}”."
+        )
+      }
+    }
+  }
+
+  messages
 }
 
 fn header_in_order(columns: [Column]) -> Header {

@@ -29,6 +29,7 @@ fn order_columns(is_from_shopify: Bool) -> List<Column> {
       name: "quantity",
       aliases: ["qty", "lineitem quantity", "count", "units"],
       harmless: ["pcs", "units", "each"],
+      telltales: ["quantity", "qty"],
       is_required: false,
     },
   ]
