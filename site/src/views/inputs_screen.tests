@@ -249,3 +249,30 @@ test "a quantity under an unknown heading stops the search, unless another colum
   search(tab)
   expect tab.texts(css(".receipt .total dd")) == ["$4.50"]
 }
+
+test "a column that's headed twice stops the search" {
+  set_time_limit(120s)
+  tab = open_store(mug_and_oar.store())
+  tab.click("Your data")
+  (label, text, both) = each(
+    (
+      "Products",
+      "sku,length,width,height,weight (lb),weight (oz)\nMUG,4,4,4,2,8\nOAR,30,2,2,3,0",
+      "“weight (lb)” and “weight (oz)”",
+    ),
+    ("Carrier rates", "up to,price,price\n30,5,2", "“price” and “price”"),
+  )
+  tab.type(label, text)
+  expect tab.texts(css(".problems li"))
+    == ["Line 1: {both} may add up or repeat each other. Keep one, with the whole value in it."]
+  expect not tab.is_visible("Run the search")
+}
+
+test "a box's length and its inside length aren't one column headed twice" {
+  set_time_limit(120s)
+  tab = open_store(mug_and_oar.store())
+  tab.click("Your data")
+  tab.type("Box catalog", "box,length,inside length,width,height,price\nCube,5.5,5,5,5,0.50")
+  search(tab)
+  expect tab.texts(css(".slot-size"))[0] == "5 × 5 × 5 in"
+}
