@@ -439,3 +439,40 @@ test "beside a quantity that's read, any other is just unused" (affix: Affix, bi
   expect (complaints(found.problems), found.unused) == ([], [heading])
   expect found.rows.map(order => order.lines.map(line => line.quantity)) == [[8]]
 }
+
+// Ways to write a heading's unit, not all of which the page can read.
+const unit_spellings: List<Text> = [
+  "", " (lb)", " (oz)", "(kg)", "_g", " oz", " (in)", " (cm)", " (\")",
+  " (oz.)", " (ounce)", " [kgs]", "-mm", " in grams", " (feet)", "\u{a0}(centimetres)",
+]
+
+test "no column is read while a second has its heading, in any capitals or unit" (
+  example: Example,
+  pick: u8,
+  place: u8,
+  bits: u16,
+) {
+  (headings, values) = (example.headings.split(',').list(), example.cells.split(',').list())
+  var entries: List<Entry> = List.filled_by(headings.size, at => (headings[at], values[at]))
+  (heading, value) = copy entries[Int(pick) % entries.size]
+  for unit in unit_spellings {
+    second = in_capitals(heading + unit, bits)
+    var doubled = copy entries
+    doubled.insert(Int(place) % (entries.size + 1), (second, value))
+    expect example.problems_in(one_row(doubled)).any(
+      problem => problem.line == 1
+        and problem.message.contains("“{heading}”")
+        and problem.message.contains("“{second}”")
+    )
+  }
+}
+
+test "a column that isn't read may be headed twice, and so may a price in two currencies" {
+  found = boxes(
+    "box,length (in),length (cm),inside length,w,h,price ($),price (EUR),note,Note\nA,7,18,6,5,4,1,2,x,y",
+    :imperial,
+  )
+  expect complaints(found.problems) == []
+  expect found.rows == [Carton { name: "A", inside: inches(6, 5, 4), price: 100 }]
+  expect found.unused == ["length (in)", "length (cm)", "price (EUR)", "note", "Note"]
+}
