@@ -32,11 +32,12 @@ pub fn Inputs.text_of(self, source: Source) -> edit Text {
 // are. The settings count as one table.
 pub fn Inputs.with_change(self, before: Inputs, after: Inputs) -> Inputs {
   claim every source: Source {
-    result.text_of(source)
-      == (if before.text_of(source) == after.text_of(source) { self } else { after }).text_of(source)
+    is_changed = before.text_of(source) != after.text_of(source)
+    result.text_of(source) == if is_changed { after.text_of(source) } else { @text_of(source) }
   }
 
-  claim result.settings == if before.settings == after.settings { @settings } else { after.settings }
+  claim result.settings
+    == if before.settings != after.settings { after.settings } else { @settings }
 
   var changed = self
   for source in Source.all {

@@ -27,7 +27,14 @@ pub data Sheet<T> { rows: List<T> = [], problems: List<Problem> = [], unused: Li
 
 type Heading { name: Text, unit: Text }
 type FoundColumn { name: Text, position: Size, unit: Text = "" }
-type Header { columns: List<FoundColumn>, width: Size, unused: List<Text> = [] }
+
+// `doubts` has the reasons why reading just these columns could give a wrong figure.
+type Header {
+  columns: List<FoundColumn>,
+  width: Size,
+  unused: List<Text> = [],
+  doubts: List<Text> = [],
+}
 
 const separators: List<Separator> = ['\t', ';', ',']
 
@@ -97,7 +104,7 @@ fn split(text: Str, separator: Separator, quotes: QuoteMode, columns: [Column]) 
     return refused(top, "No column is headed “{missing.name}”.")
   }
 
-  problems = missed_columns(header, columns).map(message => Problem { line: top, message })
+  problems = header.doubts.map(message => Problem { line: top, message })
   var sheet = Sheet<Row> { problems, unused: header.unused }
   start = if named is none { 0 } else { 1 }
   for at, (line, cells) in lines[start..] {
@@ -143,16 +150,17 @@ fn header_in(cells: [Text], columns: [Column]) -> Header? {
     if cell != "" and not found.any(column => column.position == position) { unused.push(cell) }
   }
 
-  Header { columns: found, width: cells.size, unused }
+  doubts = missed_columns(columns, found, unused) + twins(cells, found)
+  Header { columns: found, width: cells.size, unused, doubts }
 }
 
 // Without an optional column, each row would get its default, whatever the paste says. One with a
 // remark, such as "quantity (refunded)", doesn't count as found.
-fn missed_columns(header: Header, columns: [Column]) -> List<Text> {
+fn missed_columns(columns: [Column], found: [FoundColumn], unused: [Text]) -> List<Text> {
   var messages = List<Text>()
   for column in columns {
-    if header.columns.any(found => found.name == column.name and found.unit == "") { continue }
-    for heading in header.unused {
+    if found.any(it => it.name == column.name and it.unit == "") { continue }
+    for heading in unused {
       if column.telltales.any(word => heading.lower_ascii().contains(word)) {
         messages.push(
           "“{heading}” isn't read as the {column.name}. Head the right column “{column.name}”."
@@ -162,6 +170,35 @@ fn missed_columns(header: Header, columns: [Column]) -> List<Text> {
   }
 
   messages
+}
+
+// Pounds and ounces may be two parts of one weight, or the same weight twice.
+fn twins(cells: [Text], found: [FoundColumn]) -> List<Text> {
+  bare = cells.map(cell => without_unit(cell))
+  var messages = List<Text>()
+  for position, cell in cells {
+    if not found.any(column => column.position == position) { continue }
+    for other, twin in cells {
+      if other != position and bare[other] == bare[position] {
+        messages.push(
+          "“{cell}” and “{twin}” may add up or repeat each other. Keep one, with the whole value in it."
+        )
+      }
+    }
+  }
+
+  messages
+}
+
+const word_breaks: List<Text> = ["_", "-", ".", "(", ")", "[", "]", "\"", "\u{a0}"]
+
+// The words of a heading in small letters, so "Weight (oz.)" and "weight_lb" both give "weight".
+fn without_unit(heading: Str) -> List<Text> {
+  var plain = unicode.lower(heading)
+  for mark in word_breaks { plain = plain.replace(mark, " ") }
+  var words: List<Text> = plain.words().list().map(word => "{word}")
+  while words is [_, .., last] and units.looks_like_unit(last) { _ = words.pop() }
+  words
 }
 
 fn header_in_order(columns: [Column]) -> Header {

@@ -405,12 +405,14 @@ table Affix  | before: Str | after: Str {
 
 // Puts in capitals each letter whose bit is set.
 fn in_capitals(word: Str, bits: u16) -> Text {
-  List
-    .filled_by(word.size, at => {
-      letter = word[at..at + 1]
-      if (bits >> (at % 16)) & 1 == 1 { letter.upper_ascii() } else { letter.lower_ascii() }
-    })
-    .join("")
+  var text = ""
+  for char in word.chars {
+    letter = "{char}"
+    is_capital = (bits >> (text.size % 16)) & 1 == 1
+    text.add(if is_capital { letter.upper_ascii() } else { letter.lower_ascii() })
+  }
+
+  text
 }
 
 test "however a quantity is headed, it's read in full or a problem is reported" (

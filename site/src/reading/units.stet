@@ -37,6 +37,17 @@ pub fn is_unit(word: Str) -> Bool {
   millimeters_in(word) is not none or micrograms_in(word) is not none
 }
 
+// No number is read in these, but a heading that ends in one is still about a length or a weight.
+const other_spellings: List<Text> = [
+  "foot", "feet", "yd", "yard", "millimeter", "millimetre", "centimeter", "centimetre",
+  "meter", "metre", "pound", "ounce", "mg", "gm", "gr", "gram", "kilo", "kilogram",
+]
+
+pub fn looks_like_unit(word: Str) -> Bool {
+  singular = word.strip_suffix("s") else word
+  is_unit(word) or is_unit(singular) or other_spellings.has(singular)
+}
+
 // `unit` is the one in the column's heading, or is empty.
 pub data Cell { text: Text, unit: Text = "" }
 
