@@ -60,6 +60,7 @@ The page tests read back the figures, lists and drawings for a store that's work
 
 - **An oversize order** costs a flat charge that staff set. If a catalog box would cost more for that
   order, it's charged that instead, even if that box is banned. Otherwise a ban could pass for a saving.
+  The order's details name that box, and say if it's banned. Where boxes tie, the smallest is named.
 - **A line that can't be read** stops the search, since skipping it would lose an order or an item. So
   does an order number that a spreadsheet has rounded, such as 5.12346E+12.
 - **The separator is guessed.** If the guess leads to problems, the page tries the others on the first

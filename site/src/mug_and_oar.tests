@@ -3,6 +3,8 @@
 //              Cube      Tube     Crate
 //   A: a mug   .5 + 4             200 + 20
 //   B: an oar            2 + 6    200 + 20
+import json
+import test_tabs { BrowserTab, open_blank_tab, wait }
 import ./reading/inputs { Inputs }
 import ./reading/settings { Settings }
 
@@ -14,4 +16,14 @@ pub fn store() -> Inputs {
     rates: "2,4\n4,6\n30,20",
     settings: Settings { days: 365, padding: 0, wall: 0, filler_price: 0 },
   }
+}
+
+// Has room for just Cube, which leaves the oar oversize, and bans Crate.
+pub fn open_with_just_cube(inputs: Inputs) -> BrowserTab {
+  tab = open_blank_tab()
+  tab.store(:local, "choices", `{"slots":1,"pinned":["Cube"],"banned":["Crate"]}`)
+  tab.store(:local, "inputs", json.encode(inputs))
+  tab.visit("/")
+  wait(1s)
+  tab
 }

@@ -4,6 +4,7 @@ import ../rules/arrangement { Placement }
 import ../rules/basket { Basket }
 import ../rules/pricing { Quote }
 import ../rules/shop { Carton, Line, Product }
+import ../rules/surcharge
 import ./report { Report }
 
 // The orders that are for the same things.
@@ -23,7 +24,9 @@ pub fn batches_at(report: Report, place: Size) -> List<Batch> {
 pub data Packing { carton: Carton, items: List<Product>, layout: List<Placement>, quote: Quote }
 
 pub type Reason = needs_box(Text) | no_rate | too_many_items | no_arrangement
-pub type Fate = boxed(Packing) | oversize(Reason)
+
+// `priced_by` names the box that sets the cost, if that's more than the oversize charge.
+pub type Fate = boxed(Packing) | oversize(reason: Reason, priced_by: Text?)
 
 // `cost` is in cents.
 pub data Parcel { lines: List<Line>, fate: Fate, cost: Int }
@@ -32,7 +35,9 @@ pub fn Parcel.new(report: Report, place: Size, basket_number: Size) -> Parcel {
   basket = report.study.baskets[basket_number]
   box = report.findings.plan.groups[place].box else {
     reason = why_oversize(basket, report.study.cartons)
-    return Parcel { lines: basket.lines, fate: :oversize(reason), cost: basket.oversize_cost }
+    dearest = surcharge.dearest_box(report.study, basket_number)
+    fate = Fate.oversize(reason, dearest.map(it => report.study.cartons[it].name))
+    return Parcel { lines: basket.lines, fate, cost: basket.oversize_cost }
   }
 
   fit = basket.fits[box] else panic("an order is only assigned to a box that it fits")

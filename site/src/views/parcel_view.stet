@@ -5,19 +5,20 @@ import ../reading/settings { Settings }
 import ../report/parcels { Packing, Parcel, Reason }
 import ../rules/pricing { Quote }
 import ../rules/shop { Line }
+import ../state/choosing
 import ./pictures { OpenBox }
 
 pub view ParcelView(parcel: Parcel, settings: Settings) {
   <div class="parcel">
     match parcel.fate {
       :boxed(packing) => <Turntable packing={packing}/>
-      :oversize(reason) => <NoFit reason={reason}/>
+      :oversize(reason, _) => <NoFit reason={reason}/>
     }
     <div class="slip">
       <Contents lines={parcel.lines} settings={settings}/>
       match parcel.fate {
         :boxed(packing) => <Receipt quote={packing.quote} settings={settings}/>
-        :oversize(_) => <OversizeReceipt cost={parcel.cost} settings={settings}/>
+        :oversize(_, priced_by) => <OversizeReceipt cost={parcel.cost} priced_by={priced_by} settings={settings}/>
       }
     </div>
   </div>
@@ -97,13 +98,15 @@ view Receipt(quote: Quote, settings: Settings) {
   <p class="billing">{parcels.billing(quote, settings)}</p>
 }
 
-view OversizeReceipt(cost: Int, settings: Settings) {
+view OversizeReceipt(cost: Int, priced_by: Text?, settings: Settings) {
   <dl class="receipt">
     <div class="total"><dt>"Each order"</dt><dd>{settings.price(cost)}</dd></div>
   </dl>
   <p class="billing">
-    if cost > settings.oversize_charge.units {
-      "That's its cost in the dearest box that it fits. Your oversize charge is less, and would reward a lineup for leaving it out."
+    if priced_by is some(box) {
+      "That's its cost in {box}, the dearest box that it fits. "
+      if choosing.current.banned.has(box) { "{box} is banned, but still counts. " }
+      "Your oversize charge is less, and would reward a lineup for leaving it out."
     } else {
       "That's your oversize charge, and it counts toward the yearly cost."
     }

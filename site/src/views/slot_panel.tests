@@ -1,4 +1,5 @@
-import test_tabs { css }
+import test_tabs { css, role }
+import ../mug_and_oar
 import ../reading/inputs { Inputs }
 import ../tiny_store { open_store, open_tiny_store, tiny_inputs }
 
@@ -79,4 +80,32 @@ test "the tenth combination of items is on a second page" {
   tab.click(css(".gallery nav button", text: "2"))
   tab.click(css(".sample"))
   expect tab.texts(css(".contents strong")) == ["10 × PEG"]
+}
+
+test "an oversize order names the box that sets its cost, and says if it's banned" {
+  set_time_limit(120s)
+  tab = mug_and_oar.open_with_just_cube(mug_and_oar.store())
+  named = "That's its cost in Crate, the dearest box that it fits."
+  why = "Your oversize charge is less, and would reward a lineup for leaving it out."
+  tab.click(role(:tab, "Orders"))
+  tab.click("Open order B")
+  expect tab.texts(css(".receipt dd")) == ["$220.00"]
+  expect tab.texts(css(".billing")) == ["{named} Crate is banned, but still counts. {why}"]
+
+  tab.click("Close")
+  tab.click(role(:tab, "Lineup"))
+  tab.click("Show Oversize")
+  expect tab.texts(css(".billing")) == ["{named} Crate is banned, but still counts. {why}"]
+  tab.click("Allow Crate")
+  expect tab.texts(css(".billing")) == ["{named} {why}"]
+}
+
+test "no box is named for an oversize order that costs just the charge" {
+  set_time_limit(120s)
+  var inputs = mug_and_oar.store()
+  inputs.settings.oversize_charge = 220
+  tab = mug_and_oar.open_with_just_cube(inputs)
+  tab.click("Show Oversize")
+  expect tab.texts(css(".billing"))
+    == ["That's your oversize charge, and it counts toward the yearly cost."]
 }
