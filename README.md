@@ -34,7 +34,7 @@ currency. Any other remark over a column of numbers, as in `price (per 25)`, is 
 
 ## The rules, and how they're checked
 
-The proofs are about `site/src/rules`, and the part of `site/src/reading` that turns rows into orders.
+The proofs are about `site/src/rules`, turning rows into orders, and merging the work of two tabs.
 They say nothing of a call that panics. They take the sizes, weights, prices and settings as they
 were read, and stop short of the screens, so reading those and showing the results are only tested.
 
@@ -42,10 +42,12 @@ were read, and stop short of the screens, so reading those and showing the resul
 |-|-|-|
 | An order fits a box only if there's an arrangement | Each recorded fit has a place for every item, at its true size, with no item or padding overlapping another or a wall. That holds because the packer's answer is checked on every call. | That lengths are rounded toward not fitting. |
 | An order isn't called oversize for no reason | An order of one item is oversize just when no box of the lineup both holds it, on some face, and has a rate that takes it. | Orders of more items. No way to pack two was missed, but the packer is a heuristic, and can miss a tight arrangement of three or more. |
-| Every pasted line ends up in one order, in full | Once the text is split into rows of cells, either a problem is reported and the data doesn't count as ready, or there's just one order for each id, with as many of each product as its rows add up to. | Finding the separator, the headings and the cells, and that a stray quote hides no line, on drawn pastes. That the page waits until the data is ready. |
+| Every pasted line ends up in one order, in full | Once the text is split into rows of cells, either a problem is reported and the data doesn't count as ready, or there's just one order for each id, with as many of each product as its rows add up to. | Finding the separator, the headings and the cells, that a stray quote hides no line, and that a missed quantity or a doubled heading is reported, on drawn pastes. That the page waits until the data is ready. |
 | Every order is assigned once, or listed as oversize | Each order of a batch is tried once, with its own items. Each that's tried is listed just once: under the lineup's cheapest box that it fits, or as oversize if there's none. | Cutting the orders into batches of 250, and handing those to the worker. |
 | A parcel is priced fairly | An order in a box costs the box's price, the filler for its empty space to the nearest cent, and the cheapest rate that takes it. Its weight is its items' and its box's, and its bulk is from the box's outside. It lacks a price only if no rate takes it. The postage on empty space is what the parcel would save without that space, and is never negative. | That the settings reach the prices. |
 | Oversize orders count toward the cost | A lineup's cost is the sum over all its orders, and each box's is the sum over its own. An oversize order costs exactly the oversize charge, or its cost in the dearest catalog box that it fits if that's more, so never less than it would in another lineup. The yearly total is right to the nearest dollar, and each box's share to within one. | That each screen shows those figures, and that the catalog's swap costs agree with them. |
+| What oversize orders are said to add is what they add | The orders that are counted are just those that fit no box of the lineup and cost more than the charge, and the sum is just what they cost beyond it. The box that's named for an order costs what that order pays, and no box is named for more of the sum than the one that's said to add the most. | That the page shows those figures, and that a year's is within a dollar of what the yearly cost would drop by. |
+| Work in one tab never undoes a pin, a ban, a run or a table that it didn't touch | When a tab's change is merged with what's saved, each table, pin and ban that it didn't change stays as it's saved, and each table that it changed is taken. Adding a run never makes two share a number. | That merging keeps the runs, that tabs hear each other and merge as they save, and Discard. Two tabs take drawn steps, some with the storage full, and are compared with a model. |
 | Pins and bans are kept | A lineup has each pinned box that's in the catalog, no banned box, no box twice, and no more boxes than there's room for. Pinning, banning or releasing a box keeps every other pin and ban, and so does changing the room. | That the buttons, new data and a reload keep them, and that no two boxes share a name. |
 | The lineup is cheap | Nothing. | No single swap improves it, and on 20 small stores it equals the best of all lineups. It may not on yours. |
 | A parcel that's exactly on a rate's limit can go at that rate, and one that's over it can't | Both hold to the microgram, by weight and by bulk, with or without the empty space. | That the weights and limits are what staff wrote. That the figures beside a packing agree with its rate. |
@@ -54,13 +56,15 @@ were read, and stop short of the screens, so reading those and showing the resul
 `site/src/rules/fair_price.stet` has the rule for a parcel's price, apart from the code that it checks.
 
 The page tests read back the figures, lists and drawings for a store that's worked out by hand, in
-`site/src/tiny_store.tests`.
+`site/src/tiny_store.tests`, and for a smaller one in `site/src/mug_and_oar.tests`.
 
 ## What was decided where the brief is silent
 
 - **An oversize order** costs a flat charge that staff set. If a catalog box would cost more for that
   order, it's charged that instead, even if that box is banned. Otherwise a ban could pass for a saving.
   The order's details name that box, and say if it's banned. Where boxes tie, the smallest is named.
+  Lineup says how many of the past orders pay more than the charge, what that adds to a year, and which
+  box is named for most of that money. A box stops counting when it's taken out of the catalog.
 - **A line that can't be read** stops the search, since skipping it would lose an order or an item. So
   does an order number that a spreadsheet has rounded, such as 5.12346E+12.
 - **The separator is guessed.** If the guess leads to problems, the page tries the others on the first

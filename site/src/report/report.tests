@@ -1,5 +1,7 @@
+import ../mug_and_oar
 import ../reading/inputs { Inputs, Reading }
 import ../rules/arrangement { is_arrangement }
+import ../rules/surcharge { Surcharge }
 import ../sample/sample
 import ../tiny_store { tiny_inputs }
 import ./catalog_rows
@@ -74,4 +76,25 @@ test "a search forgets no run with other choices, whatever boxes it has" (lineup
 
   kept = runs.with_latest(earlier, report_for(tiny_inputs()))
   expect kept.size == earlier.size + 1 and kept[..earlier.size] == earlier
+}
+
+// Crate is the only box that costs more than the charge, and the lineup has no room for it.
+test "what oversize orders are said to add is what the year saves without the dear box" (
+  days: yearly.Days,
+  oars: u8,
+  crate_cents: u16,
+) {
+  var inputs = mug_and_oar.store()
+  inputs.settings.days = days
+  inputs.orders += List.filled_by(oars, i => "\n{i},OAR").join("")
+  inputs.boxes = "Cube,5,5,5,0.50"
+  without = report_for(inputs)
+  inputs.boxes += "\nCrate,32,10,10,{crate_cents / 100}.{Int(crate_cents % 100).zero_pad(2)}"
+  report = report_for(inputs)
+
+  added = Surcharge(report.study, [0])
+  saved = report.yearly(report.cost_of([0]).total()) - without.yearly_total()
+  expect (report.yearly(added.cents) - saved).abs() <= 1
+  expect (added.orders, added.worst_box())
+    == if crate_cents > 2500 { (Int(oars) + 1, some(1)) } else { (0, none) }
 }

@@ -19,9 +19,7 @@ pub live reading = Reading(@current)
 pub live is_unsaved = @current != @saved.value
 pub live is_sample = @current.orders == @sample_store.orders
 
-pub fn set_text(source: Source, text: Str) {
-  @shared.set(with_text(source, text))
-}
+pub fn set_text(source: Source, text: Str) { @shared.set(with_text(source, text)) }
 
 fn with_text(source: Source, text: Str) -> Inputs {
   var inputs = @current

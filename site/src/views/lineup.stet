@@ -1,5 +1,6 @@
 // The first screen: the lineup that was found, and what it would cost.
 import ../report/report { Report }
+import ../rules/surcharge { Surcharge }
 import ../rules/yearly
 import ../state/entries
 import ../state/screens
@@ -25,6 +26,7 @@ pub view Lineup(report: Report) {
   }
   <header class="screen-header"><Headline report={report}/><ShelfRoom/></header>
   <div class="row context"><ChoiceChips study={report.study}/><SinceLastRun report={report}/></div>
+  <SurchargeNotice report={report}/>
   <Shelf
     slots={@slots}
     settings={report.settings}
@@ -60,6 +62,21 @@ view Headline(report: Report) {
       "or {yearly.per_year(orders, settings.days).with_commas()} a year."
     </p>
   </hgroup>
+}
+
+view SurchargeNotice(report: Report) {
+  live added = Surcharge(report.study, report.findings.lineup)
+  box = @added.worst_box() else return
+  settings = report.settings
+
+  <p class="alert warning surcharge">
+    {@added.orders.with_noun("oversize order costs", "oversize orders cost")}
+    " more than your charge of {settings.price(report.study.oversize_charge)}, "
+    "which adds {settings.money(report.yearly(@added.cents))} a year. "
+    "An oversize order pays for the dearest box that it fits, even a banned one, "
+    "and {report.study.cartons[box].name} adds the most. "
+    "A box stops counting when it's taken out of the catalog."
+  </p>
 }
 
 view SinceLastRun(report: Report) {

@@ -1,4 +1,5 @@
 import test_tabs { css }
+import ../mug_and_oar { open_with_just_cube }
 import ../tiny_store { open_tiny_store, search }
 
 with test_tabs
@@ -40,4 +41,39 @@ test "a lineup that costs more than today's says so" {
   tab.click("Lineup")
   expect tab.texts(css("h1 em")) == ["$900 a year"]
   expect tab.texts(css(".headline strong")) == ["$202 more than the boxes you stock today."]
+}
+
+test "the cost that a banned crate adds is pointed out, until it's out of the catalog" {
+  set_time_limit(120s)
+  tab = open_with_just_cube(mug_and_oar.store())
+  expect tab.texts(css("h1 em")) == ["$225 a year"]
+  expect tab.texts(css(".surcharge")) == [
+    "1 oversize order costs more than your charge of $45.00, which adds $175 a year. "
+      + "An oversize order pays for the dearest box that it fits, even a banned one, "
+      + "and Crate adds the most. A box stops counting when it's taken out of the catalog.",
+  ]
+
+  tab.click("Your data")
+  tab.type("Box catalog", "Cube,5,5,5,0.50\nTube,32,3,3,2")
+  search(tab)
+  expect (tab.texts(css("h1 em")), tab.count(css(".surcharge"))) == (["$50 a year"], 0)
+  tab.click("Show Oversize")
+  expect tab.texts(css(".receipt dd")) == ["$45.00"]
+}
+
+// Beyond the charge, the oar costs $175 in Crate, and each tray $75 in Flat. The pole fits nothing.
+test "the box that adds the most is the one whose orders add up to most, over a year" {
+  set_time_limit(120s)
+  var inputs = mug_and_oar.store()
+  inputs.products += "\nTRAY,15,15,1,1\nPOLE,90,1,1,1"
+  inputs.orders += "\nC,TRAY\nD,TRAY\nE,TRAY\nF,POLE"
+  inputs.boxes += "\nFlat,16,16,2,114"
+  inputs.settings.days = 73
+  tab = open_with_just_cube(inputs)
+  notice = css(".surcharge")
+  expect tab.texts(notice)[0].starts_with("4 oversize orders cost more")
+  expect tab.has_text(notice, "adds $2,000 a year") and tab.has_text(notice, "Flat adds the most")
+
+  // With all five at the charge, the year would cost $1,147.50.
+  expect tab.texts(css("h1 em")) == ["$3,148 a year"]
 }

@@ -18,7 +18,11 @@ pub view ParcelView(parcel: Parcel, settings: Settings) {
       <Contents lines={parcel.lines} settings={settings}/>
       match parcel.fate {
         :boxed(packing) => <Receipt quote={packing.quote} settings={settings}/>
-        :oversize(_, priced_by) => <OversizeReceipt cost={parcel.cost} priced_by={priced_by} settings={settings}/>
+        :oversize(_, priced_by) => <OversizeReceipt
+          cost={parcel.cost}
+          priced_by={priced_by}
+          settings={settings}
+        />
       }
     </div>
   </div>
