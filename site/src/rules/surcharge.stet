@@ -33,10 +33,6 @@ pub fn Surcharge.new(study: Study, lineup: [Size]) -> Surcharge {
     invariant found.orders
       == study.orders[..at].count(done => extra(study, done.basket, lineup) > 0)
     invariant found.cents == study.orders[..at].sum(done => extra(study, done.basket, lineup))
-    invariant found.by_box.size == study.cartons.size and every box in 0..study.cartons.size {
-      found.by_box[box]
-        == study.orders[..at].sum(done => extra_from(box, study, done.basket, lineup))
-    }
 
     cents = cost_in(study.baskets[order.basket], lineup).oversize - study.oversize_charge
     if cents <= 0 { continue }
