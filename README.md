@@ -46,7 +46,7 @@ were read, and stop short of the screens, so reading those and showing the resul
 | Every order is assigned once, or listed as oversize | Each order of a batch is tried once, with its own items. Each that's tried is listed just once: under the lineup's cheapest box that it fits, or as oversize if there's none. | Cutting the orders into batches of 250, and handing those to the worker. |
 | A parcel is priced fairly | An order in a box costs the box's price, the filler for its empty space to the nearest cent, and the cheapest rate that takes it. Its weight is its items' and its box's, and its bulk is from the box's outside. It lacks a price only if no rate takes it. The postage on empty space is what the parcel would save without that space, and is never negative. | That the settings reach the prices. |
 | Oversize orders count toward the cost | A lineup's cost is the sum over all its orders, and each box's is the sum over its own. An oversize order costs exactly the oversize charge, or its cost in the dearest catalog box that it fits if that's more, so never less than it would in another lineup. The yearly total is right to the nearest dollar, and each box's share to within one. | That each screen shows those figures, and that the catalog's swap costs agree with them. |
-| What oversize orders are said to add is what they add | The orders that are counted are just those that fit no box of the lineup and cost more than the charge, and the sum is just what they cost beyond it. The box that's named for an order costs what that order pays, and no box is named for more of the sum than the one that's said to add the most. | That the page shows those figures, and that a year's is within a dollar of what the yearly cost would drop by. |
+| What oversize orders are said to add is what they add | The orders that are counted are just those that fit no box of the lineup and cost more than the charge, and the sum is just what they cost beyond it. The box that's named for an order costs what that order pays, and no box is named for more of the sum than the one that's said to add the most. | That the page shows those figures, and that a year's is within a dollar of what would be saved if they paid just the charge. |
 | Work in one tab never undoes a pin, a ban, a run or a table that it didn't touch | When a tab's change is merged with what's saved, each table, pin and ban that it didn't change stays as it's saved, and each table that it changed is taken. Adding a run never makes two share a number. | That merging keeps the runs, that tabs hear each other and merge as they save, and Discard. Two tabs take drawn steps, some with the storage full, and are compared with a model. |
 | Pins and bans are kept | A lineup has each pinned box that's in the catalog, no banned box, no box twice, and no more boxes than there's room for. Pinning, banning or releasing a box keeps every other pin and ban, and so does changing the room. | That the buttons, new data and a reload keep them, and that no two boxes share a name. |
 | The lineup is cheap | Nothing. | No single swap improves it, and on 20 small stores it equals the best of all lineups. It may not on yours. |
