@@ -82,6 +82,23 @@ test "Discard takes back a tab's own changes, and not another's" {
   expect chips(first) == ["Pinned: Cube"] and not first.is_visible("Discard")
 }
 
+test "two tabs that search at once both keep their runs" {
+  set_time_limit(120s)
+  (first, second) = two_tabs()
+  first.click("Ban Cube")
+  first.click("Run the search")
+  second.click("Ban Tube")
+  expect first.is_visible("Stop")
+  search(second)
+  expect (yearly_cost(first), yearly_cost(second)) == ("$228 a year", "$440 a year")
+  expect first.is_visible("Run the search") and not first.is_visible("Discard")
+  for tab in [first, second] {
+    tab.click(role(:tab, "Compare"))
+    expect tab.texts(css(".description strong")) == ["Run 1", "Run 2", "Run 3"]
+    expect tab.texts(css(".total")).sorted() == ["$13", "$228", "$440"]
+  }
+}
+
 test "a tab that has missed another's news still keeps its ban and its run" {
   set_time_limit(120s)
   tab = open_store(mug_and_oar.store())
