@@ -71,8 +71,8 @@ The page tests read back the figures, lists and drawings for a store that's work
   line, and keeps the one that lets it read the most.
 - **A cell in quotes** can run over several lines, unless one of them would make a good row. That's
   reported, since a stray quote would otherwise swallow it.
-- **Of two different headings for one column,** "inside length" beats "length", "unit price" beats "price", and
-  a rate's "up to" beats "weight". "Name" is an order's number only in an export from Shopify.
+- **Of two different headings for one column,** "inside length" beats "length", "unit price" beats
+  "price", and a rate's "up to" beats "weight". "Name" is an order's number only in a Shopify export.
 - **Items are rigid blocks** that may lie on any face. Each has its own padding on all six faces, and
   neighbors don't share it. Filler is assumed to hold them in place, and to weigh nothing.
 - **An order ships in one box.** One that no rate takes is oversize. So is one of over 120 items, even
@@ -91,8 +91,8 @@ The page tests read back the figures, lists and drawings for a store that's work
 - **A divisor** is under 1,000 for inches, and at least that for centimeters. Any other is refused in
   a rate's line. Settings only warns of it, so that a very large one can turn off billing by bulk.
 - **A column that's read can't be headed twice.** A second heading that differs only in its capitals,
-  its punctuation or its unit of length or weight stops the search, as `weight (oz)` does beside
-  `weight (lb)`, since the two may add up or repeat each other.
+  its unit of length or weight, or marks such as `_` and `-` stops the search, as `weight (oz)` does
+  beside `weight (lb)`, since the two may add up or repeat each other.
 - **Orders with no quantity column** stop the search if an unused heading contains "quantity" or "qty",
   as `qty_ordered` does. A column such as `quantity (refunded)` doesn't count as the quantity.
 - **Any other unused column only warns,** a zone's included. Rates with a `zone` column all go
