@@ -24,13 +24,35 @@ It opens on a made-up kitchen store.
 | Table | Columns | Optional columns |
 |-|-|-|
 | Products | sku, length, width, height, weight | padding, name |
-| Past orders | order, sku | quantity |
+| Past orders | order, sku | quantity, zone |
 | Box catalog | box, inside length, width, height, price | weight, stocked (yes, if you stock it today) |
-| Carrier rates | up to (a weight), price | service, divisor |
+| Carrier rates | up to (a weight), price | service, divisor, zone, bulk over, max length, fee, fee over |
 
 Cells can be split by commas, semicolons or tabs. With headings, columns can be in any order. A cell
 or a heading can name its unit, as in `340 g` or `weight (oz)`. A price's heading can name a common
 currency. Any other remark over a column of numbers, as in `price (per 25)`, is refused.
+
+### Zones and size rules
+
+These columns are only read under their headings. `Weight Not Over` is read as `up to`.
+
+- **A rate** may have a `zone`, and with none it serves every zone. Or, in place of `price`, the card
+  has a column for each zone, headed `Zone 2`, `Zone 3` and so on, where a blank means that the rate
+  doesn't serve it. Such columns beside `price` or `zone` stop the search, as does a zone headed twice.
+- **A zone's name** is any text. Capitals and a leading word "zone" make no difference.
+- **An order's zone** can be on any of its lines, or else it's the setting "Usual zone". The search
+  stops if an order has two zones, none, or one that no rate names. If the rates name no zones, the
+  orders' are unused. An order's box, its cost and whether it's oversize all go by its own zone.
+- **`bulk over`** is in the store's cubic inches or centimeters. A parcel no larger goes at that rate
+  by its weight alone.
+- **`max length`** is the longest side that the rate takes.
+- **`fee`** is added when the longest side is over **`fee over`**, and one without the other stops the
+  search. The cheapest rate is chosen with its fee, which counts as postage.
+- **Size rules go by the outside,** with each side rounded up, and a parcel on a limit isn't over it.
+  Without its empty space, a parcel keeps its length, and its volume may come under `bulk over`.
+
+When the rates have zones, Lineup lists each zone's orders and yearly cost, and Orders, its download
+and each packing's price give the zone. A packing says if its bulk wasn't counted, and gives any fee.
 
 ## The rules, and how they're checked
 
@@ -95,8 +117,7 @@ The page tests read back the figures, lists and drawings for a store that's work
   beside `weight (lb)`, since the two may add up or repeat each other.
 - **Orders with no quantity column** stop the search if an unused heading contains "quantity" or "qty",
   as `qty_ordered` does. A column such as `quantity (refunded)` doesn't count as the quantity.
-- **Any other unused column only warns,** a zone's included. Rates with a `zone` column all go
-  at the cheapest zone, so paste those of a typical one.
+- **Any other unused column only warns.**
 - **A price** is rounded to the nearest cent.
 - **A pinned box still costs its price.** To count it as paid for, set that to 0 in the catalog.
 - **A place on the shelf stays empty** if no box would help there.
