@@ -70,9 +70,19 @@ pub fn Reason.sentence(self) -> Text {
 pub fn billing(quote: Quote, settings: Settings) -> Text {
   limit = quote.rate.up_to
   weight = settings.weight_within(quote.weight, limit)
-  bulk = settings.weight_within(quote.bulk_weight, limit)
-  "It weighs {weight}, and its bulk counts as {bulk}. "
+  bulk: Text = match quote.bulk_weight {
+    some(counted) => "its bulk counts as {settings.weight_within(counted, limit)}"
+    none => "it's small enough that its bulk wasn't counted"
+  }
+
+  var text = "It weighs {weight}, and {bulk}. "
     + "It goes at the {quote.rate.service} rate for {settings.weight(limit)}."
+  if quote.fee > 0 and quote.rate.fee is some(fee) {
+    text.add(" Its postage includes a fee of {settings.price(quote.fee)}, ")
+    text.add("since it's over {settings.length(fee.over)} long.")
+  }
+
+  text
 }
 
 pub fn contents(lines: [Line]) -> Text { lines.map(line => counted(line)).join(", ") }

@@ -36,33 +36,59 @@ pub spec fn bulk_weight(volume: Int, rate: Rate, tariff: Tariff) -> Int {
   volume * tariff.unit_weight / 1_000_000 / rate.divisor
 }
 
-pub spec fn takes(rate: Rate, weight: Int, volume: Int, tariff: Tariff) -> Bool {
-  weight <= rate.up_to and bulk_weight(volume, rate, tariff) <= rate.up_to
+pub spec fn outer_length(carton: Carton, tariff: Tariff) -> Int {
+  max(
+    outer_side(carton.inside.length, tariff.wall),
+    max(outer_side(carton.inside.width, tariff.wall), outer_side(carton.inside.height, tariff.wall)),
+  )
 }
 
-pub spec fn has_rate(contents: Goods, carton: Carton, tariff: Tariff) -> Bool {
-  any rate in tariff.rates {
-    takes(rate, contents.weight + carton.weight, outer_volume(carton, tariff), tariff)
+// All that a carrier goes by. `length` is the longest side.
+pub spec data Shipment { weight: Int, volume: Int, length: Int }
+
+pub spec fn shipment(contents: Goods, carton: Carton, tariff: Tariff) -> Shipment {
+  Shipment {
+    weight: contents.weight + carton.weight,
+    volume: outer_volume(carton, tariff),
+    length: outer_length(carton, tariff),
   }
 }
 
-pub spec fn is_least_postage(postage: Int, weight: Int, volume: Int, tariff: Tariff) -> Bool {
+pub spec fn is_by_weight_alone(rate: Rate, volume: Int) -> Bool {
+  rate.bulk_over is some(most) and volume <= most
+}
+
+pub spec fn takes(rate: Rate, sent: Shipment, tariff: Tariff) -> Bool {
+  sent.weight <= rate.up_to
+    and (is_by_weight_alone(rate, sent.volume)
+      or bulk_weight(sent.volume, rate, tariff) <= rate.up_to)
+    and if rate.max_length is some(most) { sent.length <= most }
+}
+
+pub spec fn fee_for(rate: Rate, length: Int) -> Int {
+  if rate.fee is some(fee) and length > fee.over { fee.price } else { 0 }
+}
+
+pub spec fn has_rate(contents: Goods, carton: Carton, tariff: Tariff) -> Bool {
+  any rate in tariff.rates { takes(rate, shipment(contents, carton, tariff), tariff) }
+}
+
+pub spec fn is_least_postage(postage: Int, sent: Shipment, tariff: Tariff) -> Bool {
   (any rate in tariff.rates {
-    takes(rate, weight, volume, tariff) and rate.price == postage
+    takes(rate, sent, tariff) and rate.price + fee_for(rate, sent.length) == postage
   })
     and every rate in tariff.rates {
-      if takes(rate, weight, volume, tariff) { postage <= rate.price }
+      if takes(rate, sent, tariff) { postage <= rate.price + fee_for(rate, sent.length) }
     }
 }
 
-// The filler is rounded to the nearest cent.
+// Without its empty space, a parcel keeps its length. The filler is rounded to the nearest cent.
 pub spec fn is_cost_of(cost: Cost, contents: Goods, carton: Carton, tariff: Tariff) -> Bool {
-  weight = contents.weight + carton.weight
-  volume = outer_volume(carton, tariff)
+  sent = shipment(contents, carton, tariff)
   empty = room_in(carton) - contents.volume
   cost.boxes == carton.price
-    and is_least_postage(cost.postage + cost.air_postage, weight, volume, tariff)
-    and is_least_postage(cost.postage, weight, volume - empty, tariff)
+    and is_least_postage(cost.postage + cost.air_postage, sent, tariff)
+    and is_least_postage(cost.postage, Shipment { ..sent, volume: sent.volume - empty }, tariff)
     and cost.filler
       == (empty * tariff.filler_price + tariff.filler_volume / 2) / tariff.filler_volume
     and cost.oversize == 0
@@ -74,19 +100,29 @@ pub proof fn has_one_cost(a: Cost, b: Cost, contents: Goods, carton: Carton, tar
   claim a == b
 }
 
-// This is the harm that staff would see. Making a parcel lighter or smaller never loses it a rate,
-// so it never raises the postage.
-pub proof fn less_never_costs_more(rate: Rate, less: Goods, more: Goods, tariff: Tariff) {
-  require less.weight <= more.weight and less.volume <= more.volume
-  require takes(rate, more.weight, more.volume, tariff)
-  claim takes(rate, less.weight, less.volume, tariff)
+// This is the harm that staff would see. Making a parcel lighter, smaller or shorter never loses
+// it a rate or adds a fee, so it never raises the postage.
+pub proof fn less_never_costs_more(rate: Rate, less: Shipment, more: Shipment, tariff: Tariff) {
+  require less.weight <= more.weight and less.volume <= more.volume and less.length <= more.length
+  require takes(rate, more, tariff)
+  claim takes(rate, less, tariff) and fee_for(rate, less.length) <= fee_for(rate, more.length)
 }
 
 // Rounding never puts a bulk that's on a limit over it, and never hides a whole microgram.
-pub proof fn limits_are_exact(rate: Rate, volume: Int, tariff: Tariff) {
-  require volume >= 0
-  claim takes(rate, rate.up_to, volume, tariff)
-    == (volume * tariff.unit_weight < (rate.up_to + 1) * rate.divisor * 1_000_000)
+pub proof fn limits_are_exact(rate: Rate, sent: Shipment, tariff: Tariff) {
+  require sent.weight == rate.up_to and sent.volume >= 0
+  require if rate.max_length is some(most) { sent.length == most }
+  claim takes(rate, sent, tariff)
+    == (sent.volume * tariff.unit_weight < (rate.up_to + 1) * rate.divisor * 1_000_000
+      or (rate.bulk_over is some(most) and sent.volume <= most))
+}
+
+// A rate with no size rules goes by just the weight and the bulk, and costs just its price.
+pub proof fn plain_rates_have_no_size_rules(rate: Rate, sent: Shipment, tariff: Tariff) {
+  require rate.bulk_over is none and rate.max_length is none and rate.fee is none
+  claim takes(rate, sent, tariff)
+    == (sent.weight <= rate.up_to and bulk_weight(sent.volume, rate, tariff) <= rate.up_to)
+  claim fee_for(rate, sent.length) == 0
 }
 
 // The filler is never off by more than half a cent.

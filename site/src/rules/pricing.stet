@@ -1,6 +1,8 @@
 // What it costs to send some items in a box, and how much of that pays for empty space.
-import ./fair_price { Goods, bulk_weight, goods, has_rate, is_cost_of, outer_volume }
-import ./measures { Dimensions, length_scale, volume_scale }
+import ./fair_price {
+  Goods, bulk_weight, fee_for, goods, has_rate, is_by_weight_alone, is_cost_of, takes,
+}
+import ./measures { Dimensions, Price, length_scale, volume_scale }
 import ./shop { Carton, Product, Rate, Tariff }
 
 // In cents. `postage` is what the carrier would charge if the parcel had no empty space, and
@@ -48,20 +50,27 @@ pub fn load_of(items: [Product]) -> Load {
   }
 }
 
-// `weight` is what the parcel weighs, and `bulk_weight` is what its size counts as at this rate.
-pub data Quote { rate: Rate, weight: Int, bulk_weight: Int, cost: Cost }
+// `weight` is what the parcel weighs, and `bulk_weight` is what its size counts as at this rate, or
+// none if that isn't counted. `fee` is the part of the postage that's for its length.
+pub data Quote { rate: Rate, weight: Int, bulk_weight: Int?, fee: Price, cost: Cost }
 
-// Returns none if the parcel is too heavy or too bulky for every rate.
+// Returns none if the parcel is too heavy, too bulky or too long for every rate.
 pub fn quote(load: Load, carton: Carton, tariff: Tariff) -> Quote? {
   require load.volume <= carton.inside.volume()
 
+  spec sent = fair_price.shipment(load.goods(), carton, tariff)
   claim (result is not none) == has_rate(load.goods(), carton, tariff)
   claim if result is some(found) { is_cost_of(found.cost, load.goods(), carton, tariff) }
 
-  // The rate that staff are shown is on the card, and the bulk is that of the box's outside.
+  // The rate that staff are shown is on the card, and the bulk and the fee go by the box's outside.
   claim if result is some(found) {
     tariff.rates.has(found.rate)
-      and found.bulk_weight == bulk_weight(outer_volume(carton, tariff), found.rate, tariff)
+      and takes(found.rate, sent, tariff)
+      and found.fee == fee_for(found.rate, sent.length)
+      and (found.bulk_weight is none) == is_by_weight_alone(found.rate, sent.volume)
+      and if found.bulk_weight is some(bulk) {
+        bulk == bulk_weight(sent.volume, found.rate, tariff)
+      }
   }
 
   // Empty space is never a saving.
@@ -69,33 +78,39 @@ pub fn quote(load: Load, carton: Carton, tariff: Tariff) -> Quote? {
 
   // Splitting the postage in two loses none of it.
   claim if result is some(found) {
-    found.cost.in_all() == carton.price + found.rate.price + found.cost.filler
+    found.cost.in_all() == carton.price + found.rate.price + found.fee + found.cost.filler
   }
 
   // The weight and the bulk that staff are shown are within the rate that they're charged.
   claim if result is some(found) {
     found.weight == load.weight + carton.weight
       and found.weight <= found.rate.up_to
-      and found.bulk_weight <= found.rate.up_to
+      and if found.bulk_weight is some(bulk) { bulk <= found.rate.up_to }
   }
 
-  weight = load.weight + carton.weight
-  volume = measured_by_carrier(carton.inside.grown_by(tariff.wall)).volume()
+  outside = measured_by_carrier(carton.inside.grown_by(tariff.wall))
+  (weight, length) = (load.weight + carton.weight, outside.laid_flat().length)
   empty = carton.inside.volume() - load.volume
-  bulk = bulk_of(volume, tariff)
-  rate = tariff.rates[try cheapest_rate(tariff.rates, weight, bulk)]
+  whole = Measures(weight, outside.volume(), length, tariff)
+  snug = Measures(weight, outside.volume() - empty, length, tariff)
+  rate = tariff.rates[try cheapest_rate(tariff.rates, whole)]
   proof fair_price.less_never_costs_more(
     rate,
-    Goods { weight, volume: volume - empty },
-    Goods { weight, volume },
+    fair_price.Shipment { ..sent, volume: snug.volume },
+    sent,
     tariff,
   )
-  snug = cheapest_rate(tariff.rates, weight, bulk_of(volume - empty, tariff))
-    else panic("a rate that takes a parcel takes a smaller one")
-  postage = tariff.rates[snug].price
-  filler = filler_cost(empty, tariff)
-  cost = Cost { boxes: carton.price, postage, air_postage: rate.price - postage, filler }
-  Quote { rate, weight, bulk_weight: bulk / rate.divisor, cost }
+  snug_rate =
+    cheapest_rate(tariff.rates, snug) else panic("a rate that takes a parcel takes a smaller one")
+  postage = postage_at(tariff.rates[snug_rate], length)
+  air_postage = postage_at(rate, length) - postage
+  Quote {
+    rate,
+    weight,
+    bulk_weight: if counts_bulk(rate, whole) { whole.bulk / rate.divisor } else { none },
+    fee: fee_at(rate, length),
+    cost: Cost { boxes: carton.price, postage, air_postage, filler: filler_cost(empty, tariff) },
+  }
 }
 
 // Carriers round each side up to a whole inch or centimeter.
@@ -109,28 +124,46 @@ fn filler_cost(empty: Size, tariff: Tariff) -> Int {
   Int((i128(empty) * tariff.filler_price + tariff.filler_volume / 2) / tariff.filler_volume)
 }
 
-// The weight that a volume counts as, before it's divided by a rate's divisor.
-fn bulk_of(volume: Int, tariff: Tariff) -> Int {
-  Int(i128(volume) * tariff.unit_weight / volume_scale)
+// `length` is a parcel's longest side. `bulk` is the weight that its volume counts as, before
+// that's divided by a rate's divisor.
+data Measures { weight: Int, volume: Int, length: Int, bulk: Int }
+
+fn Measures.new(weight: Int, volume: Int, length: Int, tariff: Tariff) -> Measures {
+  Measures { weight, volume, length, bulk: Int(i128(volume) * tariff.unit_weight / volume_scale) }
 }
 
-// A parcel has to be within a rate's limit both by its weight and by its bulk.
-fn carries(rate: Rate, weight: Int, bulk: Int) -> Bool {
-  weight <= rate.up_to and bulk / rate.divisor <= rate.up_to
+fn counts_bulk(rate: Rate, parcel: Measures) -> Bool {
+  if rate.bulk_over is some(limit) { parcel.volume > limit } else { true }
 }
 
-fn cheapest_rate(rates: [Rate], weight: Int, bulk: Int) -> Size? {
-  claim (result is none) == every rate in rates { not carries(rate, weight, bulk) }
+// A parcel has to be within a rate's limits by its weight, its bulk and its length.
+fn carries(rate: Rate, parcel: Measures) -> Bool {
+  if parcel.weight > rate.up_to { return false }
+  if counts_bulk(rate, parcel) and parcel.bulk / rate.divisor > rate.up_to { return false }
+  if rate.max_length is some(limit) { parcel.length <= limit } else { true }
+}
+
+fn fee_at(rate: Rate, length: Int) -> Price {
+  if rate.fee is some(fee) and length > fee.over { fee.price } else { 0 }
+}
+
+fn postage_at(rate: Rate, length: Int) -> Int { rate.price + fee_at(rate, length) }
+
+fn cheapest_rate(rates: [Rate], parcel: Measures) -> Size? {
+  claim (result is none) == every rate in rates { not carries(rate, parcel) }
   claim if result is some(best) {
-    best < rates.size and carries(rates[best], weight, bulk) and every rate in rates {
-      if carries(rate, weight, bulk) { rates[best].price <= rate.price }
+    best < rates.size and carries(rates[best], parcel) and every rate in rates {
+      if carries(rate, parcel) {
+        postage_at(rates[best], parcel.length) <= postage_at(rate, parcel.length)
+      }
     }
   }
 
-  var cheapest: Size? = none
+  var cheapest: Size? = none, lowest = 0
   for i, rate in rates {
-    if cheapest is some(best) and rates[best].price <= rate.price { continue }
-    if carries(rate, weight, bulk) { cheapest = i }
+    postage = postage_at(rate, parcel.length)
+    if cheapest is not none and lowest <= postage { continue }
+    if carries(rate, parcel) { (cheapest, lowest) = (i, postage) }
   }
 
   cheapest

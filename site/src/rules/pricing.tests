@@ -1,5 +1,6 @@
 import ./fixtures { cube_box, inches, item, simple_tariff }
 import ./measures { pound }
+import ./shop { Fee }
 
 fn cube_load(side: Int, weight: Int) -> Load {
   load_of([item(inches(side, side, side), weight: weight)])
@@ -35,4 +36,38 @@ test "a parcel past the end of the rate card has no price" {
   expect quote(cube_load(5, 20 * pound), cube_box(5), simple_tariff()) is not none
   expect quote(cube_load(5, 20 * pound + 1), cube_box(5), simple_tariff()) is none
   expect quote(cube_load(5, pound), cube_box(13), simple_tariff()) is none
+}
+
+// A $1 rate that takes a pound, and a $9 one that takes 20.
+fn two_rates() -> Tariff {
+  rates = simple_tariff().rates
+  Tariff { ..simple_tariff(), rates: [rates[0], Rate { ..rates[19], price: 900 }], filler_price: 0 }
+}
+
+test "bulk isn't counted up to its limit, which a parcel with no empty space may come under" {
+  var tariff = two_rates()
+  tariff.rates[0].bulk_over = inches(10, 10, 10).volume()
+  on_it = quote(cube_load(5, pound), cube_box(10), tariff) else panic("it has a rate")
+  expect (on_it.bulk_weight, on_it.cost) == (none, Cost { boxes: 100, postage: 100 })
+
+  tariff.rates[0].bulk_over = inches(10, 10, 10).volume() - 1
+  over = quote(cube_load(5, pound), cube_box(10), tariff) else panic("it has a rate")
+  expect over.bulk_weight == 10 * pound
+  expect over.cost == Cost { boxes: 100, postage: 100, air_postage: 800 }
+}
+
+test "a rate's longest side goes by the outside, rounded up, even with no empty space" {
+  var tariff = Tariff { ..two_rates(), wall: 1 }
+  tariff.rates[0].max_length = 400
+  expect quote(cube_load(1, pound), cube_box(3), tariff)?.cost == Cost { boxes: 100, postage: 100 }
+  tariff.rates[0].max_length = 399
+  expect quote(cube_load(1, pound), cube_box(3), tariff)?.cost == Cost { boxes: 100, postage: 900 }
+}
+
+test "the cheapest rate is chosen with its fee, which counts as postage" {
+  (price, over, postage, fee) = each((799, 299, 899, 799), (801, 299, 900, 0), (801, 300, 100, 0))
+  var tariff = two_rates()
+  tariff.rates[0].fee = Fee { price, over }
+  found = quote(cube_load(1, pound), cube_box(3), tariff) else panic("it has a rate")
+  expect (found.fee, found.cost) == (fee, Cost { boxes: 100, postage })
 }

@@ -15,8 +15,20 @@ pub data Carton {
   is_stocked_today: Bool = false,
 }
 
-// One line of a carrier's rate card.
-pub data Rate { service: Text, up_to: Weight, divisor: Divisor, price: Price }
+// What a rate adds for a parcel whose longest side is `over` this length.
+pub data Fee { price: Price, over: Size }
+
+// One price on a carrier's rate card. A parcel's bulk isn't counted unless its volume is over
+// `bulk_over`.
+pub data Rate {
+  service: Text,
+  up_to: Weight,
+  divisor: Divisor,
+  price: Price,
+  bulk_over: Size? = none,
+  max_length: Size? = none,
+  fee: Fee? = none,
+}
 
 // All that a parcel's cost depends on, other than its box and its contents. `unit_weight` is the
 // pound or the kilogram that the rates' divisors are for, `wall` is the cardboard's thickness, and
