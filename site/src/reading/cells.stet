@@ -57,9 +57,19 @@ pub fn weight(row: Row, column: Str, system: Units) -> Weight {
     else fail unreadable(row, column, "from 0 to 10,000 {system.weight_unit}")
 }
 
-pub fn price(row: Row) -> Price {
-  units.price(plain_number(row, "price"))
-    else fail unreadable(row, "price", "an amount such as 1.25")
+pub fn length_limit(row: Row, column: Str, system: Units) -> Size {
+  system.length_limit(measured(row, column))
+    else fail unreadable(row, column, "a length such as 22 {system.length_unit}")
+}
+
+pub fn volume_limit(row: Row, column: Str, system: Units) -> Size {
+  units.volume_limit(plain_number(row, column))
+    else fail unreadable(row, column, "a plain number of {system.length_unit}³, such as 1728")
+}
+
+pub fn price(row: Row, column: Str) -> Price {
+  units.price(plain_number(row, column))
+    else fail unreadable(row, column, "an amount such as 1.25")
 }
 
 pub fn count(row: Row, column: Str, most: Int) -> Int {

@@ -8,7 +8,8 @@ pub data Problem { line: Size, message: Text }
 // `name` is the usual heading, and `aliases` are others that exports use, the likeliest first. The
 // `preferred` ones say more than `name` does, as "inside length" does beside "length".
 // `harmless` has the remarks in brackets that don't change what its cells mean. A heading that
-// has one of the `telltales` in it was probably meant for this column.
+// has one of the `telltales` in it was probably meant for this column. One that `needs_heading` has
+// no place in a table without headings.
 pub data Column {
   name: Text,
   preferred: List<Text> = [],
@@ -16,6 +17,7 @@ pub data Column {
   harmless: List<Text> = [],
   telltales: List<Text> = [],
   is_required: Bool = true,
+  needs_heading: Bool = false,
 }
 
 // `cells` has those that aren't blank, by their columns' names.
@@ -202,9 +204,9 @@ fn without_unit(heading: Str) -> List<Text> {
 }
 
 fn header_in_order(columns: [Column]) -> Header {
-  found =
-    List.filled_by(columns.size, position => FoundColumn { name: columns[position].name, position })
-  Header { columns: found, width: columns.size }
+  names = columns.filter(column => not column.needs_heading).map(column => column.name)
+  found = List.filled_by(names.size, position => FoundColumn { name: names[position], position })
+  Header { columns: found, width: names.size }
 }
 
 // A heading with a remark, such as "order (date)", is likelier to be about something else.

@@ -2,7 +2,7 @@
 import unicode
 import ../rules/gathering { PastedLine, gather, is_gathered }
 import ../rules/measures { Divisor, Thickness }
-import ../rules/shop { Carton, Order, Product, Rate }
+import ../rules/shop { Carton, Fee, Order, Product, Rate }
 import ./cells { BadRow }
 import ./sheet { Column, Problem, Row, Sheet }
 import ./units { Units }
@@ -51,10 +51,14 @@ const box_columns: List<Column> = [
 ]
 
 const rate_columns: List<Column> = [
-  Column { name: "weight", preferred: ["up to", "max weight"] },
+  Column { name: "weight", preferred: ["up to", "max weight", "weight not over"] },
   Column { name: "price", aliases: ["rate", "cost"], harmless: currencies },
   Column { name: "service", aliases: ["carrier"], is_required: false },
   Column { name: "divisor", aliases: ["dim divisor", "dim factor"], is_required: false },
+  Column { name: "bulk over", is_required: false, needs_heading: true },
+  Column { name: "max length", is_required: false, needs_heading: true },
+  Column { name: "fee", harmless: currencies, is_required: false, needs_heading: true },
+  Column { name: "fee over", is_required: false, needs_heading: true },
 ]
 
 pub fn products(text: Str, units: Units, usual_padding: Thickness) -> Sheet<Product> {
@@ -146,7 +150,7 @@ fn boxes_in(split: Sheet<Row>, units: Units) -> Sheet<Carton> {
   read_rows(split, row => Carton {
     name: box_name(row, edit seen),
     inside: cells.dimensions(row, units, :down),
-    price: cells.price(row),
+    price: cells.price(row, "price"),
     weight: if row.cells.has("weight") { cells.weight(row, "weight", units) } else { 0 },
     is_stocked_today: is_stocked(row),
   })
@@ -178,9 +182,21 @@ fn rates_in(split: Sheet<Row>, units: Units, usual_divisor: Divisor) -> Sheet<Ra
   read_rows(split, row => Rate {
     service: row.cells.get("service")?.text else "Standard",
     up_to: cells.weight(row, "weight", units),
-    price: cells.price(row),
+    price: cells.price(row, "price"),
     divisor: if row.cells.has("divisor") { divisor(row, units) } else { usual_divisor },
+    bulk_over: row.cells.get("bulk over").map(_ => cells.volume_limit(row, "bulk over", units)),
+    max_length: row.cells.get("max length").map(_ => cells.length_limit(row, "max length", units)),
+    fee: fee(row, units),
   })
+}
+
+fn fee(row: Row, units: Units) -> Fee? {
+  if row.cells.has("fee") != row.cells.has("fee over") {
+    fail BadRow { message: "Give both a “fee” and the length “fee over”, or neither." }
+  }
+
+  if not row.cells.has("fee") { return none }
+  Fee { price: cells.price(row, "fee"), over: cells.length_limit(row, "fee over", units) }
 }
 
 fn divisor(row: Row, units: Units) -> Divisor {

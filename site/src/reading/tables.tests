@@ -478,3 +478,52 @@ test "a column that isn't read may be headed twice, and so may a price in two cu
   expect found.rows == [Carton { name: "A", inside: inches(6, 5, 4), price: 100 }]
   expect found.unused == ["length (in)", "length (cm)", "price (EUR)", "note", "Note"]
 }
+
+test "a rate may have size rules, and a blank cell means none" {
+  found = rates(
+    "Weight Not Over (oz),price,Bulk over,max_length (cm),Fee ($),fee over\n16,5,1728.5,81.28,4,2 ft\n16,6",
+    :imperial,
+    139,
+  )
+  plain = Rate { service: "Standard", up_to: pound, divisor: 139, price: 600 }
+  fee = Fee { price: 400, over: 2400 }
+  expect found.rows
+    == [Rate { ..plain, price: 500, bulk_over: 1_728_500_000, max_length: 3200, fee }, plain]
+  expect (found.problems, found.unused) == ([], [])
+}
+
+test "each bad size rule is reported" {
+  found = rates(
+    "up to,price,bulk over,max length,fee,fee over\n1,5,1 ft\n1,5,,2 lb\n1,5,,,4\n1,5,,,,22\n1,5,,,x,22",
+    :imperial,
+    139,
+  )
+  expect complaints(found.problems) == [
+    "2: The bulk over “1 ft” isn't a plain number of in³, such as 1728.",
+    "3: The max length “2 lb” isn't a length such as 22 in.",
+    "4: Give both a “fee” and the length “fee over”, or neither.",
+    "5: Give both a “fee” and the length “fee over”, or neither.",
+    "6: The fee “x” isn't an amount such as 1.25.",
+  ]
+}
+
+test "a size rule isn't read without a heading, or under a remark that could change it" {
+  text = each(
+    "1,5,Post,139,1728",
+    "up to,price,bulk over (cu ft)\n1,5,1",
+    "up to,price,bulk over (cm)\n1,5,1",
+    "up to,price,max length (with girth)\n1,5,108",
+    "up to,price,fee (per lb),fee over\n1,5,1,22",
+  )
+  expect rates(text, :imperial, 139).problems.size == 1
+}
+
+test "any length limit is read exactly in the other units, and one just under it is less" (
+  whole: u8,
+) {
+  cm = (Int(whole) + 1) * 254
+  cells = [cm, cm - 1].map(it => "1,5,{it / 100}.{(it % 100).zero_pad(2)} cm").join("\n")
+  found = rates("up to,price,max length\n{cells}", :imperial, 139)
+  expect found.rows.map(rate => rate.max_length else 0)
+    == [Int(whole) * 100 + 100, Int(whole) * 100 + 99]
+}

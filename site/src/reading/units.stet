@@ -1,6 +1,6 @@
 // Reads numbers as people write them, such as `6 1/8"`, `340 g` and `$1.20`.
 import json { Json }
-import ../rules/measures { Length, Price, Thickness, Weight, kilogram, length_scale, pound }
+import ../rules/measures { Length, Price, Thickness, Weight, kilogram, length_scale, pound, volume_scale }
 import ./fraction { Fraction }
 
 // Filler is sold by the `bulk_unit`, which is `bulk_size` cubic inches or centimeters.
@@ -60,6 +60,15 @@ pub fn Units.length(self, cell: Cell, rounding: Rounding) -> Length? {
 
 pub fn Units.thickness(self, cell: Cell) -> Thickness? {
   Thickness.of(try whole((try length_in(cell, @length_unit)) * F64(length_scale), :up))
+}
+
+// A rate's limits are rounded down, so that a parcel that's over one never seems to be on it.
+pub fn Units.length_limit(self, cell: Cell) -> Size? {
+  Size.of(try whole((try length_in(cell, @length_unit)) * F64(length_scale), :down))
+}
+
+pub fn volume_limit(text: Str) -> Size? {
+  Size.of(try (try Number.split(text).exact()).times(Fraction(volume_scale)).floor())
 }
 
 // This uses no floats, so that a weight comes out the same in whichever unit it's written.

@@ -4,6 +4,7 @@ import ../rules/arrangement { Placement }
 import ../rules/basket { Basket }
 import ../rules/pricing { Quote }
 import ../rules/shop { Carton, Line, Product }
+import ../rules/study { Study }
 import ../rules/surcharge
 import ./report { Report }
 
@@ -23,7 +24,7 @@ pub fn batches_at(report: Report, place: Size) -> List<Batch> {
 
 pub data Packing { carton: Carton, items: List<Product>, layout: List<Placement>, quote: Quote }
 
-pub type Reason = needs_box(Text) | no_rate | too_many_items | no_arrangement
+pub type Reason = needs_box(Text) | no_rate(has_max_length: Bool) | too_many_items | no_arrangement
 
 // `priced_by` names the box that sets the cost, if that's more than the oversize charge.
 pub type Fate = boxed(Packing) | oversize(reason: Reason, priced_by: Text?)
@@ -34,7 +35,7 @@ pub data Parcel { lines: List<Line>, fate: Fate, cost: Int }
 pub fn Parcel.new(report: Report, place: Size, basket_number: Size) -> Parcel {
   basket = report.study.baskets[basket_number]
   box = report.findings.plan.groups[place].box else {
-    reason = why_oversize(basket, report.study.cartons)
+    reason = why_oversize(basket, report.study)
     dearest = surcharge.dearest_box(report.study, basket_number)
     fate = Fate.oversize(reason, dearest.map(it => report.study.cartons[it].name))
     return Parcel { lines: basket.lines, fate, cost: basket.oversize_cost }
@@ -49,19 +50,25 @@ pub fn Parcel.new(report: Report, place: Size, basket_number: Size) -> Parcel {
   Parcel { lines: basket.lines, fate: :boxed(packing), cost: fit.cost.total() }
 }
 
-fn why_oversize(tried: Basket, cartons: [Carton]) -> Reason {
+fn why_oversize(tried: Basket, study: Study) -> Reason {
   if tried.fits.find_where(fit => fit is not none) is some(box) {
-    return :needs_box(cartons[box].name)
+    return :needs_box(study.cartons[box].name)
   }
 
-  if not tried.layouts.is_empty() { return :no_rate }
+  if not tried.layouts.is_empty() {
+    return :no_rate(study.tariff.rates.any(rate => rate.max_length is not none))
+  }
+
   if basket.is_too_many(tried.lines) { :too_many_items } else { :no_arrangement }
 }
 
 pub fn Reason.sentence(self) -> Text {
   match self {
     :needs_box(name) => "The smallest box that it fits is {name}, which isn't in this lineup."
-    :no_rate => "It fits a box in the catalog, but is then too heavy or too bulky for every rate."
+    :no_rate(has_max_length) => {
+      faults = if has_max_length { "too heavy, too bulky or too long" } else { "too heavy or too bulky" }
+      "It fits a box in the catalog, but is then {faults} for every rate."
+    }
     :too_many_items => "It has more than the {basket.max_items} items that this page will arrange."
     :no_arrangement => "No arrangement was found in any box of the catalog."
   }

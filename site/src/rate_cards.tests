@@ -1,0 +1,78 @@
+// Follows a carrier's own card from the pasted text to the page. The boxes' bulks are 0.9 lb for
+// Cube, 2.08 for Tube and 12.44 for Bin.
+import test_tabs { BrowserTab, css }
+import ./reading/inputs { Inputs }
+import ./reading/settings { Settings }
+import ./tiny_store { open_store }
+
+with test_tabs
+
+fn store(orders: Str, rates: Str) -> Inputs {
+  Inputs {
+    products: "MUG,4,4,4,1\nOAR,30,2,2,3",
+    orders: "order,sku,zone\n{orders}",
+    boxes: "Cube,5,5,5,1\nTube,32,3,3,2\nBin,12,12,12,3",
+    rates,
+    settings: Settings { days: 365, padding: 0, wall: 0, filler_price: 0 },
+  }
+}
+
+fn receipt(tab: BrowserTab) -> List<Text> { tab.texts(css(".receipt dd")) }
+
+// The problems that keep a store from being searched.
+fn refusals(tab: BrowserTab) -> List<Text> {
+  expect tab.is_visible("A search needs all four tables, with no problems.")
+  tab.texts(css(".problems li"))
+}
+
+test "a parcel of up to a cubic foot goes by its weight, and its packing says so" {
+  set_time_limit(120s)
+  var inputs = store("A,MUG\nA,MUG", "up to,price,bulk over\n2,4,1728\n30,20,1728")
+  tab = open_store(inputs)
+  expect receipt(tab) == ["$3.00", "$4.00", "$0.00", "$0.00", "$7.00"]
+  expect tab.texts(css(".billing")) == [
+    "It weighs 2 lb, and it's small enough that its bulk wasn't counted. It goes at the Standard rate for 2 lb.",
+  ]
+
+  inputs.settings.wall = 0.10
+  thick = open_store(inputs)
+  expect receipt(thick) == ["$3.00", "$4.00", "$16.00", "$0.00", "$23.00"]
+  expect thick.texts(css(".billing"))
+    == ["It weighs 2 lb, and its bulk counts as 15.81 lb. It goes at the Standard rate for 30 lb."]
+}
+
+fn oar_at(postal: Str, ground: Str) -> Inputs {
+  store(
+    "A,OAR",
+    "up to,price,service,fee,fee over,max length\n4,6,Postal,{postal}\n4,9,Ground,{ground}",
+  )
+}
+
+test "a long parcel goes at the cheapest rate that takes it, with any fee" {
+  set_time_limit(120s)
+  fee = " Its postage includes a fee of $4.00, since it's over 22 in long."
+  (inputs, postage, total, rate) = each(
+    (oar_at("4,22,", ",,32"), "$9.00", "$11.00", "Ground rate for 4 lb."),
+    (oar_at("4,22,", ",,81.28 cm"), "$9.00", "$11.00", "Ground rate for 4 lb."),
+    (oar_at("4,22,", ",,31"), "$10.00", "$12.00", "Postal rate for 4 lb.{fee}"),
+    (oar_at("4,22,", ",,81.27 cm"), "$10.00", "$12.00", "Postal rate for 4 lb.{fee}"),
+    (oar_at("4,32,", ",,32"), "$6.00", "$8.00", "Postal rate for 4 lb."),
+  )
+  tab = open_store(inputs)
+  expect receipt(tab) == ["$2.00", postage, "$0.00", "$0.00", total]
+  expect tab.texts(css(".billing"))
+    == ["It weighs 3 lb, and its bulk counts as 2.08 lb. It goes at the {rate}"]
+}
+
+test "a parcel that's too long for every rate is oversize, and says why" {
+  tab = open_store(oar_at("4,22,31", ",,31"))
+  expect receipt(tab) == ["$45.00"]
+  expect tab.texts(css(".no-fit p")) == [
+    "It fits a box in the catalog, but is then too heavy, too bulky or too long for every rate.",
+  ]
+}
+
+test "a fee with no length stops the search" {
+  expect refusals(open_store(oar_at("4,,", ",,32")))
+    == ["Line 2: Give both a “fee” and the length “fee over”, or neither."]
+}
