@@ -135,7 +135,7 @@ fn Styles.store(
 fn quote_for(store: Inputs) -> Quote? {
   reading = Reading(store)
   load = pricing.load_of(shop.items_of(reading.orders.rows[0].lines))
-  pricing.quote(load, reading.boxes.rows[0], reading.begin_study(store.settings).tariff)
+  pricing.quote(load, reading.boxes.rows[0], none, reading.begin_study(store.settings).tariff)
 }
 
 test "the least, the most and the most awkward weights add up to their limits" (units: Units) {

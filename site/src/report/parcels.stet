@@ -8,7 +8,7 @@ import ../rules/study { Study }
 import ../rules/surcharge
 import ./report { Report }
 
-// The orders that are for the same things.
+// The orders that are for the same things, to the same zone.
 pub data Batch { key basket: Size, order_ids: List<Text> = [] }
 
 // The most common come first.
@@ -44,7 +44,7 @@ pub fn Parcel.new(report: Report, place: Size, basket_number: Size) -> Parcel {
   fit = basket.fits[box] else panic("an order is only assigned to a box that it fits")
   carton = report.study.cartons[box]
   items = shop.items_of(basket.lines)
-  quote = pricing.quote(pricing.load_of(items), carton, report.study.tariff)
+  quote = pricing.quote(pricing.load_of(items), carton, basket.zone, report.study.tariff)
     else panic("a fit has a price")
   packing = Packing { carton, items, layout: basket.layouts[fit.layout], quote }
   Parcel { lines: basket.lines, fate: :boxed(packing), cost: fit.cost.total() }
@@ -66,7 +66,12 @@ pub fn Reason.sentence(self) -> Text {
   match self {
     :needs_box(name) => "The smallest box that it fits is {name}, which isn't in this lineup."
     :no_rate(has_max_length) => {
-      faults = if has_max_length { "too heavy, too bulky or too long" } else { "too heavy or too bulky" }
+      faults = if has_max_length {
+        "too heavy, too bulky or too long"
+      } else {
+        "too heavy or too bulky"
+      }
+
       "It fits a box in the catalog, but is then {faults} for every rate."
     }
     :too_many_items => "It has more than the {basket.max_items} items that this page will arrange."

@@ -1,10 +1,10 @@
-// Tries one combination of items in every box of the catalog.
+// Tries one combination of items, to one zone, in every box of the catalog.
 import ./arrangement { Placement, fits_alone, is_arrangement, is_packed }
 import ./fair_price { goods, has_rate, is_cost_of }
 import ./measures { Dimensions }
 import ./packer
 import ./pricing { Cost }
-import ./shop { Carton, Line, Product, Tariff, each_item }
+import ./shop { Carton, Line, Product, Tariff, Zone, each_item }
 
 // The packer's time grows steeply with the number of items, so a larger order is left oversize.
 pub const max_items = 120
@@ -15,6 +15,7 @@ pub data Fit { layout: Size, cost: Cost }
 // `fits` has an entry for each box of the catalog.
 pub data Basket {
   lines: List<Line>,
+  zone: Zone?,
   layouts: List<List<Placement>>,
   fits: List<Fit?>,
   oversize_cost: Int,
@@ -30,11 +31,11 @@ pub spec fn Basket.shows_its_fits(self, cartons: [Carton]) -> Bool {
   }
 }
 
-// Every fit costs what those items do in that box.
+// Every fit costs what those items do in that box, to that zone.
 pub spec fn Basket.prices_its_fits(self, cartons: [Carton], tariff: Tariff) -> Bool {
   @fits.size == cartons.size and every box in 0..cartons.size {
     if @fits[box] is some(fit) {
-      is_cost_of(fit.cost, goods(each_item(@lines)), cartons[box], tariff)
+      is_cost_of(fit.cost, goods(each_item(@lines)), cartons[box], @zone, tariff)
     }
   }
 }
@@ -45,13 +46,15 @@ pub spec fn Basket.is_exact_for_one_item(self, cartons: [Carton], tariff: Tariff
   @fits.size == cartons.size
     and if items.size == 1 {
       every box in 0..cartons.size {
-        (@fits[box] is not none) == ships_alone(items, cartons[box], tariff)
+        (@fits[box] is not none) == ships_alone(items, cartons[box], @zone, tariff)
       }
     }
 }
 
-pub spec fn ships_alone(items: [Product], carton: Carton, tariff: Tariff) -> Bool {
-  items.size == 1 and fits_alone(items[0], carton.inside) and has_rate(goods(items), carton, tariff)
+pub spec fn ships_alone(items: [Product], carton: Carton, zone: Zone?, tariff: Tariff) -> Bool {
+  items.size == 1
+    and fits_alone(items[0], carton.inside)
+    and has_rate(goods(items), carton, zone, tariff)
 }
 
 // Going oversize is never free, and never cheaper than a box. If it were, the search would favor
@@ -75,11 +78,12 @@ pub type Charge = Int where it > 0
 
 pub fn Basket.new(
   lines: [Line],
+  zone: Zone?,
   cartons: [Carton],
   tariff: Tariff,
   oversize_charge: Charge,
 ) -> Basket {
-  claim result.lines == lines and result.shows_its_fits(cartons)
+  claim result.lines == lines and result.zone == zone and result.shows_its_fits(cartons)
   claim result.prices_its_fits(cartons, tariff)
   claim result.is_exact_for_one_item(cartons, tariff)
   claim result.has_oversize_cost_for(oversize_charge)
@@ -87,14 +91,15 @@ pub fn Basket.new(
   var layouts = List<List<Placement>>()
   var fits: List<Fit?> = List.filled(cartons.size, none)
   var oversize_cost: Int = oversize_charge
-  if is_too_many(lines) { return Basket { lines, layouts, fits, oversize_cost } }
+  if is_too_many(lines) { return Basket { lines, zone, layouts, fits, oversize_cost } }
 
   items = shop.items_of(lines)
   load = pricing.load_of(items)
   for box, carton in cartons {
     invariant if items.size == 1 {
       every other in 0..cartons.size {
-        (fits[other] is not none) == (other < box and ships_alone(items, cartons[other], tariff))
+        (fits[other] is not none)
+          == (other < box and ships_alone(items, cartons[other], zone, tariff))
       }
     }
 
@@ -104,12 +109,12 @@ pub fn Basket.new(
 
     if load.volume > carton.inside.volume() { continue }
     layout = find_layout(edit layouts, items, carton.inside) else continue
-    quote = pricing.quote(load, carton, tariff) else continue
+    quote = pricing.quote(load, carton, zone, tariff) else continue
     fits[box] = Fit { layout, cost: quote.cost }
     oversize_cost = max(oversize_cost, quote.cost.total())
   }
 
-  Basket { lines, layouts, fits, oversize_cost }
+  Basket { lines, zone, layouts, fits, oversize_cost }
 }
 
 pub fn is_too_many(lines: [Line]) -> Bool {

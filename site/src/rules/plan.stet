@@ -112,7 +112,8 @@ pub fn cost_in(basket: Basket, lineup: [Size]) -> Cost {
   basket.fits[box]?.cost else panic("only a box that fits is picked")
 }
 
-// What a plan adds up for an order in a box is the price of that order's items in that box.
+// What a plan adds up for an order in a box is the price of that order's items in that box, to
+// its zone.
 pub proof fn order_pays_for_its_own_parcel(study: Study, order: Size, lineup: [Size]) {
   require order < study.orders.size and every box in lineup { box < study.cartons.size }
 
@@ -122,6 +123,7 @@ pub proof fn order_pays_for_its_own_parcel(study: Study, order: Size, lineup: [S
       cost_in(basket, lineup),
       goods(each_item(basket.lines)),
       study.cartons[box],
+      basket.zone,
       study.tariff,
     )
   }
@@ -131,10 +133,12 @@ pub proof fn order_pays_for_its_own_parcel(study: Study, order: Size, lineup: [S
 pub proof fn one_item_is_never_wrongly_oversize(study: Study, order: Size, lineup: [Size]) {
   require order < study.orders.size and every box in lineup { box < study.cartons.size }
 
-  spec items = each_item(study.basket_of(order).lines)
+  spec basket = study.basket_of(order)
+  spec items = each_item(basket.lines)
   claim if items.size == 1 {
-    (slot_for(study.basket_of(order), lineup) < lineup.size)
-      == any box in lineup { ships_alone(items, study.cartons[box], study.tariff) }
+    (slot_for(basket, lineup) < lineup.size) == any box in lineup {
+      ships_alone(items, study.cartons[box], basket.zone, study.tariff)
+    }
   }
 }
 

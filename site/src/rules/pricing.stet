@@ -3,7 +3,7 @@ import ./fair_price {
   Goods, bulk_weight, fee_for, goods, has_rate, is_by_weight_alone, is_cost_of, takes,
 }
 import ./measures { Dimensions, Price, length_scale, volume_scale }
-import ./shop { Carton, Product, Rate, Tariff }
+import ./shop { Carton, Product, Rate, Tariff, Zone }
 
 // In cents. `postage` is what the carrier would charge if the parcel had no empty space, and
 // `air_postage` is what it charges on top of that.
@@ -54,13 +54,16 @@ pub fn load_of(items: [Product]) -> Load {
 // none if that isn't counted. `fee` is the part of the postage that's for its length.
 pub data Quote { rate: Rate, weight: Int, bulk_weight: Int?, fee: Price, cost: Cost }
 
-// Returns none if the parcel is too heavy, too bulky or too long for every rate.
-pub fn quote(load: Load, carton: Carton, tariff: Tariff) -> Quote? {
+// Returns none if the parcel is too heavy, too bulky or too long for every rate to its zone.
+pub fn quote(load: Load, carton: Carton, zone: Zone?, tariff: Tariff) -> Quote? {
   require load.volume <= carton.inside.volume()
 
-  spec sent = fair_price.shipment(load.goods(), carton, tariff)
-  claim (result is not none) == has_rate(load.goods(), carton, tariff)
-  claim if result is some(found) { is_cost_of(found.cost, load.goods(), carton, tariff) }
+  spec sent = fair_price.shipment(load.goods(), carton, zone, tariff)
+  claim (result is not none) == has_rate(load.goods(), carton, zone, tariff)
+  claim if result is some(found) { is_cost_of(found.cost, load.goods(), carton, zone, tariff) }
+
+  // No order is charged another zone's rate.
+  claim if result is some(found) and found.rate.zone is some(named) { zone == named }
 
   // The rate that staff are shown is on the card, and the bulk and the fee go by the box's outside.
   claim if result is some(found) {
@@ -93,15 +96,15 @@ pub fn quote(load: Load, carton: Carton, tariff: Tariff) -> Quote? {
   empty = carton.inside.volume() - load.volume
   whole = Measures(weight, outside.volume(), length, tariff)
   snug = Measures(weight, outside.volume() - empty, length, tariff)
-  rate = tariff.rates[try cheapest_rate(tariff.rates, whole)]
+  rate = tariff.rates[try cheapest_rate(tariff.rates, whole, zone)]
   proof fair_price.less_never_costs_more(
     rate,
     fair_price.Shipment { ..sent, volume: snug.volume },
     sent,
     tariff,
   )
-  snug_rate =
-    cheapest_rate(tariff.rates, snug) else panic("a rate that takes a parcel takes a smaller one")
+  snug_rate = cheapest_rate(tariff.rates, snug, zone)
+    else panic("a rate that takes a parcel takes a smaller one")
   postage = postage_at(tariff.rates[snug_rate], length)
   air_postage = postage_at(rate, length) - postage
   Quote {
@@ -136,9 +139,11 @@ fn counts_bulk(rate: Rate, parcel: Measures) -> Bool {
   if rate.bulk_over is some(limit) { parcel.volume > limit } else { true }
 }
 
+fn serves(rate: Rate, zone: Zone?) -> Bool { rate.zone is none or rate.zone == zone }
+
 // A parcel has to be within a rate's limits by its weight, its bulk and its length.
-fn carries(rate: Rate, parcel: Measures) -> Bool {
-  if parcel.weight > rate.up_to { return false }
+fn carries(rate: Rate, parcel: Measures, zone: Zone?) -> Bool {
+  if parcel.weight > rate.up_to or not serves(rate, zone) { return false }
   if counts_bulk(rate, parcel) and parcel.bulk / rate.divisor > rate.up_to { return false }
   if rate.max_length is some(limit) { parcel.length <= limit } else { true }
 }
@@ -149,11 +154,11 @@ fn fee_at(rate: Rate, length: Int) -> Price {
 
 fn postage_at(rate: Rate, length: Int) -> Int { rate.price + fee_at(rate, length) }
 
-fn cheapest_rate(rates: [Rate], parcel: Measures) -> Size? {
-  claim (result is none) == every rate in rates { not carries(rate, parcel) }
+fn cheapest_rate(rates: [Rate], parcel: Measures, zone: Zone?) -> Size? {
+  claim (result is none) == every rate in rates { not carries(rate, parcel, zone) }
   claim if result is some(best) {
-    best < rates.size and carries(rates[best], parcel) and every rate in rates {
-      if carries(rate, parcel) {
+    best < rates.size and carries(rates[best], parcel, zone) and every rate in rates {
+      if carries(rate, parcel, zone) {
         postage_at(rates[best], parcel.length) <= postage_at(rate, parcel.length)
       }
     }
@@ -163,7 +168,7 @@ fn cheapest_rate(rates: [Rate], parcel: Measures) -> Size? {
   for i, rate in rates {
     postage = postage_at(rate, parcel.length)
     if cheapest is not none and lowest <= postage { continue }
-    if carries(rate, parcel) { (cheapest, lowest) = (i, postage) }
+    if carries(rate, parcel, zone) { (cheapest, lowest) = (i, postage) }
   }
 
   cheapest

@@ -15,16 +15,20 @@ pub data Carton {
   is_stocked_today: Bool = false,
 }
 
+// A zone's name, which is spelled the same way in every rate and order.
+pub type Zone = Text
+
 // What a rate adds for a parcel whose longest side is `over` this length.
 pub data Fee { price: Price, over: Size }
 
-// One price on a carrier's rate card. A parcel's bulk isn't counted unless its volume is over
-// `bulk_over`.
+// One price on a carrier's rate card. With no `zone`, it serves every zone. A parcel's bulk isn't
+// counted unless its volume is over `bulk_over`.
 pub data Rate {
   service: Text,
   up_to: Weight,
   divisor: Divisor,
   price: Price,
+  zone: Zone? = none,
   bulk_over: Size? = none,
   max_length: Size? = none,
   fee: Fee? = none,
@@ -42,7 +46,9 @@ pub data Tariff {
 } where filler_volume > 0
 
 pub data Line { product: Product, quantity: Size }
-pub data Order { id: Text, lines: List<Line> = [] }
+
+// `zone` is none if the rates name no zones.
+pub data Order { id: Text, lines: List<Line> = [], zone: Zone? = none }
 
 pub spec fn Order.quantity_of(self, sku: Text) -> Int {
   @lines.sum(line => if line.product.sku == sku { Int(line.quantity) } else { 0 })
@@ -51,7 +57,7 @@ pub spec fn Order.quantity_of(self, sku: Text) -> Int {
 // Keeps one line for each product, with the bulkiest first. That's the order to pack them in, and
 // it makes orders for the same things equal.
 pub fn Order.add(edit self, product: Product, quantity: Size) {
-  claim @id == old @id
+  claim @id == old @id and @zone == old @zone
   claim every sku: Text {
     @quantity_of(sku)
       == (old self).quantity_of(sku) + (if sku == product.sku { quantity } else { 0 })

@@ -1,8 +1,8 @@
 // Every past order, tried in every box. This is the slow part, and it doesn't depend on the lineup.
 import ./basket { Basket, Charge }
-import ./shop { Carton, Line, Order, Tariff }
+import ./shop { Carton, Line, Order, Tariff, Zone }
 
-// Orders for the same things share a basket.
+// Orders for the same things, to the same zone, share a basket.
 pub data TriedOrder { id: Text, basket: Size }
 
 pub type Study {
@@ -11,14 +11,16 @@ pub type Study {
   pub readonly oversize_charge: Charge,
   pub readonly baskets: List<Basket> = [],
   pub readonly orders: List<TriedOrder> = [],
-  known: Map<List<Line>, Size> = Map(),
+  known: Map<(List<Line>, Zone?), Size> = Map(),
 }
   claim every basket in @baskets { basket.shows_its_fits(@cartons) }
   claim every basket in @baskets { basket.prices_its_fits(@cartons, @tariff) }
   claim every basket in @baskets { basket.is_exact_for_one_item(@cartons, @tariff) }
   claim every basket in @baskets { basket.has_oversize_cost_for(@oversize_charge) }
   claim every order in @orders { order.basket < @baskets.size }
-  claim every lines, at in @known { at < @baskets.size and @baskets[at].lines == lines }
+  claim every wanted, at in @known {
+    at < @baskets.size and (@baskets[at].lines, @baskets[at].zone) == wanted
+  }
 
 // From here on, a box is known by its place in `cartons`, which runs from small to large.
 pub fn Study.new(catalog: [Carton], tariff: Tariff, oversize_charge: Charge) -> Study {
@@ -33,14 +35,16 @@ pub fn Study.add(edit self, order: Order) {
   claim @orders.last() is some(added)
     and added.id == order.id
     and @baskets[added.basket].lines == order.lines
-  claim every at in 0..old @baskets.size { @baskets[at].lines == (old @baskets)[at].lines }
+    and @baskets[added.basket].zone == order.zone
+  claim every at in 0..old @baskets.size { identical(@baskets[at], (old @baskets)[at]) }
   claim @cartons == old @cartons and @tariff == old @tariff
   claim @oversize_charge == old @oversize_charge
 
-  basket = @known.get(order.lines) else @baskets.size
+  wanted = (copy order.lines, copy order.zone)
+  basket = @known.get(wanted) else @baskets.size
   if basket == @baskets.size {
-    @baskets.push(Basket(order.lines, @cartons, @tariff, @oversize_charge))
-    @known[order.lines] = basket
+    @baskets.push(Basket(order.lines, order.zone, @cartons, @tariff, @oversize_charge))
+    @known[wanted] = basket
   }
 
   @orders.push(TriedOrder { id: order.id, basket })
@@ -52,21 +56,28 @@ pub fn Study.add_all(edit self, batch: [Order]) {
   for order in batch { @add(order) }
 }
 
-// Each order of the batch has been tried once, with its own lines, and nothing else has changed.
+// Each order of the batch has been tried once, with its own lines and zone, and nothing else has
+// changed.
 pub spec fn Study.has_added(self, batch: [Order], before: Study) -> Bool {
   start = before.orders.size
   @orders.size == start + batch.size
     and (every i in 0..start {
-      @has_order(i, before.orders[i].id, before.baskets[before.orders[i].basket].lines)
+      basket = before.baskets[before.orders[i].basket]
+      @has_order(i, before.orders[i].id, basket.lines, basket.zone)
     })
-    and (every i in 0..batch.size { @has_order(start + i, batch[i].id, batch[i].lines) })
+    and (every i in 0..batch.size {
+      @has_order(start + i, batch[i].id, batch[i].lines, batch[i].zone)
+    })
     and @cartons == before.cartons
     and @tariff == before.tariff
     and @oversize_charge == before.oversize_charge
 }
 
-spec fn Study.has_order(self, at: Int, id: Text, lines: [Line]) -> Bool {
-  0 <= at < @orders.size and @orders[at].id == id and @baskets[@orders[at].basket].lines == lines
+spec fn Study.has_order(self, at: Int, id: Text, lines: [Line], zone: Zone?) -> Bool {
+  0 <= at < @orders.size
+    and @orders[at].id == id
+    and @baskets[@orders[at].basket].lines == lines
+    and @baskets[@orders[at].basket].zone == zone
 }
 
 pub fn Study.basket_of(self, order: Int) -> read Basket { @baskets[@orders[order].basket] }

@@ -1,5 +1,6 @@
-import ./fixtures { Side, cube_study }
+import ./fixtures { Side, cube_box, cube_study, inches, item, simple_tariff }
 import ./packer
+import ./shop { Rate }
 
 test "orders for the same things share a basket, however they're listed" {
   study = cube_study([10], [[2, 3, 2], [3], [2, 2, 3], [2, 3]])
@@ -32,4 +33,22 @@ test "an order of many items fits each box that the packer can fill with it" (cu
   for box, carton in study.cartons {
     expect study.baskets[0].fits[box] is not none or packer.pack(items, carton.inside) is none
   }
+}
+
+test "the same things have a basket for each zone, with that zone's fits and oversize cost" {
+  var tariff = Tariff { ..simple_tariff(), filler_price: 0 }
+  far = Rate { ..tariff.rates[1], zone: "far", price: 5000 }
+  for edit rate in tariff.rates { rate.zone = "near" }
+  tariff.rates.push(far)
+  var study = Study([cube_box(5), cube_box(10)], tariff, 1)
+  for zone in ["far", "near", "far", "near"] {
+    var order = Order { id: zone, zone }
+    order.add(item(inches(5, 5, 5)), 1)
+    study.add(order)
+  }
+
+  expect study.orders.map(order => order.basket) == [0, 1, 0, 1]
+  expect study.baskets[0].fits.map(fit => fit?.cost.total()) == [5100, none]
+  expect study.baskets[1].fits.map(fit => fit?.cost.total()) == [300, 1100]
+  expect study.baskets.map(basket => basket.oversize_cost) == [5100, 1100]
 }
