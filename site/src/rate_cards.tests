@@ -1,11 +1,13 @@
 // Follows a carrier's own card from the pasted text to the page. The boxes' bulks are 0.9 lb for
 // Cube, 2.08 for Tube and 12.44 for Bin.
-import test_tabs { BrowserTab, css }
+import test_tabs { BrowserTab, css, open_tab, wait }
 import ./reading/inputs { Inputs }
 import ./reading/settings { Settings }
-import ./tiny_store { open_store }
+import ./tiny_store { open_store, search }
 
 with test_tabs
+
+const card = "up to,price,zone\n2,4,2\n4,6,2\n30,20,2\n2,7,8\n4,11,8\n30,40,8"
 
 fn store(orders: Str, rates: Str) -> Inputs {
   Inputs {
@@ -75,4 +77,61 @@ test "a parcel that's too long for every rate is oversize, and says why" {
 test "a fee with no length stops the search" {
   expect refusals(open_store(oar_at("4,,", ",,32")))
     == ["Line 2: Give both a “fee” and the length “fee over”, or neither."]
+}
+
+fn yearly_cost(tab: BrowserTab) -> Text { tab.texts(css("h1 em")).join("") }
+
+test "any of an order's lines may give its zone, which beats the usual one" {
+  set_time_limit(120s)
+  var inputs = store(each("A,MUG,\nA,MUG,8", "A,MUG,8\nA,MUG,"), card)
+  inputs.settings.usual_zone = "2"
+  tab = open_store(inputs)
+  expect (tab.texts(css(".slot-name")), yearly_cost(tab)) == (["Bin", "Oversize"], "$43 a year")
+}
+
+test "an order with two zones, or one that no rate names, stops the search" {
+  set_time_limit(120s)
+  (orders, message) = each(
+    ("A,MUG,2\nA,MUG,8", "Order “A” is given two zones, 2 and 8."),
+    ("A,MUG,9", "Order “A” goes to zone 9, which no rate names."),
+  )
+  expect refusals(open_store(store(orders, card))) == ["Line 2: {message}"]
+}
+
+test "an order with no zone waits for the usual one, which other tabs and a reload get too" {
+  set_time_limit(120s)
+  first = open_store(store("A,MUG,", card))
+  second = open_tab("/")
+  expect refusals(first)
+    == ["Line 2: Order “A” has no zone. Give it one, or set the usual zone below."]
+  first.type("Usual zone", "2")
+  search(first)
+  expect (yearly_cost(first), second.value("Usual zone")) == ("$5 a year", "2")
+
+  second.reload()
+  wait(1s)
+  expect yearly_cost(second) == "$5 a year"
+  second.click("Your data")
+  second.type("Units", "Centimeters and kilograms")
+  expect second.value("Usual zone") == "2"
+}
+
+test "data that was saved before there were zones opens as it was, with no usual zone" {
+  set_time_limit(120s)
+  tab = test_tabs.open_blank_tab()
+  tables = `"products":"MUG,4,4,4,1","orders":"A,MUG","boxes":"Cube,5,5,5,1\nBin,12,12,12,3","rates":"2,4\n30,20"`
+  settings = `{"units":"imperial","currency":"euro","days":365,"padding":0,"wall":0,"divisor":139,"filler_price":0,"oversize_charge":45}`
+  tab.store(:local, "inputs", "\{{tables},\"settings\":{settings}}")
+  tab.store(:local, "choices", `{"slots":2,"pinned":["Bin"],"banned":["Cube"]}`)
+  tab.store(
+    :local,
+    "runs",
+    `[{"number":1,"choices":{"slots":6,"pinned":[],"banned":[]},"boxes":["Cube"]}]`,
+  )
+  tab.visit("/")
+  wait(1s)
+  expect tab.texts(css(".chips button")) == ["Pinned: Bin", "Banned: Cube"]
+  expect tab.texts(css(".since-last")) == ["Run 2 costs €18 more than run 1."]
+  tab.click("Your data")
+  expect (tab.value("Past orders"), tab.value("Usual zone")) == ("A,MUG", "")
 }

@@ -68,8 +68,7 @@ pub fn volume_limit(row: Row, column: Str, system: Units) -> Size {
 }
 
 pub fn price(row: Row, column: Str) -> Price {
-  units.price(plain_number(row, column))
-    else fail unreadable(row, column, "an amount such as 1.25")
+  units.price(plain_number(row, column)) else fail unreadable(row, column, "an amount such as 1.25")
 }
 
 pub fn count(row: Row, column: Str, most: Int) -> Int {

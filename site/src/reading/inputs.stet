@@ -6,6 +6,7 @@ import ../rules/study { Study }
 import ./settings { Settings }
 import ./sheet { Problem, Sheet }
 import ./tables
+import ./zones { Zones }
 
 pub type Source = products | orders | boxes | rates
 
@@ -62,11 +63,16 @@ pub fn Reading.new(inputs: Inputs) -> Reading {
   settings = inputs.settings
   products = tables.products(inputs.products, settings.units, settings.padding.units)
   can_read_orders = products.problems.is_empty() and not products.rows.is_empty()
+  rates = tables.rates(inputs.rates, settings.units, settings.divisor)
   Reading {
-    orders: if can_read_orders { tables.orders(inputs.orders, products.rows) } else { Sheet {} },
+    orders: if can_read_orders {
+      tables.orders(inputs.orders, products.rows, Zones(rates.rows), settings.usual_zone)
+    } else {
+      Sheet {}
+    },
     products,
     boxes: tables.boxes(inputs.boxes, settings.units),
-    rates: tables.rates(inputs.rates, settings.units, settings.divisor),
+    rates,
   }
 }
 

@@ -26,6 +26,7 @@ pub data Settings {
   divisor: Divisor = 139,
   filler_price: FillerPrice = 0.90,
   oversize_charge: OversizeCharge = 45.00,
+  usual_zone: Text = "",
 }
 
 pub Settings is Json
@@ -37,7 +38,13 @@ pub fn Settings.in_units(self, units: Units) -> Settings {
     :metric => Settings { units, padding: 0.60, wall: 0.30, divisor: 5000, filler_price: 0.32 }
   }
 
-  Settings { ..usual, currency: @currency, days: @days, oversize_charge: @oversize_charge }
+  Settings {
+    ..usual,
+    currency: @currency,
+    days: @days,
+    oversize_charge: @oversize_charge,
+    usual_zone: @usual_zone,
+  }
 }
 
 pub fn Settings.money(self, dollars: Int) -> Text { "{@currency.sign}{dollars.with_commas()}" }

@@ -1,13 +1,16 @@
 // Reads the four tables that staff paste in.
 import unicode
-import ../rules/gathering { PastedLine, gather, is_gathered }
+import ../rules/gathering { PastedLine, gather, has_own_zone, is_gathered }
 import ../rules/measures { Divisor, Thickness }
-import ../rules/shop { Carton, Fee, Order, Product, Rate }
+import ../rules/shop { Carton, Fee, Order, Product, Rate, Zone }
 import ./cells { BadRow }
 import ./sheet { Column, Problem, Row, Sheet }
 import ./units { Units }
+import ./zones { Zones }
 
 const currencies: List<Text> = ["$", "€", "£", "usd", "eur", "gbp", "cad", "aud", "nzd"]
+
+const zone_column = Column { name: "zone", is_required: false, needs_heading: true }
 
 const product_columns: List<Column> = [
   Column { name: "sku", aliases: ["code", "id", "product", "item"] },
@@ -55,6 +58,7 @@ const rate_columns: List<Column> = [
   Column { name: "price", aliases: ["rate", "cost"], harmless: currencies },
   Column { name: "service", aliases: ["carrier"], is_required: false },
   Column { name: "divisor", aliases: ["dim divisor", "dim factor"], is_required: false },
+  zone_column,
   Column { name: "bulk over", is_required: false, needs_heading: true },
   Column { name: "max length", is_required: false, needs_heading: true },
   Column { name: "fee", harmless: currencies, is_required: false, needs_heading: true },
@@ -83,22 +87,78 @@ fn products_in(split: Sheet<Row>, units: Units, usual_padding: Thickness) -> She
   })
 }
 
-pub fn orders(text: Str, known: [Product]) -> Sheet<Order> {
-  columns = order_columns(sheet.first_line(text).lower_ascii().contains("lineitem"))
-  sheet.read_with(text, columns, split => orders_in(split, known))
+// If the rates name no zones, the orders' zones and the usual one are unused.
+pub fn orders(
+  text: Str,
+  known: [Product],
+  card: Zones = Zones {},
+  usual_zone: Str = "",
+) -> Sheet<Order> {
+  has_zones = not card.named.is_empty()
+  var columns = order_columns(sheet.first_line(text).lower_ascii().contains("lineitem"))
+  if has_zones { columns.push(zone_column) }
+
+  // A line can be good without a zone, so the zones are only checked once the lines have been read.
+  lines = sheet.read_with(text, columns, split => order_lines(split, known, card))
+  has_usual = has_zones and zones.name_in(usual_zone) != ""
+  orders_in(lines, card.named.values(), if has_usual { card.spelling(usual_zone) } else { none })
 }
 
-fn orders_in(split: Sheet<Row>, known: [Product]) -> Sheet<Order> {
-  claim if order_lines(split, known) returns pasted {
-    is_gathered(result.rows, pasted.rows) and result.problems == pasted.problems
+fn orders_in(lines: Sheet<PastedLine>, named: [Zone], usual_zone: Zone?) -> Sheet<Order> {
+  claim is_gathered(result.rows, lines.rows)
+  claim every order in result.rows { has_own_zone(order, lines.rows, usual_zone) }
+  claim if named.is_empty() or not lines.problems.is_empty() {
+    result.problems == lines.problems
+  } else {
+    result.problems.is_empty() == every line in lines.rows {
+      every order in result.rows {
+        order.id != line.order or has_good_zone(line, order.zone, named)
+      }
+    }
   }
 
-  lines = order_lines(split, known)
-  Sheet { rows: gather(lines.rows), problems: lines.problems, unused: lines.unused }
+  var found = Sheet {
+    rows: gather(lines.rows, usual_zone),
+    problems: lines.problems,
+    unused: lines.unused,
+  }
+
+  // A line that couldn't be read may be the one that gives its order's zone.
+  if named.is_empty() or not lines.problems.is_empty() { return found }
+
+  zone_of = Map.of(found.rows, order => (order.id, order.zone))
+  var reported = Set<Text>()
+  for line in lines.rows {
+    fault = zone_fault(line, zone_of[line.order], named, usual_zone) else continue
+    if reported.has(line.order) { continue }
+    reported.add(line.order)
+    found.problems.push(Problem { line: line.number, message: "Order “{line.order}” {fault}" })
+  }
+
+  found
+}
+
+spec fn has_good_zone(line: PastedLine, zone: Zone?, named: [Zone]) -> Bool {
+  zone is some(name) and named.has(name) and (line.zone is none or line.zone == zone)
+}
+
+// `zone` is the one that the line's order was given.
+fn zone_fault(line: PastedLine, zone: Zone?, named: [Zone], usual_zone: Zone?) -> Text? {
+  claim (result is none) == has_good_zone(line, zone, named)
+
+  name = zone else return "has no zone. Give it one, or set the usual zone below."
+  if line.zone is some(own) and own != name { return "is given two zones, {own} and {name}." }
+  if named.has(name) { return none }
+  if line.zone is none and zone == usual_zone {
+    "goes to the usual zone, {name}, which no rate names."
+  } else {
+    "goes to zone {name}, which no rate names."
+  }
 }
 
 spec fn is_read_from(line: PastedLine, row: Row, known: [Product]) -> Bool {
   row.cells.get("order")?.text == line.order
+    and (line.zone is not none) == row.cells.has("zone")
     and known.has(line.product)
     and (row.cells.get("sku") is some(sku)
       and unicode.lower(sku.text) == unicode.lower(line.product.sku))
@@ -109,7 +169,7 @@ spec fn is_read_from(line: PastedLine, row: Row, known: [Product]) -> Bool {
     }
 }
 
-fn order_lines(split: Sheet<Row>, known: [Product]) -> Sheet<PastedLine> {
+fn order_lines(split: Sheet<Row>, known: [Product], card: Zones) -> Sheet<PastedLine> {
   // Unless a problem is reported, each row gives one line, which says what the row does.
   claim if result.problems.is_empty() {
     split.problems.is_empty()
@@ -123,7 +183,8 @@ fn order_lines(split: Sheet<Row>, known: [Product]) -> Sheet<PastedLine> {
     product = by_sku.get(unicode.lower(sku))
       else fail BadRow { message: "“{sku}” isn't among the products." }
     quantity = if row.cells.has("quantity") { cells.count(row, "quantity", 1_000_000) } else { 1 }
-    PastedLine { order: id, product, quantity }
+    zone = row.cells.get("zone").map(cell => card.spelling(cell.text))
+    PastedLine { number: row.line, order: id, product, quantity, zone }
   })
 }
 
@@ -175,7 +236,10 @@ fn is_stocked(row: Row) -> Bool {
 }
 
 pub fn rates(text: Str, units: Units, usual_divisor: Divisor) -> Sheet<Rate> {
-  sheet.read_with(text, rate_columns, split => rates_in(split, units, usual_divisor))
+  var found = sheet.read_with(text, rate_columns, split => rates_in(split, units, usual_divisor))
+  card = Zones(found.rows)
+  for edit rate in found.rows { rate.zone = rate.zone.map(zone => card.spelling(zone)) }
+  found
 }
 
 fn rates_in(split: Sheet<Row>, units: Units, usual_divisor: Divisor) -> Sheet<Rate> {
@@ -184,6 +248,7 @@ fn rates_in(split: Sheet<Row>, units: Units, usual_divisor: Divisor) -> Sheet<Ra
     up_to: cells.weight(row, "weight", units),
     price: cells.price(row, "price"),
     divisor: if row.cells.has("divisor") { divisor(row, units) } else { usual_divisor },
+    zone: row.cells.get("zone")?.text,
     bulk_over: row.cells.get("bulk over").map(_ => cells.volume_limit(row, "bulk over", units)),
     max_length: row.cells.get("max length").map(_ => cells.length_limit(row, "max length", units)),
     fee: fee(row, units),

@@ -276,7 +276,7 @@ test "an export's other columns never change an order" (picks: List<(u8, u8)>) {
 
 test "an export's other columns never change a rate" (picks: List<(u8, u8)>) {
   wanted: List<Entry> = [(each("Up to", "Max weight"), "2"), ("Price", "6")]
-  others: List<Entry> = [("Weight", "1"), ("Price (per lb)", "3"), ("Zone", "4")]
+  others: List<Entry> = [("Weight", "1"), ("Price (per lb)", "3"), ("Days", "4")]
   expect rates(mixed(wanted, others, picks), :imperial, 139).rows
     == [Rate { service: "Standard", up_to: 2 * pound, divisor: 139, price: 600 }]
 }
@@ -526,4 +526,53 @@ test "any length limit is read exactly in the other units, and one just under it
   found = rates("up to,price,max length\n{cells}", :imperial, 139)
   expect found.rows.map(rate => rate.max_length else 0)
     == [Int(whole) * 100 + 100, Int(whole) * 100 + 99]
+}
+
+fn card_of(text: Str) -> Zones { Zones(rates(text, :imperial, 139).rows) }
+
+test "a zone is spelled as the rates first spell it, however it's written elsewhere" (bits: u16) {
+  written = in_capitals("{each("", "zone ", "zone_")}North East", bits)
+  text = "up to,price,zone\n1,5,Zone North East\n2,6,{written}\n3,7,"
+  expect rates(text, :imperial, 139).rows.map(rate => rate.zone)
+    == ["North East", "North East", none]
+
+  found = orders(
+    "order,sku,zone\n1,MUG,{written}\n1,TEA,north east\n2,MUG",
+    lookalikes(),
+    card_of(text),
+    written,
+  )
+  expect complaints(found.problems) == []
+  expect found.rows.map(order => order.zone) == ["North East", "North East"]
+}
+
+test "each order with two zones, none or an unknown one is reported once" {
+  card = card_of("up to,price,zone\n1,5,2\n1,6,8\n9,9,")
+  text = "order,sku,zone\nA,MUG,2\nB,MUG,9\nC,MUG\nA,TEA,8\nB,TEA,9\nC,TEA\nD,MUG\nD,TEA,8"
+  expect complaints(orders(text, lookalikes(), card, " ").problems) == [
+    "2: Order “A” is given two zones, 2 and 8.",
+    "3: Order “B” goes to zone 9, which no rate names.",
+    "4: Order “C” has no zone. Give it one, or set the usual zone below.",
+  ]
+  expect complaints(orders(text, lookalikes(), card, "Zone 5").problems)[2..]
+    == ["4: Order “C” goes to the usual zone, 5, which no rate names."]
+}
+
+test "if the rates name no zones, the orders' zones and the usual one are unused" {
+  card = card_of(each("1,5", "up to,price,zone\n1,5,"))
+  found = orders("order,sku,zone,Zone\nA,MUG,2\nA,TEA,8", lookalikes(), card, "9")
+  expect (complaints(found.problems), found.unused) == ([], ["zone", "Zone"])
+  expect found.rows.map(order => order.zone) == [none]
+}
+
+test "a zone isn't read without a heading" {
+  card = card_of("up to,price,zone\n1,5,2")
+  expect complaints(orders("A,MUG,1,2", lookalikes(), card, "2").problems)
+    == ["1: This has more cells than there are columns."]
+}
+
+test "a stray quote doesn't swallow a line that leaves its zone to another" {
+  text = "order,sku,zone,note\n1,MUG,2,\"Happy birthday\n1,TEA,,the 9\""
+  found = orders(text, lookalikes(), card_of("up to,price,zone\n1,5,2"))
+  expect found.problems.map(problem => problem.line) == [3]
 }

@@ -1,6 +1,8 @@
 // Reads numbers as people write them, such as `6 1/8"`, `340 g` and `$1.20`.
 import json { Json }
-import ../rules/measures { Length, Price, Thickness, Weight, kilogram, length_scale, pound, volume_scale }
+import ../rules/measures {
+  Length, Price, Thickness, Weight, kilogram, length_scale, pound, volume_scale,
+}
 import ./fraction { Fraction }
 
 // Filler is sold by the `bulk_unit`, which is `bulk_size` cubic inches or centimeters.

@@ -1,7 +1,8 @@
 // Gathers the pasted lines into orders.
-import ./shop { Order, Product }
+import ./shop { Order, Product, Zone }
 
-pub data PastedLine { order: Text, product: Product, quantity: Size }
+// `number` is the line's in the pasted text.
+pub data PastedLine { number: Size, order: Text, product: Product, quantity: Size, zone: Zone? }
 
 pub spec fn quantity_pasted(lines: [PastedLine], order: Text, sku: Text) -> Int {
   lines.sum(line => if line.order == order and line.product.sku == sku {
@@ -35,13 +36,25 @@ pub spec fn is_gathered(orders: [Order], lines: [PastedLine]) -> Bool {
     }
 }
 
+// An order only takes the usual zone if none of its lines gives one.
+pub spec fn has_own_zone(order: Order, lines: [PastedLine], usual_zone: Zone?) -> Bool {
+  if (any line in lines { line.order == order.id and line.zone is not none }) {
+    order.zone is not none
+      and any line in lines { line.order == order.id and line.zone == order.zone }
+  } else {
+    order.zone == usual_zone
+  }
+}
+
 // An order's lines needn't be next to each other.
-pub fn gather(lines: [PastedLine]) -> List<Order> {
+pub fn gather(lines: [PastedLine], usual_zone: Zone?) -> List<Order> {
   claim is_gathered(result, lines)
+  claim every order in result { has_own_zone(order, lines, usual_zone) }
 
   var by_id = Map<Text, Order>()
   for at, line in lines {
     invariant every id, order in by_id { order.id == id and has_only_products_of(order, lines) }
+    invariant every _, order in by_id { has_own_zone(order, lines[..at], usual_zone) }
     invariant every done in lines[..at] { by_id.has(done.order) }
     invariant every id, _ in by_id {
       any other in lines { other.order == id }
@@ -54,7 +67,9 @@ pub fn gather(lines: [PastedLine]) -> List<Order> {
       }
     }
 
-    by_id.get_or_insert(line.order, Order { id: line.order }).add(line.product, line.quantity)
+    edit order = by_id.get_or_insert(line.order, Order { id: line.order, zone: usual_zone })
+    order.add(line.product, line.quantity)
+    if line.zone is not none { order.zone = line.zone }
   }
 
   by_id.values()

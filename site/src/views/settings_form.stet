@@ -55,6 +55,9 @@ pub view SettingsForm() {
       >
         <input inputmode="decimal" value={edit @draft.wall} on.change={save()}/>
       </Setting>
+      <Setting label="Usual zone" hint="For orders that give no zone, if the rates have zones.">
+        <input value={edit @draft.usual_zone} on.input={save()}/>
+      </Setting>
       <Setting label="Units" hint="A cell or a heading can name its own, as in “weight (oz)”.">
         <select value={units} on.change={entries.set_units(value)}>
           for choice in Units.all { <option value={choice.name}>{choice.label}</option> }
