@@ -1,13 +1,15 @@
 // Follows a carrier's own card from the pasted text to the page. The boxes' bulks are 0.9 lb for
 // Cube, 2.08 for Tube and 12.44 for Bin.
 import test_tabs { BrowserTab, css, open_tab, wait }
+import ./mug_and_oar
 import ./reading/inputs { Inputs }
 import ./reading/settings { Settings }
-import ./tiny_store { open_store, search }
+import ./tiny_store { column, open_store, search }
 
 with test_tabs
 
-const card = "up to,price,zone\n2,4,2\n4,6,2\n30,20,2\n2,7,8\n4,11,8\n30,40,8"
+const card = "Weight Not Over (lbs),Zone 2,Zone 8\n2,4,7\n4,6,11\n30,20,40"
+const long_card = "up to,price,zone\n2,4,2\n4,6,2\n30,20,2\n2,7,8\n4,11,8\n30,40,8"
 
 fn store(orders: Str, rates: Str) -> Inputs {
   Inputs {
@@ -134,4 +136,69 @@ test "data that was saved before there were zones opens as it was, with no usual
   expect tab.texts(css(".since-last")) == ["Run 2 costs €18 more than run 1."]
   tab.click("Your data")
   expect (tab.value("Past orders"), tab.value("Usual zone")) == ("A,MUG", "")
+}
+
+const three_orders = "A,MUG,2\nB,MUG,Zone 8\nC,OAR,8"
+
+test "each order is priced by its zone, whichever way the card is laid out" {
+  set_time_limit(120s)
+  tab = open_store(store(three_orders, each(card, long_card)))
+  expect yearly_cost(tab) == "$26 a year"
+  tab.click("Orders")
+  expect column(tab, 3) == ["Cube", "Cube", "Tube"]
+  expect column(tab, 6) == ["$5.00", "$8.00", "$13.00"]
+}
+
+test "the same items may go in different boxes, and the search goes by every zone" {
+  set_time_limit(120s)
+  inputs = store("A,MUG,2\nB,MUG,8\nC,MUG,8", card)
+  tab = open_store(Inputs { ..inputs, boxes: "Cube,5,5,5,4\nRoomy,7,7,7,1" })
+  expect yearly_cost(tab) == "$29 a year"
+  tab.click("Orders")
+  expect column(tab, 3) == ["Roomy", "Cube", "Cube"]
+  expect column(tab, 6) == ["$7.00", "$11.00", "$11.00"]
+  tab.click("Open order A")
+  expect receipt(tab) == ["$1.00", "$4.00", "$2.00", "$0.00", "$7.00"]
+  tab.click("Close")
+
+  tab.click("Lineup")
+  for _ in 0..5 { tab.click("One size fewer") }
+  search(tab)
+  expect (tab.texts(css(".slot-name")), yearly_cost(tab)) == (["Cube", "Oversize"], "$30 a year")
+  tab.click("Compare")
+  expect tab.texts(css(".total")) == ["$29", "$30"]
+}
+
+const blank_at_the_end = "Weight Not Over (lbs),Zone 2,Zone 8\n2,4,7\n4,6,11\n30,20,"
+const two_pairs = "A,MUG,2\nA,MUG,2\nB,MUG,8\nB,MUG,8"
+
+test "a blank price leaves an order to that zone oversize" {
+  set_time_limit(120s)
+  tab = open_store(store(two_pairs, blank_at_the_end))
+  expect yearly_cost(tab) == "$68 a year"
+  tab.click("Orders")
+  expect (column(tab, 3), column(tab, 6)) == (["Bin", "Oversize"], ["$23.00", "$45.00"])
+}
+
+test "an oversize order costs what the dearest box does in its own zone" {
+  set_time_limit(120s)
+  var inputs = store("A,OAR,2\nB,OAR,8", card)
+  inputs.settings.oversize_charge = 5
+  tab = mug_and_oar.open_with_just_cube(inputs)
+  expect tab.has_text(css(".surcharge"), "which adds $11 a year")
+  tab.click("Orders")
+  expect (column(tab, 3), column(tab, 6)) == (["Oversize", "Oversize"], ["$8.00", "$13.00"])
+}
+
+test "a rate with no zone serves every zone" {
+  set_time_limit(120s)
+  tab = open_store(store("A,MUG,2\nB,MUG,8", "up to,price,zone\n2,4,2\n2,7,8\n30,6,"))
+  tab.click("Orders")
+  expect column(tab, 6) == ["$5.00", "$7.00"]
+}
+
+test "a card that gives a zone's price in two ways stops the search" {
+  set_time_limit(120s)
+  rates = "{each("up to,price,Zone 2", "up to,Zone 2,zone 2")}\n2,4,4"
+  expect refusals(open_store(store("A,MUG,2", rates))).size == 1
 }

@@ -2,6 +2,7 @@
 import csv { QuoteMode, Separator }
 import unicode
 import ./units { Cell }
+import ./zones
 
 pub data Problem { line: Size, message: Text }
 
@@ -9,7 +10,8 @@ pub data Problem { line: Size, message: Text }
 // `preferred` ones say more than `name` does, as "inside length" does beside "length".
 // `harmless` has the remarks in brackets that don't change what its cells mean. A heading that
 // has one of the `telltales` in it was probably meant for this column. One that `needs_heading` has
-// no place in a table without headings.
+// no place in a table without headings. One that `may_be_by_zone` can have a column for each zone
+// in its place.
 pub data Column {
   name: Text,
   preferred: List<Text> = [],
@@ -18,10 +20,14 @@ pub data Column {
   telltales: List<Text> = [],
   is_required: Bool = true,
   needs_heading: Bool = false,
+  may_be_by_zone: Bool = false,
 }
 
-// `cells` has those that aren't blank, by their columns' names.
-pub data Row { line: Size, cells: Map<Text, Cell> }
+// `cells` has those that aren't blank, by their columns' names. `zones` has the zones that have
+// columns of their own, which are named by `for_zone`.
+pub data Row { line: Size, cells: Map<Text, Cell>, zones: List<Text> = [] }
+
+pub fn for_zone(column: Str, zone: Str) -> Text { "zone {zone} {column}" }
 
 // What could be read, and what was wrong with the rest. `unused` has the headings that weren't
 // known.
@@ -34,6 +40,7 @@ type FoundColumn { name: Text, position: Size, unit: Text = "" }
 type Header {
   columns: List<FoundColumn>,
   width: Size,
+  zones: List<Text> = [],
   unused: List<Text> = [],
   doubts: List<Text> = [],
 }
@@ -144,16 +151,65 @@ fn split_lines(text: Str, separator: Separator, quotes: QuoteMode) -> List<(Size
 
 // One known word could be a product's name, so it takes two to make a line of headings.
 fn header_in(cells: [Text], columns: [Column]) -> Header? {
-  headings = cells.map(cell => heading_of(cell))
+  by_zone = zone_columns(cells, columns)
+
+  // Otherwise "Zone M" would be taken for a zone in meters.
+  var others: List<Text> = copy cells
+  for it in by_zone { others[it.found.position] = "" }
+
+  headings = others.map(cell => heading_of(cell))
   found = columns.filter_map(column => find_column(headings, column))
-  if found.size < 2 { return none }
+  if found.size + by_zone.size < 2 { return none }
   var unused = List<Text>()
-  for position, cell in cells {
+  for position, cell in others {
     if cell != "" and not found.any(column => column.position == position) { unused.push(cell) }
   }
 
-  doubts = missed_columns(columns, found, unused) + twins(cells, found)
-  Header { columns: found, width: cells.size, unused, doubts }
+  Header {
+    columns: found + by_zone.map(it => it.found),
+    width: cells.size,
+    zones: by_zone.map(it => it.zone),
+    doubts: missed_columns(columns, found, unused)
+      + twins(others, found)
+      + zone_clashes(cells, found, by_zone),
+    unused,
+  }
+}
+
+// `replaces` names the column that this is one zone's part of.
+type ZoneColumn { zone: Text, replaces: Text, found: FoundColumn }
+
+fn zone_columns(cells: [Text], columns: [Column]) -> List<ZoneColumn> {
+  column = columns.first_where(it => it.may_be_by_zone) else return []
+  var all = List<ZoneColumn>()
+  for position, cell in cells {
+    zone = zones.in_heading(cell, column.harmless) else continue
+    found = FoundColumn { name: for_zone(column.name, zone), position }
+    all.push(ZoneColumn { zone, replaces: column.name, found })
+  }
+
+  all
+}
+
+fn zone_clashes(cells: [Text], found: [FoundColumn], by_zone: [ZoneColumn]) -> List<Text> {
+  first = by_zone.first() else return []
+  var messages = found
+    .filter(column => column.name == first.replaces or column.name == "zone")
+    .map(
+      column => "“{cells[column.position]}” can't be beside a column for one zone, such as “{cells[first.found.position]}”. Keep one kind."
+    )
+
+  var headings = Map<Text, Text>()
+  for it in by_zone {
+    (zone, heading) = (zones.key_of(it.zone), cells[it.found.position])
+    if headings.get(zone) is some(earlier) {
+      messages.push("“{earlier}” and “{heading}” are the same zone. Keep one.")
+    }
+
+    headings[zone] = heading
+  }
+
+  messages
 }
 
 // Without an optional column, each row would get its default, whatever the paste says. One with a
@@ -240,7 +296,10 @@ fn heading_of(cell: Str) -> Heading {
   Heading { name: plain, unit: "" }
 }
 
-fn Header.has(self, column: Column) -> Bool { @columns.any(found => found.name == column.name) }
+fn Header.has(self, column: Column) -> Bool {
+  @columns.any(found => found.name == column.name)
+    or (column.may_be_by_zone and not @zones.is_empty())
+}
 
 fn Header.row(self, line: Size, texts: [Text]) -> Row {
   var cells = Map<Text, Cell>()
@@ -250,5 +309,5 @@ fn Header.row(self, line: Size, texts: [Text]) -> Row {
     }
   }
 
-  Row { line, cells }
+  Row { line, cells, zones: @zones }
 }

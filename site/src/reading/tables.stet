@@ -55,7 +55,7 @@ const box_columns: List<Column> = [
 
 const rate_columns: List<Column> = [
   Column { name: "weight", preferred: ["up to", "max weight", "weight not over"] },
-  Column { name: "price", aliases: ["rate", "cost"], harmless: currencies },
+  Column { name: "price", aliases: ["rate", "cost"], harmless: currencies, may_be_by_zone: true },
   Column { name: "service", aliases: ["carrier"], is_required: false },
   Column { name: "divisor", aliases: ["dim divisor", "dim factor"], is_required: false },
   zone_column,
@@ -243,16 +243,27 @@ pub fn rates(text: Str, units: Units, usual_divisor: Divisor) -> Sheet<Rate> {
 }
 
 fn rates_in(split: Sheet<Row>, units: Units, usual_divisor: Divisor) -> Sheet<Rate> {
-  read_rows(split, row => Rate {
+  lines = read_rows(split, row => rates_on(row, units, usual_divisor))
+  Sheet { rows: lines.rows.flat_map(it => it), problems: lines.problems, unused: lines.unused }
+}
+
+// A line with a column for each zone gives a rate for each zone that it has a price for.
+fn rates_on(row: Row, units: Units, usual_divisor: Divisor) -> List<Rate> {
+  rate = Rate {
     service: row.cells.get("service")?.text else "Standard",
     up_to: cells.weight(row, "weight", units),
-    price: cells.price(row, "price"),
+    price: if row.zones.is_empty() { cells.price(row, "price") } else { 0 },
     divisor: if row.cells.has("divisor") { divisor(row, units) } else { usual_divisor },
     zone: row.cells.get("zone")?.text,
     bulk_over: row.cells.get("bulk over").map(_ => cells.volume_limit(row, "bulk over", units)),
     max_length: row.cells.get("max length").map(_ => cells.length_limit(row, "max length", units)),
     fee: fee(row, units),
-  })
+  }
+
+  if row.zones.is_empty() { return [rate] }
+  row.zones
+    .filter(zone => row.cells.has(sheet.for_zone("price", zone)))
+    .map(zone => Rate { ..rate, zone, price: cells.price(row, sheet.for_zone("price", zone)) })
 }
 
 fn fee(row: Row, units: Units) -> Fee? {

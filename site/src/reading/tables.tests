@@ -576,3 +576,54 @@ test "a stray quote doesn't swallow a line that leaves its zone to another" {
   found = orders(text, lookalikes(), card_of("up to,price,zone\n1,5,2"))
   expect found.problems.map(problem => problem.line) == [3]
 }
+
+// Some of these look like a unit, or like each other once their marks are left out.
+const zone_names: List<Text> = ["2", "8", "M", "G", "in", "1-2", "1.2", "Île (west)", "north_east"]
+
+test "a card reads the same with a column for each zone as with a line for each price" (
+  prices: List<(u8?, u8?, u8?)>,
+  pick: u8,
+  paste: Paste,
+) {
+  names = List.filled_by(3, i => zone_names[(Int(pick) + i) % zone_names.size])
+  remark = each("", " ($)", "(EUR)")
+  var wide = paste.line(
+    ["Weight Not Over (oz)", "fee", "fee over"] + names.map(name => "Zone {name}{remark}")
+  )
+  var long = paste.line(["up to (oz)", "fee", "fee over", "price", "zone"])
+  for ounces, (a, b, c) in prices {
+    amounts: List<Text> = [a, b, c].map(price => price.map(it => "{it}") else "")
+    start: List<Text> = ["{ounces}", "4", "22"]
+    wide.add(paste.line(start + amounts))
+    for i, amount in amounts {
+      if amount != "" { long.add(paste.line(start + [amount, names[i]])) }
+    }
+  }
+
+  found = rates(wide, :imperial, 139)
+  expect (complaints(found.problems), found.unused) == ([], [])
+  expect found.rows == rates(long, :imperial, 139).rows
+}
+
+test "a zone's column can't be beside a price or a zone, or be headed twice" {
+  beside = "can't be beside a column for one zone, such as “Zone 2”. Keep one kind."
+  (headings, message) = each(
+    ("price,Zone 2", "“price” {beside}"),
+    ("Zone 2,Cost ($)", "“Cost ($)” {beside}"),
+    ("Zone 2,zone", "“zone” {beside}"),
+    ("Zone 2,zone 2", "“Zone 2” and “zone 2” are the same zone. Keep one."),
+    ("Zone A ($),zone_a", "“Zone A ($)” and “zone_a” are the same zone. Keep one."),
+  )
+  expect complaints(rates("up to,{headings}\n2,4,7", :imperial, 139).problems) == ["1: {message}"]
+}
+
+test "a zone's bad price is reported, and one with a remark isn't taken for that zone's" {
+  found = rates("up to,Zone 2 (per lb),Zone 8\n2,4,n/a\n4,6,11", :imperial, 139)
+  expect complaints(found.problems) == ["2: The zone 8 price “n/a” isn't an amount such as 1.25."]
+  expect found.rows.map(rate => rate.zone) == ["2 (per lb)", "8"]
+}
+
+test "a service that's named for a zone isn't taken for a heading" {
+  expect rates("1,5,Zone 2", :imperial, 139).rows
+    == [Rate { service: "Zone 2", up_to: pound, divisor: 139, price: 500 }]
+}

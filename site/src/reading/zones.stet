@@ -16,6 +16,19 @@ pub fn name_in(text: Str) -> Text {
   name
 }
 
+// The zone that a heading such as "Zone 2 ($)" has prices for. A remark that isn't one of the
+// `harmless` ones is part of the name, so "Zone 2 (per lb)" never prices an order to zone 2.
+pub fn in_heading(heading: Str, harmless: [Text]) -> Text? {
+  var name = name_in(try after_the_word(heading))
+  if name.starts_with("(") { return none }
+  if name.cut_last('(') is (before, some(remark))
+      and harmless.any(word => remark.lower_ascii() == "{word})") {
+    name = copy unicode.trim(before)
+  }
+
+  name
+}
+
 pub fn key_of(text: Str) -> Text { unicode.fold_full(name_in(text)) }
 
 // `named` has the zones that the rates name, by their keys, and as they're first spelled there.
