@@ -202,3 +202,54 @@ test "a card that gives a zone's price in two ways stops the search" {
   rates = "{each("up to,price,Zone 2", "up to,Zone 2,zone 2")}\n2,4,4"
   expect refusals(open_store(store("A,MUG,2", rates))).size == 1
 }
+
+fn download(tab: BrowserTab) -> List<Text> {
+  tab.click("Download all as CSV")
+  tab.downloads()[0].text().replace("\u{feff}", "").lines().map(line => "{line}")
+}
+
+test "Orders and its download give each order's zone" {
+  set_time_limit(120s)
+  tab = open_store(store(three_orders, each(card, long_card)))
+  tab.click("Orders")
+  expect column(tab, 7) == ["2", "8", "8"]
+  expect download(tab) == [
+    "order,items,box,empty space,cost,zone",
+    "A,MUG,Cube,0.00,5.00,2",
+    "B,MUG,Cube,0.00,8.00,8",
+    "C,OAR,Tube,0.00,13.00,8",
+  ]
+}
+
+test "orders to different zones are shown under separate prices" {
+  set_time_limit(120s)
+  tab = open_store(store(three_orders, each(card, long_card)))
+  tab.click("Show Cube")
+  expect tab.texts(css(".sample strong")) == ["1 order to zone 2", "1 order to zone 8"]
+  price = css(".receipt .total > *, .order-ids")
+  expect tab.texts(price) == ["Each order to zone 2", "$5.00", "Order A"]
+  tab.click(css(".sample:last-child"))
+  expect tab.texts(price) == ["Each order to zone 8", "$8.00", "Order B"]
+}
+
+test "an oversize order's price and its reason name its zone" {
+  set_time_limit(120s)
+  tab = open_store(store(two_pairs, blank_at_the_end))
+  tab.click("Show Oversize")
+  expect tab.texts(css(".receipt .total > *")) == ["Each order to zone 8", "$45.00"]
+  expect tab.texts(css(".no-fit p")) == [
+    "It fits a box in the catalog, but is then too heavy or too bulky for every rate to zone 8.",
+  ]
+}
+
+test "with rates that name no zones, nothing shows the orders' zones" {
+  set_time_limit(120s)
+  tab = open_store(store("A,MUG,2\nB,MUG,8", "2,4"))
+  expect tab.texts(css(".receipt .total > *, .order-ids")) == ["Each order", "$5.00", "Orders A, B"]
+  tab.click("Orders")
+  expect tab.count(css("thead th")) == 6
+  expect download(tab)
+    == ["order,items,box,empty space,cost", "A,MUG,Cube,0.00,5.00", "B,MUG,Cube,0.00,5.00"]
+  tab.click("Your data")
+  expect tab.is_visible("Columns that aren't used: zone")
+}

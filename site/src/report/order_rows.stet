@@ -17,6 +17,7 @@ pub data OrderRow {
   percent_full: Int?,
   empty_space: Int?,
   cost: Int,
+  zone: Text?,
 }
 
 pub OrderRow is fields.Fields
@@ -44,15 +45,20 @@ fn row_for(report: Report, place: Size, position: Size) -> OrderRow {
     percent_full: carton.map(it => percent(padded_volume(basket.lines), it.inside.volume())),
     empty_space: carton.map(_ => cost.empty_space()),
     cost: cost.total(),
+    zone: basket.zone,
   }
 }
 
-pub fn to_csv(rows: [OrderRow]) -> Text {
+pub fn to_csv(rows: [OrderRow], has_zones: Bool) -> Text {
   var sheet = csv.Writer.for_people(',')
-  sheet.write_row(["order", "items", "box", "empty space", "cost"])
+  var headings: List<Text> = ["order", "items", "box", "empty space", "cost"]
+  if has_zones { headings.push("zone") }
+  sheet.write_row(headings)
   for row in rows {
     empty_space = row.empty_space.map(cents => "{Hundredths.units(cents)}") else ""
-    sheet.write_row([row.id, row.items, row.box, empty_space, "{Hundredths.units(row.cost)}"])
+    var cells: List<Text> = [row.id, row.items, row.box, empty_space, "{Hundredths.units(row.cost)}"]
+    if row.zone is some(zone) { cells.push(zone) }
+    sheet.write_row(cells)
   }
 
   // Excel needs this mark to read the file as UTF-8.

@@ -3,7 +3,7 @@ import ../reading/settings { Settings }
 import ../rules/arrangement { Placement }
 import ../rules/basket { Basket }
 import ../rules/pricing { Quote }
-import ../rules/shop { Carton, Line, Product }
+import ../rules/shop { Carton, Line, Product, Zone }
 import ../rules/study { Study }
 import ../rules/surcharge
 import ./report { Report }
@@ -24,13 +24,13 @@ pub fn batches_at(report: Report, place: Size) -> List<Batch> {
 
 pub data Packing { carton: Carton, items: List<Product>, layout: List<Placement>, quote: Quote }
 
-pub type Reason = needs_box(Text) | no_rate(has_max_length: Bool) | too_many_items | no_arrangement
+pub type Reason = needs_box(Text) | no_rate(zone: Zone?, has_max_length: Bool) | too_many_items | no_arrangement
 
 // `priced_by` names the box that sets the cost, if that's more than the oversize charge.
 pub type Fate = boxed(Packing) | oversize(reason: Reason, priced_by: Text?)
 
 // `cost` is in cents.
-pub data Parcel { lines: List<Line>, fate: Fate, cost: Int }
+pub data Parcel { lines: List<Line>, zone: Zone?, fate: Fate, cost: Int }
 
 pub fn Parcel.new(report: Report, place: Size, basket_number: Size) -> Parcel {
   basket = report.study.baskets[basket_number]
@@ -38,7 +38,7 @@ pub fn Parcel.new(report: Report, place: Size, basket_number: Size) -> Parcel {
     reason = why_oversize(basket, report.study)
     dearest = surcharge.dearest_box(report.study, basket_number)
     fate = Fate.oversize(reason, dearest.map(it => report.study.cartons[it].name))
-    return Parcel { lines: basket.lines, fate, cost: basket.oversize_cost }
+    return Parcel { lines: basket.lines, zone: basket.zone, fate, cost: basket.oversize_cost }
   }
 
   fit = basket.fits[box] else panic("an order is only assigned to a box that it fits")
@@ -47,7 +47,7 @@ pub fn Parcel.new(report: Report, place: Size, basket_number: Size) -> Parcel {
   quote = pricing.quote(pricing.load_of(items), carton, basket.zone, report.study.tariff)
     else panic("a fit has a price")
   packing = Packing { carton, items, layout: basket.layouts[fit.layout], quote }
-  Parcel { lines: basket.lines, fate: :boxed(packing), cost: fit.cost.total() }
+  Parcel { lines: basket.lines, zone: basket.zone, fate: :boxed(packing), cost: fit.cost.total() }
 }
 
 fn why_oversize(tried: Basket, study: Study) -> Reason {
@@ -56,7 +56,7 @@ fn why_oversize(tried: Basket, study: Study) -> Reason {
   }
 
   if not tried.layouts.is_empty() {
-    return :no_rate(study.tariff.rates.any(rate => rate.max_length is not none))
+    return :no_rate(tried.zone, study.tariff.rates.any(rate => rate.max_length is not none))
   }
 
   if basket.is_too_many(tried.lines) { :too_many_items } else { :no_arrangement }
@@ -65,14 +65,14 @@ fn why_oversize(tried: Basket, study: Study) -> Reason {
 pub fn Reason.sentence(self) -> Text {
   match self {
     :needs_box(name) => "The smallest box that it fits is {name}, which isn't in this lineup."
-    :no_rate(has_max_length) => {
+    :no_rate(zone, has_max_length) => {
       faults = if has_max_length {
         "too heavy, too bulky or too long"
       } else {
         "too heavy or too bulky"
       }
 
-      "It fits a box in the catalog, but is then {faults} for every rate."
+      "It fits a box in the catalog, but is then {faults} for every rate{to_zone(zone)}."
     }
     :too_many_items => "It has more than the {basket.max_items} items that this page will arrange."
     :no_arrangement => "No arrangement was found in any box of the catalog."
@@ -96,6 +96,9 @@ pub fn billing(quote: Quote, settings: Settings) -> Text {
 
   text
 }
+
+// Goes after a noun, and is empty if the rates name no zones.
+pub fn to_zone(zone: Zone?) -> Text { zone.map(name => " to zone {name}") else "" }
 
 pub fn contents(lines: [Line]) -> Text { lines.map(line => counted(line)).join(", ") }
 

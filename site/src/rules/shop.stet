@@ -45,6 +45,8 @@ pub data Tariff {
   filler_volume: Int,
 } where filler_volume > 0
 
+pub fn Tariff.has_zones(self) -> Bool { @rates.any(rate => rate.zone is not none) }
+
 pub data Line { product: Product, quantity: Size }
 
 // `zone` is none if the rates name no zones.

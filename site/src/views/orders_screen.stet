@@ -14,12 +14,15 @@ live columns = [
   data_table.column("percent_full", "Full", searchable: false),
   data_table.column("empty_space", "Empty space", searchable: false),
   data_table.column("cost", "Cost", searchable: false),
+  data_table.column("zone", "Zone", filter: true),
 ]
 
 pub view OrdersScreen(report: Report) {
   var opened: OrderRow? = none
   live rows = order_rows.all(report)
-  live table = data_table.table(@rows, row => row.id, @columns)
+  live has_zones = report.study.tariff.has_zones()
+  live shown_columns = @columns.filter(column => @has_zones or column.field != "zone")
+  live table = data_table.table(@rows, row => row.id, @shown_columns)
 
   <header class="screen-header">
     <hgroup>
@@ -28,7 +31,9 @@ pub view OrdersScreen(report: Report) {
         "Each goes in the lineup's cheapest box that holds it. Open one to see how it's packed."
       </p>
     </hgroup>
-    <button on.click={Files.download(File([order_rows.to_csv(@rows)], "orders-by-box.csv"))}>
+    <button
+      on.click={Files.download(File([order_rows.to_csv(@rows, @has_zones)], "orders-by-box.csv"))}
+    >
       <Icon name={icons.download}/>"Download all as CSV"
     </button>
   </header>

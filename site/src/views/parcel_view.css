@@ -28,5 +28,6 @@ figcaption { margin: 0 0 0.75rem; color: var(--muted-foreground); font-size: 0.7
 .receipt { display: block; margin: 0; padding-top: 0.6rem; border-top: 1px dashed var(--input) }
 .receipt div { display: flex; justify-content: space-between; padding-block: 0.12rem }
 .receipt dt, .receipt dd { margin: 0; color: inherit; font: inherit; font-variant-numeric: tabular-nums }
+.receipt dd { flex: none; padding-inline-start: 0.75rem }
 .receipt .air { color: var(--air) }
 .receipt .total { font-size: 1rem; font-weight: 700 }

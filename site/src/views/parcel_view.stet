@@ -4,7 +4,7 @@ import ../drawing/pieces
 import ../reading/settings { Settings }
 import ../report/parcels { Packing, Parcel, Reason }
 import ../rules/pricing { Quote }
-import ../rules/shop { Line }
+import ../rules/shop { Line, Zone }
 import ../state/choosing
 import ./pictures { OpenBox }
 
@@ -17,9 +17,10 @@ pub view ParcelView(parcel: Parcel, settings: Settings) {
     <div class="slip">
       <Contents lines={parcel.lines} settings={settings}/>
       match parcel.fate {
-        :boxed(packing) => <Receipt quote={packing.quote} settings={settings}/>
+        :boxed(packing) => <Receipt quote={packing.quote} zone={parcel.zone} settings={settings}/>
         :oversize(_, priced_by) => <OversizeReceipt
           cost={parcel.cost}
+          zone={parcel.zone}
           priced_by={priced_by}
           settings={settings}
         />
@@ -87,7 +88,7 @@ view Contents(lines: [Line], settings: Settings) {
   </ul>
 }
 
-view Receipt(quote: Quote, settings: Settings) {
+view Receipt(quote: Quote, zone: Zone?, settings: Settings) {
   cost = quote.cost
 
   <dl class="receipt">
@@ -97,14 +98,14 @@ view Receipt(quote: Quote, settings: Settings) {
       <dt>"Postage on empty space"</dt><dd>{settings.price(cost.air_postage)}</dd>
     </div>
     <div class="air"><dt>"Filler"</dt><dd>{settings.price(cost.filler)}</dd></div>
-    <div class="total"><dt>"Each order"</dt><dd>{settings.price(cost.total())}</dd></div>
+    <Total cost={cost.total()} zone={zone} settings={settings}/>
   </dl>
   <p class="billing">{parcels.billing(quote, settings)}</p>
 }
 
-view OversizeReceipt(cost: Int, priced_by: Text?, settings: Settings) {
+view OversizeReceipt(cost: Int, zone: Zone?, priced_by: Text?, settings: Settings) {
   <dl class="receipt">
-    <div class="total"><dt>"Each order"</dt><dd>{settings.price(cost)}</dd></div>
+    <Total cost={cost} zone={zone} settings={settings}/>
   </dl>
   <p class="billing">
     if priced_by is some(box) {
@@ -115,4 +116,10 @@ view OversizeReceipt(cost: Int, priced_by: Text?, settings: Settings) {
       "That's your oversize charge, and it counts toward the yearly cost."
     }
   </p>
+}
+
+view Total(cost: Int, zone: Zone?, settings: Settings) {
+  <div class="total">
+    <dt>"Each order{parcels.to_zone(zone)}"</dt><dd>{settings.price(cost)}</dd>
+  </div>
 }

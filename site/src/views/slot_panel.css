@@ -16,6 +16,7 @@
   border-radius: 0.6rem;
   font-size: 0.8rem;
   text-align: center;
+  overflow-wrap: anywhere;
 }
 .sample:hover { background: var(--muted) }
 .sample[aria-pressed="true"] { border-color: var(--primary-text); background: var(--selected) }

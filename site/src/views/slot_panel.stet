@@ -1,4 +1,5 @@
-// The orders that go in one box of the lineup, with a packing for each combination of items.
+// The orders that go in one box of the lineup, with a packing for each combination of items and
+// each zone.
 import extra/data_table/pagination
 import ../drawing/pieces
 import ../report/parcels { Batch, Parcel }
@@ -76,7 +77,7 @@ view Sample(parcel: Parcel, orders: Size, ...button) {
         pieces={pieces.pieces_of(packing.items, packing.layout)}
       />
     }
-    <strong>{orders.with_noun("order", "orders")}</strong>
+    <strong>"{orders.with_noun("order", "orders")}{parcels.to_zone(parcel.zone)}"</strong>
     <small>{parcels.contents(parcel.lines)}</small>
   </button>
 }
