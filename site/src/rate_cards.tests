@@ -253,3 +253,44 @@ test "with rates that name no zones, nothing shows the orders' zones" {
   tab.click("Your data")
   expect tab.is_visible("Columns that aren't used: zone")
 }
+
+fn zones(tab: BrowserTab) -> Text { tab.texts(css(".zones :is(dt, dd)")).join(", ") }
+
+test "Lineup lists each zone that has orders, with its oversize ones" {
+  set_time_limit(120s)
+  (orders, rates, listed) = each(
+    (three_orders, card, "Zone 2, $5, 1 order, Zone 8, $21, 2 orders"),
+    (three_orders, long_card, "Zone 2, $5, 1 order, Zone 8, $21, 2 orders"),
+    (two_pairs, blank_at_the_end, "Zone 2, $23, 1 order, Zone 8, $45, 1 order"),
+    (
+      "A,MUG,eu\nB,MUG,10\nC,MUG,9",
+      "up to,Zone EU,Zone 10,Zone 2,Zone 9\n2,1,2,3,4",
+      "Zone 9, $5, 1 order, Zone 10, $3, 1 order, Zone EU, $2, 1 order",
+    ),
+  )
+  expect zones(open_store(store(orders, rates))) == listed
+}
+
+test "the zones' costs are scaled to a year, and add up to the lineup's" {
+  var inputs = store(three_orders, card)
+  inputs.settings.days = 730
+  tab = open_store(inputs)
+  expect (zones(tab), yearly_cost(tab))
+    == ("Zone 2, $3, 1 order, Zone 8, $10, 2 orders", "$13 a year")
+}
+
+test "the sample store costs what it did, and lists no zones" {
+  set_time_limit(120s)
+  tab = open_tab("/")
+  wait(1s)
+  expect (yearly_cost(tab), tab.count(css(".zones"))) == ("$127,869 a year", 0)
+  tab.click("Your data")
+  expect tab.texts(css(".card-columns dt")) == [
+    "zone",
+    "Zone 2, Zone 3 and so on",
+    "Weight Not Over",
+    "bulk over",
+    "max length",
+    "fee and fee over",
+  ]
+}

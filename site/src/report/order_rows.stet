@@ -56,7 +56,13 @@ pub fn to_csv(rows: [OrderRow], has_zones: Bool) -> Text {
   sheet.write_row(headings)
   for row in rows {
     empty_space = row.empty_space.map(cents => "{Hundredths.units(cents)}") else ""
-    var cells: List<Text> = [row.id, row.items, row.box, empty_space, "{Hundredths.units(row.cost)}"]
+    var cells: List<Text> = [
+      row.id,
+      row.items,
+      row.box,
+      empty_space,
+      "{Hundredths.units(row.cost)}",
+    ]
     if row.zone is some(zone) { cells.push(zone) }
     sheet.write_row(cells)
   }

@@ -24,7 +24,11 @@ pub fn batches_at(report: Report, place: Size) -> List<Batch> {
 
 pub data Packing { carton: Carton, items: List<Product>, layout: List<Placement>, quote: Quote }
 
-pub type Reason = needs_box(Text) | no_rate(zone: Zone?, has_max_length: Bool) | too_many_items | no_arrangement
+pub type Reason =
+  | needs_box(Text)
+  | no_rate(zone: Zone?, has_max_length: Bool)
+  | too_many_items
+  | no_arrangement
 
 // `priced_by` names the box that sets the cost, if that's more than the oversize charge.
 pub type Fate = boxed(Packing) | oversize(reason: Reason, priced_by: Text?)

@@ -4,9 +4,10 @@ import ../rules/choices { Choices }
 import ../rules/plan { Group, Plan }
 import ../rules/pricing { Cost }
 import ../rules/search { ShelfOption }
-import ../rules/shop { Carton, Line }
+import ../rules/shop { Carton, Line, Zone }
 import ../rules/study { Study }
 import ../rules/yearly
+import ../rules/zone_shares
 
 pub data Findings { choices: Choices, lineup: List<Size>, plan: Plan, options: List<ShelfOption> }
 
@@ -62,6 +63,19 @@ pub fn Report.slots(self) -> List<Slot> {
     orders: groups[place].orders.size,
     percent_full: @percent_full(groups[place]),
     yearly_cost: costs[place],
+  })
+}
+
+// The zone is none if the rates name no zones.
+pub data ZoneCost { zone: Zone?, orders: Size, yearly_cost: Int }
+
+pub fn Report.zone_costs(self) -> List<ZoneCost> {
+  shares = zone_shares.of(@study, @findings.lineup)
+  costs = yearly.dollars_of_each(shares.map(share => share.cents), @settings.days)
+  List.filled_by(shares.size, at => ZoneCost {
+    zone: shares[at].zone,
+    orders: shares[at].orders,
+    yearly_cost: costs[at],
   })
 }
 

@@ -20,3 +20,5 @@ em { color: var(--air); font-style: normal }
 .track { flex: 1 }
 .track span { display: block; height: 0.8rem; border-radius: 3px; background: var(--accent) }
 .current .track span { background: #2f8f8b }
+
+.zones dt { overflow-wrap: anywhere }

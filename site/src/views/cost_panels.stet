@@ -3,7 +3,27 @@ import ../report/breakdown { Breakdown, Part }
 import ../report/report { Report }
 
 pub view CostPanels(report: Report) {
+  if report.study.tariff.has_zones() { <ZoneCosts report={report}/> }
   <div class="cost-panels"><WhereItGoes report={report}/><ShelfWorth report={report}/></div>
+}
+
+view ZoneCosts(report: Report) {
+  <section class="panel zones">
+    <hgroup>
+      <h2>"What each zone costs"</h2>
+      <p>"Each zone's past orders, and what they come to in a year. Oversize ones are included."</p>
+    </hgroup>
+    <dl class="stats">
+      for it in report.zone_costs() key it.zone {
+        zone = it.zone else continue
+        <div>
+          <dt>"Zone {zone}"</dt>
+          <dd>{report.settings.money(it.yearly_cost)}</dd>
+          <dd>{it.orders.with_noun("order", "orders")}</dd>
+        </div>
+      }
+    </dl>
+  </section>
 }
 
 view WhereItGoes(report: Report) {

@@ -16,3 +16,14 @@
   list-style: none;
   overflow-wrap: anywhere;
 }
+
+.card-columns {
+  display: grid;
+  grid-template-columns: repeat(auto-fit, minmax(min(20rem, 100%), 1fr));
+  gap: 1rem 1.5rem;
+  margin: 0;
+}
+
+.card-columns div { display: block }
+.card-columns dt { color: inherit; font-weight: 600 }
+.card-columns dd { margin: 0; color: var(--muted-foreground) }

@@ -23,7 +23,7 @@ fn wording(source: Source) -> Wording {
       title: "Past orders",
       one: "order",
       many: "orders",
-      hint: "order, sku, and if you like, quantity. Set the days they cover below.",
+      hint: "order, sku, and if you like, quantity and zone. Set the days they cover below.",
     }
     :boxes => Wording {
       title: "Box catalog",
@@ -35,7 +35,7 @@ fn wording(source: Source) -> Wording {
       title: "Carrier rates",
       one: "rate",
       many: "rates",
-      hint: "up to (a weight), price, and if you like, service and divisor.",
+      hint: "up to (a weight), price, and if you like, service, divisor, and the zones and size rules below.",
     }
   }
 }
@@ -60,6 +60,47 @@ pub view InputsScreen() {
     for source in Source.all { <SourceCard source={source}/> }
   </div>
   <SettingsForm/>
+  <ZonesAndSizeRules/>
+}
+
+view ZonesAndSizeRules() {
+  unit = entries.current.settings.units.length_unit
+
+  <section class="panel">
+    <hgroup>
+      <h2>"Zones and size rules"</h2>
+      <p>
+        "These columns are only read under their headings, and a blank size rule means none. Sizes are a box's outside, with each side rounded up, and one that's on a limit isn't over it."
+      </p>
+    </hgroup>
+    <dl class="card-columns">
+      <div>
+        <dt>"zone"</dt>
+        <dd>
+          "A rate with none serves every zone. An order can give it on any of its lines, or else takes the usual zone."
+        </dd>
+      </div>
+      <div>
+        <dt>"Zone 2, Zone 3 and so on"</dt>
+        <dd>
+          "Each zone's price, in place of price and zone. A blank means that the rate doesn't serve that zone."
+        </dd>
+      </div>
+      <div><dt>"Weight Not Over"</dt><dd>"The same as up to."</dd></div>
+      <div>
+        <dt>"bulk over"</dt>
+        <dd>"A volume in {unit}³. A parcel that's no larger goes by its weight alone."</dd>
+      </div>
+      <div>
+        <dt>"max length"</dt>
+        <dd>"The rate doesn't take a parcel whose longest side is over this."</dd>
+      </div>
+      <div>
+        <dt>"fee and fee over"</dt>
+        <dd>"The fee is added when the longest side is over that length. Give both or neither."</dd>
+      </div>
+    </dl>
+  </section>
 }
 
 view SourceCard(source: Source) {
