@@ -1,6 +1,6 @@
-import test_tabs { css }
+import test_tabs { css, wait }
 import ../mug_and_oar { open_with_just_cube }
-import ../tiny_store { open_tiny_store, search }
+import ../tiny_store { open_store, open_tiny_store, search }
 
 with test_tabs
 
@@ -76,4 +76,18 @@ test "the box that adds the most is the one whose orders add up to most, over a 
 
   // With all five at the charge, the year would cost $1,147.50.
   expect tab.texts(css("h1 em")) == ["$3,148 a year"]
+}
+
+// A cube is drawn taller than any other box, and is largest when it has the shelf to itself.
+test "a narrow shelf shows the top of a tall box, even while it's lifted" {
+  set_time_limit(120s)
+  var inputs = mug_and_oar.store()
+  inputs.boxes = "Cube,12,12,12,1"
+  tab = open_store(inputs)
+  for width in [320, 390, 430, 800] {
+    tab.resize(width, 800)
+    tab.hover("Show Cube")
+    wait(1s)
+    expect tab.bounding_box(css(".cardboard")).y >= tab.bounding_box(css(".shelf")).y
+  }
 }

@@ -61,4 +61,7 @@
 @media (width < 72rem) {
   .shelf { display: flex; overflow-x: auto }
   .slot { flex: 1 0 9.25rem }
+
+  /* A shelf that slides cuts off what pokes out, so this holds the tallest box, lifted off the plank. */
+  .stand { height: calc(9rem + 20px) }
 }
