@@ -1,0 +1,151 @@
+// Compares whole searches, from the pasted text on, with a slow model of README.md's rules.
+import ./reading/inputs { Inputs, Reading }
+import ./reading/settings { Settings }
+import ./report/order_rows
+import ./report/report { Findings, Report }
+import ./rules/choices { Choices }
+
+// Sides are in inches, longest first. Weights are in pounds, and prices are in dollars.
+table Item | length: Int | side: Int | weight: Int {
+  mug      | 4           | 4         | 1
+  oar      | 30          | 2         | 3
+  anvil    | 6           | 5         | 12
+}
+
+table Carton | length: Int | side: Int | price: Int {
+  cube       | 5           | 5         | 4
+  roomy      | 7           | 7         | 1
+  tube       | 32          | 4         | 2
+  bin        | 12          | 12        | 3
+}
+
+table Volume | cubic_inches: Int {
+  under_cube | 124
+  cube       | 125
+  under_bin  | 1727
+  bin        | 1728
+}
+
+type Zone = near | far | abroad
+type Small = Int where 1 <= it <= 15
+type Inches = Int where 4 <= it <= 33
+
+data Line {
+  zone: Zone?,
+  up_to: Small,
+  price: Small,
+  bulk_over: Volume?,
+  max_length: Inches?,
+  fee: (Small, Inches)?,
+}
+
+type Card = List<Line> where it.size <= 20
+type Orders = List<(Item, Zone)> where 1 <= it.size <= 12
+
+const charge = 9
+
+fn cell(number: Int?) -> Text { number.map(it => "{it}") else "" }
+
+// Each zone also gets a rate that takes nothing, so that the card names it.
+fn search(card: [Line], orders: [(Item, Zone)], days: Small, slots: Choices) -> Report {
+  var inputs = Inputs {
+    products: Item.all
+      .map(it => "{it.name},{it.length},{it.side},{it.side},{it.weight}")
+      .join("\n"),
+    boxes: Carton.all.map(it => "{it.name},{it.length},{it.side},{it.side},{it.price}").join("\n"),
+    orders: "order,sku,zone",
+    rates: "up to,price,zone,bulk over,max length,fee,fee over",
+    settings: Settings {
+      days: days * 50,
+      padding: 0,
+      wall: 0,
+      filler_price: 0,
+      oversize_charge: 9,
+    },
+  }
+
+  for id, (item, zone) in orders { inputs.orders.add("\n{id},{item.name},{zone.name}") }
+  for zone in Zone.all { inputs.rates.add("\n0,0,{zone.name}") }
+  for it in card {
+    rules = [it.bulk_over?.cubic_inches, it.max_length, it.fee?.0, it.fee?.1].map(cell)
+    inputs.rates.add("\n{it.up_to},{it.price},{it.zone?.name else ""},{rules.join(",")}")
+  }
+
+  reading = Reading(inputs)
+  expect reading.is_ready()
+  var study = reading.begin_study(inputs.settings)
+  study.add_all(reading.orders.rows)
+  findings = Findings(study, slots)
+  Report { settings: inputs.settings, study: Frozen.of(study), findings }
+}
+
+fn postage(card: [Line], zone: Zone, weight: Int, volume: Int, length: Int) -> Int? {
+  var prices = List<Int>()
+  for line in card {
+    if line.zone is some(only) and only != zone { continue }
+    if line.max_length is some(most) and length > most { continue }
+    is_small = line.bulk_over is some(most) and volume <= most.cubic_inches
+    if weight > line.up_to or (not is_small and volume > line.up_to * 139) { continue }
+    prices.push(
+      line.price + (if line.fee is some((fee, over)) and length > over { fee } else { 0 })
+    )
+  }
+
+  prices.min()
+}
+
+// An order's cost in a box, and how much of that is postage on empty space.
+fn cost(card: [Line], item: Item, zone: Zone, box: Carton) -> (Int, Int)? {
+  if item.length > box.length or item.side > box.side { return none }
+  whole = try postage(card, zone, item.weight, box.length * box.side * box.side, box.length)
+  snug = try postage(card, zone, item.weight, item.length * item.side * item.side, box.length)
+  (box.price + whole, whole - snug)
+}
+
+fn with_room_for(slots: Int) -> Choices {
+  var choices = Choices()
+  expect choices.set_slots(slots)
+  choices
+}
+
+test "each order costs what the model says, and so does each zone" (
+  card: Card,
+  orders: Orders,
+  days: Small,
+) {
+  report = search(card, orders, days, with_room_for(each(1, 2, 4)))
+  lineup = Carton.all.filter(box => report.slots().any(slot => slot.name() == box.name))
+  rows = order_rows.all(report)
+  for at, (item, zone) in orders {
+    in_boxes = Carton.all.filter_map(box => cost(card, item, zone, box)?.0)
+    oversize = max(charge, in_boxes.max() else 0)
+    least = lineup.filter_map(box => cost(card, item, zone, box)?.0).min()
+    expect (rows[at].cost, rows[at].zone) == ((least else oversize) * 100, zone.name)
+    expect (rows[at].box == "Oversize") == (least is none)
+    if Carton.from_name(rows[at].box) is some(box) {
+      expect cost(card, item, zone, box).map(((_, air)) => air * 100) == rows[at].empty_space
+    }
+  }
+
+  listed = report.zone_costs()
+  expect listed.sum(it => it.orders) == orders.size
+  expect listed.sum(it => it.yearly_cost) == report.yearly_total()
+  for it in listed {
+    own = rows.filter(row => row.zone == it.zone)
+    expect it.orders == own.size
+    expect (it.yearly_cost - report.yearly(own.sum(row => row.cost))).abs() <= 1
+  }
+}
+
+test "other zones' rates never change what an order costs in a box" (
+  card: Card,
+  others: Card,
+  orders: Orders,
+) {
+  changed = card.filter(line => line.zone != :far) + others.map(line => Line { ..line, zone: :far })
+  (before, after) = (search(card, orders, 1, Choices()), search(changed, orders, 1, Choices()))
+  for at, (_, zone) in orders {
+    if zone == :far { continue }
+    expect before.study.basket_of(at).fits == after.study.basket_of(at).fits
+  }
+}
