@@ -2,6 +2,7 @@
 import ../reading/settings { Settings }
 import ../rules/arrangement { Placement }
 import ../rules/basket { Basket }
+import ../rules/layouts
 import ../rules/pricing { Quote }
 import ../rules/shop { Carton, Line, Product, Zone }
 import ../rules/study { Study }
@@ -45,13 +46,14 @@ pub fn Parcel.new(report: Report, place: Size, basket_number: Size) -> Parcel {
     return Parcel { lines: basket.lines, zone: basket.zone, fate, cost: basket.oversize_cost }
   }
 
-  fit = basket.fits[box] else panic("an order is only assigned to a box that it fits")
+  arranged = report.study.layouts[basket.layouts]
+  layout = arranged.by_box[box] else panic("an order is only assigned to a box that it fits")
   carton = report.study.cartons[box]
   items = shop.items_of(basket.lines)
   quote = pricing.quote(pricing.load_of(items), carton, basket.zone, report.study.tariff)
     else panic("a fit has a price")
-  packing = Packing { carton, items, layout: basket.layouts[fit.layout], quote }
-  Parcel { lines: basket.lines, zone: basket.zone, fate: :boxed(packing), cost: fit.cost.total() }
+  packing = Packing { carton, items, layout: arranged.found[layout], quote }
+  Parcel { lines: basket.lines, zone: basket.zone, fate: :boxed(packing), cost: quote.cost.total() }
 }
 
 fn why_oversize(tried: Basket, study: Study) -> Reason {
@@ -59,11 +61,11 @@ fn why_oversize(tried: Basket, study: Study) -> Reason {
     return :needs_box(study.cartons[box].name)
   }
 
-  if not tried.layouts.is_empty() {
+  if not study.layouts[tried.layouts].found.is_empty() {
     return :no_rate(tried.zone, study.tariff.rates.any(rate => rate.max_length is not none))
   }
 
-  if basket.is_too_many(tried.lines) { :too_many_items } else { :no_arrangement }
+  if layouts.is_too_many(tried.lines) { :too_many_items } else { :no_arrangement }
 }
 
 pub fn Reason.sentence(self) -> Text {
@@ -78,7 +80,7 @@ pub fn Reason.sentence(self) -> Text {
 
       "It fits a box in the catalog, but is then {faults} for every rate{to_zone(zone)}."
     }
-    :too_many_items => "It has more than the {basket.max_items} items that this page will arrange."
+    :too_many_items => "It has more than the {layouts.max_items} items that this page will arrange."
     :no_arrangement => "No arrangement was found in any box of the catalog."
   }
 }

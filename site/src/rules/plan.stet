@@ -74,7 +74,7 @@ spec fn recorded_cost(study: Study, order: Size, box: Size?) -> Cost {
   if order >= study.orders.size { return Cost {} }
   basket = study.baskets[study.orders[order].basket]
   at = box else return Cost { oversize: basket.oversize_cost }
-  if at < basket.fits.size and basket.fits[at] is some(fit) { fit.cost } else { Cost {} }
+  if at < basket.fits.size and basket.fits[at] is some(cost) { cost } else { Cost {} }
 }
 
 // Returns the place in the lineup of the cheapest box that fits, or `lineup.size` for oversize.
@@ -84,18 +84,16 @@ fn slot_for(basket: Basket, lineup: [Size]) -> Size {
   claim (result == lineup.size) == every box in lineup { basket.fits[box] is none }
   claim if result < lineup.size {
     basket.fits[lineup[result]] is some(chosen) and every box in lineup {
-      if basket.fits[box] is some(other) { chosen.cost.in_all() <= other.cost.in_all() }
+      if basket.fits[box] is some(other) { chosen.in_all() <= other.in_all() }
     }
   }
 
   var best = lineup.size, lowest = 0
   for slot, box in lineup {
-    invariant best == lineup.size or basket.fits[lineup[best]]?.cost.in_all() == lowest
+    invariant best == lineup.size or basket.fits[lineup[best]]?.in_all() == lowest
 
-    fit = basket.fits[box] else continue
-    if best == lineup.size or fit.cost.total() < lowest {
-      (best, lowest) = (slot, fit.cost.total())
-    }
+    cost = basket.fits[box] else continue
+    if best == lineup.size or cost.total() < lowest { (best, lowest) = (slot, cost.total()) }
   }
 
   best
@@ -104,12 +102,12 @@ fn slot_for(basket: Basket, lineup: [Size]) -> Size {
 pub fn cost_in(basket: Basket, lineup: [Size]) -> Cost {
   require every box in lineup { box < basket.fits.size }
   claim match lineup.get(slot_for(basket, lineup)) {
-    some(picked) => basket.fits[picked]?.cost == result
+    some(picked) => basket.fits[picked] == result
     none => result == Cost { oversize: basket.oversize_cost }
   }
 
   box = lineup.get(slot_for(basket, lineup)) else return Cost { oversize: basket.oversize_cost }
-  basket.fits[box]?.cost else panic("only a box that fits is picked")
+  basket.fits[box] else panic("only a box that fits is picked")
 }
 
 // What a plan adds up for an order in a box is the price of that order's items in that box, to

@@ -47,6 +47,11 @@ pub data Tariff {
 
 pub fn Tariff.has_zones(self) -> Bool { @rates.any(rate => rate.zone is not none) }
 
+// Leaves out the rates that are for other zones, which would only slow the pricing.
+pub fn Tariff.for_zone(self, zone: Zone?) -> Tariff {
+  Tariff { ..self, rates: @rates.filter(rate => rate.zone is none or rate.zone == zone) }
+}
+
 pub data Line { product: Product, quantity: Size }
 
 // `zone` is none if the rates name no zones.

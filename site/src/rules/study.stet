@@ -1,25 +1,38 @@
 // Every past order, tried in every box. This is the slow part, and it doesn't depend on the lineup.
 import ./basket { Basket, Charge }
+import ./layouts { Layouts }
 import ./shop { Carton, Line, Order, Tariff, Zone }
 
-// Orders for the same things, to the same zone, share a basket.
+// Orders for the same things share their layouts, and those to the same zone share a basket too.
 pub data TriedOrder { id: Text, basket: Size }
 
 pub type Study {
   pub readonly cartons: List<Carton>,
   pub readonly tariff: Tariff,
   pub readonly oversize_charge: Charge,
+  pub readonly layouts: List<Layouts> = [],
   pub readonly baskets: List<Basket> = [],
   pub readonly orders: List<TriedOrder> = [],
-  known: Map<(List<Line>, Zone?), Size> = Map(),
+  known_layouts: Map<List<Line>, Size> = Map(),
+  known_baskets: Map<(Size, Zone?), Size> = Map(),
 }
-  claim every basket in @baskets { basket.shows_its_fits(@cartons) }
+  claim every basket in @baskets { basket.shows_its_fits(@layouts, @cartons) }
   claim every basket in @baskets { basket.prices_its_fits(@cartons, @tariff) }
   claim every basket in @baskets { basket.is_exact_for_one_item(@cartons, @tariff) }
   claim every basket in @baskets { basket.has_oversize_cost_for(@oversize_charge) }
   claim every order in @orders { order.basket < @baskets.size }
-  claim every wanted, at in @known {
-    at < @baskets.size and (@baskets[at].lines, @baskets[at].zone) == wanted
+  claim every lines, at in @known_layouts {
+    at < @layouts.size
+      and @layouts[at].are_for(lines, @cartons)
+      and @layouts[at].are_exact_for_one_item(lines, @cartons)
+  }
+  claim every a, at in @known_layouts {
+    every b, other in @known_layouts { at != other or a == b }
+  }
+  claim every wanted, at in @known_baskets {
+    at < @baskets.size
+      and @baskets[at].zone == wanted.1
+      and @known_layouts.get(@baskets[at].lines) == wanted.0
   }
 
 // From here on, a box is known by its place in `cartons`, which runs from small to large.
@@ -40,11 +53,18 @@ pub fn Study.add(edit self, order: Order) {
   claim @cartons == old @cartons and @tariff == old @tariff
   claim @oversize_charge == old @oversize_charge
 
-  wanted = (copy order.lines, copy order.zone)
-  basket = @known.get(wanted) else @baskets.size
+  layouts = @known_layouts.get(order.lines) else @layouts.size
+  if layouts == @layouts.size {
+    @layouts.push(Layouts(order.lines, @cartons))
+    @known_layouts[order.lines] = layouts
+  }
+
+  basket = @known_baskets.get((layouts, order.zone)) else @baskets.size
   if basket == @baskets.size {
-    @baskets.push(Basket(order.lines, order.zone, @cartons, @tariff, @oversize_charge))
-    @known[wanted] = basket
+    @baskets.push(
+      Basket(order.lines, order.zone, @layouts, layouts, @cartons, @tariff, @oversize_charge)
+    )
+    @known_baskets[(layouts, order.zone)] = basket
   }
 
   @orders.push(TriedOrder { id: order.id, basket })

@@ -10,7 +10,7 @@ test "orders for the same things share a basket, however they're listed" {
 
 test "a basket is priced in each box that holds it and that a carrier takes" {
   study = cube_study([13, 5, 10, 4], [[5]])
-  expect study.baskets[0].fits.map(fit => fit?.cost.total()) == [none, 300, 1188, none]
+  expect study.baskets[0].fits.map(fit => fit?.total()) == [none, 300, 1188, none]
 }
 
 test "a low oversize charge is raised to the cost of the dearest box" {
@@ -20,7 +20,7 @@ test "a low oversize charge is raised to the cost of the dearest box" {
 
 test "an order of too many items is kept, with no fits" {
   study = cube_study([10], [List.filled(120, 1), List.filled(121, 1)])
-  expect study.baskets.map(basket => basket.layouts.size) == [1, 0]
+  expect study.baskets.map(basket => study.layouts[basket.layouts].found.size) == [1, 0]
   expect study.baskets[1].fits == [none]
 }
 
@@ -48,7 +48,8 @@ test "the same things have a basket for each zone, with that zone's fits and ove
   }
 
   expect study.orders.map(order => order.basket) == [0, 1, 0, 1]
-  expect study.baskets[0].fits.map(fit => fit?.cost.total()) == [5100, none]
-  expect study.baskets[1].fits.map(fit => fit?.cost.total()) == [300, 1100]
+  expect study.layouts.size == 1
+  expect study.baskets[0].fits.map(fit => fit?.total()) == [5100, none]
+  expect study.baskets[1].fits.map(fit => fit?.total()) == [300, 1100]
   expect study.baskets.map(basket => basket.oversize_cost) == [5100, 1100]
 }

@@ -8,12 +8,12 @@ pub fn dearest_box(study: Study, at: Size) -> Size? {
   claim (result is none) == (study.baskets[at].oversize_cost == study.oversize_charge)
   claim if result is some(box) {
     box < study.cartons.size
-      and study.baskets[at].fits[box]?.cost.in_all() == study.baskets[at].oversize_cost
+      and study.baskets[at].fits[box]?.in_all() == study.baskets[at].oversize_cost
   }
 
   basket = study.baskets[at]
   if basket.oversize_cost == study.oversize_charge { return none }
-  basket.fits.find_where(fit => fit?.cost.total() == basket.oversize_cost)
+  basket.fits.find_where(fit => fit?.total() == basket.oversize_cost)
 }
 
 // How many of the past orders are oversize and cost more than the charge, and how much more. Each
