@@ -12,13 +12,9 @@ import ../rules/zone_shares
 pub data Findings { choices: Choices, lineup: List<Size>, plan: Plan, options: List<ShelfOption> }
 
 pub fn Findings.new(study: Study, choices: Choices) -> Findings {
-  lineup = search.find_lineup(study, choices)
-  Findings {
-    choices,
-    plan: Plan(study, lineup),
-    lineup,
-    options: search.shelf_options(study, choices),
-  }
+  options = search.shelf_options(study, choices)
+  lineup = search.lineup_among(options, choices)
+  Findings { choices, plan: Plan(study, lineup), lineup, options }
 }
 
 // `settings` are those that the study was made with, which staff may have changed since.

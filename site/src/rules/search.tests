@@ -1,6 +1,10 @@
 import random
 import ./fixtures { Side, cube_study }
 
+fn find_lineup(study: Study, choices: Choices) -> List<Size> {
+  lineup_among(shelf_options(study, choices), choices)
+}
+
 fn with_slots(slots: Slots) -> Choices {
   var choices = Choices()
   expect choices.set_slots(slots)
