@@ -139,13 +139,13 @@ fn counts_bulk(rate: Rate, parcel: Measures) -> Bool {
   if rate.bulk_over is some(limit) { parcel.volume > limit } else { true }
 }
 
-fn serves(rate: Rate, zone: Zone?) -> Bool { rate.zone is none or rate.zone == zone }
-
-// A parcel has to be within a rate's limits by its weight, its bulk and its length.
+// A parcel has to be within a rate's limits by its weight, its bulk and its length, and be going
+// to a zone that the rate serves.
 fn carries(rate: Rate, parcel: Measures, zone: Zone?) -> Bool {
-  if parcel.weight > rate.up_to or not serves(rate, zone) { return false }
+  if parcel.weight > rate.up_to { return false }
   if counts_bulk(rate, parcel) and parcel.bulk / rate.divisor > rate.up_to { return false }
-  if rate.max_length is some(limit) { parcel.length <= limit } else { true }
+  if rate.max_length is some(limit) and parcel.length > limit { return false }
+  rate.zone is none or rate.zone == zone
 }
 
 fn fee_at(rate: Rate, length: Int) -> Price {
@@ -166,9 +166,10 @@ fn cheapest_rate(rates: [Rate], parcel: Measures, zone: Zone?) -> Size? {
 
   var cheapest: Size? = none, lowest = 0
   for i, rate in rates {
+    if cheapest is not none and lowest <= rate.price { continue }
+    if not carries(rate, parcel, zone) { continue }
     postage = postage_at(rate, parcel.length)
-    if cheapest is not none and lowest <= postage { continue }
-    if carries(rate, parcel, zone) { (cheapest, lowest) = (i, postage) }
+    if cheapest is none or postage < lowest { (cheapest, lowest) = (i, postage) }
   }
 
   cheapest

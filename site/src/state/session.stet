@@ -55,17 +55,17 @@ pub fn cancel() { run.stop() }
 
 // Returns none if a worker's script couldn't be loaded.
 fn make_report(take settings: Settings, take asked: Choices) -> Report? {
-  study = if @latest is some(report) and not @has_new_data {
-    copy report.study
-  } else {
-    try await pack_orders(entries.reading, settings)
+  if @latest is some(report) and not @has_new_data {
+    study = copy report.study
+    findings = try await worker.run(() => Findings(study, asked))
+    return Report { settings, study, findings }
   }
 
-  findings = try await worker.run(() => Findings(study, asked))
-  Report { settings, study, findings }
+  await search_new_data(entries.reading, settings, asked)
 }
 
-fn pack_orders(reading: Reading, settings: Settings) -> Frozen<Study>? {
+// The worker that tries the orders also compares the lineups, so the study is only sent once.
+fn search_new_data(reading: Reading, settings: Settings, take asked: Choices) -> Report? {
   @percent_done = 0
   empty = reading.begin_study(settings)
   var kept = await worker.keep(() => empty) else return none
@@ -77,5 +77,6 @@ fn pack_orders(reading: Reading, settings: Settings) -> Frozen<Study>? {
   }
 
   @percent_done = 100
-  Frozen.of(await kept.run((edit study) => copy study))
+  findings = await kept.run((edit study) => Findings(study, asked))
+  Report { settings, study: Frozen.of(await kept.run((edit study) => copy study)), findings }
 }
