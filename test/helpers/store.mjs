@@ -28,6 +28,9 @@ export const boxes = listOf(100, (i) => ({
 
 const rates = listOf(70, (i) => ({ pounds: i + 1, cents: 500 + 85 * i }));
 
+export const zones = listOf(8, (i) => i + 2);
+const centsAt = (rate, zone) => (zone ? 400 + 50 * zone + (45 + 20 * zone) * rate.pounds : rate.cents);
+
 export const orders = listOf(10_000, (i) => ({
   id: `N${i}`,
   lines: listOf(between(1, 4), () => ({
@@ -36,21 +39,32 @@ export const orders = listOf(10_000, (i) => ({
   })),
 }));
 
+for (const order of orders) order.zone = zones[between(0, zones.length - 1)];
+
 const csv = (rows) => rows.map((cells) => cells.join(",")).join("\n");
 
 // Every order's first line comes before any order's second, and so on.
-const pastedLines = [0, 1, 2, 3].flatMap((nth) =>
-  orders
-    .filter(({ lines }) => nth < lines.length)
-    .map(({ id, lines }) => [id, lines[nth].product.sku, lines[nth].quantity]),
-);
+export const pasted = (some) =>
+  csv([
+    ["order", "sku", "quantity", "zone"],
+    ...[0, 1, 2, 3].flatMap((nth) =>
+      some
+        .filter(({ lines }) => nth < lines.length)
+        .map(({ id, lines, zone }) => [id, lines[nth].product.sku, lines[nth].quantity, zone]),
+    ),
+  ]);
 
 export const tables = {
   "Products": csv(products.map((it) => [it.sku, ...it.sides, `${it.ounces} oz`])),
-  "Past orders": csv(pastedLines),
+  "Past orders": pasted(orders),
   "Box catalog": csv(boxes.map((it) => [it.name, ...it.sides, it.cents / 100, `${it.ounces} oz`])),
   "Carrier rates": csv(rates.map((it) => [it.pounds, it.cents / 100])),
 };
+
+export const zonedRates = csv([
+  ["Weight Not Over", ...zones.map((zone) => `Zone ${zone}`)],
+  ...rates.map((it) => [it.pounds, ...zones.map((zone) => centsAt(it, zone) / 100)]),
+]);
 
 export const itemsOf = (order) =>
   order.lines.flatMap(({ product, quantity }) => listOf(quantity, () => product));
@@ -66,16 +80,17 @@ export const mightFit = (items, box) =>
   emptySpace(items, box) >= 0 &&
   items.every((item) => padded(item).every((side, i) => side <= box.sides[i]));
 
-export function costIn(items, box) {
+// `zone` is undefined with the rates that have none.
+export function costIn(items, box, zone) {
   const pounds = (sum(items.map((item) => item.ounces)) + box.ounces) / 16;
   const bulk = volume(box.sides.map((side) => Math.ceil(side + 2 * wall))) / divisor;
-  const postage = rates.find((rate) => rate.pounds >= Math.max(pounds, bulk)).cents;
+  const postage = centsAt(rates.find((rate) => rate.pounds >= Math.max(pounds, bulk)), zone);
   return box.cents + postage + Math.round((emptySpace(items, box) * fillerCents) / 1728);
 }
 
 // The least and the most that going oversize can cost. They're the same for one item.
-export function oversizeRange(items) {
-  const costs = boxes.filter((box) => mightFit(items, box)).map((box) => costIn(items, box));
+export function oversizeRange(items, zone) {
+  const costs = boxes.filter((box) => mightFit(items, box)).map((box) => costIn(items, box, zone));
   const most = Math.max(oversizeCents, ...costs);
   return [items.length === 1 ? most : oversizeCents, most];
 }
