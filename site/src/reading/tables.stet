@@ -110,32 +110,54 @@ fn orders_in(lines: Sheet<PastedLine>, named: [Zone], usual_zone: Zone?) -> Shee
   claim if named.is_empty() or not lines.problems.is_empty() {
     result.problems == lines.problems
   } else {
-    result.problems.is_empty() == every line in lines.rows {
-      every order in result.rows {
-        order.id != line.order or has_good_zone(line, order.zone, named)
-      }
-    }
+    result.problems.is_empty() == have_good_zones(lines.rows, result.rows, named)
   }
 
-  var found = Sheet {
-    rows: gather(lines.rows, usual_zone),
-    problems: lines.problems,
-    unused: lines.unused,
-  }
+  rows = gather(lines.rows, usual_zone)
 
   // A line that couldn't be read may be the one that gives its order's zone.
-  if named.is_empty() or not lines.problems.is_empty() { return found }
+  can_check = not named.is_empty() and lines.problems.is_empty()
+  problems: List<Problem> = if can_check {
+    zone_problems(lines.rows, rows, named, usual_zone)
+  } else {
+    lines.problems
+  }
 
-  zone_of = Map.of(found.rows, order => (order.id, order.zone))
-  var reported = Set<Text>()
-  for line in lines.rows {
+  Sheet { rows, problems, unused: lines.unused }
+}
+
+// Each order is reported once.
+fn zone_problems(
+  lines: [PastedLine],
+  gathered: [Order],
+  named: [Zone],
+  usual_zone: Zone?,
+) -> List<Problem> {
+  proved require gathered.all_distinct(order => order.id)
+  claim result.is_empty() == have_good_zones(lines, gathered, named)
+
+  zone_of = Map.of(gathered, order => (order.id, order.zone))
+  prove every order in gathered { zone_of.get(order.id) == some(order.zone) }
+  var problems = List<Problem>(), reported = Set<Text>()
+  for at, line in lines {
+    invariant problems.is_empty() == have_good_zones(lines[..at], gathered, named)
+    invariant every _ in reported { not problems.is_empty() }
+
     fault = zone_fault(line, zone_of[line.order], named, usual_zone) else continue
     if reported.has(line.order) { continue }
     reported.add(line.order)
-    found.problems.push(Problem { line: line.number, message: "Order “{line.order}” {fault}" })
+    problems.push(Problem { line: line.number, message: "Order “{line.order}” {fault}" })
   }
 
-  found
+  problems
+}
+
+spec fn have_good_zones(lines: [PastedLine], gathered: [Order], named: [Zone]) -> Bool {
+  every line in lines {
+    every order in gathered {
+      order.id != line.order or has_good_zone(line, order.zone, named)
+    }
+  }
 }
 
 spec fn has_good_zone(line: PastedLine, zone: Zone?, named: [Zone]) -> Bool {
@@ -157,11 +179,15 @@ fn zone_fault(line: PastedLine, zone: Zone?, named: [Zone], usual_zone: Zone?) -
 }
 
 spec fn is_read_from(line: PastedLine, row: Row, known: [Product]) -> Bool {
+  has_cells_of(line, row)
+    and known.has(line.product)
+    and row.cells.get("sku") is some(sku)
+    and unicode.lower(sku.text) == unicode.lower(line.product.sku)
+}
+
+spec fn has_cells_of(line: PastedLine, row: Row) -> Bool {
   row.cells.get("order")?.text == line.order
     and (line.zone is not none) == row.cells.has("zone")
-    and known.has(line.product)
-    and (row.cells.get("sku") is some(sku)
-      and unicode.lower(sku.text) == unicode.lower(line.product.sku))
     and if row.cells.get("quantity") is some(cell) {
       cell.text.to_int() == Int(line.quantity)
     } else {
@@ -178,14 +204,21 @@ fn order_lines(split: Sheet<Row>, known: [Product], card: Zones) -> Sheet<Pasted
   }
 
   by_sku = Map.of(known, product => (unicode.lower(product.sku), product))
-  read_rows(split, row => {
-    (id, sku) = (order_id(row), cells.text(row, "sku"))
-    product = by_sku.get(unicode.lower(sku))
-      else fail BadRow { message: "“{sku}” isn't among the products." }
-    quantity = if row.cells.has("quantity") { cells.count(row, "quantity", 1_000_000) } else { 1 }
-    zone = row.cells.get("zone").map(cell => card.spelling(cell.text))
-    PastedLine { number: row.line, order: id, product, quantity, zone }
-  })
+  read_rows(split, row => order_line(row, by_sku, card))
+}
+
+fn order_line(row: Row, by_sku: Map<Text, Product>, card: Zones) -> PastedLine {
+  claim if succeeds { has_cells_of(result, row) }
+  claim if succeeds {
+    row.cells.get("sku") is some(sku) and by_sku.get(unicode.lower(sku.text)) == result.product
+  }
+
+  (id, sku) = (order_id(row), cells.text(row, "sku"))
+  product = by_sku.get(unicode.lower(sku))
+    else fail BadRow { message: "“{sku}” isn't among the products." }
+  quantity = if row.cells.has("quantity") { cells.count(row, "quantity", 1_000_000) } else { 1 }
+  zone: Zone? = if row.cells.get("zone") is some(cell) { card.spelling(cell.text) } else { none }
+  PastedLine { number: row.line, order: id, product, quantity, zone }
 }
 
 // A spreadsheet copies a long number as it shows it, such as 5.12346E+12, which many orders share.

@@ -2,7 +2,7 @@
 import ./arrangement { fits_alone }
 import ./fair_price { goods, has_rate, is_cost_of }
 import ./layouts { Layouts, is_too_many }
-import ./pricing { Cost }
+import ./pricing { Cost, Load }
 import ./shop { Carton, Line, Product, Tariff, Zone, each_item }
 
 // `layouts` is a place in the study's list of those. `fits` has an entry for each box of the
@@ -99,10 +99,28 @@ pub fn Basket.new(
     }
 
     if all[layouts].by_box[box] is none { continue }
-    cost = pricing.quote(load, carton, zone, own)?.cost else continue
+    cost = cost_of(load, carton, zone, tariff, own) else continue
     fits[box] = cost
     oversize_cost = max(oversize_cost, cost.total())
   }
 
   Basket { lines, zone, layouts, fits, oversize_cost }
+}
+
+// Looks through just the zone's `own` rates, and gives what the whole card would.
+fn cost_of(load: Load, carton: Carton, zone: Zone?, tariff: Tariff, own: Tariff) -> Cost? {
+  proved require fair_price.agree_on(zone, tariff, own)
+  claim (result is not none) == has_rate(load.goods(), carton, zone, tariff)
+  claim if result is some(cost) { is_cost_of(cost, load.goods(), carton, zone, tariff) }
+
+  cost = pricing.quote(load, carton, zone, own)?.cost
+  proof fair_price.other_zones_make_no_difference(
+    cost else Cost {},
+    load.goods(),
+    carton,
+    zone,
+    tariff,
+    own,
+  )
+  cost
 }

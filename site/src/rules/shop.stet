@@ -1,4 +1,5 @@
 // What staff tell the page about their store.
+import ./fair_price
 import ./measures { Dimensions, Divisor, Price, Thickness, Weight }
 
 pub data Product { sku: Text, name: Text, size: Dimensions, weight: Weight, padding: Thickness }
@@ -49,6 +50,8 @@ pub fn Tariff.has_zones(self) -> Bool { @rates.any(rate => rate.zone is not none
 
 // Leaves out the rates that are for other zones, which would only slow the pricing.
 pub fn Tariff.for_zone(self, zone: Zone?) -> Tariff {
+  claim fair_price.agree_on(zone, self, result)
+
   Tariff { ..self, rates: @rates.filter(rate => rate.zone is none or rate.zone == zone) }
 }
 

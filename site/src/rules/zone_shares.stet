@@ -15,12 +15,24 @@ pub fn of(study: Study, lineup: [Size]) -> List<ZoneShare> {
   }
 
   // No order is left out, and the sum is the one that a plan has.
-  claim result.sum(share => share.orders) == study.orders.size
+  claim result.sum(share => Int(share.orders)) == study.orders.size
   claim result.sum(share => share.cents)
     == study.orders.sum(order => cost_in(study.baskets[order.basket], lineup).in_all())
 
   var shares = Map<Zone?, ZoneShare>()
-  for order in study.orders {
+  for at, order in study.orders {
+    invariant every zone, share in shares {
+      share.zone == zone and share.orders > 0 and share.adds_up(study.orders[..at], study, lineup)
+    }
+
+    invariant every zone: Zone? {
+      shares.has(zone) or ZoneShare { zone }.adds_up(study.orders[..at], study, lineup)
+    }
+
+    invariant shares.values().sum(share => Int(share.orders)) == at
+    invariant shares.values().sum(share => share.cents)
+      == study.orders[..at].sum(done => cost_in(study.baskets[done.basket], lineup).in_all())
+
     basket = study.baskets[order.basket]
     edit share = shares.get_or_insert(basket.zone, ZoneShare { zone: basket.zone })
     share.orders += 1
