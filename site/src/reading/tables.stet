@@ -137,7 +137,6 @@ fn zone_problems(
   claim result.is_empty() == have_good_zones(lines, gathered, named)
 
   zone_of = Map.of(gathered, order => (order.id, order.zone))
-  prove every order in gathered { zone_of.get(order.id) == some(order.zone) }
   var problems = List<Problem>(), reported = Set<Text>()
   for at, line in lines {
     invariant problems.is_empty() == have_good_zones(lines[..at], gathered, named)
