@@ -64,7 +64,7 @@ pub view InputsScreen() {
 }
 
 view ZonesAndSizeRules() {
-  unit = entries.current.settings.units.length_unit
+  unit = if entries.current.settings.units == :metric { "centimeters" } else { "inches" }
 
   <section class="panel">
     <hgroup>
@@ -89,7 +89,7 @@ view ZonesAndSizeRules() {
       <div><dt>"Weight Not Over"</dt><dd>"The same as up to."</dd></div>
       <div>
         <dt>"bulk over"</dt>
-        <dd>"A volume in {unit}³. A parcel that's no larger goes by its weight alone."</dd>
+        <dd>"A volume in cubic {unit}. A parcel that's no larger goes by its weight alone."</dd>
       </div>
       <div>
         <dt>"max length"</dt>
