@@ -57,28 +57,33 @@ and each packing's price give the zone. A packing says if its bulk wasn't counte
 ## The rules, and how they're checked
 
 The proofs are about `site/src/rules`, turning rows into orders, and merging the work of two tabs.
-They say nothing of a call that panics. They take the sizes, weights, prices and settings as they
-were read, and stop short of the screens, so reading those and showing the results are only tested.
+They say nothing of a call that panics. They take the sizes, weights, prices, zones and settings as
+they were read, and stop short of the screens, so reading those and showing the results are only tested.
 
 | Rule | Proved | Only tested |
 |-|-|-|
 | An order fits a box only if there's an arrangement | Each recorded fit has a place for every item, at its true size, with no item or padding overlapping another or a wall. That holds because the packer's answer is checked on every call. | That lengths are rounded toward not fitting. |
-| An order isn't called oversize for no reason | An order of one item is oversize just when no box of the lineup both holds it, on some face, and has a rate that takes it. | Orders of more items. No way to pack two was missed, but the packer is a heuristic, and can miss a tight arrangement of three or more. |
+| An order isn't called oversize for no reason | An order of one item is oversize just when no box of the lineup both holds it, on some face, and has a rate to its zone that takes it. | Orders of more items. No way to pack two was missed, but the packer is a heuristic, and can miss a tight arrangement of three or more. |
 | Every pasted line ends up in one order, in full | Once the text is split into rows of cells, either a problem is reported and the data doesn't count as ready, or there's just one order for each id, with as many of each product as its rows add up to. | Finding the separator, the headings and the cells, that a stray quote hides no line, and that a missed quantity or a doubled heading is reported, on drawn pastes. That the page waits until the data is ready. |
-| Every order is assigned once, or listed as oversize | Each order of a batch is tried once, with its own items. Each that's tried is listed just once: under the lineup's cheapest box that it fits, or as oversize if there's none. | Cutting the orders into batches of 250, and handing those to the worker. |
-| A parcel is priced fairly | An order in a box costs the box's price, the filler for its empty space to the nearest cent, and the cheapest rate that takes it. Its weight is its items' and its box's, and its bulk is from the box's outside. It lacks a price only if no rate takes it. The postage on empty space is what the parcel would save without that space, and is never negative. | That the settings reach the prices. |
+| Every order has one zone, which a rate names | Given the zones' names, an order has a zone from its own lines, or the usual one if they give none. If the rates name zones and every line was read, a problem is reported just when an order has two, none, or one that isn't named. | Reading the names, so that capitals and the word "zone" make no difference, and that both layouts of a card give the same rates. That orders have no zones if the rates name none. |
+| Every order is assigned once, or listed as oversize | Each order of a batch is tried once, with its own items and zone. Each that's tried is listed just once: under the lineup's cheapest box that it fits, or as oversize if there's none. | Cutting the orders into batches of 250, and handing those to the worker. |
+| A parcel is priced fairly | An order in a box costs the box's price, the filler for its empty space to the nearest cent, and the cheapest rate that takes it, counting any fee. Its weight is its items' and its box's, and its bulk and length are from the box's outside. It lacks a price only if no rate takes it. The postage on empty space is what the parcel would save without that space, and is never negative. | That the settings and the size rules reach the prices, against a slow model on drawn cards. |
+| An order is priced only by rates that serve its zone | Its postage is that of a rate for its zone, or for every zone. Changing, adding or removing rates for other zones changes neither whether a rate takes it in a box nor what it costs there. | The same, from the pasted card on. That a packing's price names the zone. |
+| The zones' yearly costs add up to the lineup's | Each zone is listed once, with just its own orders, oversize ones included. Their cents add up to the lineup's. Amounts that are rounded together add up to their total's dollars, and each is right to within one. | That Lineup rounds the zones together, and shows those figures. |
+| Tables with none of the new columns cost what they did | A rate with no zone and no size rules goes by just the weight and the bulk, and has no fee. | That such tables give such rates, and that the sample still costs $127,869. |
 | Oversize orders count toward the cost | A lineup's cost is the sum over all its orders, and each box's is the sum over its own. An oversize order costs exactly the oversize charge, or its cost in the dearest catalog box that it fits if that's more, so never less than it would in another lineup. The yearly total is right to the nearest dollar, and each box's share to within one. | That each screen shows those figures, and that the catalog's swap costs agree with them. |
 | What oversize orders are said to add is what they add | The orders that are counted are just those that fit no box of the lineup and cost more than the charge, and the sum is just what they cost beyond it. The box that's named for an order costs what that order pays, and no box is named for more of the sum than the one that's said to add the most. | That the page shows those figures, and that a year's is within a dollar of what would be saved if they paid just the charge. |
 | Work in one tab never undoes a pin, a ban, a run or a table that it didn't touch | When a tab's change is merged with what's saved, each table, pin and ban that it didn't change stays as it's saved, and each table that it changed is taken. Adding a run never makes two share a number. | That merging keeps the runs, that tabs hear each other and merge as they save, and Discard. Two tabs take drawn steps, some with the storage full, and are compared with a model. |
 | Pins and bans are kept | A lineup has each pinned box that's in the catalog, no banned box, no box twice, and no more boxes than there's room for. Pinning, banning or releasing a box keeps every other pin and ban, and so does changing the room. | That the buttons, new data and a reload keep them, and that no two boxes share a name. |
 | The lineup is cheap | Nothing. | No single swap improves it, and on 20 small stores it equals the best of all lineups. It may not on yours. |
-| A parcel that's exactly on a rate's limit can go at that rate, and one that's over it can't | Both hold to the microgram, by weight and by bulk, with or without the empty space. | That the weights and limits are what staff wrote. That the figures beside a packing agree with its rate. |
+| A parcel that's exactly on a rate's limit can go at that rate, and one that's over it can't | Both hold to the microgram, by weight and by bulk, with or without the empty space. A parcel that's on a `bulk over`, a `max length` or a `fee over` isn't over it. | That the weights and limits are what staff wrote, in any unit. That the figures beside a packing agree with its rate. |
 | Writing a weight in another unit never changes a cost or a lineup | Nothing. | The tables read the same in pounds, ounces, grams and kilograms, in any mix. |
 
 `site/src/rules/fair_price.stet` has the rule for a parcel's price, apart from the code that it checks.
 
 The page tests read back the figures, lists and drawings for a store that's worked out by hand, in
-`site/src/tiny_store.tests`, and for a smaller one in `site/src/mug_and_oar.tests`.
+`site/src/tiny_store.tests`, and for a smaller one in `site/src/mug_and_oar.tests`. Zones and
+size rules have theirs in `site/src/rate_cards.tests`, and their model in `site/src/zones_model.tests`.
 
 ## What was decided where the brief is silent
 
@@ -117,7 +122,18 @@ The page tests read back the figures, lists and drawings for a store that's work
   beside `weight (lb)`, since the two may add up or repeat each other.
 - **Orders with no quantity column** stop the search if an unused heading contains "quantity" or "qty",
   as `qty_ordered` does. A column such as `quantity (refunded)` doesn't count as the quantity.
-- **Any other unused column only warns.**
+- **Any other unused column only warns.** So orders whose zones are under `shipping zone` take the
+  usual zone.
+- **A zone is shown as the rates first spell it,** without the word "zone". `Zone2`, `zone_2` and
+  `zone-2` are all zone 2, but `02` is another. Lineup lists numbered zones in order, and then the rest.
+- **Any heading of "zone" and a name is a zone's prices,** even `zone notes`. It may end in a currency,
+  as `Zone 2 ($)` does. Any other remark is part of the name, so `Zone 2 (per lb)` isn't zone 2.
+- **A zone whose prices are all blank** isn't named by any rate, so an order to it stops the search.
+  So does an order to a zone that only the rates for every zone would serve, if others name zones.
+- **The usual zone** is saved as it's typed, and is only checked for the orders that take it. Orders'
+  zones are checked once all their lines can be read.
+- **`bulk over` is a plain number,** and a unit in its cell or its heading is refused. `max length` and
+  `fee over` round down to a hundredth. A `fee over` of 0 adds the fee to every parcel.
 - **A price** is rounded to the nearest cent.
 - **A pinned box still costs its price.** To count it as paid for, set that to 0 in the catalog.
 - **A place on the shelf stays empty** if no box would help there.
@@ -139,9 +155,15 @@ The page tests read back the figures, lists and drawings for a store that's work
   is, the room grows to hold them. Past the largest, of 12, the pin that wasn't saved is left out.
 
 The sample takes under a second. On a four-core machine, 10,000 varied orders and 100 boxes took
-about 12 seconds, and 5 for a rerun. At that size, each key typed in a table takes about a second.
-`test/large_store.mjs` repeats that run in Chromium. It prints the three times, and fails if one is
-ten times as long. It also checks each order's items, each boxed order's cost and the yearly total.
+about 6 seconds, with or without 8 zones of 70 weights, and 1 for a rerun. At that size, each key
+typed in a table or in "Usual zone" takes about a second. `test/large_store.mjs` repeats those runs in
+Chromium. It prints the times, and fails if one is ten times as long, or if zones double the search's.
+It also checks each order's items, each boxed order's cost, each zone's and the yearly total.
+
+Zones add more where orders repeat, since the same items are arranged once but priced for each zone.
+With 300 to 3,000 kinds of order they took 1.3 to 1.8 times as long, which `slow/repeated_orders.mjs`
+checks. Searches with almost nothing to arrange can more than double: 10,000 orders of one item each
+took 0.6 seconds with zones and 0.25 without, and a rerun of repeated orders up to 0.8 and 0.2.
 
 ## The code
 

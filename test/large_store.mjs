@@ -14,7 +14,7 @@ await withPage(300, async (page) => {
   for (const [label, text] of Object.entries(store.tables)) await page.fill(label, text);
   await timed("A key", 1, () => page.fill("Past orders", store.tables["Past orders"] + "\n"));
 
-  const plain = await timed("The search", 7, () => search(page));
+  const plain = await timed("The search", 6, () => search(page));
   const first = await checkedLineup(page);
 
   const [banned, pinned] = [first[2], first[4]];
@@ -28,7 +28,7 @@ await withPage(300, async (page) => {
   await page.click(`Allow ${banned.name}`);
   await page.click("Your data");
   await page.fill("Carrier rates", store.zonedRates);
-  const zoned = await timed("The search with zones", 7, () => search(page));
+  const zoned = await timed("The search with zones", 6, () => search(page));
   assert(zoned <= 2 * plain, "Zones more than double the search's time.");
   await checkedLineup(page, true);
 });
