@@ -29,8 +29,19 @@ It opens on a made-up kitchen store.
 | Carrier rates | up to (a weight), price | service, divisor, zone, bulk over, max length, fee, fee over |
 
 Cells can be split by commas, semicolons or tabs. With headings, columns can be in any order. A cell
-or a heading can name its unit, as in `340 g` or `weight (oz)`. A price's heading can name a common
-currency. Any other remark over a column of numbers, as in `price (per 25)`, is refused.
+or a heading can name its unit, as in `340 g` or `weight (oz)`, and the unit may have one point after
+it, as in `(lbs.)`. A price's heading can name a common currency. Any other remark over a column of
+numbers, as in `price (per 25)`, is refused.
+
+### The longest box
+
+- **The setting "Longest box"** is blank for no limit, or from 0.01 to 1,000 of the store's inches or
+  centimeters, to a hundredth. Anything else is refused. Changing the units blanks it.
+- **A box is too long** if its longest inside side is over the limit. One that's on the limit isn't.
+- **The search never chooses such a box,** for the lineup or for any size under "What shelf room is
+  worth". But **a pinned box stays,** however long it is, since pins are always kept. Lineup warns of it.
+- **Lineup** gives the limit, and how many of the catalog's boxes are over it. **Catalog** lists them
+  with their figures, marked "Too long". **Compare** prices today's boxes and earlier runs at any length.
 
 ### Zones and size rules
 
@@ -134,6 +145,10 @@ size rules have theirs in `site/src/rate_cards.tests`, and their model in `site/
   zones are checked once all their lines can be read.
 - **`bulk over` is a plain number,** and a unit in its cell or its heading is refused. `max length` and
   `fee over` round down to a hundredth. A `fee over` of 0 adds the fee to every parcel.
+- **A box that's too long** still counts toward an oversize order's cost, as a banned one does. It's
+  measured as Catalog shows it, rounded down to a hundredth, so one of 14.004 is on a limit of 14.
+- **The limit is a setting, and not part of a run.** So a search with a new limit replaces the run with
+  the same pins, bans and room, and "Go back to it" searches within the limit that's now set.
 - **A price** is rounded to the nearest cent.
 - **A pinned box still costs its price.** To count it as paid for, set that to 0 in the catalog.
 - **A place on the shelf stays empty** if no box would help there.
@@ -142,7 +157,7 @@ size rules have theirs in `site/src/rate_cards.tests`, and their model in `site/
 - **Earlier runs are priced again** when the data changes, and hidden while one of their boxes is gone.
   A search takes the place of an earlier run with the same pins, bans and room, even on new data.
 - **Undo is offered for ten seconds** after clearing the tables, loading the sample, opening a file or
-  changing the units, which resets four settings. It puts back just what was replaced, and has a Redo.
+  changing the units, which resets five settings. It puts back just what was replaced, and has a Redo.
 - **Tabs share the tables, pins, bans, shelf room and runs.** A tab shows what another has changed,
   keeps its own results, and offers the search again. No two runs share a number.
 - **A tab saves only what was changed in it.** It keeps a table that it can't save, and follows the
