@@ -442,6 +442,28 @@ test "beside a quantity that's read, any other is just unused" (affix: Affix, bi
   expect found.rows.map(order => order.lines.map(line => line.quantity)) == [[8]]
 }
 
+test "every column of lengths or weights reads the same with a point after its unit" {
+  goods = "sku,Length (in.),width_cm.,Height mm.,Weight (oz.),padding (mm.)\nA,4,9,1 ft.,8,5"
+  catalog = "box,inside length (cm.),w (in.),h ft.,price,Weight (g.)\nA,30,5,1,1,2 oz."
+  card = "Weight Not Over (oz.),price,max length (cm.),fee,fee over (ft.)\n16,5,80,4,2"
+  expect products(goods, :imperial, 0).rows
+    == [products(goods.replace(".", ""), :imperial, 0).rows[0]]
+  expect boxes(catalog, :imperial).rows == [boxes(catalog.replace(".", ""), :imperial).rows[0]]
+  expect rates(card, :imperial, 139).rows == [rates(card.replace(".", ""), :imperial, 139).rows[0]]
+}
+
+test "a point doesn't make a unit of a remark, or let a plain number have one" {
+  headings = each(
+    "up to (lbs..),price,bulk over",
+    "up to (.),price,bulk over",
+    "up to (approx.),price,bulk over",
+    "up to,price (lb.),bulk over",
+    "up to,price,bulk over (in.)",
+  )
+  expect rates("{headings}\n1,5,1728", :imperial, 139).problems is [problem]
+    and problem.message.contains("which its heading gives as the unit")
+}
+
 // Ways to write a heading's unit, not all of which the page can read.
 const unit_spellings: List<Text> = [
   "", " (lb)", " (oz)", "(kg)", "_g", " oz", " (in)", " (cm)", " (\")",

@@ -35,8 +35,12 @@ table micrograms_in(unit: Str) -> Fraction? {
   else                      => none
 }
 
+// Carriers print a point after a unit, as in "lbs.".
+fn without_point(unit: Str) -> Str { unit.strip_suffix(".") else unit }
+
 pub fn is_unit(word: Str) -> Bool {
-  millimeters_in(word) is not none or micrograms_in(word) is not none
+  unit = without_point(word)
+  millimeters_in(unit) is not none or micrograms_in(unit) is not none
 }
 
 // No number is read in these, but a heading that ends in one is still about a length or a weight.
@@ -97,7 +101,7 @@ fn measure(cell: Cell, usual: Str) -> (Number, Text)? {
   end = (try cell.text.bytes.find_last_where(byte => byte.is_digit())) + 1
   suffix = cell.text[end..].trim().lower_ascii()
   unit: Str = if suffix != "" { suffix } else if cell.unit != "" { cell.unit } else { usual }
-  (Number.split(cell.text[..end]), unit)
+  (Number.split(cell.text[..end]), without_point(unit))
 }
 
 // A decimal, or a fraction that may have a whole number before it.

@@ -61,6 +61,26 @@ test "a weight can be up to 10,000 of the store's own unit" (units: Units) {
   expect units.weight(Cell { text: "10000.001" }) is none
 }
 
+test "a unit may have one point after it, in a cell or in its heading" (units: Units) {
+  for unit in ["in", "inch", "inches", "\"", "ft", "mm", "cm", "m"] {
+    plain = units.length(Cell { text: "2", unit }, :up) else panic("that's a length")
+    expect units.length(Cell { text: "2 {unit}." }, :up) == plain
+    expect units.length(Cell { text: "2", unit: "{unit}." }, :up) == plain
+  }
+
+  for unit in ["lb", "lbs", "pounds", "oz", "ounces", "g", "grams", "kg", "kilograms"] {
+    plain = units.weight(Cell { text: "2", unit }) else panic("that's a weight")
+    expect units.weight(Cell { text: "2{unit.upper_ascii()}." }) == plain
+    expect units.weight(Cell { text: "2", unit: "{unit}." }) == plain
+  }
+}
+
+test "two points after a unit are refused, and so is a point that follows no unit" {
+  expect Units.imperial.weight(Cell { text: each("16 oz..", "16 oz .", "16 .oz", "16.", "16 .") })
+    is none
+  expect inches(each("6 in..", "6.", "6 kg.")) is none
+}
+
 test "a price may have a currency sign" {
   expect price(each("$1.15", "1,15 €", "1.145", "1.154")) == 115
   expect price(each("", "free", "-1", "1,150")) is none
