@@ -5,22 +5,109 @@
 //   B: an oar           2 + 6
 import test_tabs { BrowserTab, css }
 import ./reading/inputs { Inputs }
-import ./reading/settings { Settings }
-import ./tiny_store { open_store }
+import ./reading/settings { BoxLength, Settings }
+import ./sample/sample
+import ./tiny_store { open_store, search }
 
 with test_tabs
 
-fn store() -> Inputs {
+fn store(longest_box: BoxLength? = none) -> Inputs {
   Inputs {
     products: "MUG,4,4,4,1\nOAR,30,2,2,3",
     orders: "A,MUG\nB,OAR",
     boxes: "Cube,5,5,5,1\nTube,32,3,3,2\nBin,12,12,12,3",
     rates: "2,4\n4,6\n30,20",
-    settings: Settings { days: 365, padding: 0, wall: 0, filler_price: 0 },
+    settings: Settings { days: 365, padding: 0, wall: 0, filler_price: 0, longest_box },
   }
 }
 
 fn yearly_cost(tab: BrowserTab) -> Text { tab.texts(css("h1 em")).join("") }
+fn shelf(tab: BrowserTab) -> List<Text> { tab.texts(css(".slot-name")) }
+
+test "no size of shelf has a box that's too long" {
+  set_time_limit(120s)
+  tab = open_store(store(longest_box: 31))
+  expect (shelf(tab), yearly_cost(tab)) == (["Cube", "Oversize"], "$50 a year")
+  expect tab.texts(css(".shelf-worth b")) == List.filled(7, "$50")
+
+  // This search uses the orders that were tried for the last.
+  tab.click("One size more")
+  search(tab)
+  expect tab.texts(css(".shelf-worth b")) == List.filled(7, "$50")
+  tab.click("Orders")
+  expect (tiny_store.column(tab, 3), tiny_store.column(tab, 6))
+    == (["Cube", "Oversize"], ["$5.00", "$45.00"])
+}
+
+test "a box whose inside is on the limit isn't too long" {
+  set_time_limit(120s)
+  var inputs = store(longest_box: 32)
+  if each(false, true) { inputs.settings.wall = 0.13 }
+  expect yearly_cost(open_store(inputs)) == "$13 a year"
+}
+
+test "a box that's a hundredth over is too long, whichever column has its longest side" {
+  set_time_limit(120s)
+  var inputs = store(longest_box: 31.99)
+  inputs.boxes = inputs.boxes.replace("32,3,3", each("32,3,3", "3,32,3", "3,3,32"))
+  expect yearly_cost(open_store(inputs)) == "$50 a year"
+}
+
+fn two_mugs(longest_box: BoxLength?) -> Inputs {
+  inputs = store(longest_box: longest_box)
+  Inputs { ..inputs, orders: "A,MUG,2", boxes: "{inputs.boxes}\nSleeve,14,4,4,1" }
+}
+
+test "an order goes in a dearer box if its cheapest is too long" {
+  set_time_limit(120s)
+  free = open_store(two_mugs(none))
+  expect (shelf(free), yearly_cost(free)) == (["Sleeve", "Oversize"], "$5 a year")
+  tab = open_store(two_mugs(12))
+  expect (shelf(tab), yearly_cost(tab)) == (["Bin", "Oversize"], "$23 a year")
+}
+
+test "if every box is too long, every order is oversize" {
+  tab = open_store(store(longest_box: 4))
+  expect (shelf(tab), yearly_cost(tab)) == (["Oversize"], "$90 a year")
+  expect tab.texts(css(".slot-use")) == ["2 orders"]
+}
+
+test "a pinned box is stocked even if it's too long" {
+  set_time_limit(120s)
+  tab = open_store(store(longest_box: 31))
+  tab.click("Catalog")
+  tab.click("Pin Tube")
+  search(tab)
+  tab.click("Lineup")
+  expect (shelf(tab), yearly_cost(tab)) == (["Cube", "Tube", "Oversize"], "$13 a year")
+  tab.click("Unpin Tube")
+  search(tab)
+  expect (shelf(tab), yearly_cost(tab)) == (["Cube", "Oversize"], "$50 a year")
+}
+
+test "a limit saves nothing by leaving an order oversize, however low the charge is" {
+  var inputs = store(longest_box: 31)
+  inputs.settings.oversize_charge = 0.01
+  expect yearly_cost(open_store(inputs)) == "$13 a year"
+}
+
+test "Compare prices today's boxes, whatever their lengths" {
+  boxes = "Cube,5,5,5,1,0,yes\nTube,32,3,3,2,0,yes\nBin,12,12,12,3"
+  tab = open_store(Inputs { ..store(longest_box: 31), boxes })
+  tab.click("Compare")
+  expect tab.texts(css(".description strong")) == ["Stocked today", "Run 1"]
+  expect tab.texts(css(".total")) == ["$13", "$50"]
+}
+
+fn open_sample(longest_box: BoxLength) -> BrowserTab {
+  open_store(Inputs { ..sample.store(), settings: Settings { longest_box } })
+}
+
+test "the sample store costs what it did with a limit of 24, and more with one of 14" {
+  set_time_limit(120s)
+  expect yearly_cost(open_sample(24)) == "$127,869 a year"
+  expect yearly_cost(open_sample(14)) == "$136,801 a year"
+}
 
 test "a point after a unit changes no cost" {
   set_time_limit(120s)

@@ -75,7 +75,7 @@ fn search(card: [Line], orders: [(Item, Zone)], days: Small, slots: Choices) -> 
   expect reading.is_ready()
   var study = reading.begin_study(inputs.settings)
   study.add_all(reading.orders.rows)
-  findings = Findings(study, slots)
+  findings = Findings(study, slots, none)
   Report { settings: inputs.settings, study: Frozen.of(study), findings }
 }
 

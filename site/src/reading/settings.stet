@@ -1,6 +1,6 @@
 // The store's settings, and how measures and money are written in its units.
 import json { Json }
-import ../rules/measures { Dimensions, Divisor }
+import ../rules/measures { Dimensions, Divisor, Length }
 import ../rules/yearly { Days }
 import ./units { Units }
 
@@ -8,6 +8,7 @@ pub type Hundredths = Decimal(2)
 pub type Layer = Hundredths where 0 <= it <= 100, "Enter a thickness from 0 to 100."
 pub type FillerPrice = Hundredths where 0 <= it <= 100_000, "Enter a price from 0 to 100,000."
 pub type OversizeCharge = Hundredths where 0 < it <= 100_000, "Enter a price from 0.01 to 100,000."
+pub type BoxLength = Hundredths where 0 < it <= 1000, "Enter a length from 0.01 to 1,000."
 
 pub table Currency | sign: Str {
   dollar           | "$"
@@ -27,6 +28,7 @@ pub data Settings {
   filler_price: FillerPrice = 0.90,
   oversize_charge: OversizeCharge = 45.00,
   usual_zone: Text = "",
+  longest_box: BoxLength? = none,
 }
 
 pub Settings is Json
@@ -46,6 +48,8 @@ pub fn Settings.in_units(self, units: Units) -> Settings {
     usual_zone: @usual_zone,
   }
 }
+
+pub fn Settings.box_limit(self) -> Length? { (try @longest_box).units }
 
 pub fn Settings.money(self, dollars: Int) -> Text { "{@currency.sign}{dollars.with_commas()}" }
 

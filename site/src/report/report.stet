@@ -1,6 +1,7 @@
 // A finished search, and the figures that the page shows about it.
 import ../reading/settings { Settings }
 import ../rules/choices { Choices }
+import ../rules/measures { Length }
 import ../rules/plan { Group, Plan }
 import ../rules/pricing { Cost }
 import ../rules/search { ShelfOption }
@@ -11,8 +12,8 @@ import ../rules/zone_shares
 
 pub data Findings { choices: Choices, lineup: List<Size>, plan: Plan, options: List<ShelfOption> }
 
-pub fn Findings.new(study: Study, choices: Choices) -> Findings {
-  options = search.shelf_options(study, choices)
+pub fn Findings.new(study: Study, choices: Choices, longest_box: Length?) -> Findings {
+  options = search.shelf_options(study, choices, longest_box)
   lineup = search.lineup_among(options, choices)
   Findings { choices, plan: Plan(study, lineup), lineup, options }
 }

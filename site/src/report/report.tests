@@ -13,7 +13,7 @@ fn report_for(inputs: Inputs) -> Report {
   reading = Reading(inputs)
   var study = reading.begin_study(inputs.settings)
   for order in reading.orders.rows { study.add(order) }
-  findings = Findings(study, Choices())
+  findings = Findings(study, Choices(), inputs.settings.box_limit())
   Report { settings: inputs.settings, study: Frozen.of(study), findings }
 }
 

@@ -1,5 +1,6 @@
 // Finds a cheap lineup that respects the staff's choices.
 import ./choices { Choices, Slots }
+import ./measures { Dimensions, Length }
 import ./optimizer { CostTable }
 import ./plan { Plan, cost_in }
 import ./study { Study }
@@ -9,9 +10,13 @@ import ./study { Study }
 // anything.
 pub data ShelfOption { key slots: Slots, lineup: List<Size>, cost: Int }
 
-// Searches for the shelf that was asked for, a few smaller ones and a few larger ones.
-pub fn shelf_options(study: Study, choices: Choices) -> List<ShelfOption> {
+// Searches for the shelf that was asked for, a few smaller ones and a few larger ones. It never
+// chooses a box that's too long, but it keeps one that staff have pinned.
+pub fn shelf_options(study: Study, choices: Choices, longest_box: Length?) -> List<ShelfOption> {
   claim every option in result { option.keeps_to(study, choices) }
+  claim every option in result {
+    every box in option.lineup { is_short_or_pinned(box, study, choices, longest_box) }
+  }
 
   pinned = choices.pinned.filter_map(name => study.box_named(name))
   prove pinned.all_distinct(box => box)
@@ -21,6 +26,7 @@ pub fn shelf_options(study: Study, choices: Choices) -> List<ShelfOption> {
     invariant every other in candidates { other < box and not pinned.has(other) }
     invariant candidates.all_distinct(other => other)
 
+    if carton.is_too_long(longest_box) { continue }
     if not pinned.has(box) and not choices.banned.has(carton.name) { candidates.push(box) }
   }
 
@@ -46,6 +52,18 @@ spec fn ShelfOption.keeps_to(self, study: Study, choices: Choices) -> Bool {
 
 spec fn is_allowed(box: Size, study: Study, choices: Choices) -> Bool {
   box < study.cartons.size and not choices.banned.has(study.cartons[box].name)
+}
+
+spec fn is_short_or_pinned(
+  box: Size,
+  study: Study,
+  choices: Choices,
+  longest_box: Length?,
+) -> Bool {
+  study.cartons.get(box) is some(carton)
+    and if longest_box is some(most) {
+      carton.inside.is_within(Dimensions(most, most, most)) or choices.pinned.has(carton.name)
+    }
 }
 
 // Picks the option for the shelf that was asked for.

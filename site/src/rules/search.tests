@@ -2,7 +2,7 @@ import random
 import ./fixtures { Side, cube_study }
 
 fn find_lineup(study: Study, choices: Choices) -> List<Size> {
-  lineup_among(shelf_options(study, choices), choices)
+  lineup_among(shelf_options(study, choices, none), choices)
 }
 
 fn with_slots(slots: Slots) -> Choices {
@@ -42,7 +42,7 @@ test "a box that costs just what going oversize would is still stocked" {
 test "shelves that are too small for the pins aren't offered" {
   var choices = with_slots(2)
   expect choices.pin("Cube 1") and choices.pin("Cube 10") and not choices.pin("Cube 5")
-  options = shelf_options(cube_study([1, 5, 10], [[5]]), choices)
+  options = shelf_options(cube_study([1, 5, 10], [[5]]), choices, none)
   expect options.map(option => (option.slots, option.cost))
     == [(2, 1188), (3, 300), (4, 300), (5, 300)]
 }
@@ -56,6 +56,29 @@ test "no single swap makes the lineup cheaper" (orders: List<(Side, Side)>) {
       expect Plan(study, lineup.filter(box => box != dropped) + [added]).cost.total() >= found
     }
   }
+}
+
+type Limit = Int where 150 <= it <= 1250
+
+// The model bans each long box by hand, as staff had to. A pin lifts that box's ban.
+test "a limit gives every shelf what banning the longer boxes does" (
+  orders: List<(Side, Side)>,
+  limit: Limit,
+  pin: Side?,
+) {
+  sides = [2, 3, 4, 5, 6, 7, 8, 9, 10, 12]
+  study = cube_study(sides, orders.map(((a, b)) => [a, b]))
+  longest = each(limit, limit / 100 * 100)
+  var choices = with_slots(3), by_hand = with_slots(3)
+  for side in sides {
+    if side * 100 > longest { by_hand.ban("Cube {side}") }
+  }
+
+  if pin is some(side) {
+    expect choices.pin("Cube {side}") and by_hand.pin("Cube {side}")
+  }
+
+  expect shelf_options(study, choices, longest) == shelf_options(study, by_hand, none)
 }
 
 // The search doesn't promise this for every store, so these are fixed ones.

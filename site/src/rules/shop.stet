@@ -1,6 +1,6 @@
 // What staff tell the page about their store.
 import ./fair_price
-import ./measures { Dimensions, Divisor, Price, Thickness, Weight }
+import ./measures { Dimensions, Divisor, Length, Price, Thickness, Weight }
 
 pub data Product { sku: Text, name: Text, size: Dimensions, weight: Weight, padding: Thickness }
   where size.length > 0 and size.width > 0 and size.height > 0
@@ -14,6 +14,15 @@ pub data Carton {
   price: Price,
   weight: Weight = 0,
   is_stocked_today: Bool = false,
+}
+
+// `longest_box` is the most that the shelf takes, or none if it has no limit.
+pub fn Carton.is_too_long(self, longest_box: Length?) -> Bool {
+  claim result
+    == (longest_box is some(most)
+      and (@inside.length > most or @inside.width > most or @inside.height > most))
+
+  longest_box is some(most) and @inside.laid_flat().length > most
 }
 
 // A zone's name, which is spelled the same way in every rate and order.

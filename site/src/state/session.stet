@@ -57,7 +57,7 @@ pub fn cancel() { run.stop() }
 fn make_report(take settings: Settings, take asked: Choices) -> Report? {
   if @latest is some(report) and not @has_new_data {
     study = copy report.study
-    findings = try await worker.run(() => Findings(study, asked))
+    findings = try await worker.run(() => Findings(study, asked, settings.box_limit()))
     return Report { settings, study, findings }
   }
 
@@ -77,6 +77,6 @@ fn search_new_data(reading: Reading, settings: Settings, take asked: Choices) ->
   }
 
   @percent_done = 100
-  findings = await kept.run((edit study) => Findings(study, asked))
+  findings = await kept.run((edit study) => Findings(study, asked, settings.box_limit()))
   Report { settings, study: Frozen.of(await kept.run((edit study) => copy study)), findings }
 }
