@@ -3,11 +3,11 @@
 //              Cube     Tube     Bin
 //   A: a mug   1 + 4             3 + 20
 //   B: an oar           2 + 6
-import test_tabs { BrowserTab, css }
+import test_tabs { BrowserTab, css, open_blank_tab, open_tab, wait }
 import ./reading/inputs { Inputs }
 import ./reading/settings { BoxLength, Settings }
 import ./sample/sample
-import ./tiny_store { open_store, search }
+import ./tiny_store { open_store, search, set }
 
 with test_tabs
 
@@ -107,6 +107,90 @@ test "the sample store costs what it did with a limit of 24, and more with one o
   set_time_limit(120s)
   expect yearly_cost(open_sample(24)) == "$127,869 a year"
   expect yearly_cost(open_sample(14)) == "$136,801 a year"
+}
+
+const field = "Longest box (in)"
+
+fn open_settings(inputs: Inputs) -> BrowserTab {
+  tab = open_store(inputs)
+  tab.click("Your data")
+  tab
+}
+
+test "a limit can be from 0.01 to 1,000, or be blanked again" {
+  set_time_limit(120s)
+  tab = open_settings(store())
+  expect tab.value(field) == ""
+  for (typed, cost) in [("0.01", "$90"), ("1000", "$13"), ("31.99", "$50"), ("", "$13")] {
+    set(tab, field, typed)
+    search(tab)
+    expect yearly_cost(tab) == "{cost} a year"
+    tab.click("Your data")
+  }
+}
+
+test "any other limit is refused, and the one before it stays" {
+  set_time_limit(120s)
+  tab = open_settings(store(longest_box: 31))
+  for typed in ["0", "-1", "1001", "long", "1000.01", "31.999"] {
+    set(tab, field, typed)
+    expect tab.count(css("input:invalid")) == 1
+    tab.press("tab")
+    wait(1s)
+    expect tab.value(field) == "31.00"
+    expect tab.screen().contains("Longest box (in): This isn't valid.")
+    expect not tab.is_visible("Run the search")
+  }
+
+  // Saving another setting doesn't lose it either.
+  set(tab, "Days of orders", "73")
+  search(tab)
+  expect yearly_cost(tab) == "$250 a year"
+}
+
+test "a limit shows in another tab, and outlasts that tab's settings and a reload" {
+  set_time_limit(120s)
+  first = open_settings(store())
+  second = open_tab("/")
+  wait(1s)
+  second.click("Your data")
+  set(first, field, "31")
+  wait(1s)
+  expect second.value(field) == "31.00"
+
+  set(second, "Days of orders", "73")
+  wait(1s)
+  first.reload()
+  wait(1s)
+  expect yearly_cost(first) == "$250 a year"
+  first.click("Your data")
+  expect first.value(field) == "31.00"
+}
+
+test "changing the units blanks the limit, and Undo brings it back" {
+  set_time_limit(120s)
+  tab = open_settings(store())
+  set(tab, field, "31")
+  tab.type("Units", "Centimeters and kilograms")
+  expect tab.value("Longest box (cm)") == ""
+  expect tab.has_text(css(".toast"), "longest box")
+  tab.click("Undo")
+  expect tab.value(field) == "31.00"
+  search(tab)
+  expect yearly_cost(tab) == "$50 a year"
+}
+
+test "data that was saved before there was a limit opens with none" {
+  set_time_limit(120s)
+  tab = open_blank_tab()
+  tables = `"products":"OAR,30,2,2,3","orders":"B,OAR","boxes":"Tube,32,3,3,2","rates":"4,6"`
+  settings = `{"units":"imperial","currency":"euro","days":365,"padding":0,"wall":0,"divisor":139,"filler_price":0,"oversize_charge":45,"usual_zone":"2"}`
+  tab.store(:local, "inputs", "\{{tables},\"settings\":{settings}}")
+  tab.visit("/")
+  wait(1s)
+  expect yearly_cost(tab) == "€8 a year"
+  tab.click("Your data")
+  expect (tab.value(field), tab.value("Usual zone")) == ("", "2")
 }
 
 test "a point after a unit changes no cost" {

@@ -38,7 +38,7 @@ pub fn load_sample() { replace_all(@sample_store, "The sample store is loaded.")
 pub fn set_units(units: Units) {
   replace_all(
     Inputs { ..@current, settings: @current.settings.in_units(units) },
-    "The padding, filler, divisor and cardboard are reset for these units.",
+    "The padding, filler, divisor, cardboard and longest box are reset for these units.",
   )
 }
 

@@ -1,4 +1,4 @@
-import ../reading/settings { Currency }
+import ../reading/settings { Currency, Settings }
 import ../reading/units { Units }
 import ../state/entries
 
@@ -54,6 +54,17 @@ pub view SettingsForm() {
         hint="Its thickness. Carriers measure the outside, and round each side up."
       >
         <input inputmode="decimal" value={edit @draft.wall} on.change={save()}/>
+      </Setting>
+      <Setting
+        label="Longest box ({units.length_unit})"
+        hint="The search doesn't choose a box with a longer inside side. Leave it blank for no limit."
+      >
+        // If this optional were tied with `edit`, an entry that's refused would blank the limit.
+        <input
+          inputmode="decimal"
+          value={saved.longest_box}
+          on.change={entries.set_settings(Settings { ..@draft, longest_box: value })}
+        />
       </Setting>
       <Setting label="Usual zone" hint="For orders that give no zone, if the rates have zones.">
         <input value={edit @draft.usual_zone} on.input={save()}/>
