@@ -7,7 +7,7 @@ import test_tabs { BrowserTab, css, open_blank_tab, open_tab, wait }
 import ./reading/inputs { Inputs }
 import ./reading/settings { BoxLength, Settings }
 import ./sample/sample
-import ./tiny_store { open_store, search, set }
+import ./tiny_store { column, open_store, search, set }
 
 with test_tabs
 
@@ -23,6 +23,7 @@ fn store(longest_box: BoxLength? = none) -> Inputs {
 
 fn yearly_cost(tab: BrowserTab) -> Text { tab.texts(css("h1 em")).join("") }
 fn shelf(tab: BrowserTab) -> List<Text> { tab.texts(css(".slot-name")) }
+fn limit_line(tab: BrowserTab) -> Text { tab.texts(css(".box-limit")).join("") }
 
 test "no size of shelf has a box that's too long" {
   set_time_limit(120s)
@@ -35,8 +36,44 @@ test "no size of shelf has a box that's too long" {
   search(tab)
   expect tab.texts(css(".shelf-worth b")) == List.filled(7, "$50")
   tab.click("Orders")
-  expect (tiny_store.column(tab, 3), tiny_store.column(tab, 6))
-    == (["Cube", "Oversize"], ["$5.00", "$45.00"])
+  expect (column(tab, 3), column(tab, 6)) == (["Cube", "Oversize"], ["$5.00", "$45.00"])
+}
+
+test "Lineup and Catalog tell of the limit that was searched with, and of none if it's blank" {
+  set_time_limit(120s)
+  tab = open_store(store())
+  unmarked: List<Text> = ["Cube In the lineup", "Tube In the lineup", "Bin"]
+  expect (shelf(tab), yearly_cost(tab)) == (["Cube", "Tube", "Oversize"], "$13 a year")
+  tab.click("Your data")
+  set(tab, field, "31")
+  tab.click("Lineup")
+  expect limit_line(tab) == ""
+  tab.click("Catalog")
+  expect column(tab, 1) == unmarked
+
+  search(tab)
+  expect column(tab, 1) == ["Cube In the lineup", "Tube Too long", "Bin"]
+  expect tab.texts(css("tbody tr:nth-child(2) > *"))[1..5]
+    == ["32 × 3 × 3 in", "$2.00", "1", "−$37"]
+  tab.click("Lineup")
+  expect limit_line(tab) == "The longest box allowed is 31 in, and 1 box in the catalog is over it."
+
+  tab.click("Your data")
+  set(tab, field, "")
+  search(tab)
+  expect (yearly_cost(tab), limit_line(tab)) == ("$13 a year", "")
+  tab.click("Catalog")
+  expect column(tab, 1) == unmarked
+}
+
+test "a metric store's limit is in centimeters, whatever unit a box is written in" {
+  var inputs = store(longest_box: 30.47)
+  inputs.settings.units = :metric
+  inputs.boxes = "Cube,5,5,5,1\nRod,304.7 mm,3,3,2\nFoot,3,3,1 ft,1"
+  tab = open_store(inputs)
+  expect shelf(tab) == ["Cube", "Rod", "Oversize"]
+  expect limit_line(tab)
+    == "The longest box allowed is 30.47 cm, and 1 box in the catalog is over it."
 }
 
 test "a box whose inside is on the limit isn't too long" {
@@ -64,25 +101,35 @@ test "an order goes in a dearer box if its cheapest is too long" {
   expect (shelf(free), yearly_cost(free)) == (["Sleeve", "Oversize"], "$5 a year")
   tab = open_store(two_mugs(12))
   expect (shelf(tab), yearly_cost(tab)) == (["Bin", "Oversize"], "$23 a year")
+  expect limit_line(tab)
+    == "The longest box allowed is 12 in, and 2 boxes in the catalog are over it."
 }
 
 test "if every box is too long, every order is oversize" {
   tab = open_store(store(longest_box: 4))
   expect (shelf(tab), yearly_cost(tab)) == (["Oversize"], "$90 a year")
   expect tab.texts(css(".slot-use")) == ["2 orders"]
+  expect limit_line(tab).ends_with(" 3 boxes in the catalog are over it.")
 }
 
-test "a pinned box is stocked even if it's too long" {
+test "a pinned box is stocked even if it's too long, and Lineup warns of it" {
   set_time_limit(120s)
   tab = open_store(store(longest_box: 31))
   tab.click("Catalog")
   tab.click("Pin Tube")
+  tab.click("Pin Cube")
   search(tab)
+  expect column(tab, 1) == ["Cube In the lineup", "Tube In the lineup Too long", "Bin"]
   tab.click("Lineup")
   expect (shelf(tab), yearly_cost(tab)) == (["Cube", "Tube", "Oversize"], "$13 a year")
+  expect tab.texts(css(".long-pins")) == [
+    "This lineup has 1 pinned box that's too long: Tube. A box stays for as long as it's pinned.",
+  ]
+
   tab.click("Unpin Tube")
   search(tab)
   expect (shelf(tab), yearly_cost(tab)) == (["Cube", "Oversize"], "$50 a year")
+  expect tab.count(css(".long-pins")) == 0
 }
 
 test "a limit saves nothing by leaving an order oversize, however low the charge is" {
@@ -99,14 +146,34 @@ test "Compare prices today's boxes, whatever their lengths" {
   expect tab.texts(css(".total")) == ["$13", "$50"]
 }
 
+test "Compare prices an earlier run with a long box, and going back to it keeps to the limit" {
+  set_time_limit(120s)
+  tab = open_store(store())
+  tab.click("One size fewer")
+  tab.click("Your data")
+  set(tab, field, "31")
+  search(tab)
+  tab.click("Compare")
+  expect tab.texts(css(".total")) == ["$13", "$50"]
+  expect tab.texts(css(".differs")) == ["Tube"]
+  tab.click("Go back to Run 1")
+  wait(1s)
+  expect tab.texts(css(".total")) == ["$50", "$50"]
+}
+
 fn open_sample(longest_box: BoxLength) -> BrowserTab {
   open_store(Inputs { ..sample.store(), settings: Settings { longest_box } })
 }
 
 test "the sample store costs what it did with a limit of 24, and more with one of 14" {
   set_time_limit(120s)
-  expect yearly_cost(open_sample(24)) == "$127,869 a year"
-  expect yearly_cost(open_sample(14)) == "$136,801 a year"
+  roomy = open_sample(24)
+  expect yearly_cost(roomy) == "$127,869 a year"
+  expect limit_line(roomy).ends_with(" 0 boxes in the catalog are over it.")
+  tab = open_sample(14)
+  expect yearly_cost(tab) == "$136,801 a year"
+  expect limit_line(tab)
+    == "The longest box allowed is 14 in, and 15 boxes in the catalog are over it."
 }
 
 const field = "Longest box (in)"

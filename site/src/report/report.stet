@@ -34,6 +34,12 @@ pub fn Report.stocked_today(self) -> List<Size> {
   @all_boxes().filter(box => @study.cartons[box].is_stocked_today)
 }
 
+pub fn Report.is_too_long(self, box: Size) -> Bool {
+  @study.cartons[box].is_too_long(@settings.box_limit())
+}
+
+pub fn Report.too_long_count(self) -> Size { @all_boxes().count(box => @is_too_long(box)) }
+
 // Returns none if the catalog doesn't say which boxes are stocked today.
 pub fn Report.yearly_saving(self) -> Int? {
   today = @stocked_today()

@@ -48,4 +48,5 @@ view Name(row: CatalogRow, report: Report) {
   if report.study.cartons[row.box].is_stocked_today {
     " " <span class="badge">"Stocked today"</span>
   }
+  if report.is_too_long(row.box) { " " <span class="badge warning">"Too long"</span> }
 }

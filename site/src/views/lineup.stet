@@ -26,6 +26,7 @@ pub view Lineup(report: Report) {
   }
   <header class="screen-header"><Headline report={report}/><ShelfRoom/></header>
   <div class="row context"><ChoiceChips study={report.study}/><SinceLastRun report={report}/></div>
+  <LongPinNotice report={report}/>
   <SurchargeNotice report={report}/>
   <Shelf
     slots={@slots}
@@ -61,7 +62,26 @@ view Headline(report: Report) {
       "Based on {orders.with_noun("order", "orders")} in {settings.days.with_noun("day", "days")}, "
       "or {yearly.per_year(orders, settings.days).with_commas()} a year."
     </p>
+    if settings.box_limit() is some(limit) {
+      <p class="box-limit">
+        "The longest box allowed is {settings.length(limit)}, and "
+        "{report.too_long_count().with_noun("box in the catalog is", "boxes in the catalog are")} over it."
+      </p>
+    }
   </hgroup>
+}
+
+view LongPinNotice(report: Report) {
+  names = report.findings.lineup
+    .filter(box => report.is_too_long(box))
+    .map(box => report.study.cartons[box].name)
+
+  if names.is_empty() { return }
+
+  <p class="alert warning long-pins">
+    "This lineup has {names.size.with_noun("pinned box that's", "pinned boxes that are")} too long: "
+    "{names.join(", ")}. A box stays for as long as it's pinned."
+  </p>
 }
 
 view SurchargeNotice(report: Report) {
