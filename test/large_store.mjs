@@ -1,6 +1,6 @@
 #!/usr/bin/env node
 // Repeats the run of 10,000 orders and 100 boxes that README.md gives times for, on the built site,
-// without zones and then with them, and checks every order in the download.
+// without zones, with them, and with a longest box, and checks every order in the download.
 import assert from "node:assert/strict";
 import { until, withPage } from "./helpers/browser.mjs";
 import * as store from "./helpers/store.mjs";
@@ -30,7 +30,15 @@ await withPage(300, async (page) => {
   await page.fill("Carrier rates", store.zonedRates);
   const zoned = await timed("The search with zones", 6, () => search(page));
   assert(zoned <= 2 * plain, "Zones more than double the search's time.");
-  await checkedLineup(page, true);
+  const unlimited = await checkedLineup(page, true);
+
+  const isTooLong = (box) => box.sides[0] > 14;
+  await page.click("Your data");
+  await page.set("Longest box (in)", "14");
+  await timed("The search with a longest box", 6, () => search(page));
+  assert(unlimited.some(isTooLong) && !(await checkedLineup(page, true)).some(isTooLong));
+  const [limit] = await page.texts(".box-limit");
+  assert(limit.includes(`14 in, and ${store.boxes.filter(isTooLong).length} boxes`), limit);
 });
 
 async function timed(name, usualSeconds, step) {

@@ -1,6 +1,6 @@
 // Compares whole searches, from the pasted text on, with a slow model of README.md's rules.
 import ./reading/inputs { Inputs, Reading }
-import ./reading/settings { Settings }
+import ./reading/settings { Hundredths, Settings }
 import ./report/order_rows
 import ./report/report { Findings, Report }
 import ./rules/choices { Choices }
@@ -47,7 +47,13 @@ const charge = 9
 fn cell(number: Int?) -> Text { number.map(it => "{it}") else "" }
 
 // Each zone also gets a rate that takes nothing, so that the card names it.
-fn search(card: [Line], orders: [(Item, Zone)], days: Small, slots: Choices) -> Report {
+fn search(
+  card: [Line],
+  orders: [(Item, Zone)],
+  days: Small,
+  slots: Choices,
+  longest_box: Inches? = none,
+) -> Report {
   var inputs = Inputs {
     products: Item.all
       .map(it => "{it.name},{it.length},{it.side},{it.side},{it.weight}")
@@ -61,6 +67,7 @@ fn search(card: [Line], orders: [(Item, Zone)], days: Small, slots: Choices) -> 
       wall: 0,
       filler_price: 0,
       oversize_charge: 9,
+      longest_box: longest_box.map(inches => Hundredths.units(inches * 100)),
     },
   }
 
@@ -75,7 +82,7 @@ fn search(card: [Line], orders: [(Item, Zone)], days: Small, slots: Choices) -> 
   expect reading.is_ready()
   var study = reading.begin_study(inputs.settings)
   study.add_all(reading.orders.rows)
-  findings = Findings(study, slots, none)
+  findings = Findings(study, slots, inputs.settings.box_limit())
   Report { settings: inputs.settings, study: Frozen.of(study), findings }
 }
 
@@ -112,9 +119,13 @@ test "each order costs what the model says, and so does each zone" (
   card: Card,
   orders: Orders,
   days: Small,
+  longest_box: Inches?,
 ) {
-  report = search(card, orders, days, with_room_for(each(1, 2, 4)))
+  report = search(card, orders, days, with_room_for(each(1, 2, 4)), longest_box: longest_box)
   lineup = Carton.all.filter(box => report.slots().any(slot => slot.name() == box.name))
+  too_long = Carton.all.filter(box => longest_box is some(most) and box.length > most)
+  expect report.too_long_count() == too_long.size and not lineup.any(box => too_long.has(box))
+
   rows = order_rows.all(report)
   for at, (item, zone) in orders {
     in_boxes = Carton.all.filter_map(box => cost(card, item, zone, box)?.0)

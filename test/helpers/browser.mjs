@@ -108,6 +108,11 @@ async function openPage(chromium, url, folder) {
     await drawn();
   }
 
+  async function set(label, text) {
+    await until(() => inPage(changeSetting, label, text));
+    await drawn();
+  }
+
   async function takeDownload(name) {
     const file = join(folder, name);
     await until(() => existsSync(file) && readFileSync(file).length > 0);
@@ -116,14 +121,14 @@ async function openPage(chromium, url, folder) {
     return text;
   }
 
-  return { texts, click, fill, takeDownload };
+  return { texts, click, fill, set, takeDownload };
 }
 
 export async function until(isDone) {
   while (!(await isDone())) await sleep(0.05);
 }
 
-// These two run in the page, and return false if their target isn't there yet.
+// These run in the page, and return false if their target isn't there yet.
 function clickButton(label) {
   const button = [...document.querySelectorAll("button")].find(
     (it) => (it.ariaLabel ?? it.textContent) === label,
@@ -137,5 +142,13 @@ function fillField(label, text) {
   if (!field) return false;
   field.value = text;
   field.dispatchEvent(new InputEvent("input", { bubbles: true }));
+  return true;
+}
+
+function changeSetting(label, text) {
+  const field = [...document.querySelectorAll("label")].find((it) => it.textContent === label)?.control;
+  if (!field) return false;
+  field.value = text;
+  for (const name of ["input", "change"]) field.dispatchEvent(new Event(name, { bubbles: true }));
   return true;
 }
