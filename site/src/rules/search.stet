@@ -18,18 +18,38 @@ pub fn shelf_options(study: Study, choices: Choices, longest_box: Length?) -> Li
     every box in option.lineup { is_short_or_pinned(box, study, choices, longest_box) }
   }
 
-  pinned = choices.pinned.filter_map(name => study.box_named(name))
-  prove pinned.all_distinct(box => box)
-  var candidates = List<Size>()
-  for box, carton in study.cartons {
-    invariant every other in candidates { is_allowed(other, study, choices) }
-    invariant every other in candidates { other < box and not pinned.has(other) }
-    invariant candidates.all_distinct(other => other)
+  options_among(short_boxes(study, longest_box), study, choices)
+}
 
-    if carton.is_too_long(longest_box) { continue }
-    if not pinned.has(box) and not choices.banned.has(carton.name) { candidates.push(box) }
+// A limit that no box is over changes no lineup and no cost.
+pub proof fn roomy_shelf_changes_nothing(study: Study, choices: Choices, most: Length) {
+  require every carton in study.cartons { carton.inside.is_within(Dimensions(most, most, most)) }
+  claim if shelf_options(study, choices, none) returns unlimited {
+    if shelf_options(study, choices, most) returns limited { limited == unlimited }
   }
 
+  prove identical(short_boxes(study, most), short_boxes(study, none))
+}
+
+fn short_boxes(study: Study, longest_box: Length?) -> List<Size> {
+  all: List<Size> = List.filled_by(study.cartons.size, box => box)
+  all.filter(box => not study.cartons[box].is_too_long(longest_box))
+}
+
+// Starts with the pinned boxes, and chooses the rest from those of `boxes` that aren't banned.
+fn options_among(boxes: [Size], study: Study, choices: Choices) -> List<ShelfOption> {
+  proved require boxes.all_distinct(box => box) and every box in boxes { box < study.cartons.size }
+  claim every option in result { option.keeps_to(study, choices) }
+  claim every option in result {
+    every box in option.lineup {
+      boxes.has(box) or choices.pinned.has(study.cartons[box].name)
+    }
+  }
+
+  pinned = choices.pinned.filter_map(name => study.box_named(name))
+  prove pinned.all_distinct(box => box)
+  candidates =
+    boxes.filter(box => not pinned.has(box) and not choices.banned.has(study.cartons[box].name))
   var costs = cost_table(study, pinned, candidates)
   var options = List<ShelfOption>()
   for count in max(choices.slots - 3, choices.pinned.size)..=choices.slots + 3 {
