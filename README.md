@@ -86,6 +86,8 @@ they were read, and stop short of the screens, so reading those and showing the 
 | What oversize orders are said to add is what they add | The orders that are counted are just those that fit no box of the lineup and cost more than the charge, and the sum is just what they cost beyond it. The box that's named for an order costs what that order pays, and no box is named for more of the sum than the one that's said to add the most. | That the page shows those figures, and that a year's is within a dollar of what would be saved if they paid just the charge. |
 | Work in one tab never undoes a pin, a ban, a run or a table that it didn't touch | When a tab's change is merged with what's saved, each table, pin and ban that it didn't change stays as it's saved, and each table that it changed is taken. Adding a run never makes two share a number. | That merging keeps the runs, that tabs hear each other and merge as they save, and Discard. Two tabs take drawn steps, some with the storage full, and are compared with a model. |
 | Pins and bans are kept | A lineup has each pinned box that's in the catalog, no banned box, no box twice, and no more boxes than there's room for. Pinning, banning or releasing a box keeps every other pin and ban, and so does changing the room. | That the buttons, new data and a reload keep them, and that no two boxes share a name. |
+| The search never chooses a box that's too long | For every size of shelf, each box of the lineup is pinned, or has no inside side over the limit. A box is called too long just when a side is over it. | That the setting reaches the search, and is saved, shared and refused as it should be. That the search picks just what it would if the long boxes were banned. What Lineup, Catalog and Compare show. |
+| A limit that no box is over changes nothing | Every size of shelf gets the lineup and the cost that it does with no limit. | That no limit gives what it did before there was one: the sample still costs $127,869. |
 | The lineup is cheap | Nothing. | No single swap improves it, and on 20 small stores it equals the best of all lineups. It may not on yours. |
 | A parcel that's exactly on a rate's limit can go at that rate, and one that's over it can't | Both hold to the microgram, by weight and by bulk, with or without the empty space. A parcel that's on a `bulk over`, a `max length` or a `fee over` isn't over it. | That the weights and limits are what staff wrote, in any unit. That the figures beside a packing agree with its rate. |
 | Writing a weight in another unit never changes a cost or a lineup | Nothing. | The tables read the same in pounds, ounces, grams and kilograms, in any mix. |
@@ -95,6 +97,7 @@ they were read, and stop short of the screens, so reading those and showing the 
 The page tests read back the figures, lists and drawings for a store that's worked out by hand, in
 `site/src/tiny_store.tests`, and for a smaller one in `site/src/mug_and_oar.tests`. Zones and
 size rules have theirs in `site/src/rate_cards.tests`, and their model in `site/src/zones_model.tests`.
+The longest box is in that model too, and has its own store in `site/src/longest_box.tests`.
 
 ## What was decided where the brief is silent
 
@@ -122,7 +125,7 @@ size rules have theirs in `site/src/rate_cards.tests`, and their model in `site/
   and boxes round down. Carriers measure the outside, with each side rounded up to a whole unit.
 - **Weights are told apart to a thousandth of a gram.** Each is read exactly, and rounded down to a
   millionth of a gram. So a parcel that's over a limit by less than a thousandth may count as on it.
-- **A point is always a decimal point,** so `1.250 g` is a gram and a quarter. `1,250` is refused.
+- **A point in a number is a decimal point,** so `1.250 g` is a gram and a quarter. `1,250` is refused.
 - **A weight or a rate's limit over 10,000** of the store's own unit, pounds or kilograms, is refused.
 - **Beside a packing,** the rate's limit is rounded up to five decimals, so 5 oz is 0.3125 lb. The
   weight and the bulk are rounded up to two, or to five where two would put them over that limit.
@@ -174,6 +177,7 @@ about 6 seconds, with or without 8 zones of 70 weights, and 1 for a rerun. At th
 typed in a table or in "Usual zone" takes about a second. `test/large_store.mjs` repeats those runs in
 Chromium. It prints the times, and fails if one is ten times as long, or if zones double the search's.
 It also checks each order's items, each boxed order's cost, each zone's and the yearly total.
+A new "Longest box", like any other setting, takes a whole search and not just a rerun.
 
 Zones add more where orders repeat, since the same items are arranged once but priced for each zone.
 With 300 to 3,000 kinds of order they took 1.3 to 1.8 times as long, which `slow/repeated_orders.mjs`
