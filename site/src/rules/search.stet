@@ -28,6 +28,7 @@ pub proof fn roomy_shelf_changes_nothing(study: Study, choices: Choices, most: L
     if shelf_options(study, choices, most) returns limited { limited == unlimited }
   }
 
+  // The limit only reaches the search through this list.
   prove identical(short_boxes(study, most), short_boxes(study, none))
 }
 
