@@ -67,29 +67,35 @@ and each packing's price give the zone. A packing says if its bulk wasn't counte
 
 ## The rules, and how they're checked
 
-The proofs are about `site/src/rules`, turning rows into orders, and merging the work of two tabs.
-They say nothing of a call that panics. They take the sizes, weights, prices, zones and settings as
-they were read, and stop short of the screens, so reading those and showing the results are only tested.
+The proofs cover packing, pricing, choosing a lineup, turning rows into orders, and merging the work
+of two tabs. These gaps apply to every rule below:
+
+- **Reading is only tested.** The proofs take the sizes, weights, prices, zones and settings as they
+  were read, so they can't tell if a cell or a column was misread. REVIEWS.md has cases where one is.
+- **Each step is proved by itself.** Handing the tables, settings and choices from one step to the
+  next is only tested, and so is saving them.
+- **What the screens and the download show is only tested.**
+- **The proofs don't rule out an error that stops a search.**
 
 | Rule | Proved | Only tested |
 |-|-|-|
-| An order fits a box only if there's an arrangement | Each recorded fit has a place for every item, at its true size, with no item or padding overlapping another or a wall. That holds because the packer's answer is checked on every call. | That lengths are rounded toward not fitting. |
-| An order isn't called oversize for no reason | An order of one item is oversize just when no box of the lineup both holds it, on some face, and has a rate to its zone that takes it. | Orders of more items. No way to pack two was missed, but the packer is a heuristic, and can miss a tight arrangement of three or more. |
-| Every pasted line ends up in one order, in full | Once the text is split into rows of cells, either a problem is reported and the data doesn't count as ready, or there's just one order for each id, with as many of each product as its rows add up to. | Finding the separator, the headings and the cells, that a stray quote hides no line, and that a missed quantity or a doubled heading is reported, on drawn pastes. That the page waits until the data is ready. |
-| Every order has one zone, which a rate names | Given the zones' names, an order has a zone from its own lines, or the usual one if they give none. If the rates name zones and every line was read, a problem is reported just when an order has two, none, or one that isn't named. | Reading the names, so that capitals and the word "zone" make no difference, and that both layouts of a card give the same rates. That orders have no zones if the rates name none. |
-| Every order is assigned once, or listed as oversize | Each order of a batch is tried once, with its own items and zone. Each that's tried is listed just once: under the lineup's cheapest box that it fits, or as oversize if there's none. | Cutting the orders into batches of 250, and handing those to the worker. |
-| A parcel is priced fairly | An order in a box costs the box's price, the filler for its empty space to the nearest cent, and the cheapest rate that takes it, counting any fee. Its weight is its items' and its box's, and its bulk and length are from the box's outside. It lacks a price only if no rate takes it. The postage on empty space is what the parcel would save without that space, and is never negative. | That the settings and the size rules reach the prices, against a slow model on drawn cards. |
-| An order is priced only by rates that serve its zone | Its postage is that of a rate for its zone, or for every zone. Changing, adding or removing rates for other zones changes neither whether a rate takes it in a box nor what it costs there. | The same, from the pasted card on. That a packing's price names the zone. |
-| The zones' yearly costs add up to the lineup's | Each zone is listed once, with just its own orders, oversize ones included. Their cents add up to the lineup's. Amounts that are rounded together add up to their total's dollars, and each is right to within one. | That Lineup rounds the zones together, and shows those figures. |
-| Tables with none of the new columns cost what they did | A rate with no zone and no size rules goes by just the weight and the bulk, and has no fee. | That such tables give such rates, and that the sample still costs $127,869. |
-| Oversize orders count toward the cost | A lineup's cost is the sum over all its orders, and each box's is the sum over its own. An oversize order costs exactly the oversize charge, or its cost in the dearest catalog box that it fits if that's more, so never less than it would in another lineup. The yearly total is right to the nearest dollar, and each box's share to within one. | That each screen shows those figures, and that the catalog's swap costs agree with them. |
-| What oversize orders are said to add is what they add | The orders that are counted are just those that fit no box of the lineup and cost more than the charge, and the sum is just what they cost beyond it. The box that's named for an order costs what that order pays, and no box is named for more of the sum than the one that's said to add the most. | That the page shows those figures, and that a year's is within a dollar of what would be saved if they paid just the charge. |
-| Work in one tab never undoes a pin, a ban, a run or a table that it didn't touch | When a tab's change is merged with what's saved, each table, pin and ban that it didn't change stays as it's saved, and each table that it changed is taken. Adding a run never makes two share a number. | That merging keeps the runs, that tabs hear each other and merge as they save, and Discard. Two tabs take drawn steps, some with the storage full, and are compared with a model. |
-| Pins and bans are kept | A lineup has each pinned box that's in the catalog, no banned box, no box twice, and no more boxes than there's room for. Pinning, banning or releasing a box keeps every other pin and ban, and so does changing the room. | That the buttons, new data and a reload keep them, and that no two boxes share a name. |
-| The search never chooses a box that's too long | For every size of shelf, each box of the lineup is pinned, or has no inside side over the limit. A box is called too long just when a side is over it. | That the setting reaches the search, and is saved, shared and refused as it should be. That the search picks just what it would if the long boxes were banned. What Lineup, Catalog and Compare show. |
-| A limit that no box is over changes nothing | Every size of shelf gets the lineup and the cost that it does with no limit. | That no limit gives what it did before there was one: the sample still costs $127,869. |
-| The lineup is cheap | Nothing. | No single swap improves it, and on 20 small stores it equals the best of all lineups. It may not on yours. |
-| A parcel that's exactly on a rate's limit can go at that rate, and one that's over it can't | Both hold to the microgram, by weight and by bulk, with or without the empty space. A parcel that's on a `bulk over`, a `max length` or a `fee over` isn't over it. | That the weights and limits are what staff wrote, in any unit. That the figures beside a packing agree with its rate. |
+| An order fits a box only if there's an arrangement | Every item has a place, at its true size, and no item or padding overlaps another or a wall. That holds because the packer's answer is checked on every call. | That lengths are rounded toward not fitting. |
+| An order isn't called oversize for no reason | An order of one item is oversize only if no box of the lineup holds it and has a rate that takes it. | Orders of more items. No way to pack two was missed, but a tight fit of three or more can be. |
+| Every pasted line ends up in one order, in full | Unless a problem is reported, there's one order for each order number, with as many of each product as its rows add up to. | Splitting the text into rows and columns. That good lines are accepted, and that a problem stops the search. That a stray quote hides no good line, though it can hide one with a fault of its own. |
+| Every order has one zone, which a rate names | An order takes its zone from its own lines, or the usual one if they give none. If the rates name zones, an order with two, none or an unknown one gets the table refused. | That capitals and the word "zone" make no difference, and that both layouts of a card give the same rates. That orders have no zones if the rates name none. |
+| Every order is assigned once, or listed as oversize | Each order that's handed to the search is listed once, with its own items and zone. It's under the lineup's cheapest box that it was found to fit, or else it's oversize. | That every order is handed over, which is done 250 at a time. |
+| A parcel is priced fairly | It costs the box's price, the filler to the nearest cent, and the cheapest rate that takes it, with any fee. Its weight includes the box's, and its bulk and length go by the outside. The postage on empty space is what it would save without that space, and is never negative. | The same from the pasted tables on, against a slow model. |
+| An order is priced only by rates that serve its zone | Its rate is for its zone, or for every zone. Other zones' rates never change whether it can go in a box, or what it costs there. | The same from the pasted card on. |
+| The zones' yearly costs add up to the lineup's | Each zone is listed once, with just its own orders, oversize ones included. Their costs add up to the lineup's, and each is right to within a dollar a year. | |
+| Tables with no zones or size rules cost what they did before those were added | A rate with neither goes by just the weight and the bulk, and has no fee. | That the sample still costs $127,869. |
+| Oversize orders count toward the cost | A lineup's cost is the sum over all its orders, and each box's is the sum over its own. An oversize order costs the oversize charge, or its cost in the dearest catalog box that it fits if that's more. So leaving it out never saves money. The yearly total is right to the nearest dollar, and each box's share to within one. | Catalog's "If swapped in". |
+| Lineup is right about what oversize orders add | It counts just the oversize orders that cost more than the charge, and just what they cost beyond it. Each order's extra cost is put down to a box that sets it, and the box that's named has the largest total. | That the yearly figure is within a dollar of what would be saved if they paid just the charge. |
+| Work in one tab never undoes a pin, a ban, a run or a table that it didn't touch | Merging a tab's change keeps each table, pin and ban that the tab didn't change, and takes each table that it did. The settings count as one table. Adding a run never makes two share a number. | That runs are kept, that tabs hear each other and merge as they save, even with the storage full, and Discard. Of two saves within a few milliseconds, one may be lost. |
+| Pins and bans are kept | A lineup has each pinned box that's in the catalog, no banned box, no box twice, and no more boxes than there's room for. Changing the room, or one box's pin or ban, keeps all the others. | That new data and a reload keep them, and that no two boxes share a name. |
+| The search never chooses a box that's too long | Unless it's pinned, no box of a lineup has an inside side over the limit, for any size of shelf. A box is called too long just when a side is over it. | That the search picks just what it would if the long boxes were banned. |
+| A limit that no box is over changes nothing | Every size of shelf gets the lineup and the cost that it does with no limit. | That with no limit, the sample still costs $127,869. |
+| The lineup is cheap | Nothing. | No single swap improves it, and on 20 small stores it's the best of all lineups. It may not be on yours, so a ban can sometimes lead to a slightly cheaper one. |
+| A parcel that's exactly on a rate's limit can go at that rate, and one that's over it can't | That holds by weight and by bulk, with or without the empty space. A parcel that's on a `bulk over`, a `max length` or a `fee over` isn't over it. | That weights are read to a thousandth of a gram, in any unit. |
 | Writing a weight in another unit never changes a cost or a lineup | Nothing. | The tables read the same in pounds, ounces, grams and kilograms, in any mix. |
 
 `site/src/rules/fair_price.stet` has the rule for a parcel's price, apart from the code that it checks.
