@@ -81,3 +81,80 @@ accepted, such as orders of over 120 items, aren't repeated.
   with 70 on every line, the oar goes at the rate for 2 lb. The page only warns that `weight` is unused.
 - **A ban can look like a saving, since the search may miss the best lineup.** With 10,000 orders and
   500 drawn boxes, one ban took the year from $1,791,213 to $1,790,421. It never happened on the sample.
+
+## 2027-01-08, a second review, of 9adde72
+
+Three more bugs were found. The program hasn't changed since the review above, so its bugs are still open.
+
+### What was tried
+
+All of it was on the built site, in Chromium.
+
+- Orders with a known packing: 4,800 grids of one product, with or without a print or a rod, and 29,000
+  of mixed products, in a box that's roomier than one that they're known to fit.
+- Up to 150,000 orders, 50,000 products, 1,700 boxes or 14,000 rates, and orders of many small items.
+- Stopping a search, and changing the tables, the settings or the room during one.
+- "If swapped in" for all 40 of the sample's other boxes, against the same lineup stocked today. All agreed.
+- 24 runs in Compare, odd names in Orders and its download, double clicks, and a phone's width.
+- Dropped files, full and damaged storage, 30 odd settings, some in German, and 50 more odd pastes.
+
+The cases use the store of the review above, with the tables that they give in place of its own.
+
+### Bugs, worst first
+
+1. **An order that would fill under a third of a box is called oversize.**
+   - Input:
+
+         Products               Past orders    Box catalog
+         TIN,7,4,3,1            A,TIN,4        Big,20,16,10,1
+         BAR,10,3,1,0.5         A,BAR,19
+         PRINT,18,14,0.05,0.1   A,PRINT,1
+
+   - Right answer: Big, at $21 a year. Two layers of bars, one of tins and the print stand 5.05 inches
+     high, in a box of 10. README.md only allows the packer to miss a tight fit.
+   - What it did: it chose no box, gave $45, and said "No arrangement was found in any box of the catalog."
+     The same order fits if Big is cut down to 6 inches high. It also fits Big, 29% full, once a box that
+     isn't chosen, `Low,20,16,6,9`, is added to the catalog.
+   - How often: in 116 of 9,305 orders that had a print and several items as long as the box is high, and
+     in 1 of 19,620 other mixed orders. Each was known to fit with about an inch or more to spare each way.
+
+2. **A large store with a supplier's full catalog can't be searched.**
+   - Input: these lines, for each `i` from 0, where `/` rounds down.
+
+         300 products     P{i},{2+i%7},{2+i%5},{1+i%3},1
+         20,000 orders    N{i},P{i%300}   and   N{i},P{i/100%300}
+         1,700 boxes      B{i},{6+i%17},{5+i%13},{3+i%11},1
+         70 rates         {i+1},{5+i}
+
+     The settings are those that the page starts with.
+   - Right answer: a lineup, or else a refusal that says what's too large. README.md gives no limit, and
+     all four tables are accepted and saved.
+   - What it did: it worked for about a minute, and then said just "Something went wrong." The console
+     had an uncaught RangeError from `postMessage`. A reload searches for another minute, and ends the same
+     way. 30,000 orders fail too. 15,000 work, and so do 30,000 with 1,000 boxes.
+
+3. **Of two files that are dropped on a table together, the second is left out without a word.**
+   - Input: drop two months' exports on Past orders at once. Both are headed `order,sku`. The first has
+     `A,MUG` and `B,OAR`, and the second has `C,MUG`, `D,OAR` and `E,MUG`.
+   - Right answer: all five orders, at $31 a year, or else a message that only one file was read.
+   - What it did: it said "The file has replaced that table", as it does for one file, and gave $13.
+
+### For the owner to decide
+
+README.md allows each of these, but they could hurt a user.
+
+- **A zone that's written once for a block of rates,** as merged cells give it, makes the rest of the
+  block serve every zone. Under `zone,up to,price`, the lines `2,2,4`, `,4,6`, `8,2,9` and `,4,12` send
+  the oar to zone 8 at zone 2's price. With the mug to zone 2, that's $13 in place of $19, with no warning.
+- **Orders whose numbers are `########` or `#N/A` become one order,** though a rounded number is refused.
+  Two orders of one mug then cost $23 in place of $10, with no warning.
+- **A line's `id` is taken for the order's number** if that's under a heading such as `order_no`. Every
+  line then ships alone, so an order of two mugs costs $10 in place of $23. The page only warns that
+  `order_no` is unused.
+- **A column of units only gets that warning too.** Under `weight,weight unit`, a mug of `16,oz` is
+  priced at 16 lb, and the year costs $29 in place of $13.
+- **`6.1/2` is read as 3.05,** and not as 6½. A mug of that length goes in the 5 inch Cube, with no warning.
+- **While one table is too large to save, no other table or setting is saved.** After 6 MB of orders, a
+  reload also lost new rates and "Days of orders". Your data does warn that a reload will lose "this data".
+- **Orders of many small items are slow.** 1,000 orders of about 50 items each took nearly two minutes
+  with 100 boxes. That wait comes again after every reload, and after any change of a setting.
