@@ -11,7 +11,7 @@ import ./tiny_store { column, open_store, search, set }
 
 with test_tabs
 
-fn store(longest_box: BoxLength? = none) -> Inputs {
+pub fn store(longest_box: BoxLength? = none) -> Inputs {
   Inputs {
     products: "MUG,4,4,4,1\nOAR,30,2,2,3",
     orders: "A,MUG\nB,OAR",
