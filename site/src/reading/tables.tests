@@ -649,3 +649,46 @@ test "a service that's named for a zone isn't taken for a heading" {
   expect rates("1,5,Zone 2", :imperial, 139).rows
     == [Rate { service: "Zone 2", up_to: pound, divisor: 139, price: 500 }]
 }
+
+// What a line of a card has under "zone", and the one zone that its price is then for.
+table ZoneCell | cell: Str  | only: Str? {
+  blank        | ""         | none
+  spaces       | " \u{a0}"  | none
+  everywhere   | "all"      | none
+  with_word    | "zone all" | none
+  near         | "2"        | "2"
+  far          | "zone 8"   | "8"
+  lookalike    | "allgau"   | "allgau"
+}
+
+fn ZoneCell.is_blank(self) -> Bool { self is :blank | :spaces }
+
+test "a price serves every zone only if its line says so, or no line gives a zone" (
+  zones: List<ZoneCell>,
+  bits: u16,
+  place: u8,
+  paste: Paste,
+) {
+  var headings: List<Text> = ["up to", "price"]
+  headings.insert(Int(place) % 3, "zone")
+  var text = paste.line(headings), unclear = List<Size>()
+  for at, zone in zones {
+    var line: List<Text> = ["2", "{at}"]
+    line.insert(Int(place) % 3, in_capitals(zone.cell, bits))
+    text.add(paste.line(line))
+    if zone.is_blank() and not zones.all(it => it.is_blank()) { unclear.push(at + 2) }
+  }
+
+  found = rates(text, :imperial, 139)
+  expect found.problems.map(problem => problem.line) == unclear
+  if not unclear.is_empty() { return }
+  expect found.rows.size == zones.size
+  for at, rate in found.rows {
+    expect (rate.price, rate.zone?.lower_ascii() else "") == (at * 100, zones[at].only else "")
+  }
+}
+
+test "a card with a column for each zone has no line for all zones" {
+  found = rates("up to,Zone All,Zone 8\n2,4,7\n4,,11", :imperial, 139)
+  expect (found.rows.map(rate => rate.zone), found.problems) == (["All", "8", "8"], [])
+}
