@@ -47,9 +47,12 @@ numbers, as in `price (per 25)`, is refused.
 
 These columns are only read under their headings. `Weight Not Over` is read as `up to`.
 
-- **A rate** may have a `zone`, and with none it serves every zone. Or, in place of `price`, the card
-  has a column for each zone, headed `Zone 2`, `Zone 3` and so on, where a blank means that the rate
-  doesn't serve it. Such columns beside `price` or `zone` stop the search, as does a zone headed twice.
+- **A rate** may have a `zone`, which is `all`, in any capitals, if it serves every zone. If any line
+  of that column is filled in, a line with a blank zone stops the search, since it may be the rest of a
+  merged cell. If none is, every rate serves every zone.
+- **Or the card has a column for each zone** in place of `price`, headed `Zone 2`, `Zone 3` and so on,
+  where a blank means that the rate doesn't serve it. Such columns beside `price` or `zone` stop the
+  search, as does a zone headed twice.
 - **A zone's name** is any text. Capitals and a leading word "zone" make no difference.
 - **An order's zone** can be on any of its lines, or else it's the setting "Usual zone". The search
   stops if an order has two zones, none, or one that no rate names. If the rates name no zones, the
@@ -148,6 +151,8 @@ The longest box is in that model too, and has its own store in `site/src/longest
   `zone-2` are all zone 2, but `02` is another. Lineup lists numbered zones in order, and then the rest.
 - **Any heading of "zone" and a name is a zone's prices,** even `zone notes`. It may end in a currency,
   as `Zone 2 ($)` does. Any other remark is part of the name, so `Zone 2 (per lb)` isn't zone 2.
+- **`all` is only special under a rate's `zone`,** where `Zone all` means it too. A column headed
+  `Zone All` is one zone's prices, and an order's zone of `all` is a name like any other.
 - **A zone whose prices are all blank** isn't named by any rate, so an order to it stops the search.
   So does an order to a zone that only the rates for every zone would serve, if others name zones.
 - **The usual zone** is saved as it's typed, and is only checked for the orders that take it. Orders'

@@ -190,9 +190,9 @@ test "an oversize order costs what the dearest box does in its own zone" {
   expect (column(tab, 3), column(tab, 6)) == (["Oversize", "Oversize"], ["$8.00", "$13.00"])
 }
 
-test "a rate with no zone serves every zone" {
+test "a rate for all zones serves every zone" {
   set_time_limit(120s)
-  tab = open_store(store("A,MUG,2\nB,MUG,8", "up to,price,zone\n2,4,2\n2,7,8\n30,6,"))
+  tab = open_store(store("A,MUG,2\nB,MUG,8", "up to,price,zone\n2,4,2\n2,7,8\n30,6,all"))
   tab.click("Orders")
   expect column(tab, 6) == ["$5.00", "$7.00"]
 }

@@ -75,7 +75,7 @@ fn search(
   for zone in Zone.all { inputs.rates.add("\n0,0,{zone.name}") }
   for it in card {
     rules = [it.bulk_over?.cubic_inches, it.max_length, it.fee?.0, it.fee?.1].map(cell)
-    inputs.rates.add("\n{it.up_to},{it.price},{it.zone?.name else ""},{rules.join(",")}")
+    inputs.rates.add("\n{it.up_to},{it.price},{it.zone?.name else "all"},{rules.join(",")}")
   }
 
   reading = Reading(inputs)

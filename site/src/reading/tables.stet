@@ -275,18 +275,19 @@ pub fn rates(text: Str, units: Units, usual_divisor: Divisor) -> Sheet<Rate> {
 }
 
 fn rates_in(split: Sheet<Row>, units: Units, usual_divisor: Divisor) -> Sheet<Rate> {
-  lines = read_rows(split, row => rates_on(row, units, usual_divisor))
+  gives_zones = split.rows.any(row => row.cells.has("zone"))
+  lines = read_rows(split, row => rates_on(row, units, usual_divisor, gives_zones))
   Sheet { rows: lines.rows.flat_map(it => it), problems: lines.problems, unused: lines.unused }
 }
 
 // A line with a column for each zone gives a rate for each zone that it has a price for.
-fn rates_on(row: Row, units: Units, usual_divisor: Divisor) -> List<Rate> {
+fn rates_on(row: Row, units: Units, usual_divisor: Divisor, gives_zones: Bool) -> List<Rate> {
   rate = Rate {
     service: row.cells.get("service")?.text else "Standard",
     up_to: cells.weight(row, "weight", units),
     price: if row.zones.is_empty() { cells.price(row, "price") } else { 0 },
     divisor: if row.cells.has("divisor") { divisor(row, units) } else { usual_divisor },
-    zone: row.cells.get("zone")?.text,
+    zone: if gives_zones { rate_zone(row) } else { none },
     bulk_over: row.cells.get("bulk over").map(_ => cells.volume_limit(row, "bulk over", units)),
     max_length: row.cells.get("max length").map(_ => cells.length_limit(row, "max length", units)),
     fee: fee(row, units),
@@ -296,6 +297,16 @@ fn rates_on(row: Row, units: Units, usual_divisor: Divisor) -> List<Rate> {
   row.zones
     .filter(zone => row.cells.has(sheet.for_zone("price", zone)))
     .map(zone => Rate { ..rate, zone, price: cells.price(row, sheet.for_zone("price", zone)) })
+}
+
+// Returns none for a rate that serves every zone. A blank could mean that too, or be the rest of a
+// merged cell.
+fn rate_zone(row: Row) -> Zone? {
+  zone = row.cells.get("zone")?.text else fail BadRow {
+    message: "The zone is blank. Give this rate's zone, or write “all” if it serves every zone.",
+  }
+
+  if zones.key_of(zone) == "all" { none } else { zone }
 }
 
 fn fee(row: Row, units: Units) -> Fee? {

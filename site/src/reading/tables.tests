@@ -554,7 +554,7 @@ fn card_of(text: Str) -> Zones { Zones(rates(text, :imperial, 139).rows) }
 
 test "a zone is spelled as the rates first spell it, however it's written elsewhere" (bits: u16) {
   written = in_capitals("{each("", "zone ", "zone_")}North East", bits)
-  text = "up to,price,zone\n1,5,Zone North East\n2,6,{written}\n3,7,"
+  text = "up to,price,zone\n1,5,Zone North East\n2,6,{written}\n3,7,all"
   expect rates(text, :imperial, 139).rows.map(rate => rate.zone)
     == ["North East", "North East", none]
 
@@ -569,7 +569,7 @@ test "a zone is spelled as the rates first spell it, however it's written elsewh
 }
 
 test "each order with two zones, none or an unknown one is reported once" {
-  card = card_of("up to,price,zone\n1,5,2\n1,6,8\n9,9,")
+  card = card_of("up to,price,zone\n1,5,2\n1,6,8\n9,9,all")
   text = "order,sku,zone\nA,MUG,2\nB,MUG,9\nC,MUG\nA,TEA,8\nB,TEA,9\nC,TEA\nD,MUG\nD,TEA,8"
   expect complaints(orders(text, lookalikes(), card, " ").problems) == [
     "2: Order “A” is given two zones, 2 and 8.",

@@ -77,7 +77,7 @@ view ZonesAndSizeRules() {
       <div>
         <dt>"zone"</dt>
         <dd>
-          "A rate with none serves every zone. An order can give it on any of its lines, or else takes the usual zone."
+          "Give it for every rate or for none, and write “all” for one that serves every zone. An order can give it on any of its lines, or else takes the usual zone."
         </dd>
       </div>
       <div>
