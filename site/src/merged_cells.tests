@@ -42,3 +42,33 @@ test "a card whose zones are all blank, or all `all`, leaves the orders' zones u
   tab.click("Your data")
   expect tab.texts(css(".source-orders small.warning")) == ["Columns that aren't used: zone"]
 }
+
+fn unheaded(line: Int, column: Int, cell: Str) -> Text {
+  "Line {line}: Column {column} has no heading, but holds “{cell}”. Head it, or take it out."
+}
+
+test "a column with no heading stops the search, wherever it stands" {
+  set_time_limit(120s)
+  products = "sku,length,width,height,weight,,name\nMUG,4,4,4,2,8,Mug\nOAR,30,2,2,3,0,Oar"
+  (inputs, message) = each(
+    (Inputs { ..store(), products }, unheaded(2, 6, "8")),
+    (Inputs { ..store(), orders: "order,,sku\nA,8,MUG" }, unheaded(2, 2, "8")),
+    (Inputs { ..store(), orders: ",order,sku\n0,A,MUG" }, unheaded(2, 1, "0")),
+    (Inputs { ..store(), orders: "order,sku,\nB,OAR,\nA,MUG,8" }, unheaded(3, 3, "8")),
+    (Inputs { ..store(), rates: "up to,price,,service\n2,4,7,Ground" }, unheaded(2, 3, "7")),
+  )
+  expect refusals(open_store(inputs)) == [message]
+}
+
+test "a column that's been headed is read or listed as unused, and an empty one is ignored" {
+  set_time_limit(120s)
+  (orders, total, warning) = each(
+    ("order,quantity,sku\nA,8,MUG", "$23", ""),
+    ("order,note,sku\nA,8,MUG\nB,8,OAR", "$13", "Columns that aren't used: note"),
+    ("order,,sku\nA,,MUG\nB,,OAR", "$13", ""),
+  )
+  tab = open_store(Inputs { ..store(), orders })
+  expect yearly_cost(tab) == "{total} a year"
+  tab.click("Your data")
+  expect tab.texts(css(".source small.warning, .problems")).join("") == warning
+}
