@@ -102,6 +102,11 @@ fn split(text: Str, separator: Separator, quotes: QuoteMode, columns: [Column]) 
     }
   }
 
+  // Nor is any cell then left out without a word.
+  claim if result.problems.is_empty() {
+    split_lines(text, separator, quotes) returns all and is_all_accounted_for(all, columns, result.unused)
+  }
+
   lines = split_lines(text, separator, quotes) catch error {
     return refused(error.line, "This can't be split into cells: {error.kind.message()}.")
   }
@@ -129,6 +134,19 @@ fn split(text: Str, separator: Separator, quotes: QuoteMode, columns: [Column]) 
   }
 
   sheet
+}
+
+// Each cell that holds anything is in a column that's read, or is under one of the `unused` headings.
+spec fn is_all_accounted_for(lines: [(Size, List<Text>)], columns: [Column], unused: [Text]) -> Bool {
+  top = lines.first() else return true
+  header = header_in(top.1, columns) else header_in_order(columns)
+  every line in lines {
+    every position in 0..line.1.size {
+      line.1[position] == ""
+        or (any column in header.columns { column.position == position })
+        or (position < top.1.size and unused.has(top.1[position]))
+    }
+  }
 }
 
 fn refused(line: Size, message: Str) -> Sheet<Row> {

@@ -692,3 +692,83 @@ test "a card with a column for each zone has no line for all zones" {
   found = rates("up to,Zone All,Zone 8\n2,4,7\n4,,11", :imperial, 139)
   expect (found.rows.map(rate => rate.zone), found.problems) == (["All", "8", "8"], [])
 }
+
+fn Example.unused_in(self, text: Str) -> List<Text> {
+  match self {
+    :product => products(text, :imperial, 0).unused
+    :order => orders(text, lookalikes()).unused
+    :box => boxes(text, :imperial).unused
+    :rate => rates(text, :imperial, 139).unused
+  }
+}
+
+fn Example.reads_alike(self, a: Str, b: Str) -> Bool {
+  match self {
+    :product => products(a, :imperial, 0) == products(b, :imperial, 0)
+    :order => orders(a, lookalikes()) == orders(b, lookalikes())
+    :box => boxes(a, :imperial) == boxes(b, :imperial)
+    :rate => rates(a, :imperial, 139) == rates(b, :imperial, 139)
+  }
+}
+
+table OtherHeading | cell: Str {
+  blank            | ""
+  spaces           | " \u{a0}"
+  note             | "note"
+  name             | "name"
+  service          | "service"
+  zone             | "zone"
+  one_zone         | "Zone 2"
+  max_length       | "max length"
+}
+
+// A column to put among an example's, which has an 8 in those of its two lines that are filled.
+data OtherColumn { heading: OtherHeading, place: u8, is_filled: (Bool, Bool) }
+type OtherColumns = List<OtherColumn> where it.size <= 3
+
+fn Example.text_with(self, others: [OtherColumn], paste: Paste) -> Text {
+  lines = [@headings, @cells, @cells.replace("A,", "B,")[..]]
+  var grid: List<List<Text>> = lines.map(line => line.split(',').list().map(cell => "{cell}"))
+  for other in others {
+    at = Int(other.place) % (grid[0].size + 1)
+    grid[0].insert(at, other.heading.cell)
+    grid[1].insert(at, if other.is_filled.0 { "8" } else { "" })
+    grid[2].insert(at, if other.is_filled.1 { "8" } else { "" })
+  }
+
+  grid.map(line => paste.line(line)).join("")
+}
+
+test "every column that holds anything is read, listed as unused, or refused" (
+  example: Example,
+  others: OtherColumns,
+  paste: Paste,
+) {
+  text = example.text_with(others, paste)
+  if not example.problems_in(text).is_empty() { return }
+  for at, other in others {
+    if other.is_filled == (false, false) { continue }
+    var emptied = copy others
+    emptied[at].is_filled = (false, false)
+    is_read = not example.reads_alike(text, example.text_with(emptied, paste))
+    expect is_read or example.unused_in(text).has(other.heading.cell)
+  }
+}
+
+test "a column with no heading is named if it holds anything, and otherwise changes nothing" (
+  example: Example,
+  place: u8,
+  is_filled: (Bool, Bool),
+  paste: Paste,
+) {
+  other = OtherColumn { heading: each(OtherHeading.blank, :spaces), place, is_filled }
+  text = example.text_with([other], paste)
+  if is_filled == (false, false) {
+    expect example.reads_alike(text, example.text_with([], paste))
+  } else {
+    number = Int(place) % (example.headings.split(',').list().size + 1) + 1
+    expect example.problems_in(text) is [problem]
+      and problem.line == (if is_filled.0 { 2 } else { 3 })
+      and problem.message.starts_with("Column {number} has no heading")
+  }
+}
