@@ -33,6 +33,10 @@ or a heading can name its unit, as in `340 g` or `weight (oz)`, and the unit may
 it, as in `(lbs.)`. A price's heading can name a common currency. Any other remark over a column of
 numbers, as in `price (per 25)`, is refused.
 
+In a table with headings, a column with a blank heading stops the search if it holds anything, wherever
+it stands. The message gives its number, counting from 1, and the first line that has anything in it.
+A column that's blank all the way down is ignored.
+
 ### The longest box
 
 - **The setting "Longest box"** is blank for no limit, or from 0.01 to 1,000 of the store's inches or

@@ -104,21 +104,25 @@ fn split(text: Str, separator: Separator, quotes: QuoteMode, columns: [Column]) 
 
   // Nor is any cell then left out without a word.
   claim if result.problems.is_empty() {
-    split_lines(text, separator, quotes) returns all and is_all_accounted_for(all, columns, result.unused)
+    split_lines(text, separator, quotes) returns all
+      and is_all_accounted_for(all, columns, result.unused)
   }
 
   lines = split_lines(text, separator, quotes) catch error {
-    return refused(error.line, "This can't be split into cells: {error.kind.message()}.")
+    message = "This can't be split into cells: {error.kind.message()}."
+    return Sheet { problems: [Problem { line: error.line, message }] }
   }
 
   (top, first_cells) = lines.first() else return Sheet {}
   named = header_in(first_cells, columns)
   header = named else header_in_order(columns)
+  unheaded: List<Problem> = if named is none { [] } else { unheaded_columns(first_cells, lines) }
   if columns.first_where(column => column.is_required and not header.has(column)) is some(missing) {
-    return refused(top, "No column is headed “{missing.name}”.")
+    problem = Problem { line: top, message: "No column is headed “{missing.name}”." }
+    return Sheet { problems: [problem] + unheaded }
   }
 
-  problems = header.doubts.map(message => Problem { line: top, message })
+  problems = header.doubts.map(message => Problem { line: top, message }) + unheaded
   var sheet = Sheet<Row> { problems, unused: header.unused }
   start = if named is none { 0 } else { 1 }
   for at, (line, cells) in lines[start..] {
@@ -126,18 +130,23 @@ fn split(text: Str, separator: Separator, quotes: QuoteMode, columns: [Column]) 
       sheet.rows.size == at and every i in 0..at { sheet.rows[i].line == lines[start + i].0 }
     }
 
-    if cells.size > header.width {
-      sheet.problems.push(Problem { line, message: "This has more cells than there are columns." })
-    } else {
+    if cells.size <= header.width {
       sheet.rows.push(header.row(line, cells))
+    } else if named is none {
+      sheet.problems.push(Problem { line, message: "This has more cells than there are columns." })
     }
   }
 
   sheet
 }
 
-// Each cell that holds anything is in a column that's read, or is under one of the `unused` headings.
-spec fn is_all_accounted_for(lines: [(Size, List<Text>)], columns: [Column], unused: [Text]) -> Bool {
+// Each cell that holds anything is in a column that's read, or is under one of the `unused`
+// headings.
+spec fn is_all_accounted_for(
+  lines: [(Size, List<Text>)],
+  columns: [Column],
+  unused: [Text],
+) -> Bool {
   top = lines.first() else return true
   header = header_in(top.1, columns) else header_in_order(columns)
   every line in lines {
@@ -149,12 +158,35 @@ spec fn is_all_accounted_for(lines: [(Size, List<Text>)], columns: [Column], unu
   }
 }
 
-fn refused(line: Size, message: Str) -> Sheet<Row> {
-  Sheet { problems: [Problem { line, message }] }
+// A merged heading leaves blank ones after it. Each such column is reported once, at the first line
+// that has anything in it.
+fn unheaded_columns(headings: [Text], lines: [(Size, List<Text>)]) -> List<Problem> {
+  claim result.is_empty() == every line in lines { is_under(headings, line.1) }
+
+  var found = Map<Size, Problem>()
+  for (line, cells) in lines {
+    for position, cell in cells {
+      if cell == "" or (headings.get(position) else "") != "" or found.has(position) { continue }
+      message = "Column {position + 1} has no heading, but holds “{cell}”. Head it, or take it out."
+      found[position] = Problem { line, message }
+    }
+  }
+
+  found.values()
+}
+
+spec fn is_under(headings: [Text], cells: [Text]) -> Bool {
+  every position in 0..cells.size {
+    cells[position] == "" or (position < headings.size and headings[position] != "")
+  }
 }
 
 // Leaves out blank lines, and the blank cells that spreadsheets put at the end of a line.
 fn split_lines(text: Str, separator: Separator, quotes: QuoteMode) -> List<(Size, List<Text>)> {
+  claim if succeeds {
+    every line in result { line.1.last() is some(cell) and cell != "" }
+  }
+
   repaired = csv.repair(text, separator, csv.Leniency { quotes, trim_around_quotes: true })
   var reader = csv.reader(repaired, separator)
   var lines = List<(Size, List<Text>)>()
@@ -169,17 +201,37 @@ fn split_lines(text: Str, separator: Separator, quotes: QuoteMode) -> List<(Size
 
 // One known word could be a product's name, so it takes two to make a line of headings.
 fn header_in(cells: [Text], columns: [Column]) -> Header? {
+  claim if result is some(header) {
+    header.width == cells.size and every position in 0..cells.size {
+      cells[position] == ""
+        or (any column in header.columns { column.position == position })
+        or header.unused.has(cells[position])
+    }
+  }
+
   by_zone = zone_columns(cells, columns)
 
   // Otherwise "Zone M" would be taken for a zone in meters.
   var others: List<Text> = copy cells
-  for it in by_zone { others[it.found.position] = "" }
+  for it in by_zone {
+    invariant others.size == cells.size and every position in 0..cells.size {
+      others[position] == cells[position] or any zone in by_zone { zone.found.position == position }
+    }
+
+    others[it.found.position] = ""
+  }
 
   headings = others.map(cell => heading_of(cell))
   found = columns.filter_map(column => find_column(headings, column))
   if found.size + by_zone.size < 2 { return none }
   var unused = List<Text>()
   for position, cell in others {
+    invariant every done in 0..position {
+      others[done] == ""
+        or unused.has(others[done])
+        or any column in found { column.position == done }
+    }
+
     if cell != "" and not found.any(column => column.position == position) { unused.push(cell) }
   }
 

@@ -39,3 +39,17 @@ test "a problem has the number of its line, counting blank ones" {
 }
 
 test "no text makes it panic" (text: Text) { _ = sheet_of(text) }
+
+test "each column under a merged heading is named, beside the one that's missing" {
+  expect sheet_of("sku,size,,,name\nA,4,,4,Mug\nB,4,5,6,Jug").problems == [
+    Problem { line: 1, message: "No column is headed “weight”." },
+    Problem {
+      line: 2,
+      message: "Column 4 has no heading, but holds “4”. Head it, or take it out.",
+    },
+    Problem {
+      line: 3,
+      message: "Column 3 has no heading, but holds “5”. Head it, or take it out.",
+    },
+  ]
+}
