@@ -33,6 +33,38 @@ await withPage(900, async (page) => {
   assert.deepEqual(await page.texts("h1 em"), ["$1,445,381 a year"]);
 });
 
+// Whatever its shape, a store is refused before the wait or gets its lineup. No two of these orders
+// are alike and each fits every box, which takes the most room.
+for (const [orders, items] of [[5000, 2], [30_000, 2], [200_000, 3], [9000, 100]]) {
+  await withPage(1800, async (page) => {
+    const order = (i) => [`N${i},P${i % 500}`, `N${i},P${500 + Math.floor(i / 500)},${items - 1}`].join("\n");
+    const roomy = (count) => linesOf(count, (i) => `B${i},${12 + (i % 9)},${10 + (i % 7)},${8 + (i % 5)},1`);
+    await enter(page, {
+      "Products": linesOf(1000, (i) => `P${i},0.5,0.5,0.5,0.1`),
+      "Box catalog": roomy(20_000),
+      "Carrier rates": rates,
+      "Past orders": linesOf(orders, order),
+    });
+    const most = await mostBoxes(page);
+    await enter(page, { "Box catalog": roomy(most + 1) });
+    assert.equal(await mostBoxes(page), most);
+
+    await enter(page, { "Box catalog": roomy(most) });
+    const lineup = await search(page, `${orders} orders of ${items} items in ${most} boxes`);
+    await page.click(`Ban ${lineup[0]}`);
+    const second = await search(page, "A rerun");
+    assert(!second.includes(lineup[0]));
+    await checkDownload(page, orders, second);
+  });
+}
+
+async function mostBoxes(page) {
+  const [bar] = await page.texts(".run-bar");
+  const refusal = bar.match(/too large to search.* to ([\d,]+) boxes/);
+  assert(refusal, `A store that's too large isn't refused: ${bar}`);
+  return Number(refusal[1].replaceAll(",", ""));
+}
+
 async function isIdle(page) {
   return (await page.texts(".run-bar progress")).length === 0;
 }
