@@ -157,6 +157,11 @@ test "other zones' rates never change what an order costs in a box" (
   (before, after) = (search(card, orders, 1, Choices()), search(changed, orders, 1, Choices()))
   for at, (_, zone) in orders {
     if zone == :far { continue }
-    expect before.study.basket_of(at).fits == after.study.basket_of(at).fits
+    (basket, fits) = (before.study.orders[at].basket, before.study.basket_of(at).fits)
+    expect fits == after.study.basket_of(at).fits
+    for box, fit in fits {
+      if fit is none { continue }
+      expect before.study.quote(basket, box).cost == after.study.quote(basket, box).cost
+    }
   }
 }

@@ -64,7 +64,7 @@ fn openings(report: Report) -> List<Opening> {
 }
 
 fn basket_costs(report: Report, lineup: [Size]) -> List<Int> {
-  report.study.baskets.map(basket => plan.cost_in(basket, lineup).total())
+  report.study.baskets.map(basket => plan.total_in(basket, lineup))
 }
 
 fn Opening.total_with(self, added: [Int], counts: [Int]) -> Int {

@@ -50,8 +50,7 @@ pub fn Parcel.new(report: Report, place: Size, basket_number: Size) -> Parcel {
   layout = arranged.by_box[box] else panic("an order is only assigned to a box that it fits")
   carton = report.study.cartons[box]
   items = shop.items_of(basket.lines)
-  quote = pricing.quote(pricing.load_of(items), carton, basket.zone, report.study.tariff)
-    else panic("a fit has a price")
+  quote = report.study.quote(basket_number, box)
   packing = Packing { carton, items, layout: arranged.found[layout], quote }
   Parcel { lines: basket.lines, zone: basket.zone, fate: :boxed(packing), cost: quote.cost.total() }
 }

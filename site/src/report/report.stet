@@ -3,7 +3,6 @@ import ../reading/settings { Settings }
 import ../rules/choices { Choices }
 import ../rules/measures { Length }
 import ../rules/plan { Group, Plan }
-import ../rules/pricing { Cost }
 import ../rules/search { ShelfOption }
 import ../rules/shop { Carton, Line, Zone }
 import ../rules/study { Study }
@@ -24,11 +23,11 @@ pub data Report { settings: Settings, study: Frozen<Study>, findings: Findings }
 pub fn Report.yearly(self, cents: Int) -> Int { yearly.dollars(cents, @settings.days) }
 pub fn Report.yearly_total(self) -> Int { @yearly(@findings.plan.cost.total()) }
 
-pub fn Report.cost_of(self, lineup: [Size]) -> Cost { Plan(@study, lineup).cost }
+pub fn Report.yearly_with(self, lineup: [Size]) -> Int { @yearly(plan.total_of(@study, lineup)) }
 
 fn Report.all_boxes(self) -> List<Size> { List.filled_by(@study.cartons.size, box => box) }
 
-pub fn Report.yearly_floor(self) -> Int { @yearly(@cost_of(@all_boxes()).total()) }
+pub fn Report.yearly_floor(self) -> Int { @yearly_with(@all_boxes()) }
 
 pub fn Report.stocked_today(self) -> List<Size> {
   @all_boxes().filter(box => @study.cartons[box].is_stocked_today)
@@ -43,7 +42,7 @@ pub fn Report.too_long_count(self) -> Size { @all_boxes().count(box => @is_too_l
 // Returns none if the catalog doesn't say which boxes are stocked today.
 pub fn Report.yearly_saving(self) -> Int? {
   today = @stocked_today()
-  if today.is_empty() { none } else { @yearly(@cost_of(today).total()) - @yearly_total() }
+  if today.is_empty() { none } else { @yearly_with(today) - @yearly_total() }
 }
 
 // One place on the shelf. The last has no carton, and is for the oversize orders.

@@ -35,7 +35,7 @@ test "each swap in the sample's catalog costs what a plan for that lineup does" 
   expect swaps.size == 40
   for row in swaps {
     kept = report.findings.lineup.filter(box => row.replaces != report.study.cartons[box].name)
-    cost = report.yearly(report.cost_of(kept + [row.box]).total())
+    cost = report.yearly(Plan(report.study, kept + [row.box]).cost.total())
     expect kept.size == 5 and row.swap_cost == cost - report.yearly_total()
   }
 }
@@ -93,7 +93,7 @@ test "what oversize orders are said to add is what the year saves without the de
   report = report_for(inputs)
 
   added = Surcharge(report.study, [0])
-  saved = report.yearly(report.cost_of([0]).total()) - without.yearly_total()
+  saved = report.yearly_with([0]) - without.yearly_total()
   expect (report.yearly(added.cents) - saved).abs() <= 1
   expect (added.orders, added.worst_box())
     == if crate_cents > 2500 { (Int(oars) + 1, some(1)) } else { (0, none) }

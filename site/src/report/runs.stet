@@ -53,9 +53,7 @@ fn Run.lineup(self, report: Report) -> List<Size>? {
 
 pub fn Run.can_be_priced(self, report: Report) -> Bool { @lineup(report) is not none }
 
-pub fn Run.yearly_total(self, report: Report) -> Int? {
-  report.yearly(report.cost_of(try @lineup(report)).total())
-}
+pub fn Run.yearly_total(self, report: Report) -> Int? { report.yearly_with(try @lineup(report)) }
 
 fn names(report: Report, lineup: [Size]) -> List<Text> {
   lineup.map(box => report.study.cartons[box].name)

@@ -1,19 +1,22 @@
 // Prices one combination of items, to one zone, in every box of the catalog.
 import ./arrangement { fits_alone }
-import ./fair_price { goods, has_rate, is_cost_of }
+import ./fair_price { goods, has_rate, is_cost_of, is_total_of }
 import ./layouts { Layouts, is_too_many }
 import ./pricing { Cost, Load }
 import ./shop { Carton, Line, Product, Tariff, Zone, each_item }
 
 // `layouts` is a place in the study's list of those. `fits` has an entry for each box of the
-// catalog, which is what an order costs there.
+// catalog, which is what an order costs there in all. A large store has tens of millions of those,
+// and a browser can't send that many records between threads, so they're plain numbers.
 pub data Basket {
   lines: List<Line>,
   zone: Zone?,
   layouts: Size,
-  fits: List<Cost?>,
+  fits: List<Int?>,
   oversize_cost: Int,
 }
+
+pub fn Basket.fits_none_of(self, lineup: [Size]) -> Bool { lineup.all(box => @fits[box] is none) }
 
 // Every fit has an arrangement of all the items in that box.
 pub spec fn Basket.shows_its_fits(self, all: [Layouts], cartons: [Carton]) -> Bool {
@@ -26,8 +29,8 @@ pub spec fn Basket.shows_its_fits(self, all: [Layouts], cartons: [Carton]) -> Bo
 // Every fit costs what those items do in that box, to that zone.
 pub spec fn Basket.prices_its_fits(self, cartons: [Carton], tariff: Tariff) -> Bool {
   @fits.size == cartons.size and every box in 0..cartons.size {
-    if @fits[box] is some(cost) {
-      is_cost_of(cost, goods(each_item(@lines)), cartons[box], @zone, tariff)
+    if @fits[box] is some(total) {
+      is_total_of(total, goods(each_item(@lines)), cartons[box], @zone, tariff)
     }
   }
 }
@@ -53,7 +56,7 @@ pub spec fn ships_alone(items: [Product], carton: Carton, zone: Zone?, tariff: T
 // lineups that leave the costly orders out.
 pub spec fn Basket.charges_for_oversize(self) -> Bool {
   @oversize_cost > 0 and every box in 0..@fits.size {
-    if @fits[box] is some(cost) { cost.in_all() <= @oversize_cost }
+    if @fits[box] is some(total) { total <= @oversize_cost }
   }
 }
 
@@ -61,8 +64,7 @@ pub spec fn Basket.charges_for_oversize(self) -> Bool {
 pub spec fn Basket.has_oversize_cost_for(self, charge: Int) -> Bool {
   @charges_for_oversize()
     and @oversize_cost >= charge
-    and (@oversize_cost == charge
-      or any box in 0..@fits.size { @fits[box] is some(cost) and cost.in_all() == @oversize_cost })
+    and (@oversize_cost == charge or any box in 0..@fits.size { @fits[box] == @oversize_cost })
 }
 
 pub type Charge = Int where it > 0
@@ -83,7 +85,7 @@ pub fn Basket.new(
   claim result.is_exact_for_one_item(cartons, tariff)
   claim result.has_oversize_cost_for(oversize_charge)
 
-  var fits: List<Cost?> = List.filled(cartons.size, none)
+  var fits: List<Int?> = List.filled(cartons.size, none)
   var oversize_cost: Int = oversize_charge
   if is_too_many(lines) { return Basket { lines, zone, layouts, fits, oversize_cost } }
 
@@ -100,7 +102,7 @@ pub fn Basket.new(
 
     if all[layouts].by_box[box] is none { continue }
     cost = cost_of(load, carton, zone, tariff, own) else continue
-    fits[box] = cost
+    fits[box] = cost.total()
     oversize_cost = max(oversize_cost, cost.total())
   }
 

@@ -109,6 +109,24 @@ pub spec fn is_cost_of(
     and cost.oversize == 0
 }
 
+// What the parts of that cost come to.
+pub spec fn is_total_of(
+  total: Int,
+  contents: Goods,
+  carton: Carton,
+  zone: Zone?,
+  tariff: Tariff,
+) -> Bool {
+  empty = room_in(carton) - contents.volume
+  filler = (empty * tariff.filler_price + tariff.filler_volume / 2) / tariff.filler_volume
+  empty >= 0
+    and is_least_postage(
+      total - carton.price - filler,
+      shipment(contents, carton, zone, tariff),
+      tariff,
+    )
+}
+
 // The rule leaves no part of a cost open.
 pub proof fn has_one_cost(
   a: Cost,

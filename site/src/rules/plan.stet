@@ -1,6 +1,6 @@
 // Sends each order to a box of a lineup, or lists it as oversize, and adds up the cost.
 import ./basket { Basket, ships_alone }
-import ./fair_price { goods, is_cost_of }
+import ./fair_price { goods, is_cost_of, is_total_of }
 import ./pricing { Cost }
 import ./shop { each_item }
 import ./study { Study }
@@ -27,7 +27,7 @@ pub fn Plan.new(study: Study, lineup: [Size]) -> Plan {
 
   // Every order counts toward the cost, whether it's in a box or not.
   claim result.cost.in_all()
-    == study.orders.sum(order => cost_in(study.baskets[order.basket], lineup).in_all())
+    == study.orders.sum(order => total_in(study.baskets[order.basket], lineup))
   claim result.cost.in_all() == result.groups.sum(group => group.cost.in_all())
 
   // A box's cost is that of the orders that are listed under it, and so is its empty space's.
@@ -37,6 +37,7 @@ pub fn Plan.new(study: Study, lineup: [Size]) -> Plan {
 
   var groups = List.filled_by(lineup.size + 1, slot => Group { box: lineup.get(slot) })
   var total = Cost {}
+  costs = List.filled_by(study.baskets.size, at => cost_in(study, at, lineup))
   for at, order in study.orders {
     invariant every slot in 0..=lineup.size {
       every other in 0..study.orders.size {
@@ -46,14 +47,13 @@ pub fn Plan.new(study: Study, lineup: [Size]) -> Plan {
     }
 
     invariant total.in_all()
-      == study.orders[..at].sum(done => cost_in(study.baskets[done.basket], lineup).in_all())
+      == study.orders[..at].sum(done => total_in(study.baskets[done.basket], lineup))
     invariant total.in_all() == groups.sum(group => group.cost.in_all())
     invariant every group in groups { group.adds_up(study) }
     invariant total.air_postage + total.filler
       == groups.sum(group => group.cost.air_postage + group.cost.filler)
 
-    basket = study.baskets[order.basket]
-    (slot, cost) = (slot_for(basket, lineup), cost_in(basket, lineup))
+    (slot, cost) = (slot_for(study.baskets[order.basket], lineup), costs[order.basket])
     groups[slot].orders.push(at)
     groups[slot].cost = groups[slot].cost.plus(cost)
     total = total.plus(cost)
@@ -68,13 +68,17 @@ spec fn Group.adds_up(self, study: Study) -> Bool {
     and @cost.filler == @orders.sum(order => recorded_cost(study, order, @box).filler)
 }
 
-// What the study has for an order in a box, or for going oversize if `box` is none. It's nothing
+// What the study gives for an order in a box, or for going oversize if `box` is none. It's nothing
 // for an order that a plan would never list there.
 spec fn recorded_cost(study: Study, order: Size, box: Size?) -> Cost {
   if order >= study.orders.size { return Cost {} }
   basket = study.baskets[study.orders[order].basket]
   at = box else return Cost { oversize: basket.oversize_cost }
-  if at < basket.fits.size and basket.fits[at] is some(cost) { cost } else { Cost {} }
+  if at < basket.fits.size and basket.fits[at] is not none {
+    study.quote(study.orders[order].basket, at).cost
+  } else {
+    Cost {}
+  }
 }
 
 // Returns the place in the lineup of the cheapest box that fits, or `lineup.size` for oversize.
@@ -84,30 +88,51 @@ fn slot_for(basket: Basket, lineup: [Size]) -> Size {
   claim (result == lineup.size) == every box in lineup { basket.fits[box] is none }
   claim if result < lineup.size {
     basket.fits[lineup[result]] is some(chosen) and every box in lineup {
-      if basket.fits[box] is some(other) { chosen.in_all() <= other.in_all() }
+      if basket.fits[box] is some(other) { chosen <= other }
     }
   }
 
   var best = lineup.size, lowest = 0
   for slot, box in lineup {
-    invariant best == lineup.size or basket.fits[lineup[best]]?.in_all() == lowest
+    invariant best == lineup.size or basket.fits[lineup[best]] == lowest
 
     cost = basket.fits[box] else continue
-    if best == lineup.size or cost.total() < lowest { (best, lowest) = (slot, cost.total()) }
+    if best == lineup.size or cost < lowest { (best, lowest) = (slot, cost) }
   }
 
   best
 }
 
-pub fn cost_in(basket: Basket, lineup: [Size]) -> Cost {
+pub fn total_in(basket: Basket, lineup: [Size]) -> Int {
   require every box in lineup { box < basket.fits.size }
   claim match lineup.get(slot_for(basket, lineup)) {
     some(picked) => basket.fits[picked] == result
-    none => result == Cost { oversize: basket.oversize_cost }
+    none => result == basket.oversize_cost
   }
 
-  box = lineup.get(slot_for(basket, lineup)) else return Cost { oversize: basket.oversize_cost }
+  box = lineup.get(slot_for(basket, lineup)) else return basket.oversize_cost
   basket.fits[box] else panic("only a box that fits is picked")
+}
+
+// Splits that total by what it pays for.
+pub fn cost_in(study: Study, at: Size, lineup: [Size]) -> Cost {
+  require at < study.baskets.size and every box in lineup { box < study.cartons.size }
+  claim result.in_all() == total_in(study.baskets[at], lineup)
+  claim if study.baskets[at].fits_none_of(lineup) {
+    result == Cost { oversize: study.baskets[at].oversize_cost }
+  }
+
+  basket = study.baskets[at]
+  box = lineup.get(slot_for(basket, lineup)) else return Cost { oversize: basket.oversize_cost }
+  study.quote(at, box).cost
+}
+
+// What a plan for this lineup comes to, which is quicker to find than the plan.
+pub fn total_of(study: Study, lineup: [Size]) -> Int {
+  require every box in lineup { box < study.cartons.size }
+  claim if Plan(study, lineup) returns plan { result == plan.cost.in_all() }
+
+  study.orders.sum(order => total_in(study.baskets[order.basket], lineup))
 }
 
 // What a plan adds up for an order in a box is the price of that order's items in that box, to
@@ -116,14 +141,12 @@ pub proof fn order_pays_for_its_own_parcel(study: Study, order: Size, lineup: [S
   require order < study.orders.size and every box in lineup { box < study.cartons.size }
 
   spec basket = study.basket_of(order)
+  spec contents = goods(each_item(basket.lines))
   claim if lineup.get(slot_for(basket, lineup)) is some(box) {
-    is_cost_of(
-      cost_in(basket, lineup),
-      goods(each_item(basket.lines)),
-      study.cartons[box],
-      basket.zone,
-      study.tariff,
-    )
+    is_total_of(total_in(basket, lineup), contents, study.cartons[box], basket.zone, study.tariff)
+      and if cost_in(study, study.orders[order].basket, lineup) returns cost {
+        is_cost_of(cost, contents, study.cartons[box], basket.zone, study.tariff)
+      }
   }
 }
 
@@ -147,7 +170,6 @@ pub proof fn oversize_never_pays(study: Study, at: Size, leaves_out: [Size], oth
     box < study.cartons.size and study.baskets[at].fits[box] is none
   }
 
-  claim cost_in(study.baskets[at], leaves_out).in_all() >= study.oversize_charge
-  claim cost_in(study.baskets[at], leaves_out).in_all()
-    >= cost_in(study.baskets[at], other).in_all()
+  claim total_in(study.baskets[at], leaves_out) >= study.oversize_charge
+  claim total_in(study.baskets[at], leaves_out) >= total_in(study.baskets[at], other)
 }

@@ -2,7 +2,7 @@
 import ./choices { Choices, Slots }
 import ./measures { Dimensions, Length }
 import ./optimizer { CostTable }
-import ./plan { Plan, cost_in }
+import ./plan { total_in }
 import ./study { Study }
 
 // The lineup that was found with room for this many sizes, and what the past orders would cost in
@@ -56,7 +56,7 @@ fn options_among(boxes: [Size], study: Study, choices: Choices) -> List<ShelfOpt
   for count in max(choices.slots - 3, choices.pinned.size)..=choices.slots + 3 {
     slots = Slots.of(count) else continue
     lineup = fill(slots, pinned, candidates, edit costs)
-    options.push(ShelfOption { slots, cost: Plan(study, lineup).cost.total(), lineup })
+    options.push(ShelfOption { slots, cost: plan.total_of(study, lineup), lineup })
   }
 
   options
@@ -131,7 +131,8 @@ fn cost_table(study: Study, pinned: [Size], candidates: [Size]) -> CostTable {
 fn basket_costs(study: Study, counts: [Int], lineup: [Size]) -> List<Int> {
   spread = counts.size + 1
   List.filled_by(counts.size, at => {
-    cost = cost_in(study.baskets[at], lineup)
-    counts[at] * cost.total() * spread + (if cost.oversize > 0 { 1 } else { 0 })
+    basket = study.baskets[at]
+    counts[at] * total_in(basket, lineup) * spread
+      + (if basket.fits_none_of(lineup) { 1 } else { 0 })
   })
 }

@@ -1,4 +1,5 @@
 import random
+import ./plan { Plan }
 import ./fixtures { Side, cube_study }
 
 fn find_lineup(study: Study, choices: Choices) -> List<Size> {

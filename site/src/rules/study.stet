@@ -1,7 +1,9 @@
 // Every past order, tried in every box. This is the slow part, and it doesn't depend on the lineup.
 import ./basket { Basket, Charge }
+import ./fair_price { goods, is_cost_of }
 import ./layouts { Layouts }
-import ./shop { Carton, Line, Order, Tariff, Zone }
+import ./pricing { Quote }
+import ./shop { Carton, Line, Order, Tariff, Zone, each_item }
 
 // Orders for the same things share their layouts, and those to the same zone share a basket too.
 pub data TriedOrder { id: Text, basket: Size }
@@ -101,6 +103,23 @@ spec fn Study.has_order(self, at: Int, id: Text, lines: [Line], zone: Zone?) -> 
 }
 
 pub fn Study.basket_of(self, order: Int) -> read Basket { @baskets[@orders[order].basket] }
+
+// A basket only keeps its total for each box, so this works out the rest again.
+pub fn Study.quote(self, at: Size, box: Size) -> Quote {
+  require at < @baskets.size and box < @cartons.size and @baskets[at].fits[box] is not none
+  claim @baskets[at].fits[box] == result.cost.in_all()
+  claim is_cost_of(
+    result.cost,
+    goods(each_item(@baskets[at].lines)),
+    @cartons[box],
+    @baskets[at].zone,
+    @tariff,
+  )
+
+  basket = @baskets[at]
+  load = pricing.load_of(shop.items_of(basket.lines))
+  pricing.quote(load, @cartons[box], basket.zone, @tariff) else panic("a fit has a price")
+}
 
 // How many orders each basket has.
 pub fn Study.order_counts(self) -> List<Int> {

@@ -10,7 +10,7 @@ test "orders for the same things share a basket, however they're listed" {
 
 test "a basket is priced in each box that holds it and that a carrier takes" {
   study = cube_study([13, 5, 10, 4], [[5]])
-  expect study.baskets[0].fits.map(fit => fit?.total()) == [none, 300, 1188, none]
+  expect study.baskets[0].fits == [none, 300, 1188, none]
 }
 
 test "a low oversize charge is raised to the cost of the dearest box" {
@@ -49,7 +49,7 @@ test "the same things have a basket for each zone, with that zone's fits and ove
 
   expect study.orders.map(order => order.basket) == [0, 1, 0, 1]
   expect study.layouts.size == 1
-  expect study.baskets[0].fits.map(fit => fit?.total()) == [5100, none]
-  expect study.baskets[1].fits.map(fit => fit?.total()) == [300, 1100]
+  expect study.baskets[0].fits == [5100, none]
+  expect study.baskets[1].fits == [300, 1100]
   expect study.baskets.map(basket => basket.oversize_cost) == [5100, 1100]
 }

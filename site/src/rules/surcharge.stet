@@ -1,5 +1,4 @@
 // What oversize orders cost beyond the flat charge, and which boxes are the cause.
-import ./plan { cost_in }
 import ./study { Study }
 
 // Returns the box whose cost a basket pays when it's oversize, or none if it pays just the charge.
@@ -7,13 +6,12 @@ pub fn dearest_box(study: Study, at: Size) -> Size? {
   require at < study.baskets.size
   claim (result is none) == (study.baskets[at].oversize_cost == study.oversize_charge)
   claim if result is some(box) {
-    box < study.cartons.size
-      and study.baskets[at].fits[box]?.in_all() == study.baskets[at].oversize_cost
+    box < study.cartons.size and study.baskets[at].fits[box] == study.baskets[at].oversize_cost
   }
 
   basket = study.baskets[at]
   if basket.oversize_cost == study.oversize_charge { return none }
-  basket.fits.find_where(fit => fit?.total() == basket.oversize_cost)
+  basket.fits.find_where(fit => fit == basket.oversize_cost)
 }
 
 // How many of the past orders are oversize and cost more than the charge, and how much more. Each
@@ -34,7 +32,9 @@ pub fn Surcharge.new(study: Study, lineup: [Size]) -> Surcharge {
       == study.orders[..at].count(done => extra(study, done.basket, lineup) > 0)
     invariant found.cents == study.orders[..at].sum(done => extra(study, done.basket, lineup))
 
-    cents = cost_in(study.baskets[order.basket], lineup).oversize - study.oversize_charge
+    basket = study.baskets[order.basket]
+    if not basket.fits_none_of(lineup) { continue }
+    cents = basket.oversize_cost - study.oversize_charge
     if cents <= 0 { continue }
     box = dearest_box(study, order.basket) else panic("only a box raises the cost")
     found.orders += 1
