@@ -72,6 +72,16 @@ These columns are only read under their headings. `Weight Not Over` is read as `
 When the rates have zones, Lineup lists each zone's orders and yearly cost, and Orders, its download
 and each packing's price give the zone. A packing says if its bulk wasn't counted, and gives any fee.
 
+### The largest store
+
+A store's size is its different orders times its boxes, plus 50 for each item in those orders, and it
+can be **up to 50 million.** So 1,700 boxes can be searched with 27,777 different orders of two items,
+and 100 boxes with 250,000. Orders for the same things to the same zone count once, and one of over 120
+items counts its lines in place of its items.
+
+A larger store is refused before the search starts, and its tables stay as they are. The page says how
+many different orders and boxes it has, and how many boxes those orders could be searched in.
+
 ## The rules, and how they're checked
 
 The proofs cover packing, pricing, choosing a lineup, turning rows into orders, and merging the work

@@ -1,5 +1,6 @@
 // Everything that staff have entered, and what it says once it's read.
 import json { Json }
+import ../rules/capacity { TooLarge }
 import ../rules/measures { volume_scale }
 import ../rules/shop { Carton, Order, Product, Rate, Tariff }
 import ../rules/study { Study }
@@ -56,6 +57,7 @@ pub data Reading {
   orders: Sheet<Order>,
   boxes: Sheet<Carton>,
   rates: Sheet<Rate>,
+  too_large: TooLarge?,
 }
 
 // The orders wait for the products, or one bad product would be reported at each of its orders.
@@ -64,16 +66,15 @@ pub fn Reading.new(inputs: Inputs) -> Reading {
   products = tables.products(inputs.products, settings.units, settings.padding.units)
   can_read_orders = products.problems.is_empty() and not products.rows.is_empty()
   rates = tables.rates(inputs.rates, settings.units, settings.divisor)
-  Reading {
-    orders: if can_read_orders {
-      tables.orders(inputs.orders, products.rows, Zones(rates.rows), settings.usual_zone)
-    } else {
-      Sheet {}
-    },
-    products,
-    boxes: tables.boxes(inputs.boxes, settings.units),
-    rates,
+  orders: Sheet<Order> = if can_read_orders {
+    tables.orders(inputs.orders, products.rows, Zones(rates.rows), settings.usual_zone)
+  } else {
+    Sheet {}
   }
+
+  boxes = tables.boxes(inputs.boxes, settings.units)
+  too_large = capacity.too_large(orders.rows, boxes.rows.size)
+  Reading { products, orders, boxes, rates, too_large }
 }
 
 pub data Status { count: Size, problems: List<Problem>, unused: List<Text> }
@@ -96,9 +97,9 @@ fn status_of<T: Owned>(sheet: Sheet<T>) -> Status {
 // A line that can't be read stops the search, since skipping it would lose an order or an item.
 pub fn Reading.is_ready(self) -> Bool {
   claim result
-    == (is_clean(@products) and is_clean(@orders) and is_clean(@boxes) and is_clean(@rates))
+    == (is_clean(@products) and is_clean(@orders) and is_clean(@boxes) and is_clean(@rates) and @too_large is none)
 
-  Source.all.all(source => @status(source).is_ready())
+  Source.all.all(source => @status(source).is_ready()) and @too_large is none
 }
 
 spec fn is_clean<T: Owned>(sheet: Sheet<T>) -> Bool {

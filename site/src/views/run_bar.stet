@@ -1,4 +1,5 @@
 // Stays in sight whenever the figures on the page don't answer what staff are now asking.
+import ../rules/capacity { TooLarge }
 import ../state/choosing
 import ../state/entries
 import ../state/screens
@@ -23,7 +24,13 @@ pub view RunBar() {
     </aside>
   } else if not entries.reading.is_ready() {
     <aside class="run-bar" aria-label="Search">
-      <p role="status">"A search needs all four tables, with no problems."</p>
+      <p role="status">
+        if entries.reading.too_large is some(store) {
+          {refusal(store)}
+        } else {
+          "A search needs all four tables, with no problems."
+        }
+      </p>
       if screens.current != :inputs {
         <button on.click={screens.show(:inputs)}>"Go to the tables"</button>
       }
@@ -44,4 +51,16 @@ pub view RunBar() {
       <button class="primary" on.click={session.run()}>"Run the search"</button>
     </aside>
   }
+}
+
+fn refusal(store: TooLarge) -> Text {
+  orders = store.different_orders.with_noun("different order", "different orders")
+  var text =
+    "This store is too large to search, with {orders} and {store.boxes.with_noun("box", "boxes")}. "
+  text += "Cut down the past orders"
+  if store.most_boxes > 0 {
+    text += ", or the catalog to {store.most_boxes.with_noun("box", "boxes")}"
+  }
+
+  text + "."
 }
