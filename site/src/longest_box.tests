@@ -161,6 +161,56 @@ test "Compare prices an earlier run with a long box, and going back to it keeps 
   expect tab.texts(css(".total")) == ["$50", "$50"]
 }
 
+fn search_within(tab: BrowserTab, limit: Str) {
+  tab.click("Your data")
+  set(tab, field, limit)
+  search(tab)
+  tab.click("Compare")
+}
+
+// What each run was asked for, and what it costs.
+fn runs(tab: BrowserTab) -> Text { tab.texts(css(".asked, .total")).join(", ") }
+
+// Returns what the run costs, and what "Longest box" then has.
+fn go_back(tab: BrowserTab, run: Int, unit: Str = "in") -> (Text, Text) {
+  tab.click("Go back to Run {run}")
+  wait(1s)
+  tab.click("Lineup")
+  cost = yearly_cost(tab)
+  tab.click("Your data")
+  limit = tab.value("Longest box ({unit})")
+  tab.click("Compare")
+  (cost, limit)
+}
+
+test "a run keeps its limit, and going back to it sets that limit again" {
+  set_time_limit(120s)
+  both = "Room for 6, $13, Room for 6 · longest box 31 in, $50"
+  tab = open_store(store())
+  search_within(tab, "31")
+  expect runs(tab) == both
+  expect (go_back(tab, 1), runs(tab)) == (("$13 a year", ""), both)
+  expect (go_back(tab, 2), runs(tab)) == (("$50 a year", "31.00"), both)
+
+  // Each of these searches again at 31.
+  second = open_tab("/")
+  tab.reload()
+  wait(1s)
+  for it in [tab, second] {
+    expect it.texts(css(".since-last")) == ["Run 2 costs $37 more than run 1."]
+    it.click("Compare")
+    expect runs(it) == both
+  }
+}
+
+test "on the sample, a run with a limit of 14 is compared with the one that had none" {
+  set_time_limit(240s)
+  tab = open_tab("/")
+  wait(1s)
+  search_within(tab, "14")
+  expect tab.texts(css(".total")) == ["$159,702", "$127,869", "$136,801"]
+}
+
 fn open_sample(longest_box: BoxLength) -> BrowserTab {
   open_store(Inputs { ..sample.store(), settings: Settings { longest_box } })
 }
