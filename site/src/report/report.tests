@@ -1,5 +1,8 @@
+import random
 import ../mug_and_oar
 import ../reading/inputs { Inputs, Reading }
+import ../reading/settings { BoxLength }
+import ../reading/units { Units }
 import ../rules/arrangement { is_arrangement }
 import ../rules/surcharge { Surcharge }
 import ../sample/sample
@@ -97,4 +100,62 @@ test "what oversize orders are said to add is what the year saves without the de
   expect (report.yearly(added.cents) - saved).abs() <= 1
   expect (added.orders, added.worst_box())
     == if crate_cents > 2500 { (Int(oars) + 1, some(1)) } else { (0, none) }
+}
+
+// Two of these are the same length, and two are the same number.
+table Shelf   | units: Units | longest_box: BoxLength? | micrometers: Int? {
+  any_inches  | :imperial    | none                    | none
+  any_metric  | :metric      | none                    | none
+  inches      | :imperial    | 14                      | 355_600
+  a_bit_more  | :imperial    | 14.01                   | 355_854
+  same_number | :metric      | 14                      | 140_000
+  same_length | :metric      | 35.56                   | 355_600
+}
+
+data Search { shelf: Shelf, has_pin: Bool, has_ban: Bool, has_more_room: Bool }
+
+fn Search.is_repeat_of(self, other: Search) -> Bool {
+  Search { ..self, shelf: other.shelf } == other and @shelf.micrometers == other.shelf.micrometers
+}
+
+fn Search.report(self, base: Report) -> Report {
+  var report = copy base
+  report.settings.units = @shelf.units
+  report.settings.longest_box = @shelf.longest_box
+  edit choices = report.findings.choices
+  if @has_pin { expect choices.pin("Cube") }
+  if @has_ban { choices.ban("Huge") }
+  if @has_more_room { expect choices.set_slots(7) }
+  report
+}
+
+test "a search removes only a run with its pins, bans, room and limit, or the oldest beyond 20" (
+  seed: u64,
+) {
+  var draw = random.new(seed)
+  base = report_for(tiny_inputs())
+  var kept = List<Run>(), model = List<(Int, Search)>()
+  for _ in 0..40 {
+    asked = Search {
+      shelf: Shelf.all[draw.below(Shelf.all.size)],
+      has_pin: draw.chance(0.5),
+      has_ban: draw.chance(0.5),
+      has_more_room: draw.chance(0.5),
+    }
+
+    number = model.first_where(it => it.1.is_repeat_of(asked))?.0
+      else ((model.map(it => it.0).max() else 0) + 1)
+    model.retain(it => not it.1.is_repeat_of(asked))
+    model.push((number, asked))
+    if model.size > 20 { _ = model.remove(0) }
+
+    report = asked.report(base)
+    kept = runs.with_latest(kept, report)
+    expect kept.map(run => run.number) == model.map(it => it.0)
+    expect kept.filter(run => run.is_shown_by(report)).map(run => run.number) == [number]
+  }
+
+  // A tab that couldn't save them adds them all later.
+  expect runs.with_change([], [], kept).map(run => Run { ..run, number: 0 })
+    == kept.map(run => Run { ..run, number: 0 })
 }
