@@ -46,6 +46,8 @@ A column that's blank all the way down is ignored.
   worth". But **a pinned box stays,** however long it is, since pins are always kept. Lineup warns of it.
 - **Lineup** gives the limit, and how many of the catalog's boxes are over it. **Catalog** lists them
   with their figures, marked "Too long". **Compare** prices today's boxes and earlier runs at any length.
+- **A run keeps the limit that it was searched with,** and Compare shows it. "Go back to it" sets
+  "Longest box" to that run's, or blanks it. Runs that were saved before they kept one have no limit.
 
 ### Zones and size rules
 
@@ -175,15 +177,17 @@ The longest box is in that model too, and has its own store in `site/src/longest
   `fee over` round down to a hundredth. A `fee over` of 0 adds the fee to every parcel.
 - **A box that's too long** still counts toward an oversize order's cost, as a banned one does. It's
   measured as Catalog shows it, rounded down to a hundredth, so one of 14.004 is on a limit of 14.
-- **The limit is a setting, and not part of a run.** So a search with a new limit replaces the run with
-  the same pins, bans and room, and "Go back to it" searches within the limit that's now set.
+- **A run's limit keeps its length when the units change.** Compare shows it in the units that it was
+  last searched in, and "Go back to it" converts it, so 14 in sets 35.56 cm and is the same limit. It's
+  rounded down to a hundredth, and kept from 0.01 to 1,000. If that changes it, as when 14 cm sets
+  5.51 in, the search adds a run and leaves the old one.
 - **A price** is rounded to the nearest cent.
 - **A pinned box still costs its price.** To count it as paid for, set that to 0 in the catalog.
 - **A place on the shelf stays empty** if no box would help there.
 - **A pin or a ban goes by the box's exact name.** If the catalog lacks that name, it's marked and waits.
   Saved choices that pin a box twice are refused.
 - **Earlier runs are priced again** when the data changes, and hidden while one of their boxes is gone.
-  A search takes the place of an earlier run with the same pins, bans and room, even on new data.
+  A search takes the place of an earlier run with the same pins, bans, room and limit, even on new data.
 - **Undo is offered for ten seconds** after clearing the tables, loading the sample, opening a file or
   changing the units, which resets five settings. It puts back just what was replaced, and has a Redo.
 - **Tabs share the tables, pins, bans, shelf room and runs.** A tab shows what another has changed,

@@ -3,7 +3,8 @@
 //              Cube     Tube     Bin
 //   A: a mug   1 + 4             3 + 20
 //   B: an oar           2 + 6
-import test_tabs { BrowserTab, css, open_blank_tab, open_tab, wait }
+import json
+import test_tabs { BrowserTab, css, open_blank_tab, open_tab, role, wait }
 import ./reading/inputs { Inputs }
 import ./reading/settings { BoxLength, Settings }
 import ./sample/sample
@@ -146,7 +147,7 @@ test "Compare prices today's boxes, whatever their lengths" {
   expect tab.texts(css(".total")) == ["$13", "$50"]
 }
 
-test "Compare prices an earlier run with a long box, and going back to it keeps to the limit" {
+test "Compare prices an earlier run with a long box, and going back to it lifts the limit" {
   set_time_limit(120s)
   tab = open_store(store())
   tab.click("One size fewer")
@@ -158,7 +159,8 @@ test "Compare prices an earlier run with a long box, and going back to it keeps 
   expect tab.texts(css(".differs")) == ["Tube"]
   tab.click("Go back to Run 1")
   wait(1s)
-  expect tab.texts(css(".total")) == ["$50", "$50"]
+  expect tab.texts(css(".total")) == ["$13", "$50"]
+  expect tab.texts(css(".change")) == ["Same", "+$37"]
 }
 
 fn search_within(tab: BrowserTab, limit: Str) {
@@ -175,7 +177,7 @@ fn runs(tab: BrowserTab) -> Text { tab.texts(css(".asked, .total")).join(", ") }
 fn go_back(tab: BrowserTab, run: Int, unit: Str = "in") -> (Text, Text) {
   tab.click("Go back to Run {run}")
   wait(1s)
-  tab.click("Lineup")
+  tab.click(role(:tab, "Lineup"))
   cost = yearly_cost(tab)
   tab.click("Your data")
   limit = tab.value("Longest box ({unit})")
@@ -200,6 +202,56 @@ test "a run keeps its limit, and going back to it sets that limit again" {
     expect it.texts(css(".since-last")) == ["Run 2 costs $37 more than run 1."]
     it.click("Compare")
     expect runs(it) == both
+  }
+}
+
+test "after a change of units, a run's limit keeps its length and not its number" {
+  set_time_limit(120s)
+  tab = open_settings(store(longest_box: 14))
+  tab.type("Units", "Centimeters and kilograms")
+  set(tab, "Longest box (cm)", "14")
+  search(tab)
+  tab.click("Compare")
+  expect tab.texts(css(".asked"))
+    == ["Room for 6 · longest box 14 in", "Room for 6 · longest box 14 cm"]
+  expect go_back(tab, 1, unit: "cm").1 == "35.56"
+
+  // The results that Compare shows are still in centimeters.
+  tab.click("Your data")
+  tab.type("Units", "Inches and pounds")
+  tab.click("Compare")
+  expect go_back(tab, 2).1 == "5.51"
+  expect tab.texts(css(".asked")).map(asked => asked.cut_text("box ").1 else "").join(", ")
+    == "35.56 cm, 14 cm, 5.51 in"
+}
+
+test "a run that was saved before runs had limits has none, whatever the setting is" {
+  set_time_limit(120s)
+  tab = open_blank_tab()
+  tab.store(:local, "inputs", json.encode(store(longest_box: 31)))
+  choices = `{"slots":6,"pinned":[],"banned":[]}`
+  tab.store(:local, "runs", "[\{\"number\":1,\"choices\":{choices},\"boxes\":[\"Cube\",\"Tube\"]}]")
+  tab.visit("/")
+  wait(1s)
+  tab.click("Compare")
+  expect runs(tab) == "Room for 6, $13, Room for 6 · longest box 31 in, $50"
+  expect go_back(tab, 1) == ("$13 a year", "")
+}
+
+test "two tabs that search at once with different limits both keep their runs" {
+  set_time_limit(120s)
+  first = open_settings(store())
+  second = open_tab("/")
+  wait(1s)
+  second.click("Your data")
+  set(first, field, "31")
+  first.click("Run the search")
+  set(second, field, "4")
+  expect first.is_visible("Stop")
+  search(second)
+  for tab in [first, second] {
+    tab.click("Compare")
+    expect tab.texts(css(".total")).sorted() == ["$13", "$50", "$90"]
   }
 }
 

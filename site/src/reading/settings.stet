@@ -51,6 +51,35 @@ pub fn Settings.in_units(self, units: Units) -> Settings {
 
 pub fn Settings.box_limit(self) -> Length? { (try @longest_box).units }
 
+// A longest box with the units that it was set in, which the store may have changed since.
+pub data ShelfLimit { length: BoxLength, units: Units }
+pub ShelfLimit is Json
+
+pub fn Settings.shelf_limit(self) -> ShelfLimit? {
+  ShelfLimit { length: try @longest_box, units: @units }
+}
+
+table micrometers_in_a_hundredth(units: Units) -> Int {
+  :imperial => 254
+  :metric   => 100
+}
+
+pub fn ShelfLimit.micrometers(self) -> Int { @length.units * micrometers_in_a_hundredth(@units) }
+
+// Rounds down, as a box's sides do. Past either end of the setting's range, it gives that end.
+pub fn ShelfLimit.in_units(self, units: Units) -> BoxLength {
+  claim if units == @units { result == @length }
+
+  // Within that range, it's the same length to a hundredth, and never a longer one.
+  spec step = if units == :metric { 100 } else { 254 }
+  spec exact = @length.units * (if @units == :metric { 100 } else { 254 })
+  claim if step <= exact <= 100_000 * step { exact - step < result.units * step <= exact }
+
+  Hundredths.units((@micrometers() / micrometers_in_a_hundredth(units)).clamp(1, 100_000))
+}
+
+pub fn ShelfLimit.text(self) -> Text { "{decimal(@length.units)} {@units.length_unit}" }
+
 pub fn Settings.money(self, dollars: Int) -> Text { "{@currency.sign}{dollars.with_commas()}" }
 
 pub fn Settings.price(self, cents: Int) -> Text {
@@ -97,6 +126,8 @@ fn decimal(digits: Int, places: Size = 2) -> Text {
 
 expect Settings {}.size(Dimensions(1200, 450, 5)) == "12 × 4.5 × 0.05 in"
 expect Settings { currency: :euro }.price(123_405) == "€1,234.05"
+expect ShelfLimit { length: 1000, units: :imperial }.in_units(:metric) == 1000
+expect ShelfLimit { length: 0.01, units: :metric }.in_units(:imperial) == 0.01
 expect Settings {}.difference(-1200) == "−$1,200"
 expect Settings { units: :metric }.weight_within(2_001_000_000, 3_000_000_000) == "2.01 kg"
 expect Settings { units: :metric }.weight_within(2_001_000_000, 2_005_000_000) == "2.001 kg"

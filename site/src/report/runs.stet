@@ -1,6 +1,7 @@
 // Earlier searches. Only their boxes are kept, and they're priced afresh on the latest data, so
 // that any two lineups are compared on the same orders and rates.
 import json { Json }
+import ../reading/settings { ShelfLimit }
 import ../rules/choices { Choices }
 import ../rules/plan { Plan }
 import ./breakdown { Breakdown }
@@ -8,11 +9,11 @@ import ./report { Report }
 
 const runs_kept = 20
 
-pub data Run { number: Int, choices: Choices, boxes: List<Text> }
+pub data Run { number: Int, choices: Choices, boxes: List<Text>, limit: ShelfLimit? = none }
 pub Run is Json
 
 pub fn with_latest(earlier: [Run], report: Report) -> List<Run> {
-  with_run(earlier, report.findings.choices, names(report, report.findings.lineup))
+  with_run(earlier, report.findings.choices, report.settings.shelf_limit(), names(report, report.findings.lineup))
 }
 
 // Adds the runs that a tab made between `before` and `after`. They're numbered afresh, since
@@ -20,28 +21,46 @@ pub fn with_latest(earlier: [Run], report: Report) -> List<Run> {
 pub fn with_change(newest: List<Run>, before: List<Run>, after: List<Run>) -> List<Run> {
   var runs = newest
   for run in after {
-    if not before.has(run) { runs = with_run(runs, run.choices, run.boxes) }
+    if not before.has(run) { runs = with_run(runs, run.choices, run.limit, run.boxes) }
   }
 
   runs
 }
 
-// Puts a run last. It takes the place, and the number, of one with the same choices.
+// Puts a run last. It takes the place, and the number, of one with the same choices and limit.
 // A run is kept even if its boxes have left the catalog, since they may come back.
-fn with_run(earlier: [Run], choices: Choices, boxes: [Text]) -> List<Run> {
+fn with_run(earlier: [Run], choices: Choices, limit: ShelfLimit?, boxes: [Text]) -> List<Run> {
   claim if earlier.all_distinct(run => run.number) { result.all_distinct(run => run.number) }
 
+  // No other run is removed, but for the oldest of a full list.
+  claim if earlier.all_distinct(run => run.number) and earlier.size <= 20 {
+    every at in 0..earlier.size {
+      result.has(earlier[at]) or earlier[at].asked_for(choices, limit) or (at == 0 and earlier.size == 20)
+    }
+  }
+
   var runs: List<Run> = copy earlier
-  repeated = runs.first_where(run => run.choices.is_same_as(choices))?.number
+  repeated = runs.first_where(run => run.asked_for(choices, limit))?.number
   number = repeated else ((runs.map(run => run.number).max() else 0) + 1)
   runs.retain(run => run.number != number)
-  runs.push(Run { number, choices, boxes })
+  runs.push(Run { number, choices, boxes, limit })
   runs[max(0, runs.size - runs_kept)..]
+}
+
+// A limit of 14 in is the same as one of 35.56 cm.
+fn Run.asked_for(self, choices: Choices, limit: ShelfLimit?) -> Bool {
+  claim if result {
+    @choices.is_same_as(choices)
+      and (@limit is none) == (limit is none)
+      and (@limit?.units != limit?.units or @limit == limit)
+  }
+
+  @choices.is_same_as(choices) and @limit?.micrometers() == limit?.micrometers()
 }
 
 // Another tab may have searched since, even with the same choices on other data.
 pub fn Run.is_shown_by(self, report: Report) -> Bool {
-  @choices.is_same_as(report.findings.choices)
+  @asked_for(report.findings.choices, report.settings.shelf_limit())
     and @boxes.sorted() == names(report, report.findings.lineup).sorted()
 }
 
@@ -59,10 +78,10 @@ fn names(report: Report, lineup: [Size]) -> List<Text> {
   lineup.map(box => report.study.cartons[box].name)
 }
 
-// A lineup to compare. It has no `choices` if it didn't come from a search.
+// A lineup to compare. It has no `run` if it didn't come from a search.
 pub data Contender {
   title: Text,
-  choices: Choices?,
+  run: Run?,
   is_current: Bool = false,
   boxes: List<Text>,
   oversize: Size,
@@ -76,7 +95,7 @@ pub fn contenders(runs: [Run], report: Report) -> List<Contender> {
   for run in runs.sorted_by(it => it.number) {
     lineup = run.lineup(report) else continue
     priced = contender(report, "Run {run.number}", lineup)
-    all.push(Contender { ..priced, choices: run.choices, is_current: run.is_shown_by(report) })
+    all.push(Contender { ..priced, run, is_current: run.is_shown_by(report) })
   }
 
   all
@@ -86,7 +105,7 @@ fn contender(report: Report, title: Str, lineup: [Size]) -> Contender {
   plan = Plan(report.study, lineup)
   Contender {
     title,
-    choices: none,
+    run: none,
     boxes: names(report, lineup),
     oversize: plan.groups[lineup.size].orders.size,
     costs: Breakdown(plan.cost, report.settings.days),

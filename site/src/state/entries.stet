@@ -2,7 +2,7 @@
 import storage
 import widgets/toasts
 import ../reading/inputs { Inputs, Reading, Source }
-import ../reading/settings { Settings }
+import ../reading/settings { Settings, ShelfLimit }
 import ../reading/units { Units }
 import ../sample/sample
 import ./sharing
@@ -28,6 +28,13 @@ fn with_text(source: Source, text: Str) -> Inputs {
 }
 
 pub fn set_settings(settings: Settings) { @shared.set(Inputs { ..@current, settings }) }
+
+pub fn set_limit(limit: ShelfLimit?) {
+  longest_box = limit?.in_units(@current.settings.units)
+  if longest_box != @current.settings.longest_box {
+    set_settings(Settings { ..@current.settings, longest_box })
+  }
+}
 
 pub fn clear() {
   replace_all(Inputs { settings: @current.settings }, "The tables are cleared.")

@@ -46,8 +46,9 @@ pub action run() {
   @shared_runs.set(runs.with_latest(@history, report))
 }
 
-pub fn run_again(choices: Choices) {
-  choosing.set(choices)
+pub fn go_back_to(earlier: Run) {
+  choosing.set(earlier.choices)
+  entries.set_limit(earlier.limit)
   run()
 }
 

@@ -3,8 +3,7 @@ import fields
 import extra/data_table
 import ../report/breakdown { Part }
 import ../report/report { Report }
-import ../report/runs { Contender }
-import ../rules/choices { Choices }
+import ../report/runs { Contender, Run }
 import ../state/session
 import ./cost_panels { CostBar, Key }
 
@@ -79,7 +78,7 @@ view Description(contender: Contender, report: Report) {
   <div class="description">
     <div class="row">
       <strong>{contender.title}</strong>
-      if contender.choices is some(choices) {
+      if contender.run is some(run) {
         if contender.is_current {
           <span class="badge primary">"Current"</span>
         } else {
@@ -87,12 +86,12 @@ view Description(contender: Contender, report: Report) {
             class="link"
             aria-label="Go back to {contender.title}"
             disabled={session.run.running}
-            on.click={session.run_again(choices)}
+            on.click={session.go_back_to(run)}
           >
             "Go back to it"
           </button>
         }
-        <small class="asked">{summary(choices)}</small>
+        <small class="asked">{summary(run)}</small>
       }
     </div>
     <div class="row boxes">
@@ -103,8 +102,10 @@ view Description(contender: Contender, report: Report) {
   </div>
 }
 
-fn summary(choices: Choices) -> Text {
+fn summary(run: Run) -> Text {
+  choices = run.choices
   var text = "Room for {choices.slots}"
+  if run.limit is some(limit) { text += " · longest box {limit.text()}" }
   if not choices.pinned.is_empty() { text += " · pinned {choices.pinned.join(", ")}" }
   if not choices.banned.is_empty() { text += " · banned {choices.banned.join(", ")}" }
   text
