@@ -206,7 +206,7 @@ about 6 seconds, with or without 8 zones of 70 weights, and 1 for a rerun. At th
 typed in a table or in "Usual zone" takes about a second. `test/large_store.mjs` repeats those runs in
 Chromium. It prints the times, and fails if one is ten times as long, or if zones double the search's.
 It also checks each order's items, each boxed order's cost, each zone's and the yearly total.
-A new "Longest box", like any other setting, takes a whole search and not just a rerun.
+A new "Longest box" takes just a rerun, and any other setting a whole search.
 
 Zones add more where orders repeat, since the same items are arranged once but priced for each zone.
 With 300 to 3,000 kinds of order they took 1.3 to 1.8 times as long, which `slow/repeated_orders.mjs`

@@ -35,10 +35,18 @@ await withPage(300, async (page) => {
   const isTooLong = (box) => box.sides[0] > 14;
   await page.click("Your data");
   await page.set("Longest box (in)", "14");
-  await timed("The search with a longest box", 6, () => search(page));
+  await timed("A rerun with a longest box", 1, () => search(page));
   assert(unlimited.some(isTooLong) && !(await checkedLineup(page, true)).some(isTooLong));
   const [limit] = await page.texts(".box-limit");
   assert(limit.includes(`14 in, and ${store.boxes.filter(isTooLong).length} boxes`), limit);
+
+  await page.click("Compare");
+  await timed("Going back to no limit", 1, async () => {
+    await page.click("Go back to Run 1");
+    await page.click("Lineup");
+    await until(() => isSettled(page));
+  });
+  assert.deepEqual(await checkedLineup(page, true), unlimited);
 });
 
 async function timed(name, usualSeconds, step) {

@@ -56,13 +56,19 @@ pub fn cancel() { run.stop() }
 
 // Returns none if a worker's script couldn't be loaded.
 fn make_report(take settings: Settings, take asked: Choices) -> Report? {
-  if @latest is some(report) and not @has_new_data {
+  if @latest is some(report) and @searched is some(before) and has_same_study(before, entries.current) {
     study = copy report.study
     findings = try await worker.run(() => Findings(study, asked, settings.box_limit()))
     return Report { settings, study, findings }
   }
 
   await search_new_data(entries.reading, settings, asked)
+}
+
+// Every box is tried whatever the limit is, so going back to a run with another is just a rerun.
+fn has_same_study(before: Inputs, now: Inputs) -> Bool {
+  settings = Settings { ..before.settings, longest_box: now.settings.longest_box }
+  Inputs { ..before, settings } == now
 }
 
 // The worker that tries the orders also compares the lineups, so the study is only sent once.
