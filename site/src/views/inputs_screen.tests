@@ -1,5 +1,6 @@
 import json
 import test_tabs { BrowserTab, css, open_tab, wait }
+import ../longest_box
 import ../mug_and_oar
 import ../reading/inputs { Inputs }
 import ../tiny_store { open_store, open_tiny_store, search, set }
@@ -66,6 +67,25 @@ test "a dropped file replaces its table, unless it isn't text" {
   }
 
   expect tab.has_text(css(".toast"), "isn't plain text")
+}
+
+const one_file = "A table takes one file, so nothing has changed."
+
+test "two files that are dropped together change nothing, and one replaces the table" {
+  set_time_limit(120s)
+  tab = open_store(Inputs { ..longest_box.store(), orders: "Z,MUG" })
+  tab.click("Your data")
+  tab.add_file("may.csv", "text/csv", "order,sku\nA,MUG\nB,OAR".bytes)
+  tab.add_file("june.csv", "text/csv", "order,sku\nC,MUG\nD,OAR\nE,MUG".bytes)
+  tab.drop_files(css(".source-orders"), ["may.csv", "june.csv"])
+  wait(1s)
+  expect tab.value("Past orders") == "Z,MUG"
+  expect tab.has_text(css(".toast"), one_file)
+
+  tab.drop_files(css(".source-orders"), ["june.csv"])
+  wait(1s)
+  search(tab)
+  expect tab.texts(css("h1 em")) == ["$18 a year"]
 }
 
 test "oversize orders can't be made free" {
