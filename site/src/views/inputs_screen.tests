@@ -2,7 +2,7 @@ import json
 import test_tabs { BrowserTab, css, open_tab, wait }
 import ../longest_box
 import ../mug_and_oar
-import ../reading/inputs { Inputs }
+import ../reading/inputs { Inputs, Source }
 import ../tiny_store { open_store, open_tiny_store, search, set }
 
 with test_tabs
@@ -251,6 +251,26 @@ test "whatever the page overwrites can be had back, and so can another tab's wor
   expect saved_in(tab) == Inputs { ..tiny_store.tiny_inputs(), rates }
   tab.click("Redo")
   expect saved_in(tab) == edited
+}
+
+test "a table has all that was dropped on it, or else nothing changes and the page says why" {
+  set_time_limit(240s)
+  source = each(Source.all)
+  tab = open_tiny_store()
+  tab.click("Your data")
+  names = List.filled_by(4, i => "{i}.csv")
+  for name in names { tab.add_file(name, "text/csv", name.bytes) }
+
+  var expected = saved_in(tab)
+  for count in reverse 1..=names.size {
+    tab.drop_files(css(".source-{source.name}"), names[..count].map(name => name[..]))
+    wait(1s)
+    if count == 1 { expected.text_of(source) = names[0] }
+    expect saved_in(tab) == expected
+    expect tab.has_text(css(".toast"), one_file) == (count > 1)
+    expect tab.has_text(css(".toast"), "has replaced") == (count == 1)
+    wait(1m)
+  }
 }
 
 test "a quantity under an unknown heading stops the search, unless another column has it" {
