@@ -37,6 +37,9 @@ In a table with headings, a column with a blank heading stops the search if it h
 it stands. The message gives its number, counting from 1, and the first line that has anything in it.
 A column that's blank all the way down is ignored.
 
+A file that's dropped on a table replaces it. Dropping several changes nothing, and the page says that
+a table takes one file.
+
 ### The longest box
 
 - **The setting "Longest box"** is blank for no limit, or from 0.01 to 1,000 of the store's inches or

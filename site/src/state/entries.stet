@@ -65,7 +65,15 @@ action replace_all(inputs: Inputs, news: Text, is_undoing: Bool = false) {
   }
 }
 
-pub action open_file(source: Source, file: File) {
+pub fn open_files(source: Source, files: [File]) {
+  match files {
+    [] => {}
+    [file] => open_file(source, file)
+    else => toasts.show("A table takes one file, so nothing has changed.", kind: :error)
+  }
+}
+
+action open_file(source: Source, file: File) {
   queue if running
 
   if await Files.read_text(file) is some(text) {

@@ -114,13 +114,12 @@ view SourceCard(source: Source) {
     @text = entries.current.text_of(source)
   }
 
-  fn open(files: [File]) {
-    if files.first() is some(file) { entries.open_file(source, file) }
-  }
-
   words = wording(source)
 
-  <uploads.DropZone class="panel source source-{source.name}" on.files={open(value)}>
+  <uploads.DropZone
+    class="panel source source-{source.name}"
+    on.files={entries.open_files(source, value)}
+  >
     <header class="row">
       <h2>{words.title}</h2>
       <StatusBadge
@@ -133,7 +132,7 @@ view SourceCard(source: Source) {
         accept=".csv,.tsv,.txt"
         multiple={false}
         aria-label="Open a file of {words.many}"
-        on.files={open(value)}
+        on.files={entries.open_files(source, value)}
       >
         <Icon name={icons.folder_open}/>"Open a file"
       </uploads.FileButton>
