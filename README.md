@@ -93,7 +93,7 @@ The proofs cover packing, pricing, choosing a lineup, turning rows into orders, 
 of two tabs. These gaps apply to every rule below:
 
 - **Reading is only tested.** The proofs take the sizes, weights, prices, zones and settings as they
-  were read, so they can't tell if a cell or a column was misread. REVIEWS.md has cases where one is.
+  were read, so they can't tell if a cell or a column was misread. "Known limits" has cases where one is.
 - **Each step is proved by itself.** Handing the tables, settings and choices from one step to the
   next is only tested, and so is saving them.
 - **What the screens and the download show is only tested.**
@@ -102,8 +102,10 @@ of two tabs. These gaps apply to every rule below:
 | Rule | Proved | Only tested |
 |-|-|-|
 | An order fits a box only if there's an arrangement | Every item has a place, at its true size, and no item or padding overlaps another or a wall. That holds because the packer's answer is checked on every call. | That lengths are rounded toward not fitting. |
-| An order isn't called oversize for no reason | An order of one item is oversize only if no box of the lineup holds it and has a rate that takes it. | Orders of more items. No way to pack two was missed, but a tight fit of three or more can be. |
+| An order isn't called oversize for no reason | An order of one item is oversize only if no box of the lineup holds it and has a rate that takes it. | Orders of more items. No way to pack two was missed, but a fit of three or more can be, even a loose one. |
 | Every pasted line ends up in one order, in full | Unless a problem is reported, there's one order for each order number, with as many of each product as its rows add up to. | Splitting the text into rows and columns. That good lines are accepted, and that a problem stops the search. That a stray quote hides no good line, though it can hide one with a fault of its own. |
+| Every column that holds anything is read, listed as unused, or refused | Unless a problem is reported, each cell that holds anything is in a column that's matched to one of the table's own, or under a heading that's listed as unused. | That a matched column's cells reach the rows, that the list reaches the page, and that an empty column changes nothing. |
+| A rate serves every zone only if its line says `all`, or no line gives a zone | Nothing. | Drawn cards with any mix of blank, named and `all` zones. |
 | Every order has one zone, which a rate names | An order takes its zone from its own lines, or the usual one if they give none. If the rates name zones, an order with two, none or an unknown one gets the table refused. | That capitals and the word "zone" make no difference, and that both layouts of a card give the same rates. That orders have no zones if the rates name none. |
 | Every order is assigned once, or listed as oversize | Each order that's handed to the search is listed once, with its own items and zone. It's under the lineup's cheapest box that it was found to fit, or else it's oversize. | That every order is handed over, which is done 250 at a time. |
 | A parcel is priced fairly | It costs the box's price, the filler to the nearest cent, and the cheapest rate that takes it, with any fee. Its weight includes the box's, and its bulk and length go by the outside. The postage on empty space is what it would save without that space, and is never negative. | The same from the pasted tables on, against a slow model. |
@@ -113,6 +115,9 @@ of two tabs. These gaps apply to every rule below:
 | Oversize orders count toward the cost | A lineup's cost is the sum over all its orders, and each box's is the sum over its own. An oversize order costs the oversize charge, or its cost in the dearest catalog box that it fits if that's more. So leaving it out never saves money. The yearly total is right to the nearest dollar, and each box's share to within one. | Catalog's "If swapped in". |
 | Lineup is right about what oversize orders add | It counts just the oversize orders that cost more than the charge, and just what they cost beyond it. Each order's extra cost is put down to a box that sets it, and the box that's named has the largest total. | That the yearly figure is within a dollar of what would be saved if they paid just the charge. |
 | Work in one tab never undoes a pin, a ban, a run or a table that it didn't touch | Merging a tab's change keeps each table, pin and ban that the tab didn't change, and takes each table that it did. The settings count as one table. Adding a run never makes two share a number. | That runs are kept, that tabs hear each other and merge as they save, even with the storage full, and Discard. Of two saves within a few milliseconds, one may be lost. |
+| A search never removes a run with other pins, bans, room or limit, but for the oldest beyond 20 | That holds for adding a run to a list of up to 20, with no number twice, where the limits are in the same units or one is blank. | Limits in different units. That a run is given its search's limit, and that "Go back to it" sets that. |
+| 14 in is never used as 14 cm | Converting a run's limit gives the same length to a hundredth, and never a longer one, if that's within the setting's range. | That it's converted to the units that are now set, and shown in its own. |
+| A store gets its lineup, or is refused before the wait | Nothing. | That the size counts what the search keeps. `slow/largest_stores.mjs` searches four shapes of store that are on the limit. |
 | Pins and bans are kept | A lineup has each pinned box that's in the catalog, no banned box, no box twice, and no more boxes than there's room for. Changing the room, or one box's pin or ban, keeps all the others. | That new data and a reload keep them, and that no two boxes share a name. |
 | The search never chooses a box that's too long | Unless it's pinned, no box of a lineup has an inside side over the limit, for any size of shelf. A box is called too long just when a side is over it. | That the search picks just what it would if the long boxes were banned. |
 | A limit that no box is over changes nothing | Every size of shelf gets the lineup and the cost that it does with no limit. | That with no limit, the sample still costs $127,869. |
@@ -126,6 +131,7 @@ The page tests read back the figures, lists and drawings for a store that's work
 `site/src/tiny_store.tests`, and for a smaller one in `site/src/mug_and_oar.tests`. Zones and
 size rules have theirs in `site/src/rate_cards.tests`, and their model in `site/src/zones_model.tests`.
 The longest box is in that model too, and has its own store in `site/src/longest_box.tests`.
+`site/src/merged_cells.tests` gives that store blank zones and blank headings.
 
 ## What was decided where the brief is silent
 
@@ -146,9 +152,9 @@ The longest box is in that model too, and has its own store in `site/src/longest
   neighbors don't share it. Filler is assumed to hold them in place, and to weigh nothing.
 - **An order ships in one box.** One that no rate takes is oversize. So is one of over 120 items, even
   200 stickers, since an order of 120 different items already takes half a second to pack.
-- **The packer may miss a tight fit,** and the order then gets a larger box, or goes oversize. Of boxes
-  that were cut exactly into 4, 6 and 12 items, it failed to refill 0.5%, 4% and 29%. With each side a
-  tenth longer, it missed under 0.5%.
+- **The packer may miss a fit,** and the order then gets a larger box, or goes oversize. Of boxes that
+  were cut exactly into 4, 6 and 12 items, it failed to refill 0.5%, 4% and 29%. With each side a tenth
+  longer, it missed under 0.5%. It can also miss a fit that has plenty of room.
 - **Lengths round toward not fitting.** Products round up to a hundredth of an inch or a centimeter,
   and boxes round down. Carriers measure the outside, with each side rounded up to a whole unit.
 - **Weights are told apart to a thousandth of a gram.** Each is read exactly, and rounded down to a
@@ -215,6 +221,30 @@ Zones add more where orders repeat, since the same items are arranged once but p
 With 300 to 3,000 kinds of order they took 1.3 to 1.8 times as long, which `slow/repeated_orders.mjs`
 checks. Searches with almost nothing to arrange can more than double: 10,000 orders of one item each
 took 0.6 seconds with zones and 0.25 without, and a rerun of repeated orders up to 0.8 and 0.2.
+
+20,000 orders and 1,700 boxes took about 40 seconds, and 12 for a rerun, and Catalog took 5 to open.
+Stores of the largest size took one or two minutes, and up to about 5 GB of memory. A machine with less
+may lose the tab. `slow/largest_stores.mjs` repeats those searches.
+
+## Known limits
+
+REVIEWS.md has the input for each of these.
+
+- The packer can miss a loose fit, as with a flat print among many long items in a box that's 29% full.
+- A price with its sign for a decimal mark is misread, so `1€50` is 150.
+- `6.1/2` is read as 3.05, and not as 6½.
+- A column of units, such as `weight unit`, only warns that it's unused, so `16,oz` is 16 lb.
+- Orders whose numbers are `########` or `#N/A` become one order.
+- A line's `id` is taken for the order's number if that's under an unknown heading, such as `order_no`.
+- A stray quote can hide an order whose own line has a fault.
+- A card of zones that's pasted without its headings has its second zone's price read as the service.
+- `max weight` beats `weight`, even where it's the whole service's limit.
+- Undoing a change of units also takes back any other setting that was changed since.
+- While one table is too large to save, no other table or setting is saved.
+- A pinned box stays though it's too long.
+- A box that's too long still sets an oversize order's cost, and Lineup doesn't say that it's too long.
+- A ban can look like a saving, since the search may miss the best lineup.
+- Orders of many small items are slow: 1,000 of about 50 items each take two minutes with 100 boxes.
 
 ## The code
 

@@ -1,5 +1,8 @@
 # Reviews
 
+Five of these findings have since been mended: a blank heading, a zone that's written once for a block,
+the large store, the run that a limit erased, and two dropped files. README.md lists the rest as known limits.
+
 ## 2027-01-08, of 4d81aa3
 
 Three bugs were found, none of them in the packing, the pricing or the search.

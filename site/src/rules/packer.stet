@@ -1,5 +1,5 @@
-// Looks for a way to arrange items in a box. It's a heuristic, so it may miss a tight arrangement,
-// but whatever it returns has passed `is_arrangement`.
+// Looks for a way to arrange items in a box. It's a heuristic, so it may miss an arrangement, but
+// whatever it returns has passed `is_arrangement`.
 import ./arrangement { Placement, fits_alone, goes_in_some_way, is_arrangement, is_packed }
 import ./measures { Dimensions }
 import ./shop { Product }
