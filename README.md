@@ -228,7 +228,7 @@ may lose the tab. `slow/largest_stores.mjs` repeats those searches.
 
 ## Known limits
 
-REVIEWS.md has the input for each of these.
+REVIEWS.md says more about each of these.
 
 - The packer can miss a loose fit, as with a flat print among many long items in a box that's 29% full.
 - A price with its sign for a decimal mark is misread, so `1€50` is 150.

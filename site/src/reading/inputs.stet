@@ -97,7 +97,11 @@ fn status_of<T: Owned>(sheet: Sheet<T>) -> Status {
 // A line that can't be read stops the search, since skipping it would lose an order or an item.
 pub fn Reading.is_ready(self) -> Bool {
   claim result
-    == (is_clean(@products) and is_clean(@orders) and is_clean(@boxes) and is_clean(@rates) and @too_large is none)
+    == (is_clean(@products)
+      and is_clean(@orders)
+      and is_clean(@boxes)
+      and is_clean(@rates)
+      and @too_large is none)
 
   Source.all.all(source => @status(source).is_ready()) and @too_large is none
 }

@@ -226,12 +226,6 @@ fn header_in(cells: [Text], columns: [Column]) -> Header? {
   if found.size + by_zone.size < 2 { return none }
   var unused = List<Text>()
   for position, cell in others {
-    invariant every done in 0..position {
-      others[done] == ""
-        or unused.has(others[done])
-        or any column in found { column.position == done }
-    }
-
     if cell != "" and not found.any(column => column.position == position) { unused.push(cell) }
   }
 

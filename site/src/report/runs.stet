@@ -13,7 +13,12 @@ pub data Run { number: Int, choices: Choices, boxes: List<Text>, limit: ShelfLim
 pub Run is Json
 
 pub fn with_latest(earlier: [Run], report: Report) -> List<Run> {
-  with_run(earlier, report.findings.choices, report.settings.shelf_limit(), names(report, report.findings.lineup))
+  with_run(
+    earlier,
+    report.findings.choices,
+    report.settings.shelf_limit(),
+    names(report, report.findings.lineup),
+  )
 }
 
 // Adds the runs that a tab made between `before` and `after`. They're numbered afresh, since
@@ -35,7 +40,9 @@ fn with_run(earlier: [Run], choices: Choices, limit: ShelfLimit?, boxes: [Text])
   // No other run is removed, but for the oldest of a full list.
   claim if earlier.all_distinct(run => run.number) and earlier.size <= 20 {
     every at in 0..earlier.size {
-      result.has(earlier[at]) or earlier[at].asked_for(choices, limit) or (at == 0 and earlier.size == 20)
+      result.has(earlier[at])
+        or earlier[at].asked_for(choices, limit)
+        or (at == 0 and earlier.size == 20)
     }
   }
 

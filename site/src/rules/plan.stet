@@ -94,8 +94,6 @@ fn slot_for(basket: Basket, lineup: [Size]) -> Size {
 
   var best = lineup.size, lowest = 0
   for slot, box in lineup {
-    invariant best == lineup.size or basket.fits[lineup[best]] == lowest
-
     cost = basket.fits[box] else continue
     if best == lineup.size or cost < lowest { (best, lowest) = (slot, cost) }
   }

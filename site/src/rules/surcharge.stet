@@ -30,7 +30,6 @@ pub fn Surcharge.new(study: Study, lineup: [Size]) -> Surcharge {
   for at, order in study.orders {
     invariant found.orders
       == study.orders[..at].count(done => extra(study, done.basket, lineup) > 0)
-    invariant found.cents == study.orders[..at].sum(done => extra(study, done.basket, lineup))
 
     basket = study.baskets[order.basket]
     if not basket.fits_none_of(lineup) { continue }

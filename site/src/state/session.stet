@@ -56,7 +56,9 @@ pub fn cancel() { run.stop() }
 
 // Returns none if a worker's script couldn't be loaded.
 fn make_report(take settings: Settings, take asked: Choices) -> Report? {
-  if @latest is some(report) and @searched is some(before) and has_same_study(before, entries.current) {
+  if @latest is some(report)
+      and @searched is some(before)
+      and has_same_study(before, entries.current) {
     study = copy report.study
     findings = try await worker.run(() => Findings(study, asked, settings.box_limit()))
     return Report { settings, study, findings }
