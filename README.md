@@ -223,8 +223,8 @@ checks. Searches with almost nothing to arrange can more than double: 10,000 ord
 took 0.6 seconds with zones and 0.25 without, and a rerun of repeated orders up to 0.8 and 0.2.
 
 20,000 orders and 1,700 boxes took about 40 seconds, and 12 for a rerun, and Catalog took 5 to open.
-Stores of the largest size took one or two minutes, and up to about 5 GB of memory. A machine with less
-may lose the tab. `slow/largest_stores.mjs` repeats those searches.
+Stores of the largest size took 30 to 150 seconds, and about 5 GB of memory with 1,700 boxes. A machine
+with less may lose the tab. `slow/largest_stores.mjs` repeats those searches.
 
 ## Known limits
 
