@@ -1,6 +1,7 @@
 import test_tabs { css, open_tab, role, wait }
 import ./state/screens { Screen }
-import ./tiny_store { open_tiny_store }
+import ./testing/page { yearly_cost }
+import ./testing/tiny_store { open_tiny_store }
 
 with test_tabs
 
@@ -36,7 +37,7 @@ test "a double click starts a search and doesn't stop it" {
   tab.click("Ban Flat")
   tab.double_click("Run the search")
   wait(1s)
-  expect tab.texts(css("h1 em")) == ["$347 a year"]
+  expect yearly_cost(tab) == "$347 a year"
 }
 
 test "random use never breaks the page" {

@@ -4,11 +4,13 @@
 //   A: a mug   1 + 4             3 + 20
 //   B: an oar           2 + 6
 import json
-import test_tabs { BrowserTab, css, open_blank_tab, open_tab, role, wait }
+import test_tabs { BrowserTab, css, open_tab, role, wait }
 import ./reading/inputs { Inputs }
 import ./reading/settings { BoxLength, Settings }
 import ./sample/sample
-import ./tiny_store { column, open_store, search, set }
+import ./testing/page {
+  column, open_saved, open_store, refusals, reload, search, set, shelf, yearly_cost,
+}
 
 with test_tabs
 
@@ -22,8 +24,6 @@ pub fn store(longest_box: BoxLength? = none) -> Inputs {
   }
 }
 
-fn yearly_cost(tab: BrowserTab) -> Text { tab.texts(css("h1 em")).join("") }
-fn shelf(tab: BrowserTab) -> List<Text> { tab.texts(css(".slot-name")) }
 fn limit_line(tab: BrowserTab) -> Text { tab.texts(css(".box-limit")).join("") }
 
 test "no size of shelf has a box that's too long" {
@@ -196,8 +196,7 @@ test "a run keeps its limit, and going back to it sets that limit again" {
 
   // Each of these searches again at 31.
   second = open_tab("/")
-  tab.reload()
-  wait(1s)
+  reload(tab)
   for it in [tab, second] {
     expect it.texts(css(".since-last")) == ["Run 2 costs $37 more than run 1."]
     it.click("Compare")
@@ -227,12 +226,11 @@ test "after a change of units, a run's limit keeps its length and not its number
 
 test "a run that was saved before runs had limits has none, whatever the setting is" {
   set_time_limit(120s)
-  tab = open_blank_tab()
-  tab.store(:local, "inputs", json.encode(store(longest_box: 31)))
   choices = `{"slots":6,"pinned":[],"banned":[]}`
-  tab.store(:local, "runs", "[\{\"number\":1,\"choices\":{choices},\"boxes\":[\"Cube\",\"Tube\"]}]")
-  tab.visit("/")
-  wait(1s)
+  tab = open_saved([
+    ("inputs", json.encode(store(longest_box: 31))),
+    ("runs", "[\{\"number\":1,\"choices\":{choices},\"boxes\":[\"Cube\",\"Tube\"]}]"),
+  ])
   tab.click("Compare")
   expect runs(tab) == "Room for 6, $13, Room for 6 · longest box 31 in, $50"
   expect go_back(tab, 1) == ("$13 a year", "")
@@ -329,8 +327,7 @@ test "a limit shows in another tab, and outlasts that tab's settings and a reloa
 
   set(second, "Days of orders", "73")
   wait(1s)
-  first.reload()
-  wait(1s)
+  reload(first)
   expect yearly_cost(first) == "$250 a year"
   first.click("Your data")
   expect first.value(field) == "31.00"
@@ -351,12 +348,9 @@ test "changing the units blanks the limit, and Undo brings it back" {
 
 test "data that was saved before there was a limit opens with none" {
   set_time_limit(120s)
-  tab = open_blank_tab()
   tables = `"products":"OAR,30,2,2,3","orders":"B,OAR","boxes":"Tube,32,3,3,2","rates":"4,6"`
   settings = `{"units":"imperial","currency":"euro","days":365,"padding":0,"wall":0,"divisor":139,"filler_price":0,"oversize_charge":45,"usual_zone":"2"}`
-  tab.store(:local, "inputs", "\{{tables},\"settings\":{settings}}")
-  tab.visit("/")
-  wait(1s)
+  tab = open_saved([("inputs", "\{{tables},\"settings\":{settings}}")])
   expect yearly_cost(tab) == "€8 a year"
   tab.click("Your data")
   expect (tab.value(field), tab.value("Usual zone")) == ("", "2")
@@ -375,7 +369,6 @@ test "a point after a unit changes no cost" {
 
 test "two points after a unit stop the search" {
   tab = open_store(Inputs { ..store(), products: "MUG,4,4,4,16 oz..\nOAR,30,2,2,3" })
-  expect tab.texts(css(".problems li"))
-    == ["Line 1: The weight “16 oz..” isn't from 0 to 10,000 lb."]
+  expect refusals(tab) == ["Line 1: The weight “16 oz..” isn't from 0 to 10,000 lb."]
   expect not tab.is_visible("Run the search")
 }

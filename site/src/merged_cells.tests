@@ -2,17 +2,9 @@
 import test_tabs { BrowserTab, css }
 import ./longest_box { store }
 import ./reading/inputs { Inputs }
-import ./tiny_store { column, open_store }
+import ./testing/page { column, open_store, refusals, yearly_cost }
 
 with test_tabs
-
-fn yearly_cost(tab: BrowserTab) -> Text { tab.texts(css("h1 em")).join("") }
-
-// The problems that keep a store from being searched.
-fn refusals(tab: BrowserTab) -> List<Text> {
-  expect tab.is_visible("A search needs all four tables, with no problems.")
-  tab.texts(css(".problems li"))
-}
 
 fn open_with_zones(rates: Str) -> BrowserTab {
   open_store(Inputs { ..store(), orders: "order,sku,zone\nA,MUG,2\nB,OAR,8", rates })

@@ -1,10 +1,12 @@
 // Follows a carrier's own card from the pasted text to the page. The boxes' bulks are 0.9 lb for
 // Cube, 2.08 for Tube and 12.44 for Bin.
 import test_tabs { BrowserTab, css, open_tab, wait }
-import ./mug_and_oar
 import ./reading/inputs { Inputs }
 import ./reading/settings { Settings }
-import ./tiny_store { column, open_store, search }
+import ./testing/mug_and_oar
+import ./testing/page {
+  chips, column, open_saved, open_store, receipt, refusals, reload, search, shelf, yearly_cost,
+}
 
 with test_tabs
 
@@ -19,14 +21,6 @@ fn store(orders: Str, rates: Str) -> Inputs {
     rates,
     settings: Settings { days: 365, padding: 0, wall: 0, filler_price: 0 },
   }
-}
-
-fn receipt(tab: BrowserTab) -> List<Text> { tab.texts(css(".receipt dd")) }
-
-// The problems that keep a store from being searched.
-fn refusals(tab: BrowserTab) -> List<Text> {
-  expect tab.is_visible("A search needs all four tables, with no problems.")
-  tab.texts(css(".problems li"))
 }
 
 test "a parcel of up to a cubic foot goes by its weight, and its packing says so" {
@@ -81,14 +75,12 @@ test "a fee with no length stops the search" {
     == ["Line 2: Give both a “fee” and the length “fee over”, or neither."]
 }
 
-fn yearly_cost(tab: BrowserTab) -> Text { tab.texts(css("h1 em")).join("") }
-
 test "any of an order's lines may give its zone, which beats the usual one" {
   set_time_limit(120s)
   var inputs = store(each("A,MUG,\nA,MUG,8", "A,MUG,8\nA,MUG,"), card)
   inputs.settings.usual_zone = "2"
   tab = open_store(inputs)
-  expect (tab.texts(css(".slot-name")), yearly_cost(tab)) == (["Bin", "Oversize"], "$43 a year")
+  expect (shelf(tab), yearly_cost(tab)) == (["Bin", "Oversize"], "$43 a year")
 }
 
 test "an order with two zones, or one that no rate names, stops the search" {
@@ -110,8 +102,7 @@ test "an order with no zone waits for the usual one, which other tabs and a relo
   search(first)
   expect (yearly_cost(first), second.value("Usual zone")) == ("$5 a year", "2")
 
-  second.reload()
-  wait(1s)
+  reload(second)
   expect yearly_cost(second) == "$5 a year"
   second.click("Your data")
   second.type("Units", "Centimeters and kilograms")
@@ -120,19 +111,14 @@ test "an order with no zone waits for the usual one, which other tabs and a relo
 
 test "data that was saved before there were zones opens as it was, with no usual zone" {
   set_time_limit(120s)
-  tab = test_tabs.open_blank_tab()
   tables = `"products":"MUG,4,4,4,1","orders":"A,MUG","boxes":"Cube,5,5,5,1\nBin,12,12,12,3","rates":"2,4\n30,20"`
   settings = `{"units":"imperial","currency":"euro","days":365,"padding":0,"wall":0,"divisor":139,"filler_price":0,"oversize_charge":45}`
-  tab.store(:local, "inputs", "\{{tables},\"settings\":{settings}}")
-  tab.store(:local, "choices", `{"slots":2,"pinned":["Bin"],"banned":["Cube"]}`)
-  tab.store(
-    :local,
-    "runs",
-    `[{"number":1,"choices":{"slots":6,"pinned":[],"banned":[]},"boxes":["Cube"]}]`,
-  )
-  tab.visit("/")
-  wait(1s)
-  expect tab.texts(css(".chips button")) == ["Pinned: Bin", "Banned: Cube"]
+  tab = open_saved([
+    ("inputs", "\{{tables},\"settings\":{settings}}"),
+    ("choices", `{"slots":2,"pinned":["Bin"],"banned":["Cube"]}`),
+    ("runs", `[{"number":1,"choices":{"slots":6,"pinned":[],"banned":[]},"boxes":["Cube"]}]`),
+  ])
+  expect chips(tab) == ["Pinned: Bin", "Banned: Cube"]
   expect tab.texts(css(".since-last")) == ["Run 2 costs €18 more than run 1."]
   tab.click("Your data")
   expect (tab.value("Past orders"), tab.value("Usual zone")) == ("A,MUG", "")
@@ -164,7 +150,7 @@ test "the same items may go in different boxes, and the search goes by every zon
   tab.click("Lineup")
   for _ in 0..5 { tab.click("One size fewer") }
   search(tab)
-  expect (tab.texts(css(".slot-name")), yearly_cost(tab)) == (["Cube", "Oversize"], "$30 a year")
+  expect (shelf(tab), yearly_cost(tab)) == (["Cube", "Oversize"], "$30 a year")
   tab.click("Compare")
   expect tab.texts(css(".total")) == ["$29", "$30"]
 }

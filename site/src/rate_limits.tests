@@ -6,7 +6,7 @@ import ./reading/units { Units }
 import ./report/parcels
 import ./rules/pricing { Cost, Quote }
 import ./rules/shop
-import ./tiny_store { open_store }
+import ./testing/page { open_store }
 
 const ounce_rates = "up to (oz),price\n4,4.00\n5,4.50\n8,5.00\n12,6.00\n16,7.00\n32,9.00"
 

@@ -1,7 +1,7 @@
 import random
 import test_tabs { BrowserTab, css, open_tab, role, wait }
-import ./mug_and_oar
-import ./tiny_store { open_store, search, set }
+import ./testing/mug_and_oar
+import ./testing/page { chips, open_store, reload, search, set, shelf, yearly_cost }
 
 with test_tabs
 
@@ -12,20 +12,12 @@ fn two_tabs() -> (BrowserTab, BrowserTab) {
   (first, second)
 }
 
-fn reload(tab: BrowserTab) {
-  tab.reload()
-  wait(1s)
-}
-
-fn chips(tab: BrowserTab) -> List<Text> { tab.texts(css(".chips button")) }
-fn yearly_cost(tab: BrowserTab) -> Text { tab.texts(css("h1 em")).join("") }
-
 test "a ban and its run outlast a pin in another tab" {
   set_time_limit(120s)
   (first, second) = two_tabs()
   first.click("Ban Cube")
   search(first)
-  expect first.texts(css(".slot-name")) == ["Tube", "Crate", "Oversize"]
+  expect shelf(first) == ["Tube", "Crate", "Oversize"]
   expect yearly_cost(first) == "$228 a year"
   expect (chips(second), yearly_cost(second)) == (["Banned: Cube"], "$13 a year")
   expect second.is_visible("Run the search")

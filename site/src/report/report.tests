@@ -1,12 +1,12 @@
 import random
-import ../mug_and_oar
 import ../reading/inputs { Inputs, Reading }
 import ../reading/settings { BoxLength }
 import ../reading/units { Units }
 import ../rules/arrangement { is_arrangement }
 import ../rules/surcharge { Surcharge }
 import ../sample/sample
-import ../tiny_store { tiny_inputs }
+import ../testing/mug_and_oar
+import ../testing/tiny_store { tiny_inputs }
 import ./catalog_rows
 import ./order_rows
 import ./parcels

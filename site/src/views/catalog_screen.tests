@@ -1,5 +1,6 @@
 import test_tabs
-import ../tiny_store { column, open_tiny_store, search }
+import ../testing/page { column, search }
+import ../testing/tiny_store { open_tiny_store }
 
 with test_tabs
 

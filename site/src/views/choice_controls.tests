@@ -1,6 +1,7 @@
-import test_tabs { css, wait }
+import test_tabs { css }
 import ../reading/inputs { Inputs }
-import ../tiny_store { open_store, open_tiny_store, search, tiny_inputs }
+import ../testing/page { chips, open_store, receipt, reload, search, shelf, yearly_cost }
+import ../testing/tiny_store { open_tiny_store, tiny_inputs }
 
 with test_tabs
 
@@ -9,25 +10,24 @@ test "a pinned box is stocked and a banned one isn't, even after a reload" {
   tab.click("Pin Flat")
   for _ in 0..4 { tab.click("One size fewer") }
   search(tab)
-  expect tab.texts(css(".slot-name")) == ["Cube", "Flat", "Oversize"]
+  expect shelf(tab) == ["Cube", "Flat", "Oversize"]
   tab.click("Ban Cube")
   search(tab)
-  tab.reload()
-  wait(1s)
-  expect tab.texts(css(".slot-name")) == ["Flat", "Big", "Oversize"]
-  expect tab.texts(css("h1 em")) == ["$442 a year"]
-  expect tab.texts(css(".chips button")) == ["Pinned: Flat", "Banned: Cube"]
+  reload(tab)
+  expect shelf(tab) == ["Flat", "Big", "Oversize"]
+  expect yearly_cost(tab) == "$442 a year"
+  expect chips(tab) == ["Pinned: Flat", "Banned: Cube"]
   tab.click("Allow Cube")
   tab.click("Unpin Flat")
   search(tab)
-  expect tab.texts(css(".slot-name")) == ["Cube", "Big", "Oversize"]
+  expect shelf(tab) == ["Cube", "Big", "Oversize"]
 }
 
 test "banning a pinned box unpins it, and the changes can be discarded" {
   tab = open_tiny_store()
   tab.click("Pin Cube")
   tab.click("Ban Cube")
-  expect tab.texts(css(".chips button")) == ["Banned: Cube"]
+  expect chips(tab) == ["Banned: Cube"]
   tab.click("Discard")
   expect (tab.count(css(".chips")), tab.count(css(".run-bar"))) == (0, 0)
 }
@@ -39,19 +39,19 @@ test "the pins can't outnumber the places on the shelf" {
   for _ in 0..5 { tab.click("One size fewer") }
   tab.click("Pin Big")
   expect tab.is_visible("Room for 2 sizes") and tab.count(css(".toast")) == 2
-  expect tab.texts(css(".chips button")) == ["Pinned: Cube", "Pinned: Flat"]
+  expect chips(tab) == ["Pinned: Cube", "Pinned: Flat"]
 }
 
 test "banning the only box saves nothing, however low the oversize charge is" {
   var inputs = Inputs { ..tiny_inputs(), orders: "1,MUG", boxes: "Big,10,10,6,1" }
   inputs.settings.oversize_charge = 0.01
   tab = open_store(inputs)
-  expect tab.texts(css("h1 em")) == ["$69 a year"]
+  expect yearly_cost(tab) == "$69 a year"
   tab.click("Ban Big")
   search(tab)
   expect tab.texts(css("h1")) == ["With 0 box sizes, shipping costs $69 a year"]
   expect tab.is_visible("The smallest box that it fits is Big, which isn't in this lineup.")
-  expect tab.texts(css(".receipt dd")) == ["$13.75"]
+  expect receipt(tab) == ["$13.75"]
   expect tab.has_text(css(".billing"), "the dearest box")
 }
 
@@ -61,8 +61,8 @@ test "a pin takes no place in the lineup once its box has left the catalog" {
   tab.click("Your data")
   tab.type("Box catalog", "Big,10,10,6,1")
   search(tab)
-  expect tab.texts(css(".slot-name")) == ["Big", "Oversize"]
-  expect tab.texts(css(".chips button")) == ["Pinned: Cube (not in the catalog)"]
+  expect shelf(tab) == ["Big", "Oversize"]
+  expect chips(tab) == ["Pinned: Cube (not in the catalog)"]
   expect tab.count(css(".run-bar")) == 0
   tab.click("Unpin Cube")
   expect tab.count(css(".chips")) == 0
@@ -78,9 +78,8 @@ test "undoing one pin or one ban keeps the others, even after a reload" {
     ("Ban Big", "Pinned: Cube, Pinned: Huge, Banned: Flat"),
   )
   tab.click(undone)
-  tab.reload()
-  wait(1s)
-  expect tab.texts(css(".chips button")).join(", ") == kept
+  reload(tab)
+  expect chips(tab).join(", ") == kept
 }
 
 test "a ban and the runs outlast a search of a catalog that lacks their boxes" {
@@ -94,7 +93,7 @@ test "a ban and the runs outlast a search of a catalog that lacks their boxes" {
     search(tab)
   }
 
-  expect tab.texts(css(".slot-name")) == ["Cube", "Flat", "Huge", "Oversize"]
+  expect shelf(tab) == ["Cube", "Flat", "Huge", "Oversize"]
   tab.click("Compare")
   expect tab.texts(css(".description strong")) == ["Stocked today", "Run 1", "Run 2"]
 }
@@ -112,8 +111,6 @@ test "no change of the data lifts a pin or a ban" {
   }
 
   search(tab)
-  tab.reload()
-  wait(1s)
-  expect tab.texts(css(".chips button"))
-    == ["Pinned: Flat (not in the catalog)", "Banned: Big (not in the catalog)"]
+  reload(tab)
+  expect chips(tab) == ["Pinned: Flat (not in the catalog)", "Banned: Big (not in the catalog)"]
 }

@@ -1,5 +1,6 @@
 import test_tabs { BrowserTab, css, role, wait }
-import ../tiny_store { open_tiny_store, search, set }
+import ../testing/page { chips, reload, search, set }
+import ../testing/tiny_store { open_tiny_store }
 
 with test_tabs
 
@@ -16,8 +17,7 @@ fn after_banning_big_and_huge() -> BrowserTab {
 test "runs are compared with their oversize orders counted, and outlast a reload" {
   tab = after_banning_big_and_huge()
   expect tab.texts(css(".since-last")) == ["Run 3 costs $49 more than run 2."]
-  tab.reload()
-  wait(1s)
+  reload(tab)
   tab.click("Compare the runs")
   expect tab.texts(css(".description strong")) == ["Stocked today", "Run 1", "Run 2", "Run 3"]
   expect tab.texts(css(".asked"))[2] == "Room for 6 · banned Big, Huge"
@@ -36,7 +36,7 @@ test "going back to a run restores its choices, and doesn't list it twice" {
   wait(1s)
   expect tab.texts(css(".change")) == ["+$352", "−$43", "Same", "+$49"]
   tab.click(role(:tab, "Lineup"))
-  expect tab.texts(css(".chips button")) == ["Banned: Big"]
+  expect chips(tab) == ["Banned: Big"]
 }
 
 test "earlier runs are priced again on new data, or left out if their boxes are gone" {

@@ -1,5 +1,6 @@
 import test_tabs { css }
-import ../tiny_store { open_tiny_store, search }
+import ../testing/page { search }
+import ../testing/tiny_store { open_tiny_store }
 
 with test_tabs
 

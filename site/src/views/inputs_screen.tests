@@ -1,9 +1,10 @@
 import json
 import test_tabs { BrowserTab, css, open_tab, wait }
 import ../longest_box
-import ../mug_and_oar
 import ../reading/inputs { Inputs, Source }
-import ../tiny_store { open_store, open_tiny_store, search, set }
+import ../testing/mug_and_oar
+import ../testing/page { open_store, receipt, refusals, reload, search, set, yearly_cost }
+import ../testing/tiny_store { open_tiny_store }
 
 with test_tabs
 
@@ -22,9 +23,8 @@ test "what's pasted is counted, and is still there after a reload" {
   set(tab, "Bulk divisor", "100")
   set(tab, "Cardboard (in)", "0")
   search(tab)
-  tab.reload()
-  wait(1s)
-  expect tab.texts(css("h1 em")) == ["$303 a year"]
+  reload(tab)
+  expect yearly_cost(tab) == "$303 a year"
   tab.click("Your data")
   expect tab.texts(css(".source .badge")) == ["3 products", "6 orders", "4 boxes", "4 rates"]
 }
@@ -34,10 +34,9 @@ test "an order for an unknown product stops the search until it's mended" {
   tab = open_tiny_store()
   tab.click("Your data")
   tab.type("Past orders", "A1,MUG\nA2,JUG")
-  expect tab.texts(css(".problems li")) == ["Line 2: “JUG” isn't among the products."]
+  expect refusals(tab) == ["Line 2: “JUG” isn't among the products."]
   expect not tab.is_visible("Run the search")
-  tab.reload()
-  wait(1s)
+  reload(tab)
   tab.type("Past orders", "A1,MUG\nA2,MUG")
   search(tab)
   expect tab.texts(css("h1")) == ["With 1 box size, shipping costs $45 a year"]
@@ -85,16 +84,15 @@ test "two files that are dropped together change nothing, and one replaces the t
   tab.drop_files(css(".source-orders"), ["june.csv"])
   wait(1s)
   search(tab)
-  expect tab.texts(css("h1 em")) == ["$18 a year"]
+  expect yearly_cost(tab) == "$18 a year"
 }
 
 test "oversize orders can't be made free" {
   tab = open_tiny_store()
   tab.click("Your data")
   set(tab, "Oversize charge ($)", "0")
-  tab.reload()
-  wait(1s)
-  expect tab.texts(css("h1 em")) == ["$303 a year"]
+  reload(tab)
+  expect yearly_cost(tab) == "$303 a year"
 }
 
 test "results keep their own settings until the next search" {
@@ -103,9 +101,9 @@ test "results keep their own settings until the next search" {
   set(tab, "Days of orders", "365")
   tab.type("Currency", "€")
   tab.click("Lineup")
-  expect tab.texts(css("h1 em")) == ["$303 a year"]
+  expect yearly_cost(tab) == "$303 a year"
   search(tab)
-  expect tab.texts(css("h1 em")) == ["€61 a year"]
+  expect yearly_cost(tab) == "€61 a year"
 }
 
 test "data that can't be saved can still be searched" {
@@ -115,7 +113,7 @@ test "data that can't be saved can still be searched" {
   tab.type("Past orders", "B1,BOOK")
   expect tab.has_text(css(".alert"), "a reload will lose it")
   search(tab)
-  expect tab.texts(css("h1 em")) == ["$27 a year"]
+  expect yearly_cost(tab) == "$27 a year"
 }
 
 test "two tabs that edit different tables keep each other's work" {
@@ -153,7 +151,7 @@ test "a metric store is measured and priced in its own units" {
 
   // Outside, it's 50 × 40 × 20 cm, or 8 kg of bulk. Inside, 37.68 liters are empty.
   expect tab.texts(css(".slot-size"))[0] == "49.4 × 39.4 × 19.4 cm"
-  expect tab.texts(css(".receipt dd")) == ["$1.00", "$4.00", "$8.00", "$1.21", "$14.21"]
+  expect receipt(tab) == ["$1.00", "$4.00", "$8.00", "$1.21", "$14.21"]
 }
 
 test "a column that isn't understood is pointed out" {
@@ -279,7 +277,7 @@ test "a quantity under an unknown heading stops the search, unless another colum
   tab.click("Your data")
   for heading in ["qty_ordered", "quantity-purchased", "Item Quantity"] {
     tab.type("Past orders", "order,sku,{heading}\nA,MUG,8")
-    expect tab.texts(css(".problems li"))
+    expect refusals(tab)
       == ["Line 1: “{heading}” isn't read as the quantity. Head the right column “quantity”."]
     expect not tab.is_visible("Run the search")
   }
@@ -303,7 +301,7 @@ test "a column that's headed twice stops the search" {
     ("Carrier rates", "up to,price,price\n30,5,2", "“price” and “price”"),
   )
   tab.type(label, text)
-  expect tab.texts(css(".problems li"))
+  expect refusals(tab)
     == ["Line 1: {both} may add up or repeat each other. Keep one, with the whole value in it."]
   expect not tab.is_visible("Run the search")
 }

@@ -1,6 +1,7 @@
 import test_tabs { css, wait }
-import ../mug_and_oar { open_with_just_cube }
-import ../tiny_store { open_store, open_tiny_store, search }
+import ../testing/mug_and_oar { open_with_just_cube }
+import ../testing/page { open_store, receipt, search, shelf, yearly_cost }
+import ../testing/tiny_store { open_tiny_store }
 
 with test_tabs
 
@@ -9,7 +10,7 @@ test "the shelf shows each box's orders, fill and yearly cost" {
   expect tab.texts(css("h1")) == ["With 3 box sizes, shipping costs $303 a year"]
   expect tab.texts(css(".headline p"))
     == ["$395 less than the boxes you stock today. Based on 6 orders in 73 days, or 30 a year."]
-  expect tab.texts(css(".slot-name")) == ["Cube", "Flat", "Big", "Oversize"]
+  expect shelf(tab) == ["Cube", "Flat", "Big", "Oversize"]
   expect tab.texts(css(".slot-size"))[..3] == ["5 × 5 × 5 in", "10 × 8 × 2 in", "10 × 10 × 6 in"]
   expect tab.texts(css(".slot-use"))
     == ["3 orders, 100% full", "1 order, 50% full", "1 order, 55% full", "1 order"]
@@ -39,14 +40,14 @@ test "a lineup that costs more than today's says so" {
   for name in ["Cube", "Flat", "Big", "Huge"] { tab.click("Ban {name}") }
   search(tab)
   tab.click("Lineup")
-  expect tab.texts(css("h1 em")) == ["$900 a year"]
+  expect yearly_cost(tab) == "$900 a year"
   expect tab.texts(css(".headline strong")) == ["$202 more than the boxes you stock today."]
 }
 
 test "the cost that a banned crate adds is pointed out, until it's out of the catalog" {
   set_time_limit(120s)
   tab = open_with_just_cube(mug_and_oar.store())
-  expect tab.texts(css("h1 em")) == ["$225 a year"]
+  expect yearly_cost(tab) == "$225 a year"
   expect tab.texts(css(".surcharge")) == [
     "1 oversize order costs more than your charge of $45.00, which adds $175 a year. "
       + "An oversize order pays for the dearest box that it fits, even a banned one, "
@@ -56,9 +57,9 @@ test "the cost that a banned crate adds is pointed out, until it's out of the ca
   tab.click("Your data")
   tab.type("Box catalog", "Cube,5,5,5,0.50\nTube,32,3,3,2")
   search(tab)
-  expect (tab.texts(css("h1 em")), tab.count(css(".surcharge"))) == (["$50 a year"], 0)
+  expect (yearly_cost(tab), tab.count(css(".surcharge"))) == ("$50 a year", 0)
   tab.click("Show Oversize")
-  expect tab.texts(css(".receipt dd")) == ["$45.00"]
+  expect receipt(tab) == ["$45.00"]
 }
 
 // Beyond the charge, the oar costs $175 in Crate, and each tray $75 in Flat. The pole fits nothing.
@@ -75,7 +76,7 @@ test "the box that adds the most is the one whose orders add up to most, over a 
   expect tab.has_text(notice, "adds $2,000 a year") and tab.has_text(notice, "Flat adds the most")
 
   // With all five at the charge, the year would cost $1,147.50.
-  expect tab.texts(css("h1 em")) == ["$3,148 a year"]
+  expect yearly_cost(tab) == "$3,148 a year"
 }
 
 // A cube is drawn taller than any other box, and is largest when it has the shelf to itself.

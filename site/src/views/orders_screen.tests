@@ -1,6 +1,7 @@
 import test_tabs { css }
 import ../reading/inputs { Inputs }
-import ../tiny_store { column, open_store, open_tiny_store, tiny_inputs }
+import ../testing/page { column, open_store }
+import ../testing/tiny_store { open_tiny_store, tiny_inputs }
 
 with test_tabs
 

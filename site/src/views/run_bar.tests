@@ -1,6 +1,6 @@
 import test_tabs { css }
 import ../reading/inputs { Inputs }
-import ../tiny_store { open_store, search }
+import ../testing/page { open_store, search }
 
 with test_tabs
 

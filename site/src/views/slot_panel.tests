@@ -1,7 +1,8 @@
 import test_tabs { css, role }
-import ../mug_and_oar
 import ../reading/inputs { Inputs }
-import ../tiny_store { open_store, open_tiny_store, tiny_inputs }
+import ../testing/mug_and_oar
+import ../testing/page { open_store, receipt }
+import ../testing/tiny_store { open_tiny_store, tiny_inputs }
 
 with test_tabs
 
@@ -13,7 +14,7 @@ test "a box lists its orders, and prices the air in each" {
   expect tab.texts(css(".order-ids")) == ["Order C1"]
   expect tab.texts(css(".contents strong")) == ["2 × Mug", "Book"]
   expect tab.texts(css(".contents small")) == ["4 × 4 × 4 in, padded 0.5 in", "10 × 8 × 1 in"]
-  expect tab.texts(css(".receipt dd")) == ["$1.00", "$6.00", "$2.00", "$2.70", "$11.70"]
+  expect receipt(tab) == ["$1.00", "$6.00", "$2.00", "$2.70", "$11.70"]
   expect tab.texts(css(".billing"))
     == ["It weighs 4 lb, and its bulk counts as 6 lb. It goes at the Standard rate for 6 lb."]
 }
@@ -70,7 +71,7 @@ test "an oversize order says why, and what it's charged" {
   )
   tab = open_store(Inputs { ..tiny_inputs(), orders })
   expect tab.texts(css(".no-fit p")) == [reason]
-  expect tab.texts(css(".receipt dd")) == ["$30.00"]
+  expect receipt(tab) == ["$30.00"]
 }
 
 test "the tenth combination of items is on a second page" {
@@ -89,7 +90,7 @@ test "an oversize order names the box that sets its cost, and says if it's banne
   why = "Your oversize charge is less, and would reward a lineup for leaving it out."
   tab.click(role(:tab, "Orders"))
   tab.click("Open order B")
-  expect tab.texts(css(".receipt dd")) == ["$220.00"]
+  expect receipt(tab) == ["$220.00"]
   expect tab.texts(css(".billing")) == ["{named} Crate is banned, but still counts. {why}"]
 
   tab.click("Close")

@@ -4,9 +4,10 @@
 //   A: a mug   .5 + 4             200 + 20
 //   B: an oar            2 + 6    200 + 20
 import json
-import test_tabs { BrowserTab, open_blank_tab, wait }
-import ./reading/inputs { Inputs }
-import ./reading/settings { Settings }
+import test_tabs { BrowserTab }
+import ../reading/inputs { Inputs }
+import ../reading/settings { Settings }
+import ./page { open_saved }
 
 pub fn store() -> Inputs {
   Inputs {
@@ -20,10 +21,6 @@ pub fn store() -> Inputs {
 
 // Has room for just Cube, which leaves the oar oversize, and bans Crate.
 pub fn open_with_just_cube(inputs: Inputs) -> BrowserTab {
-  tab = open_blank_tab()
-  tab.store(:local, "choices", `{"slots":1,"pinned":["Cube"],"banned":["Crate"]}`)
-  tab.store(:local, "inputs", json.encode(inputs))
-  tab.visit("/")
-  wait(1s)
-  tab
+  choices = `{"slots":1,"pinned":["Cube"],"banned":["Crate"]}`
+  open_saved([("inputs", json.encode(inputs)), ("choices", choices)])
 }

@@ -6,10 +6,10 @@
 //   B1: a book                        .6 + 4 + .8   1 + 8 + 5.20    1.5 + 12 + 9.20
 //   C1: 2 mugs, a book                              1 + 8 + 2.70    1.5 + 12 + 6.70
 //   D1: an oar, which fits nothing and is charged 30
-import json
-import test_tabs { BrowserTab, css, open_blank_tab, wait }
-import ./reading/inputs { Inputs }
-import ./reading/settings { Settings }
+import test_tabs { BrowserTab }
+import ../reading/inputs { Inputs }
+import ../reading/settings { Settings }
+import ./page { open_store }
 
 pub const products = "MUG,4,4,4,1,0.5,Mug\nBOOK,10,8,1,2,0,Book\nOAR,50,2,2,3,0,Oar"
 pub const orders = "B1,BOOK\nA1,MUG\nC1,MUG,2\nA2,MUG\nA3,MUG\nC1,BOOK\nD1,OAR"
@@ -22,26 +22,3 @@ pub fn tiny_inputs() -> Inputs {
 }
 
 pub fn open_tiny_store() -> BrowserTab { open_store(tiny_inputs()) }
-
-pub fn open_store(saved: Inputs) -> BrowserTab {
-  tab = open_blank_tab()
-  tab.store(:local, "inputs", json.encode(saved))
-  tab.visit("/")
-  wait(1s)
-  tab
-}
-
-pub fn set(tab: BrowserTab, label: Str, text: Str) {
-  tab.type(label, text)
-  tab.press("enter")
-}
-
-pub fn search(tab: BrowserTab) {
-  tab.click("Run the search")
-  wait(1s)
-}
-
-// The cells of a table's column, which counts from 1.
-pub fn column(tab: BrowserTab, number: Int) -> List<Text> {
-  tab.texts(css("tbody tr > :nth-child({number})"))
-}
