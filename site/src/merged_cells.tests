@@ -1,14 +1,12 @@
 // Follows the blanks that a spreadsheet's merged cells leave, from the pasted text to the page.
 import test_tabs { BrowserTab, css }
-import ./longest_box { store }
 import ./reading/inputs { Inputs }
+import ./testing/mug_and_oar { store, with_zones }
 import ./testing/page { column, open_store, refusals, yearly_cost }
 
 with test_tabs
 
-fn open_with_zones(rates: Str) -> BrowserTab {
-  open_store(Inputs { ..store(), orders: "order,sku,zone\nA,MUG,2\nB,OAR,8", rates })
-}
+fn open_with_zones(rates: Str) -> BrowserTab { open_store(with_zones("A,MUG,2\nB,OAR,8", rates)) }
 
 test "a zone that's given once for a block of rates stops the search" {
   set_time_limit(120s)

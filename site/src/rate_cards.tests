@@ -1,9 +1,7 @@
-// Follows a carrier's own card from the pasted text to the page. The boxes' bulks are 0.9 lb for
-// Cube, 2.08 for Tube and 12.44 for Bin.
+// Follows a carrier's own card from the pasted text to the page.
 import test_tabs { BrowserTab, css, open_tab, wait }
 import ./reading/inputs { Inputs }
-import ./reading/settings { Settings }
-import ./testing/mug_and_oar
+import ./testing/mug_and_oar { with_zones }
 import ./testing/page {
   chips, column, open_saved, open_store, receipt, refusals, reload, search, shelf, yearly_cost,
 }
@@ -13,19 +11,9 @@ with test_tabs
 const card = "Weight Not Over (lbs),Zone 2,Zone 8\n2,4,7\n4,6,11\n30,20,40"
 const long_card = "up to,price,zone\n2,4,2\n4,6,2\n30,20,2\n2,7,8\n4,11,8\n30,40,8"
 
-fn store(orders: Str, rates: Str) -> Inputs {
-  Inputs {
-    products: "MUG,4,4,4,1\nOAR,30,2,2,3",
-    orders: "order,sku,zone\n{orders}",
-    boxes: "Cube,5,5,5,1\nTube,32,3,3,2\nBin,12,12,12,3",
-    rates,
-    settings: Settings { days: 365, padding: 0, wall: 0, filler_price: 0 },
-  }
-}
-
 test "a parcel of up to a cubic foot goes by its weight, and its packing says so" {
   set_time_limit(120s)
-  var inputs = store("A,MUG\nA,MUG", "up to,price,bulk over\n2,4,1728\n30,20,1728")
+  var inputs = with_zones("A,MUG\nA,MUG", "up to,price,bulk over\n2,4,1728\n30,20,1728")
   tab = open_store(inputs)
   expect receipt(tab) == ["$3.00", "$4.00", "$0.00", "$0.00", "$7.00"]
   expect tab.texts(css(".billing")) == [
@@ -40,7 +28,7 @@ test "a parcel of up to a cubic foot goes by its weight, and its packing says so
 }
 
 fn oar_at(postal: Str, ground: Str) -> Inputs {
-  store(
+  with_zones(
     "A,OAR",
     "up to,price,service,fee,fee over,max length\n4,6,Postal,{postal}\n4,9,Ground,{ground}",
   )
@@ -77,7 +65,7 @@ test "a fee with no length stops the search" {
 
 test "any of an order's lines may give its zone, which beats the usual one" {
   set_time_limit(120s)
-  var inputs = store(each("A,MUG,\nA,MUG,8", "A,MUG,8\nA,MUG,"), card)
+  var inputs = with_zones(each("A,MUG,\nA,MUG,8", "A,MUG,8\nA,MUG,"), card)
   inputs.settings.usual_zone = "2"
   tab = open_store(inputs)
   expect (shelf(tab), yearly_cost(tab)) == (["Bin", "Oversize"], "$43 a year")
@@ -89,12 +77,12 @@ test "an order with two zones, or one that no rate names, stops the search" {
     ("A,MUG,2\nA,MUG,8", "Order “A” is given two zones, 2 and 8."),
     ("A,MUG,9", "Order “A” goes to zone 9, which no rate names."),
   )
-  expect refusals(open_store(store(orders, card))) == ["Line 2: {message}"]
+  expect refusals(open_store(with_zones(orders, card))) == ["Line 2: {message}"]
 }
 
 test "an order with no zone waits for the usual one, which other tabs and a reload get too" {
   set_time_limit(120s)
-  first = open_store(store("A,MUG,", card))
+  first = open_store(with_zones("A,MUG,", card))
   second = open_tab("/")
   expect refusals(first)
     == ["Line 2: Order “A” has no zone. Give it one, or set the usual zone below."]
@@ -128,7 +116,7 @@ const three_orders = "A,MUG,2\nB,MUG,Zone 8\nC,OAR,8"
 
 test "each order is priced by its zone, whichever way the card is laid out" {
   set_time_limit(120s)
-  tab = open_store(store(three_orders, each(card, long_card)))
+  tab = open_store(with_zones(three_orders, each(card, long_card)))
   expect yearly_cost(tab) == "$26 a year"
   tab.click("Orders")
   expect column(tab, 3) == ["Cube", "Cube", "Tube"]
@@ -137,7 +125,7 @@ test "each order is priced by its zone, whichever way the card is laid out" {
 
 test "the same items may go in different boxes, and the search goes by every zone" {
   set_time_limit(120s)
-  inputs = store("A,MUG,2\nB,MUG,8\nC,MUG,8", card)
+  inputs = with_zones("A,MUG,2\nB,MUG,8\nC,MUG,8", card)
   tab = open_store(Inputs { ..inputs, boxes: "Cube,5,5,5,4\nRoomy,7,7,7,1" })
   expect yearly_cost(tab) == "$29 a year"
   tab.click("Orders")
@@ -160,7 +148,7 @@ const two_pairs = "A,MUG,2\nA,MUG,2\nB,MUG,8\nB,MUG,8"
 
 test "a blank price leaves an order to that zone oversize" {
   set_time_limit(120s)
-  tab = open_store(store(two_pairs, blank_at_the_end))
+  tab = open_store(with_zones(two_pairs, blank_at_the_end))
   expect yearly_cost(tab) == "$68 a year"
   tab.click("Orders")
   expect (column(tab, 3), column(tab, 6)) == (["Bin", "Oversize"], ["$23.00", "$45.00"])
@@ -168,7 +156,7 @@ test "a blank price leaves an order to that zone oversize" {
 
 test "an oversize order costs what the dearest box does in its own zone" {
   set_time_limit(120s)
-  var inputs = store("A,OAR,2\nB,OAR,8", card)
+  var inputs = with_zones("A,OAR,2\nB,OAR,8", card)
   inputs.settings.oversize_charge = 5
   tab = mug_and_oar.open_with_just_cube(inputs)
   expect tab.has_text(css(".surcharge"), "which adds $11 a year")
@@ -178,7 +166,7 @@ test "an oversize order costs what the dearest box does in its own zone" {
 
 test "a rate for all zones serves every zone" {
   set_time_limit(120s)
-  tab = open_store(store("A,MUG,2\nB,MUG,8", "up to,price,zone\n2,4,2\n2,7,8\n30,6,all"))
+  tab = open_store(with_zones("A,MUG,2\nB,MUG,8", "up to,price,zone\n2,4,2\n2,7,8\n30,6,all"))
   tab.click("Orders")
   expect column(tab, 6) == ["$5.00", "$7.00"]
 }
@@ -186,7 +174,7 @@ test "a rate for all zones serves every zone" {
 test "a card that gives a zone's price in two ways stops the search" {
   set_time_limit(120s)
   rates = "{each("up to,price,Zone 2", "up to,Zone 2,zone 2")}\n2,4,4"
-  expect refusals(open_store(store("A,MUG,2", rates))).size == 1
+  expect refusals(open_store(with_zones("A,MUG,2", rates))).size == 1
 }
 
 fn download(tab: BrowserTab) -> List<Text> {
@@ -196,7 +184,7 @@ fn download(tab: BrowserTab) -> List<Text> {
 
 test "Orders and its download give each order's zone" {
   set_time_limit(120s)
-  tab = open_store(store(three_orders, each(card, long_card)))
+  tab = open_store(with_zones(three_orders, each(card, long_card)))
   tab.click("Orders")
   expect column(tab, 7) == ["2", "8", "8"]
   expect download(tab) == [
@@ -209,7 +197,7 @@ test "Orders and its download give each order's zone" {
 
 test "orders to different zones are shown under separate prices" {
   set_time_limit(120s)
-  tab = open_store(store(three_orders, each(card, long_card)))
+  tab = open_store(with_zones(three_orders, each(card, long_card)))
   tab.click("Show Cube")
   expect tab.texts(css(".sample strong")) == ["1 order to zone 2", "1 order to zone 8"]
   price = css(".receipt .total > *, .order-ids")
@@ -220,7 +208,7 @@ test "orders to different zones are shown under separate prices" {
 
 test "an oversize order's price and its reason name its zone" {
   set_time_limit(120s)
-  tab = open_store(store(two_pairs, blank_at_the_end))
+  tab = open_store(with_zones(two_pairs, blank_at_the_end))
   tab.click("Show Oversize")
   expect tab.texts(css(".receipt .total > *")) == ["Each order to zone 8", "$45.00"]
   expect tab.texts(css(".no-fit p")) == [
@@ -230,7 +218,7 @@ test "an oversize order's price and its reason name its zone" {
 
 test "with rates that name no zones, nothing shows the orders' zones" {
   set_time_limit(120s)
-  tab = open_store(store("A,MUG,2\nB,MUG,8", "2,4"))
+  tab = open_store(with_zones("A,MUG,2\nB,MUG,8", "2,4"))
   expect tab.texts(css(".receipt .total > *, .order-ids")) == ["Each order", "$5.00", "Orders A, B"]
   tab.click("Orders")
   expect tab.count(css("thead th")) == 6
@@ -254,11 +242,11 @@ test "Lineup lists each zone that has orders, with its oversize ones" {
       "Zone 9, $5, 1 order, Zone 10, $3, 1 order, Zone EU, $2, 1 order",
     ),
   )
-  expect zones(open_store(store(orders, rates))) == listed
+  expect zones(open_store(with_zones(orders, rates))) == listed
 }
 
 test "the zones' costs are scaled to a year, and add up to the lineup's" {
-  var inputs = store(three_orders, card)
+  var inputs = with_zones(three_orders, card)
   inputs.settings.days = 730
   tab = open_store(inputs)
   expect (zones(tab), yearly_cost(tab))

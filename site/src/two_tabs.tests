@@ -6,7 +6,7 @@ import ./testing/page { chips, open_store, reload, search, set, shelf, yearly_co
 with test_tabs
 
 fn two_tabs() -> (BrowserTab, BrowserTab) {
-  first = open_store(mug_and_oar.store())
+  first = open_store(mug_and_oar.with_crate())
   second = open_tab("/")
   wait(1s)
   (first, second)
@@ -93,7 +93,7 @@ test "two tabs that search at once both keep their runs" {
 
 test "a tab that has missed another's news still keeps its ban and its run" {
   set_time_limit(120s)
-  tab = open_store(mug_and_oar.store())
+  tab = open_store(mug_and_oar.with_crate())
   banned = `{"slots":6,"pinned":[],"banned":["Cube"]}`
   tab.store(:local, "choices", banned, is_heard: false)
   runs = "[\{\"number\":2,\"choices\":{banned},\"boxes\":[\"Tube\",\"Crate\"]}]"

@@ -1,6 +1,5 @@
 import json
 import test_tabs { BrowserTab, css, open_tab, wait }
-import ../longest_box
 import ../reading/inputs { Inputs, Source }
 import ../testing/mug_and_oar
 import ../testing/page { open_store, receipt, refusals, reload, search, set, yearly_cost }
@@ -72,7 +71,7 @@ const one_file = "A table takes one file, so nothing has changed."
 
 test "two files that are dropped together change nothing, and one replaces the table" {
   set_time_limit(120s)
-  tab = open_store(Inputs { ..longest_box.store(), orders: "Z,MUG" })
+  tab = open_store(Inputs { ..mug_and_oar.store(), orders: "Z,MUG" })
   tab.click("Your data")
   tab.add_file("may.csv", "text/csv", "order,sku\nA,MUG\nB,OAR".bytes)
   tab.add_file("june.csv", "text/csv", "order,sku\nC,MUG\nD,OAR\nE,MUG".bytes)
@@ -285,7 +284,7 @@ test "a quantity under an unknown heading stops the search, unless another colum
   tab.type("Past orders", "order,sku,quantity,qty_refunded\nA,MUG,1,0")
   expect tab.is_visible("Columns that aren't used: qty_refunded")
   search(tab)
-  expect tab.texts(css(".receipt .total dd")) == ["$4.50"]
+  expect tab.texts(css(".receipt .total dd")) == ["$5.00"]
 }
 
 test "a column that's headed twice stops the search" {

@@ -46,7 +46,7 @@ test "a lineup that costs more than today's says so" {
 
 test "the cost that a banned crate adds is pointed out, until it's out of the catalog" {
   set_time_limit(120s)
-  tab = open_with_just_cube(mug_and_oar.store())
+  tab = open_with_just_cube(mug_and_oar.with_crate())
   expect yearly_cost(tab) == "$225 a year"
   expect tab.texts(css(".surcharge")) == [
     "1 oversize order costs more than your charge of $45.00, which adds $175 a year. "
@@ -55,7 +55,7 @@ test "the cost that a banned crate adds is pointed out, until it's out of the ca
   ]
 
   tab.click("Your data")
-  tab.type("Box catalog", "Cube,5,5,5,0.50\nTube,32,3,3,2")
+  tab.type("Box catalog", "Cube,5,5,5,1\nTube,32,3,3,2")
   search(tab)
   expect (yearly_cost(tab), tab.count(css(".surcharge"))) == ("$50 a year", 0)
   tab.click("Show Oversize")
@@ -68,7 +68,7 @@ test "the box that adds the most is the one whose orders add up to most, over a 
   var inputs = mug_and_oar.store()
   inputs.products += "\nTRAY,15,15,1,1\nPOLE,90,1,1,1"
   inputs.orders += "\nC,TRAY\nD,TRAY\nE,TRAY\nF,POLE"
-  inputs.boxes += "\nFlat,16,16,2,114"
+  inputs.boxes = "Cube,5,5,5,0.50\nTube,32,3,3,2\nCrate,32,10,10,200\nFlat,16,16,2,114"
   inputs.settings.days = 73
   tab = open_with_just_cube(inputs)
   notice = css(".surcharge")

@@ -85,7 +85,7 @@ test "the tenth combination of items is on a second page" {
 
 test "an oversize order names the box that sets its cost, and says if it's banned" {
   set_time_limit(120s)
-  tab = mug_and_oar.open_with_just_cube(mug_and_oar.store())
+  tab = mug_and_oar.open_with_just_cube(mug_and_oar.with_crate())
   named = "That's its cost in Crate, the dearest box that it fits."
   why = "Your oversize charge is less, and would reward a lineup for leaving it out."
   tab.click(role(:tab, "Orders"))
@@ -103,7 +103,7 @@ test "an oversize order names the box that sets its cost, and says if it's banne
 
 test "no box is named for an oversize order that costs just the charge" {
   set_time_limit(120s)
-  var inputs = mug_and_oar.store()
+  var inputs = mug_and_oar.with_crate()
   inputs.settings.oversize_charge = 220
   tab = mug_and_oar.open_with_just_cube(inputs)
   tab.click("Show Oversize")
