@@ -1,9 +1,10 @@
 // Compares whole searches, from the pasted text on, with a slow model of README.md's rules.
-import ./reading/inputs { Inputs, Reading }
+import ./reading/inputs { Inputs }
 import ./reading/settings { Hundredths, Settings }
 import ./report/order_rows
-import ./report/report { Findings, Report }
-import ./rules/choices { Choices }
+import ./report/report
+import ./rules/fixtures { with_slots }
+import ./testing/searching { report_for }
 
 // Sides are in inches, longest first. Weights are in pounds, and prices are in dollars.
 table Item | length: Int | side: Int | weight: Int {
@@ -47,13 +48,7 @@ const charge = 9
 fn cell(number: Int?) -> Text { number.map(it => "{it}") else "" }
 
 // Each zone also gets a rate that takes nothing, so that the card names it.
-fn search(
-  card: [Line],
-  orders: [(Item, Zone)],
-  days: Small,
-  slots: Choices,
-  longest_box: Inches? = none,
-) -> Report {
+fn store_of(card: [Line], orders: [(Item, Zone)], days: Small, longest_box: Inches?) -> Inputs {
   var inputs = Inputs {
     products: Item.all
       .map(it => "{it.name},{it.length},{it.side},{it.side},{it.weight}")
@@ -78,12 +73,7 @@ fn search(
     inputs.rates.add("\n{it.up_to},{it.price},{it.zone?.name else "all"},{rules.join(",")}")
   }
 
-  reading = Reading(inputs)
-  expect reading.is_ready()
-  var study = reading.begin_study(inputs.settings)
-  study.add_all(reading.orders.rows)
-  findings = Findings(study, slots, inputs.settings.box_limit())
-  Report { settings: inputs.settings, study: Frozen.of(study), findings }
+  inputs
 }
 
 fn postage(card: [Line], zone: Zone, weight: Int, volume: Int, length: Int) -> Int? {
@@ -109,19 +99,13 @@ fn cost(card: [Line], item: Item, zone: Zone, box: Carton) -> (Int, Int)? {
   (box.price + whole, whole - snug)
 }
 
-fn with_room_for(slots: Int) -> Choices {
-  var choices = Choices()
-  expect choices.set_slots(slots)
-  choices
-}
-
 test "each order costs what the model says, and so does each zone" (
   card: Card,
   orders: Orders,
   days: Small,
   longest_box: Inches?,
 ) {
-  report = search(card, orders, days, with_room_for(each(1, 2, 4)), longest_box: longest_box)
+  report = report_for(store_of(card, orders, days, longest_box), choices: with_slots(each(1, 2, 4)))
   lineup = Carton.all.filter(box => report.slots().any(slot => slot.name() == box.name))
   too_long = Carton.all.filter(box => longest_box is some(most) and box.length > most)
   expect report.too_long_count() == too_long.size and not lineup.any(box => too_long.has(box))
@@ -154,7 +138,8 @@ test "other zones' rates never change what an order costs in a box" (
   orders: Orders,
 ) {
   changed = card.filter(line => line.zone != :far) + others.map(line => Line { ..line, zone: :far })
-  (before, after) = (search(card, orders, 1, Choices()), search(changed, orders, 1, Choices()))
+  before = report_for(store_of(card, orders, 1, none))
+  after = report_for(store_of(changed, orders, 1, none))
   for at, (_, zone) in orders {
     if zone == :far { continue }
     (basket, fits) = (before.study.orders[at].basket, before.study.basket_of(at).fits)

@@ -1,24 +1,17 @@
 import random
-import ../reading/inputs { Inputs, Reading }
+import ../reading/inputs { Inputs }
 import ../reading/settings { BoxLength }
 import ../reading/units { Units }
 import ../rules/arrangement { is_arrangement }
 import ../rules/surcharge { Surcharge }
 import ../sample/sample
 import ../testing/mug_and_oar
+import ../testing/searching { report_for }
 import ../testing/tiny_store { tiny_inputs }
 import ./catalog_rows
 import ./order_rows
 import ./parcels
 import ./runs { Run }
-
-fn report_for(inputs: Inputs) -> Report {
-  reading = Reading(inputs)
-  var study = reading.begin_study(inputs.settings)
-  for order in reading.orders.rows { study.add(order) }
-  findings = Findings(study, Choices(), inputs.settings.box_limit())
-  Report { settings: inputs.settings, study: Frozen.of(study), findings }
-}
 
 test "each packing that's shown for the sample store fits the box that it's shown in" {
   report = report_for(sample.store())

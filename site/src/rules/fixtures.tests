@@ -1,3 +1,4 @@
+import ./choices { Choices, Slots }
 import ./measures { Dimensions, Price, Thickness, Weight, pound }
 import ./shop { Carton, Order, Product, Rate, Tariff }
 import ./study { Study }
@@ -46,4 +47,10 @@ pub fn cube_study(boxes: [Int], orders: [List<Int>], oversize_charge: Int = 3000
   }
 
   study
+}
+
+pub fn with_slots(slots: Slots) -> Choices {
+  var choices = Choices()
+  expect choices.set_slots(slots)
+  choices
 }

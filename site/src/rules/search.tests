@@ -1,15 +1,9 @@
 import random
 import ./plan { Plan }
-import ./fixtures { Side, cube_study }
+import ./fixtures { Side, cube_study, with_slots }
 
 fn find_lineup(study: Study, choices: Choices) -> List<Size> {
   lineup_among(shelf_options(study, choices, none), choices)
-}
-
-fn with_slots(slots: Slots) -> Choices {
-  var choices = Choices()
-  expect choices.set_slots(slots)
-  choices
 }
 
 test "the snug box goes to the orders that come most often" {

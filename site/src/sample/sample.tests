@@ -1,4 +1,5 @@
 import ../reading/inputs { Reading, Source }
+import ../testing/searching { study_for }
 
 test "the sample store reads cleanly" {
   reading = Reading(store())
@@ -16,9 +17,7 @@ test "one bad line, or one empty table, stops the search" {
 }
 
 test "an order that fits a box also fits each box that's no smaller on any side" {
-  reading = Reading(store())
-  var study = reading.begin_study(store().settings)
-  for order in reading.orders.rows { study.add(order) }
+  study = study_for(store())
   for small, inner in study.cartons {
     for large, outer in study.cartons {
       if not inner.inside.is_within(outer.inside) { continue }
