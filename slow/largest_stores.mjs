@@ -3,8 +3,8 @@
 // After `stet build`, run it with SITE=site/tmp/site.
 import assert from "node:assert/strict";
 import { until, withPage } from "../test/helpers/browser.mjs";
+import { listOf } from "../test/helpers/lists.mjs";
 
-const listOf = (count, make) => Array.from({ length: count }, (_, i) => make(i));
 const linesOf = (count, make) => listOf(count, make).join("\n");
 
 const catalog = (count) => linesOf(count, (i) => `B${i},${6 + (i % 17)},${5 + (i % 13)},${3 + (i % 11)},1`);

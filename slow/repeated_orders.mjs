@@ -4,6 +4,7 @@
 // doesn't run this. After `stet build`, run it with SITE=site/tmp/site.
 import assert from "node:assert/strict";
 import { until, withPage } from "../test/helpers/browser.mjs";
+import { isSettled, search } from "../test/helpers/searching.mjs";
 import * as store from "../test/helpers/store.mjs";
 
 const median = (numbers) => numbers.toSorted((a, b) => a - b)[numbers.length >> 1];
@@ -29,15 +30,10 @@ await withPage(500, async (page) => {
   }
 });
 
-async function isSettled(page) {
-  return (await page.texts("h1 em")).length === 1 && (await page.texts(".run-bar")).length === 0;
-}
-
 async function searchWith(page, rates) {
   await page.click("Your data");
   await page.fill("Carrier rates", rates);
   const start = performance.now();
-  await page.click("Run the search");
-  await until(() => isSettled(page));
+  await search(page);
   return performance.now() - start;
 }

@@ -3,6 +3,7 @@
 // without zones, with them, and with a longest box, and checks every order in the download.
 import assert from "node:assert/strict";
 import { until, withPage } from "./helpers/browser.mjs";
+import { isSettled, search } from "./helpers/searching.mjs";
 import * as store from "./helpers/store.mjs";
 
 // A step may take this many times as long as README.md says, since a machine may be slow or busy.
@@ -56,15 +57,6 @@ async function timed(name, usualSeconds, step) {
   console.log(`${name} took ${seconds.toFixed(1)} s, and README.md says about ${usualSeconds}.`);
   assert(seconds <= usualSeconds * leeway, `${name} is too slow.`);
   return seconds;
-}
-
-async function isSettled(page) {
-  return (await page.texts("h1 em")).length === 1 && (await page.texts(".run-bar")).length === 0;
-}
-
-async function search(page) {
-  await page.click("Run the search");
-  await until(() => isSettled(page));
 }
 
 async function checkedLineup(page, hasZones = false) {

@@ -1,5 +1,7 @@
 // A made-up store of 10,000 orders and 100 boxes, which is the same on every run. Its sides are in
 // whole inches, its weights in ounces and its prices in cents.
+import { listOf } from "./lists.mjs";
+
 let seed = 1;
 
 function between(low, high) {
@@ -7,7 +9,6 @@ function between(low, high) {
   return low + (seed % (high - low + 1));
 }
 
-const listOf = (count, make) => Array.from({ length: count }, (_, i) => make(i));
 const longestFirst = (sides) => sides.toSorted((a, b) => b - a);
 const volume = (sides) => sides[0] * sides[1] * sides[2];
 export const sum = (numbers) => numbers.reduce((a, b) => a + b, 0);
