@@ -1,6 +1,6 @@
 import test_tabs { css, open_tab, role, wait }
 import ./state/screens { Screen }
-import ./testing/page { yearly_cost }
+import ./testing/page { column, search, shelf, yearly_cost }
 import ./testing/tiny_store { open_tiny_store }
 
 with test_tabs
@@ -11,6 +11,24 @@ test "the page opens on six boxes for the sample store, with all 900 orders plac
   wait(1s)
   expect tab.count(css(".closed-box")) == 6
   expect tab.texts(css(".slot-use")).sum(text => text.cut(' ').0.to_int() else 0) == 900
+}
+
+test "README.md's example costs $159 a year, with the settings that the page starts with" {
+  set_time_limit(120s)
+  tab = open_tab("/")
+  wait(1s)
+  tab.click("Your data")
+  tab.type("Products", "sku,length,width,height,weight\nMUG,4,4,4,1\nOAR,30,2,2,3")
+  tab.type("Past orders", "order,sku\nA,MUG\nB,OAR")
+  tab.type(
+    "Box catalog",
+    "box,length,width,height,price\nCube,5,5,5,1\nTube,32,3,3,2\nBin,12,12,12,3",
+  )
+  tab.type("Carrier rates", "up to,price\n2,4\n4,6\n30,20")
+  search(tab)
+  expect (shelf(tab), yearly_cost(tab)) == (["Cube", "Tube", "Oversize"], "$159 a year")
+  tab.click("Orders")
+  expect (column(tab, 3), column(tab, 6)) == (["Cube", "Tube"], ["$5.02", "$8.05"])
 }
 
 test "only the sample store is introduced as made up" {

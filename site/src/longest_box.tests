@@ -5,7 +5,9 @@ import ./reading/inputs { Inputs }
 import ./reading/settings { BoxLength, Settings }
 import ./sample/sample
 import ./testing/mug_and_oar { store }
-import ./testing/page { column, open_saved, open_store, reload, search, set, shelf, yearly_cost }
+import ./testing/page {
+  column, open_saved, open_store, refusals, reload, search, set, shelf, yearly_cost,
+}
 
 with test_tabs
 
@@ -187,6 +189,62 @@ test "a run keeps its limit, and going back to it sets that limit again" {
     it.click("Compare")
     expect runs(it) == both
   }
+}
+
+test "a new limit and a new charge are both used by the next search" {
+  set_time_limit(120s)
+  tab = open_settings(store())
+  set(tab, "Oversize charge ($)", "50")
+  search_within(tab, "31")
+  expect runs(tab) == "Room for 6, $13, Room for 6 · longest box 31 in, $55"
+  tab.click(role(:tab, "Lineup"))
+  expect yearly_cost(tab) == "$55 a year"
+}
+
+test "Compare describes a run by its room, its limit, its pins and its bans" {
+  set_time_limit(120s)
+  tab = open_saved([
+    ("inputs", json.encode(store(longest_box: 31))),
+    ("choices", `{"slots":5,"pinned":["Cube"],"banned":["Bin"]}`),
+  ])
+  tab.click("Compare")
+  expect runs(tab) == "Room for 5 · longest box 31 in · pinned Cube · banned Bin, $50"
+}
+
+fn current_run(tab: BrowserTab) -> List<Text> { tab.texts(css(".description:has(.badge) strong")) }
+
+test "going back to a run sets its limit even if a problem then stops the search" {
+  set_time_limit(120s)
+  tab = open_store(store())
+  search_within(tab, "31")
+  tab.click("Your data")
+  tab.type("Past orders", "A,JUG")
+  tab.click("Compare")
+  tab.click("Go back to Run 1")
+  wait(1s)
+  expect (tab.value(field), refusals(tab)) == ("", ["Line 1: “JUG” isn't among the products."])
+  tab.click("Compare")
+  expect current_run(tab) == ["Run 2"]
+
+  tab.click("Your data")
+  tab.type("Past orders", store().orders)
+  search(tab)
+  expect yearly_cost(tab) == "$13 a year"
+  tab.click("Compare")
+  expect current_run(tab) == ["Run 1"]
+  expect runs(tab) == "Room for 6, $13, Room for 6 · longest box 31 in, $50"
+}
+
+test "runs are saved with each limit beside its choices, and are read back that way" {
+  set_time_limit(120s)
+  choices = `"choices":{"slots":6,"pinned":[],"banned":[]}`
+  limit = `"limit":{"length":31.00,"units":"imperial"}`
+  first = "\{\"number\":1,{choices},\"boxes\":[\"Cube\"],{limit}}"
+  tab = open_saved([("inputs", json.encode(store())), ("runs", "[{first}]")])
+  tab.click("Compare")
+  expect runs(tab) == "Room for 6 · longest box 31 in, $50, Room for 6, $13"
+  expect tab.stored(:local, "runs")
+    == "[{first},\{\"number\":2,{choices},\"boxes\":[\"Cube\",\"Tube\"]}]"
 }
 
 test "after a change of units, a run's limit keeps its length and not its number" {

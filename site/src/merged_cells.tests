@@ -6,13 +6,15 @@ import ./testing/page { column, open_store, refusals, yearly_cost }
 
 with test_tabs
 
+const blank_zone =
+  "The zone is blank. Give this rate's zone, or write “all” if it serves every zone."
+
 fn open_with_zones(rates: Str) -> BrowserTab { open_store(with_zones("A,MUG,2\nB,OAR,8", rates)) }
 
 test "a zone that's given once for a block of rates stops the search" {
   set_time_limit(120s)
-  advice = "The zone is blank. Give this rate's zone, or write “all” if it serves every zone."
   expect refusals(open_with_zones("zone,up to,price\n2,2,4\n,4,6\n8,2,9\n,4,12"))
-    == ["Line 3: {advice}", "Line 5: {advice}"]
+    == ["Line 3: {blank_zone}", "Line 5: {blank_zone}"]
 }
 
 test "each order pays its own zone's price, or a cheaper one that's for all zones" {
@@ -48,6 +50,15 @@ test "a column with no heading stops the search, wherever it stands" {
     (Inputs { ..store(), rates: "up to,price,,service\n2,4,7,Ground" }, unheaded(2, 3, "7")),
   )
   expect refusals(open_store(inputs)) == [message]
+}
+
+test "a blank zone, a cell past the headings and a bad price are each reported once, in order" {
+  set_time_limit(120s)
+  expect refusals(open_with_zones("zone,up to,price\n2,2,4\n,4,6\n8,2,9,note\n8,4,x\n8,30,40")) == [
+    "Line 3: {blank_zone}",
+    unheaded(4, 4, "note"),
+    "Line 5: The price “x” isn't an amount such as 1.25.",
+  ]
 }
 
 test "a column that's been headed is read or listed as unused, and an empty one is ignored" {

@@ -50,6 +50,17 @@ test "a long parcel goes at the cheapest rate that takes it, with any fee" {
     == ["It weighs 3 lb, and its bulk counts as 2.08 lb. It goes at the {rate}"]
 }
 
+test "of two rates that cost the same, a parcel goes at the one that's listed first" {
+  set_time_limit(120s)
+  (rates, rate) = each(
+    ("4,4,Postal\n2,4,Ground", "Postal rate for 4 lb."),
+    ("2,4,Ground\n4,4,Postal", "Ground rate for 2 lb."),
+  )
+  tab = open_store(Inputs { ..mug_and_oar.store(), orders: "A,MUG", rates })
+  expect yearly_cost(tab) == "$5 a year"
+  expect tab.has_text(css(".billing"), "It goes at the {rate}")
+}
+
 test "a parcel that's too long for every rate is oversize, and says why" {
   tab = open_store(oar_at("4,22,31", ",,31"))
   expect receipt(tab) == ["$45.00"]
@@ -152,6 +163,20 @@ test "a blank price leaves an order to that zone oversize" {
   expect yearly_cost(tab) == "$68 a year"
   tab.click("Orders")
   expect (column(tab, 3), column(tab, 6)) == (["Bin", "Oversize"], ["$23.00", "$45.00"])
+}
+
+test "0 is a zone's price and a blank isn't, though a line of blanks still has its weight read" {
+  set_time_limit(120s)
+  rates = "up to,Zone 2,Zone 8\n2,0,7\n3,,\n4,6,11"
+  tab = open_store(with_zones("A,MUG,2\nB,OAR,8", rates))
+  expect yearly_cost(tab) == "$14 a year"
+  tab.click("Orders")
+  expect column(tab, 6) == ["$1.00", "$13.00"]
+  tab.click("Your data")
+  expect tab.texts(css(".source-rates .badge")) == ["4 rates"]
+
+  tab.type("Carrier rates", rates.replace("3,,", "heavy,,"))
+  expect refusals(tab) == ["Line 3: The weight “heavy” isn't from 0 to 10,000 lb."]
 }
 
 test "an oversize order costs what the dearest box does in its own zone" {

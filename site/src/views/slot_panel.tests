@@ -1,7 +1,7 @@
 import test_tabs { css, role }
 import ../reading/inputs { Inputs }
 import ../testing/mug_and_oar
-import ../testing/page { open_store, receipt }
+import ../testing/page { open_store, receipt, search, shelf, yearly_cost }
 import ../testing/tiny_store { open_tiny_store, tiny_inputs }
 
 with test_tabs
@@ -58,6 +58,22 @@ test "the box turns while it's dragged, and stops when it's let go" {
   expect tab.attribute(lid, "points") != before
   tab.press_in(stage, "left")
   expect tab.attribute(lid, "points") == before
+}
+
+test "an order that costs the same in two boxes goes in the smaller, and the other says so" {
+  set_time_limit(120s)
+  var inputs = mug_and_oar.store()
+  inputs.boxes = "Roomy,6,6,6,1\n{inputs.boxes}"
+  tab = open_store(inputs)
+  tab.click("Catalog")
+  for name in ["Roomy", "Cube"] { tab.click("Pin {name}") }
+  search(tab)
+  tab.click("Lineup")
+  expect shelf(tab) == ["Cube", "Roomy", "Tube", "Oversize"]
+  expect tab.texts(css(".slot-use"))[..2] == ["1 order, 51% full", "0 orders"]
+  expect yearly_cost(tab) == "$13 a year"
+  tab.click("Show Roomy")
+  expect tab.is_visible("No order is cheapest in this box.")
 }
 
 test "an oversize order says why, and what it's charged" {
