@@ -1,9 +1,11 @@
 // Reads one cell of a row, or fails with a sentence that says how to mend it.
+import unicode
 import ../rules/measures { Dimensions, Length, Price, Thickness, Weight }
-import ./sheet { Row }
+import ./sheet { BadRow, Row }
 import ./units { Cell, Rounding, Units }
 
-pub data BadRow { message: Text }
+// What a price's heading may have in brackets.
+pub const currencies: List<Text> = ["$", "€", "£", "usd", "eur", "gbp", "cad", "aud", "nzd"]
 
 fn cell(row: Row, column: Str) -> Cell {
   row.cells.get(column) else fail BadRow { message: "The {column} is missing." }
@@ -33,6 +35,14 @@ fn unreadable(row: Row, column: Str, wanted: Str) -> BadRow {
 }
 
 pub fn text(row: Row, column: Str) -> Text { cell(row, column).text }
+
+// `seen` has the names from the rows above, in small letters.
+pub fn unique_name(row: Row, column: Str, edit seen: Set<Text>) -> Text {
+  name = text(row, column)
+  if seen.has(unicode.lower(name)) { fail BadRow { message: "“{name}” is listed twice." } }
+  seen.add(unicode.lower(name))
+  name
+}
 
 pub fn dimensions(row: Row, system: Units, rounding: Rounding) -> Dimensions {
   Dimensions(

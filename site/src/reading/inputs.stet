@@ -4,6 +4,8 @@ import ../rules/capacity { TooLarge }
 import ../rules/measures { volume_scale }
 import ../rules/shop { Carton, Order, Product, Rate, Tariff }
 import ../rules/study { Study }
+import ./box_table
+import ./product_table
 import ./settings { Settings }
 import ./sheet { Problem, Sheet }
 import ./tables
@@ -63,7 +65,7 @@ pub data Reading {
 // The orders wait for the products, or one bad product would be reported at each of its orders.
 pub fn Reading.new(inputs: Inputs) -> Reading {
   settings = inputs.settings
-  products = tables.products(inputs.products, settings.units, settings.padding.units)
+  products = product_table.read(inputs.products, settings.units, settings.padding.units)
   can_read_orders = products.problems.is_empty() and not products.rows.is_empty()
   rates = tables.rates(inputs.rates, settings.units, settings.divisor)
   orders: Sheet<Order> = if can_read_orders {
@@ -72,7 +74,7 @@ pub fn Reading.new(inputs: Inputs) -> Reading {
     Sheet {}
   }
 
-  boxes = tables.boxes(inputs.boxes, settings.units)
+  boxes = box_table.read(inputs.boxes, settings.units)
   too_large = capacity.too_large(orders.rows, boxes.rows.size)
   Reading { products, orders, boxes, rates, too_large }
 }

@@ -29,6 +29,9 @@ pub data Row { line: Size, cells: Map<Text, Cell>, zones: List<Text> = [] }
 
 pub fn for_zone(column: Str, zone: Str) -> Text { "zone {zone} {column}" }
 
+// Why a row can't be read, in a sentence that says how to mend it.
+pub data BadRow { message: Text }
+
 // What could be read, and what was wrong with the rest. `unused` has the headings that weren't
 // known.
 pub data Sheet<T> { rows: List<T> = [], problems: List<Problem> = [], unused: List<Text> = [] }
@@ -374,4 +377,29 @@ fn Header.row(self, line: Size, texts: [Text]) -> Row {
   }
 
   Row { line, cells, zones: @zones }
+}
+
+pub fn read_rows<T: Owned>(split: Sheet<Row>, read_row: fn(Row) -> T fails BadRow) -> Sheet<T> {
+  // No row is skipped without a word.
+  claim result.rows.size + result.problems.size == split.rows.size + split.problems.size
+  claim if result.problems.is_empty() {
+    result.rows.size == split.rows.size and every i in 0..split.rows.size {
+      if read_row(split.rows[i]) returns record { identical(record, result.rows[i]) }
+    }
+  }
+
+  var found = Sheet<T> { problems: split.problems, unused: split.unused }
+  for at, row in split.rows {
+    invariant found.rows.size + found.problems.size == at + split.problems.size
+
+    record = read_row(row) catch bad {
+      found.problems.push(Problem { line: row.line, message: bad.message })
+      continue
+    }
+
+    found.rows.push(record)
+  }
+
+  found.problems.sort_by(problem => problem.line)
+  found
 }

@@ -1,26 +1,14 @@
 // Reads the four tables that staff paste in.
 import unicode
 import ../rules/gathering { PastedLine, gather, has_own_zone, is_gathered }
-import ../rules/measures { Divisor, Thickness }
-import ../rules/shop { Carton, Fee, Order, Product, Rate, Zone }
-import ./cells { BadRow }
-import ./sheet { Column, Problem, Row, Sheet }
+import ../rules/measures { Divisor }
+import ../rules/shop { Fee, Order, Product, Rate, Zone }
+import ./cells { currencies }
+import ./sheet { BadRow, Column, Problem, Row, Sheet, read_rows }
 import ./units { Units }
 import ./zones { Zones }
 
-const currencies: List<Text> = ["$", "€", "£", "usd", "eur", "gbp", "cad", "aud", "nzd"]
-
 const zone_column = Column { name: "zone", is_required: false, needs_heading: true }
-
-const product_columns: List<Column> = [
-  Column { name: "sku", aliases: ["code", "id", "product", "item"] },
-  Column { name: "length", aliases: ["l"] },
-  Column { name: "width", aliases: ["w"] },
-  Column { name: "height", aliases: ["h", "depth"] },
-  Column { name: "weight" },
-  Column { name: "padding", is_required: false },
-  Column { name: "name", aliases: ["title", "description", "product"], is_required: false },
-]
 
 // Shopify heads an order's number "Name". In other exports, that's the customer or the product.
 fn order_columns(is_from_shopify: Bool) -> List<Column> {
@@ -38,21 +26,6 @@ fn order_columns(is_from_shopify: Bool) -> List<Column> {
   ]
 }
 
-const box_columns: List<Column> = [
-  Column { name: "box", aliases: ["name", "sku", "code", "id"] },
-  Column { name: "length", preferred: ["inside length"], aliases: ["l"] },
-  Column { name: "width", preferred: ["inside width"], aliases: ["w"] },
-  Column { name: "height", preferred: ["inside height", "inside depth"], aliases: ["h", "depth"] },
-  Column {
-    name: "price",
-    preferred: ["unit price", "unit cost"],
-    aliases: ["cost"],
-    harmless: currencies + ["each", "ea", "per box"],
-  },
-  Column { name: "weight", is_required: false },
-  Column { name: "stocked", aliases: ["current"], is_required: false },
-]
-
 const rate_columns: List<Column> = [
   Column { name: "weight", preferred: ["up to", "max weight", "weight not over"] },
   Column { name: "price", aliases: ["rate", "cost"], harmless: currencies, may_be_by_zone: true },
@@ -64,28 +37,6 @@ const rate_columns: List<Column> = [
   Column { name: "fee", harmless: currencies, is_required: false, needs_heading: true },
   Column { name: "fee over", is_required: false, needs_heading: true },
 ]
-
-pub fn products(text: Str, units: Units, usual_padding: Thickness) -> Sheet<Product> {
-  sheet.read_with(text, product_columns, split => products_in(split, units, usual_padding))
-}
-
-fn products_in(split: Sheet<Row>, units: Units, usual_padding: Thickness) -> Sheet<Product> {
-  var seen = Set<Text>()
-  read_rows(split, row => {
-    sku = unique_name(row, "sku", edit seen)
-    Product {
-      sku,
-      name: row.cells.get("name")?.text else sku,
-      size: cells.dimensions(row, units, :up),
-      weight: cells.weight(row, "weight", units),
-      padding: if row.cells.has("padding") {
-        cells.thickness(row, "padding", units)
-      } else {
-        usual_padding
-      },
-    }
-  })
-}
 
 // If the rates name no zones, the orders' zones and the usual one are unused.
 pub fn orders(
@@ -234,39 +185,6 @@ fn order_id(row: Row) -> Text {
   id
 }
 
-pub fn boxes(text: Str, units: Units) -> Sheet<Carton> {
-  sheet.read_with(text, box_columns, split => boxes_in(split, units))
-}
-
-fn boxes_in(split: Sheet<Row>, units: Units) -> Sheet<Carton> {
-  var seen = Set<Text>()
-  read_rows(split, row => Carton {
-    name: box_name(row, edit seen),
-    inside: cells.dimensions(row, units, :down),
-    price: cells.price(row, "price"),
-    weight: if row.cells.has("weight") { cells.weight(row, "weight", units) } else { 0 },
-    is_stocked_today: is_stocked(row),
-  })
-}
-
-fn box_name(row: Row, edit seen: Set<Text>) -> Text {
-  name = unique_name(row, "box", edit seen)
-  if name.lower_ascii() == "oversize" {
-    fail BadRow { message: "“{name}” is for orders that fit no box. Give this box another name." }
-  }
-
-  name
-}
-
-fn is_stocked(row: Row) -> Bool {
-  answer = row.cells.get("stocked")?.text else return false
-  match answer.lower_ascii() {
-    "yes" | "y" | "x" | "true" | "1" => true
-    "no" | "n" | "false" | "0" => false
-    else => fail BadRow { message: "Under “stocked”, write yes or no in place of “{answer}”." }
-  }
-}
-
 pub fn rates(text: Str, units: Units, usual_divisor: Divisor) -> Sheet<Rate> {
   var found = sheet.read_with(text, rate_columns, split => rates_in(split, units, usual_divisor))
   card = Zones(found.rows)
@@ -325,36 +243,4 @@ fn divisor(row: Row, units: Units) -> Divisor {
   }
 
   number
-}
-
-fn unique_name(row: Row, column: Str, edit seen: Set<Text>) -> Text {
-  name = cells.text(row, column)
-  if seen.has(unicode.lower(name)) { fail BadRow { message: "“{name}” is listed twice." } }
-  seen.add(unicode.lower(name))
-  name
-}
-
-fn read_rows<T: Owned>(split: Sheet<Row>, read_row: fn(Row) -> T fails BadRow) -> Sheet<T> {
-  // No row is skipped without a word.
-  claim result.rows.size + result.problems.size == split.rows.size + split.problems.size
-  claim if result.problems.is_empty() {
-    result.rows.size == split.rows.size and every i in 0..split.rows.size {
-      if read_row(split.rows[i]) returns record { identical(record, result.rows[i]) }
-    }
-  }
-
-  var found = Sheet<T> { problems: split.problems, unused: split.unused }
-  for at, row in split.rows {
-    invariant found.rows.size + found.problems.size == at + split.problems.size
-
-    record = read_row(row) catch bad {
-      found.problems.push(Problem { line: row.line, message: bad.message })
-      continue
-    }
-
-    found.rows.push(record)
-  }
-
-  found.problems.sort_by(problem => problem.line)
-  found
 }

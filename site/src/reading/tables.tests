@@ -1,40 +1,18 @@
 import ../rules/fixtures { inches }
 import ../rules/measures { Dimensions, pound }
-
-fn complaints(problems: [Problem]) -> List<Text> {
-  problems.map(problem => "{problem.line}: {problem.message}")
-}
-
-test "a product has the usual padding unless it gives its own" {
-  found = products("MUG,3,5,4,1.5,0,Tall mug\nTEA,1,1,1,0.1", :imperial, 25).rows
-  expect found[0] == Product {
-    sku: "MUG",
-    name: "Tall mug",
-    size: inches(5, 4, 3),
-    weight: 3 * pound / 2,
-    padding: 0,
-  }
-
-  expect (found[1].name, found[1].padding) == ("TEA", 25)
-}
+import ./box_table
+import ./pasting { Entry, Paste, Separator, complaints, in_capitals, lookalikes, mixed, one_row }
+import ./product_table
 
 test "every side and the padding are rounded toward not fitting" {
-  product = products("A,6.121,4.121,2.121,1,0.121", :imperial, 0).rows[0]
+  product = product_table.read("A,6.121,4.121,2.121,1,0.121", :imperial, 0).rows[0]
   expect (product.size, product.padding) == (Dimensions(613, 413, 213), 13)
-  expect boxes("B,6.129,4.129,2.129,1", :imperial).rows[0].inside == Dimensions(612, 412, 212)
-}
-
-test "each bad product line is reported" {
-  found = products("A,1,1,1,1\na,1,1,1,1\nB,1,wide,1,1\nC,1,1,1", :imperial, 0)
-  expect complaints(found.problems) == [
-    "2: “a” is listed twice.",
-    "3: The width “wide” isn't from 0.01 to 1,000 in.",
-    "4: The weight is missing.",
-  ]
+  expect box_table.read("B,6.129,4.129,2.129,1", :imperial).rows[0].inside
+    == Dimensions(612, 412, 212)
 }
 
 test "an order's lines are gathered wherever they are" {
-  known = products("A,1,1,1,1\nB,2,2,2,1", :imperial, 0).rows
+  known = product_table.read("A,1,1,1,1\nB,2,2,2,1", :imperial, 0).rows
   found = orders(
     "Name,Lineitem quantity,Lineitem sku\n#1,2,a\n#2,1,A\n#1,,B\n#1,3,A\n#3,1,Z\n#4,0,A",
     known,
@@ -47,26 +25,6 @@ test "an order's lines are gathered wherever they are" {
   ]
 }
 
-test "a box may say what it weighs and that it's stocked today" {
-  found = boxes("S,4,6,5,$0.40,0.2,Yes\nM,8,8,8,1\nL,9,9,9,1,,soon", :imperial)
-  expect found.rows == [
-    Carton {
-      name: "S",
-      inside: inches(6, 5, 4),
-      price: 40,
-      weight: pound / 5,
-      is_stocked_today: true,
-    },
-    Carton { name: "M", inside: inches(8, 8, 8), price: 100 },
-  ]
-  expect found.problems.map(problem => problem.line) == [3]
-}
-
-test "no two boxes share a name, which is all that a pin or a ban goes by" {
-  found = boxes("Small,4,4,4,1\nLarge,9,9,9,2\nsmall,5,5,5,1", :imperial)
-  expect complaints(found.problems) == ["3: “small” is listed twice."]
-}
-
 test "a rate's own divisor has to suit the units" {
   found = rates("1,5.00\n2,6.00,Air,166\n3,7.00,Air,5000", :imperial, 139)
   expect found.rows == [
@@ -74,12 +32,6 @@ test "a rate's own divisor has to suit the units" {
     Rate { service: "Air", up_to: 2 * pound, divisor: 166, price: 600 },
   ]
   expect complaints(found.problems) == ["3: The divisor 5000 isn't one for inches and pounds."]
-}
-
-test "a heading's unknown unit is named, and no box can be called Oversize" {
-  found = boxes("box,l (cubits),w,h,price\nArk,300,50,30,1\nOversize,1,1,1,1", :imperial)
-  expect found.problems[0].message.contains("“cubits”")
-  expect found.problems[1].message.contains("another name")
 }
 
 // These are different orders, however alike they look.
@@ -100,52 +52,35 @@ table Spelling | cell: Str | sku: Str {
   tea          | "TEA"     | "TEA"
 }
 
-table Separator | sign: Str {
-  comma         | ","
-  semicolon     | ";"
-  tab           | "\t"
-}
-
 type Quantity = Int where 1 <= it <= 1_000_000
 type Headings = absent | usual | exported
 
 data Sale { order: OrderId, product: Spelling, quantity: Quantity?, is_after_a_gap: Bool }
-data Paste { separator: Separator, headings: Headings, is_from_windows: Bool }
 
-fn Paste.line(self, row: [Text]) -> Text {
-  sign = @separator.sign
-  quoted = row.map(cell => if cell.contains(sign) { "\"{cell}\"" } else { cell })
-  quoted.join(sign) + (if @is_from_windows { "\r\n" } else { "\n" })
-}
-
-fn Paste.text(self, sales: [Sale]) -> Text {
-  var text: Text = match @headings {
+fn pasted(sales: [Sale], headings: Headings, paste: Paste) -> Text {
+  var text: Text = match headings {
     :absent => ""
-    :usual => @line(["order", "sku", "quantity"])
-    :exported => @line(["Qty", "Note", "Lineitem sku", "Order #"])
+    :usual => paste.line(["order", "sku", "quantity"])
+    :exported => paste.line(["Qty", "Note", "Lineitem sku", "Order #"])
   }
 
   for sale in sales {
     (id, sku) = (sale.order.cell, sale.product.cell)
     quantity = sale.quantity.map(count => "{count}") else ""
-    if sale.is_after_a_gap { text.add(@line([])) }
-    text.add(match @headings {
-      :exported => @line([quantity, "Gift, no invoice", sku, id])
-      :absent if quantity == "" => @line([id, sku])
-      else => @line([id, sku, quantity])
+    if sale.is_after_a_gap { text.add(paste.line([])) }
+    text.add(match headings {
+      :exported => paste.line([quantity, "Gift, no invoice", sku, id])
+      :absent if quantity == "" => paste.line([id, sku])
+      else => paste.line([id, sku, quantity])
     })
   }
 
   text
 }
 
-// They're all one size, so only their skus tell them apart.
-fn lookalikes() -> List<Product> {
-  products("MUG,1,1,1,1,0,Thing\nMUG-2,1,1,1,1,0,Thing\nTEA,1,1,1,1,0,Thing", :imperial, 0).rows
-}
-
 test "any pasted line ends up in one order, with its full quantity" (
   sales: List<Sale>,
+  headings: Headings,
   paste: Paste,
 ) {
   var expected = Map<Text, Map<Text, Int>>()
@@ -154,7 +89,7 @@ test "any pasted line ends up in one order, with its full quantity" (
     counts.get_or_insert(sale.product.sku, 0) += sale.quantity else 1
   }
 
-  found = orders(paste.text(sales), lookalikes())
+  found = orders(pasted(sales, headings, paste), lookalikes())
   expect complaints(found.problems) == []
   expect found.rows.map(order => order.id) == expected.keys()
   for order in found.rows {
@@ -168,7 +103,7 @@ test "a bad line is reported wherever it is" (
   after: List<Sale>,
   separator: Separator,
 ) {
-  paste = Paste { separator, headings: :absent, is_from_windows: false }
+  paste = Paste { separator, is_from_windows: false }
   (id, sku, quantity) = each(
     ("7", "JUG", "1"),
     ("", "MUG", "1"),
@@ -177,8 +112,8 @@ test "a bad line is reported wherever it is" (
     ("7", "MUG", "-1"),
     ("7", "MUG", "1000001"),
   )
-  found =
-    orders(paste.text(before) + paste.line([id, sku, quantity]) + paste.text(after), lookalikes())
+  (above, below) = (pasted(before, :absent, paste), pasted(after, :absent, paste))
+  found = orders(above + paste.line([id, sku, quantity]) + below, lookalikes())
   expect found.problems.map(problem => problem.line)
     == [before.size + before.count(sale => sale.is_after_a_gap) + 1]
 }
@@ -188,7 +123,7 @@ test "a comma or a semicolon in every line isn't taken for the separator" {
   expect complaints(found.problems) == []
   expect found.rows.map(order => order.lines.map(line => line.quantity)) == [[2, 1]]
 
-  catalog = boxes("Small, flat\t6\t4\t2\t1\nLarge, flat\t12\t9\t2\t2\t0.5", :imperial)
+  catalog = box_table.read("Small, flat\t6\t4\t2\t1\nLarge, flat\t12\t9\t2\t2\t0.5", :imperial)
   expect catalog.rows.map(carton => carton.name) == ["Small, flat", "Large, flat"]
 }
 
@@ -197,68 +132,12 @@ test "a bad line doesn't make a good one with a semicolon seem bad" {
   expect complaints(found.problems) == ["2: “JUG” isn't among the products."]
 }
 
-test "a box is measured inside, even if the catalog gives its outside too" {
-  found = boxes(
-    "box,length,width,height,inside length,inside width,inside height,price\nA,7,6,5,6,5,4,1",
-    :imperial,
-  )
-  expect found.rows.map(carton => carton.inside) == [inches(6, 5, 4)]
-}
-
 test "a customer's name doesn't make one order of all of theirs" {
   found = orders("ID,Name,SKU\n1,Ann,MUG\n2,Ann,TEA", lookalikes())
   expect found.rows.map(order => order.id) == ["1", "2"]
 
   unknown = orders("Invoice,Name,SKU,Qty\n1,Ann,MUG,1\n2,Ann,TEA,1", lookalikes())
   expect complaints(unknown.problems) == ["1: No column is headed “order”."]
-}
-
-// A heading, and the one cell that's under it.
-type Entry = (Text, Text)
-
-fn one_row(entries: [Entry]) -> Text {
-  "{entries.map(entry => entry.0).join(",")}\n{entries.map(entry => entry.1).join(",")}"
-}
-
-// Puts some of the `others` among the `wanted` columns. A pick says which one, and where.
-fn mixed(wanted: [Entry], others: [Entry], picks: [(u8, u8)]) -> Text {
-  var all: List<Entry> = copy wanted
-  for (which, place) in picks {
-    other = others[Int(which) % others.size]
-    if not all.has(other) { all.insert(Int(place) % (all.size + 1), other) }
-  }
-
-  one_row(all)
-}
-
-test "an export's other columns never change a box" (picks: List<(u8, u8)>) {
-  wanted: List<Entry> = [
-    ("Box", "A"),
-    ("Inside length", "6"),
-    ("Width (inside)", "5 in"),
-    ("Inside height (cm)", "10.16"),
-    ("Unit price", "0.50"),
-    ("Weight", "1"),
-  ]
-  others: List<Entry> = [
-    ("Length", "7"),
-    ("Width (outside)", "6 in"),
-    ("H", "5"),
-    ("Price", "12.50"),
-    ("Weight (max)", "65 lb"),
-    ("SKU", "S-4040"),
-  ]
-  expect boxes(mixed(wanted, others, picks), :imperial).rows
-    == [Carton { name: "A", inside: inches(6, 5, 4), price: 50, weight: pound }]
-}
-
-test "an export's other columns never change a product" (picks: List<(u8, u8)>) {
-  wanted: List<Entry> = [
-    ("SKU", "TIN"), ("L", "6"), ("W", "5"), ("Depth", "4"), ("Weight (oz)", "16"),
-  ]
-  others: List<Entry> = [("Inside height", "3"), ("Weight (net)", "9 oz"), ("ID", "77")]
-  expect products(mixed(wanted, others, picks), :imperial, 0).rows
-    == [Product { sku: "TIN", name: "TIN", size: inches(6, 5, 4), weight: pound, padding: 0 }]
 }
 
 test "an export's other columns never change an order" (picks: List<(u8, u8)>) {
@@ -281,12 +160,6 @@ test "an export's other columns never change a rate" (picks: List<(u8, u8)>) {
     == [Rate { service: "Standard", up_to: 2 * pound, divisor: 139, price: 600 }]
 }
 
-test "a bundle's price isn't taken for one box's" {
-  found = boxes("box,length,width,height,price (per 25)\nA,4,4,4,12.50", :imperial)
-  expect complaints(found.problems)
-    == ["2: The price “12.50” can't be read as “per 25”, which its heading gives as the unit."]
-}
-
 // A good table of each kind, and the places of its numbers.
 table Example | headings: Str                            | cells: Str        | first_number: Int {
   product     | "sku,length,width,height,weight,padding" | "A,4in,4,4,1lb,0" | 1
@@ -297,9 +170,9 @@ table Example | headings: Str                            | cells: Str        | f
 
 fn Example.problems_in(self, text: Str) -> List<Problem> {
   match self {
-    :product => products(text, :imperial, 0).problems
+    :product => product_table.read(text, :imperial, 0).problems
     :order => orders(text, lookalikes()).problems
-    :box => boxes(text, :imperial).problems
+    :box => box_table.read(text, :imperial).problems
     :rate => rates(text, :imperial, 139).problems
   }
 }
@@ -317,12 +190,6 @@ test "no number is read while a remark in its heading isn't understood" (
   headings[at].add(" ({remark})")
   expect example.problems_in("{headings.join(",")}\n{example.cells}") is [problem]
     and problem.message.contains("“{remark}”")
-}
-
-test "a price's heading may name its currency, or say that it's for one box" {
-  heading = each("price ($)", "Cost (EUR)", "price (each)")
-  found = boxes("box,l,w,h,price (bundle),{heading}\nA,4,4,4,12.50,0.50", :imperial)
-  expect found.rows.map(carton => carton.price) == [50]
 }
 
 test "a space that can't be seen doesn't split an order in two" {
@@ -362,11 +229,6 @@ test "a stray quote doesn't swallow the orders below it" {
   expect dittos.problems.map(problem => problem.line) == [3]
 }
 
-test "a name may begin with a word in quotes" {
-  found = products("MUG\t4\t4\t4\t1\t0\t\"Best Dad\" mug", :imperial, 0)
-  expect found.rows.map(product => product.name) == ["\"Best Dad\" mug"]
-}
-
 table Note  | cell: Str                  | is_well_formed: Bool {
   blank     | ""                         | true
   inch_mark | "the 9\""                  | true
@@ -403,18 +265,6 @@ table Affix  | before: Str | after: Str {
   punctuated | ""          | ", net; all"
 }
 
-// Puts in capitals each letter whose bit is set.
-fn in_capitals(word: Str, bits: u16) -> Text {
-  var text = ""
-  for char in word.chars {
-    letter = "{char}"
-    is_capital = (bits >> (text.size % 16)) & 1 == 1
-    text.add(if is_capital { letter.upper_ascii() } else { letter.lower_ascii() })
-  }
-
-  text
-}
-
 test "however a quantity is headed, it's read in full or a problem is reported" (
   affix: Affix,
   bits: u16,
@@ -446,9 +296,10 @@ test "every column of lengths or weights reads the same with a point after its u
   goods = "sku,Length (in.),width_cm.,Height mm.,Weight (oz.),padding (mm.)\nA,4,9,1 ft.,8,5"
   catalog = "box,inside length (cm.),w (in.),h ft.,price,Weight (g.)\nA,30,5,1,1,2 oz."
   card = "Weight Not Over (oz.),price,max length (cm.),fee,fee over (ft.)\n16,5,80,4,2"
-  expect products(goods, :imperial, 0).rows
-    == [products(goods.replace(".", ""), :imperial, 0).rows[0]]
-  expect boxes(catalog, :imperial).rows == [boxes(catalog.replace(".", ""), :imperial).rows[0]]
+  expect product_table.read(goods, :imperial, 0).rows
+    == [product_table.read(goods.replace(".", ""), :imperial, 0).rows[0]]
+  expect box_table.read(catalog, :imperial).rows
+    == [box_table.read(catalog.replace(".", ""), :imperial).rows[0]]
   expect rates(card, :imperial, 139).rows == [rates(card.replace(".", ""), :imperial, 139).rows[0]]
 }
 
@@ -489,16 +340,6 @@ test "no column is read while a second has its heading, in any capitals or unit"
         and problem.message.contains("“{second}”")
     )
   }
-}
-
-test "a column that isn't read may be headed twice, and so may a price in two currencies" {
-  found = boxes(
-    "box,length (in),length (cm),inside length,w,h,price ($),price (EUR),note,Note\nA,7,18,6,5,4,1,2,x,y",
-    :imperial,
-  )
-  expect complaints(found.problems) == []
-  expect found.rows == [Carton { name: "A", inside: inches(6, 5, 4), price: 100 }]
-  expect found.unused == ["length (in)", "length (cm)", "price (EUR)", "note", "Note"]
 }
 
 test "a rate may have size rules, and a blank cell means none" {
@@ -695,18 +536,18 @@ test "a card with a column for each zone has no line for all zones" {
 
 fn Example.unused_in(self, text: Str) -> List<Text> {
   match self {
-    :product => products(text, :imperial, 0).unused
+    :product => product_table.read(text, :imperial, 0).unused
     :order => orders(text, lookalikes()).unused
-    :box => boxes(text, :imperial).unused
+    :box => box_table.read(text, :imperial).unused
     :rate => rates(text, :imperial, 139).unused
   }
 }
 
 fn Example.reads_alike(self, a: Str, b: Str) -> Bool {
   match self {
-    :product => products(a, :imperial, 0) == products(b, :imperial, 0)
+    :product => product_table.read(a, :imperial, 0) == product_table.read(b, :imperial, 0)
     :order => orders(a, lookalikes()) == orders(b, lookalikes())
-    :box => boxes(a, :imperial) == boxes(b, :imperial)
+    :box => box_table.read(a, :imperial) == box_table.read(b, :imperial)
     :rate => rates(a, :imperial, 139) == rates(b, :imperial, 139)
   }
 }
