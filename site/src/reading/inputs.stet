@@ -6,6 +6,7 @@ import ../rules/shop { Carton, Order, Product, Rate, Tariff }
 import ../rules/study { Study }
 import ./box_table
 import ./product_table
+import ./rate_table
 import ./settings { Settings }
 import ./sheet { Problem, Sheet }
 import ./tables
@@ -67,7 +68,7 @@ pub fn Reading.new(inputs: Inputs) -> Reading {
   settings = inputs.settings
   products = product_table.read(inputs.products, settings.units, settings.padding.units)
   can_read_orders = products.problems.is_empty() and not products.rows.is_empty()
-  rates = tables.rates(inputs.rates, settings.units, settings.divisor)
+  rates = rate_table.read(inputs.rates, settings.units, settings.divisor)
   orders: Sheet<Order> = if can_read_orders {
     tables.orders(inputs.orders, products.rows, Zones(rates.rows), settings.usual_zone)
   } else {

@@ -1,8 +1,8 @@
-import ../rules/fixtures { inches }
-import ../rules/measures { Dimensions, pound }
+import ../rules/measures { Dimensions }
 import ./box_table
 import ./pasting { Entry, Paste, Separator, complaints, in_capitals, lookalikes, mixed, one_row }
 import ./product_table
+import ./rate_table
 
 test "every side and the padding are rounded toward not fitting" {
   product = product_table.read("A,6.121,4.121,2.121,1,0.121", :imperial, 0).rows[0]
@@ -23,15 +23,6 @@ test "an order's lines are gathered wherever they are" {
     "6: “Z” isn't among the products.",
     "7: The quantity “0” isn't a whole number from 1 to 1,000,000.",
   ]
-}
-
-test "a rate's own divisor has to suit the units" {
-  found = rates("1,5.00\n2,6.00,Air,166\n3,7.00,Air,5000", :imperial, 139)
-  expect found.rows == [
-    Rate { service: "Standard", up_to: pound, divisor: 139, price: 500 },
-    Rate { service: "Air", up_to: 2 * pound, divisor: 166, price: 600 },
-  ]
-  expect complaints(found.problems) == ["3: The divisor 5000 isn't one for inches and pounds."]
 }
 
 // These are different orders, however alike they look.
@@ -153,13 +144,6 @@ test "an export's other columns never change an order" (picks: List<(u8, u8)>) {
     == [("7", [("MUG", 2)])]
 }
 
-test "an export's other columns never change a rate" (picks: List<(u8, u8)>) {
-  wanted: List<Entry> = [(each("Up to", "Max weight"), "2"), ("Price", "6")]
-  others: List<Entry> = [("Weight", "1"), ("Price (per lb)", "3"), ("Days", "4")]
-  expect rates(mixed(wanted, others, picks), :imperial, 139).rows
-    == [Rate { service: "Standard", up_to: 2 * pound, divisor: 139, price: 600 }]
-}
-
 // A good table of each kind, and the places of its numbers.
 table Example | headings: Str                            | cells: Str        | first_number: Int {
   product     | "sku,length,width,height,weight,padding" | "A,4in,4,4,1lb,0" | 1
@@ -173,7 +157,7 @@ fn Example.problems_in(self, text: Str) -> List<Problem> {
     :product => product_table.read(text, :imperial, 0).problems
     :order => orders(text, lookalikes()).problems
     :box => box_table.read(text, :imperial).problems
-    :rate => rates(text, :imperial, 139).problems
+    :rate => rate_table.read(text, :imperial, 139).problems
   }
 }
 
@@ -224,9 +208,6 @@ test "a stray quote doesn't swallow the orders below it" {
     lookalikes(),
   )
   expect found.problems.map(problem => problem.line) == [3, 4]
-
-  dittos = rates("1,5,Ground\n2,6,\"\n3,7,\"\n4,8,Air", :imperial, 139)
-  expect dittos.problems.map(problem => problem.line) == [3]
 }
 
 table Note  | cell: Str                  | is_well_formed: Bool {
@@ -300,19 +281,8 @@ test "every column of lengths or weights reads the same with a point after its u
     == [product_table.read(goods.replace(".", ""), :imperial, 0).rows[0]]
   expect box_table.read(catalog, :imperial).rows
     == [box_table.read(catalog.replace(".", ""), :imperial).rows[0]]
-  expect rates(card, :imperial, 139).rows == [rates(card.replace(".", ""), :imperial, 139).rows[0]]
-}
-
-test "a point doesn't make a unit of a remark, or let a plain number have one" {
-  headings = each(
-    "up to (lbs..),price,bulk over",
-    "up to (.),price,bulk over",
-    "up to (approx.),price,bulk over",
-    "up to,price (lb.),bulk over",
-    "up to,price,bulk over (in.)",
-  )
-  expect rates("{headings}\n1,5,1728", :imperial, 139).problems is [problem]
-    and problem.message.contains("which its heading gives as the unit")
+  expect rate_table.read(card, :imperial, 139).rows
+    == [rate_table.read(card.replace(".", ""), :imperial, 139).rows[0]]
 }
 
 // Ways to write a heading's unit, not all of which the page can read.
@@ -342,61 +312,12 @@ test "no column is read while a second has its heading, in any capitals or unit"
   }
 }
 
-test "a rate may have size rules, and a blank cell means none" {
-  found = rates(
-    "Weight Not Over (oz),price,Bulk over,max_length (cm),Fee ($),fee over\n16,5,1728.5,81.28,4,2 ft\n16,6",
-    :imperial,
-    139,
-  )
-  plain = Rate { service: "Standard", up_to: pound, divisor: 139, price: 600 }
-  fee = Fee { price: 400, over: 2400 }
-  expect found.rows
-    == [Rate { ..plain, price: 500, bulk_over: 1_728_500_000, max_length: 3200, fee }, plain]
-  expect (found.problems, found.unused) == ([], [])
-}
-
-test "each bad size rule is reported" {
-  found = rates(
-    "up to,price,bulk over,max length,fee,fee over\n1,5,1 ft\n1,5,,2 lb\n1,5,,,4\n1,5,,,,22\n1,5,,,x,22",
-    :imperial,
-    139,
-  )
-  expect complaints(found.problems) == [
-    "2: The bulk over “1 ft” isn't a plain number of in³, such as 1728.",
-    "3: The max length “2 lb” isn't a length such as 22 in.",
-    "4: Give both a “fee” and the length “fee over”, or neither.",
-    "5: Give both a “fee” and the length “fee over”, or neither.",
-    "6: The fee “x” isn't an amount such as 1.25.",
-  ]
-}
-
-test "a size rule isn't read without a heading, or under a remark that could change it" {
-  text = each(
-    "1,5,Post,139,1728",
-    "up to,price,bulk over (cu ft)\n1,5,1",
-    "up to,price,bulk over (cm)\n1,5,1",
-    "up to,price,max length (with girth)\n1,5,108",
-    "up to,price,fee (per lb),fee over\n1,5,1,22",
-  )
-  expect rates(text, :imperial, 139).problems.size == 1
-}
-
-test "any length limit is read exactly in the other units, and one just under it is less" (
-  whole: u8,
-) {
-  cm = (Int(whole) + 1) * 254
-  cells = [cm, cm - 1].map(it => "1,5,{it / 100}.{(it % 100).zero_pad(2)} cm").join("\n")
-  found = rates("up to,price,max length\n{cells}", :imperial, 139)
-  expect found.rows.map(rate => rate.max_length else 0)
-    == [Int(whole) * 100 + 100, Int(whole) * 100 + 99]
-}
-
-fn card_of(text: Str) -> Zones { Zones(rates(text, :imperial, 139).rows) }
+fn card_of(text: Str) -> Zones { Zones(rate_table.read(text, :imperial, 139).rows) }
 
 test "a zone is spelled as the rates first spell it, however it's written elsewhere" (bits: u16) {
   written = in_capitals("{each("", "zone ", "zone_")}North East", bits)
   text = "up to,price,zone\n1,5,Zone North East\n2,6,{written}\n3,7,all"
-  expect rates(text, :imperial, 139).rows.map(rate => rate.zone)
+  expect rate_table.read(text, :imperial, 139).rows.map(rate => rate.zone)
     == ["North East", "North East", none]
 
   found = orders(
@@ -440,106 +361,12 @@ test "a stray quote doesn't swallow a line that leaves its zone to another" {
   expect found.problems.map(problem => problem.line) == [3]
 }
 
-// Some of these look like a unit, or like each other once their marks are left out.
-const zone_names: List<Text> = ["2", "8", "M", "G", "in", "1-2", "1.2", "Île (west)", "north_east"]
-
-test "a card reads the same with a column for each zone as with a line for each price" (
-  prices: List<(u8?, u8?, u8?)>,
-  pick: u8,
-  paste: Paste,
-) {
-  names = List.filled_by(3, i => zone_names[(Int(pick) + i) % zone_names.size])
-  remark = each("", " ($)", "(EUR)")
-  var wide = paste.line(
-    ["Weight Not Over (oz)", "fee", "fee over"] + names.map(name => "Zone {name}{remark}")
-  )
-  var long = paste.line(["up to (oz)", "fee", "fee over", "price", "zone"])
-  for ounces, (a, b, c) in prices {
-    amounts: List<Text> = [a, b, c].map(price => price.map(it => "{it}") else "")
-    start: List<Text> = ["{ounces}", "4", "22"]
-    wide.add(paste.line(start + amounts))
-    for i, amount in amounts {
-      if amount != "" { long.add(paste.line(start + [amount, names[i]])) }
-    }
-  }
-
-  found = rates(wide, :imperial, 139)
-  expect (complaints(found.problems), found.unused) == ([], [])
-  expect found.rows == rates(long, :imperial, 139).rows
-}
-
-test "a zone's column can't be beside a price or a zone, or be headed twice" {
-  beside = "can't be beside a column for one zone, such as “Zone 2”. Keep one kind."
-  (headings, message) = each(
-    ("price,Zone 2", "“price” {beside}"),
-    ("Zone 2,Cost ($)", "“Cost ($)” {beside}"),
-    ("Zone 2,zone", "“zone” {beside}"),
-    ("Zone 2,zone 2", "“Zone 2” and “zone 2” are the same zone. Keep one."),
-    ("Zone A ($),zone_a", "“Zone A ($)” and “zone_a” are the same zone. Keep one."),
-  )
-  expect complaints(rates("up to,{headings}\n2,4,7", :imperial, 139).problems) == ["1: {message}"]
-}
-
-test "a zone's bad price is reported, and one with a remark isn't taken for that zone's" {
-  found = rates("up to,Zone 2 (per lb),Zone 8\n2,4,n/a\n4,6,11", :imperial, 139)
-  expect complaints(found.problems) == ["2: The zone 8 price “n/a” isn't an amount such as 1.25."]
-  expect found.rows.map(rate => rate.zone) == ["2 (per lb)", "8"]
-}
-
-test "a service that's named for a zone isn't taken for a heading" {
-  expect rates("1,5,Zone 2", :imperial, 139).rows
-    == [Rate { service: "Zone 2", up_to: pound, divisor: 139, price: 500 }]
-}
-
-// What a line of a card has under "zone", and the one zone that its price is then for.
-table ZoneCell | cell: Str  | only: Str? {
-  blank        | ""         | none
-  spaces       | " \u{a0}"  | none
-  everywhere   | "all"      | none
-  with_word    | "zone all" | none
-  near         | "2"        | "2"
-  far          | "zone 8"   | "8"
-  lookalike    | "allgau"   | "allgau"
-}
-
-fn ZoneCell.is_blank(self) -> Bool { self is :blank | :spaces }
-
-test "a price serves every zone only if its line says so, or no line gives a zone" (
-  zones: List<ZoneCell>,
-  bits: u16,
-  place: u8,
-  paste: Paste,
-) {
-  var headings: List<Text> = ["up to", "price"]
-  headings.insert(Int(place) % 3, "zone")
-  var text = paste.line(headings), unclear = List<Size>()
-  for at, zone in zones {
-    var line: List<Text> = ["2", "{at}"]
-    line.insert(Int(place) % 3, in_capitals(zone.cell, bits))
-    text.add(paste.line(line))
-    if zone.is_blank() and not zones.all(it => it.is_blank()) { unclear.push(at + 2) }
-  }
-
-  found = rates(text, :imperial, 139)
-  expect found.problems.map(problem => problem.line) == unclear
-  if not unclear.is_empty() { return }
-  expect found.rows.size == zones.size
-  for at, rate in found.rows {
-    expect (rate.price, rate.zone?.lower_ascii() else "") == (at * 100, zones[at].only else "")
-  }
-}
-
-test "a card with a column for each zone has no line for all zones" {
-  found = rates("up to,Zone All,Zone 8\n2,4,7\n4,,11", :imperial, 139)
-  expect (found.rows.map(rate => rate.zone), found.problems) == (["All", "8", "8"], [])
-}
-
 fn Example.unused_in(self, text: Str) -> List<Text> {
   match self {
     :product => product_table.read(text, :imperial, 0).unused
     :order => orders(text, lookalikes()).unused
     :box => box_table.read(text, :imperial).unused
-    :rate => rates(text, :imperial, 139).unused
+    :rate => rate_table.read(text, :imperial, 139).unused
   }
 }
 
@@ -548,7 +375,7 @@ fn Example.reads_alike(self, a: Str, b: Str) -> Bool {
     :product => product_table.read(a, :imperial, 0) == product_table.read(b, :imperial, 0)
     :order => orders(a, lookalikes()) == orders(b, lookalikes())
     :box => box_table.read(a, :imperial) == box_table.read(b, :imperial)
-    :rate => rates(a, :imperial, 139) == rates(b, :imperial, 139)
+    :rate => rate_table.read(a, :imperial, 139) == rate_table.read(b, :imperial, 139)
   }
 }
 
