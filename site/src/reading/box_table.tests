@@ -22,6 +22,11 @@ test "no two boxes share a name, which is all that a pin or a ban goes by" {
   expect complaints(found.problems) == ["3: “small” is listed twice."]
 }
 
+test "a comma in every name isn't taken for the separator" {
+  found = read("Small, flat\t6\t4\t2\t1\nLarge, flat\t12\t9\t2\t2\t0.5", :imperial)
+  expect found.rows.map(carton => carton.name) == ["Small, flat", "Large, flat"]
+}
+
 test "a box is measured inside, even if the catalog gives its outside too" {
   found = read(
     "box,length,width,height,inside length,inside width,inside height,price\nA,7,6,5,6,5,4,1",

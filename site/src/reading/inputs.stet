@@ -5,11 +5,11 @@ import ../rules/measures { volume_scale }
 import ../rules/shop { Carton, Order, Product, Rate, Tariff }
 import ../rules/study { Study }
 import ./box_table
+import ./order_table
 import ./product_table
 import ./rate_table
 import ./settings { Settings }
 import ./sheet { Problem, Sheet }
-import ./tables
 import ./zones { Zones }
 
 pub type Source = products | orders | boxes | rates
@@ -70,7 +70,7 @@ pub fn Reading.new(inputs: Inputs) -> Reading {
   can_read_orders = products.problems.is_empty() and not products.rows.is_empty()
   rates = rate_table.read(inputs.rates, settings.units, settings.divisor)
   orders: Sheet<Order> = if can_read_orders {
-    tables.orders(inputs.orders, products.rows, Zones(rates.rows), settings.usual_zone)
+    order_table.read(inputs.orders, products.rows, Zones(rates.rows), settings.usual_zone)
   } else {
     Sheet {}
   }

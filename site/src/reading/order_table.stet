@@ -1,4 +1,4 @@
-// Reads the four tables that staff paste in.
+// Reads the store's past orders.
 import unicode
 import ../rules/gathering { PastedLine, gather, has_own_zone, is_gathered }
 import ../rules/shop { Order, Product, Zone }
@@ -6,12 +6,10 @@ import ./cells
 import ./sheet { BadRow, Column, Problem, Row, Sheet, read_rows }
 import ./zones { Zones }
 
-const zone_column = Column { name: "zone", is_required: false, needs_heading: true }
-
 // Shopify heads an order's number "Name". In other exports, that's the customer or the product.
-fn order_columns(is_from_shopify: Bool) -> List<Column> {
+fn columns_for(is_from_shopify: Bool, has_zones: Bool) -> List<Column> {
   last_resorts: List<Text> = if is_from_shopify { ["name", "id"] } else { ["id"] }
-  [
+  var columns: List<Column> = [
     Column { name: "order", aliases: ["order id", "order number", "order #"] + last_resorts },
     Column { name: "sku", aliases: ["lineitem sku", "code", "product", "item"] },
     Column {
@@ -22,18 +20,23 @@ fn order_columns(is_from_shopify: Bool) -> List<Column> {
       is_required: false,
     },
   ]
+
+  if has_zones {
+    columns.push(Column { name: "zone", is_required: false, needs_heading: true })
+  }
+
+  columns
 }
 
 // If the rates name no zones, the orders' zones and the usual one are unused.
-pub fn orders(
+pub fn read(
   text: Str,
   known: [Product],
   card: Zones = Zones {},
   usual_zone: Str = "",
 ) -> Sheet<Order> {
   has_zones = not card.named.is_empty()
-  var columns = order_columns(sheet.first_line(text).lower_ascii().contains("lineitem"))
-  if has_zones { columns.push(zone_column) }
+  columns = columns_for(sheet.first_line(text).lower_ascii().contains("lineitem"), has_zones)
 
   // A line can be good without a zone, so the zones are only checked once the lines have been read.
   lines = sheet.read_with(text, columns, split => order_lines(split, known, card))
