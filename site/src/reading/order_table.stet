@@ -1,6 +1,8 @@
 // Reads the store's past orders.
 import unicode
-import ../rules/gathering { PastedLine, gather, has_own_zone, is_gathered }
+import ../rules/gathering {
+  FaultyOrder, PastedLine, gather, has_own_zone, have_good_zones, is_gathered,
+}
 import ../rules/shop { Order, Product, Zone }
 import ./cells
 import ./sheet { BadRow, Column, Problem, Row, Sheet, read_rows }
@@ -58,7 +60,7 @@ fn orders_in(lines: Sheet<PastedLine>, named: [Zone], usual_zone: Zone?) -> Shee
   // A line that couldn't be read may be the one that gives its order's zone.
   can_check = not named.is_empty() and lines.problems.is_empty()
   problems: List<Problem> = if can_check {
-    zone_problems(lines.rows, rows, named, usual_zone)
+    gathering.with_bad_zones(lines.rows, rows, named, usual_zone).map(order => problem_with(order))
   } else {
     lines.problems
   }
@@ -66,55 +68,15 @@ fn orders_in(lines: Sheet<PastedLine>, named: [Zone], usual_zone: Zone?) -> Shee
   Sheet { rows, problems, unused: lines.unused }
 }
 
-// Each order is reported once.
-fn zone_problems(
-  lines: [PastedLine],
-  gathered: [Order],
-  named: [Zone],
-  usual_zone: Zone?,
-) -> List<Problem> {
-  proved require gathered.all_distinct(order => order.id)
-  claim result.is_empty() == have_good_zones(lines, gathered, named)
-
-  zone_of = Map.of(gathered, order => (order.id, order.zone))
-  var problems = List<Problem>(), reported = Set<Text>()
-  for at, line in lines {
-    invariant problems.is_empty() == have_good_zones(lines[..at], gathered, named)
-    invariant every _ in reported { not problems.is_empty() }
-
-    fault = zone_fault(line, zone_of[line.order], named, usual_zone) else continue
-    if reported.has(line.order) { continue }
-    reported.add(line.order)
-    problems.push(Problem { line: line.number, message: "Order “{line.order}” {fault}" })
+fn problem_with(order: FaultyOrder) -> Problem {
+  fault: Text = match order.fault {
+    :missing => "has no zone. Give it one, or set the usual zone below."
+    :two(first, second) => "is given two zones, {first} and {second}."
+    :unknown(zone) => "goes to zone {zone}, which no rate names."
+    :unknown_usual(zone) => "goes to the usual zone, {zone}, which no rate names."
   }
 
-  problems
-}
-
-spec fn have_good_zones(lines: [PastedLine], gathered: [Order], named: [Zone]) -> Bool {
-  every line in lines {
-    every order in gathered {
-      order.id != line.order or has_good_zone(line, order.zone, named)
-    }
-  }
-}
-
-spec fn has_good_zone(line: PastedLine, zone: Zone?, named: [Zone]) -> Bool {
-  zone is some(name) and named.has(name) and (line.zone is none or line.zone == zone)
-}
-
-// `zone` is the one that the line's order was given.
-fn zone_fault(line: PastedLine, zone: Zone?, named: [Zone], usual_zone: Zone?) -> Text? {
-  claim (result is none) == has_good_zone(line, zone, named)
-
-  name = zone else return "has no zone. Give it one, or set the usual zone below."
-  if line.zone is some(own) and own != name { return "is given two zones, {own} and {name}." }
-  if named.has(name) { return none }
-  if line.zone is none and zone == usual_zone {
-    "goes to the usual zone, {name}, which no rate names."
-  } else {
-    "goes to zone {name}, which no rate names."
-  }
+  Problem { line: order.line, message: "Order “{order.id}” {fault}" }
 }
 
 spec fn is_read_from(line: PastedLine, row: Row, known: [Product]) -> Bool {

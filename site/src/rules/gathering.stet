@@ -1,4 +1,5 @@
-// Gathers the pasted lines into orders.
+// Gathers the pasted lines into orders, gives each order its zone, and finds those whose zone is
+// missing, unclear or unknown.
 import ./shop { Order, Product, Zone }
 
 // `number` is the line's in the pasted text.
@@ -73,4 +74,57 @@ pub fn gather(lines: [PastedLine], usual_zone: Zone?) -> List<Order> {
   }
 
   by_id.values()
+}
+
+// Each order has a zone that's among the `named` ones, and none of its lines gives another.
+pub spec fn have_good_zones(lines: [PastedLine], gathered: [Order], named: [Zone]) -> Bool {
+  every line in lines {
+    every order in gathered {
+      order.id != line.order or has_good_zone(line, order.zone, named)
+    }
+  }
+}
+
+spec fn has_good_zone(line: PastedLine, zone: Zone?, named: [Zone]) -> Bool {
+  zone is some(name) and named.has(name) and (line.zone is none or line.zone == zone)
+}
+
+pub type ZoneFault = missing | two(Zone, Zone) | unknown(Zone) | unknown_usual(Zone)
+
+// `line` is the number of the first pasted line that shows the fault.
+pub data FaultyOrder { id: Text, line: Size, fault: ZoneFault }
+
+// `named` has the zones that the rates name. Each order is listed once.
+pub fn with_bad_zones(
+  lines: [PastedLine],
+  gathered: [Order],
+  named: [Zone],
+  usual_zone: Zone?,
+) -> List<FaultyOrder> {
+  proved require gathered.all_distinct(order => order.id)
+  claim result.is_empty() == have_good_zones(lines, gathered, named)
+
+  zone_of = Map.of(gathered, order => (order.id, order.zone))
+  var faulty = List<FaultyOrder>(), listed = Set<Text>()
+  for at, line in lines {
+    invariant faulty.is_empty() == have_good_zones(lines[..at], gathered, named)
+    invariant every _ in listed { not faulty.is_empty() }
+
+    fault = zone_fault(line, zone_of[line.order], named, usual_zone) else continue
+    if listed.has(line.order) { continue }
+    listed.add(line.order)
+    faulty.push(FaultyOrder { id: line.order, line: line.number, fault })
+  }
+
+  faulty
+}
+
+// `zone` is the one that the line's order was given.
+fn zone_fault(line: PastedLine, zone: Zone?, named: [Zone], usual_zone: Zone?) -> ZoneFault? {
+  claim (result is none) == has_good_zone(line, zone, named)
+
+  name = zone else return :missing
+  if line.zone is some(own) and own != name { return :two(own, name) }
+  if named.has(name) { return none }
+  if line.zone is none and zone == usual_zone { :unknown_usual(name) } else { :unknown(name) }
 }
