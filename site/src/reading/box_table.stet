@@ -1,7 +1,7 @@
 // Reads the supplier's catalog of boxes.
 import ../rules/shop { Carton }
 import ./cells { currencies }
-import ./sheet { BadRow, Column, Row, Sheet, read_rows }
+import ./sheet { BadRow, Column, Grid, Header, Row, Sheet, read_rows }
 import ./units { Units }
 
 const columns: List<Column> = [
@@ -20,12 +20,12 @@ const columns: List<Column> = [
 ]
 
 pub fn read(text: Str, units: Units) -> Sheet<Carton> {
-  sheet.read_with(text, columns, split => boxes_in(split, units))
+  sheet.read_with(text, top => Header(top, columns), grid => boxes_in(grid, units))
 }
 
-fn boxes_in(split: Sheet<Row>, units: Units) -> Sheet<Carton> {
+fn boxes_in(grid: Grid, units: Units) -> Sheet<Carton> {
   var seen = Set<Text>()
-  read_rows(split, row => Carton {
+  read_rows(grid, row => Carton {
     name: box_name(row, edit seen),
     inside: cells.dimensions(row, units, :down),
     price: cells.price(row, "price"),

@@ -5,7 +5,7 @@ import ../rules/gathering {
 }
 import ../rules/shop { Order, Product, Zone }
 import ./cells
-import ./sheet { BadRow, Column, Problem, Row, Sheet, read_rows }
+import ./sheet { BadRow, Column, Grid, Header, Problem, Row, Sheet, read_rows }
 import ./zones { Zones }
 
 // Shopify heads an order's number "Name". In other exports, that's the customer or the product.
@@ -41,7 +41,7 @@ pub fn read(
   columns = columns_for(sheet.first_line(text).lower_ascii().contains("lineitem"), has_zones)
 
   // A line can be good without a zone, so the zones are only checked once the lines have been read.
-  lines = sheet.read_with(text, columns, split => order_lines(split, known, card))
+  lines = sheet.read_with(text, top => Header(top, columns), grid => order_lines(grid, known, card))
   has_usual = has_zones and zones.name_in(usual_zone) != ""
   orders_in(lines, card.named.values(), if has_usual { card.spelling(usual_zone) } else { none })
 }
@@ -96,16 +96,16 @@ spec fn has_cells_of(line: PastedLine, row: Row) -> Bool {
     }
 }
 
-fn order_lines(split: Sheet<Row>, known: [Product], card: Zones) -> Sheet<PastedLine> {
+fn order_lines(grid: Grid, known: [Product], card: Zones) -> Sheet<PastedLine> {
   // Unless a problem is reported, each row gives one line, which says what the row does.
   claim if result.problems.is_empty() {
-    split.problems.is_empty()
-      and result.rows.size == split.rows.size
-      and every i in 0..split.rows.size { is_read_from(result.rows[i], split.rows[i], known) }
+    grid.problems.is_empty()
+      and result.rows.size == grid.rows.size
+      and every i in 0..grid.rows.size { is_read_from(result.rows[i], grid.rows[i], known) }
   }
 
   by_sku = Map.of(known, product => (unicode.lower(product.sku), product))
-  read_rows(split, row => order_line(row, by_sku, card))
+  read_rows(grid, row => order_line(row, by_sku, card))
 }
 
 fn order_line(row: Row, by_sku: Map<Text, Product>, card: Zones) -> PastedLine {

@@ -2,7 +2,7 @@
 import ../rules/measures { Thickness }
 import ../rules/shop { Product }
 import ./cells
-import ./sheet { Column, Row, Sheet, read_rows }
+import ./sheet { Column, Grid, Header, Sheet, read_rows }
 import ./units { Units }
 
 const columns: List<Column> = [
@@ -16,12 +16,16 @@ const columns: List<Column> = [
 ]
 
 pub fn read(text: Str, units: Units, usual_padding: Thickness) -> Sheet<Product> {
-  sheet.read_with(text, columns, split => products_in(split, units, usual_padding))
+  sheet.read_with(
+    text,
+    top => Header(top, columns),
+    grid => products_in(grid, units, usual_padding),
+  )
 }
 
-fn products_in(split: Sheet<Row>, units: Units, usual_padding: Thickness) -> Sheet<Product> {
+fn products_in(grid: Grid, units: Units, usual_padding: Thickness) -> Sheet<Product> {
   var seen = Set<Text>()
-  read_rows(split, row => {
+  read_rows(grid, row => {
     sku = cells.unique_name(row, "sku", edit seen)
     Product {
       sku,

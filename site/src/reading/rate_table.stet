@@ -1,53 +1,142 @@
-// Reads a carrier's card of rates.
-import ../rules/measures { Divisor }
+// Reads a carrier's card of rates. It has either a line for each price, or a line for each weight
+// with a column of prices for each zone.
+import ../rules/measures { Divisor, Price, Weight }
 import ../rules/shop { Fee, Rate, Zone }
 import ./cells { currencies }
-import ./sheet { BadRow, Column, Row, Sheet, read_rows }
+import ./sheet { BadRow, Column, FoundColumn, Grid, Header, Row, Sheet, read_rows }
 import ./units { Units }
 import ./zones { Zones }
 
-const columns: List<Column> = [
-  Column { name: "weight", preferred: ["up to", "max weight", "weight not over"] },
-  Column { name: "price", aliases: ["rate", "cost"], harmless: currencies, may_be_by_zone: true },
-  Column { name: "service", aliases: ["carrier"], is_required: false },
-  Column { name: "divisor", aliases: ["dim divisor", "dim factor"], is_required: false },
-  Column { name: "zone", is_required: false, needs_heading: true },
-  Column { name: "bulk over", is_required: false, needs_heading: true },
-  Column { name: "max length", is_required: false, needs_heading: true },
-  Column { name: "fee", harmless: currencies, is_required: false, needs_heading: true },
-  Column { name: "fee over", is_required: false, needs_heading: true },
-]
+fn columns_for(is_by_zone: Bool) -> List<Column> {
+  [
+    Column { name: "weight", preferred: ["up to", "max weight", "weight not over"] },
+    Column {
+      name: "price",
+      aliases: ["rate", "cost"],
+      harmless: currencies,
+      is_required: not is_by_zone,
+    },
+    Column { name: "service", aliases: ["carrier"], is_required: false },
+    Column { name: "divisor", aliases: ["dim divisor", "dim factor"], is_required: false },
+    Column { name: "zone", is_required: false, needs_heading: true },
+    Column { name: "bulk over", is_required: false, needs_heading: true },
+    Column { name: "max length", is_required: false, needs_heading: true },
+    Column { name: "fee", harmless: currencies, is_required: false, needs_heading: true },
+    Column { name: "fee over", is_required: false, needs_heading: true },
+  ]
+}
 
 pub fn read(text: Str, units: Units, usual_divisor: Divisor) -> Sheet<Rate> {
-  var found = sheet.read_with(text, columns, split => rates_in(split, units, usual_divisor))
-  card = Zones(found.rows)
-  for edit rate in found.rows { rate.zone = rate.zone.map(zone => card.spelling(zone)) }
+  var found =
+    sheet.read_with(text, top => header_of(top), grid => rates_in(grid, units, usual_divisor))
+  named = Zones(found.rows)
+  for edit rate in found.rows { rate.zone = rate.zone.map(zone => named.spelling(zone)) }
   found
 }
 
-fn rates_in(split: Sheet<Row>, units: Units, usual_divisor: Divisor) -> Sheet<Rate> {
-  gives_zones = split.rows.any(row => row.cells.has("zone"))
-  lines = read_rows(split, row => rates_on(row, units, usual_divisor, gives_zones))
+fn header_of(top: [Text]) -> Header {
+  placed = zone_columns(top).map(zone => zone.prices)
+  var header = Header(top, columns_for(not placed.is_empty()), placed: placed)
+  header.doubts += zone_clashes(header)
+  header
+}
+
+// A column that's headed "Zone 2", say. Its `prices` go by the name that a message gives one.
+type ZoneColumn { zone: Zone, prices: FoundColumn }
+
+fn zone_columns(headings: [Text]) -> List<ZoneColumn> {
+  var found = List<ZoneColumn>()
+  for position, heading in headings {
+    zone = zones.in_heading(heading, currencies) else continue
+    found.push(ZoneColumn { prices: FoundColumn { name: "zone {zone} price", position }, zone })
+  }
+
+  found
+}
+
+// A card may give a zone's price in just one place.
+fn zone_clashes(header: Header) -> List<Text> {
+  by_zone = zone_columns(header.headings)
+  first = by_zone.first() else return []
+  var messages = header.columns
+    .filter(column => column.name == "price" or column.name == "zone")
+    .map(
+      column => "“{header.heading_of(column)}” can't be beside a column for one zone, such as “{header.heading_of(first.prices)}”. Keep one kind."
+    )
+
+  var headings = Map<Text, Text>()
+  for column in by_zone {
+    (zone, heading) = (zones.key_of(column.zone), header.heading_of(column.prices))
+    if headings.get(zone) is some(earlier) {
+      messages.push("“{earlier}” and “{heading}” are the same zone. Keep one.")
+    }
+
+    headings[zone] = heading
+  }
+
+  messages
+}
+
+fn rates_in(grid: Grid, units: Units, usual_divisor: Divisor) -> Sheet<Rate> {
+  by_zone = zone_columns(grid.header.headings)
+  gives_zones = grid.rows.any(row => row.cells.has("zone"))
+  card = Card { units, usual_divisor, gives_zones }
+  if by_zone.is_empty() { return read_rows(grid, row => card.rate_on(row)) }
+
+  lines = read_rows(grid, row => card.rates_by_zone_on(row, by_zone))
   Sheet { rows: lines.rows.flat_map(it => it), problems: lines.problems, unused: lines.unused }
 }
 
-// A line with a column for each zone gives a rate for each zone that it has a price for.
-fn rates_on(row: Row, units: Units, usual_divisor: Divisor, gives_zones: Bool) -> List<Rate> {
-  rate = Rate {
-    service: row.cells.get("service")?.text else "Standard",
-    up_to: cells.weight(row, "weight", units),
-    price: if row.zones.is_empty() { cells.price(row, "price") } else { 0 },
-    divisor: if row.cells.has("divisor") { divisor(row, units) } else { usual_divisor },
-    zone: if gives_zones { rate_zone(row) } else { none },
-    bulk_over: row.cells.get("bulk over").map(_ => cells.volume_limit(row, "bulk over", units)),
-    max_length: row.cells.get("max length").map(_ => cells.length_limit(row, "max length", units)),
-    fee: fee(row, units),
-  }
+// What each of a card's lines is read with. It `gives_zones` if any has a zone under "zone".
+type Card { units: Units, usual_divisor: Divisor, gives_zones: Bool }
 
-  if row.zones.is_empty() { return [rate] }
-  row.zones
-    .filter(zone => row.cells.has(sheet.for_zone("price", zone)))
-    .map(zone => Rate { ..rate, zone, price: cells.price(row, sheet.for_zone("price", zone)) })
+fn Card.rate_on(self, row: Row) -> Rate {
+  (up_to, price) = (cells.weight(row, "weight", @units), cells.price(row, "price"))
+  @terms_on(row).rate(up_to, price)
+}
+
+// Gives a rate for each zone that the line has a price for. The rest of the line has to be good
+// even if there's none.
+fn Card.rates_by_zone_on(self, row: Row, by_zone: [ZoneColumn]) -> List<Rate> {
+  (up_to, terms) = (cells.weight(row, "weight", @units), @terms_on(row))
+  by_zone.filter(column => row.cells.has(column.prices.name)).map(column => Rate {
+    ..terms.rate(up_to, cells.price(row, column.prices.name)),
+    zone: column.zone,
+  })
+}
+
+// All that a line says but for its weight and its prices.
+type Terms {
+  service: Text,
+  divisor: Divisor,
+  zone: Zone?,
+  bulk_over: Size?,
+  max_length: Size?,
+  fee: Fee?,
+}
+
+fn Card.terms_on(self, row: Row) -> Terms {
+  Terms {
+    service: row.cells.get("service")?.text else "Standard",
+    divisor: if row.cells.has("divisor") { divisor(row, @units) } else { @usual_divisor },
+    zone: if @gives_zones { rate_zone(row) } else { none },
+    bulk_over: row.cells.get("bulk over").map(_ => cells.volume_limit(row, "bulk over", @units)),
+    max_length: row.cells.get("max length").map(_ => cells.length_limit(row, "max length", @units)),
+    fee: fee(row, @units),
+  }
+}
+
+fn Terms.rate(self, up_to: Weight, price: Price) -> Rate {
+  Rate {
+    service: @service,
+    up_to,
+    divisor: @divisor,
+    price,
+    zone: @zone,
+    bulk_over: @bulk_over,
+    max_length: @max_length,
+    fee: @fee,
+  }
 }
 
 // Returns none for a rate that serves every zone. A blank could mean that too, or be the rest of a

@@ -2,7 +2,6 @@
 import csv { QuoteMode, Separator }
 import unicode
 import ./units { Cell }
-import ./zones
 
 pub data Problem { line: Size, message: Text }
 
@@ -10,8 +9,7 @@ pub data Problem { line: Size, message: Text }
 // `preferred` ones say more than `name` does, as "inside length" does beside "length".
 // `harmless` has the remarks in brackets that don't change what its cells mean. A heading that
 // has one of the `telltales` in it was probably meant for this column. One that `needs_heading` has
-// no place in a table without headings. One that `may_be_by_zone` can have a column for each zone
-// in its place.
+// no place in a table without headings.
 pub data Column {
   name: Text,
   preferred: List<Text> = [],
@@ -20,14 +18,13 @@ pub data Column {
   telltales: List<Text> = [],
   is_required: Bool = true,
   needs_heading: Bool = false,
-  may_be_by_zone: Bool = false,
 }
 
-// `cells` has those that aren't blank, by their columns' names. `zones` has the zones that have
-// columns of their own, which are named by `for_zone`.
-pub data Row { line: Size, cells: Map<Text, Cell>, zones: List<Text> = [] }
+// `cells` has those that aren't blank, by their columns' names.
+pub data Row { line: Size, cells: Map<Text, Cell> }
 
-pub fn for_zone(column: Str, zone: Str) -> Text { "zone {zone} {column}" }
+// A table that's been cut into rows, whose cells haven't been read yet.
+pub data Grid { header: Header = Header {}, rows: List<Row> = [], problems: List<Problem> = [] }
 
 // Why a row can't be read, in a sentence that says how to mend it.
 pub data BadRow { message: Text }
@@ -36,14 +33,16 @@ pub data BadRow { message: Text }
 // known.
 pub data Sheet<T> { rows: List<T> = [], problems: List<Problem> = [], unused: List<Text> = [] }
 
-type Heading { name: Text, unit: Text }
-type FoundColumn { name: Text, position: Size, unit: Text = "" }
+type Heading { text: Text, position: Size, name: Text, unit: Text }
+pub data FoundColumn { name: Text, position: Size, unit: Text = "" }
 
-// `doubts` has the reasons why reading just these columns could give a wrong figure.
-type Header {
-  columns: List<FoundColumn>,
-  width: Size,
-  zones: List<Text> = [],
+// Where a table's columns are. `headings` is empty if it has none. `missing` names the first
+// required column that wasn't found, and `unused` has the headings that no column took. `doubts`
+// has the reasons why reading just these columns could give a wrong figure.
+pub data Header {
+  headings: List<Text> = [],
+  columns: List<FoundColumn> = [],
+  missing: Text? = none,
   unused: List<Text> = [],
   doubts: List<Text> = [],
 }
@@ -54,15 +53,15 @@ const separators: List<Separator> = ['\t', ';', ',']
 // problems, the others on the first line are tried, and the one that lets the most be read wins.
 pub fn read_with<T: Owned>(
   text: Str,
-  columns: [Column],
-  read_table: fn(Sheet<Row>) -> Sheet<T>,
+  header_of: fn([Text]) -> Header,
+  read_table: fn(Grid) -> Sheet<T>,
 ) -> Sheet<T> {
   guess = csv.guess_separator(text)
-  var best = read_split_at(text, guess, columns, read_table)
+  var best = read_split_at(text, guess, header_of, read_table)
   for separator in separators {
     if best.problems.is_empty() { break }
     if separator == guess or not first_line(text).bytes.has(separator) { continue }
-    other = read_split_at(text, separator, columns, read_table)
+    other = read_split_at(text, separator, header_of, read_table)
     if other.rows.size > best.rows.size { best = other }
   }
 
@@ -74,16 +73,18 @@ pub fn read_with<T: Owned>(
 fn read_split_at<T: Owned>(
   text: Str,
   separator: Separator,
-  columns: [Column],
-  read_table: fn(Sheet<Row>) -> Sheet<T>,
+  header_of: fn([Text]) -> Header,
+  read_table: fn(Grid) -> Sheet<T>,
 ) -> Sheet<T> {
-  cut = split(text, separator, :allow_stray, columns)
+  cut = split(text, separator, :allow_stray, header_of)
   var found = read_table(cut)
   if not found.problems.is_empty() or not text.has('"') { return found }
 
   starts = Set.of(cut.rows.map(row => row.line))
-  quoted = split(text, separator, :off, columns).rows.filter(row => not starts.has(row.line))
-  unreadable = Set.of(read_table(Sheet { rows: quoted }).problems.map(problem => problem.line))
+  unquoted = split(text, separator, :off, header_of)
+  quoted = unquoted.rows.filter(row => not starts.has(row.line))
+  tried = read_table(Grid { header: unquoted.header, rows: quoted })
+  unreadable = Set.of(tried.problems.map(problem => problem.line))
   message = "A quote on a line above makes this part of that line's cell. Take that quote out."
   for row in quoted {
     if not unreadable.has(row.line) { found.problems.push(Problem { line: row.line, message }) }
@@ -94,8 +95,13 @@ fn read_split_at<T: Owned>(
 
 pub fn first_line(text: Str) -> Str { text.trim().cut('\n').0 }
 
-// Text with no headings has its columns in the order of `columns`.
-fn split(text: Str, separator: Separator, quotes: QuoteMode, columns: [Column]) -> Sheet<Row> {
+// `header_of` finds the columns from the cells of the first line.
+fn split(
+  text: Str,
+  separator: Separator,
+  quotes: QuoteMode,
+  header_of: fn([Text]) -> Header,
+) -> Grid {
   // Unless a problem is reported, each line gives one row, except a first line of headings.
   claim if result.problems.is_empty() {
     split_lines(text, separator, quotes) returns all and {
@@ -107,56 +113,50 @@ fn split(text: Str, separator: Separator, quotes: QuoteMode, columns: [Column]) 
 
   // Nor is any cell then left out without a word.
   claim if result.problems.is_empty() {
-    split_lines(text, separator, quotes) returns all
-      and is_all_accounted_for(all, columns, result.unused)
+    split_lines(text, separator, quotes) returns all and is_all_accounted_for(all, result.header)
   }
 
   lines = split_lines(text, separator, quotes) catch error {
     message = "This can't be split into cells: {error.kind.message()}."
-    return Sheet { problems: [Problem { line: error.line, message }] }
+    return Grid { problems: [Problem { line: error.line, message }] }
   }
 
-  (top, first_cells) = lines.first() else return Sheet {}
-  named = header_in(first_cells, columns)
-  header = named else header_in_order(columns)
-  unheaded: List<Problem> = if named is none { [] } else { unheaded_columns(first_cells, lines) }
-  if columns.first_where(column => column.is_required and not header.has(column)) is some(missing) {
-    problem = Problem { line: top, message: "No column is headed “{missing.name}”." }
-    return Sheet { problems: [problem] + unheaded }
+  (top, first_cells) = lines.first() else return Grid {}
+  header = header_of(first_cells)
+  has_headings = not header.headings.is_empty()
+  unheaded: List<Problem> = if has_headings { unheaded_columns(header.headings, lines) } else { [] }
+  if header.missing is some(name) {
+    problem = Problem { line: top, message: "No column is headed “{name}”." }
+    return Grid { problems: [problem] + unheaded }
   }
 
   problems = header.doubts.map(message => Problem { line: top, message }) + unheaded
-  var sheet = Sheet<Row> { problems, unused: header.unused }
-  start = if named is none { 0 } else { 1 }
+  var grid = Grid { header, problems }
+  start = if has_headings { 1 } else { 0 }
   for at, (line, cells) in lines[start..] {
-    invariant if sheet.problems.is_empty() {
-      sheet.rows.size == at and every i in 0..at { sheet.rows[i].line == lines[start + i].0 }
+    invariant if grid.problems.is_empty() {
+      grid.rows.size == at and every i in 0..at { grid.rows[i].line == lines[start + i].0 }
     }
 
-    if cells.size <= header.width {
-      sheet.rows.push(header.row(line, cells))
-    } else if named is none {
-      sheet.problems.push(Problem { line, message: "This has more cells than there are columns." })
+    if cells.size <= header.width() {
+      grid.rows.push(header.row(line, cells))
+    } else if not has_headings {
+      grid.problems.push(Problem { line, message: "This has more cells than there are columns." })
     }
   }
 
-  sheet
+  grid
 }
 
-// Each cell that holds anything is in a column that's read, or is under one of the `unused`
-// headings.
-spec fn is_all_accounted_for(
-  lines: [(Size, List<Text>)],
-  columns: [Column],
-  unused: [Text],
-) -> Bool {
+// Each cell that holds anything is in a column that's read, or is under a heading that's listed as
+// unused.
+spec fn is_all_accounted_for(lines: [(Size, List<Text>)], header: Header) -> Bool {
   top = lines.first() else return true
-  header = header_in(top.1, columns) else header_in_order(columns)
   every line in lines {
     every position in 0..line.1.size {
       line.1[position] == ""
         or (any column in header.columns { column.position == position })
-        or (position < top.1.size and unused.has(top.1[position]))
+        or (position < top.1.size and header.unused.has(top.1[position]))
     }
   }
 }
@@ -202,81 +202,48 @@ fn split_lines(text: Str, separator: Separator, quotes: QuoteMode) -> List<(Size
   lines
 }
 
+// `top` has the cells of a table's first line. If they aren't headings, the table has its columns
+// in the order of `columns`. `placed` has any that the table's reader has already found there.
+pub fn Header.new(top: [Text], columns: [Column], placed: [FoundColumn] = []) -> Header {
+  header_in(top, columns, placed) else header_in_order(columns)
+}
+
+pub fn Header.heading_of(self, column: FoundColumn) -> Text { @headings[column.position] }
+
+fn Header.width(self) -> Size {
+  if @headings.is_empty() { @columns.size } else { @headings.size }
+}
+
 // One known word could be a product's name, so it takes two to make a line of headings.
-fn header_in(cells: [Text], columns: [Column]) -> Header? {
+fn header_in(cells: [Text], columns: [Column], placed: [FoundColumn]) -> Header? {
   claim if result is some(header) {
-    header.width == cells.size and every position in 0..cells.size {
+    header.headings == cells and every position in 0..cells.size {
       cells[position] == ""
         or (any column in header.columns { column.position == position })
         or header.unused.has(cells[position])
     }
   }
 
-  by_zone = zone_columns(cells, columns)
-
-  // Otherwise "Zone M" would be taken for a zone in meters.
-  var others: List<Text> = copy cells
-  for it in by_zone {
-    invariant others.size == cells.size and every position in 0..cells.size {
-      others[position] == cells[position] or any zone in by_zone { zone.found.position == position }
-    }
-
-    others[it.found.position] = ""
+  var headings = List<Heading>()
+  for position, cell in cells {
+    if cell != "" and not is_taken(position, placed) { headings.push(heading_of(cell, position)) }
   }
 
-  headings = others.map(cell => heading_of(cell))
   found = columns.filter_map(column => find_column(headings, column))
-  if found.size + by_zone.size < 2 { return none }
-  var unused = List<Text>()
-  for position, cell in others {
-    if cell != "" and not found.any(column => column.position == position) { unused.push(cell) }
-  }
-
+  if found.size + placed.size < 2 { return none }
+  unused = headings.filter(it => not is_taken(it.position, found)).map(it => it.text)
+  required = columns.filter(column => column.is_required).map(column => column.name)
   Header {
-    columns: found + by_zone.map(it => it.found),
-    width: cells.size,
-    zones: by_zone.map(it => it.zone),
-    doubts: missed_columns(columns, found, unused)
-      + twins(others, found)
-      + zone_clashes(cells, found, by_zone),
+    headings: cells,
+    columns: found + placed,
+    missing: required.first_where(name => not found.any(column => column.name == name)),
+    doubts: missed_columns(columns, found, unused) + twins(headings, found),
     unused,
   }
 }
 
-// `replaces` names the column that this is one zone's part of.
-type ZoneColumn { zone: Text, replaces: Text, found: FoundColumn }
-
-fn zone_columns(cells: [Text], columns: [Column]) -> List<ZoneColumn> {
-  column = columns.first_where(it => it.may_be_by_zone) else return []
-  var all = List<ZoneColumn>()
-  for position, cell in cells {
-    zone = zones.in_heading(cell, column.harmless) else continue
-    found = FoundColumn { name: for_zone(column.name, zone), position }
-    all.push(ZoneColumn { zone, replaces: column.name, found })
-  }
-
-  all
-}
-
-fn zone_clashes(cells: [Text], found: [FoundColumn], by_zone: [ZoneColumn]) -> List<Text> {
-  first = by_zone.first() else return []
-  var messages = found
-    .filter(column => column.name == first.replaces or column.name == "zone")
-    .map(
-      column => "“{cells[column.position]}” can't be beside a column for one zone, such as “{cells[first.found.position]}”. Keep one kind."
-    )
-
-  var headings = Map<Text, Text>()
-  for it in by_zone {
-    (zone, heading) = (zones.key_of(it.zone), cells[it.found.position])
-    if headings.get(zone) is some(earlier) {
-      messages.push("“{earlier}” and “{heading}” are the same zone. Keep one.")
-    }
-
-    headings[zone] = heading
-  }
-
-  messages
+fn is_taken(position: Size, found: [FoundColumn]) -> Bool {
+  found.any(column => column.position == position)
 }
 
 // Without an optional column, each row would get its default, whatever the paste says. One with a
@@ -298,15 +265,15 @@ fn missed_columns(columns: [Column], found: [FoundColumn], unused: [Text]) -> Li
 }
 
 // Pounds and ounces may be two parts of one weight, or the same weight twice.
-fn twins(cells: [Text], found: [FoundColumn]) -> List<Text> {
-  bare = cells.map(cell => without_unit(cell))
+fn twins(headings: [Heading], found: [FoundColumn]) -> List<Text> {
+  bare = headings.map(heading => without_unit(heading.text))
   var messages = List<Text>()
-  for position, cell in cells {
-    if not found.any(column => column.position == position) { continue }
-    for other, twin in cells {
-      if other != position and bare[other] == bare[position] {
+  for at, heading in headings {
+    if not is_taken(heading.position, found) { continue }
+    for other, twin in headings {
+      if other != at and bare[other] == bare[at] {
         messages.push(
-          "“{cell}” and “{twin}” may add up or repeat each other. Keep one, with the whole value in it."
+          "“{heading.text}” and “{twin.text}” may add up or repeat each other. Keep one, with the whole value in it."
         )
       }
     }
@@ -329,17 +296,17 @@ fn without_unit(heading: Str) -> List<Text> {
 fn header_in_order(columns: [Column]) -> Header {
   names = columns.filter(column => not column.needs_heading).map(column => column.name)
   found = List.filled_by(names.size, position => FoundColumn { name: names[position], position })
-  Header { columns: found, width: names.size }
+  Header { columns: found }
 }
 
 // A heading with a remark, such as "order (date)", is likelier to be about something else.
 fn find_column(headings: [Heading], column: Column) -> FoundColumn? {
   names = column.preferred + [column.name] + column.aliases
   var matches = List<(Size, FoundColumn)>()
-  for position, heading in headings {
+  for heading in headings {
     rank = names.find(heading.name) else continue
     unit: Text = if column.harmless.has(heading.unit) { "" } else { heading.unit }
-    matches.push((rank, FoundColumn { name: column.name, position, unit }))
+    matches.push((rank, FoundColumn { name: column.name, position: heading.position, unit }))
   }
 
   matches.min_by(((rank, found)) => (rank >= column.preferred.size, is_remark(found.unit), rank))?.1
@@ -349,23 +316,20 @@ fn find_column(headings: [Heading], column: Column) -> FoundColumn? {
 pub fn is_remark(unit: Str) -> Bool { unit != "" and not units.is_unit(unit) }
 
 // Reads "Weight (oz)" and "weight_oz" alike, and so too "Length (inside)" and "inside length".
-fn heading_of(cell: Str) -> Heading {
-  plain = cell.lower_ascii().replace("_", " ").replace(")", "")
-  if plain.cut('(') is (name, some(unit)) {
-    if unit.trim() == "inside" { return Heading { name: "inside {name.trim()}", unit: "" } }
-    return Heading { name: name.trim(), unit: unit.trim() }
-  }
-
-  if plain.cut_last(' ') is (name, some(unit)) and units.is_unit(unit) {
-    return Heading { name, unit }
-  }
-
-  Heading { name: plain, unit: "" }
+fn heading_of(text: Str, position: Size) -> Heading {
+  (name, unit) = name_and_unit(text)
+  Heading { text, position, name, unit }
 }
 
-fn Header.has(self, column: Column) -> Bool {
-  @columns.any(found => found.name == column.name)
-    or (column.may_be_by_zone and not @zones.is_empty())
+fn name_and_unit(heading: Str) -> (Text, Text) {
+  plain = heading.lower_ascii().replace("_", " ").replace(")", "")
+  if plain.cut('(') is (name, some(unit)) {
+    if unit.trim() == "inside" { return ("inside {name.trim()}", "") }
+    return (name.trim(), unit.trim())
+  }
+
+  if plain.cut_last(' ') is (name, some(unit)) and units.is_unit(unit) { return (name, unit) }
+  (plain, "")
 }
 
 fn Header.row(self, line: Size, texts: [Text]) -> Row {
@@ -376,21 +340,21 @@ fn Header.row(self, line: Size, texts: [Text]) -> Row {
     }
   }
 
-  Row { line, cells, zones: @zones }
+  Row { line, cells }
 }
 
-pub fn read_rows<T: Owned>(split: Sheet<Row>, read_row: fn(Row) -> T fails BadRow) -> Sheet<T> {
+pub fn read_rows<T: Owned>(grid: Grid, read_row: fn(Row) -> T fails BadRow) -> Sheet<T> {
   // No row is skipped without a word.
-  claim result.rows.size + result.problems.size == split.rows.size + split.problems.size
+  claim result.rows.size + result.problems.size == grid.rows.size + grid.problems.size
   claim if result.problems.is_empty() {
-    result.rows.size == split.rows.size and every i in 0..split.rows.size {
-      if read_row(split.rows[i]) returns record { identical(record, result.rows[i]) }
+    result.rows.size == grid.rows.size and every i in 0..grid.rows.size {
+      if read_row(grid.rows[i]) returns record { identical(record, result.rows[i]) }
     }
   }
 
-  var found = Sheet<T> { problems: split.problems, unused: split.unused }
-  for at, row in split.rows {
-    invariant found.rows.size + found.problems.size == at + split.problems.size
+  var found = Sheet<T> { problems: grid.problems, unused: grid.header.unused }
+  for at, row in grid.rows {
+    invariant found.rows.size + found.problems.size == at + grid.problems.size
 
     record = read_row(row) catch bad {
       found.problems.push(Problem { line: row.line, message: bad.message })

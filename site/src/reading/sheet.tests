@@ -4,7 +4,9 @@ const columns: List<Column> = [
   Column { name: "name", is_required: false },
 ]
 
-fn sheet_of(text: Str) -> Sheet<Row> { read_with(text, columns, rows => rows) }
+fn sheet_of(text: Str) -> Sheet<Row> {
+  read_with(text, top => Header(top, columns), grid => read_rows(grid, row => row))
+}
 
 fn cells_of(text: Str, name: Str) -> List<Cell> {
   sheet_of(text).rows.filter_map(row => row.cells.get(name))
