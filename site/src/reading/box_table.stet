@@ -1,7 +1,10 @@
 // Reads the supplier's catalog of boxes.
 import ../rules/shop { Carton }
 import ./cells { currencies }
-import ./sheet { BadRow, Column, Grid, Header, Row, Sheet, read_rows }
+import ./grid { Grid, Row }
+import ./header { Column, Header }
+import ./paste
+import ./sheet { BadRow, Sheet, read_rows }
 import ./units { Units }
 
 const columns: List<Column> = [
@@ -20,7 +23,7 @@ const columns: List<Column> = [
 ]
 
 pub fn read(text: Str, units: Units) -> Sheet<Carton> {
-  sheet.read_with(text, top => Header(top, columns), grid => boxes_in(grid, units))
+  paste.read(text, top => Header(top, columns), grid => boxes_in(grid, units))
 }
 
 fn boxes_in(grid: Grid, units: Units) -> Sheet<Carton> {

@@ -1,7 +1,9 @@
 // Reads one cell of a row, or fails with a sentence that says how to mend it.
 import unicode
 import ../rules/measures { Dimensions, Length, Price, Thickness, Weight }
-import ./sheet { BadRow, Row }
+import ./grid { Row }
+import ./headings
+import ./sheet { BadRow }
 import ./units { Cell, Rounding, Units }
 
 // What a price's heading may have in brackets.
@@ -13,7 +15,7 @@ fn cell(row: Row, column: Str) -> Cell {
 
 // The heading of a length or a weight may name its unit, and say nothing else.
 fn measured(row: Row, column: Str) -> Cell {
-  if sheet.is_remark(cell(row, column).unit) { fail wrong_unit(row, column) }
+  if headings.is_remark(cell(row, column).unit) { fail wrong_unit(row, column) }
   cell(row, column)
 }
 

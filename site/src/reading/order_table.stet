@@ -5,7 +5,10 @@ import ../rules/gathering {
 }
 import ../rules/shop { Order, Product, Zone }
 import ./cells
-import ./sheet { BadRow, Column, Grid, Header, Problem, Row, Sheet, read_rows }
+import ./grid { Grid, Row }
+import ./header { Column, Header }
+import ./paste
+import ./sheet { BadRow, Problem, Sheet, read_rows }
 import ./zones { Zones }
 
 // Shopify heads an order's number "Name". In other exports, that's the customer or the product.
@@ -38,10 +41,10 @@ pub fn read(
   usual_zone: Str = "",
 ) -> Sheet<Order> {
   has_zones = not card.named.is_empty()
-  columns = columns_for(sheet.first_line(text).lower_ascii().contains("lineitem"), has_zones)
+  columns = columns_for(paste.first_line(text).lower_ascii().contains("lineitem"), has_zones)
 
   // A line can be good without a zone, so the zones are only checked once the lines have been read.
-  lines = sheet.read_with(text, top => Header(top, columns), grid => order_lines(grid, known, card))
+  lines = paste.read(text, top => Header(top, columns), grid => order_lines(grid, known, card))
   has_usual = has_zones and zones.name_in(usual_zone) != ""
   orders_in(lines, card.named.values(), if has_usual { card.spelling(usual_zone) } else { none })
 }

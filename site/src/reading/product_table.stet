@@ -2,7 +2,10 @@
 import ../rules/measures { Thickness }
 import ../rules/shop { Product }
 import ./cells
-import ./sheet { Column, Grid, Header, Sheet, read_rows }
+import ./grid { Grid }
+import ./header { Column, Header }
+import ./paste
+import ./sheet { Sheet, read_rows }
 import ./units { Units }
 
 const columns: List<Column> = [
@@ -16,11 +19,7 @@ const columns: List<Column> = [
 ]
 
 pub fn read(text: Str, units: Units, usual_padding: Thickness) -> Sheet<Product> {
-  sheet.read_with(
-    text,
-    top => Header(top, columns),
-    grid => products_in(grid, units, usual_padding),
-  )
+  paste.read(text, top => Header(top, columns), grid => products_in(grid, units, usual_padding))
 }
 
 fn products_in(grid: Grid, units: Units, usual_padding: Thickness) -> Sheet<Product> {

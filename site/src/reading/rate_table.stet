@@ -3,7 +3,10 @@
 import ../rules/measures { Divisor, Price, Weight }
 import ../rules/shop { Fee, Rate, Zone }
 import ./cells { currencies }
-import ./sheet { BadRow, Column, FoundColumn, Grid, Header, Row, Sheet, read_rows }
+import ./grid { Grid, Row }
+import ./header { Column, FoundColumn, Header }
+import ./paste
+import ./sheet { BadRow, Sheet, read_rows }
 import ./units { Units }
 import ./zones { Zones }
 
@@ -27,8 +30,7 @@ fn columns_for(is_by_zone: Bool) -> List<Column> {
 }
 
 pub fn read(text: Str, units: Units, usual_divisor: Divisor) -> Sheet<Rate> {
-  var found =
-    sheet.read_with(text, top => header_of(top), grid => rates_in(grid, units, usual_divisor))
+  var found = paste.read(text, top => header_of(top), grid => rates_in(grid, units, usual_divisor))
   named = Zones(found.rows)
   for edit rate in found.rows { rate.zone = rate.zone.map(zone => named.spelling(zone)) }
   found

@@ -1,3 +1,8 @@
+import ./grid { Row }
+import ./header { Column }
+import ./sheet { read_rows }
+import ./units { Cell }
+
 const columns: List<Column> = [
   Column { name: "sku", aliases: ["code"] },
   Column { name: "weight" },
@@ -5,7 +10,7 @@ const columns: List<Column> = [
 ]
 
 fn sheet_of(text: Str) -> Sheet<Row> {
-  read_with(text, top => Header(top, columns), grid => read_rows(grid, row => row))
+  read(text, top => Header(top, columns), grid => read_rows(grid, row => row))
 }
 
 fn cells_of(text: Str, name: Str) -> List<Cell> {
