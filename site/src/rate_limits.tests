@@ -3,6 +3,7 @@ import test_tabs { css }
 import ./reading/inputs { Inputs, Reading }
 import ./reading/settings { Settings }
 import ./reading/units { Units }
+import ./report/notation { Notation }
 import ./report/parcels
 import ./rules/pricing { Cost, Quote }
 import ./rules/shop
@@ -285,7 +286,7 @@ test "any packing shows its rate's true limit, and a weight and a bulk that are 
     settings,
     box_length: box_length,
   )
-  sentence = parcels.billing(quote_for(store) else panic("the rate takes it"), settings)
+  sentence = parcels.billing(quote_for(store) else panic("the rate takes it"), Notation(settings))
   [shown_weight, shown_bulk, shown_limit] = sentence.split(' ')
       .list()
       .filter_map(word => word.to_float())

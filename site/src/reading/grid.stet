@@ -48,7 +48,8 @@ pub fn Grid.new(
     return Grid { problems: [problem] + strays }
   }
 
-  // A line that's too wide is among the `strays`. It gives no row, since its cells may have shifted.
+  // A line that's too wide is among the `strays`. It gives no row, since its cells may have
+  // shifted.
   var rows = List<Row>()
   for line in body {
     if line.cells.size <= header.width() { rows.push(Row(line, header)) }

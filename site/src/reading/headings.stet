@@ -1,6 +1,6 @@
 // Takes a heading apart, in two ways. `Heading.new` decides how a column's cells are read, so it's
-// strict: it only sets aside a unit that can be converted, and keeps any other remark so that it can
-// be refused. `Heading.subject` only decides whether to refuse two headings as twins, so it's
+// strict: it only sets aside a unit that can be converted, and keeps any other remark so that it
+// can be refused. `Heading.subject` only decides whether to refuse two headings as twins, so it's
 // generous: "weight [kgs]" is never read, but may still hold a part of the weight.
 import unicode
 import ./units

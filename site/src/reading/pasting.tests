@@ -9,13 +9,17 @@ pub fn complaints(problems: [Problem]) -> List<Text> {
 
 // They're all one size, so only their skus tell them apart.
 pub fn lookalikes() -> List<Product> {
-  product_table.read("MUG,1,1,1,1,0,Thing\nMUG-2,1,1,1,1,0,Thing\nTEA,1,1,1,1,0,Thing", :imperial, 0).rows
+  product_table.read(
+    "MUG,1,1,1,1,0,Thing\nMUG-2,1,1,1,1,0,Thing\nTEA,1,1,1,1,0,Thing",
+    :imperial,
+    0,
+  ).rows
 }
 
 pub table Separator | sign: Str {
-  comma         | ","
-  semicolon     | ";"
-  tab           | "\t"
+  comma             | ","
+  semicolon         | ";"
+  tab               | "\t"
 }
 
 pub data Paste { separator: Separator, is_from_windows: Bool }

@@ -1,5 +1,4 @@
 // How a single order would ship.
-import ../reading/settings { Settings }
 import ../rules/arrangement { Placement }
 import ../rules/basket { Basket }
 import ../rules/layouts
@@ -7,6 +6,7 @@ import ../rules/pricing { Quote }
 import ../rules/shop { Carton, Line, Product, Zone }
 import ../rules/study { Study }
 import ../rules/surcharge
+import ./notation { Notation }
 import ./report { Report }
 
 // The orders that are for the same things, to the same zone.
@@ -84,19 +84,19 @@ pub fn Reason.sentence(self) -> Text {
   }
 }
 
-pub fn billing(quote: Quote, settings: Settings) -> Text {
+pub fn billing(quote: Quote, notation: Notation) -> Text {
   limit = quote.rate.up_to
-  weight = settings.weight_within(quote.weight, limit)
+  weight = notation.weight_within(quote.weight, limit)
   bulk: Text = match quote.bulk_weight {
-    some(counted) => "its bulk counts as {settings.weight_within(counted, limit)}"
+    some(counted) => "its bulk counts as {notation.weight_within(counted, limit)}"
     none => "it's small enough that its bulk wasn't counted"
   }
 
   var text = "It weighs {weight}, and {bulk}. "
-    + "It goes at the {quote.rate.service} rate for {settings.weight(limit)}."
+    + "It goes at the {quote.rate.service} rate for {notation.weight(limit)}."
   if quote.fee > 0 and quote.rate.fee is some(fee) {
-    text.add(" Its postage includes a fee of {settings.price(quote.fee)}, ")
-    text.add("since it's over {settings.length(fee.over)} long.")
+    text.add(" Its postage includes a fee of {notation.price(quote.fee)}, ")
+    text.add("since it's over {notation.length(fee.over)} long.")
   }
 
   text

@@ -8,6 +8,7 @@ import ../rules/shop { Carton, Line, Zone }
 import ../rules/study { Study }
 import ../rules/yearly
 import ../rules/zone_shares
+import ./notation { Notation }
 
 pub data Findings { choices: Choices, lineup: List<Size>, plan: Plan, options: List<ShelfOption> }
 
@@ -19,6 +20,8 @@ pub fn Findings.new(study: Study, choices: Choices, longest_box: Length?) -> Fin
 
 // `settings` are those that the study was made with, which staff may have changed since.
 pub data Report { settings: Settings, study: Frozen<Study>, findings: Findings }
+
+pub fn Report.notation(self) -> Notation { Notation(@settings) }
 
 pub fn Report.yearly(self, cents: Int) -> Int { yearly.dollars(cents, @settings.days) }
 pub fn Report.yearly_total(self) -> Int { @yearly(@findings.plan.cost.total()) }

@@ -31,9 +31,11 @@ pub view CatalogScreen(report: Report) {
       view cell(row, field) {
         match field {
           "name" => <Name row={row} report={report}/>
-          "volume" => "{report.settings.size(report.study.cartons[row.box].inside)}"
-          "price" => "{report.settings.price(row.price)}"
-          "swap_cost" => if row.swap_cost is some(change) { "{report.settings.difference(change)}" }
+          "volume" => "{report.notation().size(report.study.cartons[row.box].inside)}"
+          "price" => "{report.notation().price(row.price)}"
+          "swap_cost" => if row.swap_cost is some(change) {
+            "{report.notation().difference(change)}"
+          }
           "actions" => <PinAndBan name={row.name}/>
           else => "{@table.cell_text(row, field)}"
         }

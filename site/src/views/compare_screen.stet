@@ -37,7 +37,7 @@ pub view CompareScreen(report: Report) {
   live all = runs.contenders(session.history, report)
   live dearest = @all.map(it => it.costs.total()).max() else 0
   live table = data_table.table(rows_for(@all), row => row.title, @columns)
-  settings = report.settings
+  notation = report.notation()
 
   <header class="screen-header">
     <hgroup>
@@ -54,10 +54,10 @@ pub view CompareScreen(report: Report) {
           "title" => <Description contender={@all[row.at]} report={report}/>
           "bar" => <CostBar costs={@all[row.at].costs} full_width={@dearest}/>
           "oversize" => <span class="left-out">{row.oversize.with_noun("order", "orders")}</span>
-          "air" => <span class="air">{settings.money(row.air)}</span>
-          "total" => <b class="total">{settings.money(row.total)}</b>
+          "air" => <span class="air">{notation.money(row.air)}</span>
+          "total" => <b class="total">{notation.money(row.total)}</b>
           else => <span class="change">
-            {settings.difference(row.total - report.yearly_total())}
+            {notation.difference(row.total - report.yearly_total())}
           </span>
         }
       }
@@ -67,7 +67,7 @@ pub view CompareScreen(report: Report) {
     </div>
     <p class="floor">
       "The shaded boxes aren't in the current lineup. "
-      "Stocking the whole catalog would cost {settings.money(report.yearly_floor())} a year, and no lineup can beat that."
+      "Stocking the whole catalog would cost {notation.money(report.yearly_floor())} a year, and no lineup can beat that."
     </p>
   </section>
 }

@@ -18,7 +18,7 @@ view ZoneCosts(report: Report) {
         zone = it.zone else continue
         <div>
           <dt>"Zone {zone}"</dt>
-          <dd>{report.settings.money(it.yearly_cost)}</dd>
+          <dd>{report.notation().money(it.yearly_cost)}</dd>
           <dd>{it.orders.with_noun("order", "orders")}</dd>
         </div>
       }
@@ -31,13 +31,13 @@ view WhereItGoes(report: Report) {
 
   <section class="panel breakdown">
     <hgroup>
-      <h2>"Empty space costs " <em>"{report.settings.money(costs.empty_space())} a year"</em></h2>
+      <h2>"Empty space costs " <em>"{report.notation().money(costs.empty_space())} a year"</em></h2>
       <p>"That's the filler, and the postage that a parcel with no gaps wouldn't pay."</p>
     </hgroup>
     <CostBar costs={costs} full_width={costs.total()}/>
     <ul class="figures">
       for part in Part.all {
-        <li><Key part={part}/><b>{report.settings.money(costs.amount(part))}</b></li>
+        <li><Key part={part}/><b>{report.notation().money(costs.amount(part))}</b></li>
       }
     </ul>
   </section>
@@ -57,7 +57,7 @@ pub view Key(part: Part) {
 }
 
 view ShelfWorth(report: Report) {
-  (options, settings) = (report.findings.options, report.settings)
+  (options, notation) = (report.findings.options, report.notation())
   dearest = options.map(option => option.cost).max() else 0
 
   <section class="panel shelf-worth">
@@ -72,12 +72,12 @@ view ShelfWorth(report: Report) {
         <li class.current={is_current}>
           <span class="sizes">{option.slots.with_noun("size", "sizes")}</span>
           <span class="track"><span style.width="{share(option.cost, dearest)}%"></span></span>
-          <b>{settings.money(cost)}</b>
+          <b>{notation.money(cost)}</b>
           <small>
             if is_current {
               "This lineup"
             } else {
-              {settings.difference(cost - report.yearly_total())}
+              {notation.difference(cost - report.yearly_total())}
             }
           </small>
         </li>

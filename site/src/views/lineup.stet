@@ -30,7 +30,7 @@ pub view Lineup(report: Report) {
   <SurchargeNotice report={report}/>
   <Shelf
     slots={@slots}
-    settings={report.settings}
+    notation={report.notation()}
     selected={@selected}
     on.select={@picked_name = value}
   />
@@ -40,31 +40,31 @@ pub view Lineup(report: Report) {
 
 view Headline(report: Report) {
   live saving = report.yearly_saving()
-  settings = report.settings
-  orders = report.study.orders.size
+  notation = report.notation()
+  (orders, days) = (report.study.orders.size, report.settings.days)
 
   <hgroup class="headline">
     <h1>
       "With {report.findings.lineup.size.with_noun("box size", "box sizes")}, shipping costs "
-      <em>"{settings.money(report.yearly_total())} a year"</em>
+      <em>"{notation.money(report.yearly_total())} a year"</em>
     </h1>
     <p>
       match @saving {
         some(0) => <strong>"The same as the boxes you stock today. "</strong>
         some(less) if less > 0 => <strong class="success">
-          "{settings.money(less)} less than the boxes you stock today. "
+          "{notation.money(less)} less than the boxes you stock today. "
         </strong>
         some(less) => <strong class="danger">
-          "{settings.money(-less)} more than the boxes you stock today. "
+          "{notation.money(-less)} more than the boxes you stock today. "
         </strong>
         none => {}
       }
-      "Based on {orders.with_noun("order", "orders")} in {settings.days.with_noun("day", "days")}, "
-      "or {yearly.per_year(orders, settings.days).with_commas()} a year."
+      "Based on {orders.with_noun("order", "orders")} in {days.with_noun("day", "days")}, "
+      "or {yearly.per_year(orders, days).with_commas()} a year."
     </p>
-    if settings.box_limit() is some(limit) {
+    if report.settings.box_limit() is some(limit) {
       <p class="box-limit">
-        "The longest box allowed is {settings.length(limit)}, and "
+        "The longest box allowed is {notation.length(limit)}, and "
         "{report.too_long_count().with_noun("box in the catalog is", "boxes in the catalog are")} over it."
       </p>
     }
@@ -87,12 +87,12 @@ view LongPinNotice(report: Report) {
 view SurchargeNotice(report: Report) {
   live added = Surcharge(report.study, report.findings.lineup)
   box = @added.worst_box() else return
-  settings = report.settings
+  notation = report.notation()
 
   <p class="alert warning surcharge">
     {@added.orders.with_noun("oversize order costs", "oversize orders cost")}
-    " more than your charge of {settings.price(report.study.oversize_charge)}, "
-    "which adds {settings.money(report.yearly(@added.cents))} a year. "
+    " more than your charge of {notation.price(report.study.oversize_charge)}, "
+    "which adds {notation.money(report.yearly(@added.cents))} a year. "
     "An oversize order pays for the dearest box that it fits, even a banned one, "
     "and {report.study.cartons[box].name} adds the most. "
     "A box stops counting when it's taken out of the catalog."
@@ -105,7 +105,7 @@ view SinceLastRun(report: Report) {
     session.history.last_where(run => run != shown and run.can_be_priced(report)) else return
   before = previous.yearly_total(report) else return
   change = report.yearly_total() - before
-  amount = report.settings.money(change.abs())
+  amount = report.notation().money(change.abs())
 
   <span class="since-last">
     "Run {shown.number} costs "

@@ -49,8 +49,8 @@ pub view OrdersScreen(report: Report) {
             {row.id}
           </button>
           "percent_full" => if row.percent_full is some(percent) { "{percent}%" }
-          "empty_space" => if row.empty_space is some(cents) { "{report.settings.price(cents)}" }
-          "cost" => "{report.settings.price(row.cost)}"
+          "empty_space" => if row.empty_space is some(cents) { "{report.notation().price(cents)}" }
+          "cost" => "{report.notation().price(row.cost)}"
           else => "{@table.cell_text(row, field)}"
         }
       }
@@ -71,6 +71,6 @@ view OrderDialog(report: Report, row: OrderRow, on.close) {
         <Icon name={icons.x}/>
       </button>
     </div>
-    <ParcelView parcel={parcel} settings={report.settings}/>
+    <ParcelView parcel={parcel} notation={report.notation()}/>
   </dialog.Dialog>
 }

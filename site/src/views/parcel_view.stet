@@ -1,28 +1,28 @@
 // One parcel: how it's packed and what it costs, or why it's oversize.
 import icons { Icon }
 import ../drawing/pieces
-import ../reading/settings { Settings }
+import ../report/notation { Notation }
 import ../report/parcels { Packing, Parcel, Reason }
 import ../rules/pricing { Quote }
 import ../rules/shop { Line, Zone }
 import ../state/choosing
 import ./pictures { OpenBox }
 
-pub view ParcelView(parcel: Parcel, settings: Settings) {
+pub view ParcelView(parcel: Parcel, notation: Notation) {
   <div class="parcel">
     match parcel.fate {
       :boxed(packing) => <Turntable packing={packing}/>
       :oversize(reason, _) => <NoFit reason={reason}/>
     }
     <div class="slip">
-      <Contents lines={parcel.lines} settings={settings}/>
+      <Contents lines={parcel.lines} notation={notation}/>
       match parcel.fate {
-        :boxed(packing) => <Receipt quote={packing.quote} zone={parcel.zone} settings={settings}/>
+        :boxed(packing) => <Receipt quote={packing.quote} zone={parcel.zone} notation={notation}/>
         :oversize(_, priced_by) => <OversizeReceipt
           cost={parcel.cost}
           zone={parcel.zone}
           priced_by={priced_by}
-          settings={settings}
+          notation={notation}
         />
       }
     </div>
@@ -71,7 +71,7 @@ view NoFit(reason: Reason) {
   <div class="no-fit"><Icon name={icons.package_x}/><p>{reason.sentence()}</p></div>
 }
 
-view Contents(lines: [Line], settings: Settings) {
+view Contents(lines: [Line], notation: Notation) {
   colors = pieces.colors_by_sku(lines.map(line => line.product))
 
   <ul class="contents">
@@ -80,32 +80,32 @@ view Contents(lines: [Line], settings: Settings) {
       <li class="series-{colors[product.sku]}">
         <strong>{parcels.counted(line)}</strong>
         <small>
-          {settings.size(product.size)}
-          if product.padding > 0 { ", padded {settings.length(product.padding)}" }
+          {notation.size(product.size)}
+          if product.padding > 0 { ", padded {notation.length(product.padding)}" }
         </small>
       </li>
     }
   </ul>
 }
 
-view Receipt(quote: Quote, zone: Zone?, settings: Settings) {
+view Receipt(quote: Quote, zone: Zone?, notation: Notation) {
   cost = quote.cost
 
   <dl class="receipt">
-    <div><dt>"Box"</dt><dd>{settings.price(cost.boxes)}</dd></div>
-    <div><dt>"Postage on goods"</dt><dd>{settings.price(cost.postage)}</dd></div>
+    <div><dt>"Box"</dt><dd>{notation.price(cost.boxes)}</dd></div>
+    <div><dt>"Postage on goods"</dt><dd>{notation.price(cost.postage)}</dd></div>
     <div class="air">
-      <dt>"Postage on empty space"</dt><dd>{settings.price(cost.air_postage)}</dd>
+      <dt>"Postage on empty space"</dt><dd>{notation.price(cost.air_postage)}</dd>
     </div>
-    <div class="air"><dt>"Filler"</dt><dd>{settings.price(cost.filler)}</dd></div>
-    <Total cost={cost.total()} zone={zone} settings={settings}/>
+    <div class="air"><dt>"Filler"</dt><dd>{notation.price(cost.filler)}</dd></div>
+    <Total cost={cost.total()} zone={zone} notation={notation}/>
   </dl>
-  <p class="billing">{parcels.billing(quote, settings)}</p>
+  <p class="billing">{parcels.billing(quote, notation)}</p>
 }
 
-view OversizeReceipt(cost: Int, zone: Zone?, priced_by: Text?, settings: Settings) {
+view OversizeReceipt(cost: Int, zone: Zone?, priced_by: Text?, notation: Notation) {
   <dl class="receipt">
-    <Total cost={cost} zone={zone} settings={settings}/>
+    <Total cost={cost} zone={zone} notation={notation}/>
   </dl>
   <p class="billing">
     if priced_by is some(box) {
@@ -118,8 +118,8 @@ view OversizeReceipt(cost: Int, zone: Zone?, priced_by: Text?, settings: Setting
   </p>
 }
 
-view Total(cost: Int, zone: Zone?, settings: Settings) {
+view Total(cost: Int, zone: Zone?, notation: Notation) {
   <div class="total">
-    <dt>"Each order{parcels.to_zone(zone)}"</dt><dd>{settings.price(cost)}</dd>
+    <dt>"Each order{parcels.to_zone(zone)}"</dt><dd>{notation.price(cost)}</dd>
   </div>
 }

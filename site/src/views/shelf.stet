@@ -2,13 +2,13 @@
 import icons { Icon }
 import ../drawing/camera
 import ../drawing/pieces { color_count }
-import ../reading/settings { Settings }
+import ../report/notation { Notation }
 import ../report/report { Slot }
 import ../state/choosing
 import ./choice_controls { PinAndBan }
 import ./pictures { ClosedBox }
 
-pub view Shelf(slots: [Slot], settings: Settings, selected: Size, on.select: Text) {
+pub view Shelf(slots: [Slot], notation: Notation, selected: Size, on.select: Text) {
   largest =
     slots.filter_map(slot => slot.carton.map(carton => camera.diagonal(carton.inside))).max()
   scale = 165.0 / (largest else 1.0)
@@ -33,7 +33,7 @@ pub view Shelf(slots: [Slot], settings: Settings, selected: Size, on.select: Tex
               <Icon name={icons.package_x}/>
             }
           </span>
-          <Label slot={slot} settings={settings}/>
+          <Label slot={slot} notation={notation}/>
         </button>
         if slot.carton is some(carton) { <PinAndBan name={carton.name}/> }
       </li>
@@ -41,17 +41,17 @@ pub view Shelf(slots: [Slot], settings: Settings, selected: Size, on.select: Tex
   </ul>
 }
 
-view Label(slot: Slot, settings: Settings) {
+view Label(slot: Slot, notation: Notation) {
   <span class="shelf-label">
     <strong class="slot-name">{slot.name()}</strong>
     <span class="slot-size">
-      if slot.carton is some(carton) { {settings.size(carton.inside)} } else { "In none of these" }
+      if slot.carton is some(carton) { {notation.size(carton.inside)} } else { "In none of these" }
     </span>
     <span class="gauge"><span style.width="{slot.percent_full}%"></span></span>
     <span class="slot-use">
       {slot.orders.with_noun("order", "orders")}
       if slot.carton is not none and slot.orders > 0 { ", {slot.percent_full}% full" }
     </span>
-    <span class="slot-cost">"{settings.money(slot.yearly_cost)} a year"</span>
+    <span class="slot-cost">"{notation.money(slot.yearly_cost)} a year"</span>
   </span>
 }

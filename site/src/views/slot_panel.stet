@@ -35,7 +35,7 @@ pub view SlotPanel(report: Report, slot: Slot) {
         <div class="chosen" id="chosen-parcel">
           <ParcelView
             parcel={Parcel(report, slot.place, batch.basket)}
-            settings={report.settings}
+            notation={report.notation()}
             key={batch.basket}
           />
           <p class="order-ids">{list_of_ids(batch.order_ids)}</p>
