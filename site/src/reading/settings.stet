@@ -1,7 +1,6 @@
 // The store's settings.
 import json { Json }
-import ../report/notation { decimal }
-import ../rules/measures { Divisor, Length }
+import ../rules/measures { Divisor }
 import ../rules/yearly { Days }
 import ./units { Units }
 
@@ -19,6 +18,7 @@ pub table Currency | sign: Str {
 
 pub Currency is Json
 
+// `longest_box` is just the number that was entered. A search is given it as a `BoxLimit`.
 pub data Settings {
   units: Units = :imperial,
   currency: Currency = :dollar,
@@ -49,37 +49,3 @@ pub fn Settings.in_units(self, units: Units) -> Settings {
     usual_zone: @usual_zone,
   }
 }
-
-pub fn Settings.box_limit(self) -> Length? { (try @longest_box).units }
-
-// A longest box with the units that it was set in, which the store may have changed since.
-pub data ShelfLimit { length: BoxLength, units: Units }
-pub ShelfLimit is Json
-
-pub fn Settings.shelf_limit(self) -> ShelfLimit? {
-  ShelfLimit { length: try @longest_box, units: @units }
-}
-
-table micrometers_in_a_hundredth(units: Units) -> Int {
-  :imperial => 254
-  :metric   => 100
-}
-
-pub fn ShelfLimit.micrometers(self) -> Int { @length.units * micrometers_in_a_hundredth(@units) }
-
-// Rounds down, as a box's sides do. Past either end of the setting's range, it gives that end.
-pub fn ShelfLimit.in_units(self, units: Units) -> BoxLength {
-  claim if units == @units { result == @length }
-
-  // Within that range, it's the same length to a hundredth, and never a longer one.
-  spec step = if units == :metric { 100 } else { 254 }
-  spec exact = @length.units * (if @units == :metric { 100 } else { 254 })
-  claim if step <= exact <= 100_000 * step { exact - step < result.units * step <= exact }
-
-  Hundredths.units((@micrometers() / micrometers_in_a_hundredth(units)).clamp(1, 100_000))
-}
-
-pub fn ShelfLimit.text(self) -> Text { "{decimal(@length.units)} {@units.length_unit}" }
-
-expect ShelfLimit { length: 1000, units: :imperial }.in_units(:metric) == 1000
-expect ShelfLimit { length: 0.01, units: :metric }.in_units(:imperial) == 0.01

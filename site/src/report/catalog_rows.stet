@@ -47,7 +47,7 @@ fn row_for(report: Report, box: Size, counts: [Int], ways_in: [Opening]) -> Cata
 }
 
 fn openings(report: Report) -> List<Opening> {
-  (lineup, choices) = (report.findings.lineup, report.findings.choices)
+  (lineup, choices) = (report.findings.lineup, report.findings.request.choices)
   if lineup.size < choices.slots {
     return [Opening { dropped: none, costs: basket_costs(report, lineup) }]
   }

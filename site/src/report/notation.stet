@@ -3,7 +3,7 @@ import ../reading/settings { Currency, Settings }
 import ../reading/units { Units }
 import ../rules/measures { Dimensions }
 
-pub type Notation { units: Units = :imperial, currency: Currency = :dollar }
+pub data Notation { units: Units = :imperial, currency: Currency = :dollar }
 
 pub fn Notation.new(settings: Settings) -> Notation {
   Notation { units: settings.units, currency: settings.currency }
@@ -47,7 +47,7 @@ fn Notation.rounded_up(self, micrograms: Int, places: Size) -> Int {
 }
 
 // Puts a point before the last `places` digits, and leaves out the zeros at the end.
-pub fn decimal(digits: Int, places: Size = 2) -> Text {
+fn decimal(digits: Int, places: Size = 2) -> Text {
   if places == 0 { return "{digits}" }
   if digits % 10 == 0 { return decimal(digits / 10, places: places - 1) }
   "{digits / 10.pow(places)}.{(digits % 10.pow(places)).zero_pad(places)}"

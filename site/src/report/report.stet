@@ -1,7 +1,5 @@
 // A finished search, and the figures that the page shows about it.
 import ../reading/settings { Settings }
-import ../rules/choices { Choices }
-import ../rules/measures { Length }
 import ../rules/plan { Group, Plan }
 import ../rules/search { ShelfOption }
 import ../rules/shop { Carton, Line, Zone }
@@ -9,16 +7,18 @@ import ../rules/study { Study }
 import ../rules/yearly
 import ../rules/zone_shares
 import ./notation { Notation }
+import ./request { Request }
 
-pub data Findings { choices: Choices, lineup: List<Size>, plan: Plan, options: List<ShelfOption> }
+pub data Findings { request: Request, lineup: List<Size>, plan: Plan, options: List<ShelfOption> }
 
-pub fn Findings.new(study: Study, choices: Choices, longest_box: Length?) -> Findings {
-  options = search.shelf_options(study, choices, longest_box)
-  lineup = search.lineup_among(options, choices)
-  Findings { choices, plan: Plan(study, lineup), lineup, options }
+pub fn Findings.new(study: Study, request: Request) -> Findings {
+  options = search.shelf_options(study, request.choices, request.limit?.hundredths())
+  lineup = search.lineup_among(options, request.choices)
+  Findings { request, plan: Plan(study, lineup), lineup, options }
 }
 
-// `settings` are those that the study was made with, which staff may have changed since.
+// `settings` are those that the search was run with, which staff may have changed since. The study
+// may be from an earlier search, whose settings differed only in the longest box.
 pub data Report { settings: Settings, study: Frozen<Study>, findings: Findings }
 
 pub fn Report.notation(self) -> Notation { Notation(@settings) }
@@ -37,7 +37,7 @@ pub fn Report.stocked_today(self) -> List<Size> {
 }
 
 pub fn Report.is_too_long(self, box: Size) -> Bool {
-  @study.cartons[box].is_too_long(@settings.box_limit())
+  @study.cartons[box].is_too_long(@findings.request.limit?.hundredths())
 }
 
 pub fn Report.too_long_count(self) -> Size { @all_boxes().count(box => @is_too_long(box)) }

@@ -3,6 +3,7 @@ import ../reading/inputs { Inputs }
 import ../reading/settings { BoxLength }
 import ../reading/units { Units }
 import ../rules/arrangement { is_arrangement }
+import ../rules/choices { Choices }
 import ../rules/surcharge { Surcharge }
 import ../sample/sample
 import ../testing/mug_and_oar
@@ -112,13 +113,14 @@ fn Search.is_repeat_of(self, other: Search) -> Bool {
 }
 
 fn Search.report(self, base: Report) -> Report {
-  var report = copy base
-  report.settings.units = @shelf.units
-  report.settings.longest_box = @shelf.longest_box
-  edit choices = report.findings.choices
+  var choices = Choices()
   if @has_pin { expect choices.pin("Cube") }
   if @has_ban { choices.ban("Huge") }
   if @has_more_room { expect choices.set_slots(7) }
+  var report = copy base
+  report.settings.units = @shelf.units
+  report.settings.longest_box = @shelf.longest_box
+  report.findings.request = Request(choices, report.settings)
   report
 }
 

@@ -1,24 +1,23 @@
 // Earlier searches. Only their boxes are kept, and they're priced afresh on the latest data, so
 // that any two lineups are compared on the same orders and rates.
 import json { Json }
-import ../reading/settings { ShelfLimit }
 import ../rules/choices { Choices }
 import ../rules/plan { Plan }
+import ./box_limit { BoxLimit }
 import ./breakdown { Breakdown }
 import ./report { Report }
+import ./request { Request }
 
 const runs_kept = 20
 
-pub data Run { number: Int, choices: Choices, boxes: List<Text>, limit: ShelfLimit? = none }
+// A run is saved with the parts of its request beside its boxes. Read them through `request`.
+pub data Run { number: Int, choices: Choices, boxes: List<Text>, limit: BoxLimit? = none }
 pub Run is Json
 
+pub fn Run.request(self) -> Request { Request { choices: @choices, limit: @limit } }
+
 pub fn with_latest(earlier: [Run], report: Report) -> List<Run> {
-  with_run(
-    earlier,
-    report.findings.choices,
-    report.settings.shelf_limit(),
-    names(report, report.findings.lineup),
-  )
+  with_run(earlier, report.findings.request, names(report, report.findings.lineup))
 }
 
 // Adds the runs that a tab made between `before` and `after`. They're numbered afresh, since
@@ -26,48 +25,37 @@ pub fn with_latest(earlier: [Run], report: Report) -> List<Run> {
 pub fn with_change(newest: List<Run>, before: List<Run>, after: List<Run>) -> List<Run> {
   var runs = newest
   for run in after {
-    if not before.has(run) { runs = with_run(runs, run.choices, run.limit, run.boxes) }
+    if not before.has(run) { runs = with_run(runs, run.request(), run.boxes) }
   }
 
   runs
 }
 
-// Puts a run last. It takes the place, and the number, of one with the same choices and limit.
+// Puts a run last. It takes the place, and the number, of one with the same request.
 // A run is kept even if its boxes have left the catalog, since they may come back.
-fn with_run(earlier: [Run], choices: Choices, limit: ShelfLimit?, boxes: [Text]) -> List<Run> {
+fn with_run(earlier: [Run], request: Request, boxes: [Text]) -> List<Run> {
   claim if earlier.all_distinct(run => run.number) { result.all_distinct(run => run.number) }
 
   // No other run is removed, but for the oldest of a full list.
   claim if earlier.all_distinct(run => run.number) and earlier.size <= 20 {
     every at in 0..earlier.size {
       result.has(earlier[at])
-        or earlier[at].asked_for(choices, limit)
+        or earlier[at].request().is_same_as(request)
         or (at == 0 and earlier.size == 20)
     }
   }
 
   var runs: List<Run> = copy earlier
-  repeated = runs.first_where(run => run.asked_for(choices, limit))?.number
+  repeated = runs.first_where(run => run.request().is_same_as(request))?.number
   number = repeated else ((runs.map(run => run.number).max() else 0) + 1)
   runs.retain(run => run.number != number)
-  runs.push(Run { number, choices, boxes, limit })
+  runs.push(Run { number, choices: request.choices, boxes, limit: request.limit })
   runs[max(0, runs.size - runs_kept)..]
-}
-
-// A limit of 14 in is the same as one of 35.56 cm.
-fn Run.asked_for(self, choices: Choices, limit: ShelfLimit?) -> Bool {
-  claim if result {
-    @choices.is_same_as(choices)
-      and (@limit is none) == (limit is none)
-      and (@limit?.units != limit?.units or @limit == limit)
-  }
-
-  @choices.is_same_as(choices) and @limit?.micrometers() == limit?.micrometers()
 }
 
 // Another tab may have searched since, even with the same choices on other data.
 pub fn Run.is_shown_by(self, report: Report) -> Bool {
-  @asked_for(report.findings.choices, report.settings.shelf_limit())
+  @request().is_same_as(report.findings.request)
     and @boxes.sorted() == names(report, report.findings.lineup).sorted()
 }
 

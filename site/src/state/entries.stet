@@ -2,8 +2,9 @@
 import storage
 import widgets/toasts
 import ../reading/inputs { Inputs, Reading, Source }
-import ../reading/settings { Settings, ShelfLimit }
+import ../reading/settings { Settings }
 import ../reading/units { Units }
+import ../report/box_limit { BoxLimit }
 import ../sample/sample
 import ./sharing
 
@@ -29,7 +30,7 @@ fn with_text(source: Source, text: Str) -> Inputs {
 
 pub fn set_settings(settings: Settings) { @shared.set(Inputs { ..@current, settings }) }
 
-pub fn set_limit(limit: ShelfLimit?) {
+pub fn set_limit(limit: BoxLimit?) {
   longest_box = limit?.in_units(@current.settings.units)
   if longest_box != @current.settings.longest_box {
     set_settings(Settings { ..@current.settings, longest_box })

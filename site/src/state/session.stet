@@ -5,8 +5,8 @@ import widgets/toasts
 import ../reading/inputs { Inputs, Reading }
 import ../reading/settings { Settings }
 import ../report/report { Findings, Report }
+import ../report/request { Request }
 import ../report/runs { Run }
-import ../rules/choices { Choices }
 import ../rules/shop { Order }
 import ../rules/study { Study }
 import ./choosing
@@ -36,7 +36,8 @@ pub action run() {
   if not entries.reading.is_ready() { return screens.show(:inputs) }
   if screens.current == :inputs { screens.show(:lineup) }
   inputs = entries.current
-  report = await make_report(inputs.settings, choosing.current) else return toasts.show(
+  request = Request(choosing.current, inputs.settings)
+  report = await make_report(inputs.settings, request) else return toasts.show(
     "The search couldn't start. Reload the page and try again.",
     kind: :error,
   )
@@ -46,7 +47,7 @@ pub action run() {
   @shared_runs.set(runs.with_latest(@history, report))
 }
 
-pub fn go_back_to(earlier: Run) {
+pub fn go_back_to(earlier: Request) {
   choosing.set(earlier.choices)
   entries.set_limit(earlier.limit)
   run()
@@ -55,16 +56,16 @@ pub fn go_back_to(earlier: Run) {
 pub fn cancel() { run.stop() }
 
 // Returns none if a worker's script couldn't be loaded.
-fn make_report(take settings: Settings, take asked: Choices) -> Report? {
+fn make_report(take settings: Settings, take request: Request) -> Report? {
   if @latest is some(report)
       and @searched is some(before)
       and has_same_study(before, entries.current) {
     study = copy report.study
-    findings = try await worker.run(() => Findings(study, asked, settings.box_limit()))
+    findings = try await worker.run(() => Findings(study, request))
     return Report { settings, study, findings }
   }
 
-  await search_new_data(entries.reading, settings, asked)
+  await search_new_data(entries.reading, settings, request)
 }
 
 // Every box is tried whatever the limit is, so going back to a run with another is just a rerun.
@@ -74,7 +75,7 @@ fn has_same_study(before: Inputs, now: Inputs) -> Bool {
 }
 
 // The worker that tries the orders also compares the lineups, so the study is only sent once.
-fn search_new_data(reading: Reading, settings: Settings, take asked: Choices) -> Report? {
+fn search_new_data(reading: Reading, settings: Settings, take request: Request) -> Report? {
   @percent_done = 0
   empty = reading.begin_study(settings)
   var kept = await worker.keep(() => empty) else return none
@@ -86,6 +87,6 @@ fn search_new_data(reading: Reading, settings: Settings, take asked: Choices) ->
   }
 
   @percent_done = 100
-  findings = await kept.run((edit study) => Findings(study, asked, settings.box_limit()))
+  findings = await kept.run((edit study) => Findings(study, request))
   Report { settings, study: Frozen.of(await kept.run((edit study) => copy study)), findings }
 }

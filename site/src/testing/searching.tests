@@ -1,6 +1,7 @@
 // Takes a store through a search, as the page does, but with no page.
 import ../reading/inputs { Inputs, Reading }
 import ../report/report { Findings, Report }
+import ../report/request { Request }
 import ../rules/choices { Choices }
 import ../rules/study { Study }
 
@@ -14,6 +15,6 @@ pub fn study_for(inputs: Inputs) -> Study {
 
 pub fn report_for(inputs: Inputs, choices: Choices = Choices()) -> Report {
   study = study_for(inputs)
-  findings = Findings(study, choices, inputs.settings.box_limit())
+  findings = Findings(study, Request(choices, inputs.settings))
   Report { settings: inputs.settings, study: Frozen.of(study), findings }
 }

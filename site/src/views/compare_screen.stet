@@ -3,7 +3,8 @@ import fields
 import extra/data_table
 import ../report/breakdown { Part }
 import ../report/report { Report }
-import ../report/runs { Contender, Run }
+import ../report/request { Request }
+import ../report/runs { Contender }
 import ../state/session
 import ./cost_panels { CostBar, Key }
 
@@ -86,12 +87,12 @@ view Description(contender: Contender, report: Report) {
             class="link"
             aria-label="Go back to {contender.title}"
             disabled={session.run.running}
-            on.click={session.go_back_to(run)}
+            on.click={session.go_back_to(run.request())}
           >
             "Go back to it"
           </button>
         }
-        <small class="asked">{summary(run)}</small>
+        <small class="asked">{summary(run.request())}</small>
       }
     </div>
     <div class="row boxes">
@@ -102,10 +103,10 @@ view Description(contender: Contender, report: Report) {
   </div>
 }
 
-fn summary(run: Run) -> Text {
-  choices = run.choices
+fn summary(request: Request) -> Text {
+  choices = request.choices
   var text = "Room for {choices.slots}"
-  if run.limit is some(limit) { text += " · longest box {limit.text()}" }
+  if request.limit is some(limit) { text += " · longest box {limit.text()}" }
   if not choices.pinned.is_empty() { text += " · pinned {choices.pinned.join(", ")}" }
   if not choices.banned.is_empty() { text += " · banned {choices.banned.join(", ")}" }
   text

@@ -68,7 +68,7 @@ view ShelfWorth(report: Report) {
     <ul class="figures">
       for option in options {
         cost = report.yearly(option.cost)
-        is_current = option.slots == report.findings.choices.slots
+        is_current = option.slots == report.findings.request.choices.slots
         <li class.current={is_current}>
           <span class="sizes">{option.slots.with_noun("size", "sizes")}</span>
           <span class="track"><span style.width="{share(option.cost, dearest)}%"></span></span>

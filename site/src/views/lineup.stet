@@ -62,9 +62,9 @@ view Headline(report: Report) {
       "Based on {orders.with_noun("order", "orders")} in {days.with_noun("day", "days")}, "
       "or {yearly.per_year(orders, days).with_commas()} a year."
     </p>
-    if report.settings.box_limit() is some(limit) {
+    if report.findings.request.limit is some(limit) {
       <p class="box-limit">
-        "The longest box allowed is {notation.length(limit)}, and "
+        "The longest box allowed is {limit.text()}, and "
         "{report.too_long_count().with_noun("box in the catalog is", "boxes in the catalog are")} over it."
       </p>
     }

@@ -41,10 +41,10 @@ pub view RunBar() {
       <button class="primary" on.click={session.run()}>"Run the search"</button>
     </aside>
   } else if session.latest is some(report)
-      and not report.findings.choices.is_same_as(choosing.current) {
+      and not report.findings.request.choices.is_same_as(choosing.current) {
     <aside class="run-bar" aria-label="Search">
       <p role="status">"See what your changes would cost."</p>
-      discarded = choosing.without_own_changes(report.findings.choices)
+      discarded = choosing.without_own_changes(report.findings.request.choices)
       if not discarded.is_same_as(choosing.current) {
         <button class="ghost" on.click={choosing.set(discarded)}>"Discard"</button>
       }
