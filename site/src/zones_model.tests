@@ -142,10 +142,10 @@ test "other zones' rates never change what an order costs in a box" (
   after = report_for(store_of(changed, orders, 1, none))
   for at, (_, zone) in orders {
     if zone == :far { continue }
-    (basket, fits) = (before.study.orders[at].basket, before.study.basket_of(at).fits)
-    expect fits == after.study.basket_of(at).fits
-    for box, fit in fits {
-      if fit is none { continue }
+    (basket, totals) = (before.study.orders[at].basket, before.study.basket_of(at).cents_by_box)
+    expect totals == after.study.basket_of(at).cents_by_box
+    for box, total in totals {
+      if total is none { continue }
       expect before.study.quote(basket, box).cost == after.study.quote(basket, box).cost
     }
   }

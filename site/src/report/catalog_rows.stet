@@ -18,7 +18,7 @@ pub data CatalogRow {
 pub CatalogRow is fields.Fields
 
 // A way to make room for one more box, and what each basket would cost in the boxes that stay.
-type Opening { dropped: Text?, costs: List<Int> }
+type Opening { dropped: Text?, cents: List<Int> }
 
 pub fn all(report: Report) -> List<CatalogRow> {
   counts = report.study.order_counts()
@@ -29,7 +29,7 @@ pub fn all(report: Report) -> List<CatalogRow> {
 fn row_for(report: Report, box: Size, counts: [Int], ways_in: [Opening]) -> CatalogRow {
   study = report.study
   carton = study.cartons[box]
-  fits = study.orders.count(order => study.baskets[order.basket].fits[box] is not none)
+  fits = study.orders.count(order => study.baskets[order.basket].cents_by_box[box] is not none)
   row = CatalogRow {
     box,
     name: carton.name,
@@ -40,7 +40,7 @@ fn row_for(report: Report, box: Size, counts: [Int], ways_in: [Opening]) -> Cata
 
   if report.findings.lineup.has(box) { return row }
 
-  alone = basket_costs(report, [box])
+  alone = cents_by_basket(report, [box])
   best = ways_in.min_by(opening => opening.total_with(alone, counts)) else return row
   swap_cost = report.yearly(best.total_with(alone, counts)) - report.yearly_total()
   CatalogRow { ..row, swap_cost, replaces: best.dropped }
@@ -49,7 +49,7 @@ fn row_for(report: Report, box: Size, counts: [Int], ways_in: [Opening]) -> Cata
 fn openings(report: Report) -> List<Opening> {
   (lineup, choices) = (report.findings.lineup, report.findings.request.choices)
   if lineup.size < choices.slots {
-    return [Opening { dropped: none, costs: basket_costs(report, lineup) }]
+    return [Opening { dropped: none, cents: cents_by_basket(report, lineup) }]
   }
 
   var found = List<Opening>()
@@ -57,18 +57,19 @@ fn openings(report: Report) -> List<Opening> {
     name = report.study.cartons[box].name
     if choices.pinned.has(name) { continue }
     others = lineup.filter(other => other != box)
-    found.push(Opening { dropped: name, costs: basket_costs(report, others) })
+    found.push(Opening { dropped: name, cents: cents_by_basket(report, others) })
   }
 
   found
 }
 
-fn basket_costs(report: Report, lineup: [Size]) -> List<Int> {
-  report.study.baskets.map(basket => plan.total_in(basket, lineup))
+// What one order of each basket would cost with this lineup.
+fn cents_by_basket(report: Report, lineup: [Size]) -> List<Int> {
+  List.filled_by(report.study.baskets.size, at => plan.order_cents(report.study, at, lineup))
 }
 
 fn Opening.total_with(self, added: [Int], counts: [Int]) -> Int {
   var total = 0
-  for basket, count in counts { total += count * min(@costs[basket], added[basket]) }
+  for basket, count in counts { total += count * min(@cents[basket], added[basket]) }
   total
 }

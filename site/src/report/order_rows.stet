@@ -35,7 +35,11 @@ pub fn all(report: Report) -> List<OrderRow> {
 fn row_for(report: Report, place: Size, position: Size) -> OrderRow {
   basket = report.study.basket_of(position)
   carton = report.findings.plan.groups[place].box.map(box => report.study.cartons[box])
-  cost = plan.cost_in(report.study, report.study.orders[position].basket, report.findings.lineup)
+  cost = plan.itemized_order_cost(
+    report.study,
+    report.study.orders[position].basket,
+    report.findings.lineup,
+  )
   OrderRow {
     position,
     place,

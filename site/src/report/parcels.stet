@@ -46,7 +46,7 @@ pub fn Parcel.new(report: Report, place: Size, basket_number: Size) -> Parcel {
     return Parcel { lines: basket.lines, zone: basket.zone, fate, cost: basket.oversize_cost }
   }
 
-  arranged = report.study.layouts[basket.layouts]
+  arranged = report.study.layouts[basket.layouts_at]
   layout = arranged.by_box[box] else panic("an order is only assigned to a box that it fits")
   carton = report.study.cartons[box]
   items = shop.items_of(basket.lines)
@@ -56,11 +56,11 @@ pub fn Parcel.new(report: Report, place: Size, basket_number: Size) -> Parcel {
 }
 
 fn why_oversize(tried: Basket, study: Study) -> Reason {
-  if tried.fits.find_where(fit => fit is not none) is some(box) {
+  if tried.cents_by_box.find_where(cents => cents is not none) is some(box) {
     return :needs_box(study.cartons[box].name)
   }
 
-  if not study.layouts[tried.layouts].found.is_empty() {
+  if not study.layouts[tried.layouts_at].found.is_empty() {
     return :no_rate(tried.zone, study.tariff.rates.any(rate => rate.max_length is not none))
   }
 

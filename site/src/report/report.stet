@@ -26,7 +26,9 @@ pub fn Report.notation(self) -> Notation { Notation(@settings) }
 pub fn Report.yearly(self, cents: Int) -> Int { yearly.dollars(cents, @settings.days) }
 pub fn Report.yearly_total(self) -> Int { @yearly(@findings.plan.cost.total()) }
 
-pub fn Report.yearly_with(self, lineup: [Size]) -> Int { @yearly(plan.total_of(@study, lineup)) }
+pub fn Report.yearly_with(self, lineup: [Size]) -> Int {
+  @yearly(plan.lineup_cents(@study, lineup))
+}
 
 fn Report.all_boxes(self) -> List<Size> { List.filled_by(@study.cartons.size, box => box) }
 

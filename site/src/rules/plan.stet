@@ -26,8 +26,7 @@ pub fn Plan.new(study: Study, lineup: [Size]) -> Plan {
   claim result.groups.sum(group => group.orders.size) == study.orders.size
 
   // Every order counts toward the cost, whether it's in a box or not.
-  claim result.cost.in_all()
-    == study.orders.sum(order => total_in(study.baskets[order.basket], lineup))
+  claim result.cost.in_all() == study.orders.sum(order => order_cents(study, order.basket, lineup))
   claim result.cost.in_all() == result.groups.sum(group => group.cost.in_all())
 
   // A box's cost is that of the orders that are listed under it, and so is its empty space's.
@@ -37,7 +36,7 @@ pub fn Plan.new(study: Study, lineup: [Size]) -> Plan {
 
   var groups = List.filled_by(lineup.size + 1, slot => Group { box: lineup.get(slot) })
   var total = Cost {}
-  costs = List.filled_by(study.baskets.size, at => cost_in(study, at, lineup))
+  costs = List.filled_by(study.baskets.size, at => itemized_order_cost(study, at, lineup))
   for at, order in study.orders {
     invariant every slot in 0..=lineup.size {
       every other in 0..study.orders.size {
@@ -47,7 +46,7 @@ pub fn Plan.new(study: Study, lineup: [Size]) -> Plan {
     }
 
     invariant total.in_all()
-      == study.orders[..at].sum(done => total_in(study.baskets[done.basket], lineup))
+      == study.orders[..at].sum(done => order_cents(study, done.basket, lineup))
     invariant total.in_all() == groups.sum(group => group.cost.in_all())
     invariant every group in groups { group.adds_up(study) }
     invariant total.air_postage + total.filler
@@ -74,7 +73,7 @@ spec fn recorded_cost(study: Study, order: Size, box: Size?) -> Cost {
   if order >= study.orders.size { return Cost {} }
   basket = study.baskets[study.orders[order].basket]
   at = box else return Cost { oversize: basket.oversize_cost }
-  if at < basket.fits.size and basket.fits[at] is not none {
+  if at < basket.cents_by_box.size and basket.cents_by_box[at] is not none {
     study.quote(study.orders[order].basket, at).cost
   } else {
     Cost {}
@@ -83,39 +82,41 @@ spec fn recorded_cost(study: Study, order: Size, box: Size?) -> Cost {
 
 // Returns the place in the lineup of the cheapest box that fits, or `lineup.size` for oversize.
 fn slot_for(basket: Basket, lineup: [Size]) -> Size {
-  require every box in lineup { box < basket.fits.size }
+  require every box in lineup { box < basket.cents_by_box.size }
   claim result <= lineup.size
-  claim (result == lineup.size) == every box in lineup { basket.fits[box] is none }
+  claim (result == lineup.size) == every box in lineup { basket.cents_by_box[box] is none }
   claim if result < lineup.size {
-    basket.fits[lineup[result]] is some(chosen) and every box in lineup {
-      if basket.fits[box] is some(other) { chosen <= other }
+    basket.cents_by_box[lineup[result]] is some(chosen) and every box in lineup {
+      if basket.cents_by_box[box] is some(other) { chosen <= other }
     }
   }
 
   var best = lineup.size, lowest = 0
   for slot, box in lineup {
-    cost = basket.fits[box] else continue
+    cost = basket.cents_by_box[box] else continue
     if best == lineup.size or cost < lowest { (best, lowest) = (slot, cost) }
   }
 
   best
 }
 
-pub fn total_in(basket: Basket, lineup: [Size]) -> Int {
-  require every box in lineup { box < basket.fits.size }
-  claim match lineup.get(slot_for(basket, lineup)) {
-    some(picked) => basket.fits[picked] == result
-    none => result == basket.oversize_cost
+// What one order costs with this lineup. `at` is its basket's place in the study.
+pub fn order_cents(study: Study, at: Size, lineup: [Size]) -> Int {
+  require at < study.baskets.size and every box in lineup { box < study.cartons.size }
+  claim match lineup.get(slot_for(study.baskets[at], lineup)) {
+    some(picked) => study.baskets[at].cents_by_box[picked] == result
+    none => result == study.baskets[at].oversize_cost
   }
 
+  basket = study.baskets[at]
   box = lineup.get(slot_for(basket, lineup)) else return basket.oversize_cost
-  basket.fits[box] else panic("only a box that fits is picked")
+  basket.cents_by_box[box] else panic("only a box that fits is picked")
 }
 
-// Splits that total by what it pays for.
-pub fn cost_in(study: Study, at: Size, lineup: [Size]) -> Cost {
+// Splits those cents by what they pay for, which is slower.
+pub fn itemized_order_cost(study: Study, at: Size, lineup: [Size]) -> Cost {
   require at < study.baskets.size and every box in lineup { box < study.cartons.size }
-  claim result.in_all() == total_in(study.baskets[at], lineup)
+  claim result.in_all() == order_cents(study, at, lineup)
   claim if study.baskets[at].fits_none_of(lineup) {
     result == Cost { oversize: study.baskets[at].oversize_cost }
   }
@@ -125,12 +126,12 @@ pub fn cost_in(study: Study, at: Size, lineup: [Size]) -> Cost {
   study.quote(at, box).cost
 }
 
-// What a plan for this lineup comes to, which is quicker to find than the plan.
-pub fn total_of(study: Study, lineup: [Size]) -> Int {
+// What all the orders cost with this lineup. That's its plan's total, but is quicker to find.
+pub fn lineup_cents(study: Study, lineup: [Size]) -> Int {
   require every box in lineup { box < study.cartons.size }
   claim if Plan(study, lineup) returns plan { result == plan.cost.in_all() }
 
-  study.orders.sum(order => total_in(study.baskets[order.basket], lineup))
+  study.orders.sum(order => order_cents(study, order.basket, lineup))
 }
 
 // What a plan adds up for an order in a box is the price of that order's items in that box, to
@@ -139,10 +140,17 @@ pub proof fn order_pays_for_its_own_parcel(study: Study, order: Size, lineup: [S
   require order < study.orders.size and every box in lineup { box < study.cartons.size }
 
   spec basket = study.basket_of(order)
+  spec at = study.orders[order].basket
   spec contents = goods(each_item(basket.lines))
   claim if lineup.get(slot_for(basket, lineup)) is some(box) {
-    is_total_of(total_in(basket, lineup), contents, study.cartons[box], basket.zone, study.tariff)
-      and if cost_in(study, study.orders[order].basket, lineup) returns cost {
+    is_total_of(
+      order_cents(study, at, lineup),
+      contents,
+      study.cartons[box],
+      basket.zone,
+      study.tariff,
+    )
+      and if itemized_order_cost(study, at, lineup) returns cost {
         is_cost_of(cost, contents, study.cartons[box], basket.zone, study.tariff)
       }
   }
@@ -165,9 +173,9 @@ pub proof fn one_item_is_never_wrongly_oversize(study: Study, order: Size, lineu
 pub proof fn oversize_never_pays(study: Study, at: Size, leaves_out: [Size], other: [Size]) {
   require at < study.baskets.size and every box in other { box < study.cartons.size }
   require every box in leaves_out {
-    box < study.cartons.size and study.baskets[at].fits[box] is none
+    box < study.cartons.size and study.baskets[at].cents_by_box[box] is none
   }
 
-  claim total_in(study.baskets[at], leaves_out) >= study.oversize_charge
-  claim total_in(study.baskets[at], leaves_out) >= total_in(study.baskets[at], other)
+  claim order_cents(study, at, leaves_out) >= study.oversize_charge
+  claim order_cents(study, at, leaves_out) >= order_cents(study, at, other)
 }

@@ -2,7 +2,7 @@
 import ./choices { Choices, Slots }
 import ./measures { Dimensions, Length }
 import ./optimizer { CostTable }
-import ./plan { total_in }
+import ./plan { order_cents }
 import ./study { Study }
 
 // The lineup that was found with room for this many sizes, and what the past orders would cost in
@@ -56,7 +56,7 @@ fn options_among(boxes: [Size], study: Study, choices: Choices) -> List<ShelfOpt
   for count in max(choices.slots - 3, choices.pinned.size)..=choices.slots + 3 {
     slots = Slots.of(count) else continue
     lineup = fill(slots, pinned, candidates, edit costs)
-    options.push(ShelfOption { slots, cost: plan.total_of(study, lineup), lineup })
+    options.push(ShelfOption { slots, cost: plan.lineup_cents(study, lineup), lineup })
   }
 
   options
@@ -121,18 +121,17 @@ fn fill(slots: Slots, pinned: [Size], candidates: [Size], edit costs: CostTable)
 fn cost_table(study: Study, pinned: [Size], candidates: [Size]) -> CostTable {
   counts = study.order_counts()
   CostTable(
-    candidates.map(box => basket_costs(study, counts, [box])),
-    basket_costs(study, counts, pinned),
+    candidates.map(box => basket_scores(study, counts, [box])),
+    basket_scores(study, counts, pinned),
   )
 }
 
-// A box can cost exactly what going oversize would. The costs are spread out to leave room for a
-// tie-break, so that the box wins.
-fn basket_costs(study: Study, counts: [Int], lineup: [Size]) -> List<Int> {
+// A score ranks as the cost of all of a basket's orders does, but isn't in cents. A box can cost
+// exactly what going oversize would, so the costs are spread out for a tie-break that the box wins.
+fn basket_scores(study: Study, counts: [Int], lineup: [Size]) -> List<Int> {
   spread = counts.size + 1
   List.filled_by(counts.size, at => {
-    basket = study.baskets[at]
-    counts[at] * total_in(basket, lineup) * spread
-      + (if basket.fits_none_of(lineup) { 1 } else { 0 })
+    counts[at] * order_cents(study, at, lineup) * spread
+      + (if study.baskets[at].fits_none_of(lineup) { 1 } else { 0 })
   })
 }

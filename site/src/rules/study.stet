@@ -55,18 +55,18 @@ pub fn Study.add(edit self, order: Order) {
   claim @cartons == old @cartons and @tariff == old @tariff
   claim @oversize_charge == old @oversize_charge
 
-  layouts = @known_layouts.get(order.lines) else @layouts.size
-  if layouts == @layouts.size {
+  layouts_at = @known_layouts.get(order.lines) else @layouts.size
+  if layouts_at == @layouts.size {
     @layouts.push(Layouts(order.lines, @cartons))
-    @known_layouts[order.lines] = layouts
+    @known_layouts[order.lines] = layouts_at
   }
 
-  basket = @known_baskets.get((layouts, order.zone)) else @baskets.size
+  basket = @known_baskets.get((layouts_at, order.zone)) else @baskets.size
   if basket == @baskets.size {
     @baskets.push(
-      Basket(order.lines, order.zone, @layouts, layouts, @cartons, @tariff, @oversize_charge)
+      Basket(order.lines, order.zone, @layouts, layouts_at, @cartons, @tariff, @oversize_charge)
     )
-    @known_baskets[(layouts, order.zone)] = basket
+    @known_baskets[(layouts_at, order.zone)] = basket
   }
 
   @orders.push(TriedOrder { id: order.id, basket })
@@ -106,8 +106,8 @@ pub fn Study.basket_of(self, order: Int) -> read Basket { @baskets[@orders[order
 
 // A basket only keeps its total for each box, so this works out the rest again.
 pub fn Study.quote(self, at: Size, box: Size) -> Quote {
-  require at < @baskets.size and box < @cartons.size and @baskets[at].fits[box] is not none
-  claim @baskets[at].fits[box] == result.cost.in_all()
+  require at < @baskets.size and box < @cartons.size and @baskets[at].cents_by_box[box] is not none
+  claim @baskets[at].cents_by_box[box] == result.cost.in_all()
   claim is_cost_of(
     result.cost,
     goods(each_item(@baskets[at].lines)),

@@ -10,7 +10,7 @@ test "orders for the same things share a basket, however they're listed" {
 
 test "a basket is priced in each box that holds it and that a carrier takes" {
   study = cube_study([13, 5, 10, 4], [[5]])
-  expect study.baskets[0].fits == [none, 300, 1188, none]
+  expect study.baskets[0].cents_by_box == [none, 300, 1188, none]
 }
 
 test "a low oversize charge is raised to the cost of the dearest box" {
@@ -20,8 +20,8 @@ test "a low oversize charge is raised to the cost of the dearest box" {
 
 test "an order of too many items is kept, with no fits" {
   study = cube_study([10], [List.filled(120, 1), List.filled(121, 1)])
-  expect study.baskets.map(basket => study.layouts[basket.layouts].found.size) == [1, 0]
-  expect study.baskets[1].fits == [none]
+  expect study.baskets.map(basket => study.layouts[basket.layouts_at].found.size) == [1, 0]
+  expect study.baskets[1].cents_by_box == [none]
 }
 
 type SomeCubes = List<Side> where 1 <= it.size <= 20
@@ -31,7 +31,8 @@ test "an order of many items fits each box that the packer can fill with it" (cu
   study = cube_study([2, 4, 6, 8, 10, 12], [cubes.map(side => side.ceil_div(2))])
   items = shop.items_of(study.baskets[0].lines)
   for box, carton in study.cartons {
-    expect study.baskets[0].fits[box] is not none or packer.pack(items, carton.inside) is none
+    expect study.baskets[0].cents_by_box[box] is not none
+      or packer.pack(items, carton.inside) is none
   }
 }
 
@@ -49,7 +50,7 @@ test "the same things have a basket for each zone, with that zone's fits and ove
 
   expect study.orders.map(order => order.basket) == [0, 1, 0, 1]
   expect study.layouts.size == 1
-  expect study.baskets[0].fits == [5100, none]
-  expect study.baskets[1].fits == [300, 1100]
+  expect study.baskets[0].cents_by_box == [5100, none]
+  expect study.baskets[1].cents_by_box == [300, 1100]
   expect study.baskets.map(basket => basket.oversize_cost) == [5100, 1100]
 }

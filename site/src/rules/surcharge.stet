@@ -6,12 +6,13 @@ pub fn dearest_box(study: Study, at: Size) -> Size? {
   require at < study.baskets.size
   claim (result is none) == (study.baskets[at].oversize_cost == study.oversize_charge)
   claim if result is some(box) {
-    box < study.cartons.size and study.baskets[at].fits[box] == study.baskets[at].oversize_cost
+    box < study.cartons.size
+      and study.baskets[at].cents_by_box[box] == study.baskets[at].oversize_cost
   }
 
   basket = study.baskets[at]
   if basket.oversize_cost == study.oversize_charge { return none }
-  basket.fits.find_where(fit => fit == basket.oversize_cost)
+  basket.cents_by_box.find_where(cents => cents == basket.oversize_cost)
 }
 
 // How many of the past orders are oversize and cost more than the charge, and how much more. Each
@@ -48,7 +49,10 @@ pub fn Surcharge.new(study: Study, lineup: [Size]) -> Surcharge {
 spec fn extra(study: Study, at: Size, lineup: [Size]) -> Int {
   if at >= study.baskets.size { return 0 }
   basket = study.baskets[at]
-  is_oversize = every box in lineup { box < basket.fits.size and basket.fits[box] is none }
+  is_oversize = every box in lineup {
+    box < basket.cents_by_box.size and basket.cents_by_box[box] is none
+  }
+
   if is_oversize { basket.oversize_cost - study.oversize_charge } else { 0 }
 }
 

@@ -1,5 +1,5 @@
 // Splits a lineup's cost between the zones that have orders.
-import ./plan { total_in }
+import ./plan { order_cents }
 import ./shop { Zone }
 import ./study { Study, TriedOrder }
 
@@ -17,7 +17,7 @@ pub fn of(study: Study, lineup: [Size]) -> List<ZoneShare> {
   // No order is left out, and the sum is the one that a plan has.
   claim result.sum(share => Int(share.orders)) == study.orders.size
   claim result.sum(share => share.cents)
-    == study.orders.sum(order => total_in(study.baskets[order.basket], lineup))
+    == study.orders.sum(order => order_cents(study, order.basket, lineup))
 
   var shares = Map<Zone?, ZoneShare>()
   for at, order in study.orders {
@@ -31,12 +31,12 @@ pub fn of(study: Study, lineup: [Size]) -> List<ZoneShare> {
 
     invariant shares.values().sum(share => Int(share.orders)) == at
     invariant shares.values().sum(share => share.cents)
-      == study.orders[..at].sum(done => total_in(study.baskets[done.basket], lineup))
+      == study.orders[..at].sum(done => order_cents(study, done.basket, lineup))
 
     basket = study.baskets[order.basket]
     edit share = shares.get_or_insert(basket.zone, ZoneShare { zone: basket.zone })
     share.orders += 1
-    share.cents += total_in(basket, lineup)
+    share.cents += order_cents(study, order.basket, lineup)
   }
 
   shares.values().sorted_by(share => place_of(share.zone else ""))
@@ -46,7 +46,7 @@ spec fn ZoneShare.adds_up(self, orders: [TriedOrder], study: Study, lineup: [Siz
   @orders == orders.count(order => study.baskets[order.basket].zone == @zone)
     and @cents == orders.sum(order => {
       basket = study.baskets[order.basket]
-      if basket.zone == @zone { total_in(basket, lineup) } else { 0 }
+      if basket.zone == @zone { order_cents(study, order.basket, lineup) } else { 0 }
     })
 }
 

@@ -22,7 +22,7 @@ test "an order that fits a box also fits each box that's no smaller on any side"
     for large, outer in study.cartons {
       if not inner.inside.is_within(outer.inside) { continue }
       expect study.baskets.all(
-        basket => basket.fits[small] is none or basket.fits[large] is not none
+        basket => basket.cents_by_box[small] is none or basket.cents_by_box[large] is not none
       )
     }
   }
