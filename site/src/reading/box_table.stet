@@ -2,7 +2,7 @@
 import ../rules/shop { Carton }
 import ./cells { currencies }
 import ./grid { Grid, Row }
-import ./header { Column, Header }
+import ./header { Column }
 import ./paste
 import ./sheet { BadRow, Sheet, read_rows }
 import ./units { Units }
@@ -23,7 +23,7 @@ const columns: List<Column> = [
 ]
 
 pub fn read(text: Str, units: Units) -> Sheet<Carton> {
-  paste.read(text, top => Header(top, columns), grid => boxes_in(grid, units))
+  paste.read(text, _ => columns, grid => boxes_in(grid, units))
 }
 
 fn boxes_in(grid: Grid, units: Units) -> Sheet<Carton> {

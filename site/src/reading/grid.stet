@@ -1,7 +1,7 @@
 // Cuts text into rows, and puts each of their cells in its column.
 import csv { QuoteMode, Separator }
 import unicode
-import ./header { Header }
+import ./header { Column, Header }
 import ./sheet { Problem }
 import ./units { Cell }
 
@@ -13,12 +13,12 @@ pub data Grid { header: Header = Header {}, rows: List<Row> = [], problems: List
 
 type Line { number: Size, cells: List<Text> }
 
-// `header_of` finds the columns from the cells of the first line.
+// `columns_for` is given the cells of the first line.
 pub fn Grid.new(
   text: Str,
   separator: Separator,
   quotes: QuoteMode,
-  header_of: fn([Text]) -> Header,
+  columns_for: fn([Text]) -> List<Column>,
 ) -> Grid {
   // Unless a problem is reported, each line gives one row, except a first line of headings.
   claim if result.problems.is_empty() {
@@ -40,7 +40,7 @@ pub fn Grid.new(
   }
 
   top = lines.first() else return Grid {}
-  header = header_of(top.cells)
+  header = Header(top.number, top.cells, columns_for(top.cells))
   body = lines[if header.headings.is_empty() { 0 } else { 1 }..]
   strays = cells_with_no_column(body, header)
   if header.missing is some(name) {
@@ -51,7 +51,11 @@ pub fn Grid.new(
   // A line that's too wide is among the `strays`. It gives no row, since its cells may have
   // shifted.
   var rows = List<Row>()
-  for line in body {
+  for at, line in body {
+    invariant if strays.is_empty() {
+      rows.size == at and every i in 0..at { rows[i].line == body[i].number }
+    }
+
     if line.cells.size <= header.width() { rows.push(Row(line, header)) }
   }
 

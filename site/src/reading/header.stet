@@ -5,7 +5,8 @@ import ./headings { Heading, is_remark }
 // `preferred` ones say more than `name` does, as "inside length" does beside "length".
 // `harmless` has the remarks in brackets that don't change what its cells mean. A heading that
 // has one of the `telltales` in it was probably meant for this column. One that `needs_heading` has
-// no place in a table without headings.
+// no place in a table without headings. One with a `position` isn't looked for, since the table's
+// reader has already found its heading.
 pub data Column {
   name: Text,
   preferred: List<Text> = [],
@@ -14,14 +15,16 @@ pub data Column {
   telltales: List<Text> = [],
   is_required: Bool = true,
   needs_heading: Bool = false,
+  position: Size? = none,
 }
 
 pub data FoundColumn { name: Text, position: Size, unit: Text = "" }
 
-// Where a table's columns are. `headings` is empty if it has none. `missing` names the first
-// required column that wasn't found, and `unused` has the headings that no column took. `doubts`
-// has the reasons why reading just these columns could give a wrong figure.
+// Where a table's columns are. `headings` are on `line`, and are empty if it has none. `missing`
+// names the first required column that wasn't found, and `unused` has the headings that no column
+// took. `doubts` has the reasons why reading just these columns could give a wrong figure.
 pub data Header {
+  line: Size = 0,
   headings: List<Text> = [],
   columns: List<FoundColumn> = [],
   missing: Text? = none,
@@ -30,12 +33,10 @@ pub data Header {
 }
 
 // `top` has the cells of a table's first line. If they aren't headings, the table has its columns
-// in the order of `columns`. `placed` has any that the table's reader has already found there.
-pub fn Header.new(top: [Text], columns: [Column], placed: [FoundColumn] = []) -> Header {
-  header_in(top, columns, placed) else header_in_order(columns)
+// in the order of `columns`.
+pub fn Header.new(line: Size, top: [Text], columns: [Column]) -> Header {
+  header_in(line, top, columns) else header_in_order(columns)
 }
-
-pub fn Header.heading_of(self, column: FoundColumn) -> Text { @headings[column.position] }
 
 pub fn Header.width(self) -> Size {
   if @headings.is_empty() { @columns.size } else { @headings.size }
@@ -48,7 +49,7 @@ fn header_in_order(columns: [Column]) -> Header {
 }
 
 // One known word could be a product's name, so it takes two to make a line of headings.
-fn header_in(cells: [Text], columns: [Column], placed: [FoundColumn]) -> Header? {
+fn header_in(line: Size, cells: [Text], columns: [Column]) -> Header? {
   claim if result is some(header) {
     header.headings == cells and every position in 0..cells.size {
       cells[position] == ""
@@ -57,8 +58,15 @@ fn header_in(cells: [Text], columns: [Column], placed: [FoundColumn]) -> Header?
     }
   }
 
+  placed = columns.filter_map(it => FoundColumn { name: it.name, position: try it.position })
   var headings = List<Heading>()
   for position, cell in cells {
+    invariant every done in 0..position {
+      cells[done] == ""
+        or is_taken(done, placed)
+        or any heading in headings { heading.position == done and heading.text == cells[done] }
+    }
+
     if cell != "" and not is_taken(position, placed) { headings.push(Heading(cell, position)) }
   }
 
@@ -67,6 +75,7 @@ fn header_in(cells: [Text], columns: [Column], placed: [FoundColumn]) -> Header?
   unused = headings.filter(it => not is_taken(it.position, found)).map(it => it.text)
   required = columns.filter(column => column.is_required).map(column => column.name)
   Header {
+    line,
     headings: cells,
     columns: found + placed,
     missing: required.first_where(name => not found.any(column => column.name == name)),
@@ -81,6 +90,7 @@ fn is_taken(position: Size, found: [FoundColumn]) -> Bool {
 
 // A heading with a remark, such as "order (date)", is likelier to be about something else.
 fn find_column(headings: [Heading], column: Column) -> FoundColumn? {
+  if column.position is not none { return none }
   names = column.preferred + [column.name] + column.aliases
   var matches = List<(Size, FoundColumn)>()
   for heading in headings {

@@ -6,7 +6,7 @@ import ../rules/gathering {
 import ../rules/shop { Order, Product, Zone }
 import ./cells
 import ./grid { Grid, Row }
-import ./header { Column, Header }
+import ./header { Column }
 import ./paste
 import ./sheet { BadRow, Problem, Sheet, read_rows }
 import ./zones { Zones }
@@ -44,7 +44,7 @@ pub fn read(
   columns = columns_for(paste.first_line(text).lower_ascii().contains("lineitem"), has_zones)
 
   // A line can be good without a zone, so the zones are only checked once the lines have been read.
-  lines = paste.read(text, top => Header(top, columns), grid => order_lines(grid, known, card))
+  lines = paste.read(text, _ => columns, grid => order_lines(grid, known, card))
   has_usual = has_zones and zones.name_in(usual_zone) != ""
   orders_in(lines, card.named.values(), if has_usual { card.spelling(usual_zone) } else { none })
 }

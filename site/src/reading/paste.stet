@@ -1,26 +1,27 @@
 // Reads pasted text as a table, though its separator isn't known and its quotes may be stray.
 import csv { Separator }
 import ./grid { Grid }
-import ./header { Header }
+import ./header { Column }
 import ./sheet { Problem, Sheet }
 
 const separators: List<Separator> = ['\t', ';', ',']
 
-// `header_of` finds the table's columns from its first line, and `read_table` reads its rows.
+// `columns_for` gives the columns to look for, which may depend on the cells of the first line, and
+// `read_table` reads the rows.
 //
 // A cell such as `7,1` can make the wrong separator look likelier. So if the guess leads to
 // problems, the others on the first line are tried, and the one that lets the most be read wins.
 pub fn read<T: Owned>(
   text: Str,
-  header_of: fn([Text]) -> Header,
+  columns_for: fn([Text]) -> List<Column>,
   read_table: fn(Grid) -> Sheet<T>,
 ) -> Sheet<T> {
   guess = csv.guess_separator(text)
-  var best = read_split_at(text, guess, header_of, read_table)
+  var best = read_split_at(text, guess, columns_for, read_table)
   for separator in separators {
     if best.problems.is_empty() { break }
     if separator == guess or not first_line(text).bytes.has(separator) { continue }
-    other = read_split_at(text, separator, header_of, read_table)
+    other = read_split_at(text, separator, columns_for, read_table)
     if other.rows.size > best.rows.size { best = other }
   }
 
@@ -32,15 +33,15 @@ pub fn read<T: Owned>(
 fn read_split_at<T: Owned>(
   text: Str,
   separator: Separator,
-  header_of: fn([Text]) -> Header,
+  columns_for: fn([Text]) -> List<Column>,
   read_table: fn(Grid) -> Sheet<T>,
 ) -> Sheet<T> {
-  cut = Grid(text, separator, :allow_stray, header_of)
+  cut = Grid(text, separator, :allow_stray, columns_for)
   var found = read_table(cut)
   if not found.problems.is_empty() or not text.has('"') { return found }
 
   starts = Set.of(cut.rows.map(row => row.line))
-  unquoted = Grid(text, separator, :off, header_of)
+  unquoted = Grid(text, separator, :off, columns_for)
   quoted = unquoted.rows.filter(row => not starts.has(row.line))
   tried = read_table(Grid { header: unquoted.header, rows: quoted })
   unreadable = Set.of(tried.problems.map(problem => problem.line))

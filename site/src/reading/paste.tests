@@ -10,7 +10,7 @@ const columns: List<Column> = [
 ]
 
 fn sheet_of(text: Str) -> Sheet<Row> {
-  read(text, top => Header(top, columns), grid => read_rows(grid, row => row))
+  read(text, _ => columns, grid => read_rows(grid, row => row))
 }
 
 fn cells_of(text: Str, name: Str) -> List<Cell> {

@@ -3,7 +3,7 @@ import ../rules/measures { Thickness }
 import ../rules/shop { Product }
 import ./cells
 import ./grid { Grid }
-import ./header { Column, Header }
+import ./header { Column }
 import ./paste
 import ./sheet { Sheet, read_rows }
 import ./units { Units }
@@ -19,7 +19,7 @@ const columns: List<Column> = [
 ]
 
 pub fn read(text: Str, units: Units, usual_padding: Thickness) -> Sheet<Product> {
-  paste.read(text, top => Header(top, columns), grid => products_in(grid, units, usual_padding))
+  paste.read(text, _ => columns, grid => products_in(grid, units, usual_padding))
 }
 
 fn products_in(grid: Grid, units: Units, usual_padding: Thickness) -> Sheet<Product> {

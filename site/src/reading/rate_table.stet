@@ -4,20 +4,28 @@ import ../rules/measures { Divisor, Price, Weight }
 import ../rules/shop { Fee, Rate, Zone }
 import ./cells { currencies }
 import ./grid { Grid, Row }
-import ./header { Column, FoundColumn, Header }
+import ./header { Column, Header }
 import ./paste
-import ./sheet { BadRow, Sheet, read_rows }
+import ./sheet { BadRow, Problem, Sheet, read_rows }
 import ./units { Units }
 import ./zones { Zones }
 
-fn columns_for(is_by_zone: Bool) -> List<Column> {
-  [
+// `top` has the cells of the card's first line.
+fn columns_for(top: [Text]) -> List<Column> {
+  by_zone = zone_columns(top).map(it => Column {
+    name: it.name,
+    position: it.position,
+    is_required: false,
+    needs_heading: true,
+  })
+
+  by_zone + [
     Column { name: "weight", preferred: ["up to", "max weight", "weight not over"] },
     Column {
       name: "price",
       aliases: ["rate", "cost"],
       harmless: currencies,
-      is_required: not is_by_zone,
+      is_required: by_zone.is_empty(),
     },
     Column { name: "service", aliases: ["carrier"], is_required: false },
     Column { name: "divisor", aliases: ["dim divisor", "dim factor"], is_required: false },
@@ -30,53 +38,11 @@ fn columns_for(is_by_zone: Bool) -> List<Column> {
 }
 
 pub fn read(text: Str, units: Units, usual_divisor: Divisor) -> Sheet<Rate> {
-  var found = paste.read(text, top => header_of(top), grid => rates_in(grid, units, usual_divisor))
+  var found =
+    paste.read(text, top => columns_for(top), grid => rates_in(grid, units, usual_divisor))
   named = Zones(found.rows)
   for edit rate in found.rows { rate.zone = rate.zone.map(zone => named.spelling(zone)) }
   found
-}
-
-fn header_of(top: [Text]) -> Header {
-  placed = zone_columns(top).map(zone => zone.prices)
-  var header = Header(top, columns_for(not placed.is_empty()), placed: placed)
-  header.doubts += zone_clashes(header)
-  header
-}
-
-// A column that's headed "Zone 2", say. Its `prices` go by the name that a message gives one.
-type ZoneColumn { zone: Zone, prices: FoundColumn }
-
-fn zone_columns(headings: [Text]) -> List<ZoneColumn> {
-  var found = List<ZoneColumn>()
-  for position, heading in headings {
-    zone = zones.in_heading(heading, currencies) else continue
-    found.push(ZoneColumn { prices: FoundColumn { name: "zone {zone} price", position }, zone })
-  }
-
-  found
-}
-
-// A card may give a zone's price in just one place.
-fn zone_clashes(header: Header) -> List<Text> {
-  by_zone = zone_columns(header.headings)
-  first = by_zone.first() else return []
-  var messages = header.columns
-    .filter(column => column.name == "price" or column.name == "zone")
-    .map(
-      column => "“{header.heading_of(column)}” can't be beside a column for one zone, such as “{header.heading_of(first.prices)}”. Keep one kind."
-    )
-
-  var headings = Map<Text, Text>()
-  for column in by_zone {
-    (zone, heading) = (zones.key_of(column.zone), header.heading_of(column.prices))
-    if headings.get(zone) is some(earlier) {
-      messages.push("“{earlier}” and “{heading}” are the same zone. Keep one.")
-    }
-
-    headings[zone] = heading
-  }
-
-  messages
 }
 
 fn rates_in(grid: Grid, units: Units, usual_divisor: Divisor) -> Sheet<Rate> {
@@ -86,7 +52,48 @@ fn rates_in(grid: Grid, units: Units, usual_divisor: Divisor) -> Sheet<Rate> {
   if by_zone.is_empty() { return read_rows(grid, row => card.rate_on(row)) }
 
   lines = read_rows(grid, row => card.rates_by_zone_on(row, by_zone))
-  Sheet { rows: lines.rows.flat_map(it => it), problems: lines.problems, unused: lines.unused }
+  clashes =
+    zone_clashes(grid.header, by_zone).map(message => Problem { line: grid.header.line, message })
+  Sheet {
+    rows: lines.rows.flat_map(it => it),
+    problems: (lines.problems + clashes).sorted_by(problem => problem.line),
+    unused: lines.unused,
+  }
+}
+
+// A column that's headed "Zone 2", say. Its `name` is what a message calls one of its cells.
+type ZoneColumn { zone: Zone, name: Text, position: Size }
+
+fn zone_columns(headings: [Text]) -> List<ZoneColumn> {
+  var found = List<ZoneColumn>()
+  for position, heading in headings {
+    zone = zones.in_heading(heading, currencies) else continue
+    found.push(ZoneColumn { name: "zone {zone} price", zone, position })
+  }
+
+  found
+}
+
+// A card may give a zone's price in just one place.
+fn zone_clashes(header: Header, by_zone: [ZoneColumn]) -> List<Text> {
+  first = header.headings[by_zone[0].position]
+  var messages = header.columns
+    .filter(column => column.name == "price" or column.name == "zone")
+    .map(
+      column => "“{header.headings[column.position]}” can't be beside a column for one zone, such as “{first}”. Keep one kind."
+    )
+
+  var headings = Map<Text, Text>()
+  for column in by_zone {
+    (zone, heading) = (zones.key_of(column.zone), header.headings[column.position])
+    if headings.get(zone) is some(earlier) {
+      messages.push("“{earlier}” and “{heading}” are the same zone. Keep one.")
+    }
+
+    headings[zone] = heading
+  }
+
+  messages
 }
 
 // What each of a card's lines is read with. It `gives_zones` if any has a zone under "zone".
@@ -101,10 +108,9 @@ fn Card.rate_on(self, row: Row) -> Rate {
 // even if there's none.
 fn Card.rates_by_zone_on(self, row: Row, by_zone: [ZoneColumn]) -> List<Rate> {
   (up_to, terms) = (cells.weight(row, "weight", @units), @terms_on(row))
-  by_zone.filter(column => row.cells.has(column.prices.name)).map(column => Rate {
-    ..terms.rate(up_to, cells.price(row, column.prices.name)),
-    zone: column.zone,
-  })
+  by_zone
+    .filter(column => row.cells.has(column.name))
+    .map(column => Rate { ..terms.rate(up_to, cells.price(row, column.name)), zone: column.zone })
 }
 
 // All that a line says but for its weight and its prices.
