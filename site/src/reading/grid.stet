@@ -34,6 +34,17 @@ pub fn Grid.new(
     split_lines(text, separator, quotes) returns all and is_all_accounted_for(all, result.header)
   }
 
+  // The header that says so is the one that the first line gives.
+  claim if result.problems.is_empty() {
+    split_lines(text, separator, quotes) returns all
+      and if all.first() is some(top) {
+        if columns_for(top.cells) returns wanted
+            and Header(top.number, top.cells, wanted) returns found {
+          result.header == found
+        }
+      }
+  }
+
   lines = split_lines(text, separator, quotes) catch error {
     message = "This can't be split into cells: {error.kind.message()}."
     return Grid { problems: [Problem { line: error.line, message }] }
