@@ -314,7 +314,7 @@ sample takes under a second, and these times are from a machine with four cores:
 |-|-|-|-|
 | 10,000 varied orders and 100 boxes, with or without 8 zones of 70 weights | 6 s | 1 s | `test/large_store.mjs` |
 | 20,000 orders and 1,700 boxes | 40 s | 12 s | `slow/largest_stores.mjs` |
-| Four shapes of store of the largest size | 30 to 150 s | | `slow/largest_stores.mjs` |
+| Four shapes of store of the largest size | 30 to 200 s | | `slow/largest_stores.mjs` |
 
 With 10,000 orders, each key that's typed takes about a second. With 1,700 boxes, Catalog takes 5
 seconds to open, and the largest store needs about 5 GB of memory, or the tab may be lost. Where
